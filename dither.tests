@@ -1,0 +1,81 @@
+import random
+import ./drops { solid }
+import ./plain
+
+const three_sizes: [u16; 3] = [16_000, 36_000, solid]
+
+// The mean amount of each ink that's laid on an area of one color.
+fn laid(drops: Drops, color: [u16], width: Size = 64, rows: Size = 64) -> List<Int> {
+  var dither = Dither(drops, width, color.size)
+  amounts = List.filled_by(width * color.size, at => color[at % color.size])
+  var sizes = List<DropSize>.filled(amounts.size, 0), totals = List.filled(color.size, 0)
+  for y in 0..rows {
+    dither.plan_row(y, amounts, edit sizes)
+    for at, size in sizes { totals[at % color.size] += drops.volume(size) }
+  }
+
+  totals.map(total => total / (width * rows))
+}
+
+test "a tint is as dark as was asked, to a quarter of a percent of solid" {
+  drops = Drops(three_sizes[each(0..3)..], 4 * solid)
+  color: [u16; 4] = each([257, 1_000, 8_000, 20_000], [32_768, 50_000, 65_000, solid])
+  for ink, amount in laid(drops, color) { expect (amount - color[ink]).abs() <= solid / 400 }
+}
+
+// The white beside a hairline takes most of the error that would hold back its next drop. At most
+// 7/16 of the error stays on the line, so it can be up to 16/9 as dark as was asked.
+test "a pale hairline still prints" {
+  drops = Drops([solid], solid)
+  (width, rows) = each((1, 2_000), (2_000, 1))
+  expect 3_000 <= laid(drops, [3_000], width, rows)[0] <= 3_000 * 16 / 9
+}
+
+test "a color that the limit lightens keeps its hue, and uses most of the room" {
+  limit = each(solid * 3 / 2, solid * 5 / 2)
+  volumes = three_sizes[each(0, 2)..]
+  color: [u16; 4] = each([solid, 32_768, 0, 0], [52_000, 52_000, 52_000, 6_500], [solid; 4])
+  amounts = laid(Drops(volumes, limit), color)
+  (asked, got) = (color.sum(amount => Int(amount)), amounts.sum())
+  for ink, amount in amounts {
+    expect (100 * amount - 100 * got * color[ink] / asked).abs() <= got
+  }
+
+  reachable = min(asked, most_that_fits(volumes, color.count(amount => amount > 0), limit))
+  expect reachable * 85 / 100 <= got <= limit
+}
+
+// The most ink that whole drops of this many inks can add up to, within the limit.
+fn most_that_fits(volumes: [u16], inks: Int, limit: Int) -> Int {
+  if inks == 0 { return 0 }
+  fitting = volumes.filter(volume => volume <= limit)
+  fitting.map(volume => volume + most_that_fits(volumes, inks - 1, limit - volume)).max() else 0
+}
+
+test "errors stay small in a long area that can never get the ink that it asks for" {
+  var dither = Dither(Drops([solid], 2 * solid - 1), 8, 4)
+  var sizes = List<DropSize>.filled(32, 0)
+  for y in 0..5_000 {
+    dither.plan_row(y, List.filled(32, u16(solid)), edit sizes)
+    expect dither.errors.all(error => error.abs() <= 2 * solid)
+  }
+}
+
+type Few = Int where 1 <= it <= 9
+
+test "the drops are those of the plain version" (seed: u32, width: Few, inks: Few, rows: Few) {
+  var rng = random.new(seed)
+  volumes = three_sizes[rng.below(3)..]
+  limit = volumes[0] + rng.below(inks * solid)
+  picture = List.filled_by(rows, _ => List.filled_by(width, _ => List.filled_by(inks, _ => {
+    [0, 0, 16_000, solid, rng.below(solid), rng.below(solid), rng.below(999)][rng.below(7)]
+  })))
+
+  expected = plain.plan(picture, volumes.map(volume => Int(volume)), limit)
+  var dither = Dither(Drops(volumes, limit), width, inks)
+  var sizes = List<DropSize>.filled(width * inks, 0)
+  for y, row in picture {
+    dither.plan_row(y, row.flat_map(pixel => pixel.map(amount => u16(amount))), edit sizes)
+    expect sizes.map(size => Int(size)) == expected[y].flat_map(pixel => pixel)
+  }
+}
