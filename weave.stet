@@ -1,0 +1,52 @@
+// Says where the head is in each pass, so that its widely spaced nozzles cover every row.
+//
+// The paper reaches nozzle 0 first, so that one is over the newest row, and each later nozzle is
+// `pitch` rows further back. Successive passes shift by one row to fill the gaps between nozzles.
+// After `pitch` passes, a row is under the head again, `teams` nozzles further on.
+//
+// So the nozzles whose numbers differ by multiples of `teams` pass over the same rows. They form a
+// team, and can stand in for each other.
+
+// Far more than any head has, in nozzles or in rows between two of them.
+export const max_nozzles = 65_535
+export const max_pitch = 65_535
+
+pub type NozzleCount = Int where 1 <= it <= max_nozzles
+pub type Pitch = Int where 1 <= it <= max_pitch
+
+pub type Weave {
+  pub readonly nozzles: NozzleCount,
+  pub readonly pitch: Pitch,
+  pub readonly teams: NozzleCount,
+} where teams <= nozzles
+
+// Each team has at least `overlap` nozzles. Those that are left over join a team too.
+pub fn Weave.new(nozzles: NozzleCount, pitch: Pitch, overlap: NozzleCount) -> Weave {
+  require overlap <= nozzles
+  claim result.nozzles == nozzles and result.pitch == pitch and result.teams * overlap <= nozzles
+
+  Weave { nozzles, pitch, teams: nozzles / overlap }
+}
+
+// How many rows the head spans, from its first nozzle to its last.
+pub fn Weave.span(self) -> Size { (@nozzles - 1) * @pitch + 1 }
+
+// The row that's under a nozzle in a pass. It's negative while the banner's top hasn't got there.
+pub fn Weave.row_under(self, pass: Size, nozzle: Size) -> Int {
+  phase = pass % @pitch
+  (pass / @pitch * @teams + @head_start(phase) - nozzle) * @pitch + phase
+}
+
+// Spreads the paper's movement evenly over a cycle of `pitch` passes.
+fn Weave.head_start(self, phase: Size) -> Int { phase * @teams / @pitch }
+
+// How many rows the paper moves just before a pass.
+pub fn Weave.advance(self, pass: Size) -> Int {
+  if pass == 0 { 0 } else { @row_under(pass, 0) - @row_under(pass - 1, 0) }
+}
+
+pub fn Weave.team_of_nozzle(self, nozzle: Size) -> Size { nozzle % @teams }
+
+pub fn Weave.team_of_row(self, row: Size) -> Size {
+  (@head_start(row % @pitch) - row / @pitch).floor_mod(@teams)
+}
