@@ -1,0 +1,48 @@
+// Six nozzles in two teams: the even ones and the odd ones.
+fn roster_without(blocked: [Int]) -> Roster {
+  Roster(Weave(6, 1, 3), List.filled_by(6, nozzle => blocked.has(nozzle)))
+}
+
+test "a team's nozzles take the pixels in turn" {
+  roster = roster_without([])
+  for turn, nozzle in [0, 2, 4] {
+    expect roster.share(nozzle, 0) == Share { first: turn, period: 3 }
+  }
+
+  expect roster.share(4, 1) == Share { first: 0, period: 3 }
+}
+
+test "a blocked nozzle's pixels go to its own team" {
+  roster = roster_without([2])
+  expect roster.share(2, 0) is none
+  expect roster.share(0, 0) == Share { first: 0, period: 2 }
+  expect roster.share(4, 0) == Share { first: 1, period: 2 }
+  expect roster.share(3, 0) == Share { first: 1, period: 3 }
+  expect roster.can_print_every_row()
+}
+
+test "a row is lost only when its whole team is blocked" {
+  roster = roster_without([1, 3, 5, 0, 2])
+  expect roster.can_print(0) and not roster.can_print(1) and not roster.can_print_every_row()
+}
+
+test "whichever nozzles are blocked, each pixel has one nozzle or its row can't be printed" {
+  for overlap in 1..=7 {
+    weave = Weave(7, 2, overlap)
+    for pattern in 0..1 << 7 {
+      is_blocked = List.filled_by(7, nozzle => ((pattern >> nozzle) & 1) == 1)
+      roster = Roster(weave, is_blocked)
+      for row in 0..14 {
+        team = List
+          .filled_by(7, nozzle => nozzle)
+          .filter(nozzle => weave.team_of_nozzle(nozzle) == weave.team_of_row(row))
+        expect roster.can_print(row) == team.any(nozzle => not is_blocked[nozzle])
+
+        shares = team.filter_map(nozzle => roster.share(nozzle, row))
+        for column in 0..8 {
+          expect shares.count(share => share.has(column)) == Int(roster.can_print(row))
+        }
+      }
+    }
+  }
+}
