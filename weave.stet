@@ -50,3 +50,8 @@ pub fn Weave.team_of_nozzle(self, nozzle: Size) -> Size { nozzle % @teams }
 pub fn Weave.team_of_row(self, row: Size) -> Size {
   (@head_start(row % @pitch) - row / @pitch).floor_mod(@teams)
 }
+
+// The cycle of `pitch` passes in which a row first comes under the head.
+pub fn Weave.first_cycle(self, row: Size) -> Size {
+  (row / @pitch - @head_start(row % @pitch)).ceil_div(@teams)
+}

@@ -1,0 +1,62 @@
+import random
+import ./paper { Paper }
+import ./setup { Nozzle, Settings }
+
+fn head(nozzles: Int, pitch: Int, overlap: Int, blocked: [Nozzle]) -> Settings {
+  Settings { width: 9, inks: 2, drop_volumes: [], ink_limit: 0, nozzles, pitch, overlap, blocked }
+}
+
+fn plan_of(rows: Size, size: fn() -> Int) -> List<List<List<Int>>> {
+  List.filled_by(rows, _ => List.filled_by(9, _ => [size(), size()]))
+}
+
+fn print(settings: Settings, plan: [List<List<Int>>]) -> Paper {
+  weave = Weave(settings.nozzles, settings.pitch, settings.overlap)
+  rosters = List.filled_by(settings.inks, ink => Roster(weave, settings.blockages(ink)))
+  var band = Band(weave, rosters, settings.width), paper = Paper {}
+  for row in plan {
+    sizes = row.flat_map(pixel => pixel.map(size => DropSize(u8(size))))
+    band.add_row(sizes, output => paper.receive(settings, output))
+  }
+
+  band.finish(output => paper.receive(settings, output))
+  paper.expect_plan(plan)
+  paper
+}
+
+test "the passes stop once the last row has left the head" {
+  settings = head(4, 2, 2, [])
+  expect print(settings, []).advances == []
+  expect print(settings, plan_of(1, () => 3)).advances == [0, 3, 1]
+  expect print(settings, plan_of(3, () => 3)).advances == [0, 3, 1, 3, 1]
+}
+
+test "with one pass, a blocked nozzle's drops are reported" {
+  paper = print(head(3, 1, 1, [Nozzle { ink: 1, number: 1 }]), plan_of(6, () => 2))
+  expect Set.of(paper.reported.keys().map(((y, _, ink)) => (y, ink))) == Set.of([(2, 1), (5, 1)])
+}
+
+test "with two passes, the other one prints them" {
+  paper = print(head(6, 2, 2, [Nozzle { ink: 1, number: 1 }]), plan_of(30, () => 2))
+  expect paper.reported.is_empty()
+}
+
+test "a pass wets no two neighbors, nor two inks of a pixel" {
+  paper = print(head(12, each(1, 2, 3), each(2, 3, 4), []), plan_of(30, () => 3))
+  for (y, x, ink), pass in paper.passes {
+    for neighbor in [(y + 1, x, ink), (y, x + 1, ink), (y, x, ink + 1)] {
+      expect paper.passes.get(neighbor) != pass
+    }
+  }
+}
+
+test "on any head, every drop is printed once or reported" (seed: u32) {
+  var rng = random.new(seed)
+  nozzles = 1 + rng.below(10)
+  blocked = List.filled_by(rng.below(2 * nozzles), _ => {
+    Nozzle { ink: rng.below(2), number: rng.below(nozzles) }
+  })
+
+  settings = head(nozzles, 1 + rng.below(6), 1 + rng.below(nozzles), blocked)
+  _ = print(settings, plan_of(rng.below(90), () => rng.below(4)))
+}

@@ -1,0 +1,79 @@
+// A simulated printer for the tests. It knows nothing of the weave: it moves the paper by each
+// advance, and notes where each drop lands.
+import ./band { Output }
+import ./setup { Nozzle, Settings }
+
+// A row, a column and an ink.
+pub type Spot = (Int, Int, Int)
+
+pub data Paper {
+  // The row under nozzle 0.
+  position: Int = 0,
+  advances: List<Int> = [],
+  printed: Map<Spot, Int> = Map(),
+  reported: Map<Spot, Int> = Map(),
+  // Each row and ink that a working nozzle has passed over.
+  reached: Set<(Int, Int)> = Set(),
+  // The pass that printed each drop.
+  passes: Map<Spot, Int> = Map(),
+}
+
+// The columns and sizes of a line's drops, including any in its spare bits.
+fn drops_in(line: [u8]) -> List<(Int, Int)> {
+  List
+    .filled_by(4 * line.size, x => (x, Int(line[x / 4]) / 4.pow(3 - x % 4) % 4))
+    .filter(((_, size)) => size > 0)
+}
+
+pub fn Paper.receive(edit self, settings: Settings, output: Output) {
+  match output {
+    :unprintable(loss) => {
+      drops = drops_in(loss.line)
+      expect loss.drops == drops.size and loss.drops > 0
+      expect @advances.is_empty() or @position < loss.row
+      for (x, size) in drops {
+        expect not @reported.has((loss.row, x, loss.ink))
+        @reported[(loss.row, x, loss.ink)] = size
+      }
+    }
+    :pass(pass) => {
+      expect if @advances.is_empty() { pass.advance == 0 } else { pass.advance >= 1 }
+      @advances.push(pass.advance)
+      @position += pass.advance
+      expect pass.row == @position and pass.is_blank == pass.lines.all(byte => byte == 0)
+      expect pass.lines.size == settings.inks * settings.nozzles * pass.bytes_per_line
+
+      for at, line in pass.lines.chunks(pass.bytes_per_line).list() {
+        @fire(settings, Nozzle { ink: at / settings.nozzles, number: at % settings.nozzles }, line)
+      }
+    }
+  }
+}
+
+fn Paper.fire(edit self, settings: Settings, nozzle: Nozzle, line: [u8]) {
+  row = @position - nozzle.number * settings.pitch
+  is_working = not settings.blocked.has(nozzle)
+  if is_working { @reached.add((row, nozzle.ink)) }
+  for (x, size) in drops_in(line) {
+    expect is_working and not @printed.has((row, x, nozzle.ink))
+    @printed[(row, x, nozzle.ink)] = size
+    @passes[(row, x, nozzle.ink)] = @advances.size
+  }
+}
+
+// Expects each drop of the plan to be printed, or else reported because no working nozzle came by.
+pub fn Paper.expect_plan(self, plan: [List<List<Int>>]) {
+  var printable = Map<Spot, Int>(), unprintable = Map<Spot, Int>()
+  for y, row in plan {
+    for x, pixel in row {
+      for ink, size in pixel {
+        if size == 0 { continue }
+        edit expected = if @reached.has((y, ink)) { printable } else { unprintable }
+        expected[(y, x, ink)] = size
+      }
+    }
+  }
+
+  expect @printed == printable
+  expect @reported == unprintable
+}
