@@ -1,1 +1,76 @@
 // Turns rows of ink amounts into the passes of an inkjet head, for a print program in C.
+import ./band { Band, Output }
+import ./dither { Dither }
+import ./drops { DropSize, Drops }
+import ./roster { Roster }
+import ./setup { BadSettings, Settings }
+import ./weave { Weave }
+
+// A call that's refused changes nothing.
+pub table Refusal | message: Str {
+  finished        | "the banner is already finished"
+  partial_row     | "the last row isn't complete"
+}
+
+// Says what's wrong, in a sentence.
+export fn Refusal.explain(self) -> Text { @message }
+
+// One banner. It takes all of its memory when it's made, however long the banner turns out to be.
+pub type Job {
+  dither: Dither,
+  band: Band,
+  // The next row, of which the first `filled` amounts have arrived.
+  amounts: List<u16>,
+  filled: Size = 0,
+  sizes: List<DropSize>,
+  is_finished: Bool = false,
+}
+
+// Begins a banner. Load the paper with its first row under nozzle 0.
+export fn Job.new(settings: Settings) -> Job fails BadSettings {
+  if settings.problem() is some(problem) { fail problem }
+
+  (width, inks) = (settings.width, settings.inks)
+  weave = Weave(settings.nozzles, settings.pitch, settings.overlap)
+  rosters = List.filled_by(inks, ink => Roster(weave, settings.blockages(ink)))
+  Job {
+    dither: Dither(Drops(settings.drop_volumes, settings.ink_limit), width, inks),
+    band: Band(weave, rosters, width),
+    amounts: List.filled(width * inks, 0),
+    sizes: List.filled(width * inks, 0),
+  }
+}
+
+// Says whether a working nozzle of each ink passes over every row, so that no drop can be
+// unprintable. Ask before printing: if not, another overlap may get around the blocked nozzles.
+export fn Job.can_print_every_row(self) -> Bool { @band.can_print_every_row() }
+
+// Takes the banner's next amounts: each ink of the first pixel, then each of the second, and so on,
+// row after row. 0 is no ink, and `solid` is the largest drop. A chunk may end anywhere, even
+// inside a pixel. Each pass goes to `emit` as soon as its rows have arrived. `emit` mustn't use
+// this job.
+export fn Job.push(edit self, amounts: [u16], emit: fn(Output)) fails Refusal {
+  if @is_finished { fail :finished }
+
+  var at = 0
+  while at < amounts.size {
+    count = min(amounts.size - at, @amounts.size - @filled)
+    @amounts[@filled..@filled + count].copy_from(amounts[at..at + count])
+    @filled += count
+    at += count
+    if @filled < @amounts.size { break }
+
+    @dither.plan_row(@band.rows, @amounts, edit @sizes)
+    @band.add_row(@sizes, emit)
+    @filled = 0
+  }
+}
+
+// Ends the banner, and emits the passes that its last rows still need.
+export fn Job.finish(edit self, emit: fn(Output)) fails Refusal {
+  if @is_finished { fail :finished }
+  if @filled > 0 { fail :partial_row }
+
+  @is_finished = true
+  @band.finish(emit)
+}

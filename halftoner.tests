@@ -1,0 +1,112 @@
+import random
+import ./drops { solid }
+import ./paper { Paper }
+import ./plain
+import ./setup { Nozzle }
+
+const three_sizes: [u16; 3] = [16_000, 36_000, solid]
+
+fn small_printer() -> Settings {
+  Settings {
+    width: 5,
+    inks: 2,
+    drop_volumes: three_sizes,
+    ink_limit: 2 * solid,
+    nozzles: 4,
+    pitch: 2,
+    overlap: 2,
+    blocked: [],
+  }
+}
+
+// Pushes the amounts in chunks whose sizes `next_chunk` chooses.
+fn print(settings: Settings, amounts: [u16], next_chunk: fn() -> Int) -> Paper {
+  var job = Job.new(settings), paper = Paper {}, at = 0
+  while at < amounts.size {
+    end = min(amounts.size, at + next_chunk())
+    job.push(amounts[at..end], output => paper.receive(settings, output))
+    at = end
+  }
+
+  job.finish(output => paper.receive(settings, output))
+  expect paper.reported.is_empty() or not job.can_print_every_row()
+  paper
+}
+
+test "bad settings are refused" {
+  expect Job.new(Settings { ..small_printer(), overlap: 5 }) fails :overlap
+  expect BadSettings.overlap.explain() == "the overlap has to be from 1 to the number of nozzles"
+}
+
+test "a job knows beforehand whether blocked nozzles can cost it drops" {
+  (number, is_covered) = each((1, true), (2, false))
+  blocked = [Nozzle { ink: 1, number: 0 }, Nozzle { ink: 1, number }]
+  expect Job.new(Settings { ..small_printer(), blocked }).can_print_every_row() == is_covered
+}
+
+test "a pass is emitted as soon as its last row is complete" {
+  var job = Job.new(small_printer()), passes = 0
+  job.push([solid; 9], _ => { passes += 1 })
+  expect passes == 0
+  job.push([solid], _ => { passes += 1 })
+  expect passes == 1
+}
+
+test "a banner can't end inside a row, but can go on after trying to" {
+  settings = small_printer()
+  var job = Job.new(settings), paper = Paper {}
+  job.push([solid; 13], output => paper.receive(settings, output))
+  expect job.finish(output => paper.receive(settings, output)) fails :partial_row
+  job.push([solid; 7], output => paper.receive(settings, output))
+  job.finish(output => paper.receive(settings, output))
+  expect paper == print(settings, [solid; 20], () => 20) and paper.printed.size == 20
+}
+
+test "a finished job takes nothing more" {
+  var job = Job.new(small_printer()), outputs = 0
+  job.finish(_ => { outputs += 1 })
+  expect job.push([solid; 10], _ => { outputs += 1 }) fails :finished
+  expect job.finish(_ => { outputs += 1 }) fails :finished
+  expect outputs == 0 and Refusal.finished.explain() == "the banner is already finished"
+}
+
+test "any banner on any printer keeps the rules, however it's cut into chunks" (seed: u32) {
+  var rng = random.new(seed)
+  (width, inks, nozzles) = (1 + rng.below(13), 1 + rng.below(7), 1 + rng.below(9))
+  drop_volumes = three_sizes[rng.below(3)..]
+  blocked = List.filled_by(rng.below(inks * nozzles), _ => {
+    Nozzle { ink: rng.below(inks), number: rng.below(nozzles) }
+  })
+
+  settings = Settings {
+    width,
+    inks,
+    drop_volumes,
+    ink_limit: drop_volumes[0] + rng.below(inks * solid),
+    nozzles,
+    pitch: 1 + rng.below(4),
+    overlap: 1 + rng.below(nozzles),
+    blocked,
+  }
+
+  picture = List.filled_by(rng.below(40), _ => List.filled_by(width, _ => {
+    is_white = rng.below(4) == 0
+    List.filled_by(inks, _ => if is_white { 0 } else { [solid, rng.below(solid)][rng.below(2)] })
+  }))
+
+  amounts = picture.flat_map(row => row.flat_map(pixel => pixel.map(amount => u16(amount))))
+  paper = print(settings, amounts, () => amounts.size)
+  volumes = drop_volumes.map(volume => Int(volume))
+  paper.expect_plan(plain.plan(picture, volumes, settings.ink_limit))
+
+  var wet = Map<(Int, Int), Int>()
+  for (y, x, ink), size in paper.printed {
+    expect picture[y][x][ink] > 0
+    wet.get_or_insert((y, x), 0) += volumes[size - 1]
+  }
+
+  expect wet.values().all(total => total <= settings.ink_limit)
+
+  longest = [1, inks + 1, 3 * width * inks][rng.below(3)]
+  expect print(settings, amounts, () => rng.below(longest + 1)) == paper
+}
