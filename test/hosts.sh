@@ -1,0 +1,21 @@
+#!/bin/sh
+# Builds the library for C, and runs its callers. It runs in the package's folder.
+set -eu
+
+stet build --lib c halftoner.stet -o dist/c
+for name in demo; do
+  cc -O2 -Wall -Wextra -Werror -iquote dist/c "hosts/c/$name.c" dist/c/halftoner_rt.c \
+    dist/c/libhalftoner.a -pthread -lm -o "dist/$name"
+done
+
+# Any overlap gets around the demo's blocked nozzles, so the paper comes out the same.
+dist/demo 2 > dist/two.ppm 2> dist/two.log
+dist/demo 4 > dist/four.ppm 2> dist/four.log
+cmp dist/two.ppm dist/four.ppm
+grep -q ' 0 unprintable' dist/four.log
+
+# With no overlap, what's missing from the paper is reported.
+dist/demo 1 > dist/one.ppm 2> dist/one.log
+grep -q 'some rows have no working nozzle' dist/one.log
+planned=$(awk '{ print $3 }' dist/four.log)
+awk -v planned="$planned" 'END { exit !($6 > 0 && $3 + $6 == planned) }' dist/one.log
