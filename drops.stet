@@ -18,7 +18,12 @@ const out_of_reach = solid + 1
 type Volume = Int where 0 <= it <= out_of_reach
 
 // The drops that a head can fire, and how much ink the paper can take on one pixel.
-pub type Drops { volumes: [Volume; max_drop_sizes + 2], pub readonly limit: Size }
+pub type Drops {
+  volumes: [Volume; max_drop_sizes + 2],
+  pub readonly limit: Size,
+  // The widest gap between two sizes. Ordinary rounding can leave a debt of about this much.
+  slack: Volume,
+}
 
 pub fn are_valid_volumes(volumes: [u16]) -> Bool {
   1 <= volumes.size <= max_drop_sizes
@@ -32,8 +37,13 @@ pub fn Drops.new(volumes: [u16], limit: Size) -> Drops {
 
   var by_size: [Volume; max_drop_sizes + 2] = [out_of_reach; max_drop_sizes + 2]
   by_size[0] = 0
-  for at, volume in volumes { by_size[at + 1] = volume }
-  Drops { volumes: by_size, limit }
+  var slack: Volume = 0
+  for at, volume in volumes {
+    by_size[at + 1] = volume
+    slack = max(slack, volume - by_size[at])
+  }
+
+  Drops { volumes: by_size, limit, slack }
 }
 
 pub fn Drops.volume(self, size: DropSize) -> Int { @volumes[size] }
@@ -51,7 +61,7 @@ fn Drops.step_above(self, size: DropSize) -> Int { @volumes[size + 1] - @volumes
 // Whole drops can't always add up to the limit, so a dark area can owe more with every pixel.
 // Aiming lower as the debt grows lightens all of its inks alike. Capping each ink's error instead
 // would starve the weaker inks, and change the hue.
-fn Drops.budget(self, debt: Int) -> Int { (@limit + solid - debt).clamp(0, @limit) }
+fn Drops.budget(self, debt: Int) -> Int { (@limit + @slack - debt).clamp(0, @limit) }
 
 // Chooses a size for each ink of a pixel. Each amount is scaled to fit the limit, and rounded down
 // to a drop size. Then those that are over their threshold go up one size, if there's room.

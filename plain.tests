@@ -34,7 +34,8 @@ fn plan_pixel(
   volumes: [Int],
   limit: Int,
 ) -> List<(Int, Int)> {
-  budget = max(0, limit - max(0, owed.sum() - 65_535))
+  widest_gap = List.filled_by(volumes.size - 1, at => volumes[at + 1] - volumes[at]).max() else 0
+  budget = max(0, limit - max(0, owed.sum() - widest_gap))
   total = amounts.sum()
   targets = amounts.map(amount => if total > budget { amount * budget / total } else { amount })
   var sizes = targets.map(target => volumes.count(volume => volume <= target) - 1)
