@@ -3,10 +3,12 @@
 set -eu
 
 stet build --lib c halftoner.stet -o dist/c
-for name in demo; do
+for name in demo tests timing; do
   cc -O2 -Wall -Wextra -Werror -iquote dist/c "hosts/c/$name.c" dist/c/halftoner_rt.c \
     dist/c/libhalftoner.a -pthread -lm -o "dist/$name"
 done
+
+dist/tests
 
 # Any overlap gets around the demo's blocked nozzles, so the paper comes out the same.
 dist/demo 2 > dist/two.ppm 2> dist/two.log

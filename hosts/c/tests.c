@@ -1,0 +1,179 @@
+// Tests the built library from C, at real sizes and at the ends of each setting's range.
+#include "halftoner.h"
+
+#include <stdio.h>
+#include <stdlib.h>
+
+#define EXPECT(condition)                                                 \
+  do {                                                                    \
+    if (!(condition)) {                                                   \
+      fprintf(stderr, "%s:%d: failed: %s\n", __FILE__, __LINE__, #condition); \
+      exit(1);                                                            \
+    }                                                                     \
+  } while (0)
+
+static const uint16_t volumes[] = {0, 16000, 36000, halftoner_solid};
+
+static uint64_t mix(uint64_t n) {
+  n = (n ^ n >> 31) * 0x9E3779B97F4A7C15;
+  n = (n ^ n >> 29) * 0xBF58476D1CE4E5B9;
+  return n ^ n >> 32;
+}
+
+// Runs of white, pale noise, dark noise and solid, by the amount's place in the banner.
+static uint16_t amount_at(int64_t inks, int64_t at) {
+  switch (mix(at / inks / 37 + 1) % 4) {
+  case 0: return 0;
+  case 1: return mix(at) % 9000;
+  case 2: return mix(at);
+  default: return halftoner_solid;
+  }
+}
+
+typedef struct {
+  const halftoner_Settings *settings;
+  int64_t rows, position, printed, lost;
+  uint64_t hash;  // Of each drop's place and size, in any order.
+} Tally;
+
+static int size_at(const uint8_t *line, int64_t x) { return line[x / 4] >> (6 - 2 * (x % 4)) & 3; }
+
+static int64_t add_line(Tally *tally, int64_t row, int64_t ink, const uint8_t *line, int64_t bytes) {
+  const halftoner_Settings *settings = tally->settings;
+  int64_t count = 0;
+  for (int64_t x = 0; x < 4 * bytes; x++) {
+    int size = size_at(line, x);
+    if (size == 0) continue;
+    int64_t at = (row * settings->width + x) * settings->inks + ink;
+    EXPECT(0 <= row && row < tally->rows && x < settings->width);
+    EXPECT(amount_at(settings->inks, at) > 0);
+    tally->hash += mix(4 * at + size);
+    count++;
+  }
+  return count;
+}
+
+static void receive(void *context, const halftoner_Output *output) {
+  Tally *tally = context;
+  const halftoner_Settings *settings = tally->settings;
+  if (output->kind == halftoner_Output_unprintable) {
+    const halftoner_Unprintable *loss = &output->unprintable;
+    EXPECT(add_line(tally, loss->row, loss->ink, loss->line.data, loss->line.size) == loss->drops);
+    tally->lost += loss->drops;
+    return;
+  }
+
+  const halftoner_Pass *pass = &output->pass;
+  int64_t bytes = pass->bytes_per_line;
+  tally->position += pass->advance;
+  for (int64_t ink = 0; ink < settings->inks && !pass->is_blank; ink++) {
+    for (int64_t nozzle = 0; nozzle < settings->nozzles; nozzle++) {
+      const uint8_t *line = pass->lines.data + (ink * settings->nozzles + nozzle) * bytes;
+      int64_t count = add_line(tally, tally->position - nozzle * settings->pitch, ink, line, bytes);
+      tally->printed += count;
+      for (size_t at = 0; at < settings->blocked.size; at++) {
+        halftoner_Nozzle blocked = settings->blocked.data[at];
+        EXPECT(count == 0 || blocked.ink != ink || blocked.number != nozzle);
+      }
+    }
+  }
+
+  // With one nozzle, a pass has all the ink of its row.
+  for (int64_t x = 0; x < settings->width && settings->nozzles == 1; x++) {
+    int64_t wet = 0;
+    for (int64_t ink = 0; ink < settings->inks; ink++) {
+      wet += volumes[size_at(pass->lines.data + ink * bytes, x)];
+    }
+    EXPECT(wet <= settings->ink_limit);
+  }
+}
+
+static long allocations, releases;
+static void *allocate(size_t size) { return allocations++, malloc(size); }
+static void *allocate_zeros(size_t size) { return allocations++, calloc(1, size); }
+static void *resize(void *block, size_t size) { return allocations++, releases += !!block, realloc(block, size); }
+static void release(void *block) { releases++, free(block); }
+
+static Tally print(const halftoner_Settings *settings, int64_t rows, int64_t longest_chunk) {
+  Tally tally = {.settings = settings, .rows = rows};
+  halftoner_JobOrBadSettings made = halftoner_Job_new(settings);
+  EXPECT(made.kind == halftoner_JobOrBadSettings_ok);
+  long allocations_at_start = allocations;
+
+  uint16_t *chunk = malloc(longest_chunk * sizeof *chunk);
+  int64_t total = rows * settings->width * settings->inks;
+  for (int64_t at = 0; at < total;) {
+    size_t size = 0, wanted = 1 + mix(at) % longest_chunk;
+    while (size < wanted && at < total) chunk[size++] = amount_at(settings->inks, at++);
+    halftoner_U16Slice amounts = {chunk, size};
+    EXPECT(halftoner_Job_push(&made.ok, amounts, receive, &tally).kind == halftoner_NothingOrRefusal_ok);
+  }
+  free(chunk);
+
+  EXPECT(halftoner_Job_finish(&made.ok, receive, &tally).kind == halftoner_NothingOrRefusal_ok);
+  EXPECT(allocations == allocations_at_start);
+  EXPECT(halftoner_Job_can_print_every_row(&made.ok) == (tally.lost == 0));
+  halftoner_drop_Job(&made.ok);
+  EXPECT(allocations > 0 && releases == allocations);
+  return tally;
+}
+
+static halftoner_Settings head(int64_t width, int64_t inks, int64_t nozzles, int64_t pitch, int64_t overlap) {
+  return (halftoner_Settings){
+      .width = width,
+      .inks = inks,
+      .drop_volumes = {volumes + 1, 3},
+      .ink_limit = inks * 40000,
+      .nozzles = nozzles,
+      .pitch = pitch,
+      .overlap = overlap,
+  };
+}
+
+// Expects the drops that a head with one nozzle prints from other chunks. Returns how many were lost.
+static int64_t compare(halftoner_Settings settings, int64_t rows) {
+  halftoner_Settings simplest = head(settings.width, settings.inks, 1, 1, 1);
+  Tally plan = print(&simplest, rows, 7), woven = print(&settings, rows, 300000);
+  EXPECT(plan.printed > 0 && woven.printed + woven.lost == plan.printed && woven.hash == plan.hash);
+  return woven.lost;
+}
+
+static void test_real_heads(void) {
+  static const halftoner_Nozzle blocked[] = {{0, 0}, {1, 359}, {3, 17}, {3, 107}, {3, 197}, {3, 287}};
+  halftoner_Settings settings = head(2001, 4, 360, 4, 4);
+  settings.blocked = (halftoner_NozzleSlice){blocked, 5};
+  EXPECT(compare(settings, 3000) == 0);
+
+  settings.blocked.size = 6;  // The last four are a whole team.
+  EXPECT(compare(settings, 3000) > 0);
+  settings.overlap = 7;
+  EXPECT(compare(settings, 3000) == 0);
+
+  for (int inks = 1; inks <= 12; inks++) EXPECT(compare(head(203, inks, 180, 8, 6), 1500) == 0);
+}
+
+static void test_largest_settings(void) {
+  EXPECT(compare(head(halftoner_max_width, 1, 2, 1, 2), 2) == 0);
+  EXPECT(compare(head(50, halftoner_max_inks, 8, 2, 2), 100) == 0);
+  EXPECT(compare(head(5, 1, halftoner_max_nozzles, 2, 3), 140000) == 0);
+  EXPECT(compare(head(5, 1, 4, halftoner_max_pitch, 2), 270000) == 0);
+  EXPECT(compare(head(5, 1, 2000, 1, 2000), 2500) == 0);
+}
+
+static void test_errors(void) {
+  halftoner_Settings settings = {0};
+  halftoner_JobOrBadSettings made = halftoner_Job_new(&settings);
+  EXPECT(made.kind == halftoner_JobOrBadSettings_failed && made.failed == halftoner_BadSettings_width);
+
+  settings = head(45000, 4, 360, 4, 4);
+  halftoner_Heap heap = {.limit = 1 << 20};
+  EXPECT(halftoner_TRY(&heap, made = halftoner_Job_new(&settings)) == halftoner_OUT_OF_MEMORY);
+}
+
+int main(void) {
+  static const halftoner_Allocator counting = {allocate, allocate_zeros, resize, release};
+  halftoner_use_allocator(&counting);
+  test_real_heads();
+  test_largest_settings();
+  test_errors();
+}
