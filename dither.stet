@@ -1,31 +1,35 @@
 // Turns rows of amounts into rows of drop sizes, and spreads each pixel's rounding error to its
 // neighbors by Floyd and Steinberg's weights.
-import ./drops { DropSize, Drops, max_inks }
+import ./drops { DropSize, Drops, Error, max_inks }
 
 // A row has the inks of its first pixel, then those of its second, and so on.
 pub type Dither {
   drops: Drops,
   width: Size,
   inks: Size,
-  // What each pixel of the last row left over, with a pixel of zeros at each end.
-  errors: List<i32>,
-  // What the row above passes down to each pixel, in sixteenths.
-  inherited: List<i32>,
-  needs: List<i32>,
-  pixel_errors: List<i32>,
+  // What each pixel of the last row left over, in `lanes_for(inks)` places each, with a pixel of
+  // zeros at each end.
+  errors: List<Error>,
+}
+
+fn lanes_for(inks: Size) -> Size {
+  if inks <= 4 { 4 } else if inks <= 8 { 8 } else { 16 }
 }
 
 pub fn Dither.new(drops: Drops, width: Size, inks: Size) -> Dither {
   require 1 <= inks <= max_inks
 
-  Dither {
-    drops,
-    width,
-    inks,
-    errors: List.filled((width + 2) * inks, 0),
-    inherited: List.filled(width * inks, 0),
-    needs: List.filled(inks, 0),
-    pixel_errors: List.filled(inks, 0),
+  Dither { drops, width, inks, errors: List.filled((width + 2) * lanes_for(inks), 0) }
+}
+
+// Plans row `y`. Rows have to come in order, from 0.
+pub fn Dither.plan_row(edit self, y: Size, amounts: [u16], edit sizes: [DropSize]) {
+  require amounts.size == @width * @inks, sizes.size == amounts.size
+
+  match lanes_for(@inks) {
+    4 => @diffuse<4>(y, amounts, edit sizes)
+    8 => @diffuse<8>(y, amounts, edit sizes)
+    else => @diffuse<16>(y, amounts, edit sizes)
   }
 }
 
@@ -34,38 +38,55 @@ pub fn Dither.new(drops: Drops, width: Size, inks: Size) -> Dither {
 const noise_per_column: u32 = 0xC13F_A9A9
 const noise_per_row: u32 = 0x91E1_0DA5
 
-// Plans row `y`. Rows have to come in order, from 0.
-pub fn Dither.plan_row(edit self, y: Size, amounts: [u16], edit sizes: [DropSize]) {
-  require amounts.size == @width * @inks, sizes.size == amounts.size
+simd fn Dither.diffuse<lanes>(edit self, y: Size, amounts: [u16], edit sizes: [DropSize]) {
+  require @inks <= lanes
+
+  (drops, inks, width) = (@drops, @inks, @width)
 
   // Rows run in turn to the right and to the left, so that errors don't drift to one side.
-  is_rightward = y % 2 == 0
-  inks = @inks
-  (left, right) = (@errors[..amounts.size], @errors[2 * inks..])
-  above = @errors[inks..inks + amounts.size]
-  if is_rightward {
-    inherit(left, above, right, edit @inherited)
-  } else {
-    inherit(right, above, left, edit @inherited)
-  }
+  direction = if y % 2 == 0 { 1 } else { -1 }
 
-  @pixel_errors.fill(0)
-  for done in 0..@width {
-    x = if is_rightward { done } else { @width - 1 - done }
-    (from, to) = (x * inks, (x + 1) * inks)
-    for ink in 0..inks {
-      @pixel_errors[ink] = (7 * @pixel_errors[ink] + @inherited[from + ink] + 8) >> 4
+  // The errors of the last pixel, and of the one above it, which it has overwritten.
+  var last: [Error; lanes] = [0; lanes], above_last: [Error; lanes] = [0; lanes]
+  for done in 0..width {
+    x = if direction == 1 { done } else { width - 1 - done }
+    above = load<lanes>(@errors, x + 1)
+    above_next = load<lanes>(@errors, x + 1 + direction)
+    var errors: [Error; lanes] = [0; lanes]
+    for ink in 0..lanes {
+      errors[ink] =
+        (7 * last[ink] + (3 * above_last[ink] + 5 * above[ink] + above_next[ink] + 8)) >> 4
     }
 
     noise = u32.wrap(x) *% noise_per_column +% u32.wrap(y) *% noise_per_row
-    @drops.choose(amounts[from..to], noise, edit @pixel_errors, edit @needs, edit sizes[from..to])
-    @errors[from + inks..to + inks].copy_from(@pixel_errors)
+    choice = drops.choose(spread<lanes>(amounts, x * inks, inks), errors, noise)
+    for ink in 0..inks { sizes[x * inks + ink] = choice.sizes[ink] }
+    last = choice.errors
+
+    edit place = @errors[(x + 1) * lanes..(x + 2) * lanes]
+    for ink in 0..lanes { place[ink] = last[ink] }
+    above_last = above
   }
 }
 
-// `behind` and `ahead` are the row above, as seen in the direction of the new row.
-simd fn inherit(behind: [i32], above: [i32], ahead: [i32], edit inherited: [i32]) {
-  require behind.size == above.size, ahead.size == above.size, inherited.size == above.size
+inline fn load<lanes>(errors: [Error], pixel: Size) -> [Error; lanes] {
+  place = errors[pixel * lanes..(pixel + 1) * lanes]
+  var loaded: [Error; lanes] = [0; lanes]
+  for ink in 0..lanes { loaded[ink] = place[ink] }
+  loaded
+}
 
-  for at in 0..above.size { inherited[at] = 3 * behind[at] + 5 * above[at] + ahead[at] }
+// Puts the pixel that starts at `from` in a vector.
+inline fn spread<lanes>(amounts: [u16], from: Size, inks: Size) -> [u16; lanes] {
+  var pixel = [u16(0); lanes]
+  if from + lanes <= amounts.size {
+    for ink in 0..lanes { pixel[ink] = amounts[from + ink] }
+    for ink in 0..lanes {
+      pixel[ink] = if ink < inks { pixel[ink] } else { 0 }
+    }
+  } else {
+    for ink in 0..inks { pixel[ink] = amounts[from + ink] }
+  }
+
+  pixel
 }

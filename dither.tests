@@ -62,8 +62,9 @@ test "errors stay small in a long area that can never get the ink that it asks f
 }
 
 type Few = Int where 1 <= it <= 9
+type Inks = Int where 1 <= it <= max_inks
 
-test "the drops are those of the plain version" (seed: u32, width: Few, inks: Few, rows: Few) {
+test "the drops are those of the plain version" (seed: u32, width: Few, inks: Inks, rows: Few) {
   var rng = random.new(seed)
   volumes = three_sizes[rng.below(3)..]
   limit = volumes[0] + rng.below(inks * solid)

@@ -6,8 +6,8 @@ export const solid = 65_535
 // A pass has two bits for each pixel, and one of their values means no drop.
 export const max_drop_sizes = 3
 
-// Up to this many inks, a pixel's rounding errors fit in 32 bits.
-export const max_inks = 255
+// A pixel's inks are worked on side by side, in one or two vectors. An ICC profile has at most 15.
+export const max_inks = 16
 
 // 0 is no drop, and 1 is the smallest.
 pub type DropSize = u8 where it <= max_drop_sizes
@@ -15,15 +15,23 @@ pub type DropSize = u8 where it <= max_drop_sizes
 // Fills the places of the sizes that a head doesn't have. No amount reaches it.
 const out_of_reach = solid + 1
 
-type Volume = Int where 0 <= it <= out_of_reach
+type Amount = i32 where 0 <= it <= solid
+type Volume = i32 where 0 <= it <= out_of_reach
+
+// Ink that's owed, or was overpaid. An ink never overpays by more than a drop, and `budget` stops a
+// pixel's debt at about the limit, so an error stays under half of this.
+const max_error = 1 << 23
+pub type Error = i32 where -max_error <= it <= max_error
 
 // The drops that a head can fire, and how much ink the paper can take on one pixel.
 pub type Drops {
-  volumes: [Volume; max_drop_sizes + 2],
+  small: Volume,
+  medium: Volume,
+  large: Volume,
   pub readonly limit: Size,
   // The widest gap between two sizes. Ordinary rounding can leave a debt of about this much.
   slack: Volume,
-}
+} where 0 < small <= medium <= large
 
 pub fn are_valid_volumes(volumes: [u16]) -> Bool {
   1 <= volumes.size <= max_drop_sizes
@@ -35,96 +43,114 @@ pub fn are_valid_volumes(volumes: [u16]) -> Bool {
 pub fn Drops.new(volumes: [u16], limit: Size) -> Drops {
   require are_valid_volumes(volumes)
 
-  var by_size: [Volume; max_drop_sizes + 2] = [out_of_reach; max_drop_sizes + 2]
-  by_size[0] = 0
-  var slack: Volume = 0
-  for at, volume in volumes {
-    by_size[at + 1] = volume
-    slack = max(slack, volume - by_size[at])
-  }
-
-  Drops { volumes: by_size, limit, slack }
+  small = i32(volumes[0])
+  medium = if volumes.size >= 2 { i32(volumes[1]) } else { out_of_reach }
+  large = if volumes.size >= 3 { i32(volumes[2]) } else { out_of_reach }
+  Drops { small, medium, large, limit, slack: max(small, max(medium - small, large - medium)) }
 }
 
-pub fn Drops.volume(self, size: DropSize) -> Int { @volumes[size] }
-
-// The largest size that holds no more than this amount.
-fn Drops.size_below(self, amount: Int) -> DropSize {
-  u8(amount >= @volumes[1]) + u8(amount >= @volumes[2]) + u8(amount >= @volumes[3])
-}
-
-// How much more the next size holds.
-fn Drops.step_above(self, size: DropSize) -> Int { @volumes[size + 1] - @volumes[size] }
+pub fn Drops.volume(self, size: DropSize) -> Int { [0, @small, @medium, @large][size] }
 
 // How much ink a pixel may aim for, when its neighbors have left it `debt` to make up.
 //
 // Whole drops can't always add up to the limit, so a dark area can owe more with every pixel.
 // Aiming lower as the debt grows lightens all of its inks alike. Capping each ink's error instead
 // would starve the weaker inks, and change the hue.
-fn Drops.budget(self, debt: Int) -> Int { (@limit + @slack - debt).clamp(0, @limit) }
+inline fn Drops.budget(self, debt: i32) -> Size { (@limit + @slack - debt).clamp(0, @limit) }
 
-// Chooses a size for each ink of a pixel. Each amount is scaled to fit the limit, and rounded down
-// to a drop size. Then those that are over their threshold go up one size, if there's room.
+// A pixel's drops, and the errors that it leaves to its neighbors.
+pub data Choice<lanes> { sizes: [DropSize; lanes], errors: [Error; lanes] }
+
+// Chooses a size for each ink of a pixel. The amounts are scaled to fit the limit, and each is
+// rounded to the size just below or just above it, by a threshold that `noise` sets. While the
+// drops come to more than the limit, the ink that was least over its threshold goes back down.
 //
-// `errors` has what the neighbors left for each ink to make up, and gets what this pixel leaves.
-// `noise` sets the thresholds, and `needs` is scratch space.
-pub fn Drops.choose(
+// `errors` has what the neighbors left for each ink to make up. Each array is a vector with an ink
+// in each lane, and each loop is a few instructions, so merging loops can make this slower.
+pub inline fn Drops.choose<lanes>(
   self,
-  amounts: [u16],
+  amounts: [u16; lanes],
+  errors: [Error; lanes],
   noise: u32,
-  edit errors: [i32],
-  edit needs: [i32],
-  edit sizes: [DropSize],
-) {
-  require amounts.size <= max_inks
-  require errors.size == amounts.size, needs.size == amounts.size, sizes.size == amounts.size
+) -> Choice<lanes> {
+  var targets: [Amount; lanes] = [0; lanes], owed = errors
+  for ink in 0..lanes { targets[ink] = amounts[ink] }
 
-  var total = 0, debt = 0
-  for ink, amount in amounts {
-    // An error stops where its ink does, so it can't cross white and show up on the other side.
-    if amount == 0 { errors[ink] = 0 }
-    total += amount
-    debt += errors[ink]
+  // An error stops where its ink does, so it can't cross white and show up on the other side.
+  for ink in 0..lanes {
+    owed[ink] = if targets[ink] == 0 { 0 } else { owed[ink] }
   }
 
-  budget = @budget(debt)
-  var room: Int = @limit
-  for ink, amount in amounts {
-    target = if total > budget { Int(amount) * budget / total } else { Int(amount) }
-    size = @size_below(target)
-    rest = target - @volumes[size]
-    sizes[ink] = size
-    room -= @volumes[size]
-    errors[ink] += i32(rest)
-    needs[ink] = if rest == 0 { 0 } else { errors[ink] - threshold(noise, ink, @step_above(size)) }
+  var debt: i32 = 0
+  for ink in 0..lanes { debt += owed[ink] }
+  scale_to_fit(edit targets, @budget(debt))
+
+  var below: [Volume; lanes] = [0; lanes], laid: [Volume; lanes] = [0; lanes]
+  var needs = [i32(0); lanes]
+  for ink in 0..lanes {
+    target = targets[ink]
+    (low, high) = @volumes_around(target)
+    need = target + owed[ink] - threshold(low, high, noise, ink)
+    is_raised = (target > low) & (need > 0)
+    below[ink] = low
+    laid[ink] = if is_raised { high } else { low }
+    needs[ink] = if is_raised { need * max_inks - i32(ink) } else { no_need }
   }
 
-  while neediest(needs) is some(ink) {
-    needs[ink] = 0
-    step = @step_above(sizes[ink])
-    if step <= room {
-      sizes[ink] += 1
-      room -= step
-      errors[ink] -= i32(step)
+  while total(laid) > @limit {
+    var least = no_need
+    for ink in 0..lanes { least = min(least, needs[ink]) }
+    for ink in 0..lanes {
+      laid[ink] = if needs[ink] == least { below[ink] } else { laid[ink] }
+    }
+
+    for ink in 0..lanes {
+      needs[ink] = if needs[ink] == least { no_need } else { needs[ink] }
     }
   }
+
+  var choice = Choice<lanes> { sizes: [0; lanes], errors: [0; lanes] }
+  for ink in 0..lanes { choice.sizes[ink] = @size_of(laid[ink]) }
+  for ink in 0..lanes { choice.errors[ink] = targets[ink] + owed[ink] - laid[ink] }
+  choice
+}
+
+const no_need: i32 = i32.max_value()
+
+inline fn total<lanes>(volumes: [Volume; lanes]) -> i32 {
+  var sum: i32 = 0
+  for ink in 0..lanes { sum += volumes[ink] }
+  sum
+}
+
+inline fn scale_to_fit<lanes>(edit amounts: [Amount; lanes], budget: Size) {
+  var asked: i32 = 0
+  for ink in 0..lanes { asked += amounts[ink] }
+  if asked <= budget { return }
+
+  scale = u32((budget << 16) / asked)
+  for ink in 0..lanes { amounts[ink] = i32((u32(amounts[ink]) * scale) >> 16) }
+}
+
+// The largest volume that's no more than the amount, and the next one.
+inline fn Drops.volumes_around(self, amount: Amount) -> (Volume, Volume) {
+  var low: Volume = 0, high = @small
+  if amount >= @small { (low, high) = (@small, @medium) }
+  if amount >= @medium { (low, high) = (@medium, @large) }
+  if amount >= @large { (low, high) = (@large, out_of_reach) }
+  (low, high)
+}
+
+inline fn Drops.size_of(self, volume: Volume) -> DropSize {
+  u8(i32(volume >= @small) + i32(volume >= @medium) + i32(volume >= @large))
 }
 
 // The golden ratio, in 32 bits. It keeps the thresholds of a pixel's inks far apart, so that their
 // drops tend to land side by side and not on top of each other.
 const noise_per_ink: u32 = 0x9E37_79B9
 
-// A point from 0 to just under `step`.
-fn threshold(noise: u32, ink: Int, step: Int) -> i32 {
-  i32((Int(noise +% u32(ink) *% noise_per_ink) * step) >> 32)
-}
-
-// The first ink with the greatest need, if any is above 0.
-fn neediest(needs: [i32]) -> Int? {
-  var found: Int? = none, greatest: i32 = 0
-  for ink, need in needs {
-    if need > greatest { (found, greatest) = (ink, need) }
-  }
-
-  found
+// A point from `low` to just under `high`.
+inline fn threshold(low: Volume, high: Volume, noise: u32, ink: Size) -> i32 {
+  fraction = (noise +% u32.wrap(ink) *% noise_per_ink) >> 16
+  low + i32((fraction * u32(high - low)) >> 16)
 }

@@ -37,20 +37,23 @@ fn plan_pixel(
   widest_gap = List.filled_by(volumes.size - 1, at => volumes[at + 1] - volumes[at]).max() else 0
   budget = max(0, limit - max(0, owed.sum() - widest_gap))
   total = amounts.sum()
-  targets = amounts.map(amount => if total > budget { amount * budget / total } else { amount })
+  scale = if total > budget { budget * 65_536 / total } else { 65_536 }
+  targets = amounts.map(amount => amount * scale / 65_536)
   var sizes = targets.map(target => volumes.count(volume => volume <= target) - 1)
 
-  var bids = List<(Int, Int)>()
+  var raised = List<(Int, Int)>()
   for ink, target in targets {
     below = volumes[sizes[ink]]
     if target == below { continue }
     noise = (x * 0xC13F_A9A9 + y * 0x91E1_0DA5 + ink * 0x9E37_79B9) % (1 << 32)
-    threshold = below + (volumes[sizes[ink] + 1] - below) * noise / (1 << 32)
-    if target + owed[ink] > threshold { bids.push((threshold - target - owed[ink], ink)) }
+    threshold = below + (volumes[sizes[ink] + 1] - below) * (noise / 65_536) / 65_536
+    if target + owed[ink] > threshold {
+      sizes[ink] += 1
+      raised.push((target + owed[ink] - threshold, ink))
+    }
   }
 
-  for (_, ink) in bids.sorted() {
-    sizes[ink] += 1
+  for (_, ink) in raised.sorted_by(((need, ink)) => (need, -ink)) {
     if sizes.sum(size => volumes[size]) > limit { sizes[ink] -= 1 }
   }
 

@@ -34,7 +34,7 @@ pub data Settings {
 
 pub table BadSettings | message: Str {
   width               | "the width has to be from 1 to 16,777,216 pixels"
-  inks                | "there have to be from 1 to 255 inks"
+  inks                | "there have to be from 1 to 16 inks"
   drop_volumes        | "there have to be 1 to 3 drop volumes, rising from above 0 to 65,535"
   ink_limit           | "the ink limit has to allow at least the smallest drop"
   nozzles             | "each ink has to have from 1 to 65,535 nozzles"

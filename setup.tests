@@ -16,7 +16,7 @@ fn usual() -> Settings {
 test "each setting is accepted at both ends of its range" {
   least = Settings { ..usual(), width: 1, inks: 1, nozzles: 1, pitch: 1, overlap: 1 }
   expect Settings { ..least, ink_limit: 20_000 }.problem() is none
-  expect Settings { ..least, width: 16_777_216, inks: 255 }.problem() is none
+  expect Settings { ..least, width: 16_777_216, inks: 16 }.problem() is none
   expect Settings { ..least, nozzles: 65_535, pitch: 65_535, overlap: 65_535 }.problem() is none
   expect Settings { ..least, ink_limit: Int.max_value() }.problem() is none
 }
@@ -24,7 +24,7 @@ test "each setting is accepted at both ends of its range" {
 test "a setting that's out of range is named" {
   low = each(0, -1, Int.min_value())
   expect Settings { ..usual(), width: each(low, 16_777_217) }.problem() == :width
-  expect Settings { ..usual(), inks: each(low, 256) }.problem() == :inks
+  expect Settings { ..usual(), inks: each(low, 17) }.problem() == :inks
   expect Settings { ..usual(), drop_volumes: [] }.problem() == :drop_volumes
   expect Settings { ..usual(), ink_limit: each(low, 19_999) }.problem() == :ink_limit
   expect Settings { ..usual(), nozzles: each(low, 65_536) }.problem() == :nozzles
@@ -38,7 +38,7 @@ test "a blocked nozzle has to be on the head" {
 }
 
 test "the largest of everything at once is refused" {
-  huge = Settings { ..usual(), width: 16_777_216, inks: 255, nozzles: 65_535, pitch: 65_535 }
+  huge = Settings { ..usual(), width: 16_777_216, inks: 16, nozzles: 65_535, pitch: 65_535 }
   expect huge.problem() == :too_large
 }
 
