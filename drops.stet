@@ -16,6 +16,7 @@ pub type DropSize = u8 where it <= max_drop_sizes
 const out_of_reach = solid + 1
 
 type Amount = i32 where 0 <= it <= solid
+type Limit = Int where it >= 0
 type Volume = i32 where 0 <= it <= out_of_reach
 
 // Ink that's owed, or was overpaid. An ink never overpays by more than a drop, and `budget` stops a
@@ -28,7 +29,7 @@ pub type Drops {
   small: Volume,
   medium: Volume,
   large: Volume,
-  pub readonly limit: Size,
+  pub readonly limit: Limit,
   // The widest gap between two sizes. Ordinary rounding can leave a debt of about this much.
   slack: Volume,
 } where 0 < small <= medium <= large
@@ -40,7 +41,7 @@ pub fn are_valid_volumes(volumes: [u16]) -> Bool {
     and every at in 1..volumes.size { volumes[at - 1] < volumes[at] }
 }
 
-pub fn Drops.new(volumes: [u16], limit: Size) -> Drops {
+pub fn Drops.new(volumes: [u16], limit: Limit) -> Drops {
   require are_valid_volumes(volumes)
 
   small = i32(volumes[0])
@@ -56,7 +57,7 @@ pub fn Drops.volume(self, size: DropSize) -> Int { [0, @small, @medium, @large][
 // Whole drops can't always add up to the limit, so a dark area can owe more with every pixel.
 // Aiming lower as the debt grows lightens all of its inks alike. Capping each ink's error instead
 // would starve the weaker inks, and change the hue.
-inline fn Drops.budget(self, debt: i32) -> Size { (@limit + @slack - debt).clamp(0, @limit) }
+inline fn Drops.budget(self, debt: i32) -> Limit { max(0, @limit - max(0, Int(debt) - @slack)) }
 
 // A pixel's drops, and the errors that it leaves to its neighbors.
 pub data Choice<lanes> { sizes: [DropSize; lanes], errors: [Error; lanes] }
@@ -91,7 +92,9 @@ pub inline fn Drops.choose<lanes>(
     target = targets[ink]
     (low, high) = @volumes_around(target)
     need = target + owed[ink] - threshold(low, high, noise, ink)
-    is_raised = (target > low) & (need > 0)
+
+    // This looks at the amount and not the target, or an ink that's scaled to 0 could never pay.
+    is_raised = (i32(amounts[ink]) > low) & (need > 0)
     below[ink] = low
     laid[ink] = if is_raised { high } else { low }
     needs[ink] = if is_raised { need * max_inks - i32(ink) } else { no_need }
@@ -123,7 +126,7 @@ inline fn total<lanes>(volumes: [Volume; lanes]) -> i32 {
   sum
 }
 
-inline fn scale_to_fit<lanes>(edit amounts: [Amount; lanes], budget: Size) {
+inline fn scale_to_fit<lanes>(edit amounts: [Amount; lanes], budget: Limit) {
   var asked: i32 = 0
   for ink in 0..lanes { asked += amounts[ink] }
   if asked <= budget { return }

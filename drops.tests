@@ -47,3 +47,8 @@ test "no error puts ink on white or passes the limit" (
   expect made.sizes.sum(size => drops.volume(size)) <= drops.limit
   expect every ink, amount in amounts { amount > 0 or made.sizes[ink] == 0 }
 }
+
+test "a debt that takes the whole budget is still paid, so an area can't stay white" {
+  made = Drops([solid], solid).choose([solid], [2 * solid], 0)
+  expect made.sizes == [1] and made.errors == [solid]
+}

@@ -110,3 +110,10 @@ test "any banner on any printer keeps the rules, however it's cut into chunks" (
   longest = [1, inks + 1, 3 * width * inks][rng.below(3)]
   expect print(settings, amounts, () => rng.below(longest + 1)) == paper
 }
+
+test "the largest limit is the same as none" {
+  amounts = List.filled_by(200, at => u16(at * 7_919 % solid))
+  unlimited = print(Settings { ..small_printer(), ink_limit: Int.max_value() }, amounts, () => 200)
+  expect unlimited
+    == print(Settings { ..small_printer(), ink_limit: 9 * solid }, amounts, () => 200)
+}

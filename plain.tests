@@ -44,7 +44,7 @@ fn plan_pixel(
   var raised = List<(Int, Int)>()
   for ink, target in targets {
     below = volumes[sizes[ink]]
-    if target == below { continue }
+    if amounts[ink] == below { continue }
     noise = (x * 0xC13F_A9A9 + y * 0x91E1_0DA5 + ink * 0x9E37_79B9) % (1 << 32)
     threshold = below + (volumes[sizes[ink] + 1] - below) * (noise / 65_536) / 65_536
     if target + owed[ink] > threshold {
