@@ -32,7 +32,10 @@ pub type Drops {
   pub readonly limit: Limit,
   // The widest gap between two sizes. Ordinary rounding can leave a debt of about this much.
   slack: Volume,
-} where 0 < small <= medium <= large
+}
+  where (0 < small < medium < large and large == solid)
+    or (0 < small < medium and medium == solid and large == out_of_reach)
+    or (small == solid and medium == out_of_reach and large == out_of_reach)
 
 pub fn are_valid_volumes(volumes: [u16]) -> Bool {
   1 <= volumes.size <= max_drop_sizes
@@ -43,6 +46,8 @@ pub fn are_valid_volumes(volumes: [u16]) -> Bool {
 
 pub fn Drops.new(volumes: [u16], limit: Limit) -> Drops {
   require are_valid_volumes(volumes)
+  claim result.limit == limit and result.volume(0) == 0
+  claim every at, volume in volumes { result.volume(u8(at + 1)) == volume }
 
   small = i32(volumes[0])
   medium = if volumes.size >= 2 { i32(volumes[1]) } else { out_of_reach }
@@ -74,6 +79,12 @@ pub inline fn Drops.choose<lanes>(
   errors: [Error; lanes],
   noise: u32,
 ) -> Choice<lanes> {
+  // No pixel gets more ink than the limit.
+  claim result.sizes.sum(size => @volume(size)) <= @limit
+
+  // An ink never gets a larger drop than it takes to hold its amount, so white gets none.
+  claim every ink in 0..lanes { @is_needed(result.sizes[ink], amounts[ink]) }
+
   var targets: [Amount; lanes] = [0; lanes], owed = errors
   for ink in 0..lanes { targets[ink] = amounts[ink] }
 
@@ -89,6 +100,10 @@ pub inline fn Drops.choose<lanes>(
   var below: [Volume; lanes] = [0; lanes], laid: [Volume; lanes] = [0; lanes]
   var needs = [i32(0); lanes]
   for ink in 0..lanes {
+    invariant every at in 0..ink {
+      @may_get(amounts[at], below[at]) and @may_get(amounts[at], laid[at])
+    }
+
     target = targets[ink]
     (low, high) = @volumes_around(target)
     need = target + owed[ink] - threshold(low, high, noise, ink)
@@ -101,9 +116,13 @@ pub inline fn Drops.choose<lanes>(
   }
 
   while total(laid) > @limit {
+    invariant every at in 0..lanes { @may_get(amounts[at], laid[at]) }
+
     var least = no_need
     for ink in 0..lanes { least = min(least, needs[ink]) }
     for ink in 0..lanes {
+      invariant every at in 0..lanes { @may_get(amounts[at], laid[at]) }
+
       laid[ink] = if needs[ink] == least { below[ink] } else { laid[ink] }
     }
 
@@ -113,20 +132,44 @@ pub inline fn Drops.choose<lanes>(
   }
 
   var choice = Choice<lanes> { sizes: [0; lanes], errors: [0; lanes] }
-  for ink in 0..lanes { choice.sizes[ink] = @size_of(laid[ink]) }
+  for ink in 0..lanes {
+    invariant every at in 0..ink {
+      @volume(choice.sizes[at]) == laid[at] and @is_needed(choice.sizes[at], amounts[at])
+    }
+
+    choice.sizes[ink] = @size_of(laid[ink])
+  }
+
   for ink in 0..lanes { choice.errors[ink] = targets[ink] + owed[ink] - laid[ink] }
   choice
+}
+
+// No smaller size would hold the amount.
+pub spec fn Drops.is_needed(self, size: DropSize, amount: Int) -> Bool {
+  size == 0 or @volume(size - 1) < amount
+}
+
+// The volume is that of a size that's needed for the amount.
+spec fn Drops.may_get(self, amount: Int, volume: Int) -> Bool {
+  volume == 0
+    or (volume == @small and amount > 0)
+    or (volume == @medium and amount > @small)
+    or (volume == @large and amount > @medium)
 }
 
 const no_need: i32 = i32.max_value()
 
 inline fn total<lanes>(volumes: [Volume; lanes]) -> i32 {
+  claim result == volumes.sum()
+
   var sum: i32 = 0
   for ink in 0..lanes { sum += volumes[ink] }
   sum
 }
 
 inline fn scale_to_fit<lanes>(edit amounts: [Amount; lanes], budget: Limit) {
+  claim every ink in 0..lanes { amounts[ink] <= (old amounts)[ink] }
+
   var asked: i32 = 0
   for ink in 0..lanes { asked += amounts[ink] }
   if asked <= budget { return }

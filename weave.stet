@@ -42,6 +42,9 @@ fn Weave.head_start(self, phase: Size) -> Int { phase * @teams / @pitch }
 
 // How many rows the paper moves just before a pass.
 pub fn Weave.advance(self, pass: Size) -> Int {
+  // The paper always moves forward between passes.
+  claim if pass == 0 { result == 0 } else { result >= 1 }
+
   if pass == 0 { 0 } else { @row_under(pass, 0) - @row_under(pass - 1, 0) }
 }
 
@@ -54,4 +57,12 @@ pub fn Weave.team_of_row(self, row: Size) -> Size {
 // The cycle of `pitch` passes in which a row first comes under the head.
 pub fn Weave.first_cycle(self, row: Size) -> Size {
   (row / @pitch - @head_start(row % @pitch)).ceil_div(@teams)
+}
+
+// A nozzle passes over only the rows of its team, and over each of those in just one pass.
+pub proof fn passes_over_once(weave: Weave, pass: Size, nozzle: Size, row: Size) {
+  require nozzle < weave.nozzles
+  claim (weave.row_under(pass, nozzle) == row)
+    == (weave.team_of_nozzle(nozzle) == weave.team_of_row(row)
+      and pass == (weave.first_cycle(row) + nozzle / weave.teams) * weave.pitch + row % weave.pitch)
 }
