@@ -8,8 +8,6 @@ import ./weave { Weave }
 // The pixels of a row whose columns leave `first` when they're divided by `period`.
 pub data Share { first: Size, period: Size } where first < period
 
-pub fn Share.has(self, column: Size) -> Bool { column % @period == @first }
-
 // The nozzles of one ink.
 pub type Roster {
   weave: Weave,
@@ -18,12 +16,39 @@ pub type Roster {
   // How many nozzles work in each team.
   working: List<Size>,
 }
+  claim @turns.size == @weave.nozzles and @working.size == @weave.teams
+  claim are_in_turn(@weave, @turns, @working)
+
+// Each team's working nozzles have the turns from 0 up, with none missing or repeated.
+spec fn are_in_turn(weave: Weave, turns: [Size?], working: [Size]) -> Bool {
+  (every nozzle in 0..turns.size {
+    if turns[nozzle] is some(turn) { turn < working[nozzle % weave.teams] }
+  })
+    and (every a in 0..turns.size {
+      every b in 0..a {
+        if turns[a] is not none and a % weave.teams == b % weave.teams { turns[a] != turns[b] }
+      }
+    })
+    and every team in 0..working.size {
+      every turn in 0..working[team] {
+        any nozzle in 0..turns.size { nozzle % weave.teams == team and turns[nozzle] == turn }
+      }
+    }
+}
+
+pub spec fn Roster.works(self, nozzle: Size) -> Bool { @turns[nozzle] is not none }
 
 pub fn Roster.new(weave: Weave, is_blocked: [Bool]) -> Roster {
   require is_blocked.size == weave.nozzles
+  claim result.weave == weave
+  claim every nozzle in 0..weave.nozzles { result.works(nozzle) == not is_blocked[nozzle] }
 
   var turns = List<Size?>(), working = List<Size>.filled(weave.teams, 0)
   for nozzle in 0..weave.nozzles {
+    invariant turns.size == nozzle and working.size == weave.teams
+    invariant every at in 0..nozzle { (turns[at] is none) == is_blocked[at] }
+    invariant are_in_turn(weave, turns, working)
+
     if is_blocked[nozzle] {
       turns.push(none)
     } else {
@@ -39,11 +64,54 @@ pub fn Roster.new(weave: Weave, is_blocked: [Bool]) -> Roster {
 // The pixels that a nozzle prints of its row, or none if it's blocked. `stagger` rotates the turns,
 // and has to be the same for all the nozzles that print one row.
 pub fn Roster.share(self, nozzle: Size, stagger: Size) -> Share? {
+  // A blocked nozzle is never given a drop.
+  claim (result is not none) == @works(nozzle)
+  claim every column: Size {
+    @prints(nozzle, column, stagger)
+      == (result is some(share) and column % share.period == share.first)
+  }
+
   turn = try @turns[nozzle]
   period = @working[@weave.team_of_nozzle(nozzle)]
   Share { first: (turn + stagger) % period, period }
 }
 
-pub fn Roster.can_print(self, row: Size) -> Bool { @working[@weave.team_of_row(row)] > 0 }
+pub fn Roster.can_print(self, row: Size) -> Bool {
+  // A row is only given up when all of its team is blocked.
+  claim result == any nozzle in 0..@weave.nozzles {
+    @works(nozzle) and @weave.team_of_nozzle(nozzle) == @weave.team_of_row(row)
+  }
+
+  @working[@weave.team_of_row(row)] > 0
+}
 
 pub fn Roster.can_print_every_row(self) -> Bool { @working.all(count => count > 0) }
+
+spec fn Roster.prints(self, nozzle: Size, column: Size, stagger: Size) -> Bool {
+  @turns[nozzle] is some(turn)
+    and (turn + stagger) % @working[nozzle % @weave.teams]
+      == column % @working[nozzle % @weave.teams]
+}
+
+// No two nozzles of a team print the same pixel.
+pub proof fn no_pixel_is_shared(roster: Roster, a: Size, b: Size, column: Size, stagger: Size) {
+  require a < b < roster.weave.nozzles
+  require roster.weave.team_of_nozzle(a) == roster.weave.team_of_nozzle(b)
+  claim not (roster.prints(a, column, stagger) and roster.prints(b, column, stagger))
+}
+
+// In a row that can be printed, some nozzle of its team prints each pixel.
+pub proof fn no_pixel_is_missed(roster: Roster, row: Size, column: Size, stagger: Size) {
+  require roster.can_print(row)
+  claim any nozzle in 0..roster.weave.nozzles {
+    roster.weave.team_of_nozzle(nozzle) == roster.weave.team_of_row(row)
+      and roster.prints(nozzle, column, stagger)
+  }
+
+  period = roster.working[roster.weave.team_of_row(row)]
+  turn = (column - stagger).floor_mod(period)
+  prove (turn + stagger) % period == column % period
+  prove any nozzle in 0..roster.turns.size {
+    nozzle % roster.weave.teams == roster.weave.team_of_row(row) and roster.turns[nozzle] == turn
+  }
+}

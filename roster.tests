@@ -40,7 +40,8 @@ test "whichever nozzles are blocked, each pixel has one nozzle or its row can't 
 
         shares = team.filter_map(nozzle => roster.share(nozzle, row))
         for column in 0..8 {
-          expect shares.count(share => share.has(column)) == Int(roster.can_print(row))
+          expect shares.count(share => column % share.period == share.first)
+            == Int(roster.can_print(row))
         }
       }
     }
