@@ -22,9 +22,20 @@ pub fn Dither.new(drops: Drops, width: Size, inks: Size) -> Dither {
   Dither { drops, width, inks, errors: List.filled((width + 2) * lanes_for(inks), 0) }
 }
 
+// A pixel's drops are within the limit, and none is larger than it takes to hold its ink's amount.
+spec fn is_safe(drops: Drops, amounts: [u16], sizes: [DropSize], from: Int, inks: Int) -> Bool {
+  0 <= from
+    and 0 <= inks
+    and from + inks <= sizes.size
+    and sizes.size == amounts.size
+    and sizes[from..from + inks].sum(size => drops.volume(size)) <= drops.limit
+    and every at in from..from + inks { drops.is_needed(sizes[at], amounts[at]) }
+}
+
 // Plans row `y`. Rows have to come in order, from 0.
 pub fn Dither.plan_row(edit self, y: Size, amounts: [u16], edit sizes: [DropSize]) {
   require amounts.size == @width * @inks, sizes.size == amounts.size
+  claim every x in 0..@width { is_safe(@drops, amounts, sizes, x * @inks, @inks) }
 
   match lanes_for(@inks) {
     4 => @diffuse<4>(y, amounts, edit sizes)
@@ -39,7 +50,8 @@ const noise_per_column: u32 = 0xC13F_A9A9
 const noise_per_row: u32 = 0x91E1_0DA5
 
 simd fn Dither.diffuse<lanes>(edit self, y: Size, amounts: [u16], edit sizes: [DropSize]) {
-  require @inks <= lanes
+  require @inks <= lanes, amounts.size == @width * @inks, sizes.size == amounts.size
+  claim every x in 0..@width { is_safe(@drops, amounts, sizes, x * @inks, @inks) }
 
   (drops, inks, width) = (@drops, @inks, @width)
 
@@ -49,6 +61,12 @@ simd fn Dither.diffuse<lanes>(edit self, y: Size, amounts: [u16], edit sizes: [D
   // The errors of the last pixel, and of the one above it, which it has overwritten.
   var last: [Error; lanes] = [0; lanes], above_last: [Error; lanes] = [0; lanes]
   for done in 0..width {
+    invariant every x in 0..width {
+      if (direction == 1 and x < done) or (direction == -1 and x >= width - done) {
+        is_safe(drops, amounts, sizes, x * inks, inks)
+      }
+    }
+
     x = if direction == 1 { done } else { width - 1 - done }
     above = load<lanes>(@errors, x + 1)
     above_next = load<lanes>(@errors, x + 1 + direction)
@@ -60,7 +78,17 @@ simd fn Dither.diffuse<lanes>(edit self, y: Size, amounts: [u16], edit sizes: [D
 
     noise = u32.wrap(x) *% noise_per_column +% u32.wrap(y) *% noise_per_row
     choice = drops.choose(spread<lanes>(amounts, x * inks, inks), errors, noise)
-    for ink in 0..inks { sizes[x * inks + ink] = choice.sizes[ink] }
+    spec before = sizes
+    sizes[x * inks..x * inks + inks].copy_from(choice.sizes[..inks])
+    prove choice.sizes[..inks].sum(size => drops.volume(size)) <= drops.limit
+    prove sizes[x * inks..x * inks + inks] == choice.sizes[..inks]
+    prove is_safe(drops, amounts, sizes, x * inks, inks)
+    prove every other in 0..width {
+      if other != x {
+        sizes[other * inks..other * inks + inks] == before[other * inks..other * inks + inks]
+      }
+    }
+
     last = choice.errors
 
     edit place = @errors[(x + 1) * lanes..(x + 2) * lanes]
@@ -78,6 +106,9 @@ inline fn load<lanes>(errors: [Error], pixel: Size) -> [Error; lanes] {
 
 // Puts the pixel that starts at `from` in a vector.
 inline fn spread<lanes>(amounts: [u16], from: Size, inks: Size) -> [u16; lanes] {
+  require inks <= lanes, from + inks <= amounts.size
+  claim every ink in 0..inks { result[ink] == amounts[from + ink] }
+
   var pixel = [u16(0); lanes]
   if from + lanes <= amounts.size {
     for ink in 0..lanes { pixel[ink] = amounts[from + ink] }
