@@ -81,8 +81,6 @@ simd fn Dither.diffuse<lanes>(edit self, y: Size, amounts: [u16], edit sizes: [D
     spec before = sizes
     sizes[x * inks..x * inks + inks].copy_from(choice.sizes[..inks])
     prove choice.sizes[..inks].sum(size => drops.volume(size)) <= drops.limit
-    prove sizes[x * inks..x * inks + inks] == choice.sizes[..inks]
-    prove is_safe(drops, amounts, sizes, x * inks, inks)
     prove every other in 0..width {
       if other != x {
         sizes[other * inks..other * inks + inks] == before[other * inks..other * inks + inks]

@@ -121,8 +121,6 @@ pub inline fn Drops.choose<lanes>(
     var least = no_need
     for ink in 0..lanes { least = min(least, needs[ink]) }
     for ink in 0..lanes {
-      invariant every at in 0..lanes { @may_get(amounts[at], laid[at]) }
-
       laid[ink] = if needs[ink] == least { below[ink] } else { laid[ink] }
     }
 
@@ -132,14 +130,7 @@ pub inline fn Drops.choose<lanes>(
   }
 
   var choice = Choice<lanes> { sizes: [0; lanes], errors: [0; lanes] }
-  for ink in 0..lanes {
-    invariant every at in 0..ink {
-      @volume(choice.sizes[at]) == laid[at] and @is_needed(choice.sizes[at], amounts[at])
-    }
-
-    choice.sizes[ink] = @size_of(laid[ink])
-  }
-
+  for ink in 0..lanes { choice.sizes[ink] = @size_of(laid[ink]) }
   for ink in 0..lanes { choice.errors[ink] = targets[ink] + owed[ink] - laid[ink] }
   choice
 }

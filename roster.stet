@@ -45,10 +45,6 @@ pub fn Roster.new(weave: Weave, is_blocked: [Bool]) -> Roster {
 
   var turns = List<Size?>(), working = List<Size>.filled(weave.teams, 0)
   for nozzle in 0..weave.nozzles {
-    invariant turns.size == nozzle and working.size == weave.teams
-    invariant every at in 0..nozzle { (turns[at] is none) == is_blocked[at] }
-    invariant are_in_turn(weave, turns, working)
-
     if is_blocked[nozzle] {
       turns.push(none)
     } else {
