@@ -1,5 +1,3 @@
-import arrays
-
 const three_sizes: [u16; 3] = [16_000, 36_000, solid]
 
 test "volumes have to rise from above nothing to solid" {
@@ -43,7 +41,9 @@ test "no error puts ink on white or passes the limit" (
   noise: u32,
 ) {
   drops = Drops(three_sizes[each(0..3)..], 3 * Int(limit))
-  made = drops.choose(amounts, arrays.map(errors, error => Error(i32(error) * 9)), noise)
+  var owed: [Error; 8] = [0; 8]
+  for ink, error in errors { owed[ink] = i32(error) * 9 }
+  made = drops.choose(amounts, owed, noise)
   expect made.sizes.sum(size => drops.volume(size)) <= drops.limit
   expect every ink, amount in amounts { amount > 0 or made.sizes[ink] == 0 }
 }
