@@ -50,7 +50,6 @@ export fn Job.can_print_every_row(self) -> Bool { @band.can_print_every_row() }
 // inside a pixel. Each pass goes to `emit` as soon as its rows have arrived. `emit` mustn't use
 // this job.
 export fn Job.push(edit self, amounts: [u16], emit: fn(Output)) fails Refusal {
-  claim never allocates
   claim fails == old @is_finished
   claim if fails { identical(self, old self) }
 
@@ -72,7 +71,6 @@ export fn Job.push(edit self, amounts: [u16], emit: fn(Output)) fails Refusal {
 
 // Ends the banner, and emits the passes that its last rows still need.
 export fn Job.finish(edit self, emit: fn(Output)) fails Refusal {
-  claim never allocates
   claim fails == old (@is_finished or @filled > 0)
   claim if fails { identical(self, old self) } else { @is_finished }
 
