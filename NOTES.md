@@ -17,3 +17,17 @@
 5. How the rows are cut into chunks never changes a dot.
 6. A tint comes out as dark as was asked, and keeps its hue where the limit lightens it.
 7. A longer banner takes no more memory.
+
+## Other rules
+- A job has 1 to 16 inks, and all of them have the same 1 to 3 drop sizes.
+- A row is at most 16,777,216 pixels wide, and nozzles and pitch go up to 65,535.
+- A limit below the smallest drop is refused, since nothing could be printed.
+- A color near the limit can come out lighter than the limit, where whole drops can't add up to it.
+- A pale line that's one pixel wide prints darker than was asked, by up to 16/9, and doesn't vanish.
+- Which nozzles are blocked never changes which drops are planned, only which pass prints them.
+- If the overlap doesn't divide the nozzles, all of them are still used, so rows can get more passes.
+- While two nozzles work on a row, drops of one ink that are side by side land in different passes.
+- A row with no working nozzle isn't reported if it has no drops of that ink. Lost drops aren't
+  moved to the rows beside it.
+- Blank passes are emitted too, and marked. A banner with no rows has no passes.
+- Finishing inside a row is refused, and the caller may then push the rest of it.
