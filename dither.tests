@@ -52,6 +52,62 @@ fn most_that_fits(volumes: [u16], inks: Int, limit: Int) -> Int {
   fitting.map(volume => volume + most_that_fits(volumes, inks - 1, limit - volume)).max() else 0
 }
 
+fn percent(share: Int) -> Int { solid * share / 100 }
+
+fn color_of(percents: [Int]) -> List<u16> { percents.map(share => u16(percent(share))) }
+
+// The sizes for rows of one color each, 256 pixels wide.
+fn stripes(drops: Drops, colors: [List<u16>]) -> List<List<DropSize>> {
+  inks = colors[0].size
+  var dither = Dither(drops, 256, inks), rows = List<List<DropSize>>()
+  for y, color in colors {
+    var sizes = List<DropSize>.filled(256 * inks, 0)
+    dither.plan_row(y, List.filled_by(sizes.size, at => color[at % inks]), edit sizes)
+    rows.push(sizes)
+  }
+
+  rows
+}
+
+test "a shadow gets the ink that it asks for, as far as whole drops allow" {
+  // The answers are in tenths of a percent.
+  (limit, asked, right, largest) = each(
+    (300, [70, 70, 70, 80], [700, 700, 700, 800], 3),
+    (300, [75, 68, 67, 90], [750, 680, 670, 900], 3),
+    (250, [60, 60, 60, 60], [600, 600, 600, 600], 3),
+    (300, [100, 100, 100, 100], [750, 750, 750, 750], 3),
+    (150, [100, 100, 0, 0], [622, 622, 0, 0], 3),
+    (200, [50, 50, 50, 50], [473, 473, 473, 473], 2),
+  )
+
+  drops = Drops(three_sizes, percent(limit))
+  var totals = [0; 4]
+  for row in stripes(drops, List.filled(256, color_of(asked))) {
+    for at, size in row { totals[at % 4] += drops.volume(size) }
+    expect row.all(size => size <= largest)
+  }
+
+  for ink, total in totals {
+    expect (total * 1_000 / (256 * 256 * solid) - right[ink]).abs() < 15
+    expect asked[ink] > 0 or total == 0
+  }
+}
+
+test "shadows that ask for more ink come out darker" {
+  drops = Drops(three_sizes, percent(300))
+  totals = [66, 70, 74].map(share => laid(drops, color_of([share; 4]), 256, 256).sum())
+  expect totals[0] + percent(10) <= totals[1] and totals[1] + percent(10) <= totals[2]
+}
+
+test "a shadow doesn't darken the pale rows after it" {
+  drops = Drops(three_sizes, percent(300))
+  rows = stripes(drops, List.filled_by(144, y => color_of([if y < 128 { 100 } else { 10 }; 4])))
+  expect rows[128..].all(row => row.all(size => size <= 1))
+
+  mean = rows[132..140].sum(row => row.sum(size => drops.volume(size))) / (8 * 256)
+  expect percent(38) <= mean <= percent(42)
+}
+
 test "errors stay small in a long area that can never get the ink that it asks for" {
   var dither = Dither(Drops([solid], 2 * solid - 1), 8, 4)
   var sizes = List<DropSize>.filled(32, 0)
