@@ -1,4 +1,5 @@
 // Chooses the drops for one pixel, within the ink limit.
+part nearest
 
 // The amount that asks for the largest drop on every pixel. Volumes and the limit use this scale.
 export const solid = 65_535

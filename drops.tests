@@ -1,3 +1,5 @@
+import random
+
 const three_sizes: [u16; 3] = [16_000, 36_000, solid]
 
 test "volumes have to rise from above nothing to solid" {
@@ -51,4 +53,33 @@ test "no error puts ink on white or passes the limit" (
 test "a debt that takes the whole budget is still paid, so an area can't stay white" {
   made = Drops([solid], solid).choose([solid], [2 * solid], 0)
   expect made.sizes == [1] and made.errors == [solid]
+}
+
+test "no allowed pixel is nearer to the wishes than the one that's found" (seed: u32) {
+  var rng = random.new(seed)
+  volumes = Set.of(List.filled_by(rng.below(4), _ => u16(1 + rng.below(solid - 1)))).keys()
+  drops = Drops(volumes.first_items(2).sorted() + [solid], rng.below(5 * solid))
+  var amounts = [u16(0); 6], wishes = [F32(0); 6]
+  for ink in 0..6 {
+    amounts[ink] = u16([0, solid, rng.below(solid), rng.below(solid)][rng.below(4)])
+    wishes[ink] = F32([50_000, rng.between(-solid, 3 * solid), rng.below(solid)][rng.below(3)])
+  }
+
+  allowed = List
+    .filled_by(4.pow(6), code => List.filled_by(6, ink => code / 4.pow(ink) % 4))
+    .filter(sizes => every ink, size in sizes {
+      size == 0 or drops.volume(u8(size - 1)) < amounts[ink]
+    })
+    .map(sizes => sizes.map(size => drops.volume(u8(size))))
+    .filter(pixel => pixel.sum() <= drops.limit)
+
+  found = drops.nearest(amounts, wishes).map(volume => Int(volume))
+  expect allowed.has(found)
+
+  // An F32 has 24 bits, and a squared distance has up to 38.
+  expect allowed.all(other => distance(found, wishes) <= distance(other, wishes) + 65_536.0)
+}
+
+fn distance(pixel: [Int], wishes: [F32]) -> F64 {
+  List.filled_by(pixel.size, ink => (F64(pixel[ink]) - F64(wishes[ink])).powi(2)).sum()
 }

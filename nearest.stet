@@ -1,0 +1,144 @@
+// Finds the allowed pixel that's nearest to what its inks wish for.
+//
+// Sixteen inks have billions of pixels, but they all have the same drops. So once it's settled how
+// many large and medium drops there are, it's best to deal them out in order of the wishes, with
+// small ones for what's left of the limit. Only those counts have to be searched.
+part of drops
+
+// Plans are tried this many at a time, one in each lane.
+const batch = 8
+
+type Count = i32 where 0 <= it <= max_inks
+
+// Each pair of counts of large and medium drops, in order of their sum, filled up to whole batches.
+data Plans { large: List<Count>, medium: List<Count> }
+
+const plans = all_plans()
+
+fn plan_count(drops: Int) -> Int { (drops + 1) * (drops + 2) / 2 }
+
+fn all_plans() -> Plans {
+  size = plan_count(max_inks).round_up(batch)
+  var all = Plans { large: List.filled(size, 0), medium: List.filled(size, 0) }
+  for drops in 0..=max_inks {
+    for large in 0..=drops {
+      all.large[plan_count(drops - 1) + large] = i32(large)
+      all.medium[plan_count(drops - 1) + large] = i32(drops - large)
+    }
+  }
+
+  all
+}
+
+// Returns the volumes whose squared distances from the wishes add up to the least.
+inline fn Drops.nearest<lanes>(
+  self,
+  amounts: [u16; lanes],
+  wishes: [F32; lanes],
+) -> [Volume; lanes] {
+  claim result.sum() <= @limit
+  claim every ink in 0..lanes { @may_get(amounts[ink], result[ink]) }
+
+  var wanted: [Volume; lanes] = [0; lanes]
+  for ink in 0..lanes { wanted[ink] = @nearest_drop(i32(amounts[ink]), wishes[ink]) }
+  if total(wanted) <= @limit { return wanted }
+
+  order = highest_first(wishes)
+  plan = @best_plan(wanted, wishes, order)
+  var for_large = plans.large[plan] * @large, for_medium = plans.medium[plan] * @medium
+  var for_small = i32(@limit) - for_large - for_medium
+  if for_small < 0 { panic("the best plan is within the limit") }
+
+  var laid: [Volume; lanes] = [0; lanes]
+  for ink in order {
+    laid[ink] = @deal(wanted[ink], edit for_large, edit for_medium, edit for_small)
+  }
+
+  laid
+}
+
+// What an ink would get if there were no limit.
+inline fn Drops.nearest_drop(self, amount: Amount, wish: F32) -> Volume {
+  var volume: Volume = 0
+  if (amount > 0) & (2.0 * wish > F32(@small)) { volume = @small }
+  if (amount > @small) & (2.0 * wish > F32(@small + @medium)) { volume = @medium }
+  if (amount > @medium) & (2.0 * wish > F32(@medium + @large)) { volume = @large }
+  volume
+}
+
+// The inks in order of their wishes. Of two that are equal, the lower ink comes first.
+inline fn highest_first<lanes>(wishes: [F32; lanes]) -> [Size; lanes] {
+  var ranks = [i32(0); lanes]
+  for other in 0..lanes {
+    wish = wishes[other]
+    for ink in 0..lanes {
+      ranks[ink] += i32((wish > wishes[ink]) | ((wish == wishes[ink]) & (i32(other) < i32(ink))))
+    }
+  }
+
+  var order: [Size; lanes] = [0; lanes]
+  for ink in 0..lanes { order[Int(ranks[ink])] = ink }
+  order
+}
+
+// Gives an ink the largest drop that it wants and that there's still ink for.
+inline fn Drops.deal(
+  self,
+  wanted: Volume,
+  edit for_large: i32,
+  edit for_medium: i32,
+  edit for_small: i32,
+) -> Volume {
+  is_large = min(wanted, for_large) >= @large
+  is_medium = (min(wanted, for_medium) >= @medium) & (not is_large)
+  is_small = (min(wanted, for_small) >= @small) & (not (is_large | is_medium))
+  large = if is_large { @large } else { 0 }
+  medium = if is_medium { @medium } else { 0 }
+  small = if is_small { @small } else { 0 }
+  for_large -= large
+  for_medium -= medium
+  for_small -= small
+  large + medium + small
+}
+
+// The first of the plans within the limit whose drops come nearest to the wishes.
+inline fn Drops.best_plan<lanes>(
+  self,
+  wanted: [Volume; lanes],
+  wishes: [F32; lanes],
+  order: [Size; lanes],
+) -> Size {
+  var takers: i32 = 0
+  for ink in 0..lanes { takers += i32(wanted[ink] >= @medium) }
+
+  limit = i32(@limit)
+  var best = 0, best_gain = F32(0)
+  for from in 0..plan_count(takers) by batch {
+    (large, medium) = (plans.large[from..from + batch], plans.medium[from..from + batch])
+    var for_large = [i32(0); batch], for_medium = [i32(0); batch], for_small = [i32(0); batch]
+    var gains = [F32(0); batch]
+    for at in 0..batch {
+      for_large[at] = large[at] * @large
+      for_medium[at] = medium[at] * @medium
+      for_small[at] = limit - for_large[at] - for_medium[at]
+      gains[at] = if for_small[at] < 0 { -F32.infinity() } else { 0.0 }
+    }
+
+    for ink in order {
+      (want, twice) = (wanted[ink], 2.0 * wishes[ink])
+      for at in 0..batch {
+        volume = F32(@deal(want, edit for_large[at], edit for_medium[at], edit for_small[at]))
+
+        // This is how much the drop takes off the squared distance.
+        gains[at] += volume * (twice - volume)
+      }
+    }
+
+    for at in 0..batch {
+      best = if gains[at] > best_gain { from + at } else { best }
+      best_gain = if gains[at] > best_gain { gains[at] } else { best_gain }
+    }
+  }
+
+  best
+}
