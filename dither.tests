@@ -1,5 +1,5 @@
 import random
-import ./drops { solid }
+import ./drops { fineness, solid }
 import ./plain
 
 const three_sizes: [u16; 3] = [16_000, 36_000, solid]
@@ -113,7 +113,7 @@ test "errors stay small in a long area that can never get the ink that it asks f
   var sizes = List<DropSize>.filled(32, 0)
   for y in 0..5_000 {
     dither.plan_row(y, List.filled(32, u16(solid)), edit sizes)
-    expect dither.errors.all(error => error.abs() <= 2 * solid)
+    expect dither.errors.all(error => error.abs() <= 2 * solid * fineness)
   }
 }
 
@@ -135,4 +135,34 @@ test "the drops are those of the plain version" (seed: u32, width: Few, inks: In
     dither.plan_row(y, row.flat_map(pixel => pixel.map(amount => u16(amount))), edit sizes)
     expect sizes.map(size => Int(size)) == expected[y].flat_map(pixel => pixel)
   }
+}
+
+// The number is from the first version of the library.
+test "with the largest limit, every dot stays where it has always been" {
+  var rng = random.new(1), hash = 0
+  for sizes in 1..=3 {
+    for inks in [1, 4, 7, 16] {
+      colors = List.filled_by(12, _ => List.filled_by(inks, _ => {
+        u16([0, 16_000, solid, rng.below(solid), rng.below(999)][rng.below(5)])
+      }))
+
+      for row in stripes(Drops(three_sizes[3 - sizes..], Int.max_value()), colors) {
+        for size in row { hash = (hash * 5 + size) % 1_000_000_007 }
+      }
+    }
+  }
+
+  expect hash == 737_429_699
+}
+
+test "where every ink can be rounded up, the limit changes no dot" (seed: u32, inks: Inks) {
+  var rng = random.new(seed)
+  volumes = three_sizes[rng.below(3)..]
+  ceilings = List.filled_by(inks, _ => Int(volumes[rng.below(volumes.size)]))
+  colors = List.filled_by(8, _ => {
+    ceilings.map(ceiling => u16(ceiling - rng.below([1, 999, ceiling][rng.below(3)])))
+  })
+
+  unlimited = stripes(Drops(volumes, Int.max_value()), colors)
+  expect stripes(Drops(volumes, ceilings.sum()), colors) == unlimited
 }

@@ -1,5 +1,5 @@
 // Chooses the drops for one pixel, within the ink limit.
-part nearest
+part nearest, shadow
 
 // The amount that asks for the largest drop on every pixel. Volumes and the limit use this scale.
 export const solid = 65_535
@@ -20,9 +20,13 @@ type Amount = i32 where 0 <= it <= solid
 type Limit = Int where it >= 0
 type Volume = i32 where 0 <= it <= out_of_reach
 
-// Ink that's owed, or was overpaid. An ink never overpays by more than a drop, and `budget` stops a
-// pixel's debt at about the limit, so an error stays under half of this.
-const max_error = 1 << 23
+// Errors are counted in these parts of a unit, since a drop can be as small as one unit.
+pub const fineness = 1 << fine_bits
+const fine_bits = 8
+
+// Ink that's owed, or was overpaid. A pixel takes on a debt of at most three drops, and adds at
+// most one to it. An ink never overpays by more than two.
+const max_error = 4 * solid * fineness
 pub type Error = i32 where -max_error <= it <= max_error
 
 // The drops that a head can fire, and how much ink the paper can take on one pixel.
@@ -33,6 +37,11 @@ pub type Drops {
   pub readonly limit: Limit,
   // The widest gap between two sizes. Ordinary rounding can leave a debt of about this much.
   slack: Volume,
+  // The largest drop within the limit, or else the smallest.
+  largest_that_fits: Volume,
+  // The limit, less any part of it that the drops can never fill.
+  usable_limit: Limit,
+  plans: Plans,
 }
   where (0 < small < medium < large and large == solid)
     or (0 < small < medium and medium == solid and large == out_of_reach)
@@ -53,24 +62,24 @@ pub fn Drops.new(volumes: [u16], limit: Limit) -> Drops {
   small = i32(volumes[0])
   medium = if volumes.size >= 2 { i32(volumes[1]) } else { out_of_reach }
   large = if volumes.size >= 3 { i32(volumes[2]) } else { out_of_reach }
-  Drops { small, medium, large, limit, slack: max(small, max(medium - small, large - medium)) }
+  slack = max(small, max(medium - small, large - medium))
+  largest_that_fits = i32(volumes.last_where(volume => volume <= limit) else volumes[0])
+  var divisor = solid
+  for volume in volumes { divisor = divisor.gcd(volume) }
+  usable_limit = limit - limit % divisor
+  plans = Plans(medium, large, limit)
+  Drops { small, medium, large, limit, slack, largest_that_fits, usable_limit, plans }
 }
 
 pub fn Drops.volume(self, size: DropSize) -> Int { [0, @small, @medium, @large][size] }
 
-// How much ink a pixel may aim for, when its neighbors have left it `debt` to make up.
-//
-// Whole drops can't always add up to the limit, so a dark area can owe more with every pixel.
-// Aiming lower as the debt grows lightens all of its inks alike. Capping each ink's error instead
-// would starve the weaker inks, and change the hue.
-inline fn Drops.budget(self, debt: i32) -> Limit { max(0, @limit - max(0, Int(debt) - @slack)) }
-
 // A pixel's drops, and the errors that it leaves to its neighbors.
 pub data Choice<lanes> { sizes: [DropSize; lanes], errors: [Error; lanes] }
 
-// Chooses a size for each ink of a pixel. The amounts are scaled to fit the limit, and each is
-// rounded to the size just below or just above it, by a threshold that `noise` sets. While the
-// drops come to more than the limit, the ink that was least over its threshold goes back down.
+// The same, with volumes for sizes.
+data Laid<lanes> { volumes: [Volume; lanes], errors: [Error; lanes] }
+
+// Chooses a size for each ink of a pixel.
 //
 // `errors` has what the neighbors left for each ink to make up. Each array is a vector with an ink
 // in each lane, and each loop is a few instructions, so merging loops can make this slower.
@@ -86,17 +95,50 @@ pub inline fn Drops.choose<lanes>(
   // An ink never gets a larger drop than it takes to hold its amount, so white gets none.
   claim every ink in 0..lanes { @is_needed(result.sizes[ink], amounts[ink]) }
 
-  var targets: [Amount; lanes] = [0; lanes], owed = errors
-  for ink in 0..lanes { targets[ink] = amounts[ink] }
-
-  // An error stops where its ink does, so it can't cross white and show up on the other side.
-  for ink in 0..lanes {
-    owed[ink] = if targets[ink] == 0 { 0 } else { owed[ink] }
+  laid = if @is_tint(amounts) {
+    @choose_for_tint(amounts, errors, noise)
+  } else {
+    @choose_for_shadow(amounts, errors, noise)
   }
 
-  var debt: i32 = 0
-  for ink in 0..lanes { debt += owed[ink] }
-  scale_to_fit(edit targets, @budget(debt))
+  var choice = Choice<lanes> { sizes: [0; lanes], errors: laid.errors }
+  for ink in 0..lanes { choice.sizes[ink] = @size_of(laid.volumes[ink]) }
+  choice
+}
+
+// A tint can get all of its ink from the sizes just below and just above its amounts. That's so if
+// there's room to spare for the widest gap between sizes, or for every ink to be rounded up.
+inline fn Drops.is_tint<lanes>(self, amounts: [u16; lanes]) -> Bool {
+  var asked: i32 = 0
+  for ink in 0..lanes { asked += i32(amounts[ink]) }
+  if asked + @slack <= @limit { return true }
+
+  var fullest: i32 = 0
+  for ink in 0..lanes { fullest += @rounded_up(i32(amounts[ink])) }
+  fullest <= @limit
+}
+
+// Each amount is rounded to the size just below or just above it, by a threshold that `noise` sets.
+// While the drops come to more than the limit, the ink that was least over its threshold goes back
+// down.
+inline fn Drops.choose_for_tint<lanes>(
+  self,
+  amounts: [u16; lanes],
+  errors: [Error; lanes],
+  noise: u32,
+) -> Laid<lanes> {
+  claim result.volumes.sum() <= @limit
+  claim every ink in 0..lanes { @may_get(amounts[ink], result.volumes[ink]) }
+
+  var targets: [Amount; lanes] = [0; lanes], owed = [i32(0); lanes]
+  for ink in 0..lanes { targets[ink] = amounts[ink] }
+
+  // An error stops where its ink does, so it can't cross white and show up on the other side. And a
+  // tint takes on no more of a shadow's debt than it could have run up itself.
+  for ink in 0..lanes {
+    most = if targets[ink] == 0 { 0 } else { @slack }
+    owed[ink] = ((errors[ink] + fineness / 2) >> fine_bits).clamp(-most, most)
+  }
 
   var below: [Volume; lanes] = [0; lanes], laid: [Volume; lanes] = [0; lanes]
   var needs = [i32(0); lanes]
@@ -108,9 +150,7 @@ pub inline fn Drops.choose<lanes>(
     target = targets[ink]
     (low, high) = @volumes_around(target)
     need = target + owed[ink] - threshold(low, high, noise, ink)
-
-    // This looks at the amount and not the target, or an ink that's scaled to 0 could never pay.
-    is_raised = (i32(amounts[ink]) > low) & (need > 0)
+    is_raised = (target > low) & (need > 0)
     below[ink] = low
     laid[ink] = if is_raised { high } else { low }
     needs[ink] = if is_raised { need * max_inks - i32(ink) } else { no_need }
@@ -130,10 +170,12 @@ pub inline fn Drops.choose<lanes>(
     }
   }
 
-  var choice = Choice<lanes> { sizes: [0; lanes], errors: [0; lanes] }
-  for ink in 0..lanes { choice.sizes[ink] = @size_of(laid[ink]) }
-  for ink in 0..lanes { choice.errors[ink] = targets[ink] + owed[ink] - laid[ink] }
-  choice
+  var left: [Error; lanes] = [0; lanes]
+  for ink in 0..lanes {
+    left[ink] = fineness * (targets[ink] + owed[ink] - laid[ink])
+  }
+
+  Laid { volumes: laid, errors: left }
 }
 
 // No smaller size would hold the amount.
@@ -159,15 +201,13 @@ inline fn total<lanes>(volumes: [Volume; lanes]) -> i32 {
   sum
 }
 
-inline fn scale_to_fit<lanes>(edit amounts: [Amount; lanes], budget: Limit) {
-  claim every ink in 0..lanes { amounts[ink] <= (old amounts)[ink] }
-
-  var asked: i32 = 0
-  for ink in 0..lanes { asked += amounts[ink] }
-  if asked <= budget { return }
-
-  scale = u32((budget << 16) / asked)
-  for ink in 0..lanes { amounts[ink] = i32((u32(amounts[ink]) * scale) >> 16) }
+// The smallest volume that holds the amount.
+inline fn Drops.rounded_up(self, amount: Amount) -> Volume {
+  var volume: Volume = 0
+  if amount > 0 { volume = @small }
+  if amount > @small { volume = @medium }
+  if amount > @medium { volume = @large }
+  volume
 }
 
 // The largest volume that's no more than the amount, and the next one.

@@ -13,7 +13,7 @@ test "volumes have to rise from above nothing to solid" {
 }
 
 test "an amount that's exactly a drop gets that drop, whatever the error" (noise: u32) {
-  error = each(Error(-20_000), 0, 20_000)
+  error = each(Error(-20_000 * fineness), 0, 20_000 * fineness)
   made = Drops(three_sizes, 4 * solid).choose([0, 16_000, 36_000, solid], [error; 4], noise)
   expect made.sizes == [0, 1, 2, 3] and made.errors == [0, error, error, error]
 }
@@ -21,8 +21,9 @@ test "an amount that's exactly a drop gets that drop, whatever the error" (noise
 test "an amount between two sizes gets one of them, and leaves the difference" {
   drops = Drops(three_sizes, solid)
   halfway: u32 = 1 << 31
-  expect drops.choose([26_000], [0], halfway) == Choice { sizes: [1], errors: [10_000] }
-  expect drops.choose([26_000], [1], halfway) == Choice { sizes: [2], errors: [-9_999] }
+  expect drops.choose([26_000], [0], halfway) == Choice { sizes: [1], errors: [10_000 * fineness] }
+  expect drops.choose([26_000], [fineness], halfway)
+    == Choice { sizes: [2], errors: [-9_999 * fineness] }
 }
 
 test "amounts over the limit are scaled down together" {
@@ -32,8 +33,8 @@ test "amounts over the limit are scaled down together" {
 
 test "when there's room for one drop, the ink that's owed most gets it" {
   drops = Drops([solid], solid)
-  expect drops.choose([30_000, 30_000], [40_000, 20_000], 0).sizes == [1, 0]
-  expect drops.choose([30_000, 30_000], [-20_000, 60_000], 0).sizes == [0, 1]
+  expect drops.choose([30_000, 30_000], [40_000 * fineness, 20_000 * fineness], 0).sizes == [1, 0]
+  expect drops.choose([30_000, 30_000], [-20_000 * fineness, 60_000 * fineness], 0).sizes == [0, 1]
 }
 
 test "no error puts ink on white or passes the limit" (
@@ -44,15 +45,19 @@ test "no error puts ink on white or passes the limit" (
 ) {
   drops = Drops(three_sizes[each(0..3)..], 3 * Int(limit))
   var owed: [Error; 8] = [0; 8]
-  for ink, error in errors { owed[ink] = i32(error) * 9 }
+  for ink, error in errors { owed[ink] = i32(error) * 2_047 }
   made = drops.choose(amounts, owed, noise)
   expect made.sizes.sum(size => drops.volume(size)) <= drops.limit
   expect every ink, amount in amounts { amount > 0 or made.sizes[ink] == 0 }
 }
 
 test "a debt that takes the whole budget is still paid, so an area can't stay white" {
-  made = Drops([solid], solid).choose([solid], [2 * solid], 0)
-  expect made.sizes == [1] and made.errors == [solid]
+  drops = Drops([solid], solid)
+  made = drops.choose([solid], [2 * solid * fineness], 0)
+  expect made.sizes == [1] and made.errors == [solid * fineness]
+
+  shadow = drops.choose([solid, solid], [3 * solid * fineness, 0], 0)
+  expect shadow.sizes == [1, 0] and shadow.errors == [2 * solid * fineness, 0]
 }
 
 test "no allowed pixel is nearer to the wishes than the one that's found" (seed: u32) {

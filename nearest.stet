@@ -6,28 +6,38 @@
 part of drops
 
 // Plans are tried this many at a time, one in each lane.
-const batch = 8
+const batch = 16
 
-type Count = i32 where 0 <= it <= max_inks
-
-// Each pair of counts of large and medium drops, in order of their sum, filled up to whole batches.
-data Plans { large: List<Count>, medium: List<Count> }
-
-const plans = all_plans()
-
+// How many plans have at most this many large and medium drops.
 fn plan_count(drops: Int) -> Int { (drops + 1) * (drops + 2) / 2 }
 
-fn all_plans() -> Plans {
-  size = plan_count(max_inks).round_up(batch)
-  var all = Plans { large: List.filled(size, 0), medium: List.filled(size, 0) }
+// Enough whole batches for `plan_count(max_inks)`.
+const most_plans = 10 * batch
+
+type Allowance = i32 where 0 <= it <= max_inks * out_of_reach
+
+// The ink that each plan has for the drops of each size. Those with the fewest large and medium
+// drops come first, and one that would pass the limit is left empty.
+data Plans {
+  large: [Allowance; most_plans],
+  medium: [Allowance; most_plans],
+  small: [Allowance; most_plans],
+}
+
+fn Plans.new(medium: Volume, large: Volume, limit: Limit) -> Plans {
+  var plans = Plans { large: [0; most_plans], medium: [0; most_plans], small: [0; most_plans] }
   for drops in 0..=max_inks {
-    for large in 0..=drops {
-      all.large[plan_count(drops - 1) + large] = i32(large)
-      all.medium[plan_count(drops - 1) + large] = i32(drops - large)
+    for larges in 0..=drops {
+      (for_large, for_medium) = (larges * large, (drops - larges) * medium)
+      if for_large + for_medium > limit { continue }
+      at = plan_count(drops - 1) + larges
+      plans.large[at] = i32(for_large)
+      plans.medium[at] = i32(for_medium)
+      plans.small[at] = i32(min(limit - for_large - for_medium, max_inks * solid))
     }
   }
 
-  all
+  plans
 }
 
 // Returns the volumes whose squared distances from the wishes add up to the least.
@@ -41,14 +51,12 @@ inline fn Drops.nearest<lanes>(
 
   var wanted: [Volume; lanes] = [0; lanes]
   for ink in 0..lanes { wanted[ink] = @nearest_drop(i32(amounts[ink]), wishes[ink]) }
-  if total(wanted) <= @limit { return wanted }
+  if total(wanted) <= @usable_limit { return wanted }
 
   order = highest_first(wishes)
   plan = @best_plan(wanted, wishes, order)
-  var for_large = plans.large[plan] * @large, for_medium = plans.medium[plan] * @medium
-  var for_small = i32(@limit) - for_large - for_medium
-  if for_small < 0 { panic("the best plan is within the limit") }
-
+  var for_large = @plans.large[plan], for_medium = @plans.medium[plan]
+  var for_small = @plans.small[plan]
   var laid: [Volume; lanes] = [0; lanes]
   for ink in order {
     laid[ink] = @deal(wanted[ink], edit for_large, edit for_medium, edit for_small)
@@ -101,7 +109,7 @@ inline fn Drops.deal(
   large + medium + small
 }
 
-// The first of the plans within the limit whose drops come nearest to the wishes.
+// The first of the plans whose drops come nearest to the wishes.
 inline fn Drops.best_plan<lanes>(
   self,
   wanted: [Volume; lanes],
@@ -111,19 +119,16 @@ inline fn Drops.best_plan<lanes>(
   var takers: i32 = 0
   for ink in 0..lanes { takers += i32(wanted[ink] >= @medium) }
 
-  limit = i32(@limit)
   var best = 0, best_gain = F32(0)
   for from in 0..plan_count(takers) by batch {
-    (large, medium) = (plans.large[from..from + batch], plans.medium[from..from + batch])
     var for_large = [i32(0); batch], for_medium = [i32(0); batch], for_small = [i32(0); batch]
-    var gains = [F32(0); batch]
     for at in 0..batch {
-      for_large[at] = large[at] * @large
-      for_medium[at] = medium[at] * @medium
-      for_small[at] = limit - for_large[at] - for_medium[at]
-      gains[at] = if for_small[at] < 0 { -F32.infinity() } else { 0.0 }
+      for_large[at] = @plans.large[from + at]
+      for_medium[at] = @plans.medium[from + at]
+      for_small[at] = @plans.small[from + at]
     }
 
+    var gains = [F32(0); batch]
     for ink in order {
       (want, twice) = (wanted[ink], 2.0 * wishes[ink])
       for at in 0..batch {

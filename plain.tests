@@ -25,7 +25,7 @@ pub fn plan(picture: [List<List<Int>>], drops: [Int], limit: Int) -> List<List<L
   sizes
 }
 
-// Returns each ink's size, and the error that it leaves.
+// Returns each ink's size, and the error that it leaves. Errors are in 256ths of a unit.
 fn plan_pixel(
   x: Int,
   y: Int,
@@ -35,27 +35,114 @@ fn plan_pixel(
   limit: Int,
 ) -> List<(Int, Int)> {
   widest_gap = List.filled_by(volumes.size - 1, at => volumes[at + 1] - volumes[at]).max() else 0
-  budget = max(0, limit - max(0, owed.sum() - widest_gap))
-  total = amounts.sum()
-  scale = if total > budget { budget * 65_536 / total } else { 65_536 }
-  targets = amounts.map(amount => amount * scale / 65_536)
-  var sizes = targets.map(target => volumes.count(volume => volume <= target) - 1)
+  needed = amounts.map(amount => volumes.count(volume => volume < amount))
+  noises = List.filled_by(amounts.size, ink => {
+    (x * 0xC13F_A9A9 + y * 0x91E1_0DA5 + ink * 0x9E37_79B9) % (1 << 32) / 65_536
+  })
 
+  head = Head { volumes, limit, widest_gap }
+  if amounts.sum() + widest_gap <= limit or needed.sum(size => volumes[size]) <= limit {
+    plan_tint(head, amounts, owed, noises)
+  } else {
+    plan_shadow(head, amounts, needed, owed, noises)
+  }
+}
+
+data Head { volumes: [Int], limit: Int, widest_gap: Int }
+
+// A point between this size and the next.
+fn Head.threshold(self, size: Int, noise: Int) -> Int {
+  @volumes[size] + (@volumes[size + 1] - @volumes[size]) * noise / 65_536
+}
+
+fn plan_tint(head: Head, amounts: [Int], errors: [Int], noises: [Int]) -> List<(Int, Int)> {
+  volumes = head.volumes
+  owed = errors.map(error => (error + 128).floor_div(256).clamp(-head.widest_gap, head.widest_gap))
+  var sizes = amounts.map(amount => volumes.count(volume => volume <= amount) - 1)
   var raised = List<(Int, Int)>()
-  for ink, target in targets {
-    below = volumes[sizes[ink]]
-    if amounts[ink] == below { continue }
-    noise = (x * 0xC13F_A9A9 + y * 0x91E1_0DA5 + ink * 0x9E37_79B9) % (1 << 32)
-    threshold = below + (volumes[sizes[ink] + 1] - below) * (noise / 65_536) / 65_536
-    if target + owed[ink] > threshold {
+  for ink, amount in amounts {
+    if amount == volumes[sizes[ink]] { continue }
+    need = amount + owed[ink] - head.threshold(sizes[ink], noises[ink])
+    if need > 0 {
       sizes[ink] += 1
-      raised.push((target + owed[ink] - threshold, ink))
+      raised.push((need, ink))
     }
   }
 
   for (_, ink) in raised.sorted_by(((need, ink)) => (need, -ink)) {
-    if sizes.sum(size => volumes[size]) > limit { sizes[ink] -= 1 }
+    if sizes.sum(size => volumes[size]) > head.limit { sizes[ink] -= 1 }
   }
 
-  List.filled_by(sizes.size, ink => (sizes[ink], targets[ink] + owed[ink] - volumes[sizes[ink]]))
+  List.filled_by(
+    sizes.size,
+    ink => (sizes[ink], 256 * (amounts[ink] + owed[ink] - volumes[sizes[ink]])),
+  )
+}
+
+fn plan_shadow(
+  head: Head,
+  amounts: [Int],
+  needed: [Int],
+  errors: [Int],
+  noises: [Int],
+) -> List<(Int, Int)> {
+  (volumes, inks, asked) = (head.volumes, amounts.size, amounts.sum())
+  largest = volumes.filter(volume => volume <= head.limit).max() else 0
+  units = needed.map(size => volumes[size].clamp(volumes[1], largest))
+  owed = List.filled_by(inks, ink => errors[ink].clamp(-3 * 256 * units[ink], 3 * 256 * units[ink]))
+  debt = List.filled_by(inks, ink => F32(owed[ink]) / F32(256 * units[ink])).max() else 0.0
+
+  var divisor = 0
+  for volume in volumes { divisor = divisor.gcd(volume) }
+  most = min(
+    F32(min(asked, head.limit / divisor * divisor)),
+    F32(asked) * F32(largest) / F32(amounts.max() else 0),
+  )
+
+  aim = most - min(most / 2.0, F32(head.widest_gap)) * max(0.0, debt - 1.0)
+  targets = amounts.map(amount => (F32(256 * amount) * (aim / F32(asked)) + 0.5).to_int_clamped())
+  stake = min(F32(largest), 2.0 * most)
+  wishes = List.filled_by(inks, ink => {
+    below = max(0, volumes.count(volume => 256 * volume < targets[ink]) - 1)
+    jitter = (volumes[below] + volumes[below + 1]) / 2 - head.threshold(below, noises[ink])
+    unit = min(F32(units[ink]), stake)
+    pressure = (F32(owed[ink]) / 256.0 + unit) * (stake * stake / (unit * unit))
+    F32(targets[ink] + owed[ink]) / 256.0 + F32(jitter) + 4.0 * max(0.0, debt - 0.5) * pressure
+  })
+
+  sizes = nearest_pixel(head, needed, wishes)
+  List.filled_by(inks, ink => (sizes[ink], targets[ink] + owed[ink] - 256 * volumes[sizes[ink]]))
+}
+
+// Tries each count of large and medium drops, and gives the drops to the highest wishes first.
+fn nearest_pixel(head: Head, needed: [Int], wishes: [F32]) -> List<Int> {
+  (volumes, inks) = (head.volumes, wishes.size)
+  wanted = List.filled_by(inks, ink => {
+    List
+      .filled_by(needed[ink], size => volumes[size] + volumes[size + 1])
+      .count(sum => F32(sum) < 2.0 * wishes[ink])
+  })
+
+  if wanted.sum(size => volumes[size]) <= head.limit { return wanted }
+
+  order = List.filled_by(inks, ink => ink).sorted_by(ink => -wishes[ink])
+  (medium, large) = (volumes.get(2) else 65_536, volumes.get(3) else 65_536)
+  var best = List.filled(inks, 0), best_gain = F32(0)
+  for drops in 0..=wanted.count(size => size >= 2) {
+    for larges in 0..=drops {
+      room = head.limit - larges * large - (drops - larges) * medium
+      if room < 0 { continue }
+      var left = [inks, room / volumes[1], drops - larges, larges]
+      var sizes = copy wanted, gain = F32(0)
+      for ink in order {
+        while left[sizes[ink]] == 0 { sizes[ink] -= 1 }
+        left[sizes[ink]] -= 1
+        gain += F32(volumes[sizes[ink]]) * (2.0 * wishes[ink] - F32(volumes[sizes[ink]]))
+      }
+
+      if gain > best_gain { (best, best_gain) = (sizes, gain) }
+    }
+  }
+
+  best
 }

@@ -22,3 +22,24 @@ test "any flat color gets 95% of its reach, in its own hue" (seed: u32, inks: In
   score = Patch.draw(edit rng, inks).score()
   expect score.shortfall <= 5.0 and score.hue_error <= 2.0
 }
+
+// A search found these, each of which some simpler way of choosing gets wrong.
+test "so do the hardest colors that are known" {
+  (volumes, limit, color) = each(
+    // Four small drops are a little more than one large one.
+    ([17_568, solid], 74_256, [42_082, 42_636, 42_048, 43_335]),
+    ([12_143, 34_195, solid], 77_300, [23_201, 23_201, 65_338, 23_201]),
+    // One ink needs its tiny drop on nearly every pixel.
+    ([81, 56_999, solid], 196_605, [60_361, solid, 81, 63_442]),
+    ([510, 13_657, solid], 65_925, [11, 18_552, 0, 462]),
+    // That ink's debt mustn't pass to pale ones that have a far larger drop.
+    ([15, 11_080, solid], 11_094, [138, 400, 15, 138]),
+    ([1_802, 1_865, solid], 66_877, [1_800, 9_735, 1_801, 1_801]),
+    // Each ink is due a fraction of a unit.
+    ([1, 2, solid], 3, [45_874, 45_874, 9_000, 52_428]),
+  )
+
+  patch = Patch { volumes: volumes.map(v => u16(v)), limit, color: color.map(v => u16(v)) }
+  score = patch.score()
+  expect score.shortfall <= 5.0 and score.hue_error <= 2.0
+}

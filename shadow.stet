@@ -1,0 +1,91 @@
+// Chooses the drops for a color that's so near the limit that rounding each ink won't do.
+//
+// The fullest pixels are often far from the color, such as three large drops and none of the fourth
+// ink. So each pixel is the allowed one that's nearest to its amounts and their debts, and as the
+// debts grow they count for more than the amounts do. If they still grow, no mix of pixels has that
+// much of the color, and all of its inks are lightened alike.
+//
+// A debt is measured in its own ink's largest allowed drop, or an ink with tiny drops could never
+// owe enough to win a place. The constants below were found by searching for the worst heads and
+// colors, so run measure/worst.stet if you change them.
+part of drops
+
+import hint
+
+// Debts count for more once an ink is owed this many drops, and each further drop adds this much to
+// their weight.
+const urgent_debt: F32 = 0.5
+const urgency_per_drop: F32 = 4.0
+
+// The color is lightened once an ink is owed this many drops.
+const lightening_debt: F32 = 1.0
+
+// No flat color runs up more than this many drops, so the rest came from a darker one beside it.
+const most_debt = 3
+
+simd fn Drops.choose_for_shadow<lanes>(
+  self,
+  amounts: [u16; lanes],
+  errors: [Error; lanes],
+  noise: u32,
+) -> Laid<lanes> {
+  claim result.volumes.sum() <= @limit
+  claim every ink in 0..lanes { @may_get(amounts[ink], result.volumes[ink]) }
+
+  // Inlined, this would take registers from the tints' loop.
+  hint.no_inline()
+
+  var asked: i32 = 0, strongest: i32 = 0
+  var units: [Volume; lanes] = [0; lanes], owed = errors
+  for ink in 0..lanes { asked += i32(amounts[ink]) }
+  for ink in 0..lanes { strongest = max(strongest, i32(amounts[ink])) }
+  for ink in 0..lanes {
+    units[ink] = max(@small, min(@rounded_up(i32(amounts[ink])), @largest_that_fits))
+    bound = if amounts[ink] == 0 { 0 } else { most_debt * fineness * units[ink] }
+    owed[ink] = owed[ink].clamp(-bound, bound)
+  }
+
+  var debts = [F32(0); lanes], deepest = F32(0)
+  for ink in 0..lanes { debts[ink] = F32(owed[ink]) / F32(fineness * units[ink]) }
+  for ink in 0..lanes { deepest = higher(deepest, debts[ink]) }
+
+  most = @most_of(asked, strongest)
+  lightening = lower(0.5 * most, F32(@slack)) * higher(0.0, deepest - lightening_debt)
+  scale = (most - lightening) / F32(asked)
+  urgency = urgency_per_drop * higher(0.0, deepest - urgent_debt)
+
+  // A pale color's debts have to stay small beside its amounts, or its edges would be short of ink.
+  stake = lower(F32(@largest_that_fits), 2.0 * most)
+
+  var due = owed, wishes = [F32(0); lanes]
+  for ink in 0..lanes {
+    target =
+      i32((F32(fineness * i32(amounts[ink])) * scale + 0.5).to_int_clamped(0, fineness * solid))
+    (low, high) = @volumes_around(max(0, target - 1) / fineness)
+    jitter = (low + high) / 2 - threshold(low, high, noise, ink)
+
+    // Counting one drop more than is owed favors the fuller of two pixels.
+    unit = lower(F32(units[ink]), stake)
+    pressure = (F32(owed[ink]) / F32(fineness) + unit) * (stake * stake / (unit * unit))
+    due[ink] = target + owed[ink]
+    wishes[ink] = F32(due[ink]) / F32(fineness) + F32(jitter) + urgency * pressure
+  }
+
+  volumes = @nearest(amounts, wishes)
+  for ink in 0..lanes { due[ink] -= fineness * volumes[ink] }
+  Laid { volumes, errors: due }
+}
+
+// No mix of pixels has more of a color than this, given its total and its largest amount.
+inline fn Drops.most_of(self, asked: i32, strongest: i32) -> F32 {
+  lower(F32(min(Int(asked), @usable_limit)), F32(asked) * F32(@largest_that_fits) / F32(strongest))
+}
+
+// Unlike `min` and `max`, which look out for NaN, these are one instruction each.
+inline fn lower(a: F32, b: F32) -> F32 {
+  if a < b { a } else { b }
+}
+
+inline fn higher(a: F32, b: F32) -> F32 {
+  if a > b { a } else { b }
+}
