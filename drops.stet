@@ -46,6 +46,7 @@ pub type Drops {
   where (0 < small < medium < large and large == solid)
     or (0 < small < medium and medium == solid and large == out_of_reach)
     or (small == solid and medium == out_of_reach and large == out_of_reach)
+  claim @plans.are_within(@limit)
 
 pub fn are_valid_volumes(volumes: [u16]) -> Bool {
   1 <= volumes.size <= max_drop_sizes

@@ -24,10 +24,20 @@ data Plans {
   small: [Allowance; most_plans],
 }
 
+spec fn Plans.are_within(self, limit: Int) -> Bool {
+  every at in 0..most_plans { @large[at] + @medium[at] + @small[at] <= limit }
+}
+
 fn Plans.new(medium: Volume, large: Volume, limit: Limit) -> Plans {
+  claim result.are_within(limit)
+
   var plans = Plans { large: [0; most_plans], medium: [0; most_plans], small: [0; most_plans] }
   for drops in 0..=max_inks {
+    invariant plans.are_within(limit)
+
     for larges in 0..=drops {
+      invariant plans.are_within(limit)
+
       (for_large, for_medium) = (larges * large, (drops - larges) * medium)
       if for_large + for_medium > limit { continue }
       at = plan_count(drops - 1) + larges
@@ -51,7 +61,7 @@ inline fn Drops.nearest<lanes>(
 
   var wanted: [Volume; lanes] = [0; lanes]
   for ink in 0..lanes { wanted[ink] = @nearest_drop(i32(amounts[ink]), wishes[ink]) }
-  if total(wanted) <= @usable_limit { return wanted }
+  if total(wanted) <= @limit { return wanted }
 
   order = highest_first(wishes)
   plan = @best_plan(wanted, wishes, order)
@@ -59,6 +69,10 @@ inline fn Drops.nearest<lanes>(
   var for_small = @plans.small[plan]
   var laid: [Volume; lanes] = [0; lanes]
   for ink in order {
+    invariant for_large >= 0 and for_medium >= 0 and for_small >= 0
+    invariant laid.sum() + for_large + for_medium + for_small <= @limit
+    invariant every at in 0..lanes { @may_get(amounts[at], laid[at]) }
+
     laid[ink] = @deal(wanted[ink], edit for_large, edit for_medium, edit for_small)
   }
 
