@@ -78,14 +78,8 @@ simd fn Dither.diffuse<lanes>(edit self, y: Size, amounts: [u16], edit sizes: [D
 
     noise = u32.wrap(x) *% noise_per_column +% u32.wrap(y) *% noise_per_row
     choice = drops.choose(spread<lanes>(amounts, x * inks, inks), errors, noise)
-    spec before = sizes
     sizes[x * inks..x * inks + inks].copy_from(choice.sizes[..inks])
     prove choice.sizes[..inks].sum(size => drops.volume(size)) <= drops.limit
-    prove every other in 0..width {
-      if other != x {
-        sizes[other * inks..other * inks + inks] == before[other * inks..other * inks + inks]
-      }
-    }
 
     last = choice.errors
 

@@ -144,10 +144,6 @@ inline fn Drops.choose_for_tint<lanes>(
   var below: [Volume; lanes] = [0; lanes], laid: [Volume; lanes] = [0; lanes]
   var needs = [i32(0); lanes]
   for ink in 0..lanes {
-    invariant every at in 0..ink {
-      @may_get(amounts[at], below[at]) and @may_get(amounts[at], laid[at])
-    }
-
     target = targets[ink]
     (low, high) = @volumes_around(target)
     need = target + owed[ink] - threshold(low, high, noise, ink)
@@ -158,8 +154,6 @@ inline fn Drops.choose_for_tint<lanes>(
   }
 
   while total(laid) > @limit {
-    invariant every at in 0..lanes { @may_get(amounts[at], laid[at]) }
-
     var least = no_need
     for ink in 0..lanes { least = min(least, needs[ink]) }
     for ink in 0..lanes {

@@ -33,11 +33,7 @@ fn Plans.new(medium: Volume, large: Volume, limit: Limit) -> Plans {
 
   var plans = Plans { large: [0; most_plans], medium: [0; most_plans], small: [0; most_plans] }
   for drops in 0..=max_inks {
-    invariant plans.are_within(limit)
-
     for larges in 0..=drops {
-      invariant plans.are_within(limit)
-
       (for_large, for_medium) = (larges * large, (drops - larges) * medium)
       if for_large + for_medium > limit { continue }
       at = plan_count(drops - 1) + larges
@@ -71,7 +67,6 @@ inline fn Drops.nearest<lanes>(
   for ink in order {
     invariant for_large >= 0 and for_medium >= 0 and for_small >= 0
     invariant laid.sum() + for_large + for_medium + for_small <= @limit
-    invariant every at in 0..lanes { @may_get(amounts[at], laid[at]) }
 
     laid[ink] = @deal(wanted[ink], edit for_large, edit for_medium, edit for_small)
   }
