@@ -24,7 +24,7 @@ test "any flat color gets 95% of its reach, in its own hue" (seed: u32, inks: In
 }
 
 // A search found these, each of which some simpler way of choosing gets wrong.
-test "so do the hardest colors that are known" {
+test "the hardest colors that are known get 95% of their reach, in their own hue" {
   (volumes, limit, color) = each(
     // Four small drops are a little more than one large one.
     ([17_568, solid], 74_256, [42_082, 42_636, 42_048, 43_335]),
@@ -42,4 +42,24 @@ test "so do the hardest colors that are known" {
   patch = Patch { volumes: volumes.map(v => u16(v)), limit, color: color.map(v => u16(v)) }
   score = patch.score()
   expect score.shortfall <= 5.0 and score.hue_error <= 2.0
+}
+
+test "with more inks, the worst that are known are as README.md says" {
+  eight: List<u16> = [45_258, 46_837, 36_385, 45_718, 43_829, 54_112, 41_997, 51_832]
+  pale = Patch { volumes: [6_333, 18_941, solid], limit: 66_017, color: eight }.score()
+  expect pale.shortfall <= 3.5 and pale.hue_error <= 2.0
+
+  faint: List<u16> = [2_326, 4_258, 2_648, 2_690, 2_621, 2_648, 3_934, 2_326]
+  sixteen = faint + [1_498, 1_609, solid, 1_963, 3_310, 1_585, 2_364, 1_464]
+  tinted = Patch { volumes: [22_865, solid], limit: 44_881, color: sixteen }.score()
+  expect tinted.shortfall <= 3.5 and tinted.hue_error <= 4.2
+}
+
+test "more inks get 95% of their reach too" {
+  inks = each(5, 6, 7, 8, 12, 16)
+  var rng = random.new(inks)
+  for _ in 0..3 {
+    score = Patch.draw(edit rng, inks).score()
+    expect score.shortfall <= 5.0 and score.hue_error <= 2.0
+  }
 }
