@@ -24,8 +24,8 @@ type Volume = i32 where 0 <= it <= out_of_reach
 pub const fineness = 1 << fine_bits
 const fine_bits = 8
 
-// Ink that's owed, or was overpaid. A pixel takes on a debt of at most three drops, and adds at
-// most one to it. An ink never overpays by more than two.
+// Ink that's owed, or was overpaid. A pixel takes on at most three drops' worth, and adds at most
+// one to it.
 const max_error = 4 * solid * fineness
 pub type Error = i32 where -max_error <= it <= max_error
 

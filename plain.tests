@@ -99,15 +99,16 @@ fn plan_shadow(
     F32(asked) * F32(largest) / F32(amounts.max() else 0),
   )
 
-  aim = most - min(most / 2.0, F32(head.widest_gap)) * max(0.0, debt - 1.0)
+  aim = max(0.0, most - min(most, F32(head.widest_gap)) * max(0.0, debt - 1.0))
   targets = amounts.map(amount => (F32(256 * amount) * (aim / F32(asked)) + 0.5).to_int_clamped())
   stake = min(F32(largest), 2.0 * most)
   wishes = List.filled_by(inks, ink => {
     below = max(0, volumes.count(volume => 256 * volume < targets[ink]) - 1)
     jitter = (volumes[below] + volumes[below + 1]) / 2 - head.threshold(below, noises[ink])
+    jittered = (targets[ink] + 256 * jitter).clamp(256 * volumes[below], 256 * volumes[below + 1])
     unit = min(F32(units[ink]), stake)
     pressure = (F32(owed[ink]) / 256.0 + unit) * (stake * stake / (unit * unit))
-    F32(targets[ink] + owed[ink]) / 256.0 + F32(jitter) + 4.0 * max(0.0, debt - 0.5) * pressure
+    F32(jittered + owed[ink]) / 256.0 + 8.0 * max(0.0, debt - 0.5) * pressure
   })
 
   sizes = nearest_pixel(head, needed, wishes)

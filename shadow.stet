@@ -15,9 +15,10 @@ import hint
 // Debts count for more once an ink is owed this many drops, and each further drop adds this much to
 // their weight.
 const urgent_debt: F32 = 0.5
-const urgency_per_drop: F32 = 4.0
+const urgency_per_drop: F32 = 8.0
 
-// The color is lightened once an ink is owed this many drops.
+// The color is lightened once an ink is owed this many drops, by up to `slack` for each further
+// one.
 const lightening_debt: F32 = 1.0
 
 // No flat color runs up more than this many drops, so the rest came from a darker one beside it.
@@ -50,8 +51,8 @@ simd fn Drops.choose_for_shadow<lanes>(
   for ink in 0..lanes { deepest = higher(deepest, debts[ink]) }
 
   most = @most_of(asked, strongest)
-  lightening = lower(0.5 * most, F32(@slack)) * higher(0.0, deepest - lightening_debt)
-  scale = (most - lightening) / F32(asked)
+  lightening = lower(most, F32(@slack)) * higher(0.0, deepest - lightening_debt)
+  scale = higher(0.0, most - lightening) / F32(asked)
   urgency = urgency_per_drop * higher(0.0, deepest - urgent_debt)
 
   // A pale color's debts have to stay small beside its amounts, or its edges would be short of ink.
@@ -62,13 +63,16 @@ simd fn Drops.choose_for_shadow<lanes>(
     target =
       i32((F32(fineness * i32(amounts[ink])) * scale + 0.5).to_int_clamped(0, fineness * solid))
     (low, high) = @volumes_around(max(0, target - 1) / fineness)
-    jitter = (low + high) / 2 - threshold(low, high, noise, ink)
+
+    // The noise is only for choosing between these two sizes, so it mustn't carry an ink past them.
+    jitter = fineness * ((low + high) / 2 - threshold(low, high, noise, ink))
+    jittered = (target + jitter).clamp(fineness * low, fineness * high)
 
     // Counting one drop more than is owed favors the fuller of two pixels.
     unit = lower(F32(units[ink]), stake)
     pressure = (F32(owed[ink]) / F32(fineness) + unit) * (stake * stake / (unit * unit))
     due[ink] = target + owed[ink]
-    wishes[ink] = F32(due[ink]) / F32(fineness) + F32(jitter) + urgency * pressure
+    wishes[ink] = F32(jittered + owed[ink]) / F32(fineness) + urgency * pressure
   }
 
   volumes = @nearest(amounts, wishes)

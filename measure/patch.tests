@@ -29,12 +29,16 @@ test "the hardest colors that are known get 95% of their reach, in their own hue
     // Four small drops are a little more than one large one.
     ([17_568, solid], 74_256, [42_082, 42_636, 42_048, 43_335]),
     ([12_143, 34_195, solid], 77_300, [23_201, 23_201, 65_338, 23_201]),
+    ([15_500, 20_361, solid], 65_802, [solid, solid, solid, solid]),
+    // An amount is just over a size, with a wide gap above it.
+    ([143, 6_559, solid], solid, [2, 0, 6_882, 143]),
     // One ink needs its tiny drop on nearly every pixel.
     ([81, 56_999, solid], 196_605, [60_361, solid, 81, 63_442]),
     ([510, 13_657, solid], 65_925, [11, 18_552, 0, 462]),
     // That ink's debt mustn't pass to pale ones that have a far larger drop.
     ([15, 11_080, solid], 11_094, [138, 400, 15, 138]),
     ([1_802, 1_865, solid], 66_877, [1_800, 9_735, 1_801, 1_801]),
+    ([3, 48_673, solid], 48_675, [24_106, 3, 748, 846]),
     // Each ink is due a fraction of a unit.
     ([1, 2, solid], 3, [45_874, 45_874, 9_000, 52_428]),
   )
@@ -45,14 +49,16 @@ test "the hardest colors that are known get 95% of their reach, in their own hue
 }
 
 test "with more inks, the worst that are known are as README.md says" {
-  eight: List<u16> = [45_258, 46_837, 36_385, 45_718, 43_829, 54_112, 41_997, 51_832]
-  pale = Patch { volumes: [6_333, 18_941, solid], limit: 66_017, color: eight }.score()
-  expect pale.shortfall <= 3.5 and pale.hue_error <= 2.0
+  six: List<u16> = [1_080, 35_962, 1_639, 1_700, 578, 1_700]
+  expect Patch { volumes: [578, solid], limit: 65_916, color: six }.score().hue_error <= 2.3
 
-  faint: List<u16> = [2_326, 4_258, 2_648, 2_690, 2_621, 2_648, 3_934, 2_326]
-  sixteen = faint + [1_498, 1_609, solid, 1_963, 3_310, 1_585, 2_364, 1_464]
-  tinted = Patch { volumes: [22_865, solid], limit: 44_881, color: sixteen }.score()
-  expect tinted.shortfall <= 3.5 and tinted.hue_error <= 4.2
+  var pale: List<u16> = [6_550, 6_175, 9_706, 244, 9_337, 9_315, 25_603, 9_708]
+  pale.extend([445, 9_864, 38_226, 32_466, 9_807, 6_076, 8_752, 51_010])
+  expect Patch { volumes: [10_045, solid], limit: 131_201, color: pale }.score().shortfall <= 3.3
+
+  var faint: List<u16> = [2_948, 2_886, 2_521, 8_721, solid, 1_500, 1_844, 2_800]
+  faint.extend([2_335, 2_886, 2_335, 2_394, 3_892, 2_071, 4_328, 2_956])
+  expect Patch { volumes: [1, solid], limit: 127_029, color: faint }.score().hue_error <= 3.8
 }
 
 test "more inks get 95% of their reach too" {
