@@ -3,7 +3,7 @@
 // The fullest pixels are often far from the color, such as three large drops and none of the fourth
 // ink. So each pixel is the allowed one that's nearest to its amounts and their debts, and as the
 // debts grow they count for more than the amounts do. If they still grow, no mix of pixels has that
-// much of the color, and all of its inks are lightened alike.
+// much of the color, and it's lightened.
 //
 // A debt is measured in its own ink's largest allowed drop, or an ink with tiny drops could never
 // owe enough to win a place. The constants below were found by searching for the worst heads and
@@ -17,8 +17,8 @@ import hint
 const urgent_debt: F32 = 0.5
 const urgency_per_drop: F32 = 8.0
 
-// The color is lightened once an ink is owed this many drops, by up to `slack` for each further
-// one.
+// The color is lightened once an ink is owed this many drops. Aiming lower lightens all of its inks
+// alike, where capping each ink's debt would starve the weaker ones and change the hue.
 const lightening_debt: F32 = 1.0
 
 // No flat color runs up more than this many drops, so the rest came from a darker one beside it.
@@ -37,9 +37,10 @@ simd fn Drops.choose_for_shadow<lanes>(
   hint.no_inline()
 
   var asked: i32 = 0, strongest: i32 = 0
-  var units: [Volume; lanes] = [0; lanes], owed = errors
   for ink in 0..lanes { asked += i32(amounts[ink]) }
   for ink in 0..lanes { strongest = max(strongest, i32(amounts[ink])) }
+
+  var units: [Volume; lanes] = [0; lanes], owed = errors
   for ink in 0..lanes {
     units[ink] = max(@small, min(@rounded_up(i32(amounts[ink])), @largest_that_fits))
     bound = if amounts[ink] == 0 { 0 } else { most_debt * fineness * units[ink] }
@@ -55,10 +56,11 @@ simd fn Drops.choose_for_shadow<lanes>(
   scale = higher(0.0, most - lightening) / F32(asked)
   urgency = urgency_per_drop * higher(0.0, deepest - urgent_debt)
 
-  // A pale color's debts have to stay small beside its amounts, or its edges would be short of ink.
+  // Smaller drops are weighed as if they were this large. It's less for a pale color, whose other
+  // inks would have to run up large debts to compete, and leave its edges short of ink.
   stake = lower(F32(@largest_that_fits), 2.0 * most)
 
-  var due = owed, wishes = [F32(0); lanes]
+  var left = owed, wishes = [F32(0); lanes]
   for ink in 0..lanes {
     target =
       i32((F32(fineness * i32(amounts[ink])) * scale + 0.5).to_int_clamped(0, fineness * solid))
@@ -71,13 +73,13 @@ simd fn Drops.choose_for_shadow<lanes>(
     // Counting one drop more than is owed favors the fuller of two pixels.
     unit = lower(F32(units[ink]), stake)
     pressure = (F32(owed[ink]) / F32(fineness) + unit) * (stake * stake / (unit * unit))
-    due[ink] = target + owed[ink]
+    left[ink] += target
     wishes[ink] = F32(jittered + owed[ink]) / F32(fineness) + urgency * pressure
   }
 
   volumes = @nearest(amounts, wishes)
-  for ink in 0..lanes { due[ink] -= fineness * volumes[ink] }
-  Laid { volumes, errors: due }
+  for ink in 0..lanes { left[ink] -= fineness * volumes[ink] }
+  Laid { volumes, errors: left }
 }
 
 // No mix of pixels has more of a color than this, given its total and its largest amount.
