@@ -66,8 +66,36 @@ Compile it as the demo is. dist/c/halftoner.h describes every field and error.
   unless you make the call inside `halftoner_TRY`, which dist/c/halftoner_rt.h explains.
 - **Threads.** Jobs share nothing, but each is for one thread at a time. To cancel one, drop it.
 
-On one core, a CMYK banner of 1.6 by 3 meters at 720 dots per inch (3.9 billion pixels) took 54
-seconds and 81 MB. With nearly every pixel over the limit it took 153. hosts/c/timing.c measures it.
+## Dark colors
+
+A pixel's drops are *allowed* if they're within the limit, and none is larger than it takes to hold
+its ink's amount. A flat color's *reach* is the most of it, in its own hue and no more than was
+asked, that some mix of allowed pixels averages to. Any number of inks is printed the same way, and
+these are the worst that searches over drop volumes, limits and colors have found, on patches of 256
+by 256 pixels. measure/worst.stet runs such a search.
+
+| Inks | Short of the reach by | An ink's share of the total is off by |
+|-|-|-|
+| Up to 4 | 3.2% | 1.6 points |
+| Up to 8 | 3.2% | 2.3 points |
+| Up to 16 | 3.3% | 3.8 points |
+
+The shares are worst where one strong ink and many faint ones compete for a single drop, and the
+error is at the patch's edges. Very pale colors are left out, as NOTES.md explains.
+
+## Speed
+
+A color near the limit takes a search for each pixel. These are nanoseconds for a pixel on one core,
+with three drop sizes and a limit of 65% for each ink, as hosts/c/timing.c measures them.
+
+| Inks | Amounts of 0 to 20% | 0 to 80% | 60 to 100%, nearly all over the limit |
+|-|-|-|-|
+| 4 | 12 | 19 | 125 |
+| 8 | 16 | 26 | 290 |
+| 16 | 28 | 55 | 1,250 |
+
+So a CMYK banner of 1.6 by 3 meters at 720 dots per inch (3.9 billion pixels) takes about 75
+seconds, or 8 minutes if it's all shadow, and 81 MB.
 
 ## What's proved
 
@@ -86,7 +114,9 @@ seconds and 81 MB. With nearly every pixel over the limit it took 153. hosts/c/t
   emitting the passes and reports. A simulated printer follows the advances, and every drop has to
   land once or be reported, as a plain version that holds the whole picture planned it.
 - Chunk boundaries never change a dot.
-- Enough ink is laid: tints are as dark as was asked, and keep their hue at the limit.
+- Enough ink is laid: tints are as dark as was asked, and a flat color gets 95% of its reach, in its
+  own hue. The tests draw heads, limits and colors, and work out each reach by linear programming.
+- Where every ink can be rounded up, the limit changes no dot.
 - Pushing and finishing never allocate, and dropping a job frees all that it took.
 - Bad settings are refused.
 
