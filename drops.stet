@@ -146,7 +146,9 @@ inline fn Drops.choose_for_tint<lanes>(
   for ink in 0..lanes {
     target = targets[ink]
     (low, high) = @volumes_around(target)
-    need = target + owed[ink] - threshold(low, high, noise, ink)
+
+    // Only `owed` has to wait for the last pixel, so it's added last.
+    need = owed[ink] + (target - threshold(low, high, noise, ink))
     is_raised = (target > low) & (need > 0)
     below[ink] = low
     laid[ink] = if is_raised { high } else { low }

@@ -10,8 +10,6 @@
 // colors, so run measure/worst.stet if you change them.
 part of drops
 
-import hint
-
 // Debts count for more once an ink is owed this many drops, and each further drop adds this much to
 // their weight.
 const urgent_debt: F32 = 0.5
@@ -24,7 +22,7 @@ const lightening_debt: F32 = 1.0
 // No flat color runs up more than this many drops, so the rest came from a darker one beside it.
 const most_debt = 3
 
-simd fn Drops.choose_for_shadow<lanes>(
+inline fn Drops.choose_for_shadow<lanes>(
   self,
   amounts: [u16; lanes],
   errors: [Error; lanes],
@@ -32,9 +30,6 @@ simd fn Drops.choose_for_shadow<lanes>(
 ) -> Laid<lanes> {
   claim result.volumes.sum() <= @limit
   claim every ink in 0..lanes { @may_get(amounts[ink], result.volumes[ink]) }
-
-  // Inlined, this would take registers from the tints' loop.
-  hint.no_inline()
 
   var asked: i32 = 0, strongest: i32 = 0
   for ink in 0..lanes { asked += i32(amounts[ink]) }
