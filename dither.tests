@@ -108,6 +108,61 @@ test "a shadow doesn't darken the pale rows after it" {
   expect percent(38) <= mean <= percent(42)
 }
 
+fn color_at(levels: [Int]) -> List<u16> { levels.map(level => u16(257 * level)) }
+
+test "dark colors that are a level apart print nearly alike, and keep their depth" {
+  // The least totals are in tenths of a percent.
+  (limit, first, second, least) = each(
+    (260, [255, 140, 140, 140], [255, 141, 141, 141], 2_185),
+    (300, [140, 255, 255, 140], [141, 255, 255, 141], 2_577),
+    (240, [255, 62, 62, 194], [255, 63, 63, 194], 1_966),
+    (200, [241, 140, 0, 140], [241, 141, 0, 141], 1_642),
+  )
+
+  drops = Drops(three_sizes, percent(limit))
+  (one, other) = (laid(drops, color_at(first), 256, 256), laid(drops, color_at(second), 256, 256))
+  expect 1_000 * min(one.sum(), other.sum()) >= least * solid
+  expect (one.sum() - other.sum()).abs() <= percent(4)
+  for ink in 0..4 { expect (one[ink] - other[ink]).abs() <= percent(3) }
+}
+
+test "a dark gradient has no hard edge, along the paper or across it" {
+  is_across = each(false, true)
+  (width, rows) = if is_across { (101 * 16, 256) } else { (256, 101 * 16) }
+  drops = Drops(three_sizes, percent(260))
+  var dither = Dither(drops, width, 4)
+  var sizes = List<DropSize>.filled(width * 4, 0), totals = [0; 101]
+  for y in 0..rows {
+    bands = List.filled_by(width, x => if is_across { x / 16 } else { y / 16 })
+    amounts = bands.flat_map(band => color_at([255, 100 + band, 100 + band, 100 + band]))
+    dither.plan_row(y, amounts, edit sizes)
+    for at, size in sizes { totals[bands[at / 4]] += drops.volume(size) }
+  }
+
+  for band in 1..101 {
+    expect (totals[band] - totals[band - 1]).abs() / (16 * 256) <= percent(4)
+  }
+}
+
+test "a color that's a third above a size gets its full depth" {
+  total = laid(Drops(three_sizes, percent(260)), color_at([255, 187, 187, 187]), 256, 256).sum()
+  expect 1_000 * total >= 2_421 * solid
+}
+
+test "a color that's a little above a size gets what it asks for, if there's room" {
+  drops = Drops(three_sizes, percent(260))
+  var totals = [0; 4]
+  for row in stripes(drops, List.filled(256, color_at([255, 153, 153, 0]))) {
+    for at, size in row { totals[at % 4] += drops.volume(size) }
+  }
+
+  for ink, right in [1_000, 600, 600] {
+    expect (totals[ink] * 1_000 / (256 * 256 * solid) - right).abs() < 15
+  }
+
+  expect totals[3] == 0
+}
+
 test "errors stay small in a long area that can never get the ink that it asks for" {
   var dither = Dither(Drops([solid], 2 * solid - 1), 8, 4)
   var sizes = List<DropSize>.filled(32, 0)
