@@ -14,7 +14,8 @@ pub data Score {
   hue_error: F64,
 }
 
-pub fn Patch.score(self) -> Score {
+// The mean volume that each ink lays on a pixel.
+pub fn Patch.print(self) -> List<F64> {
   inks = @color.size
   drops = Drops(@volumes, @limit)
   amounts = List.filled_by(side * inks, at => @color[at % inks])
@@ -27,12 +28,14 @@ pub fn Patch.score(self) -> Score {
     }
   }
 
-  (asked, got) = (F64(@asked()), F64(laid.sum()))
-  errors = List.filled_by(inks, ink => (F64(laid[ink]) / got - F64(@color[ink]) / asked).abs())
-  Score {
-    shortfall: 100.0 - 100.0 * got / F64(side * side) / @reach(),
-    hue_error: 100.0 * (errors.max() else 0.0),
-  }
+  laid.map(total => F64(total) / F64(side * side))
+}
+
+pub fn Patch.score(self) -> Score {
+  laid = @print()
+  (asked, got) = (F64(@asked()), laid.sum())
+  errors = List.filled_by(laid.size, ink => (laid[ink] / got - F64(@color[ink]) / asked).abs())
+  Score { shortfall: 100.0 - 100.0 * got / @reach(), hue_error: 100.0 * (errors.max() else 0.0) }
 }
 
 fn Patch.asked(self) -> Int { @color.sum(amount => Int(amount)) }
