@@ -180,7 +180,8 @@ test "the drops are those of the plain version" (seed: u32, width: Few, inks: In
   volumes = three_sizes[rng.below(3)..]
   limit = volumes[0] + rng.below(inks * solid)
   picture = List.filled_by(rows, _ => List.filled_by(width, _ => List.filled_by(inks, _ => {
-    [0, 0, 16_000, solid, rng.below(solid), rng.below(solid), rng.below(999)][rng.below(7)]
+    over = min(solid, volumes[rng.below(volumes.size)] + rng.below(6_000))
+    [0, 0, 16_000, solid, over, rng.below(solid), rng.below(solid), rng.below(999)][rng.below(8)]
   })))
 
   expected = plain.plan(picture, volumes.map(volume => Int(volume)), limit)

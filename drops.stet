@@ -1,5 +1,5 @@
 // Chooses the drops for one pixel, within the ink limit.
-part nearest, shadow
+part nearest, ramp, shadow
 
 // The amount that asks for the largest drop on every pixel. Volumes and the limit use this scale.
 export const solid = 65_535
@@ -42,6 +42,9 @@ pub type Drops {
   // The limit, less any part of it that the drops can never fill.
   usable_limit: Limit,
   plans: Plans,
+  // How far above each of these sizes an ink may be held to it.
+  small_ramp: Volume,
+  medium_ramp: Volume,
 }
   where (0 < small < medium < large and large == solid)
     or (0 < small < medium and medium == solid and large == out_of_reach)
@@ -68,8 +71,18 @@ pub fn Drops.new(volumes: [u16], limit: Limit) -> Drops {
   var divisor = solid
   for volume in volumes { divisor = divisor.gcd(volume) }
   usable_limit = limit - limit % divisor
-  plans = Plans(medium, large, limit)
-  Drops { small, medium, large, limit, slack, largest_that_fits, usable_limit, plans }
+  Drops {
+    small,
+    medium,
+    large,
+    limit,
+    slack,
+    largest_that_fits,
+    usable_limit,
+    plans: Plans(medium, large, limit),
+    small_ramp: ramp_between(small, medium),
+    medium_ramp: ramp_between(medium, large),
+  }
 }
 
 pub fn Drops.volume(self, size: DropSize) -> Int { [0, @small, @medium, @large][size] }

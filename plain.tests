@@ -55,6 +55,15 @@ fn Head.threshold(self, size: Int, noise: Int) -> Int {
   @volumes[size] + (@volumes[size + 1] - @volumes[size]) * noise / 65_536
 }
 
+// Says whether an amount is too little above a size to get the one that it needs, on this pixel.
+fn Head.is_held(self, amount: Int, needed: Int, noise: Int) -> Bool {
+  if needed < 2 { return false }
+  (passed, next) = (@volumes[needed - 1], @volumes[needed])
+  ramp = [passed / 3, (next - passed) / 3, 4_626].min() else 0
+  bent = noise * (196_608 - noise) / 131_072
+  next <= 12 * passed and amount - passed <= ramp * bent / 65_536
+}
+
 fn plan_tint(head: Head, amounts: [Int], errors: [Int], noises: [Int]) -> List<(Int, Int)> {
   volumes = head.volumes
   owed = errors.map(error => (error + 128).floor_div(256).clamp(-head.widest_gap, head.widest_gap))
@@ -111,7 +120,11 @@ fn plan_shadow(
     F32(jittered + owed[ink]) / 256.0 + 8.0 * max(0.0, debt - 0.5) * pressure
   })
 
-  sizes = nearest_pixel(head, needed, wishes)
+  allowed = List.filled_by(inks, ink => {
+    needed[ink] - Int(head.is_held(amounts[ink], needed[ink], noises[0]))
+  })
+
+  sizes = nearest_pixel(head, allowed, wishes)
   List.filled_by(inks, ink => (sizes[ink], targets[ink] + owed[ink] - 256 * volumes[sizes[ink]]))
 }
 

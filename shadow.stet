@@ -72,7 +72,7 @@ inline fn Drops.choose_for_shadow<lanes>(
     wishes[ink] = F32(jittered + owed[ink]) / F32(fineness) + urgency * pressure
   }
 
-  volumes = @nearest(amounts, wishes)
+  volumes = @nearest(@hold(amounts, noise), wishes)
   for ink in 0..lanes { left[ink] -= fineness * volumes[ink] }
   Laid { volumes, errors: left }
 }

@@ -8,7 +8,7 @@ const side = 256
 pub data Patch { volumes: List<u16>, limit: Int, color: List<u16> }
 
 pub data Score {
-  // The percentage of the color's reach that it didn't get.
+  // The percentage of the color's due that it didn't get.
   shortfall: F64,
   // The most points by which an ink's share of the total is off.
   hue_error: F64,
@@ -35,10 +35,21 @@ pub fn Patch.score(self) -> Score {
   laid = @print()
   (asked, got) = (F64(@asked()), laid.sum())
   errors = List.filled_by(laid.size, ink => (laid[ink] / got - F64(@color[ink]) / asked).abs())
-  Score { shortfall: 100.0 - 100.0 * got / @reach(), hue_error: 100.0 * (errors.max() else 0.0) }
+  Score { shortfall: 100.0 - 100.0 * got / @due(), hue_error: 100.0 * (errors.max() else 0.0) }
 }
 
 fn Patch.asked(self) -> Int { @color.sum(amount => Int(amount)) }
+
+// The lesser of two reaches: the color's own, and the one that it has when each amount that's above
+// a drop by less than a third is lowered to that drop.
+pub fn Patch.due(self) -> F64 {
+  color = @color.map(amount => {
+    drop = @volumes.last_where(volume => volume < amount) else 0
+    if 3 * Int(amount - drop) < drop { drop } else { amount }
+  })
+
+  min(@reach(), Patch { ..self, color }.reach())
+}
 
 // The volumes of the drops that an amount may get, smallest first.
 fn Patch.allowed_drops(self, amount: u16) -> List<Int> {
@@ -105,7 +116,7 @@ fn best_pixel(choices: [List<Int>], prices: [F64], limit: Int) -> Pixel {
 
 // Draws a head, a limit and a color. It leans toward the awkward ones: drops that are tiny or
 // nearly alike, limits that whole drops just meet or just miss, and amounts that are exactly a
-// drop.
+// drop or a little above one.
 pub fn Patch.draw(edit rng: Rng, inks: Size) -> Patch {
   loop {
     smaller = List.filled_by([0, 1, 2, 2][rng.below(4)], _ => draw_volume(edit rng))
@@ -115,7 +126,8 @@ pub fn Patch.draw(edit rng: Rng, inks: Size) -> Patch {
     gray = rng.below(solid)
     color = List.filled_by(inks, _ => {
       drop = Int(volumes[rng.below(volumes.size)])
-      u16([0, solid, gray, gray, drop, rng.below(drop), rng.below(solid)][rng.below(7)])
+      over = min(solid, drop + 1 + rng.below(1 + (drop >> rng.between(1, 12))))
+      u16([0, solid, gray, gray, drop, over, rng.below(drop), rng.below(solid)][rng.below(8)])
     })
 
     patch = Patch { volumes, limit, color }

@@ -14,9 +14,16 @@ test "the reach is what the ticket worked out by hand" {
   expect (patch.reach() - F64(reach)).abs() < 1.0
 }
 
+test "a color is due less than its reach only within a third of a drop" {
+  (level, due) = each((140, 230.0), (141, 230.0), (186, 230.0), (187, 254.9))
+  color: List<u16> = [solid] + List.filled(3, u16(257 * level))
+  patch = Patch { volumes: three_sizes, limit: solid * 260 / 100, color }
+  expect (100.0 * patch.due() / F64(solid) - due).abs() < 0.1
+}
+
 type Inks = Int where 1 <= it <= 4
 
-test "any flat color gets 95% of its reach, in its own hue" (seed: u32, inks: Inks) {
+test "any flat color gets 95% of its due, in its own hue" (seed: u32, inks: Inks) {
   set_time_limit(120s)
   var rng = random.new(seed)
   score = Patch.draw(edit rng, inks).score()
@@ -24,7 +31,7 @@ test "any flat color gets 95% of its reach, in its own hue" (seed: u32, inks: In
 }
 
 // A search found these, each of which some simpler way of choosing gets wrong.
-test "the hardest colors that are known get 95% of their reach, in their own hue" {
+test "the hardest colors that are known get 95% of their due, in their own hue" {
   (volumes, limit, color) = each(
     // Four small drops are a little more than one large one.
     ([17_568, solid], 74_256, [42_082, 42_636, 42_048, 43_335]),
@@ -39,6 +46,9 @@ test "the hardest colors that are known get 95% of their reach, in their own hue
     ([15, 11_080, solid], 11_094, [138, 400, 15, 138]),
     ([1_802, 1_865, solid], 66_877, [1_800, 9_735, 1_801, 1_801]),
     ([3, 48_673, solid], 48_675, [24_106, 3, 748, 846]),
+    // Three inks are just over a size, and the next one is far larger.
+    ([1_926, 65_332, solid], 66_732, [1_927, 1_927, 12_301, 1_927]),
+    ([3_088, solid], 68_209, [3_089, 3_089, 3_089, 59_024]),
     // Each ink is due a fraction of a unit.
     ([1, 2, solid], 3, [45_874, 45_874, 9_000, 52_428]),
   )
@@ -61,7 +71,7 @@ test "with more inks, the worst that are known are as README.md says" {
   expect Patch { volumes: [1, solid], limit: 127_029, color: faint }.score().hue_error <= 3.8
 }
 
-test "more inks get 95% of their reach too" {
+test "more inks get 95% of their due too" {
   inks = each(5, 6, 7, 8, 12, 16)
   var rng = random.new(inks)
   for _ in 0..3 {

@@ -16,7 +16,7 @@ fn main() -> u8 {
   (inks, tries) = (numbers[0], numbers[1])
   var rng = random.new(inks)
   drawn = List.filled_by(tries, _ => Patch.draw(edit rng, inks)).map(each => (each, each.score()))
-  report("shortfall, in percent of the reach", drawn, edit rng, score => score.shortfall)
+  report("shortfall, in percent of the due", drawn, edit rng, score => score.shortfall)
   report("hue error, in points", drawn, edit rng, score => score.hue_error)
   0
 }

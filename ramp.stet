@@ -1,0 +1,42 @@
+// Lets a shadow's larger drops in gradually, so that a dark gradient has no hard edge.
+//
+// A color's reach jumps where an amount passes a size, since the next size is then allowed. So for
+// a stretch above each size, its *ramp*, only some of the pixels may use the next one, and their
+// share rises from none to all. On the others the ink is *held* to the size that it has passed.
+part of drops
+
+// A longer ramp would be smoother, but would leave 60% of four inks short at a limit of 250%.
+const longest_ramp = 18 * 257
+
+// A held ink has to be owed a whole larger drop before its color is lightened. If that drop is more
+// than this many times the size below it, so much is missing by then that the hue is off.
+const steepest_ramp = 12
+
+// A color may only fall short of its reach within a third of a size. And within a third of the gap,
+// the larger drop is let in faster than the amount comes to need it.
+fn ramp_between(low: Volume, high: Volume) -> Volume {
+  if high > steepest_ramp * low { 0 } else { min(min(low, high - low) / 3, longest_ramp) }
+}
+
+// The amounts, with each ink that's held on this pixel lowered to its size. All inks go by the same
+// noise, or the few pixels that several of them open up would add up to a step.
+inline fn Drops.hold<lanes>(self, amounts: [u16; lanes], noise: u32) -> [u16; lanes] {
+  claim every ink in 0..lanes { result[ink] <= amounts[ink] }
+
+  // The first larger drops add the most ink, so the ramp is bent to let them in more slowly.
+  fraction = Int(noise >> 16)
+  bent = (fraction * (3 * 65_536 - fraction)) >> 17
+  small_until = @small + i32((bent * @small_ramp) >> 16)
+  medium_until = @medium + i32((bent * @medium_ramp) >> 16)
+
+  var held = amounts
+  for ink in 0..lanes {
+    amount = i32(amounts[ink])
+    var kept = amount
+    if amount <= medium_until { kept = min(amount, @medium) }
+    if amount <= small_until { kept = min(amount, @small) }
+    held[ink] = u16(kept)
+  }
+
+  held
+}
