@@ -177,7 +177,8 @@ type Inks = Int where 1 <= it <= max_inks
 
 test "the drops are those of the plain version" (seed: u32, width: Few, inks: Inks, rows: Few) {
   var rng = random.new(seed)
-  volumes = three_sizes[rng.below(3)..]
+  head: [u16; 3] = each(three_sizes, [2_000, 49_151, solid], [9_000, 12_000, solid])
+  volumes = head[rng.below(3)..]
   limit = volumes[0] + rng.below(inks * solid)
   picture = List.filled_by(rows, _ => List.filled_by(width, _ => List.filled_by(inks, _ => {
     over = min(solid, volumes[rng.below(volumes.size)] + rng.below(6_000))

@@ -45,6 +45,7 @@ pub type Drops {
   // How far above each of these sizes an ink may be held to it.
   small_ramp: Volume,
   medium_ramp: Volume,
+  has_close_sizes: Bool,
 }
   where (0 < small < medium < large and large == solid)
     or (0 < small < medium and medium == solid and large == out_of_reach)
@@ -82,6 +83,7 @@ pub fn Drops.new(volumes: [u16], limit: Limit) -> Drops {
     plans: Plans(medium, large, limit),
     small_ramp: ramp_between(small, medium),
     medium_ramp: ramp_between(medium, large),
+    has_close_sizes: has_close_sizes(volumes, slack),
   }
 }
 

@@ -64,6 +64,11 @@ fn Head.is_held(self, amount: Int, needed: Int, noise: Int) -> Bool {
   next <= 12 * passed and amount - passed <= ramp * bent / 65_536
 }
 
+fn Head.has_close_sizes(self) -> Bool {
+  steps = List.filled_by(@volumes.size - 2, at => (@volumes[at + 1], @volumes[at + 2]))
+  steps.any(((low, high)) => 3 * (high - low) < 2 * max(low, @widest_gap))
+}
+
 fn plan_tint(head: Head, amounts: [Int], errors: [Int], noises: [Int]) -> List<(Int, Int)> {
   volumes = head.volumes
   owed = errors.map(error => (error + 128).floor_div(256).clamp(-head.widest_gap, head.widest_gap))
@@ -111,21 +116,40 @@ fn plan_shadow(
   aim = max(0.0, most - min(most, F32(head.widest_gap)) * max(0.0, debt - 1.0))
   targets = amounts.map(amount => (F32(256 * amount) * (aim / F32(asked)) + 0.5).to_int_clamped())
   stake = min(F32(largest), 2.0 * most)
+  pressures = List.filled_by(inks, ink => {
+    unit = min(F32(units[ink]), stake)
+    (F32(owed[ink]) / 256.0 + unit) * (stake * stake / (unit * unit))
+  })
+
   wishes = List.filled_by(inks, ink => {
     below = max(0, volumes.count(volume => 256 * volume < targets[ink]) - 1)
     jitter = (volumes[below] + volumes[below + 1]) / 2 - head.threshold(below, noises[ink])
     jittered = (targets[ink] + 256 * jitter).clamp(256 * volumes[below], 256 * volumes[below + 1])
-    unit = min(F32(units[ink]), stake)
-    pressure = (F32(owed[ink]) / 256.0 + unit) * (stake * stake / (unit * unit))
-    F32(jittered + owed[ink]) / 256.0 + 8.0 * max(0.0, debt - 0.5) * pressure
+    F32(jittered + owed[ink]) / 256.0 + 8.0 * max(0.0, debt - 0.5) * pressures[ink]
   })
 
   allowed = List.filled_by(inks, ink => {
     needed[ink] - Int(head.is_held(amounts[ink], needed[ink], noises[0]))
   })
 
-  sizes = nearest_pixel(head, allowed, wishes)
+  excesses = List.filled_by(inks, ink => {
+    passed = volumes[max(0, needed[ink] - 1)]
+    if allowed[ink] == needed[ink] and 3 * amounts[ink] < 4 * passed {
+      amounts[ink] - passed
+    } else {
+      0
+    }
+  })
+
+  share = F32(excesses.sum()) / F32(asked)
+  is_costly = weigh(excesses, pressures) > weigh(amounts, pressures) * (share + 0.025)
+  is_let_go = head.has_close_sizes() and debt > 0.5 and is_costly
+  sizes = nearest_pixel(head, if is_let_go { needed } else { allowed }, wishes)
   List.filled_by(inks, ink => (sizes[ink], targets[ink] + owed[ink] - 256 * volumes[sizes[ink]]))
+}
+
+fn weigh(amounts: [Int], pressures: [F32]) -> F32 {
+  List.filled_by(amounts.size, ink => max(0.0, pressures[ink]) * F32(amounts[ink])).sum()
 }
 
 // Tries each count of large and medium drops, and gives the drops to the highest wishes first.

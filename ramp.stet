@@ -40,3 +40,41 @@ inline fn Drops.hold<lanes>(self, amounts: [u16; lanes], noise: u32) -> [u16; la
 
   held
 }
+
+// Says whether the gap above some size is narrow, beside that size or the widest gap. Searches only
+// found holding too costly on such heads. Others are spared the test, whose rare false alarms would
+// show as steps.
+fn has_close_sizes(volumes: [u16], slack: Volume) -> Bool {
+  not every at in 1..volumes.size {
+    3 * Int(volumes[at] - volumes[at - 1]) >= 2 * max(slack, i32(volumes[at - 1]))
+  }
+}
+
+// The share of its ink that a color may lose to holding.
+const most_loss: F32 = 0.025
+
+// A held color is still due what it would get with *every* ink lowered that's less than a third
+// above a size, held or not. That's more if the inks that aren't held are the ones that there's
+// least room for, and then their excess has a larger share of the debts' pressure than it has of
+// the color.
+inline fn Drops.is_costly_to_hold<lanes>(
+  self,
+  amounts: [u16; lanes],
+  held: [u16; lanes],
+  pressures: [F32; lanes],
+) -> Bool {
+  var asked: i32 = 0, excess: i32 = 0, on_asked = F32(0), on_excess = F32(0)
+  for ink in 0..lanes {
+    amount = i32(amounts[ink])
+    (size, _) = @volumes_around(max(0, amount - 1))
+    is_over = (held[ink] == amounts[ink]) & (3 * (amount - size) < size)
+    over = if is_over { amount - size } else { 0 }
+    pressure = higher(0.0, pressures[ink])
+    asked += amount
+    excess += over
+    on_asked += pressure * F32(amount)
+    on_excess += pressure * F32(over)
+  }
+
+  on_excess > on_asked * (F32(excess) / F32(asked) + most_loss)
+}

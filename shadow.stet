@@ -55,7 +55,7 @@ inline fn Drops.choose_for_shadow<lanes>(
   // inks would have to run up large debts to compete, and leave its edges short of ink.
   stake = lower(F32(@largest_that_fits), 2.0 * most)
 
-  var left = owed, wishes = [F32(0); lanes]
+  var left = owed, pressures = [F32(0); lanes], wishes = [F32(0); lanes]
   for ink in 0..lanes {
     target =
       i32((F32(fineness * i32(amounts[ink])) * scale + 0.5).to_int_clamped(0, fineness * solid))
@@ -67,12 +67,14 @@ inline fn Drops.choose_for_shadow<lanes>(
 
     // Counting one drop more than is owed favors the fuller of two pixels.
     unit = lower(F32(units[ink]), stake)
-    pressure = (F32(owed[ink]) / F32(fineness) + unit) * (stake * stake / (unit * unit))
+    pressures[ink] = (F32(owed[ink]) / F32(fineness) + unit) * (stake * stake / (unit * unit))
     left[ink] += target
-    wishes[ink] = F32(jittered + owed[ink]) / F32(fineness) + urgency * pressure
+    wishes[ink] = F32(jittered + owed[ink]) / F32(fineness) + urgency * pressures[ink]
   }
 
-  volumes = @nearest(@hold(amounts, noise), wishes)
+  held = @hold(amounts, noise)
+  is_let_go = @has_close_sizes and urgency > 0.0 and @is_costly_to_hold(amounts, held, pressures)
+  volumes = @nearest(if is_let_go { amounts } else { held }, wishes)
   for ink in 0..lanes { left[ink] -= fineness * volumes[ink] }
   Laid { volumes, errors: left }
 }

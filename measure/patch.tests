@@ -49,6 +49,11 @@ test "the hardest colors that are known get 95% of their due, in their own hue" 
     // Three inks are just over a size, and the next one is far larger.
     ([1_926, 65_332, solid], 66_732, [1_927, 1_927, 12_301, 1_927]),
     ([3_088, solid], 68_209, [3_089, 3_089, 3_089, 59_024]),
+    // Lowering the ink that's well above a size would free more than the held inks do.
+    ([49_151, solid], 211_658, [49_152, 49_152, 65_534, 49_152]),
+    ([2_494, 4_420, solid], 74_548, [2_495, solid, 3_325, 3_325]),
+    ([21_831, 42_137, solid], 107_806, [21_833, 56_139, 21_833, 21_833]),
+    ([760, 984, solid], 3_051, [1_259, 986, 761, 761]),
     // Each ink is due a fraction of a unit.
     ([1, 2, solid], 3, [45_874, 45_874, 9_000, 52_428]),
   )
