@@ -63,6 +63,11 @@ test "the hardest colors that are known get 95% of their due, in their own hue" 
   expect score.shortfall <= 5.0 and score.hue_error <= 2.0
 }
 
+test "a pale color keeps its hue when its tiny drops compete with a large one" {
+  color: List<u16> = each([2, 1, 3_297, 2], [2, 1, 2, 5_895])
+  expect Patch { volumes: [1, solid], limit: solid, color }.score().hue_error <= 2.0
+}
+
 test "with more inks, the worst that are known are as README.md says" {
   six: List<u16> = [1_080, 35_962, 1_639, 1_700, 578, 1_700]
   expect Patch { volumes: [578, solid], limit: 65_916, color: six }.score().hue_error <= 2.3
