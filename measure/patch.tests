@@ -68,6 +68,18 @@ test "a pale color keeps its hue when its tiny drops compete with a large one" {
   expect Patch { volumes: [1, solid], limit: solid, color }.score().hue_error <= 2.0
 }
 
+// A few drops too many at the edges matter most to the palest colors that the rule covers.
+test "any pale color that's near the limit gets 95% of its due, in its own hue" (seed: u32) {
+  set_time_limit(120s)
+  var rng = random.new(seed)
+  tiny = 1 + rng.below(1 << rng.below(12))
+  var color =
+    List.filled_by(3, _ => u16([tiny, tiny + 1 + rng.below(1 << rng.below(10))][rng.below(2)]))
+  color.insert(rng.below(4), u16(solid / 20 + 1 + rng.below(1 << rng.between(8, 14))))
+  score = Patch { volumes: [u16(tiny), solid], limit: solid + rng.below(tiny), color }.score()
+  expect score.shortfall <= 5.0 and score.hue_error <= 2.0
+}
+
 test "with more inks, the worst that are known are as README.md says" {
   six: List<u16> = [1_080, 35_962, 1_639, 1_700, 578, 1_700]
   expect Patch { volumes: [578, solid], limit: 65_916, color: six }.score().hue_error <= 2.3
