@@ -118,7 +118,8 @@ fn plan_shadow(
   stake = min(F32(largest), 2.0 * most)
   pressures = List.filled_by(inks, ink => {
     unit = min(F32(units[ink]), stake)
-    (F32(owed[ink]) / 256.0 + unit) * (stake * stake / (unit * unit))
+    (F32(owed[ink]) / 256.0 + min(unit, 2.0 * stake * stake / F32(largest)))
+      * (stake * stake / (unit * unit))
   })
 
   wishes = List.filled_by(inks, ink => {

@@ -65,9 +65,11 @@ inline fn Drops.choose_for_shadow<lanes>(
     jitter = fineness * ((low + high) / 2 - threshold(low, high, noise, ink))
     jittered = (target + jitter).clamp(fineness * low, fineness * high)
 
-    // Counting one drop more than is owed favors the fuller of two pixels.
+    // Counting one drop more than is owed favors the fuller of two pixels. But each ink can be
+    // overpaid by that much, so a color under a quarter of a drop counts less, to keep its hue.
     unit = lower(F32(units[ink]), stake)
-    pressures[ink] = (F32(owed[ink]) / F32(fineness) + unit) * (stake * stake / (unit * unit))
+    bonus = lower(unit, 2.0 * stake * stake / F32(@largest_that_fits))
+    pressures[ink] = (F32(owed[ink]) / F32(fineness) + bonus) * (stake * stake / (unit * unit))
     left[ink] += target
     wishes[ink] = F32(jittered + owed[ink]) / F32(fineness) + urgency * pressures[ink]
   }
