@@ -61,7 +61,7 @@ fn Head.is_held(self, amount: Int, needed: Int, noise: Int) -> Bool {
   (passed, next) = (@volumes[needed - 1], @volumes[needed])
   ramp = [passed / 3, (next - passed) / 3, 4_626].min() else 0
   bent = noise * (196_608 - noise) / 131_072
-  next <= 12 * passed and amount - passed <= ramp * bent / 65_536
+  next <= 8 * passed and amount - passed <= ramp * bent / 65_536
 }
 
 fn Head.has_close_sizes(self) -> Bool {

@@ -9,8 +9,8 @@ part of drops
 const longest_ramp = 18 * 257
 
 // A held ink has to be owed a whole larger drop before its color is lightened. If that drop is more
-// than this many times the size below it, so much is missing by then that the hue is off.
-const steepest_ramp = 12
+// than this many times the size below it, so much is missing by then that the hue or depth is off.
+const steepest_ramp = 8
 
 // A color may only fall short of its reach within a third of a size. And within a third of the gap,
 // the larger drop is let in faster than the amount comes to need it.
