@@ -127,20 +127,23 @@ test "dark colors that are a level apart print nearly alike, and keep their dept
 }
 
 test "a dark gradient has no hard edge, along the paper or across it" {
+  (limit, first, step) = each((260, 100, 1), (260, 200, -1), (170, 40, 1), (170, 140, -1))
   is_across = each(false, true)
   (width, rows) = if is_across { (101 * 16, 256) } else { (256, 101 * 16) }
-  drops = Drops(three_sizes, percent(260))
+  drops = Drops(three_sizes, percent(limit))
+  colors = List.filled_by(101, band => color_at([255] + List.filled(3, first + step * band)))
   var dither = Dither(drops, width, 4)
-  var sizes = List<DropSize>.filled(width * 4, 0), totals = [0; 101]
+  var sizes = List<DropSize>.filled(width * 4, 0), totals = List.filled(101, [0; 4])
   for y in 0..rows {
     bands = List.filled_by(width, x => if is_across { x / 16 } else { y / 16 })
-    amounts = bands.flat_map(band => color_at([255, 100 + band, 100 + band, 100 + band]))
-    dither.plan_row(y, amounts, edit sizes)
-    for at, size in sizes { totals[bands[at / 4]] += drops.volume(size) }
+    dither.plan_row(y, List.filled_by(sizes.size, at => colors[bands[at / 4]][at % 4]), edit sizes)
+    for at, size in sizes { totals[bands[at / 4]][at % 4] += drops.volume(size) }
   }
 
   for band in 1..101 {
-    expect (totals[band] - totals[band - 1]).abs() / (16 * 256) <= percent(4)
+    changes = List.filled_by(4, ink => (totals[band][ink] - totals[band - 1][ink]) / (16 * 256))
+    expect changes.sum().abs() <= percent(4)
+    expect changes.all(change => change.abs() <= percent(3))
   }
 }
 
