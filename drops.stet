@@ -42,9 +42,8 @@ pub type Drops {
   // The limit, less any part of it that the drops can never fill.
   usable_limit: Limit,
   plans: Plans,
-  // How far above each of these sizes an ink may be held to it.
-  small_ramp: Volume,
-  medium_ramp: Volume,
+  small_ramp: Ramp,
+  medium_ramp: Ramp,
   has_close_sizes: Bool,
 }
   where (0 < small < medium < large and large == solid)
@@ -81,8 +80,8 @@ pub fn Drops.new(volumes: [u16], limit: Limit) -> Drops {
     largest_that_fits,
     usable_limit,
     plans: Plans(medium, large, limit),
-    small_ramp: ramp_between(small, medium),
-    medium_ramp: ramp_between(medium, large),
+    small_ramp: Ramp(small, medium),
+    medium_ramp: Ramp(medium, large),
     has_close_sizes: has_close_sizes(volumes, slack),
   }
 }

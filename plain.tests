@@ -55,13 +55,29 @@ fn Head.threshold(self, size: Int, noise: Int) -> Int {
   @volumes[size] + (@volumes[size + 1] - @volumes[size]) * noise / 65_536
 }
 
+// How far above this size an ink may be held to it.
+fn Head.ramp(self, size: Int) -> Int {
+  (low, high) = (@volumes[size], @volumes[size + 1])
+  if high > 7 * low { 0 } else { [low / 3, (high - low) / 3, 4_626].min() else 0 }
+}
+
+// What an amount's debt is measured in, if the limit allows every size.
+fn Head.unit(self, amount: Int) -> Int {
+  var unit = @volumes[1]
+  for size in 1..@volumes.size - 1 {
+    (gap, ramp) = (@volumes[size + 1] - @volumes[size], @ramp(size))
+    climbed = amount - (@volumes[size] - ramp)
+    if climbed > 0 { unit += min(gap, climbed * gap.ceil_div(max(1, ramp))) }
+  }
+
+  unit
+}
+
 // Says whether an amount is too little above a size to get the one that it needs, on this pixel.
 fn Head.is_held(self, amount: Int, needed: Int, noise: Int) -> Bool {
   if needed < 2 { return false }
-  (passed, next) = (@volumes[needed - 1], @volumes[needed])
-  ramp = [passed / 3, (next - passed) / 3, 4_626].min() else 0
   bent = noise * (196_608 - noise) / 131_072
-  next <= 8 * passed and amount - passed <= ramp * bent / 65_536
+  amount - @volumes[needed - 1] <= @ramp(needed - 1) * bent / 65_536
 }
 
 fn Head.has_close_sizes(self) -> Bool {
@@ -102,7 +118,7 @@ fn plan_shadow(
 ) -> List<(Int, Int)> {
   (volumes, inks, asked) = (head.volumes, amounts.size, amounts.sum())
   largest = volumes.filter(volume => volume <= head.limit).max() else 0
-  units = needed.map(size => volumes[size].clamp(volumes[1], largest))
+  units = amounts.map(amount => min(head.unit(amount), largest))
   owed = List.filled_by(inks, ink => errors[ink].clamp(-3 * 256 * units[ink], 3 * 256 * units[ink]))
   debt = List.filled_by(inks, ink => F32(owed[ink]) / F32(256 * units[ink])).max() else 0.0
 
@@ -146,7 +162,11 @@ fn plan_shadow(
   is_costly = weigh(excesses, pressures) > weigh(amounts, pressures) * (share + 0.025)
   is_let_go = head.has_close_sizes() and debt > 0.5 and is_costly
   sizes = nearest_pixel(head, if is_let_go { needed } else { allowed }, wishes)
-  List.filled_by(inks, ink => (sizes[ink], targets[ink] + owed[ink] - 256 * volumes[sizes[ink]]))
+  List.filled_by(inks, ink => {
+    is_deepest = F32(owed[ink]) / F32(256 * units[ink]) == debt
+    forgiven = Int(is_deepest) * max(0, owed[ink].floor_div(64) + targets[ink] - 256 * 65_535)
+    (sizes[ink], targets[ink] + owed[ink] - forgiven - 256 * volumes[sizes[ink]])
+  })
 }
 
 fn weigh(amounts: [Int], pressures: [F32]) -> F32 {

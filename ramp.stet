@@ -10,12 +10,33 @@ const longest_ramp = 18 * 257
 
 // A held ink has to be owed a whole larger drop before its color is lightened. If that drop is more
 // than this many times the size below it, so much is missing by then that the hue or depth is off.
-const steepest_ramp = 8
+const steepest_ramp = 7
+
+// The way up from one size to the next.
+data Ramp {
+  gap: Volume,
+  length: Volume,
+  // The least whole number that covers the gap over that length.
+  slope: Volume,
+}
 
 // A color may only fall short of its reach within a third of a size. And within a third of the gap,
 // the larger drop is let in faster than the amount comes to need it.
-fn ramp_between(low: Volume, high: Volume) -> Volume {
-  if high > steepest_ramp * low { 0 } else { min(min(low, high - low) / 3, longest_ramp) }
+fn Ramp.new(low: Volume, high: Volume) -> Ramp {
+  gap = high - low
+  length = if high > steepest_ramp * low { 0 } else { min(min(low, gap) / 3, longest_ramp) }
+  Ramp { gap, length, slope: gap.ceil_div(max(1, length)) }
+}
+
+// The smallest volume that holds the amount, except that it rises to each size ahead of time, over
+// a ramp's length. If the measure of an ink's debt jumped, a gradient would have a line there.
+inline fn Drops.debt_unit(self, amount: Amount) -> Volume {
+  rise = @small_ramp.rise(amount - @small) + @medium_ramp.rise(amount - @medium)
+  min(@small + rise, @largest_that_fits)
+}
+
+inline fn Ramp.rise(self, over: i32) -> Volume {
+  min(@gap, @slope * (over + @length).clamp(0, max(1, @length)))
 }
 
 // The amounts, with each ink that's held on this pixel lowered to its size. All inks go by the same
@@ -26,8 +47,8 @@ inline fn Drops.hold<lanes>(self, amounts: [u16; lanes], noise: u32) -> [u16; la
   // The first larger drops add the most ink, so the ramp is bent to let them in more slowly.
   fraction = Int(noise >> 16)
   bent = (fraction * (3 * 65_536 - fraction)) >> 17
-  small_until = @small + i32((bent * @small_ramp) >> 16)
-  medium_until = @medium + i32((bent * @medium_ramp) >> 16)
+  small_until = @small + i32((bent * @small_ramp.length) >> 16)
+  medium_until = @medium + i32((bent * @medium_ramp.length) >> 16)
 
   var held = amounts
   for ink in 0..lanes {

@@ -5,9 +5,9 @@
 // debts grow they count for more than the amounts do. If they still grow, no mix of pixels has that
 // much of the color, and it's lightened.
 //
-// A debt is measured in its own ink's largest allowed drop, or an ink with tiny drops could never
-// owe enough to win a place. The constants below were found by searching for the worst heads and
-// colors, so run measure/worst.stet if you change them.
+// A debt is measured in about its own ink's largest allowed drop, or an ink with tiny drops could
+// never owe enough to win a place. The constants below were found by searching for the worst heads
+// and colors, so run measure/worst.stet if you change them.
 part of drops
 
 // Debts count for more once an ink is owed this many drops, and each further drop adds this much to
@@ -21,6 +21,12 @@ const lightening_debt: F32 = 1.0
 
 // No flat color runs up more than this many drops, so the rest came from a darker one beside it.
 const most_debt = 3
+
+// An ink that's due a solid drop on every pixel can't be repaid, so while its debt is the deepest,
+// each pixel forgives a 64th of it. Otherwise the debts would stay urgent after a gradient had got
+// lighter, the other inks would be overpaid, and there would be a pale line where they paid it
+// back.
+const forgiving_bits = 6
 
 inline fn Drops.choose_for_shadow<lanes>(
   self,
@@ -37,7 +43,7 @@ inline fn Drops.choose_for_shadow<lanes>(
 
   var units: [Volume; lanes] = [0; lanes], owed = errors
   for ink in 0..lanes {
-    units[ink] = max(@small, min(@rounded_up(i32(amounts[ink])), @largest_that_fits))
+    units[ink] = @debt_unit(i32(amounts[ink]))
     bound = if amounts[ink] == 0 { 0 } else { most_debt * fineness * units[ink] }
     owed[ink] = owed[ink].clamp(-bound, bound)
   }
@@ -70,7 +76,9 @@ inline fn Drops.choose_for_shadow<lanes>(
     unit = lower(F32(units[ink]), stake)
     bonus = lower(unit, 2.0 * stake * stake / F32(@largest_that_fits))
     pressures[ink] = (F32(owed[ink]) / F32(fineness) + bonus) * (stake * stake / (unit * unit))
-    left[ink] += target
+    unpayable = (owed[ink] >> forgiving_bits) - (fineness * solid - target)
+    forgiven = if debts[ink] == deepest { max(0, unpayable) } else { 0 }
+    left[ink] += target - forgiven
     wishes[ink] = F32(jittered + owed[ink]) / F32(fineness) + urgency * pressures[ink]
   }
 

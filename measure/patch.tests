@@ -46,11 +46,13 @@ test "the hardest colors that are known get 95% of their due, in their own hue" 
     ([15, 11_080, solid], 11_094, [138, 400, 15, 138]),
     ([1_802, 1_865, solid], 66_877, [1_800, 9_735, 1_801, 1_801]),
     ([3, 48_673, solid], 48_675, [24_106, 3, 748, 846]),
-    // Some inks are just over a size, and the next one is far larger.
+    // Some inks are close to a size, and the next one is far larger.
     ([1_926, 65_332, solid], 66_732, [1_927, 1_927, 12_301, 1_927]),
     ([3_088, solid], 68_209, [3_089, 3_089, 3_089, 59_024]),
     ([2_556, 5_955, solid], 74_276, [53_052, 3_432, 5_956, 561]),
     ([6_312, 8_299, solid], 79_156, [2_111, 2_163, 8_300, 45_219]),
+    ([1_403, 11_214, solid], 66_430, [0, 1_307, 0, 15_305]),
+    ([1_570, 10_987, solid], 65_669, [14_664, 0, 1_516, 0]),
     // Lowering the ink that's well above a size would free more than the held inks do.
     ([49_151, solid], 211_658, [49_152, 49_152, 65_534, 49_152]),
     ([2_494, 4_420, solid], 74_548, [2_495, solid, 3_325, 3_325]),
