@@ -17,7 +17,7 @@ test "the steepest steps that are known are within 4 points, and 3 for each ink"
     (197_590, [36_000, 65_503, 36_000, 58_844]),
     (113_176, [16_000, 16_000, 16_000, 64_964]),
     (137_415, [36_000, 36_000, 15_992, 65_192]),
-    (75_274, [49_376, 18_650, 0, 0]),
+    (80_205, [49_426, 18_674, 0, 0]),
     (108_753, [17_880, 49_971, 16_945, 16_683]),
   )
 

@@ -53,6 +53,10 @@ test "the hardest colors that are known get 95% of their due, in their own hue" 
     ([6_312, 8_299, solid], 79_156, [2_111, 2_163, 8_300, 45_219]),
     ([1_403, 11_214, solid], 66_430, [0, 1_307, 0, 15_305]),
     ([1_570, 10_987, solid], 65_669, [14_664, 0, 1_516, 0]),
+    ([1_577, 11_031, solid], 66_419, [14_992, 1_514, 0, 0]),
+    ([3, 14, solid], solid + 1, [16, 3, 15, 27_333]),
+    // Three held inks all need the little room that a solid one leaves.
+    ([36, 90, solid], 65_678, [42, solid, 42, 42]),
     // Lowering the ink that's well above a size would free more than the held inks do.
     ([49_151, solid], 211_658, [49_152, 49_152, 65_534, 49_152]),
     ([2_494, 4_420, solid], 74_548, [2_495, solid, 3_325, 3_325]),
@@ -95,6 +99,19 @@ test "with more inks, the worst that are known are as README.md says" {
   var faint: List<u16> = [2_948, 2_886, 2_521, 8_721, solid, 1_500, 1_844, 2_800]
   faint.extend([2_335, 2_886, 2_335, 2_394, 3_892, 2_071, 4_328, 2_956])
   expect Patch { volumes: [1, solid], limit: 127_029, color: faint }.score().hue_error <= 3.8
+
+  held: List<u16> = [solid, 42, 42, 42, 42, 42, 0, 42]
+  expect Patch { volumes: [36, 72, solid], limit: 65_821, color: held }.score().shortfall <= 6.0
+
+  tiny: List<u16> = [21_837, 3, 15, 15, 0, 15, 20, 0]
+  expect Patch { volumes: [3, 14, solid], limit: 65_536, color: tiny }.score().hue_error <= 3.4
+
+  var many = List.filled(16, u16(42))
+  (many[0], many[8], many[13]) = (solid, 41, 41)
+  expect Patch { volumes: [36, 86, solid], limit: 66_154, color: many }.score().shortfall <= 6.8
+
+  mixed: List<u16> = [26_025, 4, 15, 16, 3, 15, 18, 3, 15, 16, 0, 15, 15, 0, 0, 30]
+  expect Patch { volumes: [3, 14, solid], limit: 65_538, color: mixed }.score().hue_error <= 4.5
 }
 
 test "more inks get 95% of their due too" {
