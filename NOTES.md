@@ -1,12 +1,14 @@
 # Notes
 
 ## Open questions
-- **Should a dark gradient be allowed to step?** An ink may use a larger drop as soon as its amount
-  passes a size, so a color's reach jumps there. A gradient that's beyond its reach shows that as a
-  step. Smoothing it would take less than the reach on one side, or drops larger than are needed.
-- **How large is a flat area?** Here it's 256 by 256 pixels, with about 5% of a drop or more on the
-  average pixel. A paler patch of that size can have an ink's share off by more than 2 points, since
-  its edges get a few drops too many. That's so with no limit too, where no dot may change.
+- **On other heads, which matters more: 95% of the due, or no step?** Here it's the depth and hue,
+  since no bound on their steps was asked for. So two kinds of head can still show an edge:
+  - Where a drop is more than 7 times the one below it, it's allowed at once, and not gradually.
+  - Where two sizes are close, a color with one ink a little above a size can be due
+    more than a gradual start would give it. It then gets the larger drops at once.
+- **May a fast gradient show a faint line where it gets lighter?** Here it may, as README.md
+  measures. It's the ink that a shadow spills. Forgiving all debts would shrink it, but would cost
+  shadows up to 3% of their depth.
 
 ## Rules that must always hold
 1. Every planned drop is fired by exactly one working nozzle, on its own pixel, or is reported as
@@ -16,11 +18,16 @@
 4. No pixel's real drops add up to more than the limit.
 5. How the rows are cut into chunks never changes a dot.
 6. A color gets the ink that it asks for, as far as the limit and whole drops allow, and keeps its
-   hue. With up to four inks, a flat area gets at least 95% of its reach, which README.md defines,
-   and each ink's share of the total is within 2 points of what was asked.
-7. Where rounding every ink up fits the limit, a tint gets the dots that it would with no limit, and
+   hue. With up to four inks, a flat area gets at least 95% of its due, which README.md defines,
+   and each ink's share of the total is within 2 points of what was asked. A flat area is 256 by 256
+   pixels. A very pale one, with under about 5% of a drop on the average pixel, is left out.
+7. A smooth gradient has no hard edge. With drops of 16,000, 36,000 and 65,535, up to four inks and
+   a limit of 100% or more, two flat colors whose amounts each differ by at most 257 get totals
+   within 4 points of each other, and each ink within 3.
+8. No drop is larger than it takes to hold its ink's amount.
+9. Where rounding every ink up fits the limit, a tint gets the dots that it would with no limit, and
    as quickly. With the largest limit, the dots never change from one version to the next.
-8. A longer banner takes no more memory.
+10. A longer banner takes no more memory.
 
 ## Other rules
 - A job has 1 to 16 inks, and all of them have the same 1 to 3 drop sizes.
@@ -29,6 +36,7 @@
 - All inks' nozzles are level with each other, and the blocked list is fixed for a job.
 - A color near the limit can be grainier than a tint, since its pixels may skip sizes: 75% of each of
   four inks, at a limit of 300%, is three large drops and none of the fourth ink.
+- An amount that's less than a third above two volumes is lowered to the nearer one, for its due.
 - A shadow takes a few pixels to reach its full depth, and spills about a pixel's worth of ink into
   the color after it, unless that has none of the ink.
 - A pale line that's one pixel wide prints darker than was asked, by up to 16/9, and doesn't vanish.

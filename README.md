@@ -70,18 +70,52 @@ Compile it as the demo is. dist/c/halftoner.h describes every field and error.
 
 A pixel's drops are *allowed* if they're within the limit, and none is larger than it takes to hold
 its ink's amount. A flat color's *reach* is the most of it, in its own hue and no more than was
-asked, that some mix of allowed pixels averages to. Any number of inks is printed the same way, and
-these are the worst that searches over drop volumes, limits and colors have found, on patches of 256
-by 256 pixels. measure/worst.stet runs such a search.
+asked, that some mix of allowed pixels averages to.
 
-| Inks | Short of the reach by | An ink's share of the total is off by |
+The reach jumps where an amount passes a drop's volume, so the next size is let in gradually, over
+up to 18 8-bit levels. To leave room for that, a color's *due* is the lesser of two reaches: its
+own, and the one that it has when each ink that's above a volume by less than a third is lowered to
+that volume.
+
+Any number of inks is printed the same way, and these are the worst that searches over drop volumes,
+limits and colors have found, on patches of 256 by 256 pixels. measure/worst.stet runs such a search.
+
+| Inks | Short of the due by | An ink's share of the total is off by |
 |-|-|-|
-| Up to 4 | 3.2% | 1.6 points |
-| Up to 8 | 3.2% | 2.3 points |
-| Up to 16 | 3.3% | 3.8 points |
+| Up to 4 | 4.8% | 1.9 points |
+| Up to 8 | 6.0% | 3.4 points |
+| Up to 16 | 6.8% | 4.5 points |
 
-The shares are worst where one strong ink and many faint ones compete for a single drop, and the
-error is at the patch's edges. Very pale colors are left out, as NOTES.md explains.
+All of those are where one strong ink and some faint ones, with tiny drops, compete for a limit of
+about one large drop. Very pale colors are left out, as NOTES.md explains.
+
+## Gradients
+
+These are the steepest steps that were found between two flat colors whose amounts each differ by
+at most 257, which is one 8-bit level, at any limit from 100% up. They're in points, or hundredths
+of the largest drop. Only the first row has a promise, of 4 points in the total and 3 in an ink.
+
+| Drop volumes | Inks | In the total | In one ink |
+|-|-|-|-|
+| 16,000, 36,000 and 65,535 | Up to 4 | 3.3 | 1.7 |
+| The same | Up to 8 | 3.5 | 2.4 |
+| The same | Up to 16 | 6.8 | 2.4 |
+| 65,535 | Up to 4 | 1.7 | 1.3 |
+| 21,845, 43,690 and 65,535 | Up to 4 | 2.1 | 1.3 |
+| 32,768 and 65,535 | Up to 4 | 4.9 | 2.9 |
+| 20,000 and 65,535 | Up to 4 | 6.2 | 3.0 |
+| 43,690 and 65,535 | Up to 4 | 15 | 5.6 |
+| 7,000, 20,000 and 65,535 | Up to 16 | 25 | 18 |
+| 4,000 and 65,535 | Up to 16 | 68 | 44 |
+| Any, where the worst have drops of a few units | Up to 4 | 76 | 51 |
+
+The last four rows are hard edges that remain. A small drop leaves few levels to be gradual in, and
+NOTES.md has the other reasons.
+
+A real gradient also carries ink from each color into the next. Where it gets lighter along the
+paper by a level every 16 rows, and leaves the limit behind, one band can differ from the next by
+more than flat colors do. With the first row's drops, that was over 4 points in 16 of 720 plain
+gradients, and 9.3 at worst in a search. Across the paper, the worst was 3.7.
 
 ## Speed
 
@@ -90,8 +124,8 @@ with three drop sizes and a limit of 65% for each ink, as hosts/c/timing.c measu
 
 | Inks | Amounts of 0 to 20% | 0 to 80% | 60 to 100%, nearly all over the limit |
 |-|-|-|-|
-| 4 | 12 | 19 | 125 |
-| 8 | 16 | 26 | 290 |
+| 4 | 12 | 19 | 130 |
+| 8 | 16 | 26 | 300 |
 | 16 | 28 | 55 | 1,250 |
 
 So a CMYK banner of 1.6 by 3 meters at 720 dots per inch (3.9 billion pixels) takes about 75
@@ -114,8 +148,9 @@ seconds, or 8 minutes if it's all shadow, and 81 MB.
   emitting the passes and reports. A simulated printer follows the advances, and every drop has to
   land once or be reported, as a plain version that holds the whole picture planned it.
 - Chunk boundaries never change a dot.
-- Enough ink is laid: tints are as dark as was asked, and a flat color gets 95% of its reach, in its
+- Enough ink is laid: tints are as dark as was asked, and a flat color gets 95% of its due, in its
   own hue. The tests draw heads, limits and colors, and work out each reach by linear programming.
+- Gradients don't step. The tests draw limits and pairs of colors, and print a few whole gradients.
 - Where every ink can be rounded up, the limit changes no dot.
 - Pushing and finishing never allocate, and dropping a job frees all that it took.
 - Bad settings are refused.

@@ -3,6 +3,8 @@
 // A color's reach jumps where an amount passes a size, since the next size is then allowed. So for
 // a stretch above each size, its *ramp*, only some of the pixels may use the next one, and their
 // share rises from none to all. On the others the ink is *held* to the size that it has passed.
+//
+// The constants here were found by searching, so run measure/worst.stet if you change them.
 part of drops
 
 // A longer ramp would be smoother, but would leave 60% of four inks short at a limit of 250%.

@@ -24,8 +24,7 @@ const most_debt = 3
 
 // An ink that's due a solid drop on every pixel can't be repaid, so while its debt is the deepest,
 // each pixel forgives a 64th of it. Otherwise the debts would stay urgent after a gradient had got
-// lighter, the other inks would be overpaid, and there would be a pale line where they paid it
-// back.
+// lighter, the other inks would be overpaid, and paying that back would leave a pale line.
 const forgiving_bits = 6
 
 inline fn Drops.choose_for_shadow<lanes>(
