@@ -1,5 +1,5 @@
-import random
-import ./drops { solid }
+import random { Rng }
+import ./drops { max_drop_sizes, max_inks, solid }
 import ./paper { Paper }
 import ./plain
 import ./setup { Nozzle }
@@ -70,10 +70,65 @@ test "a finished job takes nothing more" {
   expect outputs == 0 and Refusal.finished.explain() == "the banner is already finished"
 }
 
-test "any banner on any printer keeps the rules, however it's cut into chunks" (seed: u32) {
+// Volumes that are usual, tiny, nearly solid or anything else.
+fn draw_volumes(edit rng: Rng, sizes: Size) -> List<u16> {
+  var smaller = Set<u16>()
+  while smaller.size < sizes - 1 {
+    tiny = 1 + rng.below(1 << rng.below(12))
+    usual = Int(three_sizes[rng.below(2)])
+    smaller.add(u16([usual, tiny, solid - tiny, 1 + rng.below(solid - 1)][rng.below(4)]))
+  }
+
+  smaller.keys().sorted() + [solid]
+}
+
+// A picture is indexed by row, column and ink.
+fn draw_picture(edit rng: Rng, settings: Settings, rows: Size) -> List<List<List<Int>>> {
+  List.filled_by(rows, _ => List.filled_by(settings.width, _ => {
+    is_white = rng.below(4) == 0
+    List.filled_by(settings.inks, _ => {
+      drop = Int(settings.drop_volumes[rng.below(settings.drop_volumes.size)])
+      if is_white {
+        0
+      } else {
+        [solid, rng.below(solid), drop, rng.below(drop)][rng.below(4)]
+      }
+    })
+  }))
+}
+
+fn amounts_of(picture: [List<List<Int>>]) -> List<u16> {
+  picture.flat_map(row => row.flat_map(pixel => pixel.map(amount => u16(amount))))
+}
+
+// Prints the picture from one chunk, and expects the plain version's drops, none of them on white
+// or over the limit.
+fn print_by_the_rules(settings: Settings, picture: [List<List<Int>>]) -> Paper {
+  amounts = amounts_of(picture)
+  paper = print(settings, amounts, () => amounts.size)
+  volumes = settings.drop_volumes.map(volume => Int(volume))
+  paper.expect_plan(plain.plan(picture, volumes, settings.ink_limit))
+
+  var wet = Map<(Int, Int), Int>()
+  for (y, x, ink), size in paper.printed {
+    expect picture[y][x][ink] > 0
+    wet.get_or_insert((y, x), 0) += volumes[size - 1]
+  }
+
+  expect wet.values().all(total => total <= settings.ink_limit)
+  paper
+}
+
+type Inks = Int where 1 <= it <= max_inks
+
+test "any banner on any printer keeps the rules, however it's cut into chunks" (
+  seed: u32,
+  inks: Inks,
+) {
+  set_time_limit(120s)
   var rng = random.new(seed)
-  (width, inks, nozzles) = (1 + rng.below(13), 1 + rng.below(7), 1 + rng.below(9))
-  drop_volumes = three_sizes[rng.below(3)..]
+  (width, nozzles) = (1 + rng.below(13), 1 + rng.below(9))
+  drop_volumes = draw_volumes(edit rng, 1 + rng.below(max_drop_sizes))
   blocked = List.filled_by(rng.below(inks * nozzles), _ => {
     Nozzle { ink: rng.below(inks), number: rng.below(nozzles) }
   })
@@ -89,26 +144,32 @@ test "any banner on any printer keeps the rules, however it's cut into chunks" (
     blocked,
   }
 
-  picture = List.filled_by(rng.below(40), _ => List.filled_by(width, _ => {
-    is_white = rng.below(4) == 0
-    List.filled_by(inks, _ => if is_white { 0 } else { [solid, rng.below(solid)][rng.below(2)] })
-  }))
-
-  amounts = picture.flat_map(row => row.flat_map(pixel => pixel.map(amount => u16(amount))))
-  paper = print(settings, amounts, () => amounts.size)
-  volumes = drop_volumes.map(volume => Int(volume))
-  paper.expect_plan(plain.plan(picture, volumes, settings.ink_limit))
-
-  var wet = Map<(Int, Int), Int>()
-  for (y, x, ink), size in paper.printed {
-    expect picture[y][x][ink] > 0
-    wet.get_or_insert((y, x), 0) += volumes[size - 1]
-  }
-
-  expect wet.values().all(total => total <= settings.ink_limit)
-
+  picture = draw_picture(edit rng, settings, rng.below(40))
+  paper = print_by_the_rules(settings, picture)
   longest = [1, inks + 1, 3 * width * inks][rng.below(3)]
-  expect print(settings, amounts, () => rng.below(longest + 1)) == paper
+  expect print(settings, amounts_of(picture), () => rng.below(longest + 1)) == paper
+}
+
+test "with each number of inks and of sizes, every ink keeps the limit and reports its losses" {
+  (inks, sizes) = (each(1..=max_inks), each(1..=max_drop_sizes))
+  var rng = random.new(inks * 4 + sizes)
+  drop_volumes = draw_volumes(edit rng, sizes)
+
+  // Each ink has a team with one nozzle left, and a team with none.
+  blocked = List.filled_by(3 * inks, at => Nozzle { ink: at / 3, number: (at / 3 + at % 3) % 4 })
+  ink_limit = max(solid, inks * solid / 2)
+  settings = Settings { ..small_printer(), inks, drop_volumes, ink_limit, blocked }
+  paper = print_by_the_rules(settings, draw_picture(edit rng, settings, 24))
+  for spots in [paper.printed.keys(), paper.reported.keys()] {
+    expect Set.of(spots.map(((_, _, ink)) => ink)).size == inks
+  }
+}
+
+test "a banner of more rows than 16 bits can count has the plain version's drops" {
+  set_time_limit(120s)
+  var rng = random.new(1)
+  settings = Settings { ..small_printer(), width: 1, inks: 1 }
+  _ = print_by_the_rules(settings, draw_picture(edit rng, settings, 66_000))
 }
 
 test "the largest limit is the same as none" {

@@ -29,6 +29,7 @@ pub fn Paper.receive(edit self, settings: Settings, output: Output) {
   match output {
     :unprintable(loss) => {
       drops = drops_in(loss.line)
+      expect loss.line.size == (settings.width + 3) / 4
       expect loss.drops == drops.size and loss.drops > 0
       expect @advances.is_empty() or @position < loss.row
       for (x, size) in drops {
@@ -41,6 +42,7 @@ pub fn Paper.receive(edit self, settings: Settings, output: Output) {
       @advances.push(pass.advance)
       @position += pass.advance
       expect pass.row == @position and pass.is_blank == pass.lines.all(byte => byte == 0)
+      expect pass.bytes_per_line == (settings.width + 3) / 4
       expect pass.lines.size == settings.inks * settings.nozzles * pass.bytes_per_line
 
       for at, line in pass.lines.chunks(pass.bytes_per_line).list() {

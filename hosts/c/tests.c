@@ -94,6 +94,7 @@ static void *allocate_zeros(size_t size) { return allocations++, calloc(1, size)
 static void *resize(void *block, size_t size) { return allocations++, releases += !!block, realloc(block, size); }
 static void release(void *block) { releases++, free(block); }
 
+// If the longest chunk is just the size of the banner, it's all pushed at once.
 static Tally print(const halftoner_Settings *settings, int64_t rows, int64_t longest_chunk) {
   Tally tally = {.settings = settings, .rows = rows};
   halftoner_JobOrBadSettings made = halftoner_Job_new(settings);
@@ -103,7 +104,7 @@ static Tally print(const halftoner_Settings *settings, int64_t rows, int64_t lon
   uint16_t *chunk = malloc(longest_chunk * sizeof *chunk);
   int64_t total = rows * settings->width * settings->inks;
   for (int64_t at = 0; at < total;) {
-    size_t size = 0, wanted = 1 + mix(at) % longest_chunk;
+    size_t size = 0, wanted = longest_chunk == total ? (uint64_t)total : 1 + mix(at) % longest_chunk;
     while (size < wanted && at < total) chunk[size++] = amount_at(settings->inks, at++);
     halftoner_U16Slice amounts = {chunk, size};
     EXPECT(halftoner_Job_push(&made.ok, amounts, receive, &tally).kind == halftoner_NothingOrRefusal_ok);
@@ -149,7 +150,20 @@ static void test_real_heads(void) {
   settings.overlap = 7;
   EXPECT(compare(settings, 3000) == 0);
 
-  for (int inks = 1; inks <= 12; inks++) EXPECT(compare(head(203, inks, 180, 8, 6), 1500) == 0);
+  for (int inks = 1; inks <= halftoner_max_inks; inks++) {
+    EXPECT(compare(head(203, inks, 180, 8, 6), 1500) == 0);
+  }
+
+  static const halftoner_Nozzle last = {halftoner_max_inks - 1, 179};
+  settings = head(203, halftoner_max_inks, 180, 8, 1);
+  settings.blocked = (halftoner_NozzleSlice){&last, 1};
+  EXPECT(compare(settings, 1500) > 0);
+}
+
+static void test_one_huge_chunk(void) {
+  halftoner_Settings settings = head(2001, 4, 360, 4, 4);
+  Tally whole = print(&settings, 2500, 2500 * 2001 * 4), pieces = print(&settings, 2500, 9000);
+  EXPECT(whole.printed == pieces.printed && whole.hash == pieces.hash && whole.position == pieces.position);
 }
 
 static void test_largest_settings(void) {
@@ -174,6 +188,7 @@ int main(void) {
   static const halftoner_Allocator counting = {allocate, allocate_zeros, resize, release};
   halftoner_use_allocator(&counting);
   test_real_heads();
+  test_one_huge_chunk();
   test_largest_settings();
   test_errors();
 }
