@@ -11,6 +11,7 @@ pub type Dither {
   // zeros at each end.
   errors: List<Error>,
 }
+  claim 1 <= @inks <= max_inks and @errors.size == (@width + 2) * lanes_for(@inks)
 
 fn lanes_for(inks: Size) -> Size {
   if inks <= 4 { 4 } else if inks <= 8 { 8 } else { 16 }
@@ -37,6 +38,10 @@ pub fn Dither.plan_row(edit self, y: Size, amounts: [u16], edit sizes: [DropSize
   require amounts.size == @width * @inks, sizes.size == amounts.size
   claim every x in 0..@width { is_safe(@drops, amounts, sizes, x * @inks, @inks) }
 
+  // No picture can stop the print program. In particular, no error ever passes its bound.
+  claim never panics
+  claim terminates
+
   match lanes_for(@inks) {
     4 => @diffuse<4>(y, amounts, edit sizes)
     8 => @diffuse<8>(y, amounts, edit sizes)
@@ -50,7 +55,7 @@ const noise_per_column: u32 = 0xC13F_A9A9
 const noise_per_row: u32 = 0x91E1_0DA5
 
 simd fn Dither.diffuse<lanes>(edit self, y: Size, amounts: [u16], edit sizes: [DropSize]) {
-  require @inks <= lanes, amounts.size == @width * @inks, sizes.size == amounts.size
+  require lanes == lanes_for(@inks), amounts.size == @width * @inks, sizes.size == amounts.size
   claim every x in 0..@width { is_safe(@drops, amounts, sizes, x * @inks, @inks) }
 
   (drops, inks, width) = (@drops, @inks, @width)

@@ -25,7 +25,7 @@ pub const fineness = 1 << fine_bits
 const fine_bits = 8
 
 // Ink that's owed, or was overpaid. A pixel takes on at most three drops' worth, and adds at most
-// one to it.
+// one to it. `Dither.plan_row` claims that it never panics, which proves this bound.
 const max_error = 4 * solid * fineness
 pub type Error = i32 where -max_error <= it <= max_error
 
@@ -49,7 +49,7 @@ pub type Drops {
   where (0 < small < medium < large and large == solid)
     or (0 < small < medium and medium == solid and large == out_of_reach)
     or (small == solid and medium == out_of_reach and large == out_of_reach)
-  claim @plans.are_within(@limit)
+  claim @plans.are_within(@limit) and @largest_that_fits <= solid
 
 pub fn are_valid_volumes(volumes: [u16]) -> Bool {
   1 <= volumes.size <= max_drop_sizes
@@ -124,12 +124,19 @@ pub inline fn Drops.choose<lanes>(
 // A tint can get all of its ink from the sizes just below and just above its amounts. That's so if
 // there's room to spare for the widest gap between sizes, or for every ink to be rounded up.
 inline fn Drops.is_tint<lanes>(self, amounts: [u16; lanes]) -> Bool {
+  claim if result { amounts.sum() <= @limit }
+
   var asked: i32 = 0
   for ink in 0..lanes { asked += i32(amounts[ink]) }
   if asked + @slack <= @limit { return true }
 
   var fullest: i32 = 0
-  for ink in 0..lanes { fullest += @rounded_up(i32(amounts[ink])) }
+  for ink in 0..lanes {
+    invariant amounts[..ink].sum() <= fullest
+
+    fullest += @rounded_up(i32(amounts[ink]))
+  }
+
   fullest <= @limit
 }
 
@@ -142,6 +149,7 @@ inline fn Drops.choose_for_tint<lanes>(
   errors: [Error; lanes],
   noise: u32,
 ) -> Laid<lanes> {
+  proved require amounts.sum() <= @limit
   claim result.volumes.sum() <= @limit
   claim every ink in 0..lanes { @may_get(amounts[ink], result.volumes[ink]) }
 
@@ -170,11 +178,23 @@ inline fn Drops.choose_for_tint<lanes>(
   }
 
   while total(laid) > @limit {
-    var least = no_need
-    for ink in 0..lanes { least = min(least, needs[ink]) }
+    invariant below.sum() <= @limit
+    invariant every ink in 0..lanes {
+      if needs[ink] == no_need { laid[ink] == below[ink] } else { laid[ink] > below[ink] }
+    }
+
+    decreases laid.sum()
+
+    least = least_of(needs)
+    prove any ink in 0..lanes { needs[ink] != no_need }
+    spec before = laid
     for ink in 0..lanes {
       laid[ink] = if needs[ink] == least { below[ink] } else { laid[ink] }
     }
+
+    prove every ink in 0..lanes { laid[ink] <= before[ink] }
+    prove any ink in 0..lanes { laid[ink] < before[ink] }
+    prove laid.sum() < before.sum()
 
     for ink in 0..lanes {
       needs[ink] = if needs[ink] == least { no_need } else { needs[ink] }
@@ -210,6 +230,15 @@ inline fn total<lanes>(volumes: [Volume; lanes]) -> i32 {
   var sum: i32 = 0
   for ink in 0..lanes { sum += volumes[ink] }
   sum
+}
+
+inline fn least_of<lanes>(needs: [i32; lanes]) -> i32 {
+  claim every ink in 0..lanes { result <= needs[ink] }
+  claim result == no_need or any ink in 0..lanes { result == needs[ink] }
+
+  var least = no_need
+  for ink in 0..lanes { least = min(least, needs[ink]) }
+  least
 }
 
 // The smallest volume that holds the amount.

@@ -15,12 +15,13 @@ const longest_ramp = 18 * 257
 const steepest_ramp = 7
 
 // The way up from one size to the next.
-data Ramp {
+type Ramp {
   gap: Volume,
   length: Volume,
   // The least whole number that covers the gap over that length.
   slope: Volume,
 }
+  claim @slope * max(1, @length) < @gap + max(1, @length)
 
 // A color may only fall short of its reach within a third of a size. And within a third of the gap,
 // the larger drop is let in faster than the amount comes to need it.
