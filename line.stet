@@ -1,17 +1,54 @@
 // A line is one row of one ink, as a head takes it: two bits for each pixel's drop size, with the
 // first pixel in the top bits of the first byte. Bits past the last pixel are 0.
+part proofs/line
+
 import ./drops { DropSize }
 import ./roster { Share }
 
 pub fn bytes_for(width: Size) -> Size { width.ceil_div(4) }
 
+// The size in one of a byte's four places.
+spec fn size_in(byte: u8, place: Int) -> Int {
+  if place == 0 {
+    byte / 64
+  } else if place == 1 {
+    byte / 16 % 4
+  } else if place == 2 {
+    byte / 4 % 4
+  } else {
+    byte % 4
+  }
+}
+
+// The size of the drop in a column, as a head reads it. There's none outside the line.
+pub spec fn size_at(line: [u8], column: Int) -> Int {
+  if 0 <= column < 4 * line.size { size_in(line[column / 4], column % 4) } else { 0 }
+}
+
+pub spec fn drops_before(line: [u8], end: Int) -> Int {
+  range_list(0, end).count(column => size_at(line, column) > 0)
+}
+
+// The size that a planned row has for one ink in a column. There's none outside the row.
+pub spec fn size_of_ink(sizes: [DropSize], ink: Int, inks: Int, column: Int) -> Int {
+  if 0 <= ink < inks and 0 <= column < sizes.size / inks { sizes[column * inks + ink] } else { 0 }
+}
+
 // Packs one ink of a row whose pixels each have `inks` sizes.
 pub fn pack(sizes: [DropSize], ink: Size, inks: Size, edit line: [u8]) {
   require ink < inks, line.size == bytes_for(sizes.size / inks)
+  claim every column in 0..4 * line.size {
+    size_at(line, column) == size_of_ink(sizes, ink, inks, column)
+  }
 
   width = sizes.size / inks
   var at = ink
-  for edit byte in line[..width / 4] {
+  for done, edit byte in line[..width / 4] {
+    invariant at == 4 * done * inks + ink
+    invariant every column in 0..4 * done {
+      size_at(line, column) == size_of_ink(sizes, ink, inks, column)
+    }
+
     byte = (sizes[at] << 6)
       | (sizes[at + inks] << 4)
       | (sizes[at + 2 * inks] << 2)
@@ -29,12 +66,29 @@ pub fn pack(sizes: [DropSize], ink: Size, inks: Size, edit line: [u8]) {
 // Fills `part` with the drops of `line` that are in the share, and says whether there are any.
 pub simd fn copy_share(line: [u8], share: Share, edit part: [u8]) -> Bool {
   require part.size == line.size
+  claim every column in 0..4 * line.size {
+    size_at(part, column) == if share.has(column) { size_at(line, column) } else { 0 }
+  }
+
+  claim result == any byte in part { byte != 0 }
 
   fill_with_mask(share, edit part)
+  spec mask = part
   var seen: u8 = 0
   for at in 0..line.size {
+    invariant every other in 0..line.size {
+      part[other] == if other < at { mask[other] & line[other] } else { mask[other] }
+    }
+
     part[at] &= line[at]
     seen |= part[at]
+  }
+
+  prove every column in 0..4 * line.size {
+    size_at(part, column) == if share.has(column) { size_at(line, column) } else { 0 }
+  } by {
+    prove size_at(mask, column) == if share.has(column) { 3 } else { 0 }
+    masking_keeps_or_clears(mask[column / 4], line[column / 4], column % 4)
   }
 
   seen != 0
@@ -42,21 +96,56 @@ pub simd fn copy_share(line: [u8], share: Share, edit part: [u8]) -> Bool {
 
 // The mask repeats every `period` bytes, so most of it can be made by doubling.
 fn fill_with_mask(share: Share, edit mask: [u8]) {
+  claim every column in 0..4 * mask.size {
+    size_at(mask, column) == if share.has(column) { 3 } else { 0 }
+  }
+
   var filled = min(share.period, mask.size)
   mask[..filled].fill(0)
+  prove every column in 0..share.first { not share.has(column) }
   for column in share.first..4 * filled by share.period {
+    invariant share.has(column)
+    invariant every other in 0..4 * filled {
+      size_at(mask, other) == if other < column and share.has(other) { 3 } else { 0 }
+    }
+
+    spec before = mask
     mask[column / 4] |= u8(0xC0) >> (2 * (column % 4))
+    proof opens_one_column(before, mask, column)
+    proof next_in_share(share, column)
   }
 
   while filled < mask.size {
+    invariant filled == mask.size or filled % share.period == 0
+    invariant every column in 0..4 * filled {
+      size_at(mask, column) == if share.has(column) { 3 } else { 0 }
+    }
+
     count = min(filled, mask.size - filled)
+    spec before = mask
     mask.copy_items(0, filled, count)
+    prove every column in 4 * filled..4 * (filled + count) {
+      size_at(mask, column) == if share.has(column) { 3 } else { 0 }
+    } by {
+      share_repeats(share, column, filled)
+      prove size_at(mask, column) == size_at(before, column - 4 * filled)
+    }
+
     filled += count
   }
 }
 
 pub simd fn count_drops(line: [u8]) -> Int {
+  claim result == drops_before(line, 4 * line.size)
+  claim (result > 0) == any column in 0..4 * line.size { size_at(line, column) > 0 }
+
   var count = 0
-  for byte in line { count += ((byte | (byte >> 1)) & 0x55).count_ones() }
+  for done, byte in line {
+    invariant count == drops_before(line, 4 * done)
+
+    proof counts_one_byte(line, done)
+    count += ((byte | (byte >> 1)) & 0x55).count_ones()
+  }
+
   count
 }

@@ -8,6 +8,8 @@ import ./weave { Weave }
 // The pixels of a row whose columns leave `first` when they're divided by `period`.
 pub data Share { first: Size, period: Size } where first < period
 
+pub spec fn Share.has(self, column: Int) -> Bool { column % @period == @first }
+
 // The nozzles of one ink.
 pub type Roster {
   weave: Weave,
