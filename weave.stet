@@ -31,8 +31,19 @@ pub fn Weave.new(nozzles: NozzleCount, pitch: Pitch, overlap: NozzleCount) -> We
 // How many rows the head spans, from its first nozzle to its last.
 pub fn Weave.span(self) -> Size { (@nozzles - 1) * @pitch + 1 }
 
+// The row that's under nozzle 0 in a pass, however long the banner is.
+pub spec fn Weave.position(self, pass: Int) -> Int {
+  opaque
+
+  (pass / @pitch * @teams + pass % @pitch * @teams / @pitch) * @pitch + pass % @pitch
+}
+
+pub spec fn Weave.row_at(self, pass: Int, nozzle: Int) -> Int { @position(pass) - nozzle * @pitch }
+
 // The row that's under a nozzle in a pass. It's negative while the banner's top hasn't got there.
 pub fn Weave.row_under(self, pass: Size, nozzle: Size) -> Int {
+  claim result == @row_at(pass, nozzle)
+
   phase = pass % @pitch
   (pass / @pitch * @teams + @head_start(phase) - nozzle) * @pitch + phase
 }
@@ -44,6 +55,7 @@ fn Weave.head_start(self, phase: Size) -> Int { phase * @teams / @pitch }
 pub fn Weave.advance(self, pass: Size) -> Int {
   // The paper always moves forward between passes.
   claim if pass == 0 { result == 0 } else { result >= 1 }
+  claim if pass > 0 { result == @position(pass) - @position(pass - 1) }
 
   if pass == 0 { 0 } else { @row_under(pass, 0) - @row_under(pass - 1, 0) }
 }
@@ -59,10 +71,72 @@ pub fn Weave.first_cycle(self, row: Size) -> Size {
   (row / @pitch - @head_start(row % @pitch)).ceil_div(@teams)
 }
 
+// The pass in which a nozzle of the row's team is over that row.
+pub spec fn Weave.pass_over(self, row: Size, nozzle: Int) -> Int {
+  (@first_cycle(row) + nozzle / @teams) * @pitch + row % @pitch
+}
+
 // A nozzle passes over only the rows of its team, and over each of those in just one pass.
-pub proof fn passes_over_once(weave: Weave, pass: Size, nozzle: Size, row: Size) {
-  require nozzle < weave.nozzles
-  claim (weave.row_under(pass, nozzle) == row)
+pub proof fn passes_over_once(weave: Weave, pass: Int, nozzle: Size, row: Size) {
+  require 0 <= pass, nozzle < weave.nozzles
+  claim (weave.row_at(pass, nozzle) == row)
     == (weave.team_of_nozzle(nozzle) == weave.team_of_row(row)
-      and pass == (weave.first_cycle(row) + nozzle / weave.teams) * weave.pitch + row % weave.pitch)
+      and pass == weave.pass_over(row, nozzle))
+
+  unfold weave.position(pass)
+  (cycle, phase) = (pass / weave.pitch, pass % weave.pitch)
+  start = weave.head_start(phase)
+  if weave.row_at(pass, nozzle) == row {
+    division_is_unique(row, weave.pitch, cycle * weave.teams + start - nozzle, phase)
+    prove start - row / weave.pitch
+      == (nozzle / weave.teams - cycle) * weave.teams + nozzle % weave.teams
+    floor_is_unique(
+      start - row / weave.pitch,
+      weave.teams,
+      nozzle / weave.teams - cycle,
+      nozzle % weave.teams,
+    )
+    prove weave.team_of_row(row) == nozzle % weave.teams
+    prove weave.first_cycle(row) == cycle - nozzle / weave.teams
+  }
+
+  if weave.team_of_nozzle(nozzle) == weave.team_of_row(row)
+      and pass == weave.pass_over(row, nozzle) {
+    division_is_unique(
+      pass,
+      weave.pitch,
+      weave.first_cycle(row) + nozzle / weave.teams,
+      row % weave.pitch,
+    )
+    prove start - row / weave.pitch == weave.team_of_row(row) - weave.first_cycle(row) * weave.teams
+    multiply_both_sides(cycle, weave.first_cycle(row) + nozzle / weave.teams, weave.teams)
+    multiply_both_sides(cycle * weave.teams + start - nozzle, row / weave.pitch, weave.pitch)
+  }
+}
+
+proof fn floor_is_unique(n: Int, divisor: Int, quotient: Int, remainder: Int) {
+  require 0 <= remainder < divisor, n == quotient * divisor + remainder
+  claim n.floor_mod(divisor) == remainder and (-n).ceil_div(divisor) == -quotient
+}
+
+// The paper starts with its first row under nozzle 0, and never goes back or stands still.
+pub proof fn moves_forward(weave: Weave, earlier: Int, later: Int) {
+  require 0 <= earlier <= later
+  decreases later
+  claim weave.position(0) == 0
+  claim weave.position(later) - weave.position(earlier) >= later - earlier
+
+  unfold weave.position(0)
+  if earlier < later {
+    moves_forward(weave, earlier, later - 1)
+    moves_on(weave, later - 1)
+  }
+}
+
+proof fn moves_on(weave: Weave, pass: Int) {
+  require 0 <= pass
+  claim weave.position(pass) < weave.position(pass + 1)
+
+  unfold weave.position(pass)
+  unfold weave.position(pass + 1)
 }
