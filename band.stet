@@ -1,28 +1,12 @@
 // Keeps the planned rows that are still under the head, and makes the passes from them.
+part proofs/band
+
 import ./drops { DropSize }
 import ./line
+import ./outlet { Outlet, Output, Pass, SentPass, Unprintable }
+import ./plan { Plan }
 import ./roster { Roster }
-import ./weave { Weave }
-
-// One sweep of the head. `lines` is only lent until the callback returns.
-pub data Pass {
-  // Rows to move the paper before this pass. It's 0 for the first pass, and at least 1 after that.
-  advance: Int,
-  // The row that's now under nozzle 0. Nozzle n is over `row - n * pitch`.
-  row: Int,
-  // No nozzle fires, so the head needn't sweep. The paper still has to move.
-  is_blank: Bool,
-  bytes_per_line: Int,
-  // A line for each nozzle of ink 0, then for each of ink 1, and so on. A line has two bits for
-  // each pixel, with the first pixel in the top bits. 0 is no drop, and 1 is the smallest.
-  lines: [u8],
-}
-
-// The drops of one ink in one row, which no working nozzle passes over. It's reported before any
-// pass over that row. `line` is packed as in a Pass, and is only lent until the callback returns.
-pub data Unprintable { row: Int, ink: Int, drops: Int, line: [u8] }
-
-pub type Output = pass(Pass) | unprintable(Unprintable)
+import ./weave { Weave, moves_forward }
 
 pub type Band {
   weave: Weave,
@@ -33,14 +17,48 @@ pub type Band {
   pass_lines: List<u8>,
   pub readonly rows: Size = 0,
   passes: Size = 0,
+  pub readonly outlet: Outlet,
+  // Every row that has been added, for the claims.
+  pub readonly plan: ProofOnly<Plan>,
+}
+  claim @plan.weave == @weave
+    and @plan.rosters == @rosters
+    and @plan.bytes_per_line == @bytes_per_line
+  claim every roster in @rosters { roster.weave == @weave }
+  claim @ring.size == @weave.span() * @rosters.size * @bytes_per_line
+  claim @pass_lines.size == @weave.nozzles * @rosters.size * @bytes_per_line
+
+// The ring has the newest rows of the plan, and every pass so far has been right.
+pub spec fn Band.is_sound(self) -> Bool {
+  @plan.rows.size == @rows
+    and @outlet.passes.size == @passes
+    and are_in_ring(@plan, @ring, @rows - @weave.span(), @rows)
+    and @plan.are_right_passes(@outlet.passes)
+    and @rows - 1 <= @weave.position(@passes)
+    and (@passes == 0 or @weave.row_at(@passes - 1, @weave.nozzles - 1) < @rows)
+}
+
+// The passes so far are just those whose rows have all arrived.
+pub spec fn Band.is_open(self) -> Bool {
+  @rows <= @weave.position(@passes) and (@passes == 0 or @weave.position(@passes - 1) < @rows)
+}
+
+// No later pass would be over any of the rows.
+pub spec fn Band.is_done(self) -> Bool {
+  if @rows == 0 { @passes == 0 } else { @rows <= @weave.row_at(@passes, @weave.nozzles - 1) }
 }
 
 // There's a roster for each ink.
 pub fn Band.new(weave: Weave, take rosters: List<Roster>, width: Size) -> Band {
+  proved require every roster in rosters { roster.weave == weave }
+  claim result.is_sound() and result.is_open()
+
+  proof moves_forward(weave, 0, 0)
   bytes_per_line = line.bytes_for(width)
   ring = List.filled(weave.span() * rosters.size * bytes_per_line, u8(0))
   pass_lines = List.filled(weave.nozzles * rosters.size * bytes_per_line, u8(0))
-  Band { weave, rosters, bytes_per_line, ring, pass_lines }
+  plan: ProofOnly<Plan> = proof_only(Plan { weave, rosters, bytes_per_line, rows: [] })
+  Band { weave, rosters, bytes_per_line, ring, pass_lines, outlet: Outlet(), plan }
 }
 
 pub fn Band.can_print_every_row(self) -> Bool {
@@ -49,11 +67,22 @@ pub fn Band.can_print_every_row(self) -> Bool {
 
 // Takes the next row, and emits the pass that was waiting for it, if there is one.
 pub fn Band.add_row(edit self, sizes: [DropSize], emit: fn(Output)) {
+  proved require @is_sound() and @is_open()
+  claim @is_sound() and @is_open()
+  claim @plan == (old @plan).with_row(sizes)
+
   row = @rows
+  proof adding_a_row(@plan, sizes, @ring, @outlet.passes)
+  @plan = proof_only(@plan.with_row(sizes))
   for ink in 0..@rosters.size {
+    invariant are_in_ring(@plan, @ring, row + 1 - @weave.span(), row)
+    invariant every done in 0..ink { is_in_ring(@plan, @ring, row, done) }
+
+    spec before = @ring
     start = @start_in_ring(row, ink)
     edit planned = @ring[start..start + @bytes_per_line]
     line.pack(sizes, ink, @rosters.size, edit planned)
+    proof storing_a_line(@plan, before, planned, @ring, row, ink)
     if @rosters[ink].can_print(row) { continue }
 
     drops = line.count_drops(planned)
@@ -63,24 +92,47 @@ pub fn Band.add_row(edit self, sizes: [DropSize], emit: fn(Output)) {
   }
 
   @rows += 1
+  proof moves_forward(@weave, @passes, @passes + 1)
   if @weave.row_under(@passes, 0) == row { @emit_pass(emit) }
 }
 
 // Emits the passes that run the banner's end out from under the head.
 pub fn Band.finish(edit self, emit: fn(Output)) {
+  proved require @is_sound() and @is_open()
+  claim @is_sound() and @is_done() and @plan == old @plan
+
+  proof if @passes > 0 { moves_forward(@weave, 0, @passes - 1) }
   if @rows == 0 { return }
-  while @weave.row_under(@passes, @weave.nozzles - 1) < @rows { @emit_pass(emit) }
+  while @weave.row_under(@passes, @weave.nozzles - 1) < @rows {
+    invariant @is_sound() and @plan == old @plan
+
+    @emit_pass(emit)
+  }
 }
 
 fn Band.start_in_ring(self, row: Size, ink: Size) -> Size {
+  claim result == place_in_ring(@plan, row, ink) * @bytes_per_line
+
   (row % @weave.span() * @rosters.size + ink) * @bytes_per_line
 }
 
 fn Band.emit_pass(edit self, emit: fn(Output)) {
+  proved require @is_sound() and @weave.row_at(@passes, @weave.nozzles - 1) < @rows
+  claim @is_sound() and @passes == old @passes + 1 and @plan == old @plan
+
   var is_blank = true
   for ink in 0..@rosters.size {
+    invariant identical(self, Band { ..old self, pass_lines: @pass_lines })
+    invariant are_filled(@plan, @pass_lines, @passes, ink, 0, is_blank)
+
     for nozzle in 0..@weave.nozzles {
+      invariant identical(self, Band { ..old self, pass_lines: @pass_lines })
+      invariant are_filled(@plan, @pass_lines, @passes, ink, nozzle, is_blank)
+
+      spec before = @pass_lines
+      spec was_blank = is_blank
       if @fill_line(ink, nozzle) { is_blank = false }
+      proof filling_a_line(@plan, before, @pass_lines, @passes, ink, nozzle, was_blank)
     }
   }
 
@@ -92,26 +144,55 @@ fn Band.emit_pass(edit self, emit: fn(Output)) {
     lines: @pass_lines,
   }
 
-  emit(:pass(pass))
+  @outlet.send_pass(pass, emit)
+  prove @plan.is_right_pass(@outlet.passes[@passes], @passes)
+  proof moves_forward(@weave, @passes, @passes + 1)
   @passes += 1
 }
 
 // Writes what a nozzle fires in the next pass, and says whether it fires at all.
 fn Band.fill_line(edit self, ink: Size, nozzle: Size) -> Bool {
+  spec index = ink * old @weave.nozzles + nozzle
+
+  proved require @is_sound() and ink < @rosters.size and nozzle < @weave.nozzles
+  claim identical(self, Band { ..old self, pass_lines: @pass_lines })
+  claim differ_only_in(old @pass_lines, @pass_lines, index, @bytes_per_line)
+  claim @plan.is_due(@plan.line_in(@pass_lines, ink, nozzle), @passes, ink, nozzle)
+  claim result == not line.is_blank(@plan.line_in(@pass_lines, ink, nozzle))
+
   row = @weave.row_under(@passes, nozzle)
   to = (ink * @weave.nozzles + nozzle) * @bytes_per_line
   if 0 <= row < @rows and @rosters[ink].share(nozzle, @stagger(row, ink)) is some(share) {
     from = @start_in_ring(row, ink)
     planned = @ring[from..from + @bytes_per_line]
-    return line.copy_share(planned, share, edit @pass_lines[to..to + @bytes_per_line])
+    prove is_in_ring(@plan, @ring, row, ink) by {
+      mul_monotonic(nozzle, @weave.nozzles - 1, @weave.pitch)
+    }
+
+    prove planned == line.nth(@ring, place_in_ring(@plan, row, ink), @bytes_per_line)
+    prove @plan.is_spelled_by(planned, row, ink)
+    prove every column in 0..4 * @bytes_per_line {
+      @plan.is_turn_of(nozzle, row, ink, column) == share.has(column)
+    }
+
+    fires = line.copy_share(planned, share, edit @pass_lines[to..to + @bytes_per_line])
+    prove @plan.line_in(@pass_lines, ink, nozzle) == @pass_lines[to..to + @bytes_per_line]
+    return fires
+  }
+
+  prove every column in 0..4 * @bytes_per_line {
+    not @plan.is_turn_of(nozzle, row, ink, column) or @plan.size(row, ink, column) == 0
   }
 
   @pass_lines[to..to + @bytes_per_line].fill(0)
+  prove @plan.line_in(@pass_lines, ink, nozzle) == @pass_lines[to..to + @bytes_per_line]
   false
 }
 
 // Shifts each nozzle's pixels one column from those of the next nozzle and the next ink, so that a
 // pass doesn't wet whole columns, or all the inks of one pixel.
 fn Band.stagger(self, row: Size, ink: Size) -> Size {
+  claim result == plan.stagger(@weave, row, ink)
+
   @weave.first_cycle(row) + row / @weave.pitch + ink
 }

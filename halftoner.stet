@@ -1,7 +1,8 @@
 // Turns rows of ink amounts into the passes of an inkjet head, for a print program in C.
-import ./band { Band, Output }
+import ./band { Band }
 import ./dither { Dither }
 import ./drops { DropSize, Drops }
+import ./outlet { Output }
 import ./roster { Roster }
 import ./setup { BadSettings, Settings }
 import ./weave { Weave }
@@ -25,6 +26,7 @@ pub type Job {
   sizes: List<DropSize>,
   is_finished: Bool = false,
 }
+  claim @band.is_sound() and (@is_finished or @band.is_open())
 
 // Begins a banner. Load the paper with its first row under nozzle 0.
 export fn Job.new(settings: Settings) -> Job fails BadSettings {
@@ -57,6 +59,8 @@ export fn Job.push(edit self, amounts: [u16], emit: fn(Output)) fails Refusal {
 
   var at = 0
   while at < amounts.size {
+    invariant @band.is_sound() and @band.is_open()
+
     count = min(amounts.size - at, @amounts.size - @filled)
     @amounts[@filled..@filled + count].copy_from(amounts[at..at + count])
     @filled += count

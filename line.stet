@@ -25,6 +25,10 @@ pub spec fn size_at(line: [u8], column: Int) -> Int {
   if 0 <= column < 4 * line.size { size_in(line[column / 4], column % 4) } else { 0 }
 }
 
+pub spec fn is_blank(line: [u8]) -> Bool {
+  every byte in line { byte == 0 }
+}
+
 pub spec fn drops_before(line: [u8], end: Int) -> Int {
   range_list(0, end).count(column => size_at(line, column) > 0)
 }
@@ -32,6 +36,17 @@ pub spec fn drops_before(line: [u8], end: Int) -> Int {
 // The size that a planned row has for one ink in a column. There's none outside the row.
 pub spec fn size_of_ink(sizes: [DropSize], ink: Int, inks: Int, column: Int) -> Int {
   if 0 <= ink < inks and 0 <= column < sizes.size / inks { sizes[column * inks + ink] } else { 0 }
+}
+
+// One of several lines of this size that lie end to end.
+pub spec fn nth(lines: [u8], index: Int, size: Int) -> [u8] {
+  opaque
+
+  if 0 <= index * size <= index * size + size <= lines.size {
+    lines[index * size..index * size + size]
+  } else {
+    []
+  }
 }
 
 // Packs one ink of a row whose pixels each have `inks` sizes.
@@ -70,7 +85,7 @@ pub simd fn copy_share(line: [u8], share: Share, edit part: [u8]) -> Bool {
     size_at(part, column) == if share.has(column) { size_at(line, column) } else { 0 }
   }
 
-  claim result == any byte in part { byte != 0 }
+  claim result == not is_blank(part)
 
   fill_with_mask(share, edit part)
   spec mask = part

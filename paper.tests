@@ -1,6 +1,6 @@
 // A simulated printer for the tests. It knows nothing of the weave: it moves the paper by each
 // advance, and notes where each drop lands.
-import ./band { Output }
+import ./outlet { Output }
 import ./setup { Nozzle, Settings }
 
 // A row, a column and an ink.

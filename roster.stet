@@ -12,7 +12,7 @@ pub spec fn Share.has(self, column: Int) -> Bool { column % @period == @first }
 
 // The nozzles of one ink.
 pub type Roster {
-  weave: Weave,
+  pub readonly weave: Weave,
   // Each nozzle's place among the working nozzles of its team, or none if it's blocked.
   turns: List<Size?>,
   // How many nozzles work in each team.
@@ -64,9 +64,8 @@ pub fn Roster.new(weave: Weave, is_blocked: [Bool]) -> Roster {
 pub fn Roster.share(self, nozzle: Size, stagger: Size) -> Share? {
   // A blocked nozzle is never given a drop.
   claim (result is not none) == @works(nozzle)
-  claim every column: Size {
-    @prints(nozzle, column, stagger)
-      == (result is some(share) and column % share.period == share.first)
+  claim every column: Int {
+    @prints(nozzle, column, stagger) == (result is some(share) and share.has(column))
   }
 
   turn = try @turns[nozzle]
@@ -85,22 +84,22 @@ pub fn Roster.can_print(self, row: Size) -> Bool {
 
 pub fn Roster.can_print_every_row(self) -> Bool { @working.all(count => count > 0) }
 
-spec fn Roster.prints(self, nozzle: Size, column: Size, stagger: Size) -> Bool {
+pub spec fn Roster.prints(self, nozzle: Size, column: Int, stagger: Int) -> Bool {
   @turns[nozzle] is some(turn)
     and (turn + stagger) % @working[nozzle % @weave.teams]
       == column % @working[nozzle % @weave.teams]
 }
 
 // No two nozzles of a team print the same pixel.
-pub proof fn no_pixel_is_shared(roster: Roster, a: Size, b: Size, column: Size, stagger: Size) {
+pub proof fn no_pixel_is_shared(roster: Roster, a: Size, b: Size, column: Int, stagger: Int) {
   require a < b < roster.weave.nozzles
   require roster.weave.team_of_nozzle(a) == roster.weave.team_of_nozzle(b)
   claim not (roster.prints(a, column, stagger) and roster.prints(b, column, stagger))
 }
 
 // In a row that can be printed, some nozzle of its team prints each pixel.
-pub proof fn no_pixel_is_missed(roster: Roster, row: Size, column: Size, stagger: Size) {
-  require roster.can_print(row)
+pub proof fn no_pixel_is_missed(roster: Roster, row: Size, column: Int, stagger: Int) {
+  require roster.can_print(row), 0 <= column, 0 <= stagger
   claim any nozzle in 0..roster.weave.nozzles {
     roster.weave.team_of_nozzle(nozzle) == roster.weave.team_of_row(row)
       and roster.prints(nozzle, column, stagger)
