@@ -1,9 +1,9 @@
 // Keeps the planned rows that are still under the head, and makes the passes from them.
-part proofs/band
+part proofs/band, proofs/reports
 
 import ./drops { DropSize }
 import ./line
-import ./outlet { Outlet, Output, Pass, SentPass, Unprintable }
+import ./outlet { Outlet, Output, Pass, SentPass, SentReport, Unprintable }
 import ./plan { Plan }
 import ./roster { Roster }
 import ./weave { Weave, moves_forward }
@@ -28,12 +28,13 @@ pub type Band {
   claim @ring.size == @weave.span() * @rosters.size * @bytes_per_line
   claim @pass_lines.size == @weave.nozzles * @rosters.size * @bytes_per_line
 
-// The ring has the newest rows of the plan, and every pass so far has been right.
+// The ring has the newest rows of the plan, and every pass and report so far has been right.
 pub spec fn Band.is_sound(self) -> Bool {
   @plan.rows.size == @rows
     and @outlet.passes.size == @passes
     and are_in_ring(@plan, @ring, @rows - @weave.span(), @rows)
     and @plan.are_right_passes(@outlet.passes)
+    and @plan.are_right_reports(@outlet.reports, @rows, 0)
     and @rows - 1 <= @weave.position(@passes)
     and (@passes == 0 or @weave.row_at(@passes - 1, @weave.nozzles - 1) < @rows)
 }
@@ -73,23 +74,33 @@ pub fn Band.add_row(edit self, sizes: [DropSize], emit: fn(Output)) {
 
   row = @rows
   proof adding_a_row(@plan, sizes, @ring, @outlet.passes)
+  proof reports_stay_right(@plan, sizes, @outlet.reports)
   @plan = proof_only(@plan.with_row(sizes))
   for ink in 0..@rosters.size {
     invariant are_in_ring(@plan, @ring, row + 1 - @weave.span(), row)
     invariant every done in 0..ink { is_in_ring(@plan, @ring, row, done) }
+
+    invariant @outlet.passes == old @outlet.passes
+    invariant @plan.are_right_reports(@outlet.reports, row, ink)
 
     spec before = @ring
     start = @start_in_ring(row, ink)
     edit planned = @ring[start..start + @bytes_per_line]
     line.pack(sizes, ink, @rosters.size, edit planned)
     proof storing_a_line(@plan, before, planned, @ring, row, ink)
+    proof if not @plan.is_lost(row, ink) { skipping_a_line(@plan, @outlet.reports, row, ink) }
     if @rosters[ink].can_print(row) { continue }
 
     drops = line.count_drops(planned)
+    prove (drops > 0) == @plan.is_lost(row, ink)
     if drops > 0 {
-      emit(:unprintable(Unprintable { row, ink, drops, line: planned }))
+      spec earlier = @outlet.reports
+      @outlet.report(Unprintable { row, ink, drops, line: planned }, emit)
+      proof reporting_a_line(@plan, earlier, @outlet.reports[earlier.size])
     }
   }
+
+  proof ending_a_row(@plan, @outlet.reports, row)
 
   @rows += 1
   proof moves_forward(@weave, @passes, @passes + 1)

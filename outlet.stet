@@ -29,21 +29,44 @@ pub spec data SentPass {
   lines: List<u8>,
 }
 
-pub type Outlet { pub readonly passes: ProofOnly<List<SentPass>> }
+pub spec data SentReport {
+  row: Int,
+  ink: Int,
+  drops: Int,
+  line: List<u8>,
+  // How many passes had been sent before it.
+  passes: Int,
+}
 
-pub fn Outlet.new() -> Outlet { Outlet { passes: proof_only([]) } }
+pub type Outlet {
+  pub readonly passes: ProofOnly<List<SentPass>>,
+  pub readonly reports: ProofOnly<List<SentReport>>,
+}
+
+pub fn Outlet.new() -> Outlet { Outlet { passes: proof_only([]), reports: proof_only([]) } }
 
 pub fn Outlet.send_pass(edit self, pass: Pass, emit: fn(Output)) {
+  spec sent = SentPass {
+    advance: pass.advance,
+    row: pass.row,
+    is_blank: pass.is_blank,
+    bytes_per_line: pass.bytes_per_line,
+    lines: pass.lines,
+  }
+
   emit(:pass(pass))
-  @passes = proof_only(
-    @passes + [
-      SentPass {
-        advance: pass.advance,
-        row: pass.row,
-        is_blank: pass.is_blank,
-        bytes_per_line: pass.bytes_per_line,
-        lines: pass.lines,
-      },
-    ]
-  )
+  @passes = proof_only(@passes + [sent])
+}
+
+pub fn Outlet.report(edit self, loss: Unprintable, emit: fn(Output)) {
+  spec sent = SentReport {
+    row: loss.row,
+    ink: loss.ink,
+    drops: loss.drops,
+    line: loss.line,
+    passes: @passes.size,
+  }
+
+  emit(:unprintable(loss))
+  @reports = proof_only(@reports + [sent])
 }

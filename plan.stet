@@ -1,7 +1,7 @@
 // Says what a banner's outputs have to be, given its planned rows. Only claims use this.
 import ./drops { DropSize }
 import ./line
-import ./outlet { SentPass }
+import ./outlet { SentPass, SentReport }
 import ./roster { Roster }
 import ./weave { Weave }
 
@@ -80,4 +80,49 @@ pub spec fn Plan.are_right_passes(self, passes: [SentPass]) -> Bool {
   opaque
 
   every pass, sent in passes { @is_right_pass(sent, pass) }
+}
+
+// The row has drops of this ink, and no working nozzle to print them.
+pub spec fn Plan.is_lost(self, row: Int, ink: Int) -> Bool {
+  opaque
+
+  0 <= row <= 1 << 56
+    and 0 <= ink < @rosters.size
+    and not @rosters[ink].can_print(row)
+    and any column in 0..4 * @bytes_per_line { @size(row, ink, column) > 0 }
+}
+
+// It has the drops of a lost line, and came before any pass had reached that row.
+pub spec fn Plan.is_right_report(self, sent: SentReport) -> Bool {
+  opaque
+
+  @is_lost(sent.row, sent.ink)
+    and @is_spelled_by(sent.line, sent.row, sent.ink)
+    and sent.drops == line.drops_before(sent.line, 4 * @bytes_per_line)
+    and (sent.passes == 0 or @weave.position(sent.passes - 1) < sent.row)
+}
+
+pub spec fn comes_before(row: Int, ink: Int, later_row: Int, later_ink: Int) -> Bool {
+  row < later_row or (row == later_row and ink < later_ink)
+}
+
+// There's one report for each line that's lost before this row and ink, in order, and no other.
+pub spec fn Plan.are_right_reports(self, reports: [SentReport], row: Int, ink: Int) -> Bool {
+  opaque
+
+  (every sent in reports {
+    @is_right_report(sent) and comes_before(sent.row, sent.ink, row, ink)
+  })
+    and (every b in 0..reports.size {
+      every a in 0..b {
+        comes_before(reports[a].row, reports[a].ink, reports[b].row, reports[b].ink)
+      }
+    })
+    and every r in 0..row + 1 {
+      every i in 0..@rosters.size {
+        if comes_before(r, i, row, ink) and @is_lost(r, i) {
+          any sent in reports { sent.row == r and sent.ink == i }
+        }
+      }
+    }
 }
