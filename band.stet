@@ -53,6 +53,7 @@ pub spec fn Band.is_done(self) -> Bool {
 pub fn Band.new(weave: Weave, take rosters: List<Roster>, width: Size) -> Band {
   proved require every roster in rosters { roster.weave == weave }
   claim result.is_sound() and result.is_open()
+  claim result.plan == Plan { weave, rosters, bytes_per_line: width.ceil_div(4), rows: [] }
 
   proof moves_forward(weave, 0, 0)
   bytes_per_line = line.bytes_for(width)

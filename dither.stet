@@ -4,9 +4,9 @@ import ./drops { DropSize, Drops, Error, max_inks }
 
 // A row has the inks of its first pixel, then those of its second, and so on.
 pub type Dither {
-  drops: Drops,
-  width: Size,
-  inks: Size,
+  pub readonly drops: Drops,
+  pub readonly width: Size,
+  pub readonly inks: Size,
   // What each pixel of the last row left over, in `lanes_for(inks)` places each, with a pixel of
   // zeros at each end.
   errors: List<Error>,

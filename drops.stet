@@ -62,6 +62,8 @@ pub fn Drops.new(volumes: [u16], limit: Limit) -> Drops {
   require are_valid_volumes(volumes)
   claim result.limit == limit and result.volume(0) == 0
   claim every at, volume in volumes { result.volume(u8(at + 1)) == volume }
+  claim every size in volumes.size + 1..=max_drop_sizes { result.volume(u8(size)) > solid }
+  claim never panics
 
   small = i32(volumes[0])
   medium = if volumes.size >= 2 { i32(volumes[1]) } else { out_of_reach }

@@ -1,10 +1,13 @@
 // Turns rows of ink amounts into the passes of an inkjet head, for a print program in C.
+part proofs/job
+
 import ./band { Band }
 import ./dither { Dither }
 import ./drops { DropSize, Drops }
 import ./outlet { Output }
+import ./plan { Plan }
 import ./roster { Roster }
-import ./setup { BadSettings, Settings }
+import ./setup { BadSettings, Nozzle, Settings }
 import ./weave { Weave }
 
 // A call that's refused changes nothing.
@@ -25,11 +28,23 @@ pub type Job {
   filled: Size = 0,
   sizes: List<DropSize>,
   is_finished: Bool = false,
+  // What the job was made with, for the claims.
+  settings: ProofOnly<Settings>,
 }
+  claim @settings.problem() is none
+  claim is_head_of(@settings, @band.plan) and is_dither_of(@settings, @dither)
+  claim @amounts.size == @settings.width * @settings.inks and @sizes.size == @amounts.size
+  claim every pub method { @settings == old @settings }
   claim @band.is_sound() and (@is_finished or @band.is_open())
 
 // Begins a banner. Load the paper with its first row under nozzle 0.
 export fn Job.new(settings: Settings) -> Job fails BadSettings {
+  claim fails == (settings.problem() is not none)
+  claim if succeeds { result.settings == settings and not result.is_finished }
+
+  // No settings can stop the print program, unless it runs out of memory.
+  claim never panics
+
   if settings.problem() is some(problem) { fail problem }
 
   (width, inks) = (settings.width, settings.inks)
@@ -40,6 +55,7 @@ export fn Job.new(settings: Settings) -> Job fails BadSettings {
     band: Band(weave, rosters, width),
     amounts: List.filled(width * inks, 0),
     sizes: List.filled(width * inks, 0),
+    settings: proof_only(settings),
   }
 }
 
@@ -60,6 +76,7 @@ export fn Job.push(edit self, amounts: [u16], emit: fn(Output)) fails Refusal {
   var at = 0
   while at < amounts.size {
     invariant @band.is_sound() and @band.is_open()
+    invariant is_head_of(@settings, @band.plan) and is_dither_of(@settings, @dither)
 
     count = min(amounts.size - at, @amounts.size - @filled)
     @amounts[@filled..@filled + count].copy_from(amounts[at..at + count])

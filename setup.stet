@@ -65,8 +65,16 @@ pub fn Settings.problem(self) -> BadSettings? {
 
 // Says for each nozzle of an ink whether it's blocked.
 pub fn Settings.blockages(self, ink: Size) -> List<Bool> {
+  claim result.size == @nozzles
+  claim every number in 0..@nozzles { result[number] == @blocked.has(Nozzle { ink, number }) }
+
   var is_blocked = List.filled(@nozzles, false)
-  for nozzle in @blocked {
+  for done, nozzle in @blocked {
+    invariant is_blocked.size == @nozzles
+    invariant every number in 0..@nozzles {
+      is_blocked[number] == @blocked[..done].has(Nozzle { ink, number })
+    }
+
     if nozzle.ink == ink { is_blocked[nozzle.number] = true }
   }
 

@@ -1,0 +1,23 @@
+// What ties a Job's parts to its settings.
+part of halftoner
+
+// The passes are planned for the head that the settings describe, with just its nozzles blocked.
+spec fn is_head_of(settings: Settings, plan: Plan) -> Bool {
+  plan.weave.nozzles == settings.nozzles
+    and plan.weave.pitch == settings.pitch
+    and plan.weave.teams == settings.nozzles / max(1, settings.overlap)
+    and plan.bytes_per_line == settings.width.ceil_div(4)
+    and plan.rosters.size == settings.inks
+    and every ink, roster in plan.rosters {
+      roster.weave == plan.weave and every number in 0..settings.nozzles {
+        roster.works(number) == not settings.blocked.has(Nozzle { ink, number })
+      }
+    }
+}
+
+spec fn is_dither_of(settings: Settings, dither: Dither) -> Bool {
+  settings.problem() is none
+    and dither.width == settings.width
+    and dither.inks == settings.inks
+    and dither.drops == Drops(settings.drop_volumes, settings.ink_limit)
+}
