@@ -2,7 +2,7 @@
 part proofs/job
 
 import ./band { Band }
-import ./dither { Dither }
+import ./dither { Dither, Run }
 import ./drops { DropSize, Drops }
 import ./outlet { Output }
 import ./plan { Plan }
@@ -30,17 +30,26 @@ pub type Job {
   is_finished: Bool = false,
   // What the job was made with, for the claims.
   settings: ProofOnly<Settings>,
+  // The amounts of all the rows that are complete, likewise.
+  picture: ProofOnly<List<u16>> = proof_only([]),
 }
   claim @settings.problem() is none
   claim is_head_of(@settings, @band.plan) and is_dither_of(@settings, @dither)
   claim @amounts.size == @settings.width * @settings.inks and @sizes.size == @amounts.size
+  claim @filled < @amounts.size and @picture.size == @band.rows * @amounts.size
+  claim run_of(@settings, @picture) == Run { dither: @dither, sizes: @sizes, rows: @band.plan.rows }
   claim every pub method { @settings == old @settings }
   claim @band.is_sound() and (@is_finished or @band.is_open())
+
+// Every amount that has been pushed.
+spec fn Job.received(self) -> [u16] { @picture + @amounts[..@filled] }
 
 // Begins a banner. Load the paper with its first row under nozzle 0.
 export fn Job.new(settings: Settings) -> Job fails BadSettings {
   claim fails == (settings.problem() is not none)
-  claim if succeeds { result.settings == settings and not result.is_finished }
+  claim if succeeds {
+    result.settings == settings and result.received() == [] and not result.is_finished
+  }
 
   // No settings can stop the print program, unless it runs out of memory.
   claim never panics
@@ -70,6 +79,9 @@ export fn Job.can_print_every_row(self) -> Bool { @band.can_print_every_row() }
 export fn Job.push(edit self, amounts: [u16], emit: fn(Output)) fails Refusal {
   claim fails == old @is_finished
   claim if fails { identical(self, old self) }
+  claim if succeeds {
+    @received() == (old self).received() + amounts and not @is_finished
+  }
 
   if @is_finished { fail :finished }
 
@@ -77,6 +89,10 @@ export fn Job.push(edit self, amounts: [u16], emit: fn(Output)) fails Refusal {
   while at < amounts.size {
     invariant @band.is_sound() and @band.is_open()
     invariant is_head_of(@settings, @band.plan) and is_dither_of(@settings, @dither)
+    invariant @filled < @amounts.size and @picture.size == @band.rows * @amounts.size
+    invariant run_of(@settings, @picture)
+      == Run { dither: @dither, sizes: @sizes, rows: @band.plan.rows }
+    invariant @picture + @amounts[..@filled] == (old self).received() + amounts[..at]
 
     count = min(amounts.size - at, @amounts.size - @filled)
     @amounts[@filled..@filled + count].copy_from(amounts[at..at + count])
@@ -84,8 +100,13 @@ export fn Job.push(edit self, amounts: [u16], emit: fn(Output)) fails Refusal {
     at += count
     if @filled < @amounts.size { break }
 
+    spec before = Run { dither: @dither, sizes: @sizes, rows: @band.plan.rows }
     @dither.plan_row(@band.rows, @amounts, edit @sizes)
+    prove before.then(@amounts)
+      == Run { dither: @dither, sizes: @sizes, rows: before.rows + [@sizes] }
+    proof one_more_row(@settings, @picture, @amounts, before)
     @band.add_row(@sizes, emit)
+    @picture = proof_only(@picture + @amounts)
     @filled = 0
   }
 }
@@ -94,6 +115,7 @@ export fn Job.push(edit self, amounts: [u16], emit: fn(Output)) fails Refusal {
 export fn Job.finish(edit self, emit: fn(Output)) fails Refusal {
   claim fails == old (@is_finished or @filled > 0)
   claim if fails { identical(self, old self) } else { @is_finished }
+  claim @received() == (old self).received()
 
   if @is_finished { fail :finished }
   if @filled > 0 { fail :partial_row }
