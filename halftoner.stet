@@ -1,14 +1,15 @@
 // Turns rows of ink amounts into the passes of an inkjet head, for a print program in C.
-part proofs/job
+part promises, proofs/job, proofs/landing
 
 import ./band { Band }
 import ./dither { Dither, Run }
 import ./drops { DropSize, Drops }
-import ./outlet { Output }
-import ./plan { Plan }
-import ./roster { Roster }
+import ./line
+import ./outlet { Output, SentPass }
+import ./plan { Plan, stagger }
+import ./roster { Roster, no_pixel_is_missed, no_pixel_is_shared }
 import ./setup { BadSettings, Nozzle, Settings }
-import ./weave { Weave }
+import ./weave { Weave, moves_forward, passes_over_once }
 
 // A call that's refused changes nothing.
 pub table Refusal | message: Str {
@@ -38,8 +39,9 @@ pub type Job {
   claim @amounts.size == @settings.width * @settings.inks and @sizes.size == @amounts.size
   claim @filled < @amounts.size and @picture.size == @band.rows * @amounts.size
   claim run_of(@settings, @picture) == Run { dither: @dither, sizes: @sizes, rows: @band.plan.rows }
+  claim every sizes in @band.plan.rows { sizes.size == @amounts.size }
   claim every pub method { @settings == old @settings }
-  claim @band.is_sound() and (@is_finished or @band.is_open())
+  claim @band.is_sound() and if @is_finished { @band.is_done() } else { @band.is_open() }
 
 // Every amount that has been pushed.
 spec fn Job.received(self) -> [u16] { @picture + @amounts[..@filled] }
@@ -92,6 +94,7 @@ export fn Job.push(edit self, amounts: [u16], emit: fn(Output)) fails Refusal {
     invariant @filled < @amounts.size and @picture.size == @band.rows * @amounts.size
     invariant run_of(@settings, @picture)
       == Run { dither: @dither, sizes: @sizes, rows: @band.plan.rows }
+    invariant every sizes in @band.plan.rows { sizes.size == @amounts.size }
     invariant @picture + @amounts[..@filled] == (old self).received() + amounts[..at]
 
     count = min(amounts.size - at, @amounts.size - @filled)

@@ -1,0 +1,112 @@
+// What's proved of any job, after any calls, in terms of its settings, the amounts that it was
+// pushed and the outputs that it has sent. The reasons are in proofs/.
+part of halftoner
+
+spec fn Job.passes(self) -> [SentPass] { @band.outlet.passes }
+
+// The row under nozzle 0 in a pass, on a printer that moves its paper by each advance.
+spec fn Job.paper_at(self, pass: Int) -> Int {
+  require 0 <= pass < @passes().size
+
+  @passes()[..pass + 1].sum(sent => sent.advance)
+}
+
+spec fn Job.is_over(self, pass: Int, nozzle: Int, row: Int) -> Bool {
+  0 <= pass < @passes().size
+    and 0 <= nozzle < @settings.nozzles
+    and @paper_at(pass) - nozzle * @settings.pitch == row
+}
+
+spec fn Job.is_blocked(self, ink: Int, number: Int) -> Bool {
+  any blocked in @settings.blocked { blocked.ink == ink and blocked.number == number }
+}
+
+// One ink of one pixel. It may be off the banner.
+spec data Spot { row: Int, column: Int, ink: Int }
+
+// The size of the drop that a nozzle puts on the spot in a pass, or 0.
+spec fn Job.fired(self, pass: Int, nozzle: Int, spot: Spot) -> Int {
+  if not (@is_over(pass, nozzle, spot.row) and 0 <= spot.ink < @settings.inks) { return 0 }
+  sent = @passes()[pass]
+  bytes = line.nth(sent.lines, spot.ink * @settings.nozzles + nozzle, sent.bytes_per_line)
+  line.size_at(bytes, spot.column)
+}
+
+// The size of the drop that a report has for the spot, or 0.
+spec fn Job.reported(self, report: Int, spot: Spot) -> Int {
+  sent = @band.outlet.reports.get(report) else return 0
+  if sent.row == spot.row and sent.ink == spot.ink {
+    line.size_at(sent.line, spot.column)
+  } else {
+    0
+  }
+}
+
+// The size of the drop that the dither chose for the spot, or 0.
+spec fn Job.planned(self, spot: Spot) -> Int { @band.plan.size(spot.row, spot.ink, spot.column) }
+
+// Whatever is fired is a planned drop, on its own pixel, from a nozzle that works.
+pub proof fn only_planned_drops_are_fired(job: Job, pass: Int, nozzle: Int, spot: Spot) {
+  require job.fired(pass, nozzle, spot) != 0
+  claim job.fired(pass, nozzle, spot) == job.planned(spot)
+  claim not job.is_blocked(spot.ink, nozzle)
+
+  fires_in_turn(job, pass, nozzle, spot)
+  turn_needs_working_nozzle(job, nozzle, spot)
+}
+
+pub proof fn no_drop_is_fired_twice(
+  job: Job,
+  pass: Int,
+  nozzle: Int,
+  other_pass: Int,
+  other_nozzle: Int,
+  spot: Spot,
+) {
+  require job.fired(pass, nozzle, spot) != 0, job.fired(other_pass, other_nozzle, spot) != 0
+  claim pass == other_pass and nozzle == other_nozzle
+
+  fires_in_turn(job, pass, nozzle, spot)
+  fires_in_turn(job, other_pass, other_nozzle, spot)
+  turn_is_unique(job.band.plan, pass, nozzle, other_pass, other_nozzle, spot)
+}
+
+// By the end of the banner, each planned drop has been fired or reported.
+pub proof fn no_drop_goes_missing(job: Job, spot: Spot) {
+  require job.is_finished, job.planned(spot) != 0
+  claim (any pass in 0..job.passes().size {
+    any nozzle in 0..job.settings.nozzles { job.fired(pass, nozzle, spot) == job.planned(spot) }
+  })
+    or any report in 0..job.band.outlet.reports.size {
+      job.reported(report, spot) == job.planned(spot)
+    }
+
+  if job.band.plan.rosters[spot.ink].can_print(spot.row) {
+    printable_drop_is_fired(job, spot)
+  } else {
+    lost_drop_is_reported(job, spot)
+  }
+}
+
+// A drop is only given up when every nozzle that passes over its row is blocked, so it isn't fired
+// as well. It's a planned drop, and it's reported once, before any pass over that row.
+pub proof fn only_lost_drops_are_reported(job: Job, report: Int, spot: Spot) {
+  require job.reported(report, spot) != 0
+  claim job.reported(report, spot) == job.planned(spot)
+  claim every other in 0..job.band.outlet.reports.size {
+    other == report or job.reported(other, spot) == 0
+  }
+
+  claim every pass in 0..job.passes().size {
+    every nozzle in 0..job.settings.nozzles {
+      if job.is_over(pass, nozzle, spot.row) {
+        job.is_blocked(spot.ink, nozzle) and job.band.outlet.reports[report].passes <= pass
+      }
+    }
+  } by {
+    lost_row_meets_blocked_nozzles(job, report, pass, nozzle)
+  }
+
+  unfold job.band.plan.are_right_reports(job.band.outlet.reports, job.band.rows, 0)
+  unfold job.band.plan.is_right_report(job.band.outlet.reports[report])
+}
