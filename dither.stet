@@ -1,5 +1,7 @@
 // Turns rows of amounts into rows of drop sizes, and spreads each pixel's rounding error to its
 // neighbors by Floyd and Steinberg's weights.
+part proofs/run
+
 import ./drops { DropSize, Drops, Error, max_inks }
 
 // A row has the inks of its first pixel, then those of its second, and so on.
@@ -24,7 +26,7 @@ pub fn Dither.new(drops: Drops, width: Size, inks: Size) -> Dither {
 }
 
 // A pixel's drops are within the limit, and none is larger than it takes to hold its ink's amount.
-spec fn is_safe(drops: Drops, amounts: [u16], sizes: [DropSize], from: Int, inks: Int) -> Bool {
+pub spec fn is_safe(drops: Drops, amounts: [u16], sizes: [DropSize], from: Int, inks: Int) -> Bool {
   0 <= from
     and 0 <= inks
     and from + inks <= sizes.size
@@ -47,46 +49,6 @@ pub fn Dither.plan_row(edit self, y: Size, amounts: [u16], edit sizes: [DropSize
     8 => @diffuse<8>(y, amounts, edit sizes)
     else => @diffuse<16>(y, amounts, edit sizes)
   }
-}
-
-// A dither that has planned some rows. `sizes` is where it wrote the last of them.
-pub spec data Run { dither: Dither, sizes: List<DropSize>, rows: List<List<DropSize>> }
-
-// Plans each row of a picture in turn, or is none if it ends inside a row. It has no chunks.
-pub spec fn Dither.run(self, picture: [u16]) -> Run? {
-  opaque
-
-  decreases picture.size
-
-  row_size = @width * @inks
-  if picture.size == 0 {
-    return Run { dither: self, sizes: range_list(0, row_size).map(_ => DropSize(0)), rows: [] }
-  }
-
-  if not 0 < row_size <= picture.size { return none }
-  earlier = try @run(picture[..picture.size - row_size])
-  earlier.then(picture[picture.size - row_size..])
-}
-
-pub spec fn Run.then(self, amounts: [u16]) -> Run? {
-  if @rows.size > 1 << 56 or amounts.size > Size.max_items() or @sizes.size > Size.max_items() {
-    return none
-  }
-
-  (dither, sizes) = try planned(@dither, @rows.size, amounts, @sizes)
-  Run { dither, sizes, rows: @rows + [sizes] }
-}
-
-// A claim can't make a call that edits, so this makes it on copies.
-fn planned(
-  dither: Dither,
-  y: Size,
-  amounts: [u16],
-  sizes: [DropSize],
-) -> (Dither, List<DropSize>)? {
-  var next = dither, row = copy sizes
-  next.plan_row(y, amounts, edit row)
-  (next, row)
 }
 
 // The thresholds follow the R2 sequence across the page. With a fixed threshold, a pale tint would

@@ -1,8 +1,8 @@
 // Turns rows of ink amounts into the passes of an inkjet head, for a print program in C.
-part promises, proofs/job, proofs/landing
+part promises, proofs/job, proofs/landing, proofs/wetness
 
 import ./band { Band }
-import ./dither { Dither, Run }
+import ./dither { Dither, Run, is_safe, runs_safely }
 import ./drops { DropSize, Drops }
 import ./line
 import ./outlet { Output, SentPass }

@@ -110,3 +110,44 @@ pub proof fn only_lost_drops_are_reported(job: Job, report: Int, spot: Spot) {
   unfold job.band.plan.are_right_reports(job.band.outlet.reports, job.band.rows, 0)
   unfold job.band.plan.is_right_report(job.band.outlet.reports[report])
 }
+
+// The volume of a size, by the settings.
+spec fn Job.volume(self, size: Int) -> Int { @settings.drop_volumes.get(size - 1) else 0 }
+
+// All the ink that's fired at a spot, by any nozzle in any pass.
+spec fn Job.wetness(self, spot: Spot) -> Int {
+  range_list(0, @passes().size).sum(pass => @wetness_from(pass, spot))
+}
+
+spec fn Job.wetness_from(self, pass: Int, spot: Spot) -> Int {
+  range_list(0, @settings.nozzles).sum(nozzle => @volume(@fired(pass, nozzle, spot)))
+}
+
+pub proof fn no_pixel_is_over_the_limit(job: Job, row: Int, column: Int) {
+  claim range_list(0, job.settings.inks).sum(ink => job.wetness(Spot { row, column, ink }))
+    <= job.settings.ink_limit
+
+  prove every ink in 0..job.settings.inks {
+    job.wetness(Spot { row, column, ink }) <= job.volume(job.planned(Spot { row, column, ink }))
+  } by {
+    no_wetter_than_planned(job, Spot { row, column, ink })
+  }
+
+  planned_pixel_is_within_limit(job, row, column)
+}
+
+// A drop lands on the banner, and has one of the head's sizes. The size below it is too small for
+// the amount that was pushed for its spot, so an amount of 0 gets no ink.
+pub proof fn no_drop_is_larger_than_needed(job: Job, pass: Int, nozzle: Int, spot: Spot) {
+  spec size = job.fired(pass, nozzle, spot)
+  spec at = (spot.row * job.settings.width + spot.column) * job.settings.inks + spot.ink
+
+  require size != 0
+
+  claim 0 <= spot.column < job.settings.width and 1 <= size <= job.settings.drop_volumes.size
+  claim 0 <= at < job.received().size and job.volume(size - 1) < job.received()[at]
+
+  only_planned_drops_are_fired(job, pass, nozzle, spot)
+  planned_is_inside(job, spot)
+  planned_drop_is_needed(job, spot)
+}

@@ -22,11 +22,16 @@ spec fn is_dither_of(settings: Settings, dither: Dither) -> Bool {
     and dither.drops == Drops(settings.drop_volumes, settings.ink_limit)
 }
 
-spec fn run_of(settings: Settings, picture: [u16]) -> Run? {
+spec fn first_dither(settings: Settings) -> Dither {
   require settings.problem() is none
 
   Dither(Drops(settings.drop_volumes, settings.ink_limit), settings.width, settings.inks)
-    .run(picture)
+}
+
+spec fn run_of(settings: Settings, picture: [u16]) -> Run? {
+  require settings.problem() is none
+
+  first_dither(settings).run(picture)
 }
 
 proof fn one_more_row(settings: Settings, picture: [u16], amounts: [u16], before: Run) {
@@ -34,8 +39,7 @@ proof fn one_more_row(settings: Settings, picture: [u16], amounts: [u16], before
   require run_of(settings, picture) == before
   claim run_of(settings, picture + amounts) == before.then(amounts)
 
-  start = Dither(Drops(settings.drop_volumes, settings.ink_limit), settings.width, settings.inks)
-  unfold start.run(picture + amounts)
+  unfold first_dither(settings).run(picture + amounts)
   prove (picture + amounts)[..picture.size] == picture
     and (picture + amounts)[picture.size..] == amounts
 }
