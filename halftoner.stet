@@ -1,5 +1,5 @@
 // Turns rows of ink amounts into the passes of an inkjet head, for a print program in C.
-part promises, proofs/job, proofs/landing, proofs/wetness
+part promises, proofs/job, proofs/landing, proofs/wetness, proofs/chunks
 
 import ./band { Band }
 import ./dither { Dither, Run, is_safe, runs_safely }

@@ -151,3 +151,37 @@ pub proof fn no_drop_is_larger_than_needed(job: Job, pass: Int, nozzle: Int, spo
   planned_is_inside(job, spot)
   planned_drop_is_needed(job, spot)
 }
+
+// The drops depend on the amounts, and not on how they were cut into chunks, or on the head and its
+// blocked nozzles.
+pub proof fn only_the_picture_decides_the_drops(one: Job, other: Job) {
+  require one.received() == other.received()
+  require one.settings.width == other.settings.width, one.settings.inks == other.settings.inks
+  require one.settings.drop_volumes == other.settings.drop_volumes
+  require one.settings.ink_limit == other.settings.ink_limit
+  claim one.band.plan.rows == other.band.plan.rows
+
+  row_size = one.amounts.size
+  division_is_unique(one.received().size, row_size, one.band.rows, one.filled)
+  division_is_unique(one.received().size, row_size, other.band.rows, other.filled)
+  prove one.picture == one.received()[..one.picture.size]
+  prove one.picture == other.picture
+  prove first_dither(one.settings) == first_dither(other.settings)
+}
+
+// However their chunks were cut, two jobs with the same settings and amounts have sent as many
+// passes, and fired each dot from the same nozzle in the same pass.
+pub proof fn chunks_change_no_dot(one: Job, other: Job, pass: Int, nozzle: Int, spot: Spot) {
+  require one.settings == other.settings, one.received() == other.received()
+  require one.is_finished == other.is_finished
+  claim one.passes().size == other.passes().size
+  claim one.is_over(pass, nozzle, spot.row) == other.is_over(pass, nozzle, spot.row)
+  claim one.fired(pass, nozzle, spot) == other.fired(pass, nozzle, spot)
+
+  only_the_picture_decides_the_drops(one, other)
+  plans_agree(one, other)
+  no_more_passes(one, other)
+  no_more_passes(other, one)
+  fires_in_turn(one, pass, nozzle, spot)
+  fires_in_turn(other, pass, nozzle, spot)
+}

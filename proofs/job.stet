@@ -9,9 +9,11 @@ spec fn is_head_of(settings: Settings, plan: Plan) -> Bool {
     and plan.bytes_per_line == settings.width.ceil_div(4)
     and plan.rosters.size == settings.inks
     and every ink, roster in plan.rosters {
-      roster.weave == plan.weave and every number in 0..settings.nozzles {
-        roster.works(number) == not settings.blocked.has(Nozzle { ink, number })
-      }
+      roster.weave == plan.weave
+        and roster == Roster(plan.weave, settings.blockages(ink))
+        and every number in 0..settings.nozzles {
+          roster.works(number) == not settings.blocked.has(Nozzle { ink, number })
+        }
     }
 }
 
