@@ -21,6 +21,10 @@ spec fn Job.is_blocked(self, ink: Int, number: Int) -> Bool {
   any blocked in @settings.blocked { blocked.ink == ink and blocked.number == number }
 }
 
+spec fn Job.blocked_before(self, ink: Int, end: Int) -> Int {
+  range_list(0, end).count(number => @is_blocked(ink, number))
+}
+
 // One ink of one pixel. It may be off the banner.
 spec data Spot { row: Int, column: Int, ink: Int }
 
@@ -184,4 +188,44 @@ pub proof fn chunks_change_no_dot(one: Job, other: Job, pass: Int, nozzle: Int, 
   no_more_passes(other, one)
   fires_in_turn(one, pass, nozzle, spot)
   fires_in_turn(other, pass, nozzle, spot)
+}
+
+// A pass says truly where it is and how it's laid out. The paper moves forward before each but the
+// first, and a printer that skips the blank ones misses no drop.
+pub proof fn passes_tell_the_truth(job: Job, pass: Int, nozzle: Int, spot: Spot) {
+  spec sent = job.passes()[pass]
+
+  require 0 <= pass < job.passes().size
+
+  claim sent.row == job.paper_at(pass)
+    and if pass == 0 { sent.advance == 0 } else { sent.advance >= 1 }
+  claim sent.bytes_per_line == job.settings.width.ceil_div(4)
+  claim sent.lines.size == job.settings.nozzles * job.settings.inks * sent.bytes_per_line
+  claim if sent.is_blank { job.fired(pass, nozzle, spot) == 0 }
+
+  pass_is_right(job, pass)
+  unfold job.band.plan.is_right_pass(sent, pass)
+  advances_add_up(job, pass)
+  if pass > 0 { moves_forward(job.band.plan.weave, pass - 1, pass) }
+  if sent.is_blank and 0 <= nozzle < job.settings.nozzles and 0 <= spot.ink < job.settings.inks {
+    prove line.is_blank(job.band.plan.line_in(sent.lines, spot.ink, nozzle))
+    prove line.size_at(job.band.plan.line_in(sent.lines, spot.ink, nozzle), spot.column) == 0
+  }
+}
+
+// A report counts its drops truly. There's none from a job that says it can print every row, or for
+// an ink with fewer blocked nozzles than the overlap.
+pub proof fn reports_tell_the_truth(job: Job, report: Int) {
+  spec sent = job.band.outlet.reports[report]
+
+  require 0 <= report < job.band.outlet.reports.size
+
+  claim sent.drops == line.drops_before(sent.line, 4 * sent.line.size)
+  claim not job.can_print_every_row()
+  claim job.blocked_before(sent.ink, job.settings.nozzles) >= job.settings.overlap
+
+  unfold job.band.plan.are_right_reports(job.band.outlet.reports, job.band.rows, 0)
+  unfold job.band.plan.is_right_report(sent)
+  unfold job.band.plan.is_lost(sent.row, sent.ink)
+  lost_row_has_overlap_blocked(job, sent.row, sent.ink)
 }

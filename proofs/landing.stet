@@ -176,3 +176,37 @@ proof fn lost_row_meets_blocked_nozzles(job: Job, report: Int, pass: Int, nozzle
   works_unless_blocked(job, sent.ink, nozzle)
   if pass < sent.passes { moves_forward(plan.weave, pass, sent.passes - 1) }
 }
+
+proof fn lost_row_has_overlap_blocked(job: Job, row: Size, ink: Int) {
+  spec weave = job.band.plan.weave
+
+  require 0 <= ink < job.settings.inks, not job.band.plan.rosters[ink].can_print(row)
+
+  claim job.blocked_before(ink, weave.nozzles) >= job.settings.overlap
+
+  prove every nozzle in 0..weave.nozzles {
+    if nozzle % weave.teams == weave.team_of_row(row) { job.is_blocked(ink, nozzle) }
+  } by {
+    works_unless_blocked(job, ink, nozzle)
+  }
+
+  counts_a_team(job, ink, weave.team_of_row(row), weave.teams, job.settings.overlap, weave.nozzles)
+}
+
+proof fn counts_a_team(job: Job, ink: Int, team: Int, teams: Int, members: Int, end: Int) {
+  require 0 <= team < teams, 0 <= members, members * teams <= end
+  require every nozzle in 0..end {
+    if nozzle % teams == team { job.is_blocked(ink, nozzle) }
+  }
+
+  decreases members
+  claim job.blocked_before(ink, end) >= members
+
+  if members > 0 {
+    start = (members - 1) * teams
+    index_splits(members - 1, team, teams)
+    counts_a_team(job, ink, team, teams, members - 1, start)
+    prove job.is_blocked(ink, start + team)
+    prove job.blocked_before(ink, start + team + 1) > job.blocked_before(ink, start)
+  }
+}
