@@ -5,8 +5,8 @@ import ./drops { DropSize }
 import ./line
 import ./outlet { Outlet, Output, Pass, SentPass, SentReport, Unprintable }
 import ./plan { Plan }
-import ./roster { Roster }
-import ./weave { Weave, moves_forward }
+import ./roster { Roster, Stagger }
+import ./weave { Weave, furthest, moves_forward, moves_on }
 
 pub type Band {
   weave: Weave,
@@ -24,7 +24,7 @@ pub type Band {
   claim @plan.weave == @weave
     and @plan.rosters == @rosters
     and @plan.bytes_per_line == @bytes_per_line
-  claim every roster in @rosters { roster.weave == @weave }
+  claim @bytes_per_line > 0 and every roster in @rosters { roster.weave == @weave }
   claim @ring.size == @weave.span() * @rosters.size * @bytes_per_line
   claim @pass_lines.size == @weave.nozzles * @rosters.size * @bytes_per_line
 
@@ -35,7 +35,7 @@ pub spec fn Band.is_sound(self) -> Bool {
     and are_in_ring(@plan, @ring, @rows - @weave.span(), @rows)
     and @plan.are_right_passes(@outlet.passes)
     and @plan.are_right_reports(@outlet.reports, @rows, 0)
-    and @rows - 1 <= @weave.position(@passes)
+    and @rows - 1 <= @weave.position(@passes) <= furthest
     and (@passes == 0 or @weave.row_at(@passes - 1, @weave.nozzles - 1) < @rows)
 }
 
@@ -52,6 +52,7 @@ pub spec fn Band.is_done(self) -> Bool {
 // There's a roster for each ink.
 pub fn Band.new(weave: Weave, take rosters: List<Roster>, width: Size) -> Band {
   proved require every roster in rosters { roster.weave == weave }
+  proved require width > 0 and weave.span() * rosters.size * width.ceil_div(4) <= Size.max_items()
   claim result.is_sound() and result.is_open()
   claim result.plan == Plan { weave, rosters, bytes_per_line: width.ceil_div(4), rows: [] }
 
@@ -70,6 +71,7 @@ pub fn Band.can_print_every_row(self) -> Bool {
 // Takes the next row, and emits the pass that was waiting for it, if there is one.
 pub fn Band.add_row(edit self, sizes: [DropSize], emit: fn(Output)) {
   proved require @is_sound() and @is_open()
+  proved require @rosters.size > 0 and line.bytes_for(sizes.size / @rosters.size) == @bytes_per_line
   claim @is_sound() and @is_open()
   claim @plan == (old @plan).with_row(sizes)
 
@@ -104,7 +106,7 @@ pub fn Band.add_row(edit self, sizes: [DropSize], emit: fn(Output)) {
   proof ending_a_row(@plan, @outlet.reports, row)
 
   @rows += 1
-  proof moves_forward(@weave, @passes, @passes + 1)
+  proof moves_on(@weave, @passes)
   if @weave.row_under(@passes, 0) == row { @emit_pass(emit) }
 }
 
@@ -123,8 +125,11 @@ pub fn Band.finish(edit self, emit: fn(Output)) {
 }
 
 fn Band.start_in_ring(self, row: Size, ink: Size) -> Size {
+  proved require ink < @rosters.size
   claim result == place_in_ring(@plan, row, ink) * @bytes_per_line
+  claim result + @bytes_per_line <= @ring.size
 
+  proof cell_is_inside(row % @weave.span(), ink, @weave.span(), @rosters.size, @bytes_per_line)
   (row % @weave.span() * @rosters.size + ink) * @bytes_per_line
 }
 
@@ -158,7 +163,7 @@ fn Band.emit_pass(edit self, emit: fn(Output)) {
 
   @outlet.send_pass(pass, emit)
   prove @plan.is_right_pass(@outlet.passes[@passes], @passes)
-  proof moves_forward(@weave, @passes, @passes + 1)
+  proof moves_on(@weave, @passes)
   @passes += 1
 }
 
@@ -173,6 +178,7 @@ fn Band.fill_line(edit self, ink: Size, nozzle: Size) -> Bool {
   claim result == not line.is_blank(@plan.line_in(@pass_lines, ink, nozzle))
 
   row = @weave.row_under(@passes, nozzle)
+  proof cell_is_inside(ink, nozzle, @rosters.size, @weave.nozzles, @bytes_per_line)
   to = (ink * @weave.nozzles + nozzle) * @bytes_per_line
   if 0 <= row < @rows and @rosters[ink].share(nozzle, @stagger(row, ink)) is some(share) {
     from = @start_in_ring(row, ink)
@@ -203,7 +209,7 @@ fn Band.fill_line(edit self, ink: Size, nozzle: Size) -> Bool {
 
 // Shifts each nozzle's pixels one column from those of the next nozzle and the next ink, so that a
 // pass doesn't wet whole columns, or all the inks of one pixel.
-fn Band.stagger(self, row: Size, ink: Size) -> Size {
+fn Band.stagger(self, row: Size, ink: Size) -> Stagger {
   claim result == plan.stagger(@weave, row, ink)
 
   @weave.first_cycle(row) + row / @weave.pitch + ink

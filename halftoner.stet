@@ -1,4 +1,7 @@
 // Turns rows of ink amounts into the passes of an inkjet head, for a print program in C.
+// A panic would stop the print program in the middle of a banner, so each index and sum is proved.
+must only panic explicitly
+
 part promises, proofs/job, proofs/landing, proofs/wetness, proofs/chunks
 
 import ./band { Band }
@@ -91,6 +94,7 @@ export fn Job.push(edit self, amounts: [u16], emit: fn(Output)) fails Refusal {
   while at < amounts.size {
     invariant @band.is_sound() and @band.is_open()
     invariant is_head_of(@settings, @band.plan) and is_dither_of(@settings, @dither)
+    invariant @amounts.size == @settings.width * @settings.inks and @sizes.size == @amounts.size
     invariant @filled < @amounts.size and @picture.size == @band.rows * @amounts.size
     invariant run_of(@settings, @picture)
       == Run { dither: @dither, sizes: @sizes, rows: @band.plan.rows }
@@ -108,6 +112,7 @@ export fn Job.push(edit self, amounts: [u16], emit: fn(Output)) fails Refusal {
     prove before.then(@amounts)
       == Run { dither: @dither, sizes: @sizes, rows: before.rows + [@sizes] }
     proof one_more_row(@settings, @picture, @amounts, before)
+    proof index_splits(@settings.width, 0, @settings.inks)
     @band.add_row(@sizes, emit)
     @picture = proof_only(@picture + @amounts)
     @filled = 0

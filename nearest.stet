@@ -9,7 +9,11 @@ part of drops
 const batch = 16
 
 // How many plans have at most this many large and medium drops.
-fn plan_count(drops: Int) -> Int { (drops + 1) * (drops + 2) / 2 }
+fn plan_count(drops: Int) -> Int {
+  proved require -1 <= drops <= max_inks
+
+  (drops + 1) * (drops + 2) / 2
+}
 
 // Enough whole batches for `plan_count(max_inks)`.
 const most_plans = 10 * batch
@@ -87,6 +91,9 @@ inline fn Drops.nearest_drop(self, amount: Amount, wish: F32) -> Volume {
 inline fn highest_first<lanes>(wishes: [F32; lanes]) -> [Size; lanes] {
   var ranks = [i32(0); lanes]
   for other in 0..lanes {
+    // An ink isn't ranked behind itself.
+    invariant every ink in 0..lanes { 0 <= ranks[ink] <= other - Int(ink < other) }
+
     wish = wishes[other]
     for ink in 0..lanes {
       ranks[ink] += i32((wish > wishes[ink]) | ((wish == wishes[ink]) & (i32(other) < i32(ink))))

@@ -10,6 +10,9 @@ pub data Share { first: Size, period: Size } where first < period
 
 pub spec fn Share.has(self, column: Int) -> Bool { column % @period == @first }
 
+// It has room for a few Sizes added up.
+pub type Stagger = Int where 0 <= it <= 1 << 58
+
 // The nozzles of one ink.
 pub type Roster {
   pub readonly weave: Weave,
@@ -61,7 +64,9 @@ pub fn Roster.new(weave: Weave, is_blocked: [Bool]) -> Roster {
 
 // The pixels that a nozzle prints of its row, or none if it's blocked. `stagger` rotates the turns,
 // and has to be the same for all the nozzles that print one row.
-pub fn Roster.share(self, nozzle: Size, stagger: Size) -> Share? {
+pub fn Roster.share(self, nozzle: Size, stagger: Stagger) -> Share? {
+  proved require nozzle < @weave.nozzles
+
   // A blocked nozzle is never given a drop.
   claim (result is not none) == @works(nozzle)
   claim every column: Int {

@@ -65,6 +65,7 @@ pub fn Settings.problem(self) -> BadSettings? {
 
 // Says for each nozzle of an ink whether it's blocked.
 pub fn Settings.blockages(self, ink: Size) -> List<Bool> {
+  proved require @problem() is none
   claim result.size == @nozzles
   claim every number in 0..@nozzles { result[number] == @blocked.has(Nozzle { ink, number }) }
 

@@ -47,6 +47,9 @@ inline fn Drops.choose_for_shadow<lanes>(
     owed[ink] = owed[ink].clamp(-bound, bound)
   }
 
+  spec most_owed = most_debt * fineness * solid
+  prove every ink in 0..lanes { -most_owed <= owed[ink] <= most_owed }
+
   var debts = [F32(0); lanes], deepest = F32(0)
   for ink in 0..lanes { debts[ink] = F32(owed[ink]) / F32(fineness * units[ink]) }
   for ink in 0..lanes { deepest = higher(deepest, debts[ink]) }
@@ -62,6 +65,11 @@ inline fn Drops.choose_for_shadow<lanes>(
 
   var left = owed, pressures = [F32(0); lanes], wishes = [F32(0); lanes]
   for ink in 0..lanes {
+    // This leaves room for a drop either way within `max_error`.
+    invariant every other in 0..lanes {
+      if other < ink { left[other] >= -most_owed } else { left[other] == owed[other] }
+    }
+
     target =
       i32((F32(fineness * i32(amounts[ink])) * scale + 0.5).to_int_clamped(0, fineness * solid))
     (low, high) = @volumes_around(max(0, target - 1) / fineness)
@@ -84,7 +92,13 @@ inline fn Drops.choose_for_shadow<lanes>(
   held = @hold(amounts, noise)
   is_let_go = @has_close_sizes and urgency > 0.0 and @is_costly_to_hold(amounts, held, pressures)
   volumes = @nearest(if is_let_go { amounts } else { held }, wishes)
-  for ink in 0..lanes { left[ink] -= fineness * volumes[ink] }
+  prove every ink in 0..lanes { volumes[ink] <= solid }
+  for ink in 0..lanes {
+    invariant every other in ink..lanes { left[other] >= -most_owed }
+
+    left[ink] -= fineness * volumes[ink]
+  }
+
   Laid { volumes, errors: left }
 }
 

@@ -11,6 +11,9 @@
 export const max_nozzles = 65_535
 export const max_pitch = 65_535
 
+// Beyond any row that a Size can count, and still far from overflowing.
+pub const furthest = 1 << 60
+
 pub type NozzleCount = Int where 1 <= it <= max_nozzles
 pub type Pitch = Int where 1 <= it <= max_pitch
 
@@ -42,21 +45,30 @@ pub spec fn Weave.row_at(self, pass: Int, nozzle: Int) -> Int { @position(pass) 
 
 // The row that's under a nozzle in a pass. It's negative while the banner's top hasn't got there.
 pub fn Weave.row_under(self, pass: Size, nozzle: Size) -> Int {
+  proved require @position(pass) <= furthest and nozzle < @nozzles
   claim result == @row_at(pass, nozzle)
 
+  proof unfold @position(pass)
   phase = pass % @pitch
   (pass / @pitch * @teams + @head_start(phase) - nozzle) * @pitch + phase
 }
 
 // Spreads the paper's movement evenly over a cycle of `pitch` passes.
-fn Weave.head_start(self, phase: Size) -> Int { phase * @teams / @pitch }
+fn Weave.head_start(self, phase: Size) -> Int {
+  proved require phase < @pitch
+
+  phase * @teams / @pitch
+}
 
 // How many rows the paper moves just before a pass.
 pub fn Weave.advance(self, pass: Size) -> Int {
+  proved require @position(pass) <= furthest
+
   // The paper always moves forward between passes.
   claim if pass == 0 { result == 0 } else { result >= 1 }
   claim if pass > 0 { result == @position(pass) - @position(pass - 1) }
 
+  proof if pass > 0 { moves_on(self, pass - 1) }
   if pass == 0 { 0 } else { @row_under(pass, 0) - @row_under(pass - 1, 0) }
 }
 
@@ -133,9 +145,9 @@ pub proof fn moves_forward(weave: Weave, earlier: Int, later: Int) {
   }
 }
 
-proof fn moves_on(weave: Weave, pass: Int) {
+pub proof fn moves_on(weave: Weave, pass: Int) {
   require 0 <= pass
-  claim weave.position(pass) < weave.position(pass + 1)
+  claim 0 < weave.position(pass + 1) - weave.position(pass) <= weave.teams * weave.pitch + 1
 
   unfold weave.position(pass)
   unfold weave.position(pass + 1)

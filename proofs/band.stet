@@ -29,6 +29,16 @@ proof fn cells_differ(row: Int, column: Int, other_row: Int, other_column: Int, 
   claim row * width + column != other_row * width + other_column
 }
 
+// A table's cells are `size` bytes each.
+proof fn cell_is_inside(row: Int, column: Int, height: Int, width: Int, size: Int) {
+  require 0 <= row < height, 0 <= column < width, 0 < size
+  claim 0 <= row * width and row * width + column <= (row * width + column) * size
+  claim (row * width + column) * size + size <= height * width * size
+
+  mul_monotonic(row + 1, height, width)
+  mul_monotonic(row * width + column + 1, height * width, size)
+}
+
 spec fn place_in_ring(plan: Plan, row: Int, ink: Int) -> Int {
   row % plan.weave.span() * plan.rosters.size + ink
 }

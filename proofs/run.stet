@@ -46,6 +46,7 @@ fn planned(
       }
   }
 
+  if amounts.size != sizes.size or sizes.size != i128(dither.width) * dither.inks { return none }
   var next = dither, row = copy sizes
   next.plan_row(y, amounts, edit row)
   (next, row)
