@@ -119,7 +119,9 @@ pub fn Band.finish(edit self, emit: fn(Output)) {
   if @rows == 0 { return }
   while @weave.row_under(@passes, @weave.nozzles - 1) < @rows {
     invariant @is_sound() and @plan == old @plan
+    decreases @rows - @weave.row_at(@passes, @weave.nozzles - 1)
 
+    proof moves_on(@weave, @passes)
     @emit_pass(emit)
   }
 }
