@@ -43,7 +43,6 @@ pub type Job {
   claim @filled < @amounts.size and @picture.size == @band.rows * @amounts.size
   claim run_of(@settings, @picture) == Run { dither: @dither, sizes: @sizes, rows: @band.plan.rows }
   claim every sizes in @band.plan.rows { sizes.size == @amounts.size }
-  claim every pub method { @settings == old @settings }
   claim @band.is_sound() and if @is_finished { @band.is_done() } else { @band.is_open() }
 
 // Every amount that has been pushed.
@@ -84,6 +83,7 @@ export fn Job.can_print_every_row(self) -> Bool { @band.can_print_every_row() }
 export fn Job.push(edit self, amounts: [u16], emit: fn(Output)) fails Refusal {
   claim fails == old @is_finished
   claim if fails { identical(self, old self) }
+  claim @settings == old @settings
   claim if succeeds {
     @received() == (old self).received() + amounts and not @is_finished
   }
@@ -123,7 +123,7 @@ export fn Job.push(edit self, amounts: [u16], emit: fn(Output)) fails Refusal {
 export fn Job.finish(edit self, emit: fn(Output)) fails Refusal {
   claim fails == old (@is_finished or @filled > 0)
   claim if fails { identical(self, old self) } else { @is_finished }
-  claim @received() == (old self).received()
+  claim @settings == old @settings and @received() == (old self).received()
 
   if @is_finished { fail :finished }
   if @filled > 0 { fail :partial_row }
