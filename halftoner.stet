@@ -10,7 +10,7 @@ import ./drops { DropSize, Drops }
 import ./line
 import ./outlet { Output, SentPass }
 import ./plan { Plan, stagger }
-import ./roster { Roster, no_pixel_is_missed, no_pixel_is_shared }
+import ./roster { Roster, neighbors_are_apart, no_pixel_is_missed, no_pixel_is_shared }
 import ./setup { BadSettings, Nozzle, Settings }
 import ./weave { Weave, moves_forward, passes_over_once }
 

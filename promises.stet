@@ -229,3 +229,42 @@ pub proof fn reports_tell_the_truth(job: Job, report: Int) {
   unfold job.band.plan.is_lost(sent.row, sent.ink)
   lost_row_has_overlap_blocked(job, sent.row, sent.ink)
 }
+
+// While another working nozzle passes over a row, no pass wets two pixels of it that are side by
+// side with one ink.
+pub proof fn neighbors_have_time_to_dry(
+  job: Job,
+  pass: Int,
+  nozzle: Int,
+  other_pass: Int,
+  other: Int,
+  spot: Spot,
+) {
+  spec next = Spot { ..spot, column: spot.column + 1 }
+
+  require job.fired(pass, nozzle, spot) != 0
+  require other != nozzle,
+    job.is_over(other_pass, other, spot.row),
+    not job.is_blocked(spot.ink, other)
+
+  claim every any_nozzle in 0..job.settings.nozzles { job.fired(pass, any_nozzle, next) == 0 }
+
+  plan = job.band.plan
+  fires_in_turn(job, pass, nozzle, spot)
+  fires_in_turn(job, pass, nozzle, next)
+  fires_in_turn(job, other_pass, other, spot)
+  planned_is_inside(job, spot)
+  passes_over_once(plan.weave, pass, nozzle, spot.row)
+  passes_over_once(plan.weave, other_pass, other, spot.row)
+  works_unless_blocked(job, spot.ink, other)
+  unfold plan.is_turn_of(nozzle, spot.row, spot.ink, spot.column)
+  unfold plan.is_turn_of(nozzle, spot.row, spot.ink, next.column)
+  neighbors_are_apart(
+    plan.rosters[spot.ink],
+    nozzle,
+    other,
+    spot.column,
+    stagger(plan.weave, spot.row, spot.ink),
+  )
+  prove job.fired(pass, nozzle, next) == 0
+}

@@ -117,3 +117,23 @@ pub proof fn no_pixel_is_missed(roster: Roster, row: Size, column: Int, stagger:
     nozzle % roster.weave.teams == roster.weave.team_of_row(row) and roster.turns[nozzle] == turn
   }
 }
+
+// A nozzle only prints two pixels that are side by side if it's the last of its team that works.
+pub proof fn neighbors_are_apart(
+  roster: Roster,
+  nozzle: Size,
+  other: Size,
+  column: Int,
+  stagger: Int,
+) {
+  require nozzle < roster.weave.nozzles, other < roster.weave.nozzles, other != nozzle, 0 <= column
+  require roster.weave.team_of_nozzle(nozzle) == roster.weave.team_of_nozzle(other),
+    roster.works(other)
+  claim not (roster.prints(nozzle, column, stagger) and roster.prints(nozzle, column + 1, stagger))
+
+  period = roster.working[roster.weave.team_of_nozzle(nozzle)]
+  if roster.works(nozzle) {
+    prove period >= 2
+    prove column % period != (column + 1) % period
+  }
+}
