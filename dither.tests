@@ -1,5 +1,6 @@
 import random
 import ./drops { fineness, solid }
+import ./heads { draw_volumes }
 import ./plain
 
 const three_sizes: [u16; 3] = [16_000, 36_000, solid]
@@ -223,12 +224,31 @@ test "with the largest limit, every dot stays where it has always been" {
   expect hash == 737_429_699
 }
 
+// This number is from the first version too.
+test "with the largest limit, the dots of other heads stay where they've always been" {
+  var rng = random.new(2), hash = 0
+  heads: List<List<u16>> = [[1, 2, solid], [4_000, solid], [9_000, 12_000, solid], [65_534, solid]]
+  for volumes in heads {
+    for inks in [3, 8, 16] {
+      colors = List.filled_by(12, _ => List.filled_by(inks, _ => {
+        u16([0, Int(volumes[0]), solid, rng.below(solid), rng.below(999)][rng.below(5)])
+      }))
+
+      for row in stripes(Drops(volumes, Int.max_value()), colors) {
+        for size in row { hash = (hash * 5 + size) % 1_000_000_007 }
+      }
+    }
+  }
+
+  expect hash == 151_412_430
+}
+
 test "where every ink can be rounded up, the limit changes no dot" (seed: u32, inks: Inks) {
   var rng = random.new(seed)
-  volumes = three_sizes[rng.below(3)..]
+  volumes = each(copy three_sizes[rng.below(3)..], draw_volumes(edit rng, 1 + rng.below(3)))
   ceilings = List.filled_by(inks, _ => Int(volumes[rng.below(volumes.size)]))
   colors = List.filled_by(8, _ => {
-    ceilings.map(ceiling => u16(ceiling - rng.below([1, 999, ceiling][rng.below(3)])))
+    ceilings.map(ceiling => u16(ceiling - rng.below([1, min(999, ceiling), ceiling][rng.below(3)])))
   })
 
   unlimited = stripes(Drops(volumes, Int.max_value()), colors)

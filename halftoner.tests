@@ -1,5 +1,6 @@
 import random { Rng }
 import ./drops { max_drop_sizes, max_inks, solid }
+import ./heads { draw_volumes }
 import ./paper { Paper }
 import ./plain
 import ./setup { Nozzle }
@@ -68,18 +69,6 @@ test "a finished job takes nothing more" {
   expect job.push([solid; 10], _ => { outputs += 1 }) fails :finished
   expect job.finish(_ => { outputs += 1 }) fails :finished
   expect outputs == 0 and Refusal.finished.explain() == "the banner is already finished"
-}
-
-// Volumes that are usual, tiny, nearly solid or anything else.
-fn draw_volumes(edit rng: Rng, sizes: Size) -> List<u16> {
-  var smaller = Set<u16>()
-  while smaller.size < sizes - 1 {
-    tiny = 1 + rng.below(1 << rng.below(12))
-    usual = Int(three_sizes[rng.below(2)])
-    smaller.add(u16([usual, tiny, solid - tiny, 1 + rng.below(solid - 1)][rng.below(4)]))
-  }
-
-  smaller.keys().sorted() + [solid]
 }
 
 // A picture is indexed by row, column and ink.

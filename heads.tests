@@ -1,0 +1,15 @@
+// Draws the drop volumes of a head, for the tests.
+import random { Rng }
+import ./drops { solid }
+
+// Volumes that are usual, tiny, nearly solid or anything else.
+pub fn draw_volumes(edit rng: Rng, sizes: Size) -> List<u16> {
+  var smaller = Set<u16>()
+  while smaller.size < sizes - 1 {
+    tiny = 1 + rng.below(1 << rng.below(12))
+    usual = [16_000, 36_000][rng.below(2)]
+    smaller.add(u16([usual, tiny, solid - tiny, 1 + rng.below(solid - 1)][rng.below(4)]))
+  }
+
+  smaller.keys().sorted() + [solid]
+}
