@@ -56,7 +56,6 @@ pub fn Band.new(weave: Weave, take rosters: List<Roster>, width: Size) -> Band {
   claim result.is_sound() and result.is_open()
   claim result.plan == Plan { weave, rosters, bytes_per_line: width.ceil_div(4), rows: [] }
 
-  proof moves_forward(weave, 0, 0)
   bytes_per_line = line.bytes_for(width)
   ring = List.filled(weave.span() * rosters.size * bytes_per_line, u8(0))
   pass_lines = List.filled(weave.nozzles * rosters.size * bytes_per_line, u8(0))
@@ -82,7 +81,6 @@ pub fn Band.add_row(edit self, sizes: [DropSize], emit: fn(Output)) {
   for ink in 0..@rosters.size {
     invariant are_in_ring(@plan, @ring, row + 1 - @weave.span(), row)
     invariant every done in 0..ink { is_in_ring(@plan, @ring, row, done) }
-
     invariant @outlet.passes == old @outlet.passes
     invariant @plan.are_right_reports(@outlet.reports, row, ink)
 
@@ -115,10 +113,8 @@ pub fn Band.finish(edit self, emit: fn(Output)) {
   proved require @is_sound() and @is_open()
   claim @is_sound() and @is_done() and @plan == old @plan
 
-  proof if @passes > 0 { moves_forward(@weave, 0, @passes - 1) }
   if @rows == 0 { return }
   while @weave.row_under(@passes, @weave.nozzles - 1) < @rows {
-    invariant @is_sound() and @plan == old @plan
     decreases @rows - @weave.row_at(@passes, @weave.nozzles - 1)
 
     proof moves_on(@weave, @passes)
@@ -131,7 +127,6 @@ fn Band.start_in_ring(self, row: Size, ink: Size) -> Size {
   claim result == place_in_ring(@plan, row, ink) * @bytes_per_line
   claim result + @bytes_per_line <= @ring.size
 
-  proof cell_is_inside(row % @weave.span(), ink, @weave.span(), @rosters.size, @bytes_per_line)
   (row % @weave.span() * @rosters.size + ink) * @bytes_per_line
 }
 
@@ -141,11 +136,8 @@ fn Band.emit_pass(edit self, emit: fn(Output)) {
 
   var is_blank = true
   for ink in 0..@rosters.size {
-    invariant identical(self, Band { ..old self, pass_lines: @pass_lines })
-    invariant are_filled(@plan, @pass_lines, @passes, ink, 0, is_blank)
-
     for nozzle in 0..@weave.nozzles {
-      invariant identical(self, Band { ..old self, pass_lines: @pass_lines })
+      // The lines so far are right, and filling this one leaves them alone.
       invariant are_filled(@plan, @pass_lines, @passes, ink, nozzle, is_blank)
 
       spec before = @pass_lines

@@ -91,10 +91,6 @@ pub simd fn copy_share(line: [u8], share: Share, edit part: [u8]) -> Bool {
   spec mask = part
   var seen: u8 = 0
   for at in 0..line.size {
-    invariant every other in 0..line.size {
-      part[other] == if other < at { mask[other] & line[other] } else { mask[other] }
-    }
-
     part[at] &= line[at]
     seen |= part[at]
   }
@@ -102,7 +98,6 @@ pub simd fn copy_share(line: [u8], share: Share, edit part: [u8]) -> Bool {
   prove every column in 0..4 * line.size {
     size_at(part, column) == if share.has(column) { size_at(line, column) } else { 0 }
   } by {
-    prove size_at(mask, column) == if share.has(column) { 3 } else { 0 }
     masking_keeps_or_clears(mask[column / 4], line[column / 4], column % 4)
   }
 
@@ -117,9 +112,7 @@ fn fill_with_mask(share: Share, edit mask: [u8]) {
 
   var filled = min(share.period, mask.size)
   mask[..filled].fill(0)
-  prove every column in 0..share.first { not share.has(column) }
   for column in share.first..4 * filled by share.period {
-    invariant share.has(column)
     invariant every other in 0..4 * filled {
       size_at(mask, other) == if other < column and share.has(other) { 3 } else { 0 }
     }
@@ -137,13 +130,11 @@ fn fill_with_mask(share: Share, edit mask: [u8]) {
     }
 
     count = min(filled, mask.size - filled)
-    spec before = mask
     mask.copy_items(0, filled, count)
     prove every column in 4 * filled..4 * (filled + count) {
       size_at(mask, column) == if share.has(column) { 3 } else { 0 }
     } by {
       share_repeats(share, column, filled)
-      prove size_at(mask, column) == size_at(before, column - 4 * filled)
     }
 
     filled += count

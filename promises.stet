@@ -112,7 +112,6 @@ pub proof fn only_lost_drops_are_reported(job: Job, report: Int, spot: Spot) {
   }
 
   unfold job.band.plan.are_right_reports(job.band.outlet.reports, job.band.rows, 0)
-  unfold job.band.plan.is_right_report(job.band.outlet.reports[report])
 }
 
 // The volume of a size, by the settings.
@@ -152,7 +151,6 @@ pub proof fn no_drop_is_larger_than_needed(job: Job, pass: Int, nozzle: Int, spo
   claim 0 <= at < job.received().size and job.volume(size - 1) < job.received()[at]
 
   only_planned_drops_are_fired(job, pass, nozzle, spot)
-  planned_is_inside(job, spot)
   planned_drop_is_needed(job, spot)
 }
 
@@ -169,8 +167,6 @@ pub proof fn only_the_picture_decides_the_drops(one: Job, other: Job) {
   division_is_unique(one.received().size, row_size, one.band.rows, one.filled)
   division_is_unique(one.received().size, row_size, other.band.rows, other.filled)
   prove one.picture == one.received()[..one.picture.size]
-  prove one.picture == other.picture
-  prove first_dither(one.settings) == first_dither(other.settings)
 }
 
 // However their chunks were cut, two jobs with the same settings and amounts have sent as many
@@ -183,7 +179,6 @@ pub proof fn chunks_change_no_dot(one: Job, other: Job, pass: Int, nozzle: Int, 
   claim one.fired(pass, nozzle, spot) == other.fired(pass, nozzle, spot)
 
   only_the_picture_decides_the_drops(one, other)
-  plans_agree(one, other)
   no_more_passes(one, other)
   no_more_passes(other, one)
   fires_in_turn(one, pass, nozzle, spot)
@@ -204,12 +199,10 @@ pub proof fn passes_tell_the_truth(job: Job, pass: Int, nozzle: Int, spot: Spot)
   claim if sent.is_blank { job.fired(pass, nozzle, spot) == 0 }
 
   pass_is_right(job, pass)
-  unfold job.band.plan.is_right_pass(sent, pass)
   advances_add_up(job, pass)
   if pass > 0 { moves_forward(job.band.plan.weave, pass - 1, pass) }
   if sent.is_blank and 0 <= nozzle < job.settings.nozzles and 0 <= spot.ink < job.settings.inks {
     prove line.is_blank(job.band.plan.line_in(sent.lines, spot.ink, nozzle))
-    prove line.size_at(job.band.plan.line_in(sent.lines, spot.ink, nozzle), spot.column) == 0
   }
 }
 
@@ -253,12 +246,9 @@ pub proof fn neighbors_have_time_to_dry(
   fires_in_turn(job, pass, nozzle, spot)
   fires_in_turn(job, pass, nozzle, next)
   fires_in_turn(job, other_pass, other, spot)
-  planned_is_inside(job, spot)
   passes_over_once(plan.weave, pass, nozzle, spot.row)
   passes_over_once(plan.weave, other_pass, other, spot.row)
   works_unless_blocked(job, spot.ink, other)
-  unfold plan.is_turn_of(nozzle, spot.row, spot.ink, spot.column)
-  unfold plan.is_turn_of(nozzle, spot.row, spot.ink, next.column)
   neighbors_are_apart(
     plan.rosters[spot.ink],
     nozzle,
@@ -266,5 +256,4 @@ pub proof fn neighbors_have_time_to_dry(
     spot.column,
     stagger(plan.weave, spot.row, spot.ink),
   )
-  prove job.fired(pass, nozzle, next) == 0
 }

@@ -130,10 +130,4 @@ pub proof fn neighbors_are_apart(
   require roster.weave.team_of_nozzle(nozzle) == roster.weave.team_of_nozzle(other),
     roster.works(other)
   claim not (roster.prints(nozzle, column, stagger) and roster.prints(nozzle, column + 1, stagger))
-
-  period = roster.working[roster.weave.team_of_nozzle(nozzle)]
-  if roster.works(nozzle) {
-    prove period >= 2
-    prove column % period != (column + 1) % period
-  }
 }

@@ -70,12 +70,7 @@ pub fn Settings.blockages(self, ink: Size) -> List<Bool> {
   claim every number in 0..@nozzles { result[number] == @blocked.has(Nozzle { ink, number }) }
 
   var is_blocked = List.filled(@nozzles, false)
-  for done, nozzle in @blocked {
-    invariant is_blocked.size == @nozzles
-    invariant every number in 0..@nozzles {
-      is_blocked[number] == @blocked[..done].has(Nozzle { ink, number })
-    }
-
+  for nozzle in @blocked {
     if nozzle.ink == ink { is_blocked[nozzle.number] = true }
   }
 

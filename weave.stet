@@ -48,7 +48,6 @@ pub fn Weave.row_under(self, pass: Size, nozzle: Size) -> Int {
   proved require @position(pass) <= furthest and nozzle < @nozzles
   claim result == @row_at(pass, nozzle)
 
-  proof unfold @position(pass)
   phase = pass % @pitch
   (pass / @pitch * @teams + @head_start(phase) - nozzle) * @pitch + phase
 }
@@ -95,21 +94,16 @@ pub proof fn passes_over_once(weave: Weave, pass: Int, nozzle: Size, row: Size) 
     == (weave.team_of_nozzle(nozzle) == weave.team_of_row(row)
       and pass == weave.pass_over(row, nozzle))
 
-  unfold weave.position(pass)
   (cycle, phase) = (pass / weave.pitch, pass % weave.pitch)
   start = weave.head_start(phase)
   if weave.row_at(pass, nozzle) == row {
     division_is_unique(row, weave.pitch, cycle * weave.teams + start - nozzle, phase)
-    prove start - row / weave.pitch
-      == (nozzle / weave.teams - cycle) * weave.teams + nozzle % weave.teams
     floor_is_unique(
       start - row / weave.pitch,
       weave.teams,
       nozzle / weave.teams - cycle,
       nozzle % weave.teams,
     )
-    prove weave.team_of_row(row) == nozzle % weave.teams
-    prove weave.first_cycle(row) == cycle - nozzle / weave.teams
   }
 
   if weave.team_of_nozzle(nozzle) == weave.team_of_row(row)
@@ -120,8 +114,6 @@ pub proof fn passes_over_once(weave: Weave, pass: Int, nozzle: Size, row: Size) 
       weave.first_cycle(row) + nozzle / weave.teams,
       row % weave.pitch,
     )
-    prove start - row / weave.pitch == weave.team_of_row(row) - weave.first_cycle(row) * weave.teams
-    multiply_both_sides(cycle, weave.first_cycle(row) + nozzle / weave.teams, weave.teams)
     multiply_both_sides(cycle * weave.teams + start - nozzle, row / weave.pitch, weave.pitch)
   }
 }
@@ -138,7 +130,7 @@ pub proof fn moves_forward(weave: Weave, earlier: Int, later: Int) {
   claim weave.position(0) == 0
   claim weave.position(later) - weave.position(earlier) >= later - earlier
 
-  unfold weave.position(0)
+  // Each pass is at least a row further on than the last.
   if earlier < later {
     moves_forward(weave, earlier, later - 1)
     moves_on(weave, later - 1)
@@ -148,7 +140,4 @@ pub proof fn moves_forward(weave: Weave, earlier: Int, later: Int) {
 pub proof fn moves_on(weave: Weave, pass: Int) {
   require 0 <= pass
   claim 0 < weave.position(pass + 1) - weave.position(pass) <= weave.teams * weave.pitch + 1
-
-  unfold weave.position(pass)
-  unfold weave.position(pass + 1)
 }

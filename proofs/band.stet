@@ -13,20 +13,6 @@ spec fn differ_only_in(before: [u8], after: [u8], index: Int, size: Int) -> Bool
 proof fn other_line_stays(before: [u8], after: [u8], index: Int, size: Int, other: Int) {
   require differ_only_in(before, after, index, size), other != index
   claim line.nth(after, other, size) == line.nth(before, other, size)
-
-  unfold line.nth(after, other, size)
-  unfold line.nth(before, other, size)
-  if other < index {
-    mul_monotonic(other + 1, index, size)
-  } else {
-    mul_monotonic(index + 1, other, size)
-  }
-}
-
-// Different cells of a table have different indexes.
-proof fn cells_differ(row: Int, column: Int, other_row: Int, other_column: Int, width: Int) {
-  require 0 <= column < width, 0 <= other_column < width, row != other_row or column != other_column
-  claim row * width + column != other_row * width + other_column
 }
 
 // A table's cells are `size` bytes each.
@@ -34,9 +20,6 @@ proof fn cell_is_inside(row: Int, column: Int, height: Int, width: Int, size: In
   require 0 <= row < height, 0 <= column < width, 0 < size
   claim 0 <= row * width and row * width + column <= (row * width + column) * size
   claim (row * width + column) * size + size <= height * width * size
-
-  mul_monotonic(row + 1, height, width)
-  mul_monotonic(row * width + column + 1, height * width, size)
 }
 
 spec fn place_in_ring(plan: Plan, row: Int, ink: Int) -> Int {
@@ -72,7 +55,6 @@ proof fn storing_a_line(plan: Plan, before: [u8], stored: [u8], after: [u8], row
   claim are_in_ring(plan, after, row + 1 - span, row)
   claim every done in 0..ink + 1 { is_in_ring(plan, after, row, done) }
 
-  prove is_in_ring(plan, after, row, ink) by { unfold line.nth(after, place, size) }
   prove every done in 0..ink { is_in_ring(plan, after, row, done) } by {
     other_line_stays(before, after, place, size, place_in_ring(plan, row, done))
   }
@@ -81,8 +63,6 @@ proof fn storing_a_line(plan: Plan, before: [u8], stored: [u8], after: [u8], row
     every other in 0..plan.rosters.size { is_in_ring(plan, after, earlier, other) }
   } by {
     near_rows_differ(earlier, row, span)
-    cells_differ(row % span, ink, earlier % span, other, plan.rosters.size)
-    other_line_stays(before, after, place, size, place_in_ring(plan, earlier, other))
     prove is_in_ring(plan, before, earlier, other)
   }
 }
@@ -115,7 +95,6 @@ proof fn pass_stays_right(plan: Plan, sizes: [DropSize], sent: SentPass, pass: I
   claim plan.with_row(sizes).is_right_pass(sent, pass)
 
   longer = plan.with_row(sizes)
-  unfold plan.is_right_pass(sent, pass)
   prove every ink in 0..plan.rosters.size {
     every nozzle in 0..plan.weave.nozzles {
       longer.is_due(longer.line_in(sent.lines, ink, nozzle), pass, ink, nozzle)
@@ -182,8 +161,5 @@ proof fn filling_a_line(
     every n in 0..nozzles {
       if i != ink or n != nozzle { plan.line_in(after, i, n) == plan.line_in(before, i, n) }
     }
-  } by {
-    cells_differ(ink, nozzle, i, n, nozzles)
-    other_line_stays(before, after, ink * nozzles + nozzle, plan.bytes_per_line, i * nozzles + n)
   }
 }

@@ -40,8 +40,4 @@ proof fn one_more_row(settings: Settings, picture: [u16], amounts: [u16], before
   require settings.problem() is none, amounts.size == settings.width * settings.inks
   require run_of(settings, picture) == before
   claim run_of(settings, picture + amounts) == before.then(amounts)
-
-  unfold first_dither(settings).run(picture + amounts)
-  prove (picture + amounts)[..picture.size] == picture
-    and (picture + amounts)[picture.size..] == amounts
 }

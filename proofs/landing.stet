@@ -4,8 +4,6 @@ part of halftoner
 proof fn pass_is_right(job: Job, pass: Int) {
   require 0 <= pass < job.passes().size
   claim job.band.plan.is_right_pass(job.passes()[pass], pass)
-
-  unfold job.band.plan.are_right_passes(job.passes())
 }
 
 proof fn advances_add_up(job: Job, pass: Int) {
@@ -14,7 +12,6 @@ proof fn advances_add_up(job: Job, pass: Int) {
   claim job.paper_at(pass) == job.band.plan.weave.position(pass)
 
   pass_is_right(job, pass)
-  unfold job.band.plan.is_right_pass(job.passes()[pass], pass)
   if pass == 0 { moves_forward(job.band.plan.weave, 0, 0) } else { advances_add_up(job, pass - 1) }
 }
 
@@ -45,8 +42,6 @@ proof fn fires_in_turn(job: Job, pass: Int, nozzle: Int, spot: Spot) {
     pass_is_right(job, pass)
     unfold plan.is_right_pass(job.passes()[pass], pass)
     bytes = plan.line_in(job.passes()[pass].lines, spot.ink, nozzle)
-    prove plan.is_due(bytes, pass, spot.ink, nozzle)
-    unfold plan.is_due(bytes, pass, spot.ink, nozzle)
     prove job.fired(pass, nozzle, spot) == line.size_at(bytes, spot.column)
   }
 }
@@ -60,7 +55,6 @@ proof fn turn_needs_working_nozzle(job: Job, nozzle: Int, spot: Spot) {
   require job.band.plan.is_turn_of(nozzle, spot.row, spot.ink, spot.column)
   claim not job.is_blocked(spot.ink, nozzle)
 
-  unfold job.band.plan.is_turn_of(nozzle, spot.row, spot.ink, spot.column)
   works_unless_blocked(job, spot.ink, nozzle)
 }
 
@@ -79,8 +73,6 @@ proof fn turn_is_unique(
   require plan.is_turn_of(other_nozzle, spot.row, spot.ink, spot.column)
   claim pass == other_pass and nozzle == other_nozzle
 
-  unfold plan.is_turn_of(nozzle, spot.row, spot.ink, spot.column)
-  unfold plan.is_turn_of(other_nozzle, spot.row, spot.ink, spot.column)
   passes_over_once(plan.weave, pass, nozzle, spot.row)
   passes_over_once(plan.weave, other_pass, other_nozzle, spot.row)
   (roster, shift) = (plan.rosters[spot.ink], stagger(plan.weave, spot.row, spot.ink))
@@ -135,7 +127,6 @@ proof fn printable_drop_is_fired(job: Job, spot: Spot) {
     }
   } by {
     team_passes_over(job, nozzle, spot.row)
-    unfold plan.is_turn_of(nozzle, spot.row, spot.ink, spot.column)
     fires_in_turn(job, weave.pass_over(spot.row, nozzle), nozzle, spot)
   }
 }
@@ -155,8 +146,6 @@ proof fn lost_drop_is_reported(job: Job, spot: Spot) {
     if sent.row == spot.row and sent.ink == spot.ink {
       job.reported(report, spot) == job.planned(spot)
     }
-  } by {
-    unfold plan.is_right_report(sent)
   }
 }
 

@@ -55,6 +55,8 @@ proof fn counts_one_byte(line: [u8], at: Int) {
     == drops_before(line, 4 * at) + ((line[at] | (line[at] >> 1)) & 0x55).count_ones()
 
   counts_places(line[at])
+
+  // Each of the byte's four columns adds its own drop.
   counts_one_column(line, 4 * at)
   counts_one_column(line, 4 * at + 1)
   counts_one_column(line, 4 * at + 2)

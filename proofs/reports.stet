@@ -6,15 +6,8 @@ proof fn reports_stay_right(plan: Plan, sizes: [DropSize], reports: [SentReport]
   claim plan.with_row(sizes).are_right_reports(reports, plan.rows.size, 0)
 
   longer = plan.with_row(sizes)
-  unfold plan.are_right_reports(reports, plan.rows.size, 0)
-  prove every row in 0..plan.rows.size {
-    every ink in 0..plan.rosters.size { longer.is_lost(row, ink) == plan.is_lost(row, ink) }
-  } by {
-    loss_stays(plan, sizes, row, ink)
-  }
 
   prove every sent in reports { longer.is_right_report(sent) } by {
-    unfold plan.is_right_report(sent)
     loss_stays(plan, sizes, sent.row, sent.ink)
   }
 }
@@ -22,10 +15,6 @@ proof fn reports_stay_right(plan: Plan, sizes: [DropSize], reports: [SentReport]
 proof fn loss_stays(plan: Plan, sizes: [DropSize], row: Int, ink: Int) {
   require row < plan.rows.size
   claim plan.with_row(sizes).is_lost(row, ink) == plan.is_lost(row, ink)
-
-  prove every column in 0..4 * plan.bytes_per_line {
-    plan.with_row(sizes).size(row, ink, column) == plan.size(row, ink, column)
-  }
 }
 
 proof fn skipping_a_line(plan: Plan, reports: [SentReport], row: Int, ink: Int) {

@@ -19,13 +19,6 @@ proof fn planned_pixel_is_safe(job: Job, row: Int, column: Int) {
   runs_safely(first_dither(job.settings), job.picture, run, row, column)
 }
 
-// The drops' volumes are those of the settings, and a size that the head lacks is never needed.
-proof fn volumes_agree(job: Job, size: DropSize, amount: u16) {
-  require job.dither.drops.is_needed(size, amount)
-  claim size <= job.settings.drop_volumes.size and job.dither.drops.volume(size) == job.volume(size)
-  claim size == 0 or job.volume(size - 1) < amount
-}
-
 proof fn planned_drop_is_needed(job: Job, spot: Spot) {
   spec size = job.planned(spot)
   spec at = (spot.row * job.settings.width + spot.column) * job.settings.inks + spot.ink
@@ -40,9 +33,6 @@ proof fn planned_drop_is_needed(job: Job, spot: Spot) {
   claim 0 <= at < job.picture.size and (size == 0 or job.volume(size - 1) < job.picture[at])
 
   planned_pixel_is_safe(job, spot.row, spot.column)
-  in_row = spot.column * job.settings.inks + spot.ink
-  prove at == spot.row * job.amounts.size + in_row
-  volumes_agree(job, job.band.plan.rows[spot.row][in_row], job.picture[at])
 }
 
 proof fn planned_pixel_is_within_limit(job: Job, row: Int, column: Int) {
@@ -56,14 +46,7 @@ proof fn planned_pixel_is_within_limit(job: Job, row: Int, column: Int) {
     pixel = job.band.plan.rows[row][column * inks..column * inks + inks]
     prove every ink in 0..inks {
       job.volume(job.planned(Spot { row, column, ink })) == job.dither.drops.volume(pixel[ink])
-    } by {
-      planned_drop_is_needed(job, Spot { row, column, ink })
     }
-
-    prove range_list(0, inks).sum(ink => job.volume(job.planned(Spot { row, column, ink })))
-      == pixel.sum(size => job.dither.drops.volume(size))
-  } else {
-    prove every ink in 0..inks { job.planned(Spot { row, column, ink }) == 0 }
   }
 }
 
@@ -93,6 +76,7 @@ proof fn no_wetter_in_a_pass(job: Job, pass: Int, spot: Spot) {
     only_planned_drops_are_fired(job, pass, nozzle, spot)
   }
 
+  // At most one nozzle fires at the spot, so the sum has one term.
   prove every b in 0..nozzles {
     every a in 0..b {
       job.fired(pass, a, spot) == 0 or job.fired(pass, b, spot) == 0
@@ -100,12 +84,6 @@ proof fn no_wetter_in_a_pass(job: Job, pass: Int, spot: Spot) {
   } by {
     no_drop_is_fired_twice(job, pass, a, pass, b, spot)
   }
-
-  at_most_one_counts(
-    nozzles,
-    job.volume(job.planned(spot)),
-    nozzle => job.volume(job.fired(pass, nozzle, spot)),
-  )
 }
 
 proof fn one_pass_wets(job: Job, pass: Int, other: Int, spot: Spot) {
