@@ -133,27 +133,51 @@ seconds, or 8 minutes if it's all shadow, and 81 MB.
 
 ## What's proved
 
-- In each planned row, no pixel's drops add up to more than the limit.
-- In each planned row, no drop is larger than it takes to hold its ink's amount. So white gets no
-  ink, and a pixel gets none of an ink that it didn't ask for.
-- Each nozzle passes over the rows of its *team* exactly once, and over no others. The paper always
-  moves forward between passes.
-- A team's working nozzles share a row so that each pixel has exactly one of them, and a blocked
-  nozzle has none. A row counts as unprintable only when its whole team is blocked.
-- A push or a finish that's refused changes nothing.
+These hold for any job that's accepted, any amounts and any chunks. They're about the bits in the
+passes and reports, on a printer that moves its paper by each advance, and they go by the volumes,
+limit and blocked nozzles in your settings. promises.stet states them.
+
+- **Each planned drop is fired once or reported once,** by the time that the banner is finished, and
+  never both. It's fired on its own pixel by a nozzle that isn't blocked, and nothing else is fired.
+- **A drop is only given up when every nozzle that passes over its row is blocked.** That takes at
+  least `overlap` blocked nozzles of its ink, and never happens to a job that says it can print
+  every row. The report comes before any pass over that row, and counts its drops truly.
+- **No pixel gets more than the limit,** adding up all that's fired at it in every pass.
+- **White gets no ink.** No drop is larger than it takes to hold the amount that was pushed for it.
+- **Chunks change no dot.** Each comes from the same nozzle in the same pass, however the amounts
+  were cut. The head and its blocked nozzles don't change which drops are planned.
+- While two nozzles work on a row, drops of one ink that are side by side land in different passes.
+- The paper moves forward between passes, a pass's `row` is the sum of the advances, and one that's
+  marked blank has no drops.
+
+These are proved of the calls themselves, in halftoner.stet and proved.stet:
+
+- A push takes all of its amounts, unless the banner is finished. A push or a finish that's refused
+  changes nothing.
+- **No settings or amounts can abort a call.** Every index and sum is in range, and the dither's
+  errors stay within their bound. That leaves running out of memory in `halftoner_Job_new`, or out
+  of stack. The counts of rows and passes are checked at run time, and abort past 2^56.
+- Pushing and finishing always end and never allocate, with a callback that does nothing.
+
+### Where the proofs stop
+
+- They're about a record of what was sent, which outlet.stet keeps beside its two calls of your
+  callback. That the callback gets just what's recorded, and nothing else, is only tested.
+- They don't say that any ink is laid, since a dither that planned no drops would keep them all.
+- They're about the Stet source. The C entry points and the built library are only tested.
 
 ## What's only tested
 
-- Joining those parts: passing the settings on, keeping the rows, packing them into bits, and
-  emitting the passes and reports. A simulated printer follows the advances, and every drop has to
-  land once or be reported, as a plain version that holds the whole picture planned it.
-- Chunk boundaries never change a dot.
+- Whole jobs, with 1 to 16 inks and any volumes. A simulated printer follows the advances, and every
+  drop has to land once or be reported, as a plain version that holds the whole picture planned it.
 - Enough ink is laid: tints are as dark as was asked, and a flat color gets 95% of its due, in its
   own hue. The tests draw heads, limits and colors, and work out each reach by linear programming.
 - Gradients don't step. The tests draw limits and pairs of colors, and print a few whole gradients.
-- Where every ink can be rounded up, the limit changes no dot.
-- Pushing and finishing never allocate, and dropping a job frees all that it took.
-- Bad settings are refused.
+- Where every ink can be rounded up, the limit changes no dot. With the largest limit, some sample
+  pictures keep the dots that the first version gave them.
+- Bad settings are refused, and good ones are accepted.
+- A job that says it can't print every row does lose drops.
+- Dropping a job frees all that it took.
 
-Indexes and sums that aren't proved are checked at run time, and abort the process if they fail.
+No test checks speed, which hosts/c/timing.c measures by hand.
 The C callers are in hosts/c/, and test/hosts.sh builds them and runs the demo and the tests.
