@@ -176,7 +176,7 @@ These are proved of the calls themselves, in halftoner.stet and proved.stet:
 - Where every ink can be rounded up, the limit changes no dot. With the largest limit, some sample
   pictures keep the dots that the first version gave them.
 - Bad settings are refused, and good ones are accepted.
-- A job that says it can't print every row does lose drops.
+- A job only says that it can't print every row if some row has no working nozzle of an ink.
 - Dropping a job frees all that it took.
 
 No test checks speed, which hosts/c/timing.c measures by hand.
