@@ -109,6 +109,32 @@ test "a shadow doesn't darken the pale rows after it" {
   expect percent(38) <= mean <= percent(42)
 }
 
+test "a shadow leaves no dark line or white gap in a pale tint below it" {
+  shadow: List<u16> = each([solid, solid, solid, solid], [51_053, 16_000, 39_435, 47_619])
+  tint = color_of([0, 0, 0, 2])
+  drops = Drops(three_sizes, percent(260))
+  rows = stripes(drops, List.filled(64, shadow) + List.filled(32, tint))
+  for four in rows[64..].chunks(4) {
+    mean = four.sum(row => row.sum(size => drops.volume(size))) / (4 * 256)
+    expect percent(1) <= mean <= percent(3)
+  }
+}
+
+test "a pale tint between dark strokes is as pale as was asked" {
+  drops = Drops(three_sizes, percent(260))
+  amounts =
+    List.filled_by(256 * 4, at => if at / 8 % 2 == 0 { u16(solid) } else { u16(percent(1)) })
+  var dither = Dither(drops, 256, 4), sizes = List<DropSize>.filled(amounts.size, 0), on_tint = 0
+  for y in 0..64 {
+    dither.plan_row(y, amounts, edit sizes)
+    for at, size in sizes {
+      if amounts[at] < solid { on_tint += drops.volume(size) }
+    }
+  }
+
+  expect percent(3) <= on_tint / (64 * 128) <= percent(5)
+}
+
 fn color_at(levels: [Int]) -> List<u16> { levels.map(level => u16(257 * level)) }
 
 test "dark colors that are a level apart print nearly alike, and keep their depth" {
