@@ -14,16 +14,25 @@ pub data Score {
   hue_error: F64,
 }
 
-// The mean volume that each ink lays on a pixel.
-pub fn Patch.print(self) -> List<F64> {
-  inks = @color.size
+// The mean volume that each ink lays on a pixel. A `surround` is another color, which is printed
+// above the patch and on both sides of it.
+pub fn Patch.print(self, surround: [u16] = []) -> List<F64> {
+  (inks, margin) = (@color.size, if surround.is_empty() { 0 } else { 32 })
+  width = side + 2 * margin
   drops = Drops(@volumes, @limit)
-  amounts = List.filled_by(side * inks, at => @color[at % inks])
-  var dither = Dither(drops, side, inks)
-  var sizes = List<DropSize>.filled(amounts.size, 0), laid = List.filled(inks, 0)
-  for y in 0..side {
+  var dither = Dither(drops, width, inks)
+  var sizes = List<DropSize>.filled(width * inks, 0), laid = List.filled(inks, 0)
+  for y in 0..margin {
+    dither.plan_row(y, List.filled_by(sizes.size, at => surround[at % inks]), edit sizes)
+  }
+
+  amounts = List.filled_by(sizes.size, at => {
+    if margin <= at / inks < margin + side { @color[at % inks] } else { surround[at % inks] }
+  })
+
+  for y in margin..margin + side {
     dither.plan_row(y, amounts, edit sizes)
-    for x in 0..side {
+    for x in margin..margin + side {
       for ink in 0..inks { laid[ink] += drops.volume(sizes[x * inks + ink]) }
     }
   }
@@ -31,8 +40,8 @@ pub fn Patch.print(self) -> List<F64> {
   laid.map(total => F64(total) / F64(side * side))
 }
 
-pub fn Patch.score(self) -> Score {
-  laid = @print()
+pub fn Patch.score(self, surround: [u16] = []) -> Score {
+  laid = @print(surround)
   (asked, got) = (F64(@asked()), laid.sum())
   errors = List.filled_by(laid.size, ink => (laid[ink] / got - F64(@color[ink]) / asked).abs())
   Score { shortfall: 100.0 - 100.0 * got / @due(), hue_error: 100.0 * (errors.max() else 0.0) }
@@ -123,16 +132,18 @@ pub fn Patch.draw(edit rng: Rng, inks: Size) -> Patch {
     volumes = Set.of(smaller).keys().sorted() + [solid]
     sums = List.filled_by(inks, _ => rng.below(2) * Int(volumes[rng.below(volumes.size)]))
     limit = [rng.below(inks * solid), sums.sum(), sums.sum() - 1][rng.below(3)]
-    gray = rng.below(solid)
-    color = List.filled_by(inks, _ => {
-      drop = Int(volumes[rng.below(volumes.size)])
-      over = min(solid, drop + 1 + rng.below(1 + (drop >> rng.between(1, 12))))
-      u16([0, solid, gray, gray, drop, over, rng.below(drop), rng.below(solid)][rng.below(8)])
-    })
-
-    patch = Patch { volumes, limit, color }
+    patch = Patch { volumes, limit, color: draw_color(edit rng, volumes, inks) }
     if limit >= volumes[0] and patch.has_enough_drops() { return patch }
   }
+}
+
+fn draw_color(edit rng: Rng, volumes: [u16], inks: Size) -> List<u16> {
+  gray = rng.below(solid)
+  List.filled_by(inks, _ => {
+    drop = Int(volumes[rng.below(volumes.size)])
+    over = min(solid, drop + 1 + rng.below(1 + (drop >> rng.between(1, 12))))
+    u16([0, solid, gray, gray, drop, over, rng.below(drop), rng.below(solid)][rng.below(8)])
+  })
 }
 
 fn draw_volume(edit rng: Rng) -> u16 {

@@ -30,6 +30,32 @@ test "any flat color gets 95% of its due, in its own hue" (seed: u32, inks: Inks
   expect score.shortfall <= 5.0 and score.hue_error <= 2.0
 }
 
+// Its inks can't all be rounded up, and it's within the widest gap between two sizes of the limit.
+fn Patch.is_shadow(self) -> Bool {
+  gaps = List.filled_by(@volumes.size, at => Int(@volumes[at]) - (@volumes.get(at - 1) else 0))
+  rounded_up = @color.sum(amount => {
+    if amount == 0 { 0 } else { Int(@volumes[@volumes.count(volume => volume < amount)]) }
+  })
+
+  rounded_up > @limit and gaps.any(gap => @asked() + gap > @limit)
+}
+
+test "any flat color keeps its depth and hue with any shadow around it" (seed: u32, inks: Inks) {
+  set_time_limit(120s)
+  var rng = random.new(seed)
+  loop {
+    shadow = Patch.draw(edit rng, inks)
+    paler_by = 1 << rng.below(9)
+    color = draw_color(edit rng, shadow.volumes, inks).map(amount => u16(amount / paler_by))
+    patch = Patch { ..shadow, color }
+    if not (shadow.is_shadow() and patch.has_enough_drops()) { continue }
+
+    score = patch.score(shadow.color)
+    expect score.shortfall <= 5.0 and score.hue_error <= 2.0
+    break
+  }
+}
+
 // A search found these, each of which some simpler way of choosing gets wrong.
 test "the hardest colors that are known get 95% of their due, in their own hue" {
   (volumes, limit, color) = each(
