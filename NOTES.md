@@ -37,8 +37,9 @@
 - A color near the limit can be grainier than a tint, since its pixels may skip sizes: 75% of each of
   four inks, at a limit of 300%, is three large drops and none of the fourth ink.
 - An amount that's less than a third above two volumes is lowered to the nearer one, for its due.
-- A shadow takes a few pixels to reach its full depth, and spills about a pixel's worth of ink into
-  the color after it, unless that has none of the ink.
+- A shadow takes a few pixels to reach its full depth, so a thin dark stroke prints lighter.
+- A shadow spills about a pixel's worth of ink into the color after it, unless that has none of the
+  ink, or asks for less than half of the shadow's total or of the limit, whichever is less.
 - A pale line that's one pixel wide prints darker than was asked, by up to 16/9, and doesn't vanish.
 - Which nozzles are blocked never changes which drops are planned, only which pass prints them.
 - If the overlap doesn't divide the nozzles, all of them are still used, so rows can get more passes.

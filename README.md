@@ -171,7 +171,8 @@ These are proved of the calls themselves, in halftoner.stet and proved.stet:
 - Whole jobs, with 1 to 16 inks and any volumes. A simulated printer follows the advances, and every
   drop has to land once or be reported, as a plain version that holds the whole picture planned it.
 - Enough ink is laid: tints are as dark as was asked, and a flat color gets 95% of its due, in its
-  own hue. The tests draw heads, limits and colors, and work out each reach by linear programming.
+  own hue, alone or with a shadow around it. The tests draw heads, limits and colors, and work out
+  each reach by linear programming.
 - Gradients don't step. The tests draw limits and pairs of colors, and print a few whole gradients.
 - Where every ink can be rounded up, the limit changes no dot. With the largest limit, some sample
   pictures keep the dots that the first version gave them.

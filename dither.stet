@@ -2,7 +2,7 @@
 // neighbors by Floyd and Steinberg's weights.
 part proofs/run
 
-import ./drops { DropSize, Drops, Error, max_inks }
+import ./drops { Depth, DropSize, Drops, Error, max_inks }
 
 // A row has the inks of its first pixel, then those of its second, and so on.
 pub type Dither {
@@ -12,8 +12,11 @@ pub type Dither {
   // What each pixel of the last row left over, in `lanes_for(inks)` places each, with a pixel of
   // zeros at each end.
   errors: List<Error>,
+  // The depth of each of those pixels that was a shadow, and 0 for the rest.
+  shadows: List<Depth>,
 }
   claim 1 <= @inks <= max_inks and @errors.size == (@width + 2) * lanes_for(@inks)
+  claim @shadows.size == @width + 2
 
 fn lanes_for(inks: Size) -> Size {
   if inks <= 4 { 4 } else if inks <= 8 { 8 } else { 16 }
@@ -22,7 +25,13 @@ fn lanes_for(inks: Size) -> Size {
 pub fn Dither.new(drops: Drops, width: Size, inks: Size) -> Dither {
   require 1 <= inks <= max_inks
 
-  Dither { drops, width, inks, errors: List.filled((width + 2) * lanes_for(inks), 0) }
+  Dither {
+    drops,
+    width,
+    inks,
+    errors: List.filled((width + 2) * lanes_for(inks), 0),
+    shadows: List.filled(width + 2, 0),
+  }
 }
 
 // A pixel's drops are within the limit, and none is larger than it takes to hold its ink's amount.
@@ -65,8 +74,9 @@ simd fn Dither.diffuse<lanes>(edit self, y: Size, amounts: [u16], edit sizes: [D
   // Rows run in turn to the right and to the left, so that errors don't drift to one side.
   direction = if y % 2 == 0 { 1 } else { -1 }
 
-  // The errors of the last pixel, and of the one above it, which it has overwritten.
+  // What was left by the last pixel, and by the one above it, which it has overwritten.
   var last: [Error; lanes] = [0; lanes], above_last: [Error; lanes] = [0; lanes]
+  var last_shadow: Depth = 0, above_last_shadow: Depth = 0
   for done in 0..width {
     invariant every x in 0..width {
       if (direction == 1 and x < done) or (direction == -1 and x >= width - done) {
@@ -83,8 +93,16 @@ simd fn Dither.diffuse<lanes>(edit self, y: Size, amounts: [u16], edit sizes: [D
         (7 * last[ink] + (3 * above_last[ink] + 5 * above[ink] + above_next[ink] + 8)) >> 4
     }
 
+    // A shadow's debts can be many pixels' worth of a far paler color, and would leave a dark line
+    // or a white gap in it. So a pixel that's under half as deep starts afresh, as white does.
+    pixel = spread<lanes>(amounts, x * inks, inks)
+    depth = drops.depth_of(pixel)
+    (above_shadow, above_next_shadow) = (@shadows[x + 1], @shadows[x + 1 + direction])
+    deepest = max(max(last_shadow, above_last_shadow), max(above_shadow, above_next_shadow))
+    if deepest > 2 * depth { errors = [0; lanes] }
+
     noise = u32.wrap(x) *% noise_per_column +% u32.wrap(y) *% noise_per_row
-    choice = drops.choose(spread<lanes>(amounts, x * inks, inks), errors, noise)
+    choice = drops.choose(pixel, errors, noise)
     sizes[x * inks..x * inks + inks].copy_from(choice.sizes[..inks])
     prove choice.sizes[..inks].sum(size => drops.volume(size)) <= drops.limit
 
@@ -93,6 +111,10 @@ simd fn Dither.diffuse<lanes>(edit self, y: Size, amounts: [u16], edit sizes: [D
     edit place = @errors[(x + 1) * lanes..(x + 2) * lanes]
     for ink in 0..lanes { place[ink] = last[ink] }
     above_last = above
+
+    last_shadow = if drops.is_tint(pixel) { 0 } else { depth }
+    @shadows[x + 1] = last_shadow
+    above_last_shadow = above_shadow
   }
 }
 

@@ -123,9 +123,18 @@ pub inline fn Drops.choose<lanes>(
   choice
 }
 
+// The ink that a pixel asks for, up to the limit.
+pub type Depth = i32 where 0 <= it <= max_inks * solid
+
+pub inline fn Drops.depth_of<lanes>(self, amounts: [u16; lanes]) -> Depth {
+  var asked: i32 = 0
+  for ink in 0..lanes { asked += i32(amounts[ink]) }
+  i32(min(Int(asked), @limit))
+}
+
 // A tint can get all of its ink from the sizes just below and just above its amounts. That's so if
 // there's room to spare for the widest gap between sizes, or for every ink to be rounded up.
-inline fn Drops.is_tint<lanes>(self, amounts: [u16; lanes]) -> Bool {
+pub inline fn Drops.is_tint<lanes>(self, amounts: [u16; lanes]) -> Bool {
   claim if result { amounts.sum() <= @limit }
 
   var asked: i32 = 0
@@ -159,7 +168,7 @@ inline fn Drops.choose_for_tint<lanes>(
   for ink in 0..lanes { targets[ink] = amounts[ink] }
 
   // An error stops where its ink does, so it can't cross white and show up on the other side. And a
-  // tint takes on no more of a shadow's debt than it could have run up itself.
+  // tint takes on no more of a shadow's debt than any tint could have run up.
   for ink in 0..lanes {
     most = if targets[ink] == 0 { 0 } else { @slack }
     owed[ink] = ((errors[ink] + fineness / 2) >> fine_bits).clamp(-most, most)

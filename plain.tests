@@ -4,19 +4,30 @@
 // `picture` and the result are indexed by row, column and ink.
 pub fn plan(picture: [List<List<Int>>], drops: [Int], limit: Int) -> List<List<List<Int>>> {
   var sizes = copy picture
-  var sixteenths = Map<(Int, Int, Int), Int>()
+  volumes = [0] + copy drops
+  widest_gap = List.filled_by(drops.size, at => volumes[at + 1] - volumes[at]).max() else 0
+  head = Head { volumes, limit, widest_gap }
+  var sixteenths = Map<(Int, Int, Int), Int>(), afresh = Set<(Int, Int)>()
   for y, row in picture {
     forward = if y % 2 == 0 { 1 } else { -1 }
     for done in 0..row.size {
       x = if forward == 1 { done } else { row.size - 1 - done }
       owed = List.filled_by(row[x].size, ink => {
-        if row[x][ink] == 0 { 0 } else { ((sixteenths.get((x, y, ink)) else 0) + 8).floor_div(16) }
+        if row[x][ink] == 0 or afresh.has((x, y)) { return 0 }
+        ((sixteenths.get((x, y, ink)) else 0) + 8).floor_div(16)
       })
 
-      for ink, (size, error) in plan_pixel(x, y, row[x], owed, [0] + copy drops, limit) {
-        sizes[y][x][ink] = size
-        for (across, down, weight) in [(1, 0, 7), (-1, 1, 3), (0, 1, 5), (1, 1, 1)] {
-          sixteenths.get_or_insert((x + across * forward, y + down, ink), 0) += error * weight
+      planned = plan_pixel(head, x, y, row[x], owed)
+      sizes[y][x] = planned.map(((size, _)) => size)
+      for (across, down, weight) in [(1, 0, 7), (-1, 1, 3), (0, 1, 5), (1, 1, 1)] {
+        (to_x, to_y) = (x + across * forward, y + down)
+        for ink, (_, error) in planned {
+          sixteenths.get_or_insert((to_x, to_y, ink), 0) += error * weight
+        }
+
+        neighbor = picture.get(to_y)?.get(to_x) else continue
+        if 2 * neighbor.sum() < min(row[x].sum(), limit) and not head.is_tint(row[x]) {
+          afresh.add((to_x, to_y))
         }
       }
     }
@@ -26,29 +37,28 @@ pub fn plan(picture: [List<List<Int>>], drops: [Int], limit: Int) -> List<List<L
 }
 
 // Returns each ink's size, and the error that it leaves. Errors are in 256ths of a unit.
-fn plan_pixel(
-  x: Int,
-  y: Int,
-  amounts: [Int],
-  owed: [Int],
-  volumes: [Int],
-  limit: Int,
-) -> List<(Int, Int)> {
-  widest_gap = List.filled_by(volumes.size - 1, at => volumes[at + 1] - volumes[at]).max() else 0
-  needed = amounts.map(amount => volumes.count(volume => volume < amount))
+fn plan_pixel(head: Head, x: Int, y: Int, amounts: [Int], owed: [Int]) -> List<(Int, Int)> {
   noises = List.filled_by(amounts.size, ink => {
     (x * 0xC13F_A9A9 + y * 0x91E1_0DA5 + ink * 0x9E37_79B9) % (1 << 32) / 65_536
   })
 
-  head = Head { volumes, limit, widest_gap }
-  if amounts.sum() + widest_gap <= limit or needed.sum(size => volumes[size]) <= limit {
+  if head.is_tint(amounts) {
     plan_tint(head, amounts, owed, noises)
   } else {
-    plan_shadow(head, amounts, needed, owed, noises)
+    plan_shadow(head, amounts, head.needed(amounts), owed, noises)
   }
 }
 
 data Head { volumes: [Int], limit: Int, widest_gap: Int }
+
+// The smallest sizes that hold the amounts.
+fn Head.needed(self, amounts: [Int]) -> List<Int> {
+  amounts.map(amount => @volumes.count(volume => volume < amount))
+}
+
+fn Head.is_tint(self, amounts: [Int]) -> Bool {
+  amounts.sum() + @widest_gap <= @limit or @needed(amounts).sum(size => @volumes[size]) <= @limit
+}
 
 // A point between this size and the next.
 fn Head.threshold(self, size: Int, noise: Int) -> Int {
