@@ -144,6 +144,8 @@ limit and blocked nozzles in your settings. promises.stet states them.
   every row. The report comes before any pass over that row, and counts its drops truly.
 - **No pixel gets more than the limit,** adding up all that's fired at it in every pass.
 - **White gets no ink.** No drop is larger than it takes to hold the amount that was pushed for it.
+- **No drop is too small, if there's room.** Where rounding every ink of a pixel up fits the limit,
+  an ink that asks for a drop's volume or more is planned at least that drop, so solid prints solid.
 - **Chunks change no dot.** Each comes from the same nozzle in the same pass, however the amounts
   were cut. The head and its blocked nozzles don't change which drops are planned.
 - While two nozzles work on a row, drops of one ink that are side by side land in different passes.
@@ -163,7 +165,8 @@ These are proved of the calls themselves, in halftoner.stet and proved.stet:
 
 - They're about a record of what was sent, which outlet.stet keeps beside its two calls of your
   callback. That the callback gets just what's recorded, and nothing else, is only tested.
-- They don't say that any ink is laid, since a dither that planned no drops would keep them all.
+- They don't say that a drop is ever rounded up, or that any ink is laid where the limit has no room
+  for that. A dither that left out pale tints and shadows would keep them all.
 - They're about the Stet source. The C entry points and the built library are only tested.
 
 ## What's only tested

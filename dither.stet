@@ -35,13 +35,17 @@ pub fn Dither.new(drops: Drops, width: Size, inks: Size) -> Dither {
 }
 
 // A pixel's drops are within the limit, and none is larger than it takes to hold its ink's amount.
+// Where there's room to round every ink up, none is left out or made too small either.
 pub spec fn is_safe(drops: Drops, amounts: [u16], sizes: [DropSize], from: Int, inks: Int) -> Bool {
   0 <= from
     and 0 <= inks
     and from + inks <= sizes.size
     and sizes.size == amounts.size
     and sizes[from..from + inks].sum(size => drops.volume(size)) <= drops.limit
-    and every at in from..from + inks { drops.is_needed(sizes[at], amounts[at]) }
+    and (every at in from..from + inks { drops.is_needed(sizes[at], amounts[at]) })
+    and if drops.has_room_for(amounts[from..from + inks]) {
+      every at in from..from + inks { drops.is_enough(drops.volume(sizes[at]), amounts[at]) }
+    }
 }
 
 // Plans row `y`. Rows have to come in order, from 0.
@@ -105,6 +109,8 @@ simd fn Dither.diffuse<lanes>(edit self, y: Size, amounts: [u16], edit sizes: [D
     choice = drops.choose(pixel, errors, noise)
     sizes[x * inks..x * inks + inks].copy_from(choice.sizes[..inks])
     prove choice.sizes[..inks].sum(size => drops.volume(size)) <= drops.limit
+    prove pixel[..inks] == amounts[x * inks..x * inks + inks]
+    prove drops.has_room_for(pixel) == drops.has_room_for(pixel[..inks])
 
     last = choice.errors
 
@@ -129,6 +135,7 @@ inline fn load<lanes>(errors: [Error], pixel: Size) -> [Error; lanes] {
 inline fn spread<lanes>(amounts: [u16], from: Size, inks: Size) -> [u16; lanes] {
   require inks <= lanes, from + inks <= amounts.size
   claim every ink in 0..inks { result[ink] == amounts[from + ink] }
+  claim every ink in inks..lanes { result[ink] == 0 }
 
   var pixel = [u16(0); lanes]
   if from + lanes <= amounts.size {

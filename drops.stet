@@ -112,6 +112,11 @@ pub inline fn Drops.choose<lanes>(
   // An ink never gets a larger drop than it takes to hold its amount, so white gets none.
   claim every ink in 0..lanes { @is_needed(result.sizes[ink], amounts[ink]) }
 
+  // Where the limit has room to round every ink up, none gets less than it would by rounding down.
+  claim if @has_room_for(amounts) {
+    every ink in 0..lanes { @is_enough(@volume(result.sizes[ink]), amounts[ink]) }
+  }
+
   laid = if @is_tint(amounts) {
     @choose_for_tint(amounts, errors, noise)
   } else {
@@ -136,6 +141,7 @@ pub inline fn Drops.depth_of<lanes>(self, amounts: [u16; lanes]) -> Depth {
 // there's room to spare for the widest gap between sizes, or for every ink to be rounded up.
 pub inline fn Drops.is_tint<lanes>(self, amounts: [u16; lanes]) -> Bool {
   claim if result { amounts.sum() <= @limit }
+  claim if @has_room_for(amounts) { result }
 
   var asked: i32 = 0
   for ink in 0..lanes { asked += i32(amounts[ink]) }
@@ -144,6 +150,7 @@ pub inline fn Drops.is_tint<lanes>(self, amounts: [u16; lanes]) -> Bool {
   var fullest: i32 = 0
   for ink in 0..lanes {
     invariant amounts[..ink].sum() <= fullest
+    invariant fullest == amounts[..ink].sum(amount => @least_that_holds(amount))
 
     fullest += @rounded_up(i32(amounts[ink]))
   }
@@ -163,6 +170,7 @@ inline fn Drops.choose_for_tint<lanes>(
   proved require amounts.sum() <= @limit
   claim result.volumes.sum() <= @limit
   claim every ink in 0..lanes { @may_get(amounts[ink], result.volumes[ink]) }
+  claim every ink in 0..lanes { @is_enough(result.volumes[ink], amounts[ink]) }
 
   var targets: [Amount; lanes] = [0; lanes], owed = [i32(0); lanes]
   for ink in 0..lanes { targets[ink] = amounts[ink] }
@@ -223,6 +231,30 @@ inline fn Drops.choose_for_tint<lanes>(
 // No smaller size would hold the amount.
 pub spec fn Drops.is_needed(self, size: DropSize, amount: Int) -> Bool {
   size == 0 or @volume(size - 1) < amount
+}
+
+// No larger drop is within the amount.
+pub spec fn Drops.is_enough(self, volume: Int, amount: Int) -> Bool {
+  (@small <= volume or amount < @small)
+    and (@medium <= volume or amount < @medium)
+    and (@large <= volume or amount < @large)
+}
+
+pub spec fn Drops.least_that_holds(self, amount: Int) -> Int {
+  if amount == 0 {
+    0
+  } else if amount <= @small {
+    @small
+  } else if amount <= @medium {
+    @medium
+  } else {
+    @large
+  }
+}
+
+// Rounding every amount up fits the limit.
+pub spec fn Drops.has_room_for(self, amounts: [u16]) -> Bool {
+  amounts.sum(amount => @least_that_holds(amount)) <= @limit
 }
 
 // The volume is that of a size that's needed for the amount.

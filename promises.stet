@@ -154,6 +154,48 @@ pub proof fn no_drop_is_larger_than_needed(job: Job, pass: Int, nozzle: Int, spo
   planned_drop_is_needed(job, spot)
 }
 
+// The amount that was pushed for a spot on the banner.
+spec fn Job.asked(self, spot: Spot) -> Int {
+  @received().get((spot.row * @settings.width + spot.column) * @settings.inks + spot.ink) else 0
+}
+
+// The smallest volume that holds an amount, by the settings.
+spec fn Job.rounded_up(self, amount: Int) -> Int {
+  if amount == 0 {
+    0
+  } else {
+    @settings.drop_volumes.first_where(volume => volume >= amount) else 0
+  }
+}
+
+// Where rounding every ink of a pixel up fits the limit, an ink that asks for a drop's volume or
+// more is planned at least that drop. So there, a solid ink prints solid.
+pub proof fn no_drop_is_smaller_than_asked(job: Job, spot: Spot, size: Int) {
+  require 0 <= spot.row < job.band.rows,
+    0 <= spot.column < job.settings.width,
+    0 <= spot.ink < job.settings.inks
+  require range_list(0, job.settings.inks)
+      .sum(ink => job.rounded_up(job.asked(Spot { ..spot, ink })))
+    <= job.settings.ink_limit
+  require 1 <= size <= job.settings.drop_volumes.size, job.volume(size) <= job.asked(spot)
+  claim job.planned(spot) >= size
+
+  (inks, row_size) = (job.settings.inks, job.amounts.size)
+  planned_pixel_is_safe(job, spot.row, spot.column)
+  planned_drop_is_needed(job, spot)
+  row = job.picture[spot.row * row_size..spot.row * row_size + row_size]
+  pixel = row[spot.column * inks..spot.column * inks + inks]
+  prove every ink in 0..inks { job.asked(Spot { ..spot, ink }) == pixel[ink] } by {
+    planned_drop_is_needed(job, Spot { ..spot, ink })
+  }
+
+  prove every ink in 0..inks {
+    job.rounded_up(job.asked(Spot { ..spot, ink })) == job.dither.drops.least_that_holds(pixel[ink])
+  }
+
+  prove job.dither.drops.has_room_for(pixel)
+}
+
 // The drops depend on the amounts, and not on how they were cut into chunks, or on the head and its
 // blocked nozzles.
 pub proof fn only_the_picture_decides_the_drops(one: Job, other: Job) {
