@@ -45,6 +45,21 @@ test "a job knows beforehand whether blocked nozzles can cost it drops" {
   expect Job.new(Settings { ..small_printer(), blocked }).can_print_every_row() == is_covered
 }
 
+test "a job says that it can print every row just when a long solid banner loses nothing" (
+  seed: u32,
+) {
+  var rng = random.new(seed)
+  (nozzles, pitch) = (1 + rng.below(9), 1 + rng.below(4))
+  blocked = List.filled_by(rng.below(2 * nozzles), _ => {
+    Nozzle { ink: rng.below(2), number: rng.below(nozzles) }
+  })
+
+  overlap = 1 + rng.below(nozzles)
+  settings = Settings { ..small_printer(), width: 1, nozzles, pitch, overlap, blocked }
+  paper = print(settings, List.filled(2 * nozzles * pitch, u16(solid)), () => 2)
+  expect Job.new(settings).can_print_every_row() == paper.reported.is_empty()
+}
+
 test "a pass is emitted as soon as its last row is complete" {
   var job = Job.new(small_printer()), passes = 0
   job.push([solid; 9], _ => { passes += 1 })
