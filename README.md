@@ -61,9 +61,13 @@ Compile it as the demo is. dist/c/halftoner.h describes every field and error.
 - **A pass** has a line for each nozzle of each ink, with two bits for each pixel. It's only valid
   until your callback returns. The callback mustn't use the job.
 - **Blocked nozzles.** `halftoner_Job_can_print_every_row` says beforehand whether drops can be lost.
-- **Memory** is all taken by `halftoner_Job_new`: about `nozzles * (pitch + 1) * inks * width / 4`
-  bytes, and under 120 more for each pixel of the width. If there isn't enough, the process aborts,
-  unless you make the call inside `halftoner_TRY`, which dist/c/halftoner_rt.h explains.
+- **Memory** is all allocated by `halftoner_Job_new`: about `nozzles * (pitch + 1) * inks * width / 4`
+  bytes, and under 120 more for each pixel of the width. Linux only supplies it as the first rows
+  arrive, so check that it's free, or the process can be killed once the banner has begun.
+- **If that allocation fails,** the process aborts, unless you make the call as
+  `halftoner_TRY(NULL, job = halftoner_Job_new(&settings))`. A failure then leaks what it had taken.
+  With a heap in place of `NULL` it doesn't, but every later call on the job needs that heap too,
+  and a plain `halftoner_drop_Job` corrupts memory. dist/c/halftoner_rt.h has the details.
 - **Threads.** Jobs share nothing, but each is for one thread at a time. To cancel one, drop it.
 
 ## Dark colors

@@ -89,8 +89,9 @@ static void receive(void *context, const halftoner_Output *output) {
 }
 
 static long allocations, releases;
-static void *allocate(size_t size) { return allocations++, malloc(size); }
-static void *allocate_zeros(size_t size) { return allocations++, calloc(1, size); }
+static size_t largest_block = SIZE_MAX;
+static void *allocate(size_t size) { return allocations++, size > largest_block ? NULL : malloc(size); }
+static void *allocate_zeros(size_t size) { return allocations++, size > largest_block ? NULL : calloc(1, size); }
 static void *resize(void *block, size_t size) { return allocations++, releases += !!block, realloc(block, size); }
 static void release(void *block) { releases++, free(block); }
 
@@ -182,6 +183,16 @@ static void test_errors(void) {
   settings = head(45000, 4, 360, 4, 4);
   halftoner_Heap heap = {.limit = 1 << 20};
   EXPECT(halftoner_TRY(&heap, made = halftoner_Job_new(&settings)) == halftoner_OUT_OF_MEMORY);
+
+  // With no heap, a job that does fit is dropped like any other.
+  largest_block = 1 << 20;
+  EXPECT(halftoner_TRY(NULL, made = halftoner_Job_new(&settings)) == halftoner_OUT_OF_MEMORY);
+  largest_block = SIZE_MAX;
+  long held = allocations - releases;
+  EXPECT(halftoner_TRY(NULL, made = halftoner_Job_new(&settings)) == halftoner_RETURNED);
+  EXPECT(made.kind == halftoner_JobOrBadSettings_ok);
+  halftoner_drop_Job(&made.ok);
+  EXPECT(allocations - releases == held);
 }
 
 int main(void) {
