@@ -1,6 +1,15 @@
 # Notes
 
 ## Open questions
+- **May the dots with no limit change, so that a pale area isn't spoiled by a darker tint above
+  it?** Rules 6 and 9 disagree there, and here rule 9 wins. A tint's rounding errors run on into the
+  next color. With the usual drops, that can put a 1% tint's hue off by 6 points. With drops of 8,430,
+  11,384 and 65,535 it can be 13% short, and with tiny drops it can vanish. A shadow's debts stop at
+  a far paler color, and a tint's could too.
+- **May a dark gradient change quickly in grain?** Here it may, since rule 7 is about amounts of ink.
+  At a limit of 260%, no pixel of 255, 140, 140, 140 skips an ink, and 97% of 255, 158, 158, 158 do.
+  The demo's chart shows that as a band across its dark part. A longer ramp would soften it, but
+  would leave some shadows short of what they must get today.
 - **On other heads, which matters more: 95% of the due, or no step?** Here it's the depth and hue,
   since no bound on their steps was asked for. So two kinds of head can still show an edge:
   - Where a drop is more than 7 times the one below it, it's allowed at once, and not gradually.
@@ -26,7 +35,8 @@
    within 4 points of each other, and each ink within 3.
 8. No drop is larger than it takes to hold its ink's amount.
 9. Where rounding every ink up fits the limit, a tint gets the dots that it would with no limit, and
-   as quickly. With the largest limit, the dots never change from one version to the next.
+   as quickly, unless the picture has other colors that don't fit. With the largest limit, the dots
+   never change from one version to the next.
 10. A longer banner takes no more memory.
 
 ## Other rules
@@ -40,7 +50,8 @@
 - A shadow takes a few pixels to reach its full depth, so a thin dark stroke prints lighter.
 - A shadow spills about a pixel's worth of ink into the color after it, unless that has none of the
   ink, or asks for less than half of the shadow's total or of the limit, whichever is less.
-- A pale line that's one pixel wide prints darker than was asked, by up to 16/9, and doesn't vanish.
+- A pale line that's one pixel wide doesn't vanish, but gets from about half to 16/9 of what was
+  asked. Near the limit, it can lose its faintest ink.
 - Which nozzles are blocked never changes which drops are planned, only which pass prints them.
 - If the overlap doesn't divide the nozzles, all of them are still used, so rows can get more passes.
 - While two nozzles work on a row, drops of one ink that are side by side land in different passes.

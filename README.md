@@ -82,7 +82,8 @@ own, and the one that it has when each ink that's above a volume by less than a 
 that volume.
 
 Any number of inks is printed the same way, and these are the worst that searches over drop volumes,
-limits and colors have found, on patches of 256 by 256 pixels. measure/worst.stet runs such a search.
+limits and colors have found, on lone patches of 256 by 256 pixels. measure/worst.stet runs such a
+search.
 
 | Inks | Short of the due by | An ink's share of the total is off by |
 |-|-|-|
@@ -91,7 +92,8 @@ limits and colors have found, on patches of 256 by 256 pixels. measure/worst.ste
 | Up to 16 | 6.8% | 4.5 points |
 
 All of those are where one strong ink and some faint ones, with tiny drops, compete for a limit of
-about one large drop. Very pale colors are left out, as NOTES.md explains.
+about one large drop. Very pale colors are left out, and a pale one can do worse below a darker
+tint, as NOTES.md explains.
 
 ## Gradients
 
