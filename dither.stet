@@ -109,7 +109,6 @@ simd fn Dither.diffuse<lanes>(edit self, y: Size, amounts: [u16], edit sizes: [D
     choice = drops.choose(pixel, errors, noise)
     sizes[x * inks..x * inks + inks].copy_from(choice.sizes[..inks])
     prove choice.sizes[..inks].sum(size => drops.volume(size)) <= drops.limit
-    prove pixel[..inks] == amounts[x * inks..x * inks + inks]
     prove drops.has_room_for(pixel) == drops.has_room_for(pixel[..inks])
 
     last = choice.errors

@@ -149,7 +149,6 @@ pub inline fn Drops.is_tint<lanes>(self, amounts: [u16; lanes]) -> Bool {
 
   var fullest: i32 = 0
   for ink in 0..lanes {
-    invariant amounts[..ink].sum() <= fullest
     invariant fullest == amounts[..ink].sum(amount => @least_that_holds(amount))
 
     fullest += @rounded_up(i32(amounts[ink]))

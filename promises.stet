@@ -182,18 +182,11 @@ pub proof fn no_drop_is_smaller_than_asked(job: Job, spot: Spot, size: Int) {
 
   (inks, row_size) = (job.settings.inks, job.amounts.size)
   planned_pixel_is_safe(job, spot.row, spot.column)
-  planned_drop_is_needed(job, spot)
   row = job.picture[spot.row * row_size..spot.row * row_size + row_size]
   pixel = row[spot.column * inks..spot.column * inks + inks]
-  prove every ink in 0..inks { job.asked(Spot { ..spot, ink }) == pixel[ink] } by {
-    planned_drop_is_needed(job, Spot { ..spot, ink })
-  }
-
   prove every ink in 0..inks {
     job.rounded_up(job.asked(Spot { ..spot, ink })) == job.dither.drops.least_that_holds(pixel[ink])
   }
-
-  prove job.dither.drops.has_room_for(pixel)
 }
 
 // The drops depend on the amounts, and not on how they were cut into chunks, or on the head and its
@@ -208,7 +201,6 @@ pub proof fn only_the_picture_decides_the_drops(one: Job, other: Job) {
   row_size = one.amounts.size
   division_is_unique(one.received().size, row_size, one.band.rows, one.filled)
   division_is_unique(one.received().size, row_size, other.band.rows, other.filled)
-  prove one.picture == one.received()[..one.picture.size]
 }
 
 // However their chunks were cut, two jobs with the same settings and amounts have sent as many

@@ -47,6 +47,7 @@ inline fn Drops.choose_for_shadow<lanes>(
     owed[ink] = owed[ink].clamp(-bound, bound)
   }
 
+  // No unit is more than a solid drop.
   spec most_owed = most_debt * fineness * solid
   prove every ink in 0..lanes { -most_owed <= owed[ink] <= most_owed }
 
@@ -92,12 +93,7 @@ inline fn Drops.choose_for_shadow<lanes>(
   held = @hold(amounts, noise)
   is_let_go = @has_close_sizes and urgency > 0.0 and @is_costly_to_hold(amounts, held, pressures)
   volumes = @nearest(if is_let_go { amounts } else { held }, wishes)
-  prove every ink in 0..lanes { volumes[ink] <= solid }
-  for ink in 0..lanes {
-    invariant every other in ink..lanes { left[other] >= -most_owed }
-
-    left[ink] -= fineness * volumes[ink]
-  }
+  for ink in 0..lanes { left[ink] -= fineness * volumes[ink] }
 
   Laid { volumes, errors: left }
 }

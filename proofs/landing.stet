@@ -55,6 +55,7 @@ proof fn turn_needs_working_nozzle(job: Job, nozzle: Int, spot: Spot) {
   require job.band.plan.is_turn_of(nozzle, spot.row, spot.ink, spot.column)
   claim not job.is_blocked(spot.ink, nozzle)
 
+  // Only a nozzle that works has a turn.
   works_unless_blocked(job, spot.ink, nozzle)
 }
 
