@@ -35,8 +35,8 @@
    within 4 points of each other, and each ink within 3.
 8. No drop is larger than it takes to hold its ink's amount.
 9. Where rounding every ink up fits the limit, a tint gets the dots that it would with no limit, and
-   as quickly, unless the picture has other colors that don't fit. With the largest limit, the dots
-   never change from one version to the next.
+   as quickly. Only a color that doesn't fit, beside or above it, can move those dots. With the
+   largest limit, the dots never change from one version to the next.
 10. A longer banner takes no more memory.
 
 ## Other rules
