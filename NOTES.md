@@ -1,49 +1,53 @@
 # Notes
 
 ## Open questions
-- **May the dots with no limit change, so that a pale area isn't spoiled by a darker tint above
-  it?** Rules 6 and 9 disagree there, and here rule 9 wins. A tint's rounding errors run on into the
-  next color. With the usual drops, that can put a 1% tint's hue off by 6 points. With drops of 8,430,
-  11,384 and 65,535 it can be 13% short, and with tiny drops it can vanish. A shadow's debts stop at
-  a far paler color, and a tint's could too.
-- **May a dark gradient change quickly in grain?** Here it may, since rule 7 is about amounts of ink.
-  At a limit of 260%, no pixel of 255, 140, 140, 140 skips an ink, and 97% of 255, 158, 158, 158 do.
-  The demo's chart shows that as a band across its dark part. A longer ramp would soften it, but
-  would leave some shadows short of what they must get today.
-- **On other heads, which matters more: 95% of the due, or no step?** Here it's the depth and hue,
-  since no bound on their steps was asked for. So two kinds of head can still show an edge:
-  - Where a drop is more than 7 times the one below it, it's allowed at once, and not gradually.
-  - Where two sizes are close, a color with one ink a little above a size can be due
-    more than a gradual start would give it. It then gets the larger drops at once.
-- **May a fast gradient show a faint line where it gets lighter?** Here it may, as README.md
-  measures. It's the ink that a shadow spills. Forgiving all debts would shrink it, but would cost
-  shadows up to 3% of their depth.
+None.
 
 ## Rules that must always hold
-1. Every planned drop is fired by exactly one working nozzle, on its own pixel, or is reported as
-   unprintable.
-2. A drop is only given up when every nozzle that passes over its row is blocked.
+1. However the list of blocked nozzles changes, every planned drop is either fired once, on its own
+   pixel, by a nozzle that's working in that pass, or reported once as unprintable.
+2. A drop is only given up when no nozzle that has yet to pass over it is working.
 3. Pure white gets no ink.
 4. No pixel's real drops add up to more than the limit.
-5. How the rows are cut into chunks never changes a dot.
+5. The same lists, given after the same numbers of amounts, give the same passes and reports, however
+   the chunks are cut.
 6. A color gets the ink that it asks for, as far as the limit and whole drops allow, and keeps its
    hue. With up to four inks, a flat area gets at least 95% of its due, which README.md defines,
    and each ink's share of the total is within 2 points of what was asked. A flat area is 256 by 256
-   pixels. A very pale one, with under about 5% of a drop on the average pixel, is left out.
-7. A smooth gradient has no hard edge. With drops of 16,000, 36,000 and 65,535, up to four inks and
-   a limit of 100% or more, two flat colors whose amounts each differ by at most 257 get totals
-   within 4 points of each other, and each ink within 3.
+   pixels. A very pale one, with under about 5% of a drop on the average pixel, is left out, and so
+   is a pale one beside a darker tint.
+7. With drops of 16,000, 36,000 and 65,535, up to four inks and a limit of 100% or more, two flat
+   colors whose amounts each differ by at most 257 get totals within 4 points of each other, and each
+   ink within 3. That's about amounts of ink, so a dark gradient may change quickly in grain. It's
+   about flat colors, so a gradient that gets lighter may show a faint line. On other heads, rule 6
+   comes before smoothness, and a gradient may show an edge.
 8. No drop is larger than it takes to hold its ink's amount.
 9. Where rounding every ink up fits the limit, a tint gets the dots that it would with no limit, and
    as quickly. Only a color that doesn't fit, beside or above it, can move those dots. With the
    largest limit, the dots never change from one version to the next.
-10. A longer banner takes no more memory.
+10. A longer banner takes no more memory, and nor does changing the list or asking about one.
+
+## Changing the blocked nozzles
+- A running job can be given a whole new list, before or after any push. Passes already sent count
+  as printed, and the list governs all later ones. A change sends no pass.
+- A begun row's unfired drops go to the working nozzles of their ink that have yet to pass over it,
+  including any that has just come back. If there's none, the change reports just those drops, in
+  order of row and then ink. A row that hasn't fully arrived is reported when it does.
+- A report is final, even if a nozzle comes back in time.
+- A row that no pass has reached prints as in a job that began with the new list, unless it's already
+  reported for that ink. Where none of an ink's nozzles that have yet to pass over a row has changed,
+  that ink prints there as it would have. So giving the same list again changes nothing.
+- Whether a job can print every row follows the current list, and is about the rows still to arrive.
+- Asking about a list changes and sends nothing. It says exactly how many drops that change would
+  report now, and whether the job would then say that it can print every row.
+- Changing and asking are refused if the banner is finished, or else if a listed nozzle isn't on the
+  head. A refusal changes nothing.
 
 ## Other rules
 - A job has 1 to 16 inks, and all of them have the same 1 to 3 drop sizes.
 - A row is at most 16,777,216 pixels wide, and nozzles and pitch go up to 65,535.
 - A limit below the smallest drop is refused, since nothing could be printed.
-- All inks' nozzles are level with each other, and the blocked list is fixed for a job.
+- All inks' nozzles are level with each other.
 - A color near the limit can be grainier than a tint, since its pixels may skip sizes: 75% of each of
   four inks, at a limit of 300%, is three large drops and none of the fourth ink.
 - An amount that's less than a third above two volumes is lowered to the nearer one, for its due.
@@ -52,9 +56,11 @@
   ink, or asks for less than half of the shadow's total or of the limit, whichever is less.
 - A pale line that's one pixel wide doesn't vanish, but gets from about half to 16/9 of what was
   asked. Near the limit, it can lose its faintest ink.
-- Which nozzles are blocked never changes which drops are planned, only which pass prints them.
+- Which nozzles are blocked never changes the planned drops or the advances, only which pass prints
+  each drop.
 - If the overlap doesn't divide the nozzles, all of them are still used, so rows can get more passes.
-- While two nozzles work on a row, drops of one ink that are side by side land in different passes.
+- While two working nozzles have yet to pass over a row, its unfired drops of one ink that are side
+  by side go to different passes.
 - A row with no working nozzle isn't reported if it has no drops of that ink. Lost drops aren't
   moved to the rows beside it.
 - Blank passes are emitted too, and marked. A banner with no rows has no passes.

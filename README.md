@@ -92,8 +92,11 @@ search.
 | Up to 16 | 6.8% | 4.5 points |
 
 All of those are where one strong ink and some faint ones, with tiny drops, compete for a limit of
-about one large drop. Very pale colors are left out, and a pale one can do worse below a darker
-tint, as NOTES.md explains.
+about one large drop. Very pale colors are left out.
+
+So is a pale area beside a darker tint, whose rounding errors run on into it. With drops of 16,000,
+36,000 and 65,535, that can put a 1% tint's hue off by 6 points. With drops of 8,430, 11,384 and
+65,535 it can be 13% short, and with tiny drops it can vanish.
 
 ## Gradients
 
@@ -115,13 +118,22 @@ of the largest drop. Only the first row has a promise, of 4 points in the total 
 | 4,000 and 65,535 | Up to 16 | 68 | 44 |
 | Any, where the worst have drops of a few units | Up to 4 | 76 | 51 |
 
-The last four rows are hard edges that remain. A small drop leaves few levels to be gradual in, and
-NOTES.md has the other reasons.
+The last four rows are hard edges that remain, since depth and hue come first. A small drop leaves
+few levels to be gradual in, and two kinds of head get a larger drop all at once:
+
+- Where a drop is more than 7 times the one below it.
+- Where two sizes are close, and a color with one ink a little above a size is due more than a
+  gradual start would give it.
+
+A dark gradient can change quickly in grain. At a limit of 260%, no pixel of 255, 140, 140, 140 skips
+an ink, and 97% of 255, 158, 158, 158 do. The demo's chart shows that as a band across its dark part.
 
 A real gradient also carries ink from each color into the next. Where it gets lighter along the
 paper by a level every 16 rows, and leaves the limit behind, one band can differ from the next by
 more than flat colors do. With the first row's drops, that was over 4 points in 16 of 720 plain
-gradients, and 9.3 at worst in a search. Across the paper, the worst was 3.7.
+gradients, and 9.3 at worst in a search. Across the paper, the worst was 3.7. That faint line is the
+ink that a shadow spills. Forgiving all debts would shrink it, but cost shadows up to 3% of their
+depth.
 
 ## Speed
 
