@@ -62,7 +62,7 @@ export fn Job.new(settings: Settings) -> Job fails BadSettings {
 
   (width, inks) = (settings.width, settings.inks)
   weave = Weave(settings.nozzles, settings.pitch, settings.overlap)
-  rosters = List.filled_by(inks, ink => Roster(weave, settings.blockages(ink)))
+  rosters = List.filled_by(inks, ink => Roster(weave, ink, settings.blocked))
   Job {
     dither: Dither(Drops(settings.drop_volumes, settings.ink_limit), width, inks),
     band: Band(weave, rosters, width),

@@ -3,6 +3,7 @@
 // Those nozzles take the row's pixels in turn. A blocked one gets no turn, so its work is spread
 // evenly over the rest. While two or more work, drops that are side by side land in different
 // passes, so the first has time to dry.
+import ./setup { Nozzle }
 import ./weave { Weave }
 
 // The pixels of a row whose columns leave `first` when they're divided by `period`.
@@ -16,50 +17,44 @@ pub type Stagger = Int where 0 <= it <= 1 << 58
 // The nozzles of one ink.
 pub type Roster {
   pub readonly weave: Weave,
-  // Each nozzle's place among the working nozzles of its team, or none if it's blocked.
-  turns: List<Size?>,
-  // How many nozzles work in each team.
-  working: List<Size>,
+  // For each nozzle, how many of its team work from it on.
+  counts: List<Size>,
 }
-  claim @turns.size == @weave.nozzles and @working.size == @weave.teams
-  claim are_in_turn(@weave, @turns, @working)
+  claim @counts.size == @weave.nozzles
 
-// Each team's working nozzles have the turns from 0 up, with none missing or repeated.
-spec fn are_in_turn(weave: Weave, turns: [Size?], working: [Size]) -> Bool {
-  (every nozzle in 0..turns.size {
-    if turns[nozzle] is some(turn) { turn < working[nozzle % weave.teams] }
-  })
-    and (every a in 0..turns.size {
-      every b in 0..a {
-        if turns[a] is not none and a % weave.teams == b % weave.teams { turns[a] != turns[b] }
-      }
-    })
-    and every team in 0..working.size {
-      every turn in 0..working[team] {
-        any nozzle in 0..turns.size { nozzle % weave.teams == team and turns[nozzle] == turn }
-      }
-    }
-}
-
-pub spec fn Roster.works(self, nozzle: Size) -> Bool { @turns[nozzle] is not none }
-
-pub fn Roster.new(weave: Weave, is_blocked: [Bool]) -> Roster {
-  require is_blocked.size == weave.nozzles
+pub fn Roster.new(weave: Weave, ink: Size, blocked: [Nozzle]) -> Roster {
+  proved require every nozzle in blocked { 0 <= nozzle.number < weave.nozzles }
   claim result.weave == weave
-  claim every nozzle in 0..weave.nozzles { result.works(nozzle) == not is_blocked[nozzle] }
 
-  var turns = List<Size?>(), working = List<Size>.filled(weave.teams, 0)
-  for nozzle in 0..weave.nozzles {
-    if is_blocked[nozzle] {
-      turns.push(none)
-    } else {
-      team = weave.team_of_nozzle(nozzle)
-      turns.push(working[team])
-      working[team] += 1
-    }
+  var roster = Roster { weave, counts: List.filled(weave.nozzles, 0) }
+  roster.set_blocked(ink, blocked)
+  roster
+}
+
+// Blocks just this ink's nozzles in the list, without allocating.
+pub fn Roster.set_blocked(edit self, ink: Size, blocked: [Nozzle]) {
+  proved require every nozzle in blocked { 0 <= nozzle.number < @weave.nozzles }
+  claim @weave == old @weave
+
+  @counts.fill(1)
+  for nozzle in blocked {
+    if nozzle.ink == ink { @counts[nozzle.number] = 0 }
   }
 
-  Roster { weave, turns, working }
+  for nozzle in reverse @weave.teams..@weave.nozzles {
+    @counts[nozzle - @weave.teams] += @counts[nozzle]
+  }
+}
+
+// How many working nozzles have yet to pass over a row, when this one is the next to.
+pub fn Roster.left(self, nozzle: Size) -> Size {
+  if nozzle < @weave.nozzles { @counts[nozzle] } else { 0 }
+}
+
+pub fn Roster.works(self, nozzle: Size) -> Bool {
+  proved require nozzle < @weave.nozzles
+
+  @left(nozzle) > @left(nozzle + @weave.teams)
 }
 
 // The pixels that a nozzle prints of its row, or none if it's blocked. `stagger` rotates the turns,
@@ -73,9 +68,9 @@ pub fn Roster.share(self, nozzle: Size, stagger: Stagger) -> Share? {
     @prints(nozzle, column, stagger) == (result is some(share) and share.has(column))
   }
 
-  turn = try @turns[nozzle]
-  period = @working[@weave.team_of_nozzle(nozzle)]
-  Share { first: (turn + stagger) % period, period }
+  if not @works(nozzle) { return none }
+  period = @left(@weave.team_of_nozzle(nozzle))
+  Share { first: (period - @left(nozzle) + stagger) % period, period }
 }
 
 pub fn Roster.can_print(self, row: Size) -> Bool {
@@ -84,15 +79,14 @@ pub fn Roster.can_print(self, row: Size) -> Bool {
     @works(nozzle) and @weave.team_of_nozzle(nozzle) == @weave.team_of_row(row)
   }
 
-  @working[@weave.team_of_row(row)] > 0
+  @left(@weave.team_of_row(row)) > 0
 }
 
-pub fn Roster.can_print_every_row(self) -> Bool { @working.all(count => count > 0) }
+pub fn Roster.can_print_every_row(self) -> Bool { @counts[..@weave.teams].all(count => count > 0) }
 
 pub spec fn Roster.prints(self, nozzle: Size, column: Int, stagger: Int) -> Bool {
-  @turns[nozzle] is some(turn)
-    and (turn + stagger) % @working[nozzle % @weave.teams]
-      == column % @working[nozzle % @weave.teams]
+  period = @left(nozzle % @weave.teams)
+  @works(nozzle) and (period - @left(nozzle) + stagger) % period == column % period
 }
 
 // No two nozzles of a team print the same pixel.
@@ -108,13 +102,6 @@ pub proof fn no_pixel_is_missed(roster: Roster, row: Size, column: Int, stagger:
   claim any nozzle in 0..roster.weave.nozzles {
     roster.weave.team_of_nozzle(nozzle) == roster.weave.team_of_row(row)
       and roster.prints(nozzle, column, stagger)
-  }
-
-  period = roster.working[roster.weave.team_of_row(row)]
-  turn = (column - stagger).floor_mod(period)
-  prove (turn + stagger) % period == column % period
-  prove any nozzle in 0..roster.turns.size {
-    nozzle % roster.weave.teams == roster.weave.team_of_row(row) and roster.turns[nozzle] == turn
   }
 }
 

@@ -1,7 +1,7 @@
+fn of_first_ink(numbers: [Int]) -> List<Nozzle> { numbers.map(number => Nozzle { ink: 0, number }) }
+
 // Six nozzles in two teams: the even ones and the odd ones.
-fn roster_without(blocked: [Int]) -> Roster {
-  Roster(Weave(6, 1, 3), List.filled_by(6, nozzle => blocked.has(nozzle)))
-}
+fn roster_without(blocked: [Int]) -> Roster { Roster(Weave(6, 1, 3), 0, of_first_ink(blocked)) }
 
 test "a team's nozzles take the pixels in turn" {
   roster = roster_without([])
@@ -31,7 +31,7 @@ test "whichever nozzles are blocked, each pixel has one nozzle or its row can't 
     weave = Weave(7, 2, overlap)
     for pattern in 0..1 << 7 {
       is_blocked = List.filled_by(7, nozzle => ((pattern >> nozzle) & 1) == 1)
-      roster = Roster(weave, is_blocked)
+      roster = Roster(weave, 0, of_first_ink(List.filled_by(7, n => n).filter(n => is_blocked[n])))
       for row in 0..14 {
         team = List
           .filled_by(7, nozzle => nozzle)
@@ -46,4 +46,21 @@ test "whichever nozzles are blocked, each pixel has one nozzle or its row can't 
       }
     }
   }
+}
+
+test "a roster blocks its own ink's nozzles, in any order, and twice" {
+  blocked = [(3, 5), (0, 1), (3, 0), (3, 5)].map(((ink, number)) => Nozzle { ink, number })
+  roster = Roster(Weave(6, 4, 2), 3, blocked)
+  expect List.filled_by(6, nozzle => roster.works(nozzle)) == [false, true, true, true, true, false]
+}
+
+test "a roster counts the working nozzles that a row has yet to meet" {
+  roster = roster_without([2, 5])
+  expect List.filled_by(8, nozzle => roster.left(nozzle)) == [2, 2, 1, 1, 1, 0, 0, 0]
+}
+
+test "a new list replaces the old one" {
+  var roster = roster_without([0, 3, 4])
+  roster.set_blocked(0, of_first_ink([1, 4]))
+  expect roster == roster_without([1, 4])
 }

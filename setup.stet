@@ -62,17 +62,3 @@ pub fn Settings.problem(self) -> BadSettings? {
   span = Weave(@nozzles, @pitch, @overlap).span()
   if span * @inks * line.bytes_for(@width) > address_space { :too_large } else { none }
 }
-
-// Says for each nozzle of an ink whether it's blocked.
-pub fn Settings.blockages(self, ink: Size) -> List<Bool> {
-  proved require @problem() is none
-  claim result.size == @nozzles
-  claim every number in 0..@nozzles { result[number] == @blocked.has(Nozzle { ink, number }) }
-
-  var is_blocked = List.filled(@nozzles, false)
-  for nozzle in @blocked {
-    if nozzle.ink == ink { is_blocked[nozzle.number] = true }
-  }
-
-  is_blocked
-}

@@ -37,14 +37,12 @@ test "a blocked nozzle has to be on the head" {
   expect Settings { ..usual(), blocked: [Nozzle { ink, number }] }.problem() == :blocked
 }
 
+test "blocked nozzles may come in any order, and twice" {
+  blocked = [(3, 5), (0, 1), (3, 0), (3, 5)].map(((ink, number)) => Nozzle { ink, number })
+  expect Settings { ..usual(), blocked }.problem() is none
+}
+
 test "the largest of everything at once is refused" {
   huge = Settings { ..usual(), width: 16_777_216, inks: 16, nozzles: 65_535, pitch: 65_535 }
   expect huge.problem() == :too_large
-}
-
-test "blocked nozzles may come in any order, and twice" {
-  blocked = [(3, 5), (0, 1), (3, 0), (3, 5)].map(((ink, number)) => Nozzle { ink, number })
-  settings = Settings { ..usual(), blocked }
-  expect settings.problem() is none
-  expect settings.blockages(3) == [true, false, false, false, false, true]
 }

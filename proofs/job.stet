@@ -10,7 +10,7 @@ spec fn is_head_of(settings: Settings, plan: Plan) -> Bool {
     and plan.rosters.size == settings.inks
     and every ink, roster in plan.rosters {
       roster.weave == plan.weave
-        and roster == Roster(plan.weave, settings.blockages(ink))
+        and roster == Roster(plan.weave, ink, settings.blocked)
         and every number in 0..settings.nozzles {
           roster.works(number) == not settings.blocked.has(Nozzle { ink, number })
         }
