@@ -5,7 +5,7 @@ import ./drops { DropSize }
 import ./line
 import ./outlet { Outlet, Output, Pass, SentPass, SentReport, Unprintable }
 import ./plan { Plan }
-import ./roster { Roster, Stagger }
+import ./roster { Deal, Roster }
 import ./weave { Weave, furthest, moves_forward, moves_on }
 
 pub type Band {
@@ -14,6 +14,8 @@ pub type Band {
   bytes_per_line: Size,
   // A ring of as many rows as the head spans, with a line for each ink.
   ring: List<u8>,
+  // How many nozzles each of those lines is dealt among.
+  periods: List<u16>,
   pass_lines: List<u8>,
   pub readonly rows: Size = 0,
   passes: Size = 0,
@@ -26,6 +28,7 @@ pub type Band {
     and @plan.bytes_per_line == @bytes_per_line
   claim @bytes_per_line > 0 and every roster in @rosters { roster.weave == @weave }
   claim @ring.size == @weave.span() * @rosters.size * @bytes_per_line
+  claim @periods.size == @weave.span() * @rosters.size
   claim @pass_lines.size == @weave.nozzles * @rosters.size * @bytes_per_line
 
 // The ring has the newest rows of the plan, and every pass and report so far has been right.
@@ -58,9 +61,10 @@ pub fn Band.new(weave: Weave, take rosters: List<Roster>, width: Size) -> Band {
 
   bytes_per_line = line.bytes_for(width)
   ring = List.filled(weave.span() * rosters.size * bytes_per_line, u8(0))
+  periods = List.filled(weave.span() * rosters.size, u16(0))
   pass_lines = List.filled(weave.nozzles * rosters.size * bytes_per_line, u8(0))
   plan: ProofOnly<Plan> = proof_only(Plan { weave, rosters, bytes_per_line, rows: [] })
-  Band { weave, rosters, bytes_per_line, ring, pass_lines, outlet: Outlet(), plan }
+  Band { weave, rosters, bytes_per_line, ring, periods, pass_lines, outlet: Outlet(), plan }
 }
 
 pub fn Band.can_print_every_row(self) -> Bool {
@@ -85,6 +89,7 @@ pub fn Band.add_row(edit self, sizes: [DropSize], emit: fn(Output)) {
     invariant @plan.are_right_reports(@outlet.reports, row, ink)
 
     spec before = @ring
+    @periods[@place(row, ink)] = @rosters[ink].left(@weave.team_of_row(row))
     start = @start_in_ring(row, ink)
     edit planned = @ring[start..start + @bytes_per_line]
     line.pack(sizes, ink, @rosters.size, edit planned)
@@ -122,12 +127,19 @@ pub fn Band.finish(edit self, emit: fn(Output)) {
   }
 }
 
+fn Band.place(self, row: Size, ink: Size) -> Size {
+  proved require ink < @rosters.size
+  claim result == place_in_ring(@plan, row, ink) and result < @periods.size
+
+  row % @weave.span() * @rosters.size + ink
+}
+
 fn Band.start_in_ring(self, row: Size, ink: Size) -> Size {
   proved require ink < @rosters.size
   claim result == place_in_ring(@plan, row, ink) * @bytes_per_line
   claim result + @bytes_per_line <= @ring.size
 
-  (row % @weave.span() * @rosters.size + ink) * @bytes_per_line
+  @place(row, ink) * @bytes_per_line
 }
 
 fn Band.emit_pass(edit self, emit: fn(Output)) {
@@ -174,7 +186,7 @@ fn Band.fill_line(edit self, ink: Size, nozzle: Size) -> Bool {
   row = @weave.row_under(@passes, nozzle)
   proof cell_is_inside(ink, nozzle, @rosters.size, @weave.nozzles, @bytes_per_line)
   to = (ink * @weave.nozzles + nozzle) * @bytes_per_line
-  if 0 <= row < @rows and @rosters[ink].share(nozzle, @stagger(row, ink)) is some(share) {
+  if 0 <= row < @rows and @rosters[ink].share(nozzle, @deal(row, ink)) is some(share) {
     from = @start_in_ring(row, ink)
     planned = @ring[from..from + @bytes_per_line]
     prove is_in_ring(@plan, @ring, row, ink) by {
@@ -201,10 +213,12 @@ fn Band.fill_line(edit self, ink: Size, nozzle: Size) -> Bool {
   false
 }
 
-// Shifts each nozzle's pixels one column from those of the next nozzle and the next ink, so that a
-// pass doesn't wet whole columns, or all the inks of one pixel.
-fn Band.stagger(self, row: Size, ink: Size) -> Stagger {
-  claim result == plan.stagger(@weave, row, ink)
+// The stagger shifts each nozzle's pixels one column from those of the next nozzle and the next
+// ink, so that a pass doesn't wet whole columns, or all the inks of one pixel.
+fn Band.deal(self, row: Size, ink: Size) -> Deal {
+  proved require ink < @rosters.size
+  claim result.stagger == plan.stagger(@weave, row, ink)
 
-  @weave.first_cycle(row) + row / @weave.pitch + ink
+  stagger = @weave.first_cycle(row) + row / @weave.pitch + ink
+  Deal { period: @periods[@place(row, ink)], stagger }
 }

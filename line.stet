@@ -3,7 +3,7 @@
 part proofs/line
 
 import ./drops { DropSize }
-import ./roster { Share }
+import ./roster { Deal, Share }
 
 pub fn bytes_for(width: Size) -> Size { width.ceil_div(4) }
 
@@ -139,6 +139,27 @@ fn fill_with_mask(share: Share, edit mask: [u8]) {
 
     filled += count
   }
+}
+
+// Clears the drops whose turn has passed, when only `left` of the deal's nozzles are still to come.
+pub fn keep_waiting(edit line: [u8], deal: Deal, left: Size) {
+  proved require left <= deal.period
+
+  // The turns repeat every `period` bytes.
+  period = max(1, deal.period)
+  for start in 0..min(period, line.size) {
+    mask = waiting_mask(deal, left, start)
+    for at in start..line.size by period { line[at] &= mask }
+  }
+}
+
+fn waiting_mask(deal: Deal, left: Size, at: Size) -> u8 {
+  var mask: u8 = 0
+  for place in 0..4 {
+    if left > 0 and deal.turn_of(4 * at + place) <= left { mask |= u8(0xC0) >> (2 * place) }
+  }
+
+  mask
 }
 
 pub simd fn count_drops(line: [u8]) -> Int {

@@ -27,3 +27,23 @@ test "a share has the drops of its own columns, and no others" {
     }
   }
 }
+
+test "the drops that still wait are those of the shares that are left" {
+  stagger = each(0, 1, 14)
+  for width in [1, 3, 4, 5, 37, 301] {
+    sizes = List.filled_by(width, column => DropSize(u8((column * column / 3) % 4)))
+    for period in 0..=9 {
+      deal = Deal { period, stagger }
+      for left in 0..=period {
+        firsts = List.filled_by(left, at => deal.share(at + 1).first)
+        waiting = List.filled_by(width, x => {
+          if firsts.any(first => x % period == first) { sizes[x] } else { DropSize(0) }
+        })
+
+        var line = packed(sizes)
+        keep_waiting(edit line, deal, left)
+        expect line == packed(waiting)
+      }
+    }
+  }
+}

@@ -14,11 +14,27 @@ pub spec fn Share.has(self, column: Int) -> Bool { column % @period == @first }
 // It has room for a few Sizes added up.
 pub type Stagger = Int where 0 <= it <= 1 << 58
 
+// How one line is shared among `period` working nozzles. Their turns count down to 1, so a nozzle's
+// turn is how many are left when it comes. `stagger` rotates the turns.
+pub data Deal { period: Size, stagger: Stagger }
+
+pub fn Deal.turn_of(self, column: Size) -> Size {
+  proved require @period > 0
+
+  @period - (column - @stagger).floor_mod(@period)
+}
+
+pub fn Deal.share(self, turn: Size) -> Share {
+  proved require 1 <= turn <= @period
+
+  Share { first: (@period - turn + @stagger) % @period, period: @period }
+}
+
 // The nozzles of one ink.
 pub type Roster {
   pub readonly weave: Weave,
   // For each nozzle, how many of its team work from it on.
-  counts: List<Size>,
+  counts: List<u16>,
 }
   claim @counts.size == @weave.nozzles
 
@@ -47,7 +63,7 @@ pub fn Roster.set_blocked(edit self, ink: Size, blocked: [Nozzle]) {
 }
 
 // How many working nozzles have yet to pass over a row, when this one is the next to.
-pub fn Roster.left(self, nozzle: Size) -> Size {
+pub fn Roster.left(self, nozzle: Size) -> u16 {
   if nozzle < @weave.nozzles { @counts[nozzle] } else { 0 }
 }
 
@@ -57,20 +73,17 @@ pub fn Roster.works(self, nozzle: Size) -> Bool {
   @left(nozzle) > @left(nozzle + @weave.teams)
 }
 
-// The pixels that a nozzle prints of its row, or none if it's blocked. `stagger` rotates the turns,
-// and has to be the same for all the nozzles that print one row.
-pub fn Roster.share(self, nozzle: Size, stagger: Stagger) -> Share? {
+// The pixels that a nozzle prints of its row, or none if it's blocked.
+pub fn Roster.share(self, nozzle: Size, deal: Deal) -> Share? {
   proved require nozzle < @weave.nozzles
 
   // A blocked nozzle is never given a drop.
   claim (result is not none) == @works(nozzle)
   claim every column: Int {
-    @prints(nozzle, column, stagger) == (result is some(share) and share.has(column))
+    @prints(nozzle, column, deal.stagger) == (result is some(share) and share.has(column))
   }
 
-  if not @works(nozzle) { return none }
-  period = @left(@weave.team_of_nozzle(nozzle))
-  Share { first: (period - @left(nozzle) + stagger) % period, period }
+  if @works(nozzle) { deal.share(@left(nozzle)) } else { none }
 }
 
 pub fn Roster.can_print(self, row: Size) -> Bool {

@@ -3,21 +3,25 @@ fn of_first_ink(numbers: [Int]) -> List<Nozzle> { numbers.map(number => Nozzle {
 // Six nozzles in two teams: the even ones and the odd ones.
 fn roster_without(blocked: [Int]) -> Roster { Roster(Weave(6, 1, 3), 0, of_first_ink(blocked)) }
 
+fn deal_among(period: Size) -> Deal { Deal { period, stagger: 0 } }
+
 test "a team's nozzles take the pixels in turn" {
   roster = roster_without([])
+  expect roster.left(0) == 3
   for turn, nozzle in [0, 2, 4] {
-    expect roster.share(nozzle, 0) == Share { first: turn, period: 3 }
+    expect roster.share(nozzle, deal_among(3)) == Share { first: turn, period: 3 }
   }
 
-  expect roster.share(4, 1) == Share { first: 0, period: 3 }
+  expect roster.share(4, Deal { period: 3, stagger: 1 }) == Share { first: 0, period: 3 }
 }
 
 test "a blocked nozzle's pixels go to its own team" {
   roster = roster_without([2])
-  expect roster.share(2, 0) is none
-  expect roster.share(0, 0) == Share { first: 0, period: 2 }
-  expect roster.share(4, 0) == Share { first: 1, period: 2 }
-  expect roster.share(3, 0) == Share { first: 1, period: 3 }
+  expect roster.left(0) == 2 and roster.left(1) == 3
+  expect roster.share(2, deal_among(2)) is none
+  expect roster.share(0, deal_among(2)) == Share { first: 0, period: 2 }
+  expect roster.share(4, deal_among(2)) == Share { first: 1, period: 2 }
+  expect roster.share(3, deal_among(3)) == Share { first: 1, period: 3 }
   expect roster.can_print_every_row()
 }
 
@@ -38,7 +42,8 @@ test "whichever nozzles are blocked, each pixel has one nozzle or its row can't 
           .filter(nozzle => weave.team_of_nozzle(nozzle) == weave.team_of_row(row))
         expect roster.can_print(row) == team.any(nozzle => not is_blocked[nozzle])
 
-        shares = team.filter_map(nozzle => roster.share(nozzle, row))
+        deal = Deal { period: roster.left(weave.team_of_row(row)), stagger: row }
+        shares = team.filter_map(nozzle => roster.share(nozzle, deal))
         for column in 0..8 {
           expect shares.count(share => column % share.period == share.first)
             == Int(roster.can_print(row))
