@@ -6,13 +6,17 @@ import ./line
 import ./outlet { Outlet, Output, Pass, SentPass, SentReport, Unprintable }
 import ./plan { Plan }
 import ./roster { Deal, Roster }
+import ./setup { Nozzle, are_on_head }
 import ./weave { Weave, furthest, moves_forward, moves_on }
 
 pub type Band {
   weave: Weave,
   rosters: List<Roster>,
+  // Room for the rosters of a new list, which only mean anything during a call.
+  drafts: List<Roster>,
   bytes_per_line: Size,
-  // A ring of as many rows as the head spans, with a line for each ink.
+  // A ring of as many rows as the head spans, with a line for each ink. A line's fired drops are
+  // only cleared when it's dealt again.
   ring: List<u8>,
   // How many nozzles each of those lines is dealt among.
   periods: List<u16>,
@@ -64,11 +68,25 @@ pub fn Band.new(weave: Weave, take rosters: List<Roster>, width: Size) -> Band {
   periods = List.filled(weave.span() * rosters.size, u16(0))
   pass_lines = List.filled(weave.nozzles * rosters.size * bytes_per_line, u8(0))
   plan: ProofOnly<Plan> = proof_only(Plan { weave, rosters, bytes_per_line, rows: [] })
-  Band { weave, rosters, bytes_per_line, ring, periods, pass_lines, outlet: Outlet(), plan }
+  Band {
+    weave,
+    rosters,
+    drafts: rosters,
+    bytes_per_line,
+    ring,
+    periods,
+    pass_lines,
+    outlet: Outlet(),
+    plan,
+  }
 }
 
 pub fn Band.can_print_every_row(self) -> Bool {
   @rosters.all(roster => roster.can_print_every_row())
+}
+
+pub fn Band.has_nozzles(self, nozzles: [Nozzle]) -> Bool {
+  are_on_head(nozzles, @rosters.size, @weave.nozzles)
 }
 
 // Takes the next row, and emits the pass that was waiting for it, if there is one.
@@ -124,6 +142,45 @@ pub fn Band.finish(edit self, emit: fn(Output)) {
 
     proof moves_on(@weave, @passes)
     @emit_pass(emit)
+  }
+}
+
+// Replaces the list of blocked nozzles, and reports the drops that no nozzle is left to fire.
+pub fn Band.change_blocked(edit self, blocked: [Nozzle], emit: fn(Output)) {
+  proved require @has_nozzles(blocked)
+
+  @draft(blocked)
+  for row in @oldest_row()..@rows {
+    for ink in 0..@rosters.size { @deal_again(row, ink, emit) }
+  }
+
+  swap(edit @rosters, edit @drafts)
+}
+
+fn Band.draft(edit self, blocked: [Nozzle]) {
+  for ink, edit roster in @drafts { roster.set_blocked(ink, blocked) }
+}
+
+// No later pass will be over a row before this one.
+fn Band.oldest_row(self) -> Size { max(0, @rows + 1 - @weave.span()) }
+
+// Deals a line's unfired drops among the draft's nozzles that have yet to pass over it.
+fn Band.deal_again(edit self, row: Size, ink: Size, emit: fn(Output)) {
+  next = @weave.next_nozzle(row, @rows)
+  (before, after) = (@rosters[ink].left(next), @drafts[ink].left(next))
+
+  // Turns are counted from the team's end, so as many nozzles can take them over as they are.
+  if after == before { return }
+
+  (deal, start) = (@deal(row, ink), @start_in_ring(row, ink))
+  @periods[@place(row, ink)] = after
+  edit waiting = @ring[start..start + @bytes_per_line]
+  line.keep_waiting(edit waiting, deal, before)
+  if after > 0 { return }
+
+  drops = line.count_drops(waiting)
+  if drops > 0 {
+    @outlet.report(Unprintable { row, ink, drops, line: waiting }, emit)
   }
 }
 

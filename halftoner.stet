@@ -18,6 +18,7 @@ import ./weave { Weave, moves_forward, passes_over_once }
 pub table Refusal | message: Str {
   finished        | "the banner is already finished"
   partial_row     | "the last row isn't complete"
+  blocked         | "a blocked nozzle isn't on the head"
 }
 
 // Says what's wrong, in a sentence.
@@ -72,8 +73,8 @@ export fn Job.new(settings: Settings) -> Job fails BadSettings {
   }
 }
 
-// Says whether a working nozzle of each ink passes over every row, so that no drop can be
-// unprintable. Ask before printing: if not, another overlap may get around the blocked nozzles.
+// Says whether, with the current list, a working nozzle of each ink passes over every row that's
+// still to arrive. Ask before printing: if not, another overlap may get around the blocked nozzles.
 export fn Job.can_print_every_row(self) -> Bool { @band.can_print_every_row() }
 
 // Takes the banner's next amounts: each ink of the first pixel, then each of the second, and so on,
@@ -117,6 +118,19 @@ export fn Job.push(edit self, amounts: [u16], emit: fn(Output)) fails Refusal {
     @picture = proof_only(@picture + @amounts)
     @filled = 0
   }
+}
+
+// Replaces the whole list of blocked nozzles, for every pass that hasn't been sent. A row's unfired
+// drops go to the working nozzles that have yet to pass over it. If there's none, they're reported
+// to `emit` now, in order of row and then ink. It sends no pass. `emit` mustn't use this job.
+export fn Job.change_blocked(edit self, blocked: [Nozzle], emit: fn(Output)) fails Refusal {
+  if @refusal_of(blocked) is some(refusal) { fail refusal }
+
+  @band.change_blocked(blocked, emit)
+}
+
+fn Job.refusal_of(self, blocked: [Nozzle]) -> Refusal? {
+  if @is_finished { :finished } else if not @band.has_nozzles(blocked) { :blocked } else { none }
 }
 
 // Ends the banner, and emits the passes that its last rows still need.

@@ -15,8 +15,9 @@ pub data Pass {
   lines: [u8],
 }
 
-// The drops of one ink in one row, which no working nozzle passes over. It's reported before any
-// pass over that row. `line` is packed as in a Pass, and is only lent until the callback returns.
+// The unfired drops of one ink in one row, when no working nozzle has yet to pass over it. They're
+// never fired or reported again. `line` is packed as in a Pass, and is only lent until the callback
+// returns.
 pub data Unprintable { row: Int, ink: Int, drops: Int, line: [u8] }
 
 pub type Output = pass(Pass) | unprintable(Unprintable)

@@ -1,6 +1,6 @@
 // A simulated printer for the tests. It knows nothing of the weave: it moves the paper by each
 // advance, and notes where each drop lands.
-import ./outlet { Output }
+import ./outlet { Output, Unprintable }
 import ./setup { Nozzle, Settings }
 
 // A row, a column and an ink.
@@ -12,10 +12,14 @@ pub data Paper {
   advances: List<Int> = [],
   printed: Map<Spot, Int> = Map(),
   reported: Map<Spot, Int> = Map(),
+  // The row, ink and count of each report, in order.
+  reports: List<(Int, Int, Int)> = [],
   // Each row and ink that a working nozzle has passed over.
   reached: Set<(Int, Int)> = Set(),
   // The pass that printed each drop.
   passes: Map<Spot, Int> = Map(),
+  // The nozzle that did.
+  nozzles: Map<Spot, Int> = Map(),
 }
 
 // The columns and sizes of a line's drops, including any in its spare bits.
@@ -28,14 +32,8 @@ fn drops_in(line: [u8]) -> List<(Int, Int)> {
 pub fn Paper.receive(edit self, settings: Settings, output: Output) {
   match output {
     :unprintable(loss) => {
-      drops = drops_in(loss.line)
-      expect loss.line.size == (settings.width + 3) / 4
-      expect loss.drops == drops.size and loss.drops > 0
       expect @advances.is_empty() or @position < loss.row
-      for (x, size) in drops {
-        expect not @reported.has((loss.row, x, loss.ink))
-        @reported[(loss.row, x, loss.ink)] = size
-      }
+      @give_up(settings, loss)
     }
     :pass(pass) => {
       expect if @advances.is_empty() { pass.advance == 0 } else { pass.advance >= 1 }
@@ -52,14 +50,34 @@ pub fn Paper.receive(edit self, settings: Settings, output: Output) {
   }
 }
 
+// A change of the blocked nozzles sends no pass, and may report a row that's begun.
+pub fn Paper.receive_from_change(edit self, settings: Settings, output: Output) {
+  :unprintable(loss) = output else panic("a change sent a pass")
+  @give_up(settings, loss)
+}
+
+fn Paper.give_up(edit self, settings: Settings, loss: Unprintable) {
+  drops = drops_in(loss.line)
+  expect loss.line.size == (settings.width + 3) / 4
+  expect loss.drops == drops.size and loss.drops > 0
+  for (x, size) in drops {
+    expect not @reported.has((loss.row, x, loss.ink)) and not @printed.has((loss.row, x, loss.ink))
+    @reported[(loss.row, x, loss.ink)] = size
+  }
+
+  @reports.push((loss.row, loss.ink, loss.drops))
+}
+
 fn Paper.fire(edit self, settings: Settings, nozzle: Nozzle, line: [u8]) {
   row = @position - nozzle.number * settings.pitch
   is_working = not settings.blocked.has(nozzle)
   if is_working { @reached.add((row, nozzle.ink)) }
   for (x, size) in drops_in(line) {
     expect is_working and not @printed.has((row, x, nozzle.ink))
+    expect not @reported.has((row, x, nozzle.ink))
     @printed[(row, x, nozzle.ink)] = size
     @passes[(row, x, nozzle.ink)] = @advances.size
+    @nozzles[(row, x, nozzle.ink)] = nozzle.number
   }
 }
 

@@ -12,6 +12,10 @@ const address_space = 1 << 47
 // One nozzle of one ink. Both count from 0, and nozzle 0 is the one that the paper reaches first.
 pub data Nozzle { ink: Int, number: Int }
 
+pub fn are_on_head(blocked: [Nozzle], inks: Int, nozzles: Int) -> Bool {
+  blocked.all(nozzle => 0 <= nozzle.ink < inks and 0 <= nozzle.number < nozzles)
+}
+
 // The numbers are plain, so that a bad one is an error for the caller and doesn't abort it.
 pub data Settings {
   // Pixels in a row.
@@ -55,9 +59,7 @@ pub fn Settings.problem(self) -> BadSettings? {
   if not 1 <= @nozzles <= weave.max_nozzles { return :nozzles }
   if not 1 <= @pitch <= weave.max_pitch { return :pitch }
   if not 1 <= @overlap <= @nozzles { return :overlap }
-  if not @blocked.all(nozzle => 0 <= nozzle.ink < @inks and 0 <= nozzle.number < @nozzles) {
-    return :blocked
-  }
+  if not are_on_head(@blocked, @inks, @nozzles) { return :blocked }
 
   span = Weave(@nozzles, @pitch, @overlap).span()
   if span * @inks * line.bytes_for(@width) > address_space { :too_large } else { none }

@@ -77,6 +77,13 @@ pub fn Weave.team_of_row(self, row: Size) -> Size {
   (@head_start(row % @pitch) - row / @pitch).floor_mod(@teams)
 }
 
+// The first nozzle of a row's team that has yet to pass over it, once `rows` rows have arrived and
+// their passes have been sent. It's beyond the head if there's none.
+pub fn Weave.next_nozzle(self, row: Size, rows: Size) -> Int {
+  reached = max(0, rows - row).ceil_div(@pitch)
+  reached + (@team_of_row(row) - reached).floor_mod(@teams)
+}
+
 // The cycle of `pitch` passes in which a row first comes under the head.
 pub fn Weave.first_cycle(self, row: Size) -> Size {
   (row / @pitch - @head_start(row % @pitch)).ceil_div(@teams)

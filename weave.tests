@@ -36,3 +36,23 @@ test "in every small head, each row is passed once by each nozzle of its team, a
     }
   }
 }
+
+test "a row's next nozzle is the first that a later pass puts over it" {
+  pitch = each(1..=4)
+  for nozzles in 1..=7 {
+    for overlap in 1..=nozzles {
+      weave = Weave(nozzles, pitch, overlap)
+      for pass in 0..30 {
+        for nozzle in 0..nozzles {
+          row = weave.row_under(pass, nozzle)
+          if row < 0 { continue }
+
+          // A pass is sent when the row under its nozzle 0 arrives.
+          newest = weave.row_under(pass, 0)
+          expect weave.next_nozzle(row, newest) == nozzle
+          expect weave.next_nozzle(row, newest + 1) == nozzle + weave.teams
+        }
+      }
+    }
+  }
+}
