@@ -9,6 +9,14 @@ import ./roster { Deal, Roster }
 import ./setup { Nozzle, are_on_head }
 import ./weave { Weave, furthest, moves_forward, moves_on }
 
+// What a new list of blocked nozzles would cost.
+pub data Cost {
+  // How many drops the change itself would report.
+  drops: Int,
+  // What the job would then say of the rows that are still to arrive.
+  can_print_every_row: Bool,
+}
+
 pub type Band {
   weave: Weave,
   rosters: List<Roster>,
@@ -81,8 +89,10 @@ pub fn Band.new(weave: Weave, take rosters: List<Roster>, width: Size) -> Band {
   }
 }
 
-pub fn Band.can_print_every_row(self) -> Bool {
-  @rosters.all(roster => roster.can_print_every_row())
+pub fn Band.can_print_every_row(self) -> Bool { can_print_every_row_with(@rosters) }
+
+fn can_print_every_row_with(rosters: [Roster]) -> Bool {
+  rosters.all(roster => roster.can_print_every_row())
 }
 
 pub fn Band.has_nozzles(self, nozzles: [Nozzle]) -> Bool {
@@ -155,6 +165,33 @@ pub fn Band.change_blocked(edit self, blocked: [Nozzle], emit: fn(Output)) {
   }
 
   swap(edit @rosters, edit @drafts)
+}
+
+// Counts the drops that `change_blocked` would report.
+pub fn Band.cost_of(edit self, blocked: [Nozzle]) -> Cost {
+  proved require @has_nozzles(blocked)
+
+  @draft(blocked)
+  var drops = 0
+  for row in @oldest_row()..@rows {
+    for ink in 0..@rosters.size { drops += @count_stranded(row, ink) }
+  }
+
+  Cost { drops, can_print_every_row: can_print_every_row_with(@drafts) }
+}
+
+// Counts a line's unfired drops, if the draft has no nozzle left for them.
+fn Band.count_stranded(edit self, row: Size, ink: Size) -> Int {
+  next = @weave.next_nozzle(row, @rows)
+  (before, after) = (@rosters[ink].left(next), @drafts[ink].left(next))
+  if before == 0 or after > 0 { return 0 }
+
+  // The room for a pass is free between passes.
+  (deal, start) = (@deal(row, ink), @start_in_ring(row, ink))
+  edit waiting = @pass_lines[..@bytes_per_line]
+  waiting.copy_from(@ring[start..start + @bytes_per_line])
+  line.keep_waiting(edit waiting, deal, before)
+  line.count_drops(waiting)
 }
 
 fn Band.draft(edit self, blocked: [Nozzle]) {

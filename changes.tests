@@ -1,4 +1,5 @@
 // Changes the blocked nozzles in the middle of a banner of ten solid rows of 8 pixels.
+import ./band { Cost }
 import ./drops { solid }
 import ./paper { Paper }
 import ./press { Press }
@@ -46,6 +47,7 @@ fn fired_by(paper: Paper, row: Int) -> List<Int> {
 test "a nozzle's later rows go to the rest of its team, even if it blocks inside a row" {
   var press = after_rows(5, head()), later = after_rows(5, head())
   expect press.paper.advances.size == 3
+  expect press.job.cost_of_change(nozzles([0])) == Cost { drops: 0, can_print_every_row: true }
   press.change(nozzles([0]))
   expect press.job.can_print_every_row()
   paper = finished(press, 40)
@@ -59,6 +61,7 @@ test "a nozzle's later rows go to the rest of its team, even if it blocks inside
 
 test "a change reports the drops that waited for a row's last nozzle" {
   var press = after_rows(5, head())
+  expect press.job.cost_of_change(nozzles([2])) == Cost { drops: 4, can_print_every_row: true }
   press.change(nozzles([2]))
   expect press.paper.reported.keys() == [(4, 1, 0), (4, 3, 0), (4, 5, 0), (4, 7, 0)]
   paper = finished(press, 40)
@@ -93,6 +96,8 @@ test "a row that was reported as it arrived stays empty when its nozzles come ba
 
 test "a change reports the rows that have arrived, and later ones are reported as they do" {
   var press = after_rows(6, head())
+  expect press.job.cost_of_change(nozzles([3, 1, 3]))
+    == Cost { drops: 12, can_print_every_row: false }
   press.change(nozzles([3, 1, 3]))
   expect press.paper.reports == [(3, 0, 4), (5, 0, 8)] and not press.job.can_print_every_row()
   press.push(solids(16))
@@ -120,12 +125,13 @@ test "a nozzle that has just come back takes over a begun row" {
   expect fired_by(paper, 4) == [3, 3, 0, 3, 3, 0, 3, 3] and paper.printed.size == 80
 }
 
-test "the same list again changes nothing" {
+test "asking, and giving the same list again, change nothing" {
   blocked = nozzles([1])
   settings = head(each(2, 4), blocked)
   var press = Press(settings)
   for _ in 0..80 {
     press.push([solid])
+    expect not press.job.cost_of_change(nozzles([0, 1, 2, 3])).can_print_every_row
     press.change(blocked)
   }
 
@@ -143,6 +149,7 @@ test "a list with a nozzle that isn't on the head is refused, and changes nothin
   (ink, number) = each((0, 4), (1, 0), (0, -1), (-1, 0))
   blocked = [Nozzle { ink: 0, number: 2 }, Nozzle { ink, number }]
   var press = after_rows(5, head())
+  expect press.job.cost_of_change(blocked) fails :blocked
   expect press.change(blocked) fails :blocked
   paper = finished(press, 40)
   expect paper == unchanged(head()) and paper.printed.size == 80
@@ -152,5 +159,6 @@ test "once the banner is finished, any list is refused for that reason" {
   blocked = each(nozzles([]), nozzles([4]))
   var press = after_rows(10, head())
   press.finish()
+  expect press.job.cost_of_change(blocked) fails :finished
   expect press.change(blocked) fails :finished
 }

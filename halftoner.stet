@@ -4,7 +4,7 @@ must only panic explicitly
 
 part promises, proofs/job, proofs/landing, proofs/wetness, proofs/chunks
 
-import ./band { Band }
+import ./band { Band, Cost }
 import ./dither { Dither, Run, is_safe, runs_safely }
 import ./drops { DropSize, Drops }
 import ./line
@@ -127,6 +127,14 @@ export fn Job.change_blocked(edit self, blocked: [Nozzle], emit: fn(Output)) fai
   if @refusal_of(blocked) is some(refusal) { fail refusal }
 
   @band.change_blocked(blocked, emit)
+}
+
+// Says what `change_blocked` would cost now, and is refused whenever that would be. It sends
+// nothing and changes no output, but works in the job's spare memory, so the job can't be const.
+export fn Job.cost_of_change(edit self, blocked: [Nozzle]) -> Cost fails Refusal {
+  if @refusal_of(blocked) is some(refusal) { fail refusal }
+
+  @band.cost_of(blocked)
 }
 
 fn Job.refusal_of(self, blocked: [Nozzle]) -> Refusal? {
