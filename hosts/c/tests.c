@@ -175,6 +175,55 @@ static void test_largest_settings(void) {
   EXPECT(compare(head(5, 1, 2000, 1, 2000), 2500) == 0);
 }
 
+// Gives a job a list, and expects it to report what it said that the list would cost.
+static void change(halftoner_Job *job, halftoner_Settings *settings, halftoner_NozzleSlice list, Tally *tally) {
+  Tally before = *tally;
+  halftoner_CostOrRefusal cost = halftoner_Job_cost_of_change(job, list);
+  EXPECT(cost.kind == halftoner_CostOrRefusal_ok);
+  EXPECT(halftoner_Job_change_blocked(job, list, receive, tally).kind == halftoner_NothingOrRefusal_ok);
+  EXPECT(tally->lost - before.lost == cost.ok.drops && tally->position == before.position);
+  EXPECT(halftoner_Job_can_print_every_row(job) == cost.ok.can_print_every_row);
+  settings->blocked = list;
+}
+
+// Blocks a few other nozzles after each seventh of the banner, and once blocks them all for a moment.
+static void compare_with_changes(halftoner_Settings settings, int64_t rows) {
+  Tally plan = print(&settings, rows, 300000), tally = {.settings = &settings, .rows = rows};
+  int64_t total = rows * settings.width * settings.inks, on_head = settings.inks * settings.nozzles;
+  uint16_t *amounts = malloc(total * sizeof *amounts);
+  halftoner_Nozzle *all = malloc(on_head * sizeof *all), few[5];
+  for (int64_t at = 0; at < total; at++) amounts[at] = amount_at(settings.inks, at);
+  for (int64_t at = 0; at < on_head; at++) all[at] = (halftoner_Nozzle){at % settings.inks, at / settings.inks};
+
+  halftoner_JobOrBadSettings made = halftoner_Job_new(&settings);
+  EXPECT(made.kind == halftoner_JobOrBadSettings_ok);
+  long allocations_at_start = allocations;
+  for (int64_t part = 0; part < 7; part++) {
+    halftoner_U16Slice chunk = {amounts + total * part / 7, total * (part + 1) / 7 - total * part / 7};
+    EXPECT(halftoner_Job_push(&made.ok, chunk, receive, &tally).kind == halftoner_NothingOrRefusal_ok);
+    if (part == 4) change(&made.ok, &settings, (halftoner_NozzleSlice){all, on_head}, &tally);
+    for (int at = 0; at < 5; at++) few[at] = all[mix(5 * part + at) % on_head];
+    change(&made.ok, &settings, (halftoner_NozzleSlice){few, on_head > 5 ? 5 : 1}, &tally);
+  }
+
+  EXPECT(halftoner_Job_finish(&made.ok, receive, &tally).kind == halftoner_NothingOrRefusal_ok);
+  EXPECT(allocations == allocations_at_start);
+  EXPECT(tally.lost > 0 && tally.printed + tally.lost == plan.printed && tally.hash == plan.hash);
+  EXPECT(tally.position == plan.position);
+  halftoner_CostOrRefusal late = halftoner_Job_cost_of_change(&made.ok, (halftoner_NozzleSlice){0});
+  EXPECT(late.kind == halftoner_CostOrRefusal_failed && late.failed == halftoner_Refusal_finished);
+  halftoner_drop_Job(&made.ok);
+  free(amounts), free(all);
+}
+
+static void test_changes(void) {
+  compare_with_changes(head(2001, 4, 360, 4, 4), 3000);
+  compare_with_changes(head(halftoner_max_width, 1, 2, 1, 2), 2);
+  compare_with_changes(head(5, halftoner_max_inks, halftoner_max_nozzles, 2, 3), 140000);
+  compare_with_changes(head(5, 1, 4, halftoner_max_pitch, 2), 270000);
+  compare_with_changes(head(5, 1, 2000, 1, 2000), 2500);
+}
+
 static void test_errors(void) {
   halftoner_Settings settings = {0};
   halftoner_JobOrBadSettings made = halftoner_Job_new(&settings);
@@ -201,5 +250,6 @@ int main(void) {
   test_real_heads();
   test_one_huge_chunk();
   test_largest_settings();
+  test_changes();
   test_errors();
 }
