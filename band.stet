@@ -1,13 +1,17 @@
 // Keeps the planned rows that are still under the head, and makes the passes from them.
-part proofs/band, proofs/reports
+part proofs/band, proofs/reports, proofs/change
 
 import ./drops { DropSize }
+import ./fate { Fate, Listing, are_in_order, fate_is_sound, next_moves_on, past_is_final }
 import ./line
 import ./outlet { Outlet, Output, Pass, SentPass, SentReport, Unprintable }
-import ./plan { Plan }
-import ./roster { Deal, Roster }
+import ./plan { Loss, Plan, loss_in }
+import ./roster { Crew, Deal, Roster, left_falls, turn_at }
 import ./setup { Nozzle, are_on_head }
-import ./weave { Weave, furthest, moves_forward, moves_on }
+import ./weave {
+  Weave, furthest, is_sent_with_its_row, is_still_to_come, moves_forward, moves_on,
+  passes_over_once,
+}
 
 // What a new list of blocked nozzles would cost.
 pub data Cost {
@@ -32,13 +36,14 @@ pub type Band {
   pub readonly rows: Size = 0,
   passes: Size = 0,
   pub readonly outlet: Outlet,
-  // Every row that has been added, for the claims.
+  // Every row and list that has been added, for the claims.
   pub readonly plan: ProofOnly<Plan>,
 }
   claim @plan.weave == @weave
-    and @plan.rosters == @rosters
+    and @plan.inks == @rosters.size
     and @plan.bytes_per_line == @bytes_per_line
   claim @bytes_per_line > 0 and every roster in @rosters { roster.weave == @weave }
+  claim @drafts.size == @rosters.size and every roster in @drafts { roster.weave == @weave }
   claim @ring.size == @weave.span() * @rosters.size * @bytes_per_line
   claim @periods.size == @weave.span() * @rosters.size
   claim @pass_lines.size == @weave.nozzles * @rosters.size * @bytes_per_line
@@ -47,7 +52,10 @@ pub type Band {
 pub spec fn Band.is_sound(self) -> Bool {
   @plan.rows.size == @rows
     and @outlet.passes.size == @passes
-    and are_in_ring(@plan, @ring, @rows - @weave.span(), @rows)
+    and are_in_order(@weave, @plan.lists)
+    and @plan.list().rows <= min(@rows, @weave.position(@passes))
+    and are_rosters_for(@weave, @rosters, @plan.list().blocked)
+    and are_in_ring(@plan, @ring, @periods, @rows - @weave.span(), @rows)
     and @plan.are_right_passes(@outlet.passes)
     and @plan.are_right_reports(@outlet.reports, @rows, 0)
     and @rows - 1 <= @weave.position(@passes) <= furthest
@@ -55,27 +63,38 @@ pub spec fn Band.is_sound(self) -> Bool {
 }
 
 // The passes so far are just those whose rows have all arrived.
-pub spec fn Band.is_open(self) -> Bool {
-  @rows <= @weave.position(@passes) and (@passes == 0 or @weave.position(@passes - 1) < @rows)
-}
+pub spec fn Band.is_open(self) -> Bool { @weave.has_sent(@passes, @rows) }
 
 // No later pass would be over any of the rows.
 pub spec fn Band.is_done(self) -> Bool {
   if @rows == 0 { @passes == 0 } else { @rows <= @weave.row_at(@passes, @weave.nozzles - 1) }
 }
 
-// There's a roster for each ink.
-pub fn Band.new(weave: Weave, take rosters: List<Roster>, width: Size) -> Band {
-  proved require every roster in rosters { roster.weave == weave }
-  proved require width > 0 and weave.span() * rosters.size * width.ceil_div(4) <= Size.max_items()
-  claim result.is_sound() and result.is_open()
-  claim result.plan == Plan { weave, rosters, bytes_per_line: width.ceil_div(4), rows: [] }
+// The list, as it would be given now.
+pub spec fn Band.listing(self, blocked: [Nozzle]) -> Listing {
+  Listing { blocked, rows: @rows, passes: @outlet.passes.size }
+}
 
+pub fn Band.new(weave: Weave, inks: Size, width: Size, blocked: [Nozzle]) -> Band {
+  proved require are_on_head(blocked, inks, weave.nozzles)
+  proved require width > 0 and weave.span() * inks * width.ceil_div(4) <= Size.max_items()
+  claim result.is_sound() and result.is_open()
+  claim result.plan == Plan {
+    weave,
+    inks,
+    bytes_per_line: width.ceil_div(4),
+    lists: [Listing { blocked, rows: 0, passes: 0 }],
+    rows: [],
+  }
+
+  rosters = List.filled_by(inks, ink => Roster(weave, ink, blocked))
   bytes_per_line = line.bytes_for(width)
-  ring = List.filled(weave.span() * rosters.size * bytes_per_line, u8(0))
-  periods = List.filled(weave.span() * rosters.size, u16(0))
-  pass_lines = List.filled(weave.nozzles * rosters.size * bytes_per_line, u8(0))
-  plan: ProofOnly<Plan> = proof_only(Plan { weave, rosters, bytes_per_line, rows: [] })
+  ring = List.filled(weave.span() * inks * bytes_per_line, u8(0))
+  periods = List.filled(weave.span() * inks, u16(0))
+  pass_lines = List.filled(weave.nozzles * inks * bytes_per_line, u8(0))
+  spec lists = [Listing { blocked, rows: 0, passes: 0 }]
+  plan: ProofOnly<Plan> = proof_only(Plan { weave, inks, bytes_per_line, lists, rows: [] })
+  proof nothing_to_report(plan)
   Band {
     weave,
     rosters,
@@ -89,7 +108,12 @@ pub fn Band.new(weave: Weave, take rosters: List<Roster>, width: Size) -> Band {
   }
 }
 
-pub fn Band.can_print_every_row(self) -> Bool { can_print_every_row_with(@rosters) }
+pub fn Band.can_print_every_row(self) -> Bool {
+  claim if @is_sound() { result == @plan.covers_every_row(@plan.list().blocked) }
+
+  proof rosters_cover(@plan, @rosters, @plan.list().blocked)
+  can_print_every_row_with(@rosters)
+}
 
 fn can_print_every_row_with(rosters: [Roster]) -> Bool {
   rosters.all(roster => roster.can_print_every_row())
@@ -107,29 +131,32 @@ pub fn Band.add_row(edit self, sizes: [DropSize], emit: fn(Output)) {
   claim @plan == (old @plan).with_row(sizes)
 
   row = @rows
-  proof adding_a_row(@plan, sizes, @ring, @outlet.passes)
+  proof adding_a_row(@plan, sizes, @ring, @periods, @outlet.passes)
   proof reports_stay_right(@plan, sizes, @outlet.reports)
   @plan = proof_only(@plan.with_row(sizes))
   for ink in 0..@rosters.size {
-    invariant are_in_ring(@plan, @ring, row + 1 - @weave.span(), row)
-    invariant every done in 0..ink { is_in_ring(@plan, @ring, row, done) }
+    invariant are_in_ring(@plan, @ring, @periods, row + 1 - @weave.span(), row)
+    invariant every done in 0..ink { is_in_ring(@plan, @ring, @periods, row, done) }
     invariant @outlet.passes == old @outlet.passes
     invariant @plan.are_right_reports(@outlet.reports, row, ink)
 
-    spec before = @ring
-    @periods[@place(row, ink)] = @rosters[ink].left(@weave.team_of_row(row))
+    spec (before, periods_before) = (@ring, @periods)
+    spec loss = Loss { list: @plan.lists.size - 1, row, ink }
+    period = @rosters[ink].left(@weave.team_of_row(row))
+    @periods[@place(row, ink)] = period
     start = @start_in_ring(row, ink)
     edit planned = @ring[start..start + @bytes_per_line]
     line.pack(sizes, ink, @rosters.size, edit planned)
-    proof storing_a_line(@plan, before, planned, @ring, row, ink)
-    proof if not @plan.is_lost(row, ink) { skipping_a_line(@plan, @outlet.reports, row, ink) }
+    proof dealing_a_new_line(@plan, planned, period, row, ink)
+    proof storing_a_line(@plan, before, periods_before, planned, @ring, @periods, row, ink)
+    proof if @plan.drops_in(loss) == 0 { skipping_a_line(@plan, @outlet.reports, row, ink) }
     if @rosters[ink].can_print(row) { continue }
 
     drops = line.count_drops(planned)
-    prove (drops > 0) == @plan.is_lost(row, ink)
+    proof counting_a_loss(@plan, planned, loss)
     if drops > 0 {
       spec earlier = @outlet.reports
-      @outlet.report(Unprintable { row, ink, drops, line: planned }, emit)
+      @outlet.report(Unprintable { row, ink, drops, line: planned }, proof_only(@plan.lists), emit)
       proof reporting_a_line(@plan, earlier, @outlet.reports[earlier.size])
     }
   }
@@ -157,68 +184,173 @@ pub fn Band.finish(edit self, emit: fn(Output)) {
 
 // Replaces the list of blocked nozzles, and reports the drops that no nozzle is left to fire.
 pub fn Band.change_blocked(edit self, blocked: [Nozzle], emit: fn(Output)) {
-  proved require @has_nozzles(blocked)
+  spec changed = (old @plan).with_list((old self).listing(blocked))
 
+  proved require @is_sound() and @is_open() and @has_nozzles(blocked)
+  claim @is_sound() and @is_open() and @plan == changed
+  claim @outlet.passes == old @outlet.passes
+  claim @outlet.drops_reported()
+    == (old @outlet).drops_reported() + changed.drops_lost_before(@rows)
+
+  list: ProofOnly<Listing> = proof_only(@listing(blocked))
   @draft(blocked)
-  for row in @oldest_row()..@rows {
-    for ink in 0..@rosters.size { @deal_again(row, ink, emit) }
+  oldest = @oldest_row()
+  proof adding_a_list(@plan, list, @outlet.passes, @outlet.reports, oldest)
+  for row in oldest..@rows {
+    invariant @is_drafted(list) and @plan == old @plan and @outlet.passes == old @outlet.passes
+    invariant are_dealt_again(@plan, list, @ring, @periods, row, 0)
+    invariant changed.are_right_reports(@outlet.reports, row, 0)
+    invariant @outlet.drops_reported()
+      == (old @outlet).drops_reported() + changed.drops_lost_before(row)
+
+    for ink in 0..@rosters.size {
+      invariant @is_drafted(list) and @plan == old @plan and @outlet.passes == old @outlet.passes
+      invariant are_dealt_again(@plan, list, @ring, @periods, row, ink)
+      invariant changed.are_right_reports(@outlet.reports, row, ink)
+      invariant @outlet.drops_reported()
+        == (old @outlet).drops_reported()
+          + changed.drops_lost_before(row)
+          + changed.drops_lost_in(row, ink)
+
+      spec (ring, periods) = (@ring, @periods)
+      @deal_again(row, ink, list, emit)
+      proof dealing_a_line_again(@plan, list, ring, periods, @ring, @periods, row, ink)
+    }
+
+    proof ending_a_row(changed, @outlet.reports, row)
   }
 
   swap(edit @rosters, edit @drafts)
+  @plan = proof_only(changed)
 }
 
 // Counts the drops that `change_blocked` would report.
 pub fn Band.cost_of(edit self, blocked: [Nozzle]) -> Cost {
-  proved require @has_nozzles(blocked)
+  spec changed = (old @plan).with_list((old self).listing(blocked))
 
+  proved require @is_sound() and @is_open() and @has_nozzles(blocked)
+  claim identical(self, Band { ..old self, drafts: @drafts, pass_lines: @pass_lines })
+  claim result.drops == changed.drops_lost_before(@rows)
+  claim result.can_print_every_row == changed.covers_every_row(blocked)
+
+  list: ProofOnly<Listing> = proof_only(@listing(blocked))
   @draft(blocked)
+  oldest = @oldest_row()
+  proof adding_a_list(@plan, list, @outlet.passes, @outlet.reports, oldest)
   var drops = 0
-  for row in @oldest_row()..@rows {
-    for ink in 0..@rosters.size { drops += @count_stranded(row, ink) }
+  for row in oldest..@rows {
+    invariant identical(self, Band { ..old self, drafts: @drafts, pass_lines: @pass_lines })
+    invariant @is_drafted(list) and drops == changed.drops_lost_before(row)
+    invariant 0 <= drops <= 4 * (row - oldest) * @rosters.size * @bytes_per_line
+
+    for ink in 0..@rosters.size {
+      invariant identical(self, Band { ..old self, drafts: @drafts, pass_lines: @pass_lines })
+      invariant @is_drafted(list)
+      invariant drops == changed.drops_lost_before(row) + changed.drops_lost_in(row, ink)
+      invariant 0 <= drops <= 4 * ((row - oldest) * @rosters.size + ink) * @bytes_per_line
+
+      proof cell_is_inside(row - oldest, ink, @weave.span(), @rosters.size, @bytes_per_line)
+      drops += @count_stranded(row, ink, list)
+    }
   }
 
+  proof rosters_cover(changed, @drafts, blocked)
   Cost { drops, can_print_every_row: can_print_every_row_with(@drafts) }
 }
 
-// Counts a line's unfired drops, if the draft has no nozzle left for them.
-fn Band.count_stranded(edit self, row: Size, ink: Size) -> Int {
-  next = @weave.next_nozzle(row, @rows)
-  (before, after) = (@rosters[ink].left(next), @drafts[ink].left(next))
-  if before == 0 or after > 0 { return 0 }
-
-  // The room for a pass is free between passes.
-  (deal, start) = (@deal(row, ink), @start_in_ring(row, ink))
-  edit waiting = @pass_lines[..@bytes_per_line]
-  waiting.copy_from(@ring[start..start + @bytes_per_line])
-  line.keep_waiting(edit waiting, deal, before)
-  line.count_drops(waiting)
-}
-
 fn Band.draft(edit self, blocked: [Nozzle]) {
-  for ink, edit roster in @drafts { roster.set_blocked(ink, blocked) }
+  proved require @has_nozzles(blocked)
+  claim identical(self, Band { ..old self, drafts: @drafts })
+  claim are_rosters_for(@weave, @drafts, blocked)
+
+  for ink in 0..@drafts.size {
+    invariant every roster in @drafts { roster.weave == @weave }
+    invariant every done in 0..ink {
+      @drafts[done].is_of(Crew { weave: @weave, ink: done, blocked })
+    }
+
+    @drafts[ink].set_blocked(ink, blocked)
+  }
 }
 
-// No later pass will be over a row before this one.
-fn Band.oldest_row(self) -> Size { max(0, @rows + 1 - @weave.span()) }
+// The first row that's still in the ring.
+fn Band.oldest_row(self) -> Size { max(0, @rows - @weave.span()) }
+
+// How many working nozzles have yet to pass over a line, by the current list and by the draft.
+fn Band.nozzles_left(self, row: Size, ink: Size, list: ProofOnly<Listing>) -> (u16, u16) {
+  spec lane = @plan.lane(row, ink)
+
+  proved require @is_drafted(list) and ink < @rosters.size
+  claim result.0 == lane.crew(@plan.list()).left(lane.next(list)) and result.1 == lane.left(list)
+
+  next = @weave.next_nozzle(row, @rows)
+  (@rosters[ink].left(next), @drafts[ink].left(next))
+}
 
 // Deals a line's unfired drops among the draft's nozzles that have yet to pass over it.
-fn Band.deal_again(edit self, row: Size, ink: Size, emit: fn(Output)) {
-  next = @weave.next_nozzle(row, @rows)
-  (before, after) = (@rosters[ink].left(next), @drafts[ink].left(next))
+fn Band.deal_again(edit self, row: Size, ink: Size, list: ProofOnly<Listing>, emit: fn(Output)) {
+  spec changed = (old @plan).with_list(list)
+  spec place = place_in_ring(old @plan, row, ink)
+  spec loss = Loss { list: old @plan.lists.size, row, ink }
+
+  proved require @is_drafted(list) and row < @rows and ink < @rosters.size
+  proved require is_in_ring(@plan, @ring, @periods, row, ink)
+  proved require changed.are_right_reports(@outlet.reports, row, ink)
+  claim identical(self, Band { ..old self, ring: @ring, periods: @periods, outlet: @outlet })
+  claim differ_only_in_line(@plan, old @ring, old @periods, @ring, @periods, row, ink)
+  claim is_in_ring(changed, @ring, @periods, row, ink)
+  claim changed.are_right_reports(@outlet.reports, row, ink + 1)
+  claim @outlet.passes == old @outlet.passes
+  claim @outlet.drops_reported() == (old @outlet).drops_reported() + changed.drops_in(loss)
+
+  (before, after) = @nozzles_left(row, ink, list)
+  (deal, start) = (@deal(row, ink), @start_in_ring(row, ink))
+  spec stored = line.nth(@ring, place, @bytes_per_line)
+  proof changing_a_line(@plan, list, stored, deal, row, ink)
+  proof if changed.drops_in(loss) == 0 { skipping_a_line(changed, @outlet.reports, row, ink) }
 
   // Turns are counted from the team's end, so as many nozzles can take them over as they are.
   if after == before { return }
 
-  (deal, start) = (@deal(row, ink), @start_in_ring(row, ink))
   @periods[@place(row, ink)] = after
   edit waiting = @ring[start..start + @bytes_per_line]
   line.keep_waiting(edit waiting, deal, before)
+  proof keeping_what_waits(@plan, list, stored, waiting, deal, row, ink)
+  prove line.nth(@ring, place, @bytes_per_line) == waiting
   if after > 0 { return }
 
   drops = line.count_drops(waiting)
+  proof counting_a_loss(changed, waiting, loss)
   if drops > 0 {
-    @outlet.report(Unprintable { row, ink, drops, line: waiting }, emit)
+    @outlet.report(Unprintable { row, ink, drops, line: waiting }, proof_only(changed.lists), emit)
+    proof reporting_a_line(changed, old @outlet.reports, @outlet.reports[old @outlet.reports.size])
   }
+}
+
+// Counts a line's unfired drops, if the draft has no nozzle left for them.
+fn Band.count_stranded(edit self, row: Size, ink: Size, list: ProofOnly<Listing>) -> Int {
+  spec changed = (old @plan).with_list(list)
+  spec loss = Loss { list: old @plan.lists.size, row, ink }
+
+  proved require @is_drafted(list) and row < @rows and ink < @rosters.size
+  proved require is_in_ring(@plan, @ring, @periods, row, ink)
+  claim identical(self, Band { ..old self, pass_lines: @pass_lines })
+  claim result == changed.drops_in(loss) and 0 <= result <= 4 * @bytes_per_line
+
+  (before, after) = @nozzles_left(row, ink, list)
+  (deal, start) = (@deal(row, ink), @start_in_ring(row, ink))
+  spec stored = line.nth(@ring, place_in_ring(@plan, row, ink), @bytes_per_line)
+  proof changing_a_line(@plan, list, stored, deal, row, ink)
+  if before == 0 or after > 0 { return 0 }
+
+  // The room for a pass is free between passes.
+  proof cell_is_inside(0, 0, @weave.nozzles, @rosters.size, @bytes_per_line)
+  edit waiting = @pass_lines[..@bytes_per_line]
+  waiting.copy_from(@ring[start..start + @bytes_per_line])
+  line.keep_waiting(edit waiting, deal, before)
+  proof keeping_what_waits(@plan, list, stored, waiting, deal, row, ink)
+  proof counting_a_loss(changed, waiting, loss)
+  line.count_drops(waiting)
 }
 
 fn Band.place(self, row: Size, ink: Size) -> Size {
@@ -280,17 +412,14 @@ fn Band.fill_line(edit self, ink: Size, nozzle: Size) -> Bool {
   row = @weave.row_under(@passes, nozzle)
   proof cell_is_inside(ink, nozzle, @rosters.size, @weave.nozzles, @bytes_per_line)
   to = (ink * @weave.nozzles + nozzle) * @bytes_per_line
+  proof if 0 <= row < @rows { passing_over(self, row, ink, nozzle) }
   if 0 <= row < @rows and @rosters[ink].share(nozzle, @deal(row, ink)) is some(share) {
     from = @start_in_ring(row, ink)
     planned = @ring[from..from + @bytes_per_line]
-    prove is_in_ring(@plan, @ring, row, ink) by {
-      mul_monotonic(nozzle, @weave.nozzles - 1, @weave.pitch)
-    }
-
     prove planned == line.nth(@ring, place_in_ring(@plan, row, ink), @bytes_per_line)
-    prove @plan.is_spelled_by(planned, row, ink)
     prove every column in 0..4 * @bytes_per_line {
-      @plan.is_turn_of(nozzle, row, ink, column) == share.has(column)
+      @plan.size_if(:fired_by(nozzle), row, ink, column)
+        == if share.has(column) { line.size_at(planned, column) } else { 0 }
     }
 
     fires = line.copy_share(planned, share, edit @pass_lines[to..to + @bytes_per_line])
@@ -299,7 +428,7 @@ fn Band.fill_line(edit self, ink: Size, nozzle: Size) -> Bool {
   }
 
   prove every column in 0..4 * @bytes_per_line {
-    not @plan.is_turn_of(nozzle, row, ink, column) or @plan.size(row, ink, column) == 0
+    @plan.size_if(:fired_by(nozzle), row, ink, column) == 0
   }
 
   @pass_lines[to..to + @bytes_per_line].fill(0)
@@ -311,7 +440,8 @@ fn Band.fill_line(edit self, ink: Size, nozzle: Size) -> Bool {
 // ink, so that a pass doesn't wet whole columns, or all the inks of one pixel.
 fn Band.deal(self, row: Size, ink: Size) -> Deal {
   proved require ink < @rosters.size
-  claim result.stagger == plan.stagger(@weave, row, ink)
+  claim result.stagger == @plan.lane(row, ink).stagger()
+  claim result.period == @periods[place_in_ring(@plan, row, ink)]
 
   stagger = @weave.first_cycle(row) + row / @weave.pitch + ink
   Deal { period: @periods[@place(row, ink)], stagger }

@@ -4,15 +4,16 @@ must only panic explicitly
 
 part promises, proofs/job, proofs/landing, proofs/wetness, proofs/chunks
 
-import ./band { Band, Cost }
+import ./band { Band, Cost, counting_a_loss }
 import ./dither { Dither, Run, is_safe, runs_safely }
 import ./drops { DropSize, Drops }
+import ./fate { Lane, Listing, fate_is_sound, neighbors_are_apart, past_is_final }
 import ./line
-import ./outlet { Output, SentPass }
-import ./plan { Plan, stagger }
-import ./roster { Roster, neighbors_are_apart, no_pixel_is_missed, no_pixel_is_shared }
+import ./outlet { Output, SentPass, SentReport }
+import ./plan { Loss, Plan, loss_in }
+import ./roster { Crew, is_listed, left_falls }
 import ./setup { BadSettings, Nozzle, Settings }
-import ./weave { Weave, moves_forward, passes_over_once }
+import ./weave { Weave, is_sent_with_its_row, is_still_to_come, moves_forward, passes_over_once }
 
 // A call that's refused changes nothing.
 pub table Refusal | message: Str {
@@ -49,11 +50,18 @@ pub type Job {
 // Every amount that has been pushed.
 spec fn Job.received(self) -> [u16] { @picture + @amounts[..@filled] }
 
+// Every list of blocked nozzles that it has been given, from the one in its settings on.
+spec fn Job.lists(self) -> [Listing] { @band.plan.lists }
+
 // Begins a banner. Load the paper with its first row under nozzle 0.
 export fn Job.new(settings: Settings) -> Job fails BadSettings {
   claim fails == (settings.problem() is not none)
   claim if succeeds {
     result.settings == settings and result.received() == [] and not result.is_finished
+  }
+
+  claim if succeeds {
+    result.lists() == [Listing { blocked: settings.blocked, rows: 0, passes: 0 }]
   }
 
   // No settings can stop the print program, unless it runs out of memory.
@@ -63,10 +71,9 @@ export fn Job.new(settings: Settings) -> Job fails BadSettings {
 
   (width, inks) = (settings.width, settings.inks)
   weave = Weave(settings.nozzles, settings.pitch, settings.overlap)
-  rosters = List.filled_by(inks, ink => Roster(weave, ink, settings.blocked))
   Job {
     dither: Dither(Drops(settings.drop_volumes, settings.ink_limit), width, inks),
-    band: Band(weave, rosters, width),
+    band: Band(weave, inks, width, settings.blocked),
     amounts: List.filled(width * inks, 0),
     sizes: List.filled(width * inks, 0),
     settings: proof_only(settings),
@@ -84,7 +91,7 @@ export fn Job.can_print_every_row(self) -> Bool { @band.can_print_every_row() }
 export fn Job.push(edit self, amounts: [u16], emit: fn(Output)) fails Refusal {
   claim fails == old @is_finished
   claim if fails { identical(self, old self) }
-  claim @settings == old @settings
+  claim @settings == old @settings and @lists() == (old self).lists()
   claim if succeeds {
     @received() == (old self).received() + amounts and not @is_finished
   }
@@ -93,7 +100,7 @@ export fn Job.push(edit self, amounts: [u16], emit: fn(Output)) fails Refusal {
 
   var at = 0
   while at < amounts.size {
-    invariant @band.is_sound() and @band.is_open()
+    invariant @band.is_sound() and @band.is_open() and @band.plan.lists == (old self).lists()
     invariant is_head_of(@settings, @band.plan) and is_dither_of(@settings, @dither)
     invariant @amounts.size == @settings.width * @settings.inks and @sizes.size == @amounts.size
     invariant @filled < @amounts.size and @picture.size == @band.rows * @amounts.size
@@ -124,6 +131,17 @@ export fn Job.push(edit self, amounts: [u16], emit: fn(Output)) fails Refusal {
 // drops go to the working nozzles that have yet to pass over it. If there's none, they're reported
 // to `emit` now, in order of row and then ink. It sends no pass. `emit` mustn't use this job.
 export fn Job.change_blocked(edit self, blocked: [Nozzle], emit: fn(Output)) fails Refusal {
+  spec rows = (old self).received().size / (old @settings.width * old @settings.inks)
+
+  claim fails == (old self).refuses(blocked)
+  claim if fails { identical(self, old self) }
+  claim @settings == old @settings and @received() == (old self).received()
+  claim @passes() == (old self).passes() and @is_finished == old @is_finished
+  claim if succeeds {
+    @lists() == (old self).lists() + [Listing { blocked, rows, passes: @passes().size }]
+  }
+
+  proof index_splits(@band.rows, @filled, @amounts.size)
   if @refusal_of(blocked) is some(refusal) { fail refusal }
 
   @band.change_blocked(blocked, emit)
@@ -132,9 +150,20 @@ export fn Job.change_blocked(edit self, blocked: [Nozzle], emit: fn(Output)) fai
 // Says what `change_blocked` would cost now, and is refused whenever that would be. It sends
 // nothing and changes no output, but works in the job's spare memory, so the job can't be const.
 export fn Job.cost_of_change(edit self, blocked: [Nozzle]) -> Cost fails Refusal {
+  claim fails == (old self).refuses(blocked)
+  claim if fails { identical(self, old self) }
+  claim identical(self, Job { ..old self, band: @band })
+  claim @band.plan == old @band.plan and identical(@band.outlet, old @band.outlet)
+
   if @refusal_of(blocked) is some(refusal) { fail refusal }
 
   @band.cost_of(blocked)
+}
+
+spec fn Job.refuses(self, blocked: [Nozzle]) -> Bool {
+  @is_finished or any nozzle in blocked {
+    not (0 <= nozzle.ink < @settings.inks and 0 <= nozzle.number < @settings.nozzles)
+  }
 }
 
 fn Job.refusal_of(self, blocked: [Nozzle]) -> Refusal? {
@@ -146,6 +175,7 @@ export fn Job.finish(edit self, emit: fn(Output)) fails Refusal {
   claim fails == old (@is_finished or @filled > 0)
   claim if fails { identical(self, old self) } else { @is_finished }
   claim @settings == old @settings and @received() == (old self).received()
+  claim @lists() == (old self).lists()
 
   if @is_finished { fail :finished }
   if @filled > 0 { fail :partial_row }

@@ -3,7 +3,7 @@
 part proofs/line
 
 import ./drops { DropSize }
-import ./roster { Deal, Share }
+import ./roster { Deal, Share, turns_repeat }
 
 pub fn bytes_for(width: Size) -> Size { width.ceil_div(4) }
 
@@ -144,18 +144,58 @@ fn fill_with_mask(share: Share, edit mask: [u8]) {
 // Clears the drops whose turn has passed, when only `left` of the deal's nozzles are still to come.
 pub fn keep_waiting(edit line: [u8], deal: Deal, left: Size) {
   proved require left <= deal.period
+  claim every column in 0..4 * line.size {
+    size_at(line, column)
+      == if deal.is_waiting(column, left) { size_at(old line, column) } else { 0 }
+  }
 
   // The turns repeat every `period` bytes.
-  period = max(1, deal.period)
+  period: Size = max(1, deal.period)
   for start in 0..min(period, line.size) {
+    invariant every other in 0..line.size {
+      if other % period < start {
+        keeps_waiting((old line)[other], line[other], deal, left, other)
+      } else {
+        line[other] == (old line)[other]
+      }
+    }
+
     mask = waiting_mask(deal, left, start)
-    for at in start..line.size by period { line[at] &= mask }
+    for at in start..line.size by period {
+      invariant at % period == start
+      invariant every other in 0..line.size {
+        if other % period < start or (other % period == start and other < at) {
+          keeps_waiting((old line)[other], line[other], deal, left, other)
+        } else {
+          line[other] == (old line)[other]
+        }
+      }
+
+      proof masking_keeps_waiting(line[at], mask, deal, left, at)
+      proof next_in_share(Share { first: start, period }, at)
+      line[at] &= mask
+    }
   }
 }
 
 fn waiting_mask(deal: Deal, left: Size, at: Size) -> u8 {
+  proved require left <= deal.period and at <= deal.period
+  claim keeps_waiting(0xFF, result, deal, left, at)
+
   var mask: u8 = 0
   for place in 0..4 {
+    invariant every other in 0..4 {
+      size_in(mask, other)
+        == if other < place and deal.is_waiting(4 * at + other, left) { 3 } else { 0 }
+    }
+
+    prove every other in 0..4 {
+      size_in(mask | (u8(0xC0) >> (2 * place)), other)
+        == if other == place { 3 } else { size_in(mask, other) }
+    } by {
+      opens_one_place(mask, place, other)
+    }
+
     if left > 0 and deal.turn_of(4 * at + place) <= left { mask |= u8(0xC0) >> (2 * place) }
   }
 

@@ -33,7 +33,7 @@ test "the drops that still wait are those of the shares that are left" {
   for width in [1, 3, 4, 5, 37, 301] {
     sizes = List.filled_by(width, column => DropSize(u8((column * column / 3) % 4)))
     for period in 0..=9 {
-      deal = Deal { period, stagger }
+      deal = Deal { period: u16(period), stagger }
       for left in 0..=period {
         firsts = List.filled_by(left, at => deal.share(at + 1).first)
         waiting = List.filled_by(width, x => {

@@ -1,5 +1,6 @@
 // What the print program is sent. Everything goes through an Outlet, which keeps a record of it for
 // the claims. That record is never built, so it takes no time or memory.
+import ./fate { Listing }
 
 // One sweep of the head. `lines` is only lent until the callback returns.
 pub data Pass {
@@ -37,6 +38,8 @@ pub spec data SentReport {
   line: List<u8>,
   // How many passes had been sent before it.
   passes: Int,
+  // Which list of blocked nozzles was the newest, counting from 0.
+  list: Int,
 }
 
 pub type Outlet {
@@ -45,6 +48,8 @@ pub type Outlet {
 }
 
 pub fn Outlet.new() -> Outlet { Outlet { passes: proof_only([]), reports: proof_only([]) } }
+
+pub spec fn Outlet.drops_reported(self) -> Int { @reports.sum(sent => sent.drops) }
 
 pub fn Outlet.send_pass(edit self, pass: Pass, emit: fn(Output)) {
   spec sent = SentPass {
@@ -59,13 +64,19 @@ pub fn Outlet.send_pass(edit self, pass: Pass, emit: fn(Output)) {
   @passes = proof_only(@passes + [sent])
 }
 
-pub fn Outlet.report(edit self, loss: Unprintable, emit: fn(Output)) {
+pub fn Outlet.report(
+  edit self,
+  loss: Unprintable,
+  lists: ProofOnly<List<Listing>>,
+  emit: fn(Output),
+) {
   spec sent = SentReport {
     row: loss.row,
     ink: loss.ink,
     drops: loss.drops,
     line: loss.line,
     passes: @passes.size,
+    list: lists.size - 1,
   }
 
   emit(:unprintable(loss))

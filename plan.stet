@@ -1,15 +1,18 @@
-// Says what a banner's outputs have to be, given its planned rows. Only claims use this.
+// Says what a banner's outputs have to be, given its planned rows and its lists of blocked nozzles.
+// Only claims use this.
 import ./drops { DropSize }
+import ./fate { Fate, Lane, Listing }
 import ./line
 import ./outlet { SentPass, SentReport }
-import ./roster { Roster }
+import ./roster { Crew }
+import ./setup { Nozzle }
 import ./weave { Weave }
 
-// There's a roster for each ink.
 pub spec data Plan {
   weave: Weave,
-  rosters: List<Roster>,
+  inks: Int,
   bytes_per_line: Int,
+  lists: List<Listing>,
   rows: List<List<DropSize>>,
 }
 
@@ -17,41 +20,48 @@ pub spec fn Plan.with_row(self, sizes: [DropSize]) -> Plan {
   Plan { ..self, rows: @rows + [sizes] }
 }
 
-// The size that's planned for a spot on the paper. There's none outside the banner.
-pub spec fn Plan.size(self, row: Int, ink: Int, column: Int) -> Int {
-  if 0 <= row < @rows.size { line.size_of_ink(@rows[row], ink, @rosters.size, column) } else { 0 }
+pub spec fn Plan.with_list(self, list: Listing) -> Plan { Plan { ..self, lists: @lists + [list] } }
+
+// The current list.
+pub spec fn Plan.list(self) -> Listing {
+  @lists.last() else Listing { blocked: [], rows: 0, passes: 0 }
 }
 
-// The line has just the drops that are planned for this row and ink.
-pub spec fn Plan.is_spelled_by(self, bytes: [u8], row: Int, ink: Int) -> Bool {
-  bytes.size == @bytes_per_line and every column in 0..4 * @bytes_per_line {
-    line.size_at(bytes, column) == @size(row, ink, column)
+pub spec fn Plan.lane(self, row: Size, ink: Int) -> Lane { Lane { weave: @weave, row, ink } }
+
+// With this list, each team of each ink has a working nozzle.
+pub spec fn Plan.covers_every_row(self, blocked: [Nozzle]) -> Bool {
+  every ink in 0..@inks {
+    every team in 0..@weave.teams { Crew { weave: @weave, ink, blocked }.left(team) > 0 }
   }
 }
 
-pub spec fn stagger(weave: Weave, row: Size, ink: Int) -> Int {
-  weave.first_cycle(row) + row / weave.pitch + ink
+// The size that's planned for a spot on the paper. There's none outside the banner.
+pub spec fn Plan.size(self, row: Int, ink: Int, column: Int) -> Int {
+  if 0 <= row < @rows.size { line.size_of_ink(@rows[row], ink, @inks, column) } else { 0 }
 }
 
-// It's this nozzle's turn at the column, if it's over the row.
-pub spec fn Plan.is_turn_of(self, nozzle: Int, row: Int, ink: Int, column: Int) -> Bool {
-  opaque
+// That size, if the drop has this fate, and otherwise 0.
+pub spec fn Plan.size_if(self, fate: Fate, row: Int, ink: Int, column: Int) -> Int {
+  if 0 <= row <= 1 << 56 and @lane(row, ink).fate(@lists, column) == fate {
+    @size(row, ink, column)
+  } else {
+    0
+  }
+}
 
-  0 <= ink < @rosters.size
-    and 0 <= nozzle < @rosters[ink].weave.nozzles
-    and 0 <= row <= 1 << 56
-    and @rosters[ink].prints(nozzle, column, stagger(@weave, row, ink))
+// The line has just the drops of this row and ink that have this fate.
+pub spec fn Plan.is_spelled_by(self, bytes: [u8], fate: Fate, row: Int, ink: Int) -> Bool {
+  bytes.size == @bytes_per_line and every column in 0..4 * @bytes_per_line {
+    line.size_at(bytes, column) == @size_if(fate, row, ink, column)
+  }
 }
 
 // The line has just the drops that this nozzle is to fire in this pass.
 pub spec fn Plan.is_due(self, bytes: [u8], pass: Int, ink: Int, nozzle: Int) -> Bool {
   opaque
 
-  row = @weave.row_at(pass, nozzle)
-  bytes.size == @bytes_per_line and every column in 0..4 * @bytes_per_line {
-    line.size_at(bytes, column)
-      == if @is_turn_of(nozzle, row, ink, column) { @size(row, ink, column) } else { 0 }
-  }
+  @is_spelled_by(bytes, :fired_by(nozzle), @weave.row_at(pass, nozzle), ink)
 }
 
 // The line of one nozzle, among those of a pass.
@@ -65,13 +75,13 @@ pub spec fn Plan.is_right_pass(self, sent: SentPass, pass: Int) -> Bool {
   sent.row == @weave.position(pass)
     and sent.advance == (if pass == 0 { 0 } else { sent.row - @weave.position(pass - 1) })
     and sent.bytes_per_line == @bytes_per_line
-    and sent.lines.size == @weave.nozzles * @rosters.size * @bytes_per_line
-    and (every ink in 0..@rosters.size {
+    and sent.lines.size == @weave.nozzles * @inks * @bytes_per_line
+    and (every ink in 0..@inks {
       every nozzle in 0..@weave.nozzles {
         @is_due(@line_in(sent.lines, ink, nozzle), pass, ink, nozzle)
       }
     })
-    and sent.is_blank == every ink in 0..@rosters.size {
+    and sent.is_blank == every ink in 0..@inks {
       every nozzle in 0..@weave.nozzles { line.is_blank(@line_in(sent.lines, ink, nozzle)) }
     }
 }
@@ -82,47 +92,64 @@ pub spec fn Plan.are_right_passes(self, passes: [SentPass]) -> Bool {
   every pass, sent in passes { @is_right_pass(sent, pass) }
 }
 
-// The row has drops of this ink, and no working nozzle to print them.
-pub spec fn Plan.is_lost(self, row: Int, ink: Int) -> Bool {
-  opaque
+// A line of the banner, under one of the lists. Reports come in the order of these.
+pub spec data Loss { list: Int, row: Int, ink: Int }
 
-  0 <= row <= 1 << 56
-    and 0 <= ink < @rosters.size
-    and not @rosters[ink].can_print(row)
-    and any column in 0..4 * @bytes_per_line { @size(row, ink, column) > 0 }
+pub spec fn Loss.comes_before(self, later: Loss) -> Bool {
+  @list < later.list
+    or (@list == later.list and (@row < later.row or (@row == later.row and @ink < later.ink)))
 }
 
-// It has the drops of a lost line, and came before any pass had reached that row.
+pub spec fn loss_in(sent: SentReport) -> Loss {
+  Loss { list: sent.list, row: sent.row, ink: sent.ink }
+}
+
+// How many of the line's drops are given up under that list.
+pub spec fn Plan.drops_in(self, loss: Loss) -> Int {
+  opaque
+
+  claim result >= 0
+
+  range_list(0, 4 * @bytes_per_line).count(column => {
+    @size_if(:given_up(loss.list), loss.row, loss.ink, column) > 0
+  })
+}
+
+pub spec fn Plan.drops_lost_in(self, row: Int, inks: Int) -> Int {
+  range_list(0, inks).sum(ink => @drops_in(Loss { list: @lists.size - 1, row, ink }))
+}
+
+// How many drops of the first rows are given up under the current list.
+pub spec fn Plan.drops_lost_before(self, rows: Int) -> Int {
+  range_list(0, rows).sum(row => @drops_lost_in(row, @inks))
+}
+
+// It has the drops that are given up, and came as soon as both its row and its list had.
 pub spec fn Plan.is_right_report(self, sent: SentReport) -> Bool {
   opaque
 
-  @is_lost(sent.row, sent.ink)
-    and @is_spelled_by(sent.line, sent.row, sent.ink)
+  0 <= sent.list < @lists.size
+    and 0 <= sent.row < @rows.size
+    and 0 <= sent.ink < @inks
+    and @is_spelled_by(sent.line, :given_up(sent.list), sent.row, sent.ink)
     and sent.drops == line.drops_before(sent.line, 4 * @bytes_per_line)
-    and (sent.passes == 0 or @weave.position(sent.passes - 1) < sent.row)
+    and sent.drops > 0
+    and @weave.has_sent(sent.passes, max(sent.row, @lists[sent.list].rows))
 }
 
-pub spec fn comes_before(row: Int, ink: Int, later_row: Int, later_ink: Int) -> Bool {
-  row < later_row or (row == later_row and ink < later_ink)
-}
-
-// There's one report for each line that's lost before this row and ink, in order, and no other.
+// There's one report for each loss before this row and ink of the current list, in order, and no
+// other.
 pub spec fn Plan.are_right_reports(self, reports: [SentReport], row: Int, ink: Int) -> Bool {
   opaque
 
-  (every sent in reports {
-    @is_right_report(sent) and comes_before(sent.row, sent.ink, row, ink)
-  })
+  end = Loss { list: @lists.size - 1, row, ink }
+  (every sent in reports { @is_right_report(sent) and loss_in(sent).comes_before(end) })
     and (every b in 0..reports.size {
-      every a in 0..b {
-        comes_before(reports[a].row, reports[a].ink, reports[b].row, reports[b].ink)
-      }
+      every a in 0..b { loss_in(reports[a]).comes_before(loss_in(reports[b])) }
     })
-    and every r in 0..row + 1 {
-      every i in 0..@rosters.size {
-        if comes_before(r, i, row, ink) and @is_lost(r, i) {
-          any sent in reports { sent.row == r and sent.ink == i }
-        }
+    and every loss: Loss {
+      if loss.comes_before(end) and @drops_in(loss) > 0 {
+        any sent in reports { loss_in(sent) == loss }
       }
     }
 }

@@ -1,5 +1,5 @@
-// What's proved of any job, after any calls, in terms of its settings, the amounts that it was
-// pushed and the outputs that it has sent. The reasons are in proofs/.
+// What's proved of any job, after any calls, in terms of its settings, the amounts and lists that
+// it was given and the outputs that it has sent. The reasons are in proofs/.
 part of halftoner
 
 spec fn Job.passes(self) -> [SentPass] { @band.outlet.passes }
@@ -17,12 +17,17 @@ spec fn Job.is_over(self, pass: Int, nozzle: Int, row: Int) -> Bool {
     and @paper_at(pass) - nozzle * @settings.pitch == row
 }
 
-spec fn Job.is_blocked(self, ink: Int, number: Int) -> Bool {
-  any blocked in @settings.blocked { blocked.ink == ink and blocked.number == number }
+// The list that governs a pass, which is the last that was given before it was sent.
+spec fn Job.list_in(self, pass: Int) -> Int {
+  @lists().find_last_where(list => list.passes <= pass) else 0
 }
 
-spec fn Job.blocked_before(self, ink: Int, end: Int) -> Int {
-  range_list(0, end).count(number => @is_blocked(ink, number))
+spec fn Job.is_blocked(self, list: Int, ink: Int, number: Int) -> Bool {
+  @lists().get(list) is some(given) and is_listed(given.blocked, ink, number)
+}
+
+spec fn Job.blocked_before(self, list: Int, ink: Int, end: Int) -> Int {
+  range_list(0, end).count(number => @is_blocked(list, ink, number))
 }
 
 // One ink of one pixel. It may be off the banner.
@@ -49,14 +54,15 @@ spec fn Job.reported(self, report: Int, spot: Spot) -> Int {
 // The size of the drop that the dither chose for the spot, or 0.
 spec fn Job.planned(self, spot: Spot) -> Int { @band.plan.size(spot.row, spot.ink, spot.column) }
 
-// Whatever is fired is a planned drop, on its own pixel, from a nozzle that works.
+// Whatever is fired is a planned drop, on its own pixel, from a nozzle that works in that pass.
 pub proof fn only_planned_drops_are_fired(job: Job, pass: Int, nozzle: Int, spot: Spot) {
   require job.fired(pass, nozzle, spot) != 0
   claim job.fired(pass, nozzle, spot) == job.planned(spot)
-  claim not job.is_blocked(spot.ink, nozzle)
+  claim not job.is_blocked(job.list_in(pass), spot.ink, nozzle)
 
   fires_in_turn(job, pass, nozzle, spot)
-  turn_needs_working_nozzle(job, nozzle, spot)
+  planned_is_inside(job, spot)
+  fired_under_its_list(job, pass, nozzle, spot)
 }
 
 pub proof fn no_drop_is_fired_twice(
@@ -72,7 +78,9 @@ pub proof fn no_drop_is_fired_twice(
 
   fires_in_turn(job, pass, nozzle, spot)
   fires_in_turn(job, other_pass, other_nozzle, spot)
-  turn_is_unique(job.band.plan, pass, nozzle, other_pass, other_nozzle, spot)
+  planned_is_inside(job, spot)
+  passes_over_once(job.band.plan.weave, pass, nozzle, spot.row)
+  passes_over_once(job.band.plan.weave, other_pass, other_nozzle, spot.row)
 }
 
 // By the end of the banner, each planned drop has been fired or reported.
@@ -85,32 +93,47 @@ pub proof fn no_drop_goes_missing(job: Job, spot: Spot) {
       job.reported(report, spot) == job.planned(spot)
     }
 
-  if job.band.plan.rosters[spot.ink].can_print(spot.row) {
-    printable_drop_is_fired(job, spot)
-  } else {
-    lost_drop_is_reported(job, spot)
+  planned_is_inside(job, spot)
+  lane = job.band.plan.lane(spot.row, spot.ink)
+  fate_is_sound(lane, job.lists(), spot.column)
+  match lane.fate(job.lists(), spot.column) {
+    :fired_by(nozzle) => {
+      team_passes_over(job, nozzle, spot.row)
+      fires_in_turn(job, lane.weave.pass_over(spot.row, nozzle), nozzle, spot)
+    }
+    :given_up(list) => lost_drop_is_reported(job, list, spot)
   }
 }
 
-// A drop is only given up when every nozzle that passes over its row is blocked, so it isn't fired
-// as well. It's a planned drop, and it's reported once, before any pass over that row.
+// A drop is only given up when every nozzle that has yet to pass over it is blocked. It's a planned
+// drop, it's reported once, and it's never fired, before or after.
 pub proof fn only_lost_drops_are_reported(job: Job, report: Int, spot: Spot) {
+  spec sent = job.band.outlet.reports[report]
+
   require job.reported(report, spot) != 0
+
   claim job.reported(report, spot) == job.planned(spot)
   claim every other in 0..job.band.outlet.reports.size {
     other == report or job.reported(other, spot) == 0
+  } by {
+    if job.reported(other, spot) != 0 { reported_is_given_up(job, other, spot) }
   }
 
   claim every pass in 0..job.passes().size {
+    every nozzle in 0..job.settings.nozzles { job.fired(pass, nozzle, spot) == 0 }
+  } by {
+    fires_in_turn(job, pass, nozzle, spot)
+  }
+
+  claim every pass in sent.passes..job.passes().size {
     every nozzle in 0..job.settings.nozzles {
-      if job.is_over(pass, nozzle, spot.row) {
-        job.is_blocked(spot.ink, nozzle) and job.band.outlet.reports[report].passes <= pass
-      }
+      if job.is_over(pass, nozzle, spot.row) { job.is_blocked(sent.list, spot.ink, nozzle) }
     }
   } by {
     lost_row_meets_blocked_nozzles(job, report, pass, nozzle)
   }
 
+  reported_is_given_up(job, report, spot)
   unfold job.band.plan.are_right_reports(job.band.outlet.reports, job.band.rows, 0)
 }
 
@@ -203,20 +226,50 @@ pub proof fn only_the_picture_decides_the_drops(one: Job, other: Job) {
   division_is_unique(one.received().size, row_size, other.band.rows, other.filled)
 }
 
-// However their chunks were cut, two jobs with the same settings and amounts have sent as many
-// passes, and fired each dot from the same nozzle in the same pass.
+// They have the same settings and amounts, and had the same lists after the same numbers of rows.
+spec fn had_the_same_calls(one: Job, other: Job) -> Bool {
+  one.settings == other.settings
+    and one.received() == other.received()
+    and one.is_finished == other.is_finished
+    and one.lists().size == other.lists().size
+    and every at, list in one.lists() {
+      list.blocked == other.lists()[at].blocked and list.rows == other.lists()[at].rows
+    }
+}
+
+// However their chunks were cut, two such jobs have sent as many passes, and fired each dot from
+// the same nozzle in the same pass.
 pub proof fn chunks_change_no_dot(one: Job, other: Job, pass: Int, nozzle: Int, spot: Spot) {
-  require one.settings == other.settings, one.received() == other.received()
-  require one.is_finished == other.is_finished
+  require had_the_same_calls(one, other)
   claim one.passes().size == other.passes().size
   claim one.is_over(pass, nozzle, spot.row) == other.is_over(pass, nozzle, spot.row)
   claim one.fired(pass, nozzle, spot) == other.fired(pass, nozzle, spot)
 
-  only_the_picture_decides_the_drops(one, other)
+  same_plan(one, other)
   no_more_passes(one, other)
   no_more_passes(other, one)
   fires_in_turn(one, pass, nozzle, spot)
   fires_in_turn(other, pass, nozzle, spot)
+}
+
+// They've also sent the same reports, in the same order and between the same passes.
+pub proof fn chunks_change_no_report(one: Job, other: Job, report: Int, spot: Spot) {
+  spec (ones, others) = (one.band.outlet.reports, other.band.outlet.reports)
+
+  require had_the_same_calls(one, other)
+
+  claim ones.size == others.size and one.reported(report, spot) == other.reported(report, spot)
+  claim if 0 <= report < ones.size { ones[report].passes == others[report].passes }
+
+  plan = one.band.plan
+  same_plan(one, other)
+  same_losses(plan, ones, others, max(ones.size, others.size))
+  if 0 <= report < ones.size {
+    report_is_right(one, report)
+    report_is_right(other, report)
+    rows = max(ones[report].row, plan.lists[ones[report].list].rows)
+    as_many_passes(plan.weave, ones[report].passes, others[report].passes, rows)
+  }
 }
 
 // A pass says truly where it is and how it's laid out. The paper moves forward before each but the
@@ -240,25 +293,42 @@ pub proof fn passes_tell_the_truth(job: Job, pass: Int, nozzle: Int, spot: Spot)
   }
 }
 
-// A report counts its drops truly. There's none from a job that says it can print every row, or for
-// an ink with fewer blocked nozzles than the overlap.
+// A report counts its drops truly. Where its row arrived after its list, it comes before any pass
+// over that row, and its ink has at least as many blocked nozzles as the overlap. While that list
+// lasts, the job doesn't say that it can print every row.
 pub proof fn reports_tell_the_truth(job: Job, report: Int) {
   spec sent = job.band.outlet.reports[report]
 
   require 0 <= report < job.band.outlet.reports.size
 
   claim sent.drops == line.drops_before(sent.line, 4 * sent.line.size)
-  claim not job.can_print_every_row()
-  claim job.blocked_before(sent.ink, job.settings.nozzles) >= job.settings.overlap
+  claim 0 <= sent.list < job.lists().size
+  claim if sent.row >= job.lists()[sent.list].rows {
+    job.blocked_before(sent.list, sent.ink, job.settings.nozzles) >= job.settings.overlap
+      and (sent.list < job.lists().size - 1 or not job.can_print_every_row())
+  }
 
-  unfold job.band.plan.are_right_reports(job.band.outlet.reports, job.band.rows, 0)
-  unfold job.band.plan.is_right_report(sent)
-  unfold job.band.plan.is_lost(sent.row, sent.ink)
-  lost_row_has_overlap_blocked(job, sent.row, sent.ink)
+  claim every pass in 0..min(sent.passes, job.passes().size) {
+    sent.row < job.lists()[sent.list].rows or job.paper_at(pass) < sent.row
+  } by {
+    advances_add_up(job, pass)
+    moves_forward(job.band.plan.weave, pass, sent.passes - 1)
+  }
+
+  report_is_right(job, report)
+  no_nozzle_was_left(job, report)
+  if sent.row >= job.lists()[sent.list].rows {
+    lost_row_has_overlap_blocked(job, sent.list, sent.row, sent.ink)
+    (plan, blocked) = (job.band.plan, job.lists()[sent.list].blocked)
+    team = plan.weave.team_of_row(sent.row)
+    prove 0 <= team < plan.weave.teams
+    prove Crew { weave: plan.weave, ink: sent.ink, blocked }.left(team) == 0
+    prove not plan.covers_every_row(blocked)
+  }
 }
 
-// While another working nozzle passes over a row, no pass wets two pixels of it that are side by
-// side with one ink.
+// No pass wets two pixels that are side by side with one ink, if its list left another working
+// nozzle to pass over their row.
 pub proof fn neighbors_have_time_to_dry(
   job: Job,
   pass: Int,
@@ -268,26 +338,39 @@ pub proof fn neighbors_have_time_to_dry(
   spot: Spot,
 ) {
   spec next = Spot { ..spot, column: spot.column + 1 }
+  spec list = job.list_in(pass)
 
   require job.fired(pass, nozzle, spot) != 0
-  require other != nozzle,
-    job.is_over(other_pass, other, spot.row),
-    not job.is_blocked(spot.ink, other)
+  require other != nozzle, job.is_over(other_pass, other, spot.row)
+  require other_pass >= job.lists()[list].passes, not job.is_blocked(list, spot.ink, other)
 
   claim every any_nozzle in 0..job.settings.nozzles { job.fired(pass, any_nozzle, next) == 0 }
 
-  plan = job.band.plan
   fires_in_turn(job, pass, nozzle, spot)
   fires_in_turn(job, pass, nozzle, next)
-  fires_in_turn(job, other_pass, other, spot)
-  passes_over_once(plan.weave, pass, nozzle, spot.row)
-  passes_over_once(plan.weave, other_pass, other, spot.row)
-  works_unless_blocked(job, spot.ink, other)
-  neighbors_are_apart(
-    plan.rosters[spot.ink],
-    nozzle,
-    other,
-    spot.column,
-    stagger(plan.weave, spot.row, spot.ink),
+  planned_is_inside(job, spot)
+  fired_under_its_list(job, pass, nozzle, spot)
+  if job.fired(pass, nozzle, next) != 0 {
+    (lane, given) = (job.band.plan.lane(spot.row, spot.ink), job.lists()[list])
+    fired_under_its_list(job, pass, nozzle, next)
+    neighbors_are_apart(lane, job.lists()[..list + 1], spot.column)
+    comes_after_list(job, list, other_pass, other, spot.row)
+    left_falls(lane.crew(given), lane.next(given), min(nozzle, other))
+    left_falls(lane.crew(given), min(nozzle, other), max(nozzle, other))
+  }
+}
+
+// Asks about a list, and then gives it. The change reports just as many drops as the answer said,
+// and the job then says what the answer did about printing every row.
+pub fn asking_tells_the_truth(edit job: Job, blocked: [Nozzle]) -> ProofOnly<Bool> fails Refusal {
+  claim if succeeds { result }
+
+  spec before = job.band.outlet.drops_reported()
+  cost = job.cost_of_change(blocked)
+  job.change_blocked(blocked, _ => {})
+  can_print_every_row = job.can_print_every_row()
+  proof_only(
+    job.band.outlet.drops_reported() == before + cost.drops
+      and can_print_every_row == cost.can_print_every_row
   )
 }

@@ -4,7 +4,7 @@
 // evenly over the rest. While two or more work, drops that are side by side land in different
 // passes, so the first has time to dry.
 import ./setup { Nozzle }
-import ./weave { Weave }
+import ./weave { Weave, floor_is_unique, next_in_team }
 
 // The pixels of a row whose columns leave `first` when they're divided by `period`.
 pub data Share { first: Size, period: Size } where first < period
@@ -16,16 +16,33 @@ pub type Stagger = Int where 0 <= it <= 1 << 58
 
 // How one line is shared among `period` working nozzles. Their turns count down to 1, so a nozzle's
 // turn is how many are left when it comes. `stagger` rotates the turns.
-pub data Deal { period: Size, stagger: Stagger }
+pub data Deal { period: u16, stagger: Stagger }
+
+pub spec fn turn_at(period: Int, stagger: Int, column: Int) -> Int {
+  opaque
+
+  claim if period > 0 { 1 <= result <= period } else { result == 0 }
+
+  if period > 0 { period - (column - stagger).floor_mod(period) } else { 0 }
+}
+
+// The column's turn is among the last `left`.
+pub spec fn Deal.is_waiting(self, column: Int, left: Int) -> Bool {
+  1 <= turn_at(@period, @stagger, column) <= left
+}
 
 pub fn Deal.turn_of(self, column: Size) -> Size {
   proved require @period > 0
+  claim result == turn_at(@period, @stagger, column)
 
   @period - (column - @stagger).floor_mod(@period)
 }
 
 pub fn Deal.share(self, turn: Size) -> Share {
   proved require 1 <= turn <= @period
+  claim every column: Size {
+    result.has(column) == (turn_at(@period, @stagger, column) == turn)
+  }
 
   Share { first: (@period - turn + @stagger) % @period, period: @period }
 }
@@ -38,9 +55,13 @@ pub type Roster {
 }
   claim @counts.size == @weave.nozzles
 
+pub spec fn Roster.is_of(self, crew: Crew) -> Bool {
+  @weave == crew.weave and every nozzle in 0..@counts.size { @counts[nozzle] == crew.left(nozzle) }
+}
+
 pub fn Roster.new(weave: Weave, ink: Size, blocked: [Nozzle]) -> Roster {
   proved require every nozzle in blocked { 0 <= nozzle.number < weave.nozzles }
-  claim result.weave == weave
+  claim result.is_of(Crew { weave, ink, blocked })
 
   var roster = Roster { weave, counts: List.filled(weave.nozzles, 0) }
   roster.set_blocked(ink, blocked)
@@ -49,21 +70,34 @@ pub fn Roster.new(weave: Weave, ink: Size, blocked: [Nozzle]) -> Roster {
 
 // Blocks just this ink's nozzles in the list, without allocating.
 pub fn Roster.set_blocked(edit self, ink: Size, blocked: [Nozzle]) {
+  spec crew = Crew { weave: old @weave, ink, blocked }
+
   proved require every nozzle in blocked { 0 <= nozzle.number < @weave.nozzles }
-  claim @weave == old @weave
+  claim @is_of(crew)
 
   @counts.fill(1)
-  for nozzle in blocked {
+  for done, nozzle in blocked {
+    invariant every number in 0..@counts.size {
+      @counts[number] == Int(not is_listed(blocked[..done], ink, number))
+    }
+
     if nozzle.ink == ink { @counts[nozzle.number] = 0 }
   }
 
   for nozzle in reverse @weave.teams..@weave.nozzles {
+    invariant every number in 0..@counts.size {
+      @counts[number]
+        == if number + @weave.teams >= nozzle { crew.left(number) } else { Int(crew.works(number)) }
+    }
+
     @counts[nozzle - @weave.teams] += @counts[nozzle]
   }
 }
 
 // How many working nozzles have yet to pass over a row, when this one is the next to.
-pub fn Roster.left(self, nozzle: Size) -> u16 {
+pub fn Roster.left(self, nozzle: Int) -> u16 {
+  proved require nozzle >= 0
+
   if nozzle < @weave.nozzles { @counts[nozzle] } else { 0 }
 }
 
@@ -75,59 +109,89 @@ pub fn Roster.works(self, nozzle: Size) -> Bool {
 
 // The pixels that a nozzle prints of its row, or none if it's blocked.
 pub fn Roster.share(self, nozzle: Size, deal: Deal) -> Share? {
-  proved require nozzle < @weave.nozzles
+  proved require nozzle < @weave.nozzles and @left(nozzle) <= deal.period
 
   // A blocked nozzle is never given a drop.
   claim (result is not none) == @works(nozzle)
-  claim every column: Int {
-    @prints(nozzle, column, deal.stagger) == (result is some(share) and share.has(column))
+  claim every column: Size {
+    (result is some(share) and share.has(column))
+      == (@works(nozzle) and turn_at(deal.period, deal.stagger, column) == @left(nozzle))
   }
 
   if @works(nozzle) { deal.share(@left(nozzle)) } else { none }
 }
 
-pub fn Roster.can_print(self, row: Size) -> Bool {
-  // A row is only given up when all of its team is blocked.
-  claim result == any nozzle in 0..@weave.nozzles {
-    @works(nozzle) and @weave.team_of_nozzle(nozzle) == @weave.team_of_row(row)
+pub fn Roster.can_print(self, row: Size) -> Bool { @left(@weave.team_of_row(row)) > 0 }
+
+pub fn Roster.can_print_every_row(self) -> Bool {
+  claim result == every team in 0..@weave.teams { @left(team) > 0 }
+
+  @counts[..@weave.teams].all(count => count > 0)
+}
+
+// What a roster stands for, in claims.
+pub spec data Crew { weave: Weave, ink: Int, blocked: List<Nozzle> }
+
+pub spec fn is_listed(blocked: [Nozzle], ink: Int, number: Int) -> Bool {
+  any nozzle in blocked { nozzle.ink == ink and nozzle.number == number }
+}
+
+pub spec fn Crew.works(self, nozzle: Int) -> Bool {
+  nozzle < @weave.nozzles and not is_listed(@blocked, @ink, nozzle)
+}
+
+// How many of a nozzle's team work from it on.
+pub spec fn Crew.left(self, nozzle: Int) -> Int {
+  decreases @weave.nozzles - nozzle
+  claim 0 <= result <= max(0, @weave.nozzles - nozzle)
+
+  if nozzle < @weave.nozzles { Int(@works(nozzle)) + @left(nozzle + @weave.teams) } else { 0 }
+}
+
+// The working nozzle that has this turn, among `next` and the rest of its team.
+pub spec fn Crew.nozzle_with(self, turn: Int, next: Int) -> Int {
+  decreases @weave.nozzles - next
+  claim result >= next
+  claim if 0 <= next and 1 <= turn <= @left(next) {
+    @weave.leads_to(next, result) and @works(result) and @left(result) == turn
   }
 
-  @left(@weave.team_of_row(row)) > 0
+  if next >= @weave.nozzles or @left(next + @weave.teams) < turn { return next }
+  @nozzle_with(turn, next + @weave.teams)
 }
 
-pub fn Roster.can_print_every_row(self) -> Bool { @counts[..@weave.teams].all(count => count > 0) }
+// Each working nozzle of a team has a lower turn than those before it.
+pub proof fn left_falls(crew: Crew, nozzle: Int, later: Int) {
+  require crew.weave.leads_to(nozzle, later)
+  decreases later - nozzle
+  claim crew.left(later) + Int(nozzle < later and crew.works(nozzle)) <= crew.left(nozzle)
+  claim if crew.works(later) { crew.left(later) > 0 }
 
-pub spec fn Roster.prints(self, nozzle: Size, column: Int, stagger: Int) -> Bool {
-  period = @left(nozzle % @weave.teams)
-  @works(nozzle) and (period - @left(nozzle) + stagger) % period == column % period
-}
-
-// No two nozzles of a team print the same pixel.
-pub proof fn no_pixel_is_shared(roster: Roster, a: Size, b: Size, column: Int, stagger: Int) {
-  require a < b < roster.weave.nozzles
-  require roster.weave.team_of_nozzle(a) == roster.weave.team_of_nozzle(b)
-  claim not (roster.prints(a, column, stagger) and roster.prints(b, column, stagger))
-}
-
-// In a row that can be printed, some nozzle of its team prints each pixel.
-pub proof fn no_pixel_is_missed(roster: Roster, row: Size, column: Int, stagger: Int) {
-  require roster.can_print(row), 0 <= column, 0 <= stagger
-  claim any nozzle in 0..roster.weave.nozzles {
-    roster.weave.team_of_nozzle(nozzle) == roster.weave.team_of_row(row)
-      and roster.prints(nozzle, column, stagger)
+  if nozzle < later {
+    next_in_team(crew.weave, nozzle, later)
+    left_falls(crew, nozzle + crew.weave.teams, later)
   }
 }
 
-// A nozzle only prints two pixels that are side by side if it's the last of its team that works.
-pub proof fn neighbors_are_apart(
-  roster: Roster,
-  nozzle: Size,
-  other: Size,
-  column: Int,
-  stagger: Int,
-) {
-  require nozzle < roster.weave.nozzles, other < roster.weave.nozzles, other != nozzle, 0 <= column
-  require roster.weave.team_of_nozzle(nozzle) == roster.weave.team_of_nozzle(other),
-    roster.works(other)
-  claim not (roster.prints(nozzle, column, stagger) and roster.prints(nozzle, column + 1, stagger))
+pub proof fn turns_differ(period: Int, stagger: Int, column: Int) {
+  require period > 1
+  claim turn_at(period, stagger, column) != turn_at(period, stagger, column + 1)
+}
+
+// The turns repeat every `period` bytes of a line.
+pub proof fn turns_repeat(period: Int, stagger: Int, column: Int) {
+  require period > 0, column >= 0
+  claim turn_at(period, stagger, column)
+    == turn_at(period, stagger, 4 * (column / 4 % period) + column % 4)
+
+  (cycles, first) = (4 * (column / 4 / period), 4 * (column / 4 % period) + column % 4)
+  prove column == first + cycles * period
+  cycles_change_no_turn(period, first - stagger, cycles)
+}
+
+proof fn cycles_change_no_turn(period: Int, at: Int, cycles: Int) {
+  require period > 0
+  claim (at + cycles * period).floor_mod(period) == at.floor_mod(period)
+
+  floor_is_unique(at + cycles * period, period, at.floor_div(period) + cycles, at.floor_mod(period))
 }

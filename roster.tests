@@ -3,7 +3,7 @@ fn of_first_ink(numbers: [Int]) -> List<Nozzle> { numbers.map(number => Nozzle {
 // Six nozzles in two teams: the even ones and the odd ones.
 fn roster_without(blocked: [Int]) -> Roster { Roster(Weave(6, 1, 3), 0, of_first_ink(blocked)) }
 
-fn deal_among(period: Size) -> Deal { Deal { period, stagger: 0 } }
+fn deal_among(period: u16) -> Deal { Deal { period, stagger: 0 } }
 
 test "a team's nozzles take the pixels in turn" {
   roster = roster_without([])

@@ -71,6 +71,19 @@ pub fn Weave.advance(self, pass: Size) -> Int {
   if pass == 0 { 0 } else { @row_under(pass, 0) - @row_under(pass - 1, 0) }
 }
 
+// Just this many passes have been sent once that many rows have arrived.
+pub spec fn Weave.has_sent(self, passes: Int, rows: Int) -> Bool {
+  0 <= passes and rows <= @position(passes) and (passes == 0 or @position(passes - 1) < rows)
+}
+
+// A team is counted on past the head's last nozzle.
+pub spec fn Weave.team_of(self, nozzle: Int) -> Int { nozzle % @teams }
+
+// They're in the same team, and the second isn't the earlier.
+pub spec fn Weave.leads_to(self, nozzle: Int, later: Int) -> Bool {
+  0 <= nozzle <= later and @team_of(nozzle) == @team_of(later)
+}
+
 pub fn Weave.team_of_nozzle(self, nozzle: Size) -> Size { nozzle % @teams }
 
 pub fn Weave.team_of_row(self, row: Size) -> Size {
@@ -80,6 +93,9 @@ pub fn Weave.team_of_row(self, row: Size) -> Size {
 // The first nozzle of a row's team that has yet to pass over it, once `rows` rows have arrived and
 // their passes have been sent. It's beyond the head if there's none.
 pub fn Weave.next_nozzle(self, row: Size, rows: Size) -> Int {
+  claim 0 <= result and @team_of(result) == @team_of_row(row)
+  claim if rows <= row { result == @team_of_row(row) }
+
   reached = max(0, rows - row).ceil_div(@pitch)
   reached + (@team_of_row(row) - reached).floor_mod(@teams)
 }
@@ -125,7 +141,24 @@ pub proof fn passes_over_once(weave: Weave, pass: Int, nozzle: Size, row: Size) 
   }
 }
 
-proof fn floor_is_unique(n: Int, divisor: Int, quotient: Int, remainder: Int) {
+pub proof fn next_in_team(weave: Weave, nozzle: Int, later: Int) {
+  require weave.leads_to(nozzle, later), nozzle < later
+  claim weave.leads_to(nozzle + weave.teams, later)
+}
+
+// A nozzle has yet to pass over a row if its pass needs a row that hasn't arrived.
+pub proof fn is_still_to_come(weave: Weave, row: Size, rows: Size, nozzle: Int) {
+  require 0 <= nozzle, weave.team_of(nozzle) == weave.team_of_row(row)
+  claim (nozzle >= weave.next_nozzle(row, rows)) == (row + nozzle * weave.pitch >= rows)
+
+  reached = max(0, rows - row).ceil_div(weave.pitch)
+  prove (nozzle >= reached) == (row + nozzle * weave.pitch >= rows)
+  if nozzle < weave.next_nozzle(row, rows) {
+    next_in_team(weave, nozzle, weave.next_nozzle(row, rows))
+  }
+}
+
+pub proof fn floor_is_unique(n: Int, divisor: Int, quotient: Int, remainder: Int) {
   require 0 <= remainder < divisor, n == quotient * divisor + remainder
   claim n.floor_mod(divisor) == remainder and (-n).ceil_div(divisor) == -quotient
 }
@@ -141,6 +174,18 @@ pub proof fn moves_forward(weave: Weave, earlier: Int, later: Int) {
   if earlier < later {
     moves_forward(weave, earlier, later - 1)
     moves_on(weave, later - 1)
+  }
+}
+
+// The passes that have been sent are just those whose rows have arrived.
+pub proof fn is_sent_with_its_row(weave: Weave, passes: Int, rows: Int, pass: Int) {
+  require weave.has_sent(passes, rows), 0 <= pass
+  claim (pass < passes) == (weave.position(pass) < rows)
+
+  if pass < passes {
+    moves_forward(weave, pass, passes - 1)
+  } else {
+    moves_forward(weave, passes, pass)
   }
 }
 

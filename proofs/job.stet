@@ -1,20 +1,13 @@
 // What ties a Job's parts to its settings.
 part of halftoner
 
-// The passes are planned for the head that the settings describe, with just its nozzles blocked.
+// The passes are planned for the head that the settings describe.
 spec fn is_head_of(settings: Settings, plan: Plan) -> Bool {
   plan.weave.nozzles == settings.nozzles
     and plan.weave.pitch == settings.pitch
     and plan.weave.teams == settings.nozzles / max(1, settings.overlap)
     and plan.bytes_per_line == settings.width.ceil_div(4)
-    and plan.rosters.size == settings.inks
-    and every ink, roster in plan.rosters {
-      roster.weave == plan.weave
-        and roster == Roster(plan.weave, ink, settings.blocked)
-        and every number in 0..settings.nozzles {
-          roster.works(number) == not settings.blocked.has(Nozzle { ink, number })
-        }
-    }
+    and plan.inks == settings.inks
 }
 
 spec fn is_dither_of(settings: Settings, dither: Dither) -> Bool {

@@ -30,8 +30,8 @@ proof fn fires_in_turn(job: Job, pass: Int, nozzle: Int, spot: Spot) {
 
   claim job.is_over(pass, nozzle, spot.row) == is_over
   claim job.fired(pass, nozzle, spot)
-    == if is_over and plan.is_turn_of(nozzle, spot.row, spot.ink, spot.column) {
-      job.planned(spot)
+    == if is_over {
+      plan.size_if(:fired_by(nozzle), spot.row, spot.ink, spot.column)
     } else {
       0
     }
@@ -46,44 +46,44 @@ proof fn fires_in_turn(job: Job, pass: Int, nozzle: Int, spot: Spot) {
   }
 }
 
-proof fn works_unless_blocked(job: Job, ink: Int, nozzle: Int) {
-  require 0 <= ink < job.settings.inks, 0 <= nozzle < job.settings.nozzles
-  claim job.band.plan.rosters[ink].works(nozzle) == not job.is_blocked(ink, nozzle)
+// A nozzle that passes over a row in a pass after a list had yet to when that list was given.
+proof fn comes_after_list(job: Job, list: Int, pass: Int, nozzle: Int, row: Size) {
+  spec (weave, given) = (job.band.plan.weave, job.lists()[list])
+
+  require 0 <= list < job.lists().size, job.is_over(pass, nozzle, row)
+
+  claim weave.team_of(nozzle) == weave.team_of_row(row)
+  claim (nozzle >= weave.next_nozzle(row, given.rows)) == (pass >= given.passes)
+
+  advances_add_up(job, pass)
+  passes_over_once(weave, pass, nozzle, row)
+  is_sent_with_its_row(weave, given.passes, given.rows, pass)
+  is_still_to_come(weave, row, given.rows, nozzle)
 }
 
-proof fn turn_needs_working_nozzle(job: Job, nozzle: Int, spot: Spot) {
-  require job.band.plan.is_turn_of(nozzle, spot.row, spot.ink, spot.column)
-  claim not job.is_blocked(spot.ink, nozzle)
+// A drop's fate was already settled by the list that governs its pass.
+proof fn fired_under_its_list(job: Job, pass: Int, nozzle: Int, spot: Spot) {
+  spec (lane, list) = (job.band.plan.lane(spot.row, spot.ink), job.list_in(pass))
 
-  // Only a nozzle that works has a turn.
-  works_unless_blocked(job, spot.ink, nozzle)
-}
+  require 0 <= spot.row < job.band.rows, job.is_over(pass, nozzle, spot.row)
+  require lane.fate(job.lists(), spot.column) == :fired_by(nozzle)
 
-proof fn turn_is_unique(
-  plan: Plan,
-  pass: Int,
-  nozzle: Int,
-  other_pass: Int,
-  other_nozzle: Int,
-  spot: Spot,
-) {
-  require every roster in plan.rosters { roster.weave == plan.weave }
-  require 0 <= pass, plan.weave.row_at(pass, nozzle) == spot.row
-  require 0 <= other_pass, plan.weave.row_at(other_pass, other_nozzle) == spot.row
-  require plan.is_turn_of(nozzle, spot.row, spot.ink, spot.column)
-  require plan.is_turn_of(other_nozzle, spot.row, spot.ink, spot.column)
-  claim pass == other_pass and nozzle == other_nozzle
+  claim 0 <= list < job.lists().size
+  claim lane.fate(job.lists()[..list + 1], spot.column) == :fired_by(nozzle)
+  claim lane.weave.leads_to(lane.next(job.lists()[list]), nozzle)
+  claim lane.crew(job.lists()[list]).works(nozzle)
 
-  passes_over_once(plan.weave, pass, nozzle, spot.row)
-  passes_over_once(plan.weave, other_pass, other_nozzle, spot.row)
-  (roster, shift) = (plan.rosters[spot.ink], stagger(plan.weave, spot.row, spot.ink))
-  if nozzle < other_nozzle {
-    no_pixel_is_shared(roster, nozzle, other_nozzle, spot.column, shift)
+  comes_after_list(job, 0, pass, nozzle, spot.row)
+  moves_forward(lane.weave, 0, pass)
+  is_sent_with_its_row(lane.weave, job.lists()[0].passes, 0, pass)
+  prove job.lists()[0].passes <= pass
+  comes_after_list(job, list, pass, nozzle, spot.row)
+  if list + 1 < job.lists().size {
+    comes_after_list(job, list + 1, pass, nozzle, spot.row)
+    past_is_final(lane, job.lists(), list + 1, spot.column)
   }
 
-  if other_nozzle < nozzle {
-    no_pixel_is_shared(roster, other_nozzle, nozzle, spot.column, shift)
-  }
+  fate_is_sound(lane, job.lists()[..list + 1], spot.column)
 }
 
 // By the end, each nozzle of a row's team has passed over it.
@@ -104,99 +104,134 @@ proof fn team_passes_over(job: Job, nozzle: Size, row: Size) {
   }
 }
 
-proof fn printable_drop_is_fired(job: Job, spot: Spot) {
-  spec plan = job.band.plan
+proof fn report_is_right(job: Job, report: Int) {
+  spec (plan, sent) = (job.band.plan, job.band.outlet.reports[report])
 
-  require job.is_finished,
-    job.planned(spot) != 0,
-    0 <= spot.row < job.band.rows,
-    0 <= spot.ink < plan.rosters.size
-  require plan.rosters[spot.ink].can_print(spot.row)
+  require 0 <= report < job.band.outlet.reports.size
 
-  claim any pass in 0..job.passes().size {
-    any nozzle in 0..job.settings.nozzles { job.fired(pass, nozzle, spot) == job.planned(spot) }
-  }
+  claim 0 <= sent.list < plan.lists.size
+    and 0 <= sent.row < job.band.rows
+    and 0 <= sent.ink < plan.inks
+  claim plan.is_spelled_by(sent.line, :given_up(sent.list), sent.row, sent.ink)
+  claim sent.drops == line.drops_before(sent.line, 4 * plan.bytes_per_line) and sent.drops > 0
+  claim plan.weave.has_sent(sent.passes, max(sent.row, plan.lists[sent.list].rows))
 
-  (weave, roster) = (plan.weave, plan.rosters[spot.ink])
-  shift = stagger(weave, spot.row, spot.ink)
-  no_pixel_is_missed(roster, spot.row, spot.column, shift)
-  prove every nozzle in 0..weave.nozzles {
-    if weave.team_of_nozzle(nozzle) == weave.team_of_row(spot.row)
-        and roster.prints(nozzle, spot.column, shift) {
-      0 <= weave.pass_over(spot.row, nozzle) < job.passes().size
-        and job.fired(weave.pass_over(spot.row, nozzle), nozzle, spot) == job.planned(spot)
-    }
-  } by {
-    team_passes_over(job, nozzle, spot.row)
-    fires_in_turn(job, weave.pass_over(spot.row, nozzle), nozzle, spot)
-  }
+  unfold plan.are_right_reports(job.band.outlet.reports, job.band.rows, 0)
+  unfold plan.is_right_report(sent)
 }
 
-proof fn lost_drop_is_reported(job: Job, spot: Spot) {
+proof fn reported_is_given_up(job: Job, report: Int, spot: Spot) {
+  spec (plan, sent) = (job.band.plan, job.band.outlet.reports[report])
+
+  require job.reported(report, spot) != 0
+
+  claim 0 <= spot.row < job.band.rows and job.reported(report, spot) == job.planned(spot)
+  claim plan.lane(spot.row, spot.ink).fate(plan.lists, spot.column) == :given_up(sent.list)
+
+  report_is_right(job, report)
+}
+
+proof fn one_drop_is_a_loss(plan: Plan, loss: Loss, column: Int) {
+  require 0 <= column < 4 * plan.bytes_per_line
+  require plan.size_if(:given_up(loss.list), loss.row, loss.ink, column) > 0
+  claim plan.drops_in(loss) > 0
+
+  unfold plan.drops_in(loss)
+  prove range_list(0, 4 * plan.bytes_per_line)[column] == column
+}
+
+proof fn lost_drop_is_reported(job: Job, list: Int, spot: Spot) {
   spec (plan, reports) = (job.band.plan, job.band.outlet.reports)
 
-  require job.planned(spot) != 0, 0 <= spot.row < job.band.rows, 0 <= spot.ink < plan.rosters.size
-  require not plan.rosters[spot.ink].can_print(spot.row)
+  require job.planned(spot) != 0, 0 <= spot.row < job.band.rows, list < plan.lists.size
+  require plan.lane(spot.row, spot.ink).fate(plan.lists, spot.column) == :given_up(list)
 
   claim any report in 0..reports.size { job.reported(report, spot) == job.planned(spot) }
 
   planned_is_inside(job, spot)
-  prove plan.is_lost(spot.row, spot.ink)
+  loss = Loss { list, row: spot.row, ink: spot.ink }
+  prove plan.size_if(:given_up(list), spot.row, spot.ink, spot.column) > 0
+  prove plan.drops_in(loss) > 0 by { one_drop_is_a_loss(plan, loss, spot.column) }
   unfold plan.are_right_reports(reports, job.band.rows, 0)
   prove every report, sent in reports {
-    if sent.row == spot.row and sent.ink == spot.ink {
-      job.reported(report, spot) == job.planned(spot)
-    }
+    if loss_in(sent) == loss { job.reported(report, spot) == job.planned(spot) }
+  } by {
+    report_is_right(job, report)
+  }
+}
+
+proof fn no_nozzle_was_left(job: Job, report: Int) {
+  spec (plan, sent) = (job.band.plan, job.band.outlet.reports[report])
+
+  require 0 <= report < job.band.outlet.reports.size
+
+  claim 0 <= sent.list < plan.lists.size and 0 <= sent.row < job.band.rows
+  claim plan.lane(sent.row, sent.ink).left(plan.lists[sent.list]) == 0
+
+  report_is_right(job, report)
+  if range_list(0, 4 * plan.bytes_per_line).first_where(at => line.size_at(sent.line, at) > 0)
+      is some(column) {
+    fate_is_sound(plan.lane(sent.row, sent.ink), plan.lists, column)
   }
 }
 
 proof fn lost_row_meets_blocked_nozzles(job: Job, report: Int, pass: Int, nozzle: Int) {
-  spec (plan, reports) = (job.band.plan, job.band.outlet.reports)
+  spec (plan, sent) = (job.band.plan, job.band.outlet.reports[report])
 
-  require 0 <= report < reports.size, job.is_over(pass, nozzle, reports[report].row)
+  require 0 <= report < job.band.outlet.reports.size
+  require job.is_over(pass, nozzle, sent.row), sent.passes <= pass
 
-  claim job.is_blocked(reports[report].ink, nozzle) and reports[report].passes <= pass
+  claim job.is_blocked(sent.list, sent.ink, nozzle)
 
-  sent = reports[report]
-  unfold plan.are_right_reports(reports, job.band.rows, 0)
-  unfold plan.is_right_report(sent)
-  unfold plan.is_lost(sent.row, sent.ink)
-  advances_add_up(job, pass)
-  passes_over_once(plan.weave, pass, nozzle, sent.row)
-  works_unless_blocked(job, sent.ink, nozzle)
-  if pass < sent.passes { moves_forward(plan.weave, pass, sent.passes - 1) }
+  report_is_right(job, report)
+  no_nozzle_was_left(job, report)
+  (lane, given) = (plan.lane(sent.row, sent.ink), plan.lists[sent.list])
+  is_sent_with_its_row(plan.weave, sent.passes, max(sent.row, given.rows), pass)
+  is_sent_with_its_row(plan.weave, given.passes, given.rows, pass)
+  comes_after_list(job, sent.list, pass, nozzle, sent.row)
+  left_falls(lane.crew(given), lane.next(given), nozzle)
 }
 
-proof fn lost_row_has_overlap_blocked(job: Job, row: Size, ink: Int) {
+proof fn lost_row_has_overlap_blocked(job: Job, list: Int, row: Size, ink: Int) {
   spec weave = job.band.plan.weave
+  spec crew = job.band.plan.lane(row, ink).crew(job.lists()[list])
 
-  require 0 <= ink < job.settings.inks, not job.band.plan.rosters[ink].can_print(row)
+  require 0 <= list < job.lists().size, crew.left(weave.team_of_row(row)) == 0
 
-  claim job.blocked_before(ink, weave.nozzles) >= job.settings.overlap
+  claim job.blocked_before(list, ink, weave.nozzles) >= job.settings.overlap
 
+  team = weave.team_of_row(row)
   prove every nozzle in 0..weave.nozzles {
-    if nozzle % weave.teams == weave.team_of_row(row) { job.is_blocked(ink, nozzle) }
+    if nozzle % weave.teams == team { job.is_blocked(list, ink, nozzle) }
   } by {
-    works_unless_blocked(job, ink, nozzle)
+    left_falls(crew, team, nozzle)
   }
 
-  counts_a_team(job, ink, weave.team_of_row(row), weave.teams, job.settings.overlap, weave.nozzles)
+  counts_a_team(job, list, ink, team, weave.teams, job.settings.overlap, weave.nozzles)
 }
 
-proof fn counts_a_team(job: Job, ink: Int, team: Int, teams: Int, members: Int, end: Int) {
+proof fn counts_a_team(
+  job: Job,
+  list: Int,
+  ink: Int,
+  team: Int,
+  teams: Int,
+  members: Int,
+  end: Int,
+) {
   require 0 <= team < teams, 0 <= members, members * teams <= end
   require every nozzle in 0..end {
-    if nozzle % teams == team { job.is_blocked(ink, nozzle) }
+    if nozzle % teams == team { job.is_blocked(list, ink, nozzle) }
   }
 
   decreases members
-  claim job.blocked_before(ink, end) >= members
+  claim job.blocked_before(list, ink, end) >= members
 
   if members > 0 {
     start = (members - 1) * teams
     index_splits(members - 1, team, teams)
-    counts_a_team(job, ink, team, teams, members - 1, start)
-    prove job.is_blocked(ink, start + team)
-    prove job.blocked_before(ink, start + team + 1) > job.blocked_before(ink, start)
+    counts_a_team(job, list, ink, team, teams, members - 1, start)
+    prove job.is_blocked(list, ink, start + team)
+    prove job.blocked_before(list, ink, start + team + 1) > job.blocked_before(list, ink, start)
   }
 }

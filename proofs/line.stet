@@ -35,6 +35,27 @@ proof fn share_repeats(share: Share, column: Int, bytes: Int) {
   claim share.has(column) == share.has(column - 4 * bytes)
 }
 
+// The byte at this place in a line has kept just its drops that are waiting.
+spec fn keeps_waiting(before: u8, after: u8, deal: Deal, left: Int, at: Int) -> Bool {
+  every place in 0..4 {
+    size_in(after, place)
+      == if deal.is_waiting(4 * at + place, left) { size_in(before, place) } else { 0 }
+  }
+}
+
+proof fn masking_keeps_waiting(byte: u8, mask: u8, deal: Deal, left: Int, at: Int) {
+  require 0 <= at, keeps_waiting(0xFF, mask, deal, left, at % max(1, deal.period))
+  claim keeps_waiting(byte, byte & mask, deal, left, at)
+
+  prove every place in 0..4 {
+    size_in(byte & mask, place)
+      == if deal.is_waiting(4 * at + place, left) { size_in(byte, place) } else { 0 }
+  } by {
+    masking_keeps_or_clears(mask, byte, place)
+    turns_repeat(max(1, deal.period), deal.stagger, 4 * at + place)
+  }
+}
+
 proof fn counts_places(byte: u8) {
   claim ((byte | (byte >> 1)) & 0x55).count_ones()
     == Int(size_in(byte, 0) > 0)
