@@ -111,7 +111,6 @@ pub fn Band.new(weave: Weave, inks: Size, width: Size, blocked: [Nozzle]) -> Ban
 pub fn Band.can_print_every_row(self) -> Bool {
   claim if @is_sound() { result == @plan.covers_every_row(@plan.list().blocked) }
 
-  proof rosters_cover(@plan, @rosters, @plan.list().blocked)
   can_print_every_row_with(@rosters)
 }
 
@@ -136,8 +135,6 @@ pub fn Band.add_row(edit self, sizes: [DropSize], emit: fn(Output)) {
   @plan = proof_only(@plan.with_row(sizes))
   for ink in 0..@rosters.size {
     invariant are_in_ring(@plan, @ring, @periods, row + 1 - @weave.span(), row)
-    invariant every done in 0..ink { is_in_ring(@plan, @ring, @periods, row, done) }
-    invariant @outlet.passes == old @outlet.passes
     invariant @plan.are_right_reports(@outlet.reports, row, ink)
 
     spec (before, periods_before) = (@ring, @periods)
@@ -197,16 +194,11 @@ pub fn Band.change_blocked(edit self, blocked: [Nozzle], emit: fn(Output)) {
   oldest = @oldest_row()
   proof adding_a_list(@plan, list, @outlet.passes, @outlet.reports, oldest)
   for row in oldest..@rows {
-    invariant @is_drafted(list) and @plan == old @plan and @outlet.passes == old @outlet.passes
-    invariant are_dealt_again(@plan, list, @ring, @periods, row, 0)
-    invariant changed.are_right_reports(@outlet.reports, row, 0)
     invariant @outlet.drops_reported()
       == (old @outlet).drops_reported() + changed.drops_lost_before(row)
 
     for ink in 0..@rosters.size {
-      invariant @is_drafted(list) and @plan == old @plan and @outlet.passes == old @outlet.passes
       invariant are_dealt_again(@plan, list, @ring, @periods, row, ink)
-      invariant changed.are_right_reports(@outlet.reports, row, ink)
       invariant @outlet.drops_reported()
         == (old @outlet).drops_reported()
           + changed.drops_lost_before(row)
@@ -239,17 +231,12 @@ pub fn Band.cost_of(edit self, blocked: [Nozzle]) -> Cost {
   proof adding_a_list(@plan, list, @outlet.passes, @outlet.reports, oldest)
   var drops = 0
   for row in oldest..@rows {
-    invariant identical(self, Band { ..old self, drafts: @drafts, pass_lines: @pass_lines })
     invariant @is_drafted(list) and drops == changed.drops_lost_before(row)
-    invariant 0 <= drops <= 4 * (row - oldest) * @rosters.size * @bytes_per_line
 
     for ink in 0..@rosters.size {
-      invariant identical(self, Band { ..old self, drafts: @drafts, pass_lines: @pass_lines })
-      invariant @is_drafted(list)
       invariant drops == changed.drops_lost_before(row) + changed.drops_lost_in(row, ink)
       invariant 0 <= drops <= 4 * ((row - oldest) * @rosters.size + ink) * @bytes_per_line
 
-      proof cell_is_inside(row - oldest, ink, @weave.span(), @rosters.size, @bytes_per_line)
       drops += @count_stranded(row, ink, list)
     }
   }
@@ -263,14 +250,7 @@ fn Band.draft(edit self, blocked: [Nozzle]) {
   claim identical(self, Band { ..old self, drafts: @drafts })
   claim are_rosters_for(@weave, @drafts, blocked)
 
-  for ink in 0..@drafts.size {
-    invariant every roster in @drafts { roster.weave == @weave }
-    invariant every done in 0..ink {
-      @drafts[done].is_of(Crew { weave: @weave, ink: done, blocked })
-    }
-
-    @drafts[ink].set_blocked(ink, blocked)
-  }
+  for ink, edit roster in @drafts { roster.set_blocked(ink, blocked) }
 }
 
 // The first row that's still in the ring.
@@ -349,7 +329,6 @@ fn Band.count_stranded(edit self, row: Size, ink: Size, list: ProofOnly<Listing>
   waiting.copy_from(@ring[start..start + @bytes_per_line])
   line.keep_waiting(edit waiting, deal, before)
   proof keeping_what_waits(@plan, list, stored, waiting, deal, row, ink)
-  proof counting_a_loss(changed, waiting, loss)
   line.count_drops(waiting)
 }
 
@@ -410,7 +389,6 @@ fn Band.fill_line(edit self, ink: Size, nozzle: Size) -> Bool {
   claim result == not line.is_blank(@plan.line_in(@pass_lines, ink, nozzle))
 
   row = @weave.row_under(@passes, nozzle)
-  proof cell_is_inside(ink, nozzle, @rosters.size, @weave.nozzles, @bytes_per_line)
   to = (ink * @weave.nozzles + nozzle) * @bytes_per_line
   proof if 0 <= row < @rows { passing_over(self, row, ink, nozzle) }
   if 0 <= row < @rows and @rosters[ink].share(nozzle, @deal(row, ink)) is some(share) {

@@ -102,11 +102,6 @@ export fn Job.push(edit self, amounts: [u16], emit: fn(Output)) fails Refusal {
   while at < amounts.size {
     invariant @band.is_sound() and @band.is_open() and @band.plan.lists == (old self).lists()
     invariant is_head_of(@settings, @band.plan) and is_dither_of(@settings, @dither)
-    invariant @amounts.size == @settings.width * @settings.inks and @sizes.size == @amounts.size
-    invariant @filled < @amounts.size and @picture.size == @band.rows * @amounts.size
-    invariant run_of(@settings, @picture)
-      == Run { dither: @dither, sizes: @sizes, rows: @band.plan.rows }
-    invariant every sizes in @band.plan.rows { sizes.size == @amounts.size }
     invariant @picture + @amounts[..@filled] == (old self).received() + amounts[..at]
 
     count = min(amounts.size - at, @amounts.size - @filled)

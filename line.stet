@@ -152,14 +152,6 @@ pub fn keep_waiting(edit line: [u8], deal: Deal, left: Size) {
   // The turns repeat every `period` bytes.
   period: Size = max(1, deal.period)
   for start in 0..min(period, line.size) {
-    invariant every other in 0..line.size {
-      if other % period < start {
-        keeps_waiting((old line)[other], line[other], deal, left, other)
-      } else {
-        line[other] == (old line)[other]
-      }
-    }
-
     mask = waiting_mask(deal, left, start)
     for at in start..line.size by period {
       invariant at % period == start
@@ -172,7 +164,6 @@ pub fn keep_waiting(edit line: [u8], deal: Deal, left: Size) {
       }
 
       proof masking_keeps_waiting(line[at], mask, deal, left, at)
-      proof next_in_share(Share { first: start, period }, at)
       line[at] &= mask
     }
   }
@@ -192,8 +183,6 @@ fn waiting_mask(deal: Deal, left: Size, at: Size) -> u8 {
     prove every other in 0..4 {
       size_in(mask | (u8(0xC0) >> (2 * place)), other)
         == if other == place { 3 } else { size_in(mask, other) }
-    } by {
-      opens_one_place(mask, place, other)
     }
 
     if left > 0 and deal.turn_of(4 * at + place) <= left { mask |= u8(0xC0) >> (2 * place) }

@@ -61,7 +61,6 @@ pub proof fn only_planned_drops_are_fired(job: Job, pass: Int, nozzle: Int, spot
   claim not job.is_blocked(job.list_in(pass), spot.ink, nozzle)
 
   fires_in_turn(job, pass, nozzle, spot)
-  planned_is_inside(job, spot)
   fired_under_its_list(job, pass, nozzle, spot)
 }
 
@@ -78,7 +77,6 @@ pub proof fn no_drop_is_fired_twice(
 
   fires_in_turn(job, pass, nozzle, spot)
   fires_in_turn(job, other_pass, other_nozzle, spot)
-  planned_is_inside(job, spot)
   passes_over_once(job.band.plan.weave, pass, nozzle, spot.row)
   passes_over_once(job.band.plan.weave, other_pass, other_nozzle, spot.row)
 }
@@ -93,7 +91,6 @@ pub proof fn no_drop_goes_missing(job: Job, spot: Spot) {
       job.reported(report, spot) == job.planned(spot)
     }
 
-  planned_is_inside(job, spot)
   lane = job.band.plan.lane(spot.row, spot.ink)
   fate_is_sound(lane, job.lists(), spot.column)
   match lane.fate(job.lists(), spot.column) {
@@ -321,9 +318,7 @@ pub proof fn reports_tell_the_truth(job: Job, report: Int) {
     lost_row_has_overlap_blocked(job, sent.list, sent.row, sent.ink)
     (plan, blocked) = (job.band.plan, job.lists()[sent.list].blocked)
     team = plan.weave.team_of_row(sent.row)
-    prove 0 <= team < plan.weave.teams
     prove Crew { weave: plan.weave, ink: sent.ink, blocked }.left(team) == 0
-    prove not plan.covers_every_row(blocked)
   }
 }
 
@@ -348,7 +343,6 @@ pub proof fn neighbors_have_time_to_dry(
 
   fires_in_turn(job, pass, nozzle, spot)
   fires_in_turn(job, pass, nozzle, next)
-  planned_is_inside(job, spot)
   fired_under_its_list(job, pass, nozzle, spot)
   if job.fired(pass, nozzle, next) != 0 {
     (lane, given) = (job.band.plan.lane(spot.row, spot.ink), job.lists()[list])

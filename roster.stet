@@ -4,7 +4,7 @@
 // evenly over the rest. While two or more work, drops that are side by side land in different
 // passes, so the first has time to dry.
 import ./setup { Nozzle }
-import ./weave { Weave, floor_is_unique, next_in_team }
+import ./weave { Weave }
 
 // The pixels of a row whose columns leave `first` when they're divided by `period`.
 pub data Share { first: Size, period: Size } where first < period
@@ -76,11 +76,7 @@ pub fn Roster.set_blocked(edit self, ink: Size, blocked: [Nozzle]) {
   claim @is_of(crew)
 
   @counts.fill(1)
-  for done, nozzle in blocked {
-    invariant every number in 0..@counts.size {
-      @counts[number] == Int(not is_listed(blocked[..done], ink, number))
-    }
-
+  for nozzle in blocked {
     if nozzle.ink == ink { @counts[nozzle.number] = 0 }
   }
 
@@ -167,10 +163,7 @@ pub proof fn left_falls(crew: Crew, nozzle: Int, later: Int) {
   claim crew.left(later) + Int(nozzle < later and crew.works(nozzle)) <= crew.left(nozzle)
   claim if crew.works(later) { crew.left(later) > 0 }
 
-  if nozzle < later {
-    next_in_team(crew.weave, nozzle, later)
-    left_falls(crew, nozzle + crew.weave.teams, later)
-  }
+  if nozzle < later { left_falls(crew, nozzle + crew.weave.teams, later) }
 }
 
 pub proof fn turns_differ(period: Int, stagger: Int, column: Int) {
@@ -185,13 +178,10 @@ pub proof fn turns_repeat(period: Int, stagger: Int, column: Int) {
     == turn_at(period, stagger, 4 * (column / 4 % period) + column % 4)
 
   (cycles, first) = (4 * (column / 4 / period), 4 * (column / 4 % period) + column % 4)
-  prove column == first + cycles * period
   cycles_change_no_turn(period, first - stagger, cycles)
 }
 
 proof fn cycles_change_no_turn(period: Int, at: Int, cycles: Int) {
   require period > 0
   claim (at + cycles * period).floor_mod(period) == at.floor_mod(period)
-
-  floor_is_unique(at + cycles * period, period, at.floor_div(period) + cycles, at.floor_mod(period))
 }

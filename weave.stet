@@ -151,6 +151,7 @@ pub proof fn is_still_to_come(weave: Weave, row: Size, rows: Size, nozzle: Int) 
   require 0 <= nozzle, weave.team_of(nozzle) == weave.team_of_row(row)
   claim (nozzle >= weave.next_nozzle(row, rows)) == (row + nozzle * weave.pitch >= rows)
 
+  // The head has reached this far, and `next_nozzle` rounds that up to the row's team.
   reached = max(0, rows - row).ceil_div(weave.pitch)
   prove (nozzle >= reached) == (row + nozzle * weave.pitch >= rows)
   if nozzle < weave.next_nozzle(row, rows) {
@@ -158,7 +159,7 @@ pub proof fn is_still_to_come(weave: Weave, row: Size, rows: Size, nozzle: Int) 
   }
 }
 
-pub proof fn floor_is_unique(n: Int, divisor: Int, quotient: Int, remainder: Int) {
+proof fn floor_is_unique(n: Int, divisor: Int, quotient: Int, remainder: Int) {
   require 0 <= remainder < divisor, n == quotient * divisor + remainder
   claim n.floor_mod(divisor) == remainder and (-n).ceil_div(divisor) == -quotient
 }
@@ -182,6 +183,7 @@ pub proof fn is_sent_with_its_row(weave: Weave, passes: Int, rows: Int, pass: In
   require weave.has_sent(passes, rows), 0 <= pass
   claim (pass < passes) == (weave.position(pass) < rows)
 
+  // Either way, it's because the paper only moves forward.
   if pass < passes {
     moves_forward(weave, pass, passes - 1)
   } else {

@@ -93,11 +93,6 @@ spec fn differ_only_in_line(
     and every other in 0..periods.size { other == place or periods[other] == new_periods[other] }
 }
 
-proof fn near_rows_differ(earlier: Int, later: Int, span: Int) {
-  require 0 <= earlier < later < earlier + span
-  claim earlier % span != later % span
-}
-
 proof fn line_stays_in_ring(
   plan: Plan,
   ring: [u8],
@@ -118,12 +113,7 @@ proof fn line_stays_in_ring(
 
   claim is_in_ring(plan, new_ring, new_periods, other_row, other_ink)
 
-  if other_row != row {
-    near_rows_differ(min(row, other_row), max(row, other_row), span)
-  }
-
   (place, other) = (place_in_ring(plan, row, ink), place_in_ring(plan, other_row, other_ink))
-  prove place != other
   other_line_stays(ring, new_ring, place, plan.bytes_per_line, other)
 }
 
@@ -142,13 +132,6 @@ proof fn dealing_a_new_line(plan: Plan, bytes: [u8], period: Int, row: Size, ink
     plan.is_spelled_by(bytes, :given_up(last), row, ink)
   } else {
     plan.drops_in(Loss { list: last, row, ink }) == 0
-  }
-
-  prove every column in 0..4 * bytes.size {
-    is_dealt_at(plan, line.size_at(bytes, column), period, row, ink, column)
-      and (lane.fate(plan.lists, column) == :given_up(last)) == (period == 0)
-  } by {
-    unfold lane.fate(plan.lists, column)
   }
 }
 
@@ -175,11 +158,6 @@ proof fn storing_a_line(
   claim are_in_ring(plan, new_ring, new_periods, row + 1 - span, row)
   claim every done in 0..ink + 1 { is_in_ring(plan, new_ring, new_periods, row, done) }
 
-  prove is_in_ring(plan, new_ring, new_periods, row, ink)
-  prove every done in 0..ink { is_in_ring(plan, new_ring, new_periods, row, done) } by {
-    line_stays_in_ring(plan, ring, periods, new_ring, new_periods, row, ink, row, done)
-  }
-
   prove every earlier in max(0, row + 1 - span)..row {
     every other in 0..plan.inks { is_in_ring(plan, new_ring, new_periods, earlier, other) }
   } by {
@@ -197,13 +175,6 @@ proof fn line_stays_dealt(
 ) {
   require row < plan.rows.size, is_dealt(plan, bytes, period, row, ink)
   claim is_dealt(plan.with_row(sizes), bytes, period, row, ink)
-
-  unfold is_dealt(plan, bytes, period, row, ink)
-  prove every column in 0..4 * plan.bytes_per_line {
-    is_dealt_at(plan.with_row(sizes), line.size_at(bytes, column), period, row, ink, column)
-  } by {
-    prove is_dealt_at(plan, line.size_at(bytes, column), period, row, ink, column)
-  }
 }
 
 // In the next pass, a nozzle is due just the drops of its row that have its turn.
@@ -229,16 +200,11 @@ proof fn passing_over(band: Band, row: Size, ink: Size, nozzle: Size) {
   }
 
   (lane, list) = (plan.lane(row, ink), plan.list())
-  mul_monotonic(nozzle, band.weave.nozzles - 1, band.weave.pitch)
   prove is_in_ring(plan, band.ring, band.periods, row, ink)
-  unfold is_in_ring(plan, band.ring, band.periods, row, ink)
-  unfold is_dealt(plan, bytes, period, row, ink)
   passes_over_once(band.weave, band.passes, nozzle, row)
   is_still_to_come(band.weave, row, list.rows, nozzle)
   left_falls(lane.crew(list), lane.next(list), nozzle)
   prove roster.is_of(lane.crew(list))
-  prove roster.left(nozzle) == lane.crew(list).left(nozzle)
-  prove roster.works(nozzle) == lane.crew(list).works(nozzle)
 }
 
 proof fn fired_in_turn(
@@ -263,7 +229,6 @@ proof fn fired_in_turn(
       0
     }
 
-  unfold is_dealt_at(plan, size, period, row, ink, column)
   fate_is_sound(lane, plan.lists, column)
   left_falls(crew, lane.next(list), nozzle)
   if lane.fate(plan.lists, column) is :fired_by(other) {
@@ -293,7 +258,6 @@ proof fn adding_a_row(
     every ink in 0..plan.inks { is_in_ring(longer, ring, periods, row, ink) }
   } by {
     prove is_in_ring(plan, ring, periods, row, ink)
-    unfold is_in_ring(plan, ring, periods, row, ink)
     place = place_in_ring(plan, row, ink)
     line_stays_dealt(
       plan,

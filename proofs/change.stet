@@ -102,8 +102,6 @@ proof fn changing_a_drop(
 
   (last, next) = (plan.list(), lane.next(list))
   unfold is_dealt_at(plan, size, deal.period, row, ink, column)
-  prove changed.lists[..plan.lists.size] == plan.lists and changed.list() == list
-  unfold lane.fate(changed.lists, column)
   fate_is_sound(lane, plan.lists, column)
   next_moves_on(lane, last, list)
   left_falls(lane.crew(last), lane.next(last), next)
@@ -129,7 +127,6 @@ proof fn changing_a_line(plan: Plan, list: Listing, bytes: [u8], deal: Deal, row
     changed.drops_in(Loss { list: plan.lists.size, row, ink }) == 0
   }
 
-  unfold is_dealt(plan, bytes, deal.period, row, ink)
   next_moves_on(lane, plan.list(), list)
   left_falls(lane.crew(plan.list()), lane.next(plan.list()), lane.next(list))
   prove every column in 0..4 * plan.bytes_per_line {
@@ -167,7 +164,6 @@ proof fn keeping_what_waits(
     changed.is_spelled_by(kept, :given_up(plan.lists.size), row, ink)
   }
 
-  unfold is_dealt(plan, bytes, deal.period, row, ink)
   prove every column in 0..4 * plan.bytes_per_line {
     is_dealt_at(changed, line.size_at(kept, column), after, row, ink, column)
       and (after > 0
@@ -197,10 +193,6 @@ proof fn adding_a_list(
   claim changed.are_right_passes(passes) and changed.are_right_reports(reports, oldest, 0)
   claim changed.drops_lost_before(oldest) == 0
 
-  prove plan.weave.has_sent(list.passes, list.rows) by {
-    prove changed.lists[plan.lists.size] == list
-  }
-
   prove every pass, sent in passes { changed.is_right_pass(sent, pass) } by {
     is_sent_with_its_row(plan.weave, passes.size, list.rows, pass)
     pass_outlasts_list(plan, list, sent, pass)
@@ -210,8 +202,6 @@ proof fn adding_a_list(
   prove every row in 0..oldest { changed.drops_lost_in(row, plan.inks) == 0 } by {
     prove every ink in 0..plan.inks {
       changed.drops_in(Loss { list: plan.lists.size, row, ink }) == 0
-    } by {
-      old_row_loses_nothing(plan, list, row, ink)
     }
   }
 }
@@ -247,13 +237,6 @@ proof fn line_outlasts_list(
   if 0 <= row <= 1 << 56 {
     passes_over_once(plan.weave, pass, nozzle, row)
     is_still_to_come(plan.weave, row, list.rows, nozzle)
-    prove changed.lists[..plan.lists.size] == plan.lists
-    prove every column in 0..4 * plan.bytes_per_line {
-      changed.size_if(:fired_by(nozzle), row, ink, column)
-        == plan.size_if(:fired_by(nozzle), row, ink, column)
-    } by {
-      past_is_final(plan.lane(row, ink), changed.lists, plan.lists.size, column)
-    }
   }
 }
 
@@ -265,10 +248,8 @@ proof fn reports_outlast_list(plan: Plan, list: Listing, reports: [SentReport], 
 
   claim changed.are_right_reports(reports, oldest, 0)
 
-  unfold plan.are_right_reports(reports, list.rows, 0)
   prove every sent in reports { changed.is_right_report(sent) } by {
     prove plan.is_right_report(sent)
-    loss_outlasts_list(plan, list, loss_in(sent))
   }
 
   prove every loss: Loss {
@@ -294,9 +275,6 @@ proof fn loss_outlasts_list(plan: Plan, list: Listing, loss: Loss) {
   claim every column in 0..4 * plan.bytes_per_line {
     changed.size_if(fate, loss.row, loss.ink, column)
       == plan.size_if(fate, loss.row, loss.ink, column)
-  } by {
-    prove changed.lists[..plan.lists.size] == plan.lists
-    past_is_final(plan.lane(loss.row, loss.ink), changed.lists, plan.lists.size, column)
   }
 
   claim changed.drops_in(loss) == plan.drops_in(loss)
@@ -307,15 +285,12 @@ proof fn old_row_loses_nothing(plan: Plan, list: Listing, row: Size, ink: Int) {
   claim plan.with_list(list).drops_in(Loss { list: plan.lists.size, row, ink }) == 0
 
   (changed, lane) = (plan.with_list(list), plan.lane(row, ink))
-  prove changed.lists[..plan.lists.size] == plan.lists
   prove every column in 0..4 * plan.bytes_per_line {
     changed.size_if(:given_up(plan.lists.size), row, ink, column) == 0
   } by {
     fate_is_sound(lane, plan.lists, column)
-    past_is_final(lane, changed.lists, plan.lists.size, column)
     if lane.fate(plan.lists, column) is :fired_by(nozzle) {
       is_still_to_come(plan.weave, row, list.rows, nozzle)
-      mul_monotonic(nozzle, plan.weave.nozzles - 1, plan.weave.pitch)
     }
   }
 }

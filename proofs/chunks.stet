@@ -42,11 +42,8 @@ proof fn next_loss_is_no_later(plan: Plan, ones: [SentReport], others: [SentRepo
   require every at in 0..next { loss_in(ones[at]) == loss_in(others[at]) }
   claim next < others.size and not loss_in(ones[next]).comes_before(loss_in(others[next]))
 
-  unfold plan.are_right_reports(ones, plan.rows.size, 0)
   unfold plan.are_right_reports(others, plan.rows.size, 0)
-  unfold plan.is_right_report(ones[next])
   counting_a_loss(plan, ones[next].line, loss_in(ones[next]))
-  prove any sent in others { loss_in(sent) == loss_in(ones[next]) }
 }
 
 proof fn no_more_passes(one: Job, other: Job) {

@@ -51,6 +51,8 @@ pub proof fn past_is_final(lane: Lane, lists: [Listing], count: Int, column: Int
   claim if now is :given_up(at) and at < count { now == then }
 
   earlier = lists[..lists.size - 1]
+
+  // The last list spares the past, and by induction so do those before it.
   last_list_spares_the_past(lane, lists, column)
   if count < earlier.size {
     past_is_final(lane, earlier, count, column)

@@ -73,10 +73,6 @@ proof fn fired_under_its_list(job: Job, pass: Int, nozzle: Int, spot: Spot) {
   claim lane.weave.leads_to(lane.next(job.lists()[list]), nozzle)
   claim lane.crew(job.lists()[list]).works(nozzle)
 
-  comes_after_list(job, 0, pass, nozzle, spot.row)
-  moves_forward(lane.weave, 0, pass)
-  is_sent_with_its_row(lane.weave, job.lists()[0].passes, 0, pass)
-  prove job.lists()[0].passes <= pass
   comes_after_list(job, list, pass, nozzle, spot.row)
   if list + 1 < job.lists().size {
     comes_after_list(job, list + 1, pass, nozzle, spot.row)
@@ -117,7 +113,6 @@ proof fn report_is_right(job: Job, report: Int) {
   claim plan.weave.has_sent(sent.passes, max(sent.row, plan.lists[sent.list].rows))
 
   unfold plan.are_right_reports(job.band.outlet.reports, job.band.rows, 0)
-  unfold plan.is_right_report(sent)
 }
 
 proof fn reported_is_given_up(job: Job, report: Int, spot: Spot) {
@@ -136,7 +131,6 @@ proof fn one_drop_is_a_loss(plan: Plan, loss: Loss, column: Int) {
   require plan.size_if(:given_up(loss.list), loss.row, loss.ink, column) > 0
   claim plan.drops_in(loss) > 0
 
-  unfold plan.drops_in(loss)
   prove range_list(0, 4 * plan.bytes_per_line)[column] == column
 }
 
@@ -150,13 +144,10 @@ proof fn lost_drop_is_reported(job: Job, list: Int, spot: Spot) {
 
   planned_is_inside(job, spot)
   loss = Loss { list, row: spot.row, ink: spot.ink }
-  prove plan.size_if(:given_up(list), spot.row, spot.ink, spot.column) > 0
   prove plan.drops_in(loss) > 0 by { one_drop_is_a_loss(plan, loss, spot.column) }
   unfold plan.are_right_reports(reports, job.band.rows, 0)
   prove every report, sent in reports {
     if loss_in(sent) == loss { job.reported(report, spot) == job.planned(spot) }
-  } by {
-    report_is_right(job, report)
   }
 }
 

@@ -78,7 +78,6 @@ proof fn counts_one_byte(line: [u8], at: Int) {
   counts_places(line[at])
 
   // Each of the byte's four columns adds its own drop.
-  // A byte has four columns.
   counts_one_column(line, 4 * at)
   counts_one_column(line, 4 * at + 1)
   counts_one_column(line, 4 * at + 2)

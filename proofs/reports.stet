@@ -10,10 +10,6 @@ proof fn loss_is_inside(plan: Plan, loss: Loss) {
 proof fn nothing_to_report(plan: Plan) {
   require plan.rows == []
   claim plan.are_right_reports([], 0, 0)
-
-  prove every loss: Loss { plan.drops_in(loss) == 0 } by {
-    if plan.drops_in(loss) > 0 { loss_is_inside(plan, loss) }
-  }
 }
 
 pub proof fn counting_a_loss(plan: Plan, bytes: [u8], loss: Loss) {
@@ -29,7 +25,6 @@ proof fn reports_stay_right(plan: Plan, sizes: [DropSize], reports: [SentReport]
 
   claim longer.are_right_reports(reports, rows, 0)
 
-  unfold plan.are_right_reports(reports, rows, 0)
   prove every sent in reports { longer.is_right_report(sent) } by {
     prove plan.is_right_report(sent)
   }
@@ -55,10 +50,6 @@ proof fn loss_stays(plan: Plan, sizes: [DropSize], loss: Loss) {
   prove every column in 0..4 * plan.bytes_per_line {
     longer.size_if(:given_up(loss.list), loss.row, loss.ink, column)
       == plan.size_if(:given_up(loss.list), loss.row, loss.ink, column)
-  } by {
-    if plan.rows.size <= loss.row <= 1 << 56 {
-      unfold plan.lane(loss.row, loss.ink).fate(plan.lists, column)
-    }
   }
 }
 
@@ -77,10 +68,4 @@ proof fn reporting_a_line(plan: Plan, reports: [SentReport], sent: SentReport) {
 proof fn ending_a_row(plan: Plan, reports: [SentReport], row: Int) {
   require plan.are_right_reports(reports, row, plan.inks)
   claim plan.are_right_reports(reports, row + 1, 0)
-
-  prove every loss: Loss {
-    if plan.drops_in(loss) > 0 { 0 <= loss.ink < plan.inks }
-  } by {
-    loss_is_inside(plan, loss)
-  }
 }
