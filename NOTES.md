@@ -61,6 +61,7 @@ None.
 - If the overlap doesn't divide the nozzles, all of them are still used, so rows can get more passes.
 - While two working nozzles have yet to pass over a row, its unfired drops of one ink that are side
   by side go to different passes.
+- After a change, a begun row's unfired drops needn't be shared evenly among the nozzles left.
 - A row with no working nozzle isn't reported if it has no drops of that ink. Lost drops aren't
   moved to the rows beside it.
 - Blank passes are emitted too, and marked. A banner with no rows has no passes.

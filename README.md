@@ -3,8 +3,8 @@
 A library for a print program in C. You push rows of ink amounts, in chunks of any size. It limits
 the total ink, chooses drop sizes by error diffusion, and calls you back with each pass of the head
 and the paper advance before it. A blocked nozzle's drops go to the other passes over that row, and
-are reported if there's no working nozzle in any of them. It only keeps the rows that are under the
-head, so a banner can be any length.
+are reported if there's no working nozzle in any of them. The list of blocked nozzles can change as
+it prints. It only keeps the rows that are under the head, so a banner can be any length.
 
 ## Try it
 
@@ -60,15 +60,48 @@ Compile it as the demo is. dist/c/halftoner.h describes every field and error.
   Move it by `advance` rows before each pass, even a blank one. Nozzle n is `n * pitch` rows behind.
 - **A pass** has a line for each nozzle of each ink, with two bits for each pixel. It's only valid
   until your callback returns. The callback mustn't use the job.
-- **Blocked nozzles.** `halftoner_Job_can_print_every_row` says beforehand whether drops can be lost.
-- **Memory** is all allocated by `halftoner_Job_new`: about `nozzles * (pitch + 1) * inks * width / 4`
-  bytes, and under 120 more for each pixel of the width. Linux only supplies it as the first rows
-  arrive, so check that it's free, or the process can be killed once the banner has begun.
+- **Blocked nozzles.** `halftoner_Job_can_print_every_row` says whether the rows that are still to
+  arrive can lose drops, with the current list.
+- **Memory** is all allocated by `halftoner_Job_new`: about
+  `nozzles * (pitch + 1) * inks * (width / 4 + 2)` bytes, and under 120 more for each pixel of the
+  width. Linux only supplies it as the first rows arrive, so check that it's free, or the process
+  can be killed once the banner has begun.
 - **If that allocation fails,** the process aborts, unless you make the call as
   `halftoner_TRY(NULL, job = halftoner_Job_new(&settings))`. A failure then leaks what it had taken.
   With a heap in place of `NULL` it doesn't, but every later call on the job needs that heap too,
   and a plain `halftoner_drop_Job` corrupts memory. dist/c/halftoner_rt.h has the details.
 - **Threads.** Jobs share nothing, but each is for one thread at a time. To cancel one, drop it.
+
+## Change the blocked nozzles
+
+You can give a job a whole new list before or after any push. A push of one row or less sends at most
+one pass, so push that way to stop between two passes. Then ask what the list would cost, and either
+give it or clean the head:
+
+```c
+// Returns false if the list would lose drops, so that the operator can clean the head first.
+static bool carry_on_with(halftoner_Job *job, halftoner_NozzleSlice blocked) {
+  halftoner_CostOrRefusal cost = halftoner_Job_cost_of_change(job, blocked);
+  if (cost.kind != halftoner_CostOrRefusal_ok) return false;
+  if (cost.ok.drops > 0 || !cost.ok.can_print_every_row) return false;
+
+  return halftoner_Job_change_blocked(job, blocked, receive, NULL).kind == halftoner_NothingOrRefusal_ok;
+}
+```
+
+Call it after `halftoner_Job_push` returns, and not from the callback.
+
+- **Passes already sent count as printed,** so print any that you've queued as they are. The list
+  governs all later ones. It replaces the old list, so a nozzle that's left off works again.
+- **A begun row's unfired drops** go to the working nozzles that have yet to pass over it. If there's
+  none, the change reports them to your callback. It never sends a pass.
+- **A report is final,** even if the nozzle comes back in time. So if you're going to clean, only
+  ask now, and give the list that's left afterward.
+- **Asking** changes and sends nothing. It says how many drops the change would report now, and
+  whether the job would then say that it can print every row.
+- **Both are refused** if the banner is finished, or else if a listed nozzle isn't on the head.
+- `halftoner_Job_finish` sends the last passes in one call. To be able to change the list between
+  those too, first push `(nozzles - 1) * pitch` white rows.
 
 ## Dark colors
 
@@ -147,37 +180,48 @@ with three drop sizes and a limit of 65% for each ink, as hosts/c/timing.c measu
 | 16 | 28 | 55 | 1,250 |
 
 So a CMYK banner of 1.6 by 3 meters at 720 dots per inch (3.9 billion pixels) takes about 75
-seconds, or 8 minutes if it's all shadow, and 81 MB.
+seconds, or 8 minutes if it's all shadow, and 81 MB. On that banner, with 360 nozzles and a pitch of
+4, blocking one nozzle takes under a millisecond, and blocking or asking about all of them takes 0.1
+seconds.
 
 ## What's proved
 
-These hold for any job that's accepted, any amounts and any chunks. They're about the bits in the
-passes and reports, on a printer that moves its paper by each advance, and they go by the volumes,
-limit and blocked nozzles in your settings. promises.stet states them.
+These hold for any job that's accepted, any amounts, any chunks and any changes of the list. They're
+about the bits in the passes and reports, on a printer that moves its paper by each advance, and they
+go by your settings and lists. promises.stet states them.
 
 - **Each planned drop is fired once or reported once,** by the time that the banner is finished, and
-  never both. It's fired on its own pixel by a nozzle that isn't blocked, and nothing else is fired.
-- **A drop is only given up when every nozzle that passes over its row is blocked.** That takes at
-  least `overlap` blocked nozzles of its ink, and never happens to a job that says it can print
-  every row. The report comes before any pass over that row, and counts its drops truly.
+  never both. It's fired on its own pixel by a nozzle that's working in that pass, and nothing else is
+  fired.
+- **A drop is only given up when every nozzle that has yet to pass over it is blocked,** and the
+  report counts its drops truly. For a row that arrives after its list, that takes at least `overlap`
+  blocked nozzles of its ink, and never happens while the job says that it can print every row. That
+  report comes before any pass over the row.
+- **Asking tells the truth.** The change reports just as many drops as the answer said, and the job
+  then says what the answer did about printing every row.
 - **No pixel gets more than the limit,** adding up all that's fired at it in every pass.
 - **White gets no ink.** No drop is larger than it takes to hold the amount that was pushed for it.
 - **No drop is too small, if there's room.** Where rounding every ink of a pixel up fits the limit,
   an ink that asks for a drop's volume or more is planned at least that drop, so solid prints solid.
-- **Chunks change no dot.** Each comes from the same nozzle in the same pass, however the amounts
-  were cut. The head and its blocked nozzles don't change which drops are planned.
-- While two nozzles work on a row, drops of one ink that are side by side land in different passes.
+- **Chunks change no dot and no report.** With the same lists after the same amounts, each dot comes
+  from the same nozzle in the same pass, and the same reports come in the same order. The head and
+  its blocked nozzles don't change which drops are planned.
+- No pass wets two pixels that are side by side with one ink, if its list left two working nozzles to
+  pass over their row.
 - The paper moves forward between passes, a pass's `row` is the sum of the advances, and one that's
   marked blank has no drops.
 
 These are proved of the calls themselves, in halftoner.stet and proved.stet:
 
-- A push takes all of its amounts, unless the banner is finished. A push or a finish that's refused
-  changes nothing.
-- **No settings or amounts can abort a call.** Every index and sum is in range, and the dither's
-  errors stay within their bound. That leaves running out of memory in `halftoner_Job_new`, or out
-  of stack. The counts of rows and passes are checked at run time, and abort past 2^56.
-- Pushing and finishing always end and never allocate, with a callback that does nothing.
+- A push takes all of its amounts, unless the banner is finished. A call that's refused changes
+  nothing.
+- Changing and asking are refused just when the banner is finished or a nozzle isn't on the head. A
+  change sends no pass. Asking sends nothing, and leaves the list and the planned drops as they were.
+- **No settings, amounts or lists can abort a call.** Every index and sum is in range, and the
+  dither's errors stay within their bound. That leaves running out of memory in `halftoner_Job_new`,
+  or out of stack. The counts of rows and passes are checked at run time, and abort past 2^56.
+- Pushing, asking, changing and finishing always end and never allocate, with a callback that does
+  nothing.
 
 ### Where the proofs stop
 
@@ -197,7 +241,9 @@ These are proved of the calls themselves, in halftoner.stet and proved.stet:
 - Gradients don't step. The tests draw limits and pairs of colors, and print a few whole gradients.
 - Where every ink can be rounded up, the limit changes no dot. With the largest limit, some sample
   pictures keep the dots that the first version gave them.
-- Bad settings are refused, and good ones are accepted.
+- After a change, a row that no pass has reached prints as in a job that began with the new list, and
+  one whose nozzles didn't change prints as it would have. The tests draw heads, pictures and lists.
+- Bad settings are refused, and good ones are accepted. Each refusal gives the right reason.
 - A job only says that it can't print every row if some row has no working nozzle of an ink.
 - Dropping a job frees all that it took.
 
