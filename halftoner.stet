@@ -149,6 +149,7 @@ export fn Job.cost_of_change(edit self, blocked: [Nozzle]) -> Cost fails Refusal
   claim if fails { identical(self, old self) }
   claim identical(self, Job { ..old self, band: @band })
   claim @band.plan == old @band.plan and identical(@band.outlet, old @band.outlet)
+  claim never panics
 
   if @refusal_of(blocked) is some(refusal) { fail refusal }
 
