@@ -1,12 +1,17 @@
 # Notes
 
 ## Open questions
-None.
+- **Should a resting nozzle fire, or should its drops be lost, when no other nozzle can take them?**
+  The ticket says that a resting nozzle doesn't fire. But it isn't blocked, so rule 2 forbids giving
+  up a drop that it has yet to pass over. Rule 2 is kept, so there it fires, and nothing tells the
+  print program beforehand. With an overlap of 1 that's nearly every resting nozzle. To lose those
+  drops instead, rule 2 has to change.
 
 ## Rules that must always hold
 1. However the list of blocked nozzles changes, every planned drop is either fired once, on its own
    pixel, by a nozzle that's working in that pass, or reported once as unprintable.
-2. A drop is only given up when no nozzle that has yet to pass over it is working.
+2. A drop is only given up when no nozzle that has yet to pass over it is working. A nozzle is
+   working unless it's blocked, even if it rests.
 3. Pure white gets no ink.
 4. No pixel's real drops add up to more than the limit.
 5. The same lists, given after the same numbers of amounts, give the same passes and reports, however
@@ -26,11 +31,22 @@ None.
    as quickly. Only a color that doesn't fit, beside or above it, can move those dots. With the
    largest limit, the dots never change from one version to the next.
 10. A longer banner takes no more memory, and nor does changing the list or asking about one.
+11. Resting changes neither the planned drops nor the paper's advances.
+12. With no nozzles resting, every pass, report and answer is what it was before they could rest, and
+    comes as quickly.
+
+## Resting the ends of the head
+- One setting says how many nozzles rest at each end, for every ink and the whole job. It's 0 unless
+  it's given, and no list of blocked nozzles changes it.
+- A row's drops go to the nozzles that are *on duty* for it. Those are the working nozzles of the ink
+  that have yet to pass over it and don't rest. Only if there's none are the resting ones that work
+  on duty instead. That's decided when the row arrives, and again for its unfired drops at each change.
+- A setting that's below 0, or would rest every nozzle, is refused. Any other reason comes first.
 
 ## Changing the blocked nozzles
 - A running job can be given a whole new list, before or after any push. Passes already sent count
   as printed, and the list governs all later ones. A change sends no pass.
-- A begun row's unfired drops go to the working nozzles of their ink that have yet to pass over it,
+- A begun row's unfired drops go to the nozzles of their ink that are now on duty for it,
   including any that has just come back. If there's none, the change reports just those drops, in
   order of row and then ink. A row that hasn't fully arrived is reported when it does.
 - A report is final, even if a nozzle comes back in time.
@@ -59,8 +75,8 @@ None.
 - Which nozzles are blocked never changes the planned drops or the advances, only which pass prints
   each drop.
 - If the overlap doesn't divide the nozzles, all of them are still used, so rows can get more passes.
-- While two working nozzles have yet to pass over a row, its unfired drops of one ink that are side
-  by side go to different passes.
+- While two nozzles on duty have yet to pass over a row, its unfired drops of one ink that are side
+  by side go to different passes. Where there's just one, it fires them all.
 - After a change, a begun row's unfired drops needn't be shared evenly among the nozzles left.
 - A row with no working nozzle isn't reported if it has no drops of that ink. Lost drops aren't
   moved to the rows beside it.
