@@ -3,6 +3,8 @@
 // Those nozzles take the row's pixels in turn. A blocked one gets no turn, so its work is spread
 // evenly over the rest. While two or more work, drops that are side by side land in different
 // passes, so the first has time to dry.
+//
+// The nozzles at the ends of the head can be left out too. Those that get a turn are on duty.
 import ./setup { Nozzle }
 import ./weave { Weave }
 
@@ -103,18 +105,38 @@ pub fn Roster.works(self, nozzle: Size) -> Bool {
   @left(nozzle) > @left(nozzle + @weave.teams)
 }
 
-// The pixels that a nozzle prints of its row, or none if it's blocked.
-pub fn Roster.share(self, nozzle: Size, deal: Deal) -> Share? {
-  proved require nozzle < @weave.nozzles and @left(nozzle) <= deal.period
+// How many of those that are left are on duty, while `rest` nozzles rest at each end of the head.
+pub fn Roster.on_duty(self, nozzle: Int, rest: Size) -> u16 {
+  proved require nozzle >= 0 and 2 * rest < @weave.nozzles
+
+  if rest == 0 { return @left(nozzle) }
+  @left(@weave.first_from(nozzle, rest)) - @left(@weave.first_from(nozzle, @weave.nozzles - rest))
+}
+
+// How many can rest for a row, when this nozzle is the next to pass over it. A drop is never given
+// up while a working nozzle could fire it, so none can if that would leave none on duty.
+pub fn Roster.rest_allowed(self, nozzle: Int, rest: Size) -> Size {
+  proved require nozzle >= 0 and 2 * rest < @weave.nozzles
+
+  if @on_duty(nozzle, rest) > 0 { rest } else { 0 }
+}
+
+// The pixels that a nozzle prints of its row, or none if it's blocked or resting.
+pub fn Roster.share(self, nozzle: Size, deal: Deal, rest: Size = 0) -> Share? {
+  spec is_on_duty = @works(nozzle) and rest <= nozzle < @weave.nozzles - rest
+
+  proved require nozzle < @weave.nozzles and 2 * rest < @weave.nozzles
+  proved require @on_duty(nozzle, rest) <= deal.period
 
   // A blocked nozzle is never given a drop.
-  claim (result is not none) == @works(nozzle)
+  claim (result is not none) == is_on_duty
   claim every column: Size {
     (result is some(share) and share.has(column))
-      == (@works(nozzle) and turn_at(deal.period, deal.stagger, column) == @left(nozzle))
+      == (is_on_duty and turn_at(deal.period, deal.stagger, column) == @on_duty(nozzle, rest))
   }
 
-  if @works(nozzle) { deal.share(@left(nozzle)) } else { none }
+  turn = @on_duty(nozzle, rest)
+  if turn > @on_duty(nozzle + @weave.teams, rest) { deal.share(turn) } else { none }
 }
 
 pub fn Roster.can_print(self, row: Size) -> Bool { @left(@weave.team_of_row(row)) > 0 }

@@ -69,3 +69,22 @@ test "a new list replaces the old one" {
   roster.set_blocked(0, of_first_ink([1, 4]))
   expect roster == roster_without([1, 4])
 }
+
+test "the nozzles at the ends of the head aren't on duty while they rest" {
+  roster = roster_without([3])
+  expect List.filled_by(8, nozzle => roster.on_duty(nozzle, 1)) == [2, 1, 2, 0, 1, 0, 0, 0]
+  expect List.filled_by(8, nozzle => roster.on_duty(nozzle, 2)) == [1, 0, 1, 0, 0, 0, 0, 0]
+}
+
+test "a resting nozzle's pixels go to its own team" {
+  roster = roster_without([])
+  expect roster.share(0, deal_among(2), 1) is none and roster.share(5, deal_among(2), 1) is none
+  for turn, nozzle in [2, 4] {
+    expect roster.share(nozzle, deal_among(2), 1) == Share { first: turn, period: 2 }
+  }
+}
+
+test "no nozzle can rest for a row that would have none on duty" {
+  roster = roster_without([2, 4])
+  expect List.filled_by(6, nozzle => roster.rest_allowed(nozzle, 1)) == [0, 1, 0, 1, 0, 0]
+}

@@ -90,6 +90,14 @@ pub fn Weave.team_of_row(self, row: Size) -> Size {
   (@head_start(row % @pitch) - row / @pitch).floor_mod(@teams)
 }
 
+// The first of a nozzle's team, from it on, that's no earlier than `start`. It may be beyond the
+// head.
+pub fn Weave.first_from(self, nozzle: Int, start: Size) -> Int {
+  proved require nozzle >= 0
+
+  if nozzle >= start { nozzle } else { start + (nozzle - start).floor_mod(@teams) }
+}
+
 // The first nozzle of a row's team that has yet to pass over it, once `rows` rows have arrived and
 // their passes have been sent. It's beyond the head if there's none.
 pub fn Weave.next_nozzle(self, row: Size, rows: Size) -> Int {
