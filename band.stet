@@ -23,7 +23,11 @@ pub data Cost {
 
 pub type Band {
   weave: Weave,
+  // How many nozzles rest at each end of the head, for the rows that can spare them.
+  rest: Size,
   rosters: List<Roster>,
+  // How many rows had arrived when the current list was given.
+  listed_at: Size = 0,
   // Room for the rosters of a new list, which only mean anything during a call.
   drafts: List<Roster>,
   bytes_per_line: Size,
@@ -42,6 +46,7 @@ pub type Band {
   claim @plan.weave == @weave
     and @plan.inks == @rosters.size
     and @plan.bytes_per_line == @bytes_per_line
+  claim 2 * @rest < @weave.nozzles
   claim @bytes_per_line > 0 and every roster in @rosters { roster.weave == @weave }
   claim @drafts.size == @rosters.size and every roster in @drafts { roster.weave == @weave }
   claim @ring.size == @weave.span() * @rosters.size * @bytes_per_line
@@ -75,8 +80,8 @@ pub spec fn Band.listing(self, blocked: [Nozzle]) -> Listing {
   Listing { blocked, rows: @rows, passes: @outlet.passes.size }
 }
 
-pub fn Band.new(weave: Weave, inks: Size, width: Size, blocked: [Nozzle]) -> Band {
-  proved require are_on_head(blocked, inks, weave.nozzles)
+pub fn Band.new(weave: Weave, inks: Size, width: Size, blocked: [Nozzle], rest: Size) -> Band {
+  proved require are_on_head(blocked, inks, weave.nozzles) and 2 * rest < weave.nozzles
   proved require width > 0 and weave.span() * inks * width.ceil_div(4) <= Size.max_items()
   claim result.is_sound() and result.is_open()
   claim result.plan == Plan {
@@ -97,6 +102,7 @@ pub fn Band.new(weave: Weave, inks: Size, width: Size, blocked: [Nozzle]) -> Ban
   proof nothing_to_report(plan)
   Band {
     weave,
+    rest,
     rosters,
     drafts: rosters,
     bytes_per_line,
@@ -139,7 +145,7 @@ pub fn Band.add_row(edit self, sizes: [DropSize], emit: fn(Output)) {
 
     spec (before, periods_before) = (@ring, @periods)
     spec loss = Loss { list: @plan.lists.size - 1, row, ink }
-    period = @rosters[ink].left(@weave.team_of_row(row))
+    period = @rosters[ink].on_duty(@weave.team_of_row(row), @rest_for(row, ink))
     @periods[@place(row, ink)] = period
     start = @start_in_ring(row, ink)
     edit planned = @ring[start..start + @bytes_per_line]
@@ -213,6 +219,7 @@ pub fn Band.change_blocked(edit self, blocked: [Nozzle], emit: fn(Output)) {
   }
 
   swap(edit @rosters, edit @drafts)
+  @listed_at = @rows
   @plan = proof_only(changed)
 }
 
@@ -256,7 +263,16 @@ fn Band.draft(edit self, blocked: [Nozzle]) {
 // The first row that's still in the ring.
 fn Band.oldest_row(self) -> Size { max(0, @rows - @weave.span()) }
 
-// How many working nozzles have yet to pass over a line, by the current list and by the draft.
+// How many nozzles rest at each end for a line, by the current list.
+fn Band.rest_for(self, row: Size, ink: Size) -> Size {
+  proved require ink < @rosters.size
+
+  // A job that rests none needn't work out where the row was.
+  if @rest == 0 { return 0 }
+  @rosters[ink].rest_allowed(@weave.next_nozzle(row, @listed_at), @rest)
+}
+
+// How many nozzles on duty have yet to pass over a line, by the current list and by the draft.
 fn Band.nozzles_left(self, row: Size, ink: Size, list: ProofOnly<Listing>) -> (u16, u16) {
   spec lane = @plan.lane(row, ink)
 
@@ -264,7 +280,8 @@ fn Band.nozzles_left(self, row: Size, ink: Size, list: ProofOnly<Listing>) -> (u
   claim result.0 == lane.crew(@plan.list()).left(lane.next(list)) and result.1 == lane.left(list)
 
   next = @weave.next_nozzle(row, @rows)
-  (@rosters[ink].left(next), @drafts[ink].left(next))
+  before = @rosters[ink].on_duty(next, @rest_for(row, ink))
+  (before, @drafts[ink].on_duty(next, @drafts[ink].rest_allowed(next, @rest)))
 }
 
 // Deals a line's unfired drops among the draft's nozzles that have yet to pass over it.
@@ -391,7 +408,8 @@ fn Band.fill_line(edit self, ink: Size, nozzle: Size) -> Bool {
   row = @weave.row_under(@passes, nozzle)
   to = (ink * @weave.nozzles + nozzle) * @bytes_per_line
   proof if 0 <= row < @rows { passing_over(self, row, ink, nozzle) }
-  if 0 <= row < @rows and @rosters[ink].share(nozzle, @deal(row, ink)) is some(share) {
+  if 0 <= row < @rows
+      and @rosters[ink].share(nozzle, @deal(row, ink), @rest_for(row, ink)) is some(share) {
     from = @start_in_ring(row, ink)
     planned = @ring[from..from + @bytes_per_line]
     prove planned == line.nth(@ring, place_in_ring(@plan, row, ink), @bytes_per_line)

@@ -12,7 +12,7 @@ fn plan_of(rows: Size, size: fn() -> Int) -> List<List<List<Int>>> {
 
 fn print(settings: Settings, plan: [List<List<Int>>]) -> Paper {
   weave = Weave(settings.nozzles, settings.pitch, settings.overlap)
-  var band = Band(weave, settings.inks, settings.width, settings.blocked), paper = Paper {}
+  var band = Band(weave, settings.inks, settings.width, settings.blocked, 0), paper = Paper {}
   for row in plan {
     sizes = row.flat_map(pixel => pixel.map(size => DropSize(u8(size))))
     band.add_row(sizes, output => paper.receive(settings, output))

@@ -73,7 +73,7 @@ export fn Job.new(settings: Settings) -> Job fails BadSettings {
   weave = Weave(settings.nozzles, settings.pitch, settings.overlap)
   Job {
     dither: Dither(Drops(settings.drop_volumes, settings.ink_limit), width, inks),
-    band: Band(weave, inks, width, settings.blocked),
+    band: Band(weave, inks, width, settings.blocked, settings.rest),
     amounts: List.filled(width * inks, 0),
     sizes: List.filled(width * inks, 0),
     settings: proof_only(settings),

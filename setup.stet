@@ -34,6 +34,9 @@ pub data Settings {
   overlap: Int,
   // In any order. A nozzle may be listed twice.
   blocked: [Nozzle],
+  // How many nozzles rest at each end of the head, for every ink. One only fires where its drops
+  // would otherwise be lost.
+  rest: Int = 0,
 }
 
 pub table BadSettings | message: Str {
@@ -46,6 +49,7 @@ pub table BadSettings | message: Str {
   overlap             | "the overlap has to be from 1 to the number of nozzles"
   blocked             | "a blocked nozzle isn't on the head"
   too_large           | "the rows under the head wouldn't fit in any memory"
+  rest                | "the rest has to be from 0 to less than half of the nozzles"
 }
 
 // Says what's wrong, in a sentence.
@@ -62,5 +66,6 @@ pub fn Settings.problem(self) -> BadSettings? {
   if not are_on_head(@blocked, @inks, @nozzles) { return :blocked }
 
   span = Weave(@nozzles, @pitch, @overlap).span()
-  if span * @inks * line.bytes_for(@width) > address_space { :too_large } else { none }
+  if span * @inks * line.bytes_for(@width) > address_space { return :too_large }
+  if not 0 <= @rest <= (@nozzles - 1) / 2 { :rest } else { none }
 }

@@ -46,3 +46,22 @@ test "the largest of everything at once is refused" {
   huge = Settings { ..usual(), width: 16_777_216, inks: 16, nozzles: 65_535, pitch: 65_535 }
   expect huge.problem() == :too_large
 }
+
+test "the rest has to leave a nozzle" {
+  for (nozzles, most) in [(1, 0), (2, 0), (7, 3), (8, 3), (65_535, 32_767)] {
+    head = Settings { ..usual(), nozzles, overlap: 1 }
+    expect head.rest == 0 and Settings { ..head, rest: most }.problem() is none
+    for rest in [-1, most + 1, Int.min_value(), Int.max_value()] {
+      expect Settings { ..head, rest }.problem() == :rest
+    }
+  }
+}
+
+test "any other reason comes before a bad rest" {
+  bad = Settings { ..usual(), rest: -1 }
+  expect Settings { ..bad, width: 0 }.problem() == :width
+  expect Settings { ..bad, nozzles: 0 }.problem() == :nozzles
+  expect Settings { ..bad, blocked: [Nozzle { ink: 4, number: 0 }] }.problem() == :blocked
+  huge = Settings { ..bad, width: 16_777_216, inks: 16, nozzles: 65_535, pitch: 65_535 }
+  expect huge.problem() == :too_large
+}
