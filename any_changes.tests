@@ -1,7 +1,8 @@
 // Draws heads, pictures and lists, and works out what each change has to do from the passes of a
-// job with nothing blocked.
+// job with nothing blocked or resting.
 import random { Rng }
 import ./drops { solid }
+import ./heads { draw_rest }
 import ./paper { Paper, Spot }
 import ./press { Press }
 import ./setup { Nozzle, Settings }
@@ -30,13 +31,14 @@ fn draw_banner(edit rng: Rng) -> Banner {
     pitch: 1 + rng.below(3),
     overlap: 1 + rng.below(nozzles),
     blocked: [],
+    rest: draw_rest(edit rng, nozzles),
   }
 
   amounts = List.filled_by(rng.below(30) * width * inks, _ => {
     u16([0, solid, rng.below(solid)][rng.below(3)])
   })
 
-  Banner { settings, amounts, unblocked: run_out(Press(settings), amounts) }
+  Banner { settings, amounts, unblocked: run_out(Press(Settings { ..settings, rest: 0 }), amounts) }
 }
 
 // A new list, or the last one with a nozzle more or fewer.
@@ -79,6 +81,13 @@ fn Banner.nozzles_over(self, row: Int, from: Size) -> List<Int> {
 fn Banner.working_over(self, press: Press, blocked: [Nozzle], row: Int, ink: Int) -> List<Int> {
   @nozzles_over(row, press.paper.advances.size)
     .filter(number => { not blocked.has(Nozzle { ink, number }) })
+}
+
+// Those of them that don't rest, or else all of them.
+fn Banner.on_duty(self, press: Press, row: Int, ink: Int) -> List<Int> {
+  working = @working_over(press, press.blocked, row, ink)
+  others = working.filter(number => min(number, @settings.nozzles - 1 - number) >= @settings.rest)
+  if others == [] { working } else { others }
 }
 
 fn Banner.rows_in(self, amounts: Size) -> Int { amounts / (@settings.width * @settings.inks) }
@@ -177,11 +186,13 @@ fn Banner.expect_fair_change(self, before: Press, after: Press, at: Size) {
       left = @working_over(after, after.blocked, row, ink)
       is_unchanged = left == @working_over(before, before.blocked, row, ink)
       waiting = @waiting(before.paper, row, ink)
+      on_duty = @on_duty(after, row, ink)
       for spot in waiting {
         if is_unreached { expect changed.nozzles.get(spot) == fresh.nozzles.get(spot) }
         if is_unchanged { expect changed.nozzles.get(spot) == usual.nozzles.get(spot) }
+        if changed.nozzles.get(spot) is some(number) { expect on_duty.has(number) }
         next = (row, spot.1 + 1, ink)
-        if left.size >= 2 and waiting.has(next) {
+        if on_duty.size >= 2 and waiting.has(next) {
           expect changed.passes.get(spot) != changed.passes.get(next)
         }
       }
@@ -203,5 +214,29 @@ test "a change keeps neighbors apart, and only moves the drops of the teams that
     before = copy press
     press.change(change.blocked)
     banner.expect_fair_change(before, press, at)
+  }
+}
+
+test "the nozzles on duty take a solid row's pixels in turn, and no other fires" (seed: u32) {
+  var rng = random.new(seed)
+  drawn = draw_banner(edit rng)
+  settings = Settings {
+    ..drawn.settings,
+    ink_limit: 3 * solid,
+    blocked: draw_list(edit rng, drawn.settings, []),
+    rest: rng.below((drawn.settings.nozzles + 1) / 2),
+  }
+
+  (banner, press) = (Banner { ..drawn, settings }, Press(settings))
+  paper = run_out(press, drawn.amounts.map(_ => u16(solid)))
+  for row in 0..banner.rows_in(banner.amounts.size) {
+    for ink in 0..settings.inks {
+      on_duty = banner.on_duty(press, row, ink)
+      by = List.filled_by(settings.width, x => x).filter_map(x => paper.nozzles.get((row, x, ink)))
+      expect by.size == if on_duty == [] { 0 } else { settings.width }
+      for x, number in by {
+        expect on_duty.has(number) and not by[..x].last_items(on_duty.size - 1).has(number)
+      }
+    }
   }
 }

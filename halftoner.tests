@@ -1,6 +1,6 @@
 import random { Rng }
 import ./drops { max_drop_sizes, max_inks, solid }
-import ./heads { draw_volumes }
+import ./heads { draw_rest, draw_volumes }
 import ./paper { Paper }
 import ./plain
 import ./setup { Nozzle }
@@ -55,7 +55,8 @@ test "a job says that it can print every row just when a long solid banner loses
   })
 
   overlap = 1 + rng.below(nozzles)
-  settings = Settings { ..small_printer(), width: 1, nozzles, pitch, overlap, blocked }
+  rest = draw_rest(edit rng, nozzles)
+  settings = Settings { ..small_printer(), width: 1, nozzles, pitch, overlap, blocked, rest }
   paper = print(settings, List.filled(2 * nozzles * pitch, u16(solid)), () => 2)
   expect Job.new(settings).can_print_every_row() == paper.reported.is_empty()
 }
@@ -146,6 +147,7 @@ test "any banner on any printer keeps the rules, however it's cut into chunks" (
     pitch: 1 + rng.below(4),
     overlap: 1 + rng.below(nozzles),
     blocked,
+    rest: draw_rest(edit rng, nozzles),
   }
 
   picture = draw_picture(edit rng, settings, rng.below(40))

@@ -1,4 +1,4 @@
-// Draws the drop volumes of a head, for the tests.
+// Draws the drop volumes and the rest of a head, for the tests.
 import random { Rng }
 import ./drops { solid }
 
@@ -13,3 +13,6 @@ pub fn draw_volumes(edit rng: Rng, sizes: Size) -> List<u16> {
 
   smaller.keys().sorted() + [solid]
 }
+
+// At least half of the heads rest no nozzle.
+pub fn draw_rest(edit rng: Rng, nozzles: Int) -> Int { rng.below(2) * rng.below((nozzles + 1) / 2) }
