@@ -33,6 +33,7 @@ static uint16_t amount_at(int64_t inks, int64_t at) {
 typedef struct {
   const halftoner_Settings *settings;
   int64_t rows, position, printed, lost;
+  int64_t by_resting;  // How many of the printed drops came from resting nozzles.
   uint64_t hash;  // Of each drop's place and size, in any order.
 } Tally;
 
@@ -71,6 +72,7 @@ static void receive(void *context, const halftoner_Output *output) {
       const uint8_t *line = pass->lines.data + (ink * settings->nozzles + nozzle) * bytes;
       int64_t count = add_line(tally, tally->position - nozzle * settings->pitch, ink, line, bytes);
       tally->printed += count;
+      if (nozzle < settings->rest || nozzle >= settings->nozzles - settings->rest) tally->by_resting += count;
       for (size_t at = 0; at < settings->blocked.size; at++) {
         halftoner_Nozzle blocked = settings->blocked.data[at];
         EXPECT(count == 0 || blocked.ink != ink || blocked.number != nozzle);
@@ -224,10 +226,51 @@ static void test_changes(void) {
   compare_with_changes(head(5, 1, 2000, 1, 2000), 2500);
 }
 
+static halftoner_Settings resting(halftoner_Settings settings, int64_t rest) {
+  settings.rest = rest;
+  return settings;
+}
+
+// Expects the drops and the paper's movement of the same head with no rest. Returns how many drops
+// the resting nozzles had to fire.
+static int64_t compare_with_rest(halftoner_Settings settings, int64_t rest, int64_t rows) {
+  halftoner_Settings with_rest = resting(settings, rest);
+  Tally usual = print(&settings, rows, 300000), rested = print(&with_rest, rows, 300000);
+  EXPECT(rested.printed == usual.printed && rested.lost == usual.lost && rested.hash == usual.hash);
+  EXPECT(rested.position == usual.position);
+  return rested.by_resting;
+}
+
+static void test_rest(void) {
+  halftoner_Settings settings = head(2001, 4, 180, 4, 4);
+  settings.ink_limit = halftoner_solid * 260 / 100;
+  EXPECT(compare_with_rest(settings, 5, 1500) == 0);
+
+  static const halftoner_Nozzle blocked[] = {{3, 47}, {3, 92}, {3, 137}};  // Nozzle 2's team.
+  settings.blocked = (halftoner_NozzleSlice){blocked, 2};
+  EXPECT(compare_with_rest(settings, 5, 1500) == 0);
+  settings.blocked.size = 3;
+  EXPECT(compare_with_rest(settings, 5, 1500) > 0);
+
+  EXPECT(compare_with_rest(head(halftoner_max_width, 1, 3, 1, 3), 1, 2) == 0);
+  EXPECT(compare_with_rest(head(5, 1, halftoner_max_nozzles, 2, 3), halftoner_max_nozzles / 3, 140000) == 0);
+  EXPECT(compare_with_rest(head(5, 1, halftoner_max_nozzles, 2, 3), halftoner_max_nozzles / 2, 140000) > 0);
+  compare_with_changes(resting(head(2001, 4, 360, 4, 4), 5), 3000);
+  compare_with_changes(resting(head(5, 1, 4, halftoner_max_pitch, 2), 1), 270000);
+  compare_with_changes(resting(head(5, 1, 2000, 1, 2000), 999), 2500);
+}
+
 static void test_errors(void) {
   halftoner_Settings settings = {0};
   halftoner_JobOrBadSettings made = halftoner_Job_new(&settings);
   EXPECT(made.kind == halftoner_JobOrBadSettings_failed && made.failed == halftoner_BadSettings_width);
+
+  static const int64_t bad_rests[] = {-1, 4, INT64_MIN, INT64_MAX};
+  for (int at = 0; at < 4; at++) {
+    settings = resting(head(12, 1, 8, 1, 4), bad_rests[at]);
+    made = halftoner_Job_new(&settings);
+    EXPECT(made.kind == halftoner_JobOrBadSettings_failed && made.failed == halftoner_BadSettings_rest);
+  }
 
   settings = head(45000, 4, 360, 4, 4);
   halftoner_Heap heap = {.limit = 1 << 20};
@@ -251,5 +294,6 @@ int main(void) {
   test_one_huge_chunk();
   test_largest_settings();
   test_changes();
+  test_rest();
   test_errors();
 }
