@@ -263,23 +263,25 @@ fn Band.draft(edit self, blocked: [Nozzle]) {
 // The first row that's still in the ring.
 fn Band.oldest_row(self) -> Size { max(0, @rows - @weave.span()) }
 
-// How many nozzles rest at each end for a line, by the current list.
-fn Band.rest_for(self, row: Size, ink: Size) -> Size {
+// How many nozzles rest at each end for a line, by the current list. This and `nozzles_left` run
+// for every line, so they're inline and return early, so that resting none takes no time.
+inline fn Band.rest_for(self, row: Size, ink: Size) -> Size {
   proved require ink < @rosters.size
 
-  // A job that rests none needn't work out where the row was.
   if @rest == 0 { return 0 }
   @rosters[ink].rest_allowed(@weave.next_nozzle(row, @listed_at), @rest)
 }
 
 // How many nozzles on duty have yet to pass over a line, by the current list and by the draft.
-fn Band.nozzles_left(self, row: Size, ink: Size, list: ProofOnly<Listing>) -> (u16, u16) {
+inline fn Band.nozzles_left(self, row: Size, ink: Size, list: ProofOnly<Listing>) -> (u16, u16) {
   spec lane = @plan.lane(row, ink)
 
   proved require @is_drafted(list) and ink < @rosters.size
   claim result.0 == lane.crew(@plan.list()).left(lane.next(list)) and result.1 == lane.left(list)
 
   next = @weave.next_nozzle(row, @rows)
+  if @rest == 0 { return (@rosters[ink].left(next), @drafts[ink].left(next)) }
+
   before = @rosters[ink].on_duty(next, @rest_for(row, ink))
   (before, @drafts[ink].on_duty(next, @drafts[ink].rest_allowed(next, @rest)))
 }
