@@ -2,11 +2,11 @@
 part proofs/band, proofs/reports, proofs/change
 
 import ./drops { DropSize }
-import ./fate { Fate, Listing, are_in_order, fate_is_sound, next_moves_on, past_is_final }
+import ./fate { Fate, Lane, Listing, are_in_order, fate_is_sound, next_moves_on, past_is_final }
 import ./line
 import ./outlet { Outlet, Output, Pass, SentPass, SentReport, Unprintable }
 import ./plan { Loss, Plan, loss_in }
-import ./roster { Crew, Deal, Roster, left_falls, turn_at }
+import ./roster { Crew, Deal, Roster, counts_on_duty, left_falls, rest_adds_none, turn_at }
 import ./setup { Nozzle, are_on_head }
 import ./weave {
   Weave, furthest, is_sent_with_its_row, is_still_to_come, moves_forward, moves_on,
@@ -46,7 +46,7 @@ pub type Band {
   claim @plan.weave == @weave
     and @plan.inks == @rosters.size
     and @plan.bytes_per_line == @bytes_per_line
-  claim 2 * @rest < @weave.nozzles
+  claim @plan.rest == @rest and 2 * @rest < @weave.nozzles
   claim @bytes_per_line > 0 and every roster in @rosters { roster.weave == @weave }
   claim @drafts.size == @rosters.size and every roster in @drafts { roster.weave == @weave }
   claim @ring.size == @weave.span() * @rosters.size * @bytes_per_line
@@ -58,6 +58,7 @@ pub spec fn Band.is_sound(self) -> Bool {
   @plan.rows.size == @rows
     and @outlet.passes.size == @passes
     and are_in_order(@weave, @plan.lists)
+    and @plan.list().rows == @listed_at
     and @plan.list().rows <= min(@rows, @weave.position(@passes))
     and are_rosters_for(@weave, @rosters, @plan.list().blocked)
     and are_in_ring(@plan, @ring, @periods, @rows - @weave.span(), @rows)
@@ -86,6 +87,7 @@ pub fn Band.new(weave: Weave, inks: Size, width: Size, blocked: [Nozzle], rest: 
   claim result.is_sound() and result.is_open()
   claim result.plan == Plan {
     weave,
+    rest,
     inks,
     bytes_per_line: width.ceil_div(4),
     lists: [Listing { blocked, rows: 0, passes: 0 }],
@@ -98,7 +100,7 @@ pub fn Band.new(weave: Weave, inks: Size, width: Size, blocked: [Nozzle], rest: 
   periods = List.filled(weave.span() * inks, u16(0))
   pass_lines = List.filled(weave.nozzles * inks * bytes_per_line, u8(0))
   spec lists = [Listing { blocked, rows: 0, passes: 0 }]
-  plan: ProofOnly<Plan> = proof_only(Plan { weave, inks, bytes_per_line, lists, rows: [] })
+  plan: ProofOnly<Plan> = proof_only(Plan { weave, rest, inks, bytes_per_line, lists, rows: [] })
   proof nothing_to_report(plan)
   Band {
     weave,
@@ -145,6 +147,12 @@ pub fn Band.add_row(edit self, sizes: [DropSize], emit: fn(Output)) {
 
     spec (before, periods_before) = (@ring, @periods)
     spec loss = Loss { list: @plan.lists.size - 1, row, ink }
+    proof counting_a_lane(
+      @plan.lane(row, ink),
+      @plan.list(),
+      @rosters[ink],
+      @weave.team_of_row(row),
+    )
     period = @rosters[ink].on_duty(@weave.team_of_row(row), @rest_for(row, ink))
     @periods[@place(row, ink)] = period
     start = @start_in_ring(row, ink)
@@ -244,6 +252,7 @@ pub fn Band.cost_of(edit self, blocked: [Nozzle]) -> Cost {
       invariant drops == changed.drops_lost_before(row) + changed.drops_lost_in(row, ink)
       invariant 0 <= drops <= 4 * ((row - oldest) * @rosters.size + ink) * @bytes_per_line
 
+      proof cell_is_inside(row - oldest, ink, @weave.span(), @rosters.size, @bytes_per_line)
       drops += @count_stranded(row, ink, list)
     }
   }
@@ -267,6 +276,7 @@ fn Band.oldest_row(self) -> Size { max(0, @rows - @weave.span()) }
 // for every line, so they're inline and return early, so that resting none takes no time.
 inline fn Band.rest_for(self, row: Size, ink: Size) -> Size {
   proved require ink < @rosters.size
+  claim result == @rosters[ink].rest_allowed(@weave.next_nozzle(row, @listed_at), @rest)
 
   if @rest == 0 { return 0 }
   @rosters[ink].rest_allowed(@weave.next_nozzle(row, @listed_at), @rest)
@@ -280,6 +290,8 @@ inline fn Band.nozzles_left(self, row: Size, ink: Size, list: ProofOnly<Listing>
   claim result.0 == lane.crew(@plan.list()).left(lane.next(list)) and result.1 == lane.left(list)
 
   next = @weave.next_nozzle(row, @rows)
+  proof counting_a_lane(lane, @plan.list(), @rosters[ink], next)
+  proof counting_a_lane(lane, list, @drafts[ink], next)
   if @rest == 0 { return (@rosters[ink].left(next), @drafts[ink].left(next)) }
 
   before = @rosters[ink].on_duty(next, @rest_for(row, ink))

@@ -23,16 +23,23 @@ pub spec fn are_in_order(weave: Weave, lists: [Listing]) -> Bool {
 pub spec type Fate = fired_by(Int) | given_up(Int)
 
 // One ink of one row, on the paper.
-pub spec data Lane { weave: Weave, row: Size, ink: Int }
+pub spec data Lane { weave: Weave, rest: Size, row: Size, ink: Int }
 
-pub spec fn Lane.crew(self, list: Listing) -> Crew {
+// Every nozzle of its ink that works with the list, even if it rests.
+pub spec fn Lane.working(self, list: Listing) -> Crew {
   Crew { weave: @weave, ink: @ink, blocked: list.blocked }
+}
+
+// The ends of the head rest, unless that would leave none to pass over it.
+pub spec fn Lane.crew(self, list: Listing) -> Crew {
+  rested = Crew { ..@working(list), rest: @rest }
+  Crew { ..rested, rest: if rested.left(@next(list)) > 0 { @rest } else { 0 } }
 }
 
 // The first nozzle that had yet to pass over it when the list was given.
 pub spec fn Lane.next(self, list: Listing) -> Int { @weave.next_nozzle(@row, list.rows) }
 
-// How many of those work with that list.
+// How many of those are on duty with that list.
 pub spec fn Lane.left(self, list: Listing) -> Int { @crew(list).left(@next(list)) }
 
 pub spec fn Lane.stagger(self) -> Int { @weave.first_cycle(@row) + @row / @weave.pitch + @ink }

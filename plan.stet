@@ -10,6 +10,7 @@ import ./weave { Weave }
 
 pub spec data Plan {
   weave: Weave,
+  rest: Size,
   inks: Int,
   bytes_per_line: Int,
   lists: List<Listing>,
@@ -27,7 +28,9 @@ pub spec fn Plan.list(self) -> Listing {
   @lists.last() else Listing { blocked: [], rows: 0, passes: 0 }
 }
 
-pub spec fn Plan.lane(self, row: Size, ink: Int) -> Lane { Lane { weave: @weave, row, ink } }
+pub spec fn Plan.lane(self, row: Size, ink: Int) -> Lane {
+  Lane { weave: @weave, rest: @rest, row, ink }
+}
 
 // With this list, each team of each ink has a working nozzle.
 pub spec fn Plan.covers_every_row(self, blocked: [Nozzle]) -> Bool {

@@ -26,6 +26,10 @@ spec fn Job.is_blocked(self, list: Int, ink: Int, number: Int) -> Bool {
   @lists().get(list) is some(given) and is_listed(given.blocked, ink, number)
 }
 
+spec fn Job.rests(self, nozzle: Int) -> Bool {
+  nozzle < @settings.rest or nozzle >= @settings.nozzles - @settings.rest
+}
+
 spec fn Job.blocked_before(self, list: Int, ink: Int, end: Int) -> Int {
   range_list(0, end).count(number => @is_blocked(list, ink, number))
 }
@@ -323,7 +327,7 @@ pub proof fn reports_tell_the_truth(job: Job, report: Int) {
 }
 
 // No pass wets two pixels that are side by side with one ink, if its list left another working
-// nozzle to pass over their row.
+// nozzle to pass over their row. A resting one only counts beside another that rests.
 pub proof fn neighbors_have_time_to_dry(
   job: Job,
   pass: Int,
@@ -338,6 +342,7 @@ pub proof fn neighbors_have_time_to_dry(
   require job.fired(pass, nozzle, spot) != 0
   require other != nozzle, job.is_over(other_pass, other, spot.row)
   require other_pass >= job.lists()[list].passes, not job.is_blocked(list, spot.ink, other)
+  require job.rests(nozzle) or not job.rests(other)
 
   claim every any_nozzle in 0..job.settings.nozzles { job.fired(pass, any_nozzle, next) == 0 }
 

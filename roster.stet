@@ -55,7 +55,13 @@ pub type Roster {
   // For each nozzle, how many of its team work from it on.
   counts: List<u16>,
 }
-  claim @counts.size == @weave.nozzles
+  claim @counts.size == @weave.nozzles and counts_fall(@weave, @counts)
+
+spec fn counts_fall(weave: Weave, counts: [u16]) -> Bool {
+  opaque
+
+  every nozzle in weave.teams..counts.size { counts[nozzle] <= counts[nozzle - weave.teams] }
+}
 
 pub spec fn Roster.is_of(self, crew: Crew) -> Bool {
   @weave == crew.weave and every nozzle in 0..@counts.size { @counts[nozzle] == crew.left(nozzle) }
@@ -85,7 +91,11 @@ pub fn Roster.set_blocked(edit self, ink: Size, blocked: [Nozzle]) {
   for nozzle in reverse @weave.teams..@weave.nozzles {
     invariant every number in 0..@counts.size {
       @counts[number]
-        == if number + @weave.teams >= nozzle { crew.left(number) } else { Int(crew.works(number)) }
+        == if number + @weave.teams >= nozzle {
+          crew.left(number)
+        } else {
+          Int(crew.is_on_duty(number))
+        }
     }
 
     @counts[nozzle - @weave.teams] += @counts[nozzle]
@@ -110,7 +120,9 @@ pub fn Roster.on_duty(self, nozzle: Int, rest: Size) -> u16 {
   proved require nozzle >= 0 and 2 * rest < @weave.nozzles
 
   if rest == 0 { return @left(nozzle) }
-  @left(@weave.first_from(nozzle, rest)) - @left(@weave.first_from(nozzle, @weave.nozzles - rest))
+  (first, end) = (@weave.first_from(nozzle, rest), @weave.first_from(nozzle, @weave.nozzles - rest))
+  proof count_falls(self, first, end)
+  @left(first) - @left(end)
 }
 
 // How many can rest for a row, when this nozzle is the next to pass over it. A drop is never given
@@ -123,13 +135,13 @@ pub fn Roster.rest_allowed(self, nozzle: Int, rest: Size) -> Size {
 
 // The pixels that a nozzle prints of its row, or none if it's blocked or resting.
 pub fn Roster.share(self, nozzle: Size, deal: Deal, rest: Size = 0) -> Share? {
-  spec is_on_duty = @works(nozzle) and rest <= nozzle < @weave.nozzles - rest
+  spec is_on_duty = @on_duty(nozzle, rest) > @on_duty(nozzle + @weave.teams, rest)
 
   proved require nozzle < @weave.nozzles and 2 * rest < @weave.nozzles
   proved require @on_duty(nozzle, rest) <= deal.period
 
-  // A blocked nozzle is never given a drop.
-  claim (result is not none) == is_on_duty
+  // A nozzle that's blocked or resting is never given a drop.
+  claim (result is not none) == (@works(nozzle) and rest <= nozzle < @weave.nozzles - rest)
   claim every column: Size {
     (result is some(share) and share.has(column))
       == (is_on_duty and turn_at(deal.period, deal.stagger, column) == @on_duty(nozzle, rest))
@@ -147,45 +159,71 @@ pub fn Roster.can_print_every_row(self) -> Bool {
   @counts[..@weave.teams].all(count => count > 0)
 }
 
-// What a roster stands for, in claims.
-pub spec data Crew { weave: Weave, ink: Int, blocked: List<Nozzle> }
+// The nozzles of one ink that are on duty, in claims. A roster stands for a crew with no rest.
+pub spec data Crew { weave: Weave, ink: Int, blocked: List<Nozzle>, rest: Size = 0 }
 
 pub spec fn is_listed(blocked: [Nozzle], ink: Int, number: Int) -> Bool {
   any nozzle in blocked { nozzle.ink == ink and nozzle.number == number }
 }
 
-pub spec fn Crew.works(self, nozzle: Int) -> Bool {
-  nozzle < @weave.nozzles and not is_listed(@blocked, @ink, nozzle)
+pub spec fn Crew.is_on_duty(self, nozzle: Int) -> Bool {
+  @rest <= nozzle < @weave.nozzles - @rest and not is_listed(@blocked, @ink, nozzle)
 }
 
-// How many of a nozzle's team work from it on.
+// How many of a nozzle's team are on duty from it on.
 pub spec fn Crew.left(self, nozzle: Int) -> Int {
   decreases @weave.nozzles - nozzle
   claim 0 <= result <= max(0, @weave.nozzles - nozzle)
 
-  if nozzle < @weave.nozzles { Int(@works(nozzle)) + @left(nozzle + @weave.teams) } else { 0 }
+  if nozzle < @weave.nozzles { Int(@is_on_duty(nozzle)) + @left(nozzle + @weave.teams) } else { 0 }
 }
 
-// The working nozzle that has this turn, among `next` and the rest of its team.
+// The nozzle on duty that has this turn, among `next` and the rest of its team.
 pub spec fn Crew.nozzle_with(self, turn: Int, next: Int) -> Int {
   decreases @weave.nozzles - next
   claim result >= next
   claim if 0 <= next and 1 <= turn <= @left(next) {
-    @weave.leads_to(next, result) and @works(result) and @left(result) == turn
+    @weave.leads_to(next, result) and @is_on_duty(result) and @left(result) == turn
   }
 
   if next >= @weave.nozzles or @left(next + @weave.teams) < turn { return next }
   @nozzle_with(turn, next + @weave.teams)
 }
 
-// Each working nozzle of a team has a lower turn than those before it.
+// Each of a team's nozzles on duty has a lower turn than those before it.
 pub proof fn left_falls(crew: Crew, nozzle: Int, later: Int) {
   require crew.weave.leads_to(nozzle, later)
   decreases later - nozzle
-  claim crew.left(later) + Int(nozzle < later and crew.works(nozzle)) <= crew.left(nozzle)
-  claim if crew.works(later) { crew.left(later) > 0 }
+  claim crew.left(later) + Int(nozzle < later and crew.is_on_duty(nozzle)) <= crew.left(nozzle)
+  claim if crew.is_on_duty(later) { crew.left(later) > 0 }
 
   if nozzle < later { left_falls(crew, nozzle + crew.weave.teams, later) }
+}
+
+proof fn count_falls(roster: Roster, nozzle: Int, later: Int) {
+  require roster.weave.leads_to(nozzle, later)
+  decreases later - nozzle
+  claim roster.left(later) <= roster.left(nozzle)
+
+  unfold counts_fall(roster.weave, roster.counts)
+  if nozzle < later { count_falls(roster, nozzle + roster.weave.teams, later) }
+}
+
+// A roster's counts also tell how many are on duty with any rest.
+pub proof fn counts_on_duty(roster: Roster, crew: Crew, nozzle: Int) {
+  require roster.is_of(Crew { ..crew, rest: 0 }), 0 <= nozzle, 2 * crew.rest < crew.weave.nozzles
+  decreases crew.weave.nozzles - nozzle
+  claim roster.on_duty(nozzle, crew.rest) == crew.left(nozzle)
+
+  if nozzle < crew.weave.nozzles { counts_on_duty(roster, crew, nozzle + crew.weave.teams) }
+}
+
+// Resting only takes nozzles away.
+pub proof fn rest_adds_none(crew: Crew, nozzle: Int) {
+  decreases crew.weave.nozzles - nozzle
+  claim crew.left(nozzle) <= Crew { ..crew, rest: 0 }.left(nozzle)
+
+  if nozzle < crew.weave.nozzles { rest_adds_none(crew, nozzle + crew.weave.teams) }
 }
 
 pub proof fn turns_differ(period: Int, stagger: Int, column: Int) {

@@ -94,6 +94,8 @@ pub fn Weave.team_of_row(self, row: Size) -> Size {
 // head.
 pub fn Weave.first_from(self, nozzle: Int, start: Size) -> Int {
   proved require nozzle >= 0
+  claim @leads_to(nozzle, result)
+  claim if nozzle >= start { result == nozzle } else { start <= result < start + @teams }
 
   if nozzle >= start { nozzle } else { start + (nozzle - start).floor_mod(@teams) }
 }

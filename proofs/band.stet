@@ -39,6 +39,18 @@ proof fn rosters_cover(plan: Plan, rosters: [Roster], blocked: [Nozzle]) {
   }
 }
 
+// A roster knows how many rest for a lane, and how many are then on duty from any nozzle on.
+proof fn counting_a_lane(lane: Lane, list: Listing, roster: Roster, nozzle: Int) {
+  require roster.is_of(lane.working(list)), 0 <= nozzle, 2 * lane.rest < lane.weave.nozzles
+  claim roster.rest_allowed(lane.next(list), lane.rest) == lane.crew(list).rest
+  claim roster.on_duty(nozzle, lane.crew(list).rest) == lane.crew(list).left(nozzle)
+  claim (lane.left(list) > 0) == (roster.left(lane.next(list)) > 0)
+
+  counts_on_duty(roster, Crew { ..lane.working(list), rest: lane.rest }, lane.next(list))
+  counts_on_duty(roster, lane.crew(list), nozzle)
+  rest_adds_none(lane.crew(list), lane.next(list))
+}
+
 // The line has each drop that waited when the current list was given, in the turn of the nozzle
 // that's to fire it. Any other drop's turn had passed by then.
 spec fn is_dealt(plan: Plan, bytes: [u8], period: Int, row: Size, ink: Int) -> Bool {
@@ -117,7 +129,7 @@ proof fn line_stays_in_ring(
   other_line_stays(ring, new_ring, place, plan.bytes_per_line, other)
 }
 
-// A row that has just arrived is dealt among all the working nozzles of its team, or else given up.
+// A row that has just arrived is dealt among all of its team that are on duty, or else given up.
 proof fn dealing_a_new_line(plan: Plan, bytes: [u8], period: Int, row: Size, ink: Int) {
   spec (lane, last) = (plan.lane(row, ink), plan.lists.size - 1)
 
@@ -182,15 +194,17 @@ proof fn passing_over(band: Band, row: Size, ink: Size, nozzle: Size) {
   spec (plan, roster) = (band.plan, band.rosters[ink])
   spec place = place_in_ring(plan, row, ink)
   spec (bytes, period) = (line.nth(band.ring, place, band.bytes_per_line), band.periods[place])
+  spec rest = band.rest_for(row, ink)
+  spec turn = roster.on_duty(nozzle, rest)
 
   require band.is_sound(), ink < band.rosters.size, nozzle < band.weave.nozzles
   require row == band.weave.row_at(band.passes, nozzle), row < band.rows
 
-  claim 0 <= place < band.periods.size and roster.left(nozzle) <= period
+  claim 0 <= place < band.periods.size and turn <= period
   claim every column in 0..4 * band.bytes_per_line {
     plan.size_if(:fired_by(nozzle), row, ink, column)
-      == if roster.works(nozzle)
-          and turn_at(period, plan.lane(row, ink).stagger(), column) == roster.left(nozzle) {
+      == if turn > roster.on_duty(nozzle + band.weave.teams, rest)
+          and turn_at(period, plan.lane(row, ink).stagger(), column) == turn {
             line.size_at(bytes, column)
           } else {
             0
@@ -204,7 +218,8 @@ proof fn passing_over(band: Band, row: Size, ink: Size, nozzle: Size) {
   passes_over_once(band.weave, band.passes, nozzle, row)
   is_still_to_come(band.weave, row, list.rows, nozzle)
   left_falls(lane.crew(list), lane.next(list), nozzle)
-  prove roster.is_of(lane.crew(list))
+  counting_a_lane(lane, list, roster, nozzle)
+  counting_a_lane(lane, list, roster, nozzle + band.weave.teams)
 }
 
 proof fn fired_in_turn(
@@ -223,7 +238,7 @@ proof fn fired_in_turn(
   require plan.weave.leads_to(lane.next(list), nozzle)
 
   claim plan.size_if(:fired_by(nozzle), row, ink, column)
-    == if crew.works(nozzle) and turn_at(period, lane.stagger(), column) == crew.left(nozzle) {
+    == if crew.is_on_duty(nozzle) and turn_at(period, lane.stagger(), column) == crew.left(nozzle) {
       size
     } else {
       0

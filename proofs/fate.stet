@@ -9,7 +9,7 @@ pub proof fn next_moves_on(lane: Lane, earlier: Listing, later: Listing) {
   is_still_to_come(lane.weave, lane.row, later.rows, lane.next(later))
 }
 
-// A drop only waits for a nozzle of its row's team that works.
+// A drop only waits for a nozzle of its row's team that's on duty.
 pub proof fn fate_is_sound(lane: Lane, lists: [Listing], column: Int) {
   spec list = lists[lists.size - 1]
 
@@ -19,7 +19,7 @@ pub proof fn fate_is_sound(lane: Lane, lists: [Listing], column: Int) {
   claim if lane.fate(lists, column) is :fired_by(nozzle) {
     0 <= nozzle < lane.weave.nozzles
       and lane.weave.team_of(nozzle) == lane.weave.team_of_row(lane.row)
-      and (nozzle < lane.next(list) or lane.crew(list).works(nozzle))
+      and (nozzle < lane.next(list) or lane.crew(list).is_on_duty(nozzle))
   }
 
   claim if lane.fate(lists, column) is :given_up(at) {

@@ -6,6 +6,7 @@ spec fn is_head_of(settings: Settings, plan: Plan) -> Bool {
   plan.weave.nozzles == settings.nozzles
     and plan.weave.pitch == settings.pitch
     and plan.weave.teams == settings.nozzles / max(1, settings.overlap)
+    and plan.rest == settings.rest
     and plan.bytes_per_line == settings.width.ceil_div(4)
     and plan.inks == settings.inks
 }

@@ -71,7 +71,7 @@ proof fn fired_under_its_list(job: Job, pass: Int, nozzle: Int, spot: Spot) {
   claim 0 <= list < job.lists().size
   claim lane.fate(job.lists()[..list + 1], spot.column) == :fired_by(nozzle)
   claim lane.weave.leads_to(lane.next(job.lists()[list]), nozzle)
-  claim lane.crew(job.lists()[list]).works(nozzle)
+  claim lane.crew(job.lists()[list]).is_on_duty(nozzle)
 
   comes_after_list(job, list, pass, nozzle, spot.row)
   if list + 1 < job.lists().size {
@@ -192,6 +192,8 @@ proof fn lost_row_has_overlap_blocked(job: Job, list: Int, row: Size, ink: Int) 
   claim job.blocked_before(list, ink, weave.nozzles) >= job.settings.overlap
 
   team = weave.team_of_row(row)
+  left_falls(crew, team, weave.next_nozzle(row, job.lists()[list].rows))
+  prove crew.rest == 0
   prove every nozzle in 0..weave.nozzles {
     if nozzle % weave.teams == team { job.is_blocked(list, ink, nozzle) }
   } by {
