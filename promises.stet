@@ -359,6 +359,53 @@ pub proof fn neighbors_have_time_to_dry(
   }
 }
 
+// A resting nozzle only fires if its list blocked every nozzle that doesn't rest and had yet to
+// pass over the row.
+pub proof fn resting_nozzles_only_save_drops(
+  job: Job,
+  pass: Int,
+  nozzle: Int,
+  other_pass: Int,
+  other: Int,
+  spot: Spot,
+) {
+  spec list = job.list_in(pass)
+
+  require job.fired(pass, nozzle, spot) != 0, job.rests(nozzle)
+  require job.is_over(other_pass, other, spot.row), not job.rests(other)
+  require other_pass >= job.lists()[list].passes
+
+  claim job.is_blocked(list, spot.ink, other)
+
+  fires_in_turn(job, pass, nozzle, spot)
+  fired_under_its_list(job, pass, nozzle, spot)
+  comes_after_list(job, list, other_pass, other, spot.row)
+  (lane, given) = (job.band.plan.lane(spot.row, spot.ink), job.lists()[list])
+  left_falls(Crew { ..lane.working(given), rest: lane.rest }, lane.next(given), other)
+}
+
+// Whatever their rests and lists, two jobs that are otherwise alike plan the same drops, and move
+// the paper in the same steps.
+pub proof fn resting_changes_no_drop_or_advance(one: Job, other: Job, pass: Int, spot: Spot) {
+  require one.settings
+    == Settings { ..other.settings, blocked: one.settings.blocked, rest: one.settings.rest }
+  require one.received() == other.received(), one.is_finished == other.is_finished
+
+  claim one.planned(spot) == other.planned(spot)
+  claim one.passes().size == other.passes().size
+  claim if 0 <= pass < one.passes().size {
+    one.passes()[pass].advance == other.passes()[pass].advance
+  }
+
+  only_the_picture_decides_the_drops(one, other)
+  no_more_passes(one, other)
+  no_more_passes(other, one)
+  if 0 <= pass < one.passes().size {
+    pass_is_right(one, pass)
+    pass_is_right(other, pass)
+  }
+}
+
 // Asks about a list, and then gives it. The change reports just as many drops as the answer said,
 // and the job then says what the answer did about printing every row.
 pub fn asking_tells_the_truth(edit job: Job, blocked: [Nozzle]) -> ProofOnly<Bool> fails Refusal {

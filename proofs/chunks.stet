@@ -47,7 +47,8 @@ proof fn next_loss_is_no_later(plan: Plan, ones: [SentReport], others: [SentRepo
 }
 
 proof fn no_more_passes(one: Job, other: Job) {
-  require one.band.plan == other.band.plan, one.is_finished == other.is_finished
+  require one.band.plan.weave == other.band.plan.weave, one.band.rows == other.band.rows
+  require one.is_finished == other.is_finished
   claim one.passes().size <= other.passes().size
 
   if one.passes().size > other.passes().size {
