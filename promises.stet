@@ -320,9 +320,6 @@ pub proof fn reports_tell_the_truth(job: Job, report: Int) {
   no_nozzle_was_left(job, report)
   if sent.row >= job.lists()[sent.list].rows {
     lost_row_has_overlap_blocked(job, sent.list, sent.row, sent.ink)
-    (plan, blocked) = (job.band.plan, job.lists()[sent.list].blocked)
-    team = plan.weave.team_of_row(sent.row)
-    prove Crew { weave: plan.weave, ink: sent.ink, blocked }.left(team) == 0
   }
 }
 

@@ -205,7 +205,6 @@ proof fn count_falls(roster: Roster, nozzle: Int, later: Int) {
   decreases later - nozzle
   claim roster.left(later) <= roster.left(nozzle)
 
-  unfold counts_fall(roster.weave, roster.counts)
   if nozzle < later { count_falls(roster, nozzle + roster.weave.teams, later) }
 }
 

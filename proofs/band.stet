@@ -47,7 +47,6 @@ proof fn counting_a_lane(lane: Lane, list: Listing, roster: Roster, nozzle: Int)
   claim (lane.left(list) > 0) == (roster.left(lane.next(list)) > 0)
 
   counts_on_duty(roster, Crew { ..lane.working(list), rest: lane.rest }, lane.next(list))
-  counts_on_duty(roster, lane.crew(list), nozzle)
   rest_adds_none(lane.crew(list), lane.next(list))
 }
 

@@ -110,8 +110,6 @@ proof fn changing_a_drop(
   if fate is :fired_by(nozzle) {
     left_falls(lane.crew(last), min(next, nozzle), max(next, nozzle))
   }
-
-  prove kept == if fate.waits_for(next) { plan.size(row, ink, column) } else { 0 }
 }
 
 // Only a line that had a nozzle left, and now has none, loses drops.
@@ -200,11 +198,7 @@ proof fn adding_a_list(
   }
 
   reports_outlast_list(plan, list, reports, oldest)
-  prove every row in 0..oldest { changed.drops_lost_in(row, plan.inks) == 0 } by {
-    prove every ink in 0..plan.inks {
-      changed.drops_in(Loss { list: plan.lists.size, row, ink }) == 0
-    }
-  }
+  prove every row in 0..oldest { changed.drops_lost_in(row, plan.inks) == 0 }
 }
 
 proof fn pass_outlasts_list(plan: Plan, list: Listing, sent: SentPass, pass: Int) {

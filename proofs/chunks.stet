@@ -43,7 +43,6 @@ proof fn next_loss_is_no_later(plan: Plan, ones: [SentReport], others: [SentRepo
   claim next < others.size and not loss_in(ones[next]).comes_before(loss_in(others[next]))
 
   unfold plan.are_right_reports(others, plan.rows.size, 0)
-  counting_a_loss(plan, ones[next].line, loss_in(ones[next]))
 }
 
 proof fn no_more_passes(one: Job, other: Job) {

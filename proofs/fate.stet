@@ -4,9 +4,6 @@ part of fate
 pub proof fn next_moves_on(lane: Lane, earlier: Listing, later: Listing) {
   require earlier.rows <= later.rows
   claim lane.weave.leads_to(lane.next(earlier), lane.next(later))
-
-  is_still_to_come(lane.weave, lane.row, earlier.rows, lane.next(later))
-  is_still_to_come(lane.weave, lane.row, later.rows, lane.next(later))
 }
 
 // A drop only waits for a nozzle of its row's team that's on duty.
@@ -26,7 +23,6 @@ pub proof fn fate_is_sound(lane: Lane, lists: [Listing], column: Int) {
     0 <= at < lists.size and lane.left(lists[at]) == 0
   }
 
-  unfold lane.fate(lists, column)
   if lists.size > 1 {
     earlier = lists[..lists.size - 1]
     last = earlier[earlier.size - 1]
@@ -56,7 +52,6 @@ pub proof fn past_is_final(lane: Lane, lists: [Listing], count: Int, column: Int
   last_list_spares_the_past(lane, lists, column)
   if count < earlier.size {
     past_is_final(lane, earlier, count, column)
-    prove earlier[..count] == lists[..count]
     next_moves_on(lane, lists[count], lists[lists.size - 1])
   }
 }
@@ -71,10 +66,6 @@ proof fn last_list_spares_the_past(lane: Lane, lists: [Listing], column: Int) {
   claim if now is :fired_by(nozzle) and nozzle < lane.next(list) { now == then }
   claim if then is :given_up(_) and lane.row < list.rows { now == then }
   claim if now is :given_up(at) and at < earlier.size { now == then }
-
-  unfold lane.fate(lists, column)
-  fate_is_sound(lane, earlier, column)
-  if then is :fired_by(nozzle) { is_still_to_come(lane.weave, lane.row, list.rows, nozzle) }
 }
 
 // Two drops that are side by side only wait for the same nozzle if it's the only one left.
@@ -88,8 +79,6 @@ pub proof fn neighbors_are_apart(lane: Lane, lists: [Listing], column: Int) {
 
   claim lane.left(list) == 1
 
-  unfold lane.fate(lists, column)
-  unfold lane.fate(lists, column + 1)
   if lane.left(list) > 1 { turns_differ(lane.left(list), lane.stagger(), column) }
   if lists.size > 1 and lane.row < list.rows {
     earlier = lists[..lists.size - 1]

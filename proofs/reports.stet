@@ -25,9 +25,7 @@ proof fn reports_stay_right(plan: Plan, sizes: [DropSize], reports: [SentReport]
 
   claim longer.are_right_reports(reports, rows, 0)
 
-  prove every sent in reports { longer.is_right_report(sent) } by {
-    prove plan.is_right_report(sent)
-  }
+  prove every sent in reports { longer.is_right_report(sent) }
 
   prove every loss: Loss {
     if loss.comes_before(Loss { list: plan.lists.size - 1, row: rows, ink: 0 })

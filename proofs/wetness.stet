@@ -90,8 +90,6 @@ proof fn one_pass_wets(job: Job, pass: Int, other: Int, spot: Spot) {
   require pass != other
   claim job.wetness_from(pass, spot) == 0 or job.wetness_from(other, spot) == 0
 
-  no_wetter_in_a_pass(job, pass, spot)
-  no_wetter_in_a_pass(job, other, spot)
   prove every a in 0..job.settings.nozzles {
     every b in 0..job.settings.nozzles {
       job.fired(pass, a, spot) == 0 or job.fired(other, b, spot) == 0
