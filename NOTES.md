@@ -4,7 +4,7 @@
 - **Should a resting nozzle fire, or should its drops be lost, when no other nozzle can take them?**
   The ticket says that a resting nozzle doesn't fire. But it isn't blocked, so rule 2 forbids giving
   up a drop that it has yet to pass over. Rule 2 is kept, so there it fires, and nothing tells the
-  print program beforehand. With an overlap of 1 that's nearly every resting nozzle. To lose those
+  print program beforehand. With an overlap of 1 that's every resting nozzle. To lose those
   drops instead, rule 2 has to change.
 
 ## Rules that must always hold

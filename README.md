@@ -4,7 +4,8 @@ A library for a print program in C. You push rows of ink amounts, in chunks of a
 the total ink, chooses drop sizes by error diffusion, and calls you back with each pass of the head
 and the paper advance before it. A blocked nozzle's drops go to the other passes over that row, and
 are reported if there's no working nozzle in any of them. The list of blocked nozzles can change as
-it prints. It only keeps the rows that are under the head, so a banner can be any length.
+it prints, and the nozzles at the ends of the head can rest. It only keeps the rows that are under
+the head, so a banner can be any length.
 
 ## Try it
 
@@ -93,8 +94,9 @@ Call it after `halftoner_Job_push` returns, and not from the callback.
 
 - **Passes already sent count as printed,** so print any that you've queued as they are. The list
   governs all later ones. It replaces the old list, so a nozzle that's left off works again.
-- **A begun row's unfired drops** go to the working nozzles that have yet to pass over it. If there's
-  none, the change reports them to your callback. It never sends a pass.
+- **A begun row's unfired drops** go to the working nozzles that have yet to pass over it, and to
+  resting ones only if there's no other. If there's none, the change reports them to your callback.
+  It never sends a pass.
 - **A report is final,** even if the nozzle comes back in time. So if you're going to clean, only
   ask now, and give the list that's left afterward.
 - **Asking** changes and sends nothing. It says how many drops the change would report now, and
@@ -102,6 +104,28 @@ Call it after `halftoner_Job_push` returns, and not from the callback.
 - **Both are refused** if the banner is finished, or else if a listed nozzle isn't on the head.
 - `halftoner_Job_finish` sends the last passes in one call. To be able to change the list between
   those too, first push `(nozzles - 1) * pitch` white rows.
+
+## Rest the ends of the head
+
+The outermost nozzles throw their drops a little astray. For fine work, set `rest` to how many should
+rest at each end, for every ink and the whole job. With `.nozzles = 180, .rest = 5`, nozzles 0 to 4
+and 175 to 179 rest. An initializer that leaves it out makes it 0, which rests none.
+
+- **A resting nozzle's drops** go to the other working nozzles of its ink that pass over the row,
+  which share it evenly. The paper gets the same drops and advances, and a pass still has a line for
+  every nozzle.
+- **It still fires where a drop would otherwise be lost,** which is when all the others that have yet
+  to pass over the row are blocked, or there are none. So the rest makes no difference to
+  `halftoner_Job_can_print_every_row`. To keep a nozzle from firing at any cost, list it as blocked.
+- **Leave enough overlap.** With none blocked, the resting nozzles never fire if
+  `nozzles - 2 * rest` is at least `nozzles / overlap`, rounded down. With an overlap of 1, resting
+  does nothing. It takes twice that many for every row to keep two nozzles, and where there's just
+  one, it fires drops that are side by side in one pass.
+- **It's separate from the blocked nozzles.** A resting nozzle may be listed, and leaving it off a
+  new list doesn't end its rest. A change can cost other drops than it would with no rest, since
+  other nozzles were to fire them.
+- **It's refused,** as `halftoner_BadSettings_rest`, if it's below 0 or would rest every nozzle. Any
+  other bad setting is named first.
 
 ## Dark colors
 
@@ -206,8 +230,11 @@ go by your settings and lists. promises.stet states them.
 - **Chunks change no dot and no report.** With the same lists after the same amounts, each dot comes
   from the same nozzle in the same pass, and the same reports come in the same order. The head and
   its blocked nozzles don't change which drops are planned.
-- No pass wets two pixels that are side by side with one ink, if its list left two working nozzles to
-  pass over their row.
+- **A resting nozzle only fires to save a drop.** Its list had blocked every nozzle of its ink that
+  doesn't rest and had yet to pass over the row.
+- **Resting changes neither the planned drops nor the advances.**
+- No pass wets two pixels that are side by side with one ink, if its list left two working nozzles
+  that don't rest to pass over their row. Nor does a resting nozzle, if the list left it any other.
 - The paper moves forward between passes, a pass's `row` is the sum of the advances, and one that's
   marked blank has no drops.
 
@@ -243,6 +270,8 @@ These are proved of the calls themselves, in halftoner.stet and proved.stet:
   pictures keep the dots that the first version gave them.
 - After a change, a row that no pass has reached prints as in a job that began with the new list, and
   one whose nozzles didn't change prints as it would have. The tests draw heads, pictures and lists.
+- The nozzles that print a row share it evenly, with or without a rest, unless a change came after
+  the row was begun.
 - Bad settings are refused, and good ones are accepted. Each refusal gives the right reason.
 - A job only says that it can't print every row if some row has no working nozzle of an ink.
 - Dropping a job frees all that it took.

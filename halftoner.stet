@@ -123,8 +123,9 @@ export fn Job.push(edit self, amounts: [u16], emit: fn(Output)) fails Refusal {
 }
 
 // Replaces the whole list of blocked nozzles, for every pass that hasn't been sent. A row's unfired
-// drops go to the working nozzles that have yet to pass over it. If there's none, they're reported
-// to `emit` now, in order of row and then ink. It sends no pass. `emit` mustn't use this job.
+// drops go to the working nozzles that have yet to pass over it, and to resting ones only if
+// there's no other. If there's none, they're reported to `emit` now, in order of row and then ink.
+// It sends no pass. `emit` mustn't use this job.
 export fn Job.change_blocked(edit self, blocked: [Nozzle], emit: fn(Output)) fails Refusal {
   spec rows = (old self).received().size / (old @settings.width * old @settings.inks)
 

@@ -175,3 +175,16 @@ test "it goes back to rest if another nozzle comes back in time" {
   expect shares(paper, 3) == [0, 4, 0, 4, 0, 4, 0, 0]
   expect not paper.nozzles.values().has(7) and paper.printed.size == 120
 }
+
+test "with none blocked, a row keeps a nozzle for each `nozzles / overlap` that don't rest" {
+  for count in 1..=9 {
+    for overlap in 1..=count {
+      for rest in 0..(count + 1) / 2 {
+        paper = printed(Settings { ..head(rest), nozzles: count, overlap })
+        kept = (count - 2 * rest) / (count / overlap)
+        expect paper.nozzles.all((_, by) => rest <= by < count - rest) == (kept >= 1)
+        if kept >= 2 { expect are_neighbors_apart(paper) }
+      }
+    }
+  }
+}
