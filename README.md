@@ -210,17 +210,22 @@ seconds.
 
 ## What's proved
 
-These hold for any job that's accepted, any amounts, any chunks and any changes of the list. They're
-about the bits in the passes and reports, on a printer that moves its paper by each advance, and they
-go by your settings and lists. promises.stet states them.
+These hold for any job that's accepted, any amounts, any chunks and any changes of the list, as long
+as your callback doesn't use the job. They're about the bits in the passes and reports, on a printer
+that moves its paper by each advance. promises.stet states them.
+
+A drop is *planned* when the library chooses it for a pixel, before any nozzle is given it. A nozzle
+is *working* unless it's listed as blocked, even if it rests. A row has a nozzle *left* if that had
+yet to pass over it when the list was given.
 
 - **Each planned drop is fired once or reported once,** by the time that the banner is finished, and
   never both. It's fired on its own pixel by a nozzle that's working in that pass, and nothing else is
   fired.
 - **A drop is only given up when every nozzle that has yet to pass over it is blocked,** and the
-  report counts its drops truly. For a row that arrives after its list, that takes at least `overlap`
-  blocked nozzles of its ink, and never happens while the job says that it can print every row. That
-  report comes before any pass over the row.
+  report counts its drops truly.
+- **A row is only lost as it arrives if at least `overlap` nozzles of that ink are blocked,** and
+  never while the job says that it can print every row. Its report comes before any pass over it.
+  A later change can still lose drops of a row that has arrived, whatever the job says.
 - **Asking tells the truth.** The change reports just as many drops as the answer said, and the job
   then says what the answer did about printing every row.
 - **No pixel gets more than the limit,** adding up all that's fired at it in every pass.
@@ -228,13 +233,13 @@ go by your settings and lists. promises.stet states them.
 - **No drop is too small, if there's room.** Where rounding every ink of a pixel up fits the limit,
   an ink that asks for a drop's volume or more is planned at least that drop, so solid prints solid.
 - **Chunks change no dot and no report.** With the same lists after the same amounts, each dot comes
-  from the same nozzle in the same pass, and the same reports come in the same order. The head and
-  its blocked nozzles don't change which drops are planned.
-- **A resting nozzle only fires to save a drop.** Its list had blocked every nozzle of its ink that
-  doesn't rest and had yet to pass over the row.
+  from the same nozzle in the same pass, and the same reports come in the same order.
+- **Only the amounts, width, inks, drop volumes and limit decide which drops are planned.**
+- **A resting nozzle only fires to save a drop,** when the row has no working nozzle of that ink left
+  but resting ones. That can happen with none blocked, if the overlap is too small.
 - **Resting changes neither the planned drops nor the advances.**
-- No pass wets two pixels that are side by side with one ink, if its list left two working nozzles
-  that don't rest to pass over their row. Nor does a resting nozzle, if the list left it any other.
+- **Drops of one ink that are side by side in a row go to different passes,** if the row has two
+  working nozzles left that don't rest. If it only has resting ones, two of those are enough.
 - The paper moves forward between passes, a pass's `row` is the sum of the advances, and one that's
   marked blank has no drops.
 
@@ -254,8 +259,8 @@ These are proved of the calls themselves, in halftoner.stet and proved.stet:
 
 - They're about a record of what was sent, which outlet.stet keeps beside its two calls of your
   callback. That the callback gets just what's recorded, and nothing else, is only tested.
-- They don't say that a drop is ever rounded up, or that any ink is laid where the limit has no room
-  for that. A dither that left out pale tints and shadows would keep them all.
+- They don't say that a color gets enough ink, or keeps its hue. They would all still hold if pale
+  tints, and colors near the limit, were left blank. REVIEWS.md has cases where the ink is off.
 - They're about the Stet source. The C entry points and the built library are only tested.
 
 ## What's only tested
@@ -272,6 +277,7 @@ These are proved of the calls themselves, in halftoner.stet and proved.stet:
   one whose nozzles didn't change prints as it would have. The tests draw heads, pictures and lists.
 - The nozzles that print a row share it evenly, with or without a rest, unless a change came after
   the row was begun.
+- With none blocked, the overlap that's advised above keeps the resting nozzles from firing.
 - Bad settings are refused, and good ones are accepted. Each refusal gives the right reason.
 - A job only says that it can't print every row if some row has no working nozzle of an ink.
 - Dropping a job frees all that it took.
