@@ -59,3 +59,69 @@ All of it was through C callers of the release build.
   so being accepted doesn't show that the memory is there.
 - **Heads other than the usual one have hard edges,** which the owner has accepted. With drops of
   4,000 and 65,535 and a limit of 200%, 255, 255, 15, 0 gets 142% and 255, 255, 16, 0 gets 200%.
+
+## 2027-01-09, at d7c795c
+Three more bugs, all in where a dark color's drops go. The first two show in a single flat color,
+whose totals are right. None loses a drop, passes the limit or inks white. The bugs and gaps above
+weren't tried again, and the code hasn't changed since.
+
+Colors, the usual drops and the head are as above. RGB is the paper as hosts/c/demo.c draws it.
+
+### What was tried
+All of it was through C callers of the release build.
+- Evenness inside about 60,000 flat colors, on three heads: each row's ink, runs of like drops, grain,
+  and which inks share a pixel. The worst were looked at as pictures. The heads with one size, and with
+  21,845, 43,690 and 65,535, had nothing like bugs 1 and 2.
+- 60,000 dark hairlines, and 9,500 patches that aren't pale inside drawn colors. With the usual drops,
+  those patches kept their hue to 0.8 points.
+- 20,000 drawn jobs against older commits. With the largest limit, the output is that of the first
+  version (0741210). With any limit and changes of the list, it's that of 3e91710, before resting.
+  That commit is no faster here, so resting isn't why the last review's times were over README.md's.
+- Moving a job between pushes, overwriting its settings' arrays, empty slices with null pointers, rows
+  that end at an unreadable page, pushing to a second job from the callback, and other floating-point
+  modes. None changed a dot.
+
+### Bugs
+1. **A flat four-color black prints in red, green and blue stripes.**
+   - Input: the usual drops and a limit of 131,070 (200%). Push 1,024 rows of 255, 255, 255, 255 that
+     are 1,024 pixels wide.
+   - Right: one even, neutral color, since a flat color "keeps its hue" by rule 6. The first version
+     printed it as RGB 69, 69, 69 throughout.
+   - Got: stripes across the whole width. Rows 32 to 39 average RGB 95, 17, 16, rows 168 to 175 average
+     1, 111, 16, and rows 184 to 191 average 1, 0, 126. Each ink gets 50% in all three, so rule 6's
+     figures are met. But 99% of the black drops in the last are on a yellow one, and 1% on a magenta.
+   - It's the same at widths of 256 and 8,000, and after 4,000 rows. Among 8-row bands, R, G or B
+     varies by 125 of 255 at this limit, 95 at 225% and 230%, 63 at 250%, and about 30 at 110% to 120%.
+     At 260% and 300% it's 4 or less. At 200%, 160, 160, 160, 160 and 236, 234, 236, 238 are as bad.
+   - At 225%, the first 32 rows are also a paler strip with a hard edge: 52, 52, 52, where the rest
+     averages 32. NOTES.md allows a shadow "a few pixels" to reach its depth.
+2. **A solid color with a trace of two other inks has pale lines across it, like scratches.**
+   - Input: the usual drops and a limit of 78,642 (120%). Push 1,024 rows of 0, 1, 1, 255 that are
+     1,024 pixels wide.
+   - Right: an even black, with its few lighter pixels scattered. 0, 0, 1, 255 has just as many, and
+     never more than 2 side by side. NOTES.md allows grain near the limit, and a line only in a gradient.
+   - Got: a thin wavy line across the area about every 65 rows, with black down to 55%, and as many as
+     43 rows of pure black between two. Row 593 has 164 such pixels in a run, from column 648. There are
+     still runs of over 100 after 18,000 rows.
+   - At 144,177 (220%), the blue 255, 255, 1, 1 has gray dashes of up to 53 pixels from about row 70 on.
+     The longest for 255, 255, 1, 0 is 3.
+3. **A dark hairline that runs along the paper loses a strong ink altogether.**
+   - Input: one drop size and a limit of 98,302 (150%). A line of 255, 77, 0, 153 is one pixel wide
+     and 2,000 rows long, in column 10 of a white picture that's 32 pixels wide.
+   - Right: the same hue, if lighter, as NOTES.md says of a thin dark stroke. It only lets a pale line
+     lose an ink, and only its faintest. A flat area gets 53%, 16%, 0 and 31%, and a line that's two
+     pixels wide gets 45%, 10%, 0 and 22%.
+   - Got: 57%, 4%, 0 and not one black drop, so a dark blue line prints cyan. Across the paper, it gets
+     23% of black. From a limit of 200% up, the worst hue that was found is 16 points off, and with the
+     usual drops from 150% up it's 10.
+
+### Known gaps, for the owner to decide
+- **Asking from the callback spoils the pass, with no sign of it.** README.md forbids any use of the job
+  there, but it also says that asking changes nothing. Take one ink, ten solid rows of 8 pixels,
+  4 nozzles, a pitch of 1 and an overlap of 4. If the callback asks about blocking all four before it
+  reads each pass, the passes have 120 drops where 80 were planned. No call is refused.
+- **A job that was made with a heap can't be dropped plainly,** as README.md warns. Doing so aborted
+  with `free(): invalid pointer`.
+- **The callback runs in the library's floating-point mode,** and README.md doesn't say so. A print
+  program that has set its own rounding, traps or flushing to zero is without them until the call
+  returns.
