@@ -1,4 +1,5 @@
 // Prints pictures in four inks, and looks for lines, stripes and changes of color on the paper.
+import random { Rng }
 import ../dither { Dither }
 import ../drops { DropSize, Drops, solid }
 
@@ -52,4 +53,64 @@ test "a shadow leaves no line in a pale tint below a red panel" {
   })
 
   expect darkest(paper[64 + rows..]) <= most
+}
+
+// It leans toward amounts that are solid, faint, alike, or at or near a drop's volume.
+fn draw_color(edit rng: Rng, volumes: [u16]) -> Color {
+  var color = white
+  (gray, is_gray) = (rng.below(solid), rng.below(4) == 0)
+  for edit amount in color {
+    drop = Int(volumes[rng.below(volumes.size)])
+    near = min(solid, max(0, drop + rng.between(-999, 999)))
+    any_amount = [0, solid, gray, drop, near, rng.below(999), rng.below(solid)][rng.below(7)]
+    amount = u16(if is_gray { gray } else { any_amount })
+  }
+
+  color
+}
+
+// A limit of at least 100%, which whole drops may just meet or just miss, and a color that's near
+// it.
+fn draw_shadow(edit rng: Rng, volumes: [u16]) -> (Drops, Color) {
+  loop {
+    sum = List.filled_by(rng.between(2, 4), _ => Int(volumes[rng.below(volumes.size)])).sum()
+    limit = max(solid, [rng.below(4 * solid), sum, sum - 1, sum + rng.below(9_000)][rng.below(4)])
+    (drops, color) = (Drops(volumes, limit), draw_color(edit rng, volumes))
+    if not drops.is_tint(color) { return (drops, color) }
+  }
+}
+
+// Nothing can show of the shadow if no dot of the tint depends on it.
+test "a pale tint has the same dots below any shadow as below white, with any color between" (
+  seed: u32,
+) {
+  var rng = random.new(seed)
+  (drops, shadow) = draw_shadow(edit rng, usual_drops)
+  (between, rows) = (draw_color(edit rng, usual_drops), rng.below(20))
+  var tint = white
+  for edit amount in tint { amount = u16(rng.below(1 << rng.between(8, 13))) }
+
+  papers = [shadow, white].map(top => {
+    print(drops, 64, 16 + rows + 8, (_, y) => if y < 16 {
+      top
+    } else if y < 16 + rows {
+      between
+    } else {
+      tint
+    })
+  })
+
+  expect papers[0][16 + rows..] == papers[1][16 + rows..]
+}
+
+test "dark strokes darken no row of a pale tint that's 16 rows below them by 4 points" (seed: u32) {
+  set_time_limit(120s)
+  var rng = random.new(seed)
+  (drops, shadow) = draw_shadow(edit rng, usual_drops)
+  (between, stroke) = (draw_color(edit rng, usual_drops), 1 + rng.below(1 << rng.below(9)))
+  papers = [shadow, white].map(ink => print(drops, 1_024, 40, (x, y) => {
+    if y < 16 and x / stroke % 2 == 0 { ink } else if y < 32 { between } else { levels(0, 5, 5, 0) }
+  }))
+
+  expect darkest(papers[0][32..]) <= darkest(papers[1][32..]) + 4.0
 }
