@@ -34,6 +34,9 @@
 11. Resting changes neither the planned drops nor the paper's advances.
 12. With no nozzles resting, every pass, report and answer is what it was before they could rest, and
     comes as quickly.
+13. A shadow leaves no line in a pale tint far below it. With rule 7's drops, inks and limits, and 16
+    or more rows of another color between them, it darkens the tint's darkest row of 1,024 pixels by
+    at most 4 points, against the same picture with white for the shadow.
 
 ## Resting the ends of the head
 - One setting says how many nozzles rest at each end, for every ink and the whole job. It's 0 unless
@@ -68,8 +71,10 @@
   four inks, at a limit of 300%, is three large drops and none of the fourth ink.
 - An amount that's less than a third above two volumes is lowered to the nearer one, for its due.
 - A shadow takes a few pixels to reach its full depth, so a thin dark stroke prints lighter.
-- A shadow spills about a pixel's worth of ink into the color after it, unless that has none of the
-  ink, or asks for less than half of the shadow's total or of the limit, whichever is less.
+- A shadow is *dark* if both its total and the limit are at least half of the largest drop. It spills
+  no ink into a tint, which begins below it just as it would below white.
+- Otherwise a shadow spills about a pixel's worth of ink into the color after it, unless that has none
+  of the ink, or asks for less than half of the shadow's total or of the limit, whichever is less.
 - A pale line that's one pixel wide doesn't vanish, but gets from about half to 16/9 of what was
   asked. Near the limit, it can lose its faintest ink.
 - Which nozzles are blocked never changes the planned drops or the advances, only which pass prints

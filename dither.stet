@@ -1,8 +1,8 @@
 // Turns rows of amounts into rows of drop sizes, and spreads each pixel's rounding error to its
 // neighbors by Floyd and Steinberg's weights.
-part proofs/run
+part leftovers, proofs/run
 
-import ./drops { Depth, DropSize, Drops, Error, max_inks }
+import ./drops { Depth, DropSize, Drops, Error, max_inks, solid }
 
 // A row has the inks of its first pixel, then those of its second, and so on.
 pub type Dither {
@@ -71,6 +71,10 @@ const noise_per_row: u32 = 0x91E1_0DA5
 
 simd fn Dither.diffuse<lanes>(edit self, y: Size, amounts: [u16], edit sizes: [DropSize]) {
   require lanes == lanes_for(@inks), amounts.size == @width * @inks, sizes.size == amounts.size
+
+  // The type claims these too, but here they take the guards out of the loop.
+  require @errors.size == (@width + 2) * lanes, @shadows.size == @width + 2, @inks <= lanes
+
   claim every x in 0..@width { is_safe(@drops, amounts, sizes, x * @inks, @inks) }
 
   (drops, inks, width) = (@drops, @inks, @width)
@@ -89,21 +93,23 @@ simd fn Dither.diffuse<lanes>(edit self, y: Size, amounts: [u16], edit sizes: [D
     }
 
     x = if direction == 1 { done } else { width - 1 - done }
-    above = load<lanes>(@errors, x + 1)
-    above_next = load<lanes>(@errors, x + 1 + direction)
-    var errors: [Error; lanes] = [0; lanes]
-    for ink in 0..lanes {
-      errors[ink] =
-        (7 * last[ink] + (3 * above_last[ink] + 5 * above[ink] + above_next[ink] + 8)) >> 4
+    pixel = spread<lanes>(amounts, x * inks, inks)
+    is_tint = drops.is_tint(pixel)
+    (above, above_shadow) = (load<lanes>(@errors, x + 1), @shadows[x + 1])
+    left = Leftovers {
+      errors: [last, above, above_last, load<lanes>(@errors, x + 1 + direction)],
+      shadows: [last_shadow, above_shadow, above_last_shadow, @shadows[x + 1 + direction]],
     }
 
-    // A shadow's debts can be many pixels' worth of a far paler color, and would leave a dark line
-    // or a white gap in it. So a pixel that's under half as deep starts afresh, as white does.
-    pixel = spread<lanes>(amounts, x * inks, inks)
-    depth = drops.depth_of(pixel)
-    (above_shadow, above_next_shadow) = (@shadows[x + 1], @shadows[x + 1 + direction])
-    deepest = max(max(last_shadow, above_last_shadow), max(above_shadow, above_next_shadow))
-    if deepest > 2 * depth { errors = [0; lanes] }
+    var errors = blend(left.errors)
+    if left.deepest() > 0 {
+      depth = drops.depth_of(pixel)
+      if is_tint {
+        errors = left.for_tint(depth)
+      } else if left.would_swamp(depth) {
+        errors = [0; lanes]
+      }
+    }
 
     noise = u32.wrap(x) *% noise_per_column +% u32.wrap(y) *% noise_per_row
     choice = drops.choose(pixel, errors, noise)
@@ -117,7 +123,7 @@ simd fn Dither.diffuse<lanes>(edit self, y: Size, amounts: [u16], edit sizes: [D
     for ink in 0..lanes { place[ink] = last[ink] }
     above_last = above
 
-    last_shadow = if drops.is_tint(pixel) { 0 } else { depth }
+    last_shadow = if is_tint { 0 } else { drops.depth_of(pixel) }
     @shadows[x + 1] = last_shadow
     above_last_shadow = above_shadow
   }

@@ -7,33 +7,53 @@ pub fn plan(picture: [List<List<Int>>], drops: [Int], limit: Int) -> List<List<L
   volumes = [0] + copy drops
   widest_gap = List.filled_by(drops.size, at => volumes[at + 1] - volumes[at]).max() else 0
   head = Head { volumes, limit, widest_gap }
-  var sixteenths = Map<(Int, Int, Int), Int>(), afresh = Set<(Int, Int)>()
+  var errors = Map<(Int, Int), List<Int>>()
   for y, row in picture {
     forward = if y % 2 == 0 { 1 } else { -1 }
     for done in 0..row.size {
       x = if forward == 1 { done } else { row.size - 1 - done }
-      owed = List.filled_by(row[x].size, ink => {
-        if row[x][ink] == 0 or afresh.has((x, y)) { return 0 }
-        ((sixteenths.get((x, y, ink)) else 0) + 8).floor_div(16)
+      white = List.filled(row[x].size, 0)
+
+      // The row above ran the other way.
+      places = [
+        (x - forward, y, 7),
+        (x, y - 1, 5),
+        (x - forward, y - 1, 3),
+        (x + forward, y - 1, 1),
+      ]
+      neighbors = places.map(((column, line, weight)) => Neighbor {
+        color: picture.get(line)?.get(column) else white,
+        errors: errors.get((column, line)) else white,
+        weight,
       })
 
-      planned = plan_pixel(head, x, y, row[x], owed)
+      planned = plan_pixel(head, x, y, row[x], head.owed(row[x], neighbors))
       sizes[y][x] = planned.map(((size, _)) => size)
-      for (across, down, weight) in [(1, 0, 7), (-1, 1, 3), (0, 1, 5), (1, 1, 1)] {
-        (to_x, to_y) = (x + across * forward, y + down)
-        for ink, (_, error) in planned {
-          sixteenths.get_or_insert((to_x, to_y, ink), 0) += error * weight
-        }
-
-        neighbor = picture.get(to_y)?.get(to_x) else continue
-        if 2 * neighbor.sum() < min(row[x].sum(), limit) and not head.is_tint(row[x]) {
-          afresh.add((to_x, to_y))
-        }
-      }
+      errors[(x, y)] = planned.map(((_, error)) => error)
     }
   }
 
   sizes
+}
+
+data Neighbor { color: List<Int>, errors: List<Int>, weight: Int }
+
+// What each ink of a color takes on. The second neighbor is the one above.
+fn Head.owed(self, color: [Int], neighbors: [Neighbor]) -> List<Int> {
+  nothing = List.filled(color.size, 0)
+  is_far_paler =
+    neighbors.any(other => not @is_tint(other.color) and 2 * color.sum() < @depth(other.color))
+  is_as_below_white = @is_tint(color) and @is_dark_shadow(neighbors[1].color)
+  if is_far_paler and not is_as_below_white { return nothing }
+
+  taken = neighbors.map(other => {
+    if @is_tint(color) and @is_dark_shadow(other.color) { nothing } else { other.errors }
+  })
+
+  List.filled_by(color.size, ink => {
+    sixteenths = List.filled_by(4, at => neighbors[at].weight * taken[at][ink]).sum()
+    if color[ink] == 0 { 0 } else { (sixteenths + 8).floor_div(16) }
+  })
 }
 
 // Returns each ink's size, and the error that it leaves. Errors are in 256ths of a unit.
@@ -58,6 +78,12 @@ fn Head.needed(self, amounts: [Int]) -> List<Int> {
 
 fn Head.is_tint(self, amounts: [Int]) -> Bool {
   amounts.sum() + @widest_gap <= @limit or @needed(amounts).sum(size => @volumes[size]) <= @limit
+}
+
+fn Head.depth(self, amounts: [Int]) -> Int { min(amounts.sum(), @limit) }
+
+fn Head.is_dark_shadow(self, amounts: [Int]) -> Bool {
+  not @is_tint(amounts) and @depth(amounts) >= 32_768
 }
 
 // A point between this size and the next.
