@@ -114,3 +114,31 @@ test "dark strokes darken no row of a pale tint that's 16 rows below them by 4 p
 
   expect darkest(papers[0][32..]) <= darkest(papers[1][32..]) + 4.0
 }
+
+// The 256 by 256 pixels of a color that has 32 of another above it and on both sides.
+fn print_inside(drops: Drops, color: Color, surround: Color) -> List<Row> {
+  paper = print(drops, 320, 288, (x, y) => if y >= 32 and 32 <= x < 288 { color } else { surround })
+  paper[32..].map(row => copy row[32..288])
+}
+
+// An ink's share of all that's on these rows, in points.
+fn share(rows: [Row], ink: Size) -> F64 {
+  100.0 * F64(rows.sum(row => row.sum(pixel => Int(pixel[ink]))))
+    / F64(rows.sum(row => row.sum(total)))
+}
+
+// The most points by which an ink's share is off.
+fn hue_error(rows: [Row], color: Color) -> F64 {
+  List.filled_by(4, ink => (share(rows, ink) - share([[color]], ink)).abs()).max() else 0.0
+}
+
+test "a flat color inside a shadow keeps its hue, from its first rows on" {
+  (small, limit, color, surround) = each(
+    (u16(32_768), percent(150), levels(1, 1, 1, 255), levels(128, 178, 128, 3)),
+    (u16(34_000), 67_781, Color([33_831, 7, 313, 2]), Color([29_235, 34_000, 34_066, 33_944])),
+  )
+
+  patch = print_inside(Drops([small, solid], limit), color, surround)
+  expect hue_error(patch, color) <= 2.0
+  expect hue_error(patch[..4], color) <= 4.0
+}
