@@ -2,6 +2,7 @@
 import random { Rng }
 import ../dither { Dither }
 import ../drops { DropSize, Drops, solid }
+import ../heads { draw_volumes }
 
 const usual_drops: List<u16> = [16_000, 36_000, solid]
 
@@ -141,4 +142,57 @@ test "a flat color inside a shadow keeps its hue, from its first rows on" {
   patch = print_inside(Drops([small, solid], limit), color, surround)
   expect hue_error(patch, color) <= 2.0
   expect hue_error(patch[..4], color) <= 4.0
+}
+
+test "any dark color keeps its hue inside any shadow, and begins as it does on white" (seed: u32) {
+  set_time_limit(120s)
+  var rng = random.new(seed)
+  volumes = draw_volumes(edit rng, 1 + rng.below(3))
+  loop {
+    (drops, color) = draw_shadow(edit rng, volumes)
+    surround = draw_color(edit rng, volumes)
+    if 2 * total(color) < solid or drops.is_tint(surround) { continue }
+
+    (patch, alone) = (print_inside(drops, color, surround), print_inside(drops, color, white))
+    expect hue_error(patch, color) <= 2.0
+    for ink in 0..4 {
+      expect (share(patch[..8], ink) - share(alone[..8], ink)).abs() <= 5.0
+    }
+
+    break
+  }
+}
+
+// A search found these. Each surround leaves the patch a debt that it would be slow to run up
+// itself.
+test "the hardest surrounds that are known leave a color its hue" {
+  (volumes, limit, color, surround) = each(
+    ([4, solid], 65_659, Color([20_212, 5, 5, 4]), Color([19_201, 2, 4, 6])),
+    ([28, solid], 65_590, Color([39, 16_173, 29, 28]), Color([27, 17_939, 15, 28])),
+    ([49, solid], 65_580, Color([7_835, 635, 4_893, 2_074]), Color([49, 30_716, 49, 28])),
+    (
+      [3_998, solid],
+      11_962,
+      Color([213, 64_356, 1_513, 1_678]),
+      Color([63_067, 29_002, 40_572, 59_726]),
+    ),
+  )
+
+  drops = Drops(volumes.map(volume => u16(volume)), limit)
+  expect hue_error(print_inside(drops, color, surround), color) <= 2.0
+}
+
+// Its pixels all differ, so it's mostly edges, but it mustn't lose the errors that cross them.
+test "a grainy picture that's near the limit gets the ink that it asks for" {
+  (volumes, limit, least) = each((usual_drops, 260, 35_000), ([solid], 100, 2_000))
+  var rng = random.new(1)
+  picture = List.filled_by(128, _ => List.filled_by(128, _ => {
+    var pixel = white
+    for edit amount in pixel { amount = u16(least + rng.below(4_000)) }
+    pixel
+  }))
+
+  paper = print(Drops(volumes, percent(limit)), 128, 128, (x, y) => picture[y][x])
+  (asked, got) = (picture.sum(row => row.sum(total)), paper.sum(row => row.sum(total)))
+  expect 100 * (got - asked).abs() <= 3 * asked
 }
