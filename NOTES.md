@@ -18,9 +18,9 @@
    the chunks are cut.
 6. A color gets the ink that it asks for, as far as the limit and whole drops allow, and keeps its
    hue. With up to four inks, a flat area gets at least 95% of its due, which README.md defines,
-   and each ink's share of the total is within 2 points of what was asked. A flat area is 256 by 256
-   pixels. A very pale one, with under about 5% of a drop on the average pixel, is left out, and so
-   is a pale one beside a darker tint.
+   and each ink's share of the total is within 2 points of what was asked. That's on any head,
+   alone or inside a shadow. A flat area is 256 by 256 pixels. A very pale one, with under about 5% of
+   a drop on the average pixel, is left out, and so is a pale one beside a darker tint.
 7. With drops of 16,000, 36,000 and 65,535, up to four inks and a limit of 100% or more, two flat
    colors whose amounts each differ by at most 257 get totals within 4 points of each other, and each
    ink within 3. That's about amounts of ink, so a dark gradient may change quickly in grain. It's
@@ -73,6 +73,8 @@
 - A shadow takes a few pixels to reach its full depth, so a thin dark stroke prints lighter.
 - A shadow is *dark* if both its total and the limit are at least half of the largest drop. It spills
   no ink into a tint, which begins below it just as it would below white.
+- A flat shadow takes no ink from another color across its edge. It's only an edge if their amounts
+  differ, in all, by more than an eighth of its total or of the limit, whichever is less.
 - Otherwise a shadow spills about a pixel's worth of ink into the color after it, unless that has none
   of the ink, or asks for less than half of the shadow's total or of the limit, whichever is less.
 - A pale line that's one pixel wide doesn't vanish, but gets from about half to 16/9 of what was

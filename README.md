@@ -64,7 +64,7 @@ Compile it as the demo is. dist/c/halftoner.h describes every field and error.
 - **Blocked nozzles.** `halftoner_Job_can_print_every_row` says whether the rows that are still to
   arrive can lose drops, with the current list.
 - **Memory** is all allocated by `halftoner_Job_new`: about
-  `nozzles * (pitch + 1) * inks * (width / 4 + 2)` bytes, and under 120 more for each pixel of the
+  `nozzles * (pitch + 1) * inks * (width / 4 + 2)` bytes, and under 150 more for each pixel of the
   width. Linux only supplies it as the first rows arrive, so check that it's free, or the process
   can be killed once the banner has begun.
 - **If that allocation fails,** the process aborts, unless you make the call as

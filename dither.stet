@@ -14,9 +14,11 @@ pub type Dither {
   errors: List<Error>,
   // The depth of each of those pixels that was a shadow, and 0 for the rest.
   shadows: List<Depth>,
+  // What that row asked for.
+  last_row: List<u16>,
 }
   claim 1 <= @inks <= max_inks and @errors.size == (@width + 2) * lanes_for(@inks)
-  claim @shadows.size == @width + 2
+  claim @shadows.size == @width + 2 and @last_row.size == @width * @inks
 
 fn lanes_for(inks: Size) -> Size {
   if inks <= 4 { 4 } else if inks <= 8 { 8 } else { 16 }
@@ -31,6 +33,7 @@ pub fn Dither.new(drops: Drops, width: Size, inks: Size) -> Dither {
     inks,
     errors: List.filled((width + 2) * lanes_for(inks), 0),
     shadows: List.filled(width + 2, 0),
+    last_row: List.filled(width * inks, 0),
   }
 }
 
@@ -62,6 +65,8 @@ pub fn Dither.plan_row(edit self, y: Size, amounts: [u16], edit sizes: [DropSize
     8 => @diffuse<8>(y, amounts, edit sizes)
     else => @diffuse<16>(y, amounts, edit sizes)
   }
+
+  @last_row.copy_from(amounts)
 }
 
 // The thresholds follow the R2 sequence across the page. With a fixed threshold, a pale tint would
@@ -102,13 +107,17 @@ simd fn Dither.diffuse<lanes>(edit self, y: Size, amounts: [u16], edit sizes: [D
     }
 
     var errors = blend(left.errors)
-    if left.deepest() > 0 {
-      depth = drops.depth_of(pixel)
-      if is_tint {
-        errors = left.for_tint(depth)
-      } else if left.would_swamp(depth) {
-        errors = [0; lanes]
-      }
+    if not is_tint {
+      distances = [
+        distance(pixel, amounts, x - direction, inks),
+        distance(pixel, @last_row, x, inks),
+        distance(pixel, @last_row, x - direction, inks),
+        distance(pixel, @last_row, x + direction, inks),
+      ]
+
+      errors = left.for_shadow(drops.depth_of(pixel), distances)
+    } else if left.deepest() > 0 {
+      errors = left.for_tint(drops.depth_of(pixel))
     }
 
     noise = u32.wrap(x) *% noise_per_column +% u32.wrap(y) *% noise_per_row
@@ -127,6 +136,17 @@ simd fn Dither.diffuse<lanes>(edit self, y: Size, amounts: [u16], edit sizes: [D
     @shadows[x + 1] = last_shadow
     above_last_shadow = above_shadow
   }
+}
+
+// How far the pixel is from the one in column `x` of a row, over all inks. The margins are white.
+inline fn distance<lanes>(pixel: [u16; lanes], row: [u16], x: Int, inks: Size) -> Depth {
+  require inks <= lanes, -1 <= x <= row.size
+
+  is_inside = 0 <= x and x * inks + inks <= row.size
+  other = if is_inside { spread<lanes>(row, x * inks, inks) } else { [u16(0); lanes] }
+  var sum: i32 = 0
+  for ink in 0..lanes { sum += i32((i32(pixel[ink]) - i32(other[ink])).abs()) }
+  sum
 }
 
 inline fn load<lanes>(errors: [Error], pixel: Size) -> [Error; lanes] {

@@ -46,3 +46,20 @@ inline fn Leftovers.for_tint(self, depth: Depth) -> [Error; lanes] {
 
   blend(taken)
 }
+
+// A shadow takes nothing from across an edge. `distances` says how far each neighbor's color is.
+inline fn Leftovers.for_shadow(self, depth: Depth, distances: [Depth; 4]) -> [Error; lanes] {
+  if @would_swamp(depth) { return [0; lanes] }
+
+  // In a grainy picture even the nearest color is some way off, and then there's no edge.
+  nearest = min(min(distances[0], distances[1]), min(distances[2], distances[3]))
+  edge = 4 * nearest + depth / 8
+  if distances.all(distance => distance <= edge) { return blend(@errors) }
+
+  var taken = @errors
+  for at in 0..4 {
+    if distances[at] > edge { taken[at] = [0; lanes] }
+  }
+
+  blend(taken)
+}

@@ -46,14 +46,26 @@ fn Head.owed(self, color: [Int], neighbors: [Neighbor]) -> List<Int> {
   is_as_below_white = @is_tint(color) and @is_dark_shadow(neighbors[1].color)
   if is_far_paler and not is_as_below_white { return nothing }
 
+  nearest = neighbors.min_by(other => distance(color, other.color)) else panic("there are four")
+  edge = 4 * distance(color, nearest.color) + @depth(color) / 8
   taken = neighbors.map(other => {
-    if @is_tint(color) and @is_dark_shadow(other.color) { nothing } else { other.errors }
+    if @is_tint(color) {
+      if @is_dark_shadow(other.color) { nothing } else { other.errors }
+    } else if distance(color, other.color) > edge {
+      nothing
+    } else {
+      other.errors
+    }
   })
 
   List.filled_by(color.size, ink => {
     sixteenths = List.filled_by(4, at => neighbors[at].weight * taken[at][ink]).sum()
     if color[ink] == 0 { 0 } else { (sixteenths + 8).floor_div(16) }
   })
+}
+
+fn distance(color: [Int], other: [Int]) -> Int {
+  List.filled_by(color.size, ink => (color[ink] - other[ink]).abs()).sum()
 }
 
 // Returns each ink's size, and the error that it leaves. Errors are in 256ths of a unit.
