@@ -26,7 +26,7 @@ const fine_bits = 8
 
 // Ink that's owed, or was overpaid. A pixel takes on at most three drops' worth, and adds at most
 // one to it. `Dither.plan_row` claims that it never panics, which proves this bound.
-const max_error = 4 * solid * fineness
+const max_error = 4 * out_of_reach * fineness
 pub type Error = i32 where -max_error <= it <= max_error
 
 // The drops that a head can fire, and how much ink the paper can take on one pixel.

@@ -155,11 +155,24 @@ inline fn Drops.best_plan<lanes>(
       }
     }
 
-    for at in 0..batch {
-      best = if gains[at] > best_gain { from + at } else { best }
-      best_gain = if gains[at] > best_gain { gains[at] } else { best_gain }
-    }
+    (at, gain) = first_highest(gains)
+    if gain > best_gain { (best, best_gain) = (from + at, gain) }
   }
 
   best
+}
+
+// Halving the batch takes a few vector steps, where going through it would wait on each gain.
+inline fn first_highest(gains: [F32; batch]) -> (Size, F32) {
+  var eight = [F32(0); 8], four = [F32(0); 4]
+  for at in 0..8 { eight[at] = higher(gains[at], gains[at + 8]) }
+  for at in 0..4 { four[at] = higher(eight[at], eight[at + 4]) }
+  highest = higher(higher(four[0], four[2]), higher(four[1], four[3]))
+
+  var first: i32 = batch - 1
+  for at in 0..batch {
+    first = min(first, if gains[at] == highest { i32(at) } else { batch - 1 })
+  }
+
+  (first, highest)
 }

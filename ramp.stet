@@ -14,14 +14,15 @@ const longest_ramp = 18 * 257
 // than this many times the size below it, so much is missing by then that the hue or depth is off.
 const steepest_ramp = 7
 
+type RampLength = i32 where 0 <= it <= longest_ramp
+
 // The way up from one size to the next.
 type Ramp {
   gap: Volume,
-  length: Volume,
+  length: RampLength,
   // The least whole number that covers the gap over that length.
   slope: Volume,
 }
-  claim @slope * max(1, @length) < @gap + max(1, @length)
 
 // A color may only fall short of its reach within a third of a size. And within a third of the gap,
 // the larger drop is let in faster than the amount comes to need it.

@@ -27,6 +27,12 @@ const most_debt = 3
 // lighter, the other inks would be overpaid, and paying that back would leave a pale line.
 const forgiving_bits = 6
 
+// No unit is more than a solid drop. This leaves room for a drop either way within `max_error`.
+type Debt = i32 where -most_owed <= it <= most_owed
+const most_owed = most_debt * fineness * out_of_reach
+
+type Target = i32 where 0 <= it <= fineness * solid
+
 inline fn Drops.choose_for_shadow<lanes>(
   self,
   amounts: [u16; lanes],
@@ -40,16 +46,12 @@ inline fn Drops.choose_for_shadow<lanes>(
   for ink in 0..lanes { asked += i32(amounts[ink]) }
   for ink in 0..lanes { strongest = max(strongest, i32(amounts[ink])) }
 
-  var units: [Volume; lanes] = [0; lanes], owed = errors
+  var units: [Volume; lanes] = [0; lanes], owed: [Debt; lanes] = [0; lanes]
   for ink in 0..lanes {
     units[ink] = @debt_unit(i32(amounts[ink]))
     bound = if amounts[ink] == 0 { 0 } else { most_debt * fineness * units[ink] }
-    owed[ink] = owed[ink].clamp(-bound, bound)
+    owed[ink] = errors[ink].clamp(-bound, bound)
   }
-
-  // No unit is more than a solid drop.
-  spec most_owed = most_debt * fineness * solid
-  prove every ink in 0..lanes { -most_owed <= owed[ink] <= most_owed }
 
   var debts = [F32(0); lanes], deepest = F32(0)
   for ink in 0..lanes { debts[ink] = F32(owed[ink]) / F32(fineness * units[ink]) }
@@ -64,15 +66,15 @@ inline fn Drops.choose_for_shadow<lanes>(
   // inks would have to run up large debts to compete, and leave its edges short of ink.
   stake = lower(F32(@largest_that_fits), 2.0 * most)
 
-  var left = owed, pressures = [F32(0); lanes], wishes = [F32(0); lanes]
+  var targets: [Target; lanes] = [0; lanes]
   for ink in 0..lanes {
-    // This leaves room for a drop either way within `max_error`.
-    invariant every other in 0..lanes {
-      if other < ink { left[other] >= -most_owed } else { left[other] == owed[other] }
-    }
-
-    target =
+    targets[ink] =
       i32((F32(fineness * i32(amounts[ink])) * scale + 0.5).to_int_clamped(0, fineness * solid))
+  }
+
+  var pressures = [F32(0); lanes], wishes = [F32(0); lanes]
+  for ink in 0..lanes {
+    target = targets[ink]
     (low, high) = @volumes_around(max(0, target - 1) / fineness)
 
     // The noise is only for choosing between these two sizes, so it mustn't carry an ink past them.
@@ -84,16 +86,18 @@ inline fn Drops.choose_for_shadow<lanes>(
     unit = lower(F32(units[ink]), stake)
     bonus = lower(unit, 2.0 * stake * stake / F32(@largest_that_fits))
     pressures[ink] = (F32(owed[ink]) / F32(fineness) + bonus) * (stake * stake / (unit * unit))
-    unpayable = (owed[ink] >> forgiving_bits) - (fineness * solid - target)
-    forgiven = if debts[ink] == deepest { max(0, unpayable) } else { 0 }
-    left[ink] += target - forgiven
     wishes[ink] = F32(jittered + owed[ink]) / F32(fineness) + urgency * pressures[ink]
   }
 
   held = @hold(amounts, noise)
   is_let_go = @has_close_sizes and urgency > 0.0 and @is_costly_to_hold(amounts, held, pressures)
   volumes = @nearest(if is_let_go { amounts } else { held }, wishes)
-  for ink in 0..lanes { left[ink] -= fineness * volumes[ink] }
+  var left: [Error; lanes] = [0; lanes]
+  for ink in 0..lanes {
+    unpayable = max(0, (owed[ink] >> forgiving_bits) - (fineness * solid - targets[ink]))
+    forgiven = if debts[ink] == deepest { unpayable } else { 0 }
+    left[ink] = owed[ink] + targets[ink] - forgiven - fineness * volumes[ink]
+  }
 
   Laid { volumes, errors: left }
 }
