@@ -196,3 +196,19 @@ test "a grainy picture that's near the limit gets the ink that it asks for" {
   (asked, got) = (picture.sum(row => row.sum(total)), paper.sum(row => row.sum(total)))
   expect 100 * (got - asked).abs() <= 3 * asked
 }
+
+// A line on white that's one pixel by 2,000, and 10 pixels from the edge.
+fn print_hairline(drops: Drops, color: Color, is_across: Bool) -> List<Row> {
+  (width, rows) = if is_across { (2_000, 32) } else { (32, 2_000) }
+  print(drops, width, rows, (x, y) => if (if is_across { y } else { x }) == 10 {
+    color
+  } else {
+    white
+  })
+}
+
+test "a dark hairline along the paper keeps its black" {
+  (limit, color, least) =
+    each((150, levels(255, 77, 0, 153), 15.8), (190, levels(255, 0, 0, 122), 16.2))
+  expect share(print_hairline(Drops([solid], percent(limit)), color, false), 3) >= least
+}
