@@ -212,3 +212,23 @@ test "a dark hairline along the paper keeps its black" {
     each((150, levels(255, 77, 0, 153), 15.8), (190, levels(255, 0, 0, 122), 16.2))
   expect share(print_hairline(Drops([solid], percent(limit)), color, false), 3) >= least
 }
+
+test "any dark hairline gives each strong ink at least half of its share" (seed: u32) {
+  set_time_limit(120s)
+  var rng = random.new(seed)
+  volumes = each(usual_drops, [solid])
+  loop {
+    // The limit is near one color, and so may be far from another.
+    (drops, shadow) = draw_shadow(edit rng, volumes)
+    color = if rng.below(4) == 0 { draw_color(edit rng, volumes) } else { shadow }
+    if total(color) < solid { continue }
+
+    paper = print_hairline(drops, color, rng.below(2) == 0)
+    for ink in 0..4 {
+      asked = share([[color]], ink)
+      expect asked < 25.0 or share(paper, ink) >= asked / 2.0
+    }
+
+    break
+  }
+}
