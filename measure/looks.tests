@@ -232,3 +232,24 @@ test "any dark hairline gives each strong ink at least half of its share" (seed:
     break
   }
 }
+
+// The most pixels side by side that lack the large drop of some ink that's solid in the color.
+fn longest_scratch(drops: Drops, color: Color, rows: Size) -> Int {
+  var longest = 0
+  for row in print(drops, 1_024, rows, (_, _) => color) {
+    var run = 0
+    for pixel in row {
+      is_lighter = any ink in 0..4 { color[ink] == solid and pixel[ink] < solid }
+      run = if is_lighter { run + 1 } else { 0 }
+      longest = max(longest, run)
+    }
+  }
+
+  longest
+}
+
+test "a solid color with traces of other inks has no scratches" {
+  (limit, color) =
+    each((120, levels(0, 1, 1, 255)), (220, levels(255, 255, 1, 1)), (115, levels(255, 3, 2, 1)))
+  expect longest_scratch(Drops(usual_drops, percent(limit)), color, 1_024) <= 32
+}
