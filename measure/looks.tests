@@ -253,3 +253,17 @@ test "a solid color with traces of other inks has no scratches" {
     each((120, levels(0, 1, 1, 255)), (220, levels(255, 255, 1, 1)), (115, levels(255, 3, 2, 1)))
   expect longest_scratch(Drops(usual_drops, percent(limit)), color, 1_024) <= 32
 }
+
+// The ticket allows 32. But a slanting scratch has short runs too, so this asks for much less.
+test "any solid color with traces of other inks has its lighter pixels scattered" (seed: u32) {
+  set_time_limit(120s)
+  var rng = random.new(seed), color = white
+  for edit amount in color {
+    amount = u16([solid, 0, 257 * rng.between(1, 3), rng.below(3 * 257)][rng.below(4)])
+  }
+
+  color[rng.below(4)] = solid
+  limit =
+    solid * color.count(amount => amount == solid) + rng.below([1, 16_000, 48_000][rng.below(3)])
+  expect longest_scratch(Drops(usual_drops, limit), color, 128) <= 6
+}
