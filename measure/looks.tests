@@ -267,3 +267,37 @@ test "any solid color with traces of other inks has its lighter pixels scattered
     solid * color.count(amount => amount == solid) + rng.below([1, 16_000, 48_000][rng.below(3)])
   expect longest_scratch(Drops(usual_drops, limit), color, 128) <= 6
 }
+
+// The mean red, green or blue of these rows, out of 255, as hosts/c/demo.c draws the paper.
+fn light(rows: [Row], ink: Size) -> F64 {
+  bare = rows.sum(row => row.sum(pixel => (solid - Int(pixel[ink])) * (solid - Int(pixel[3]))))
+  255.0 * F64(bare) / F64(solid * solid * rows.size * rows[0].size)
+}
+
+// The most that two bands of 8 rows differ in red, green or blue, from the 17th row on.
+fn unevenness(drops: Drops, color: Color, rows: Size) -> F64 {
+  paper = print(drops, 1_024, rows, (_, _) => color)
+  var most = 0.0
+  for ink in 0..3 {
+    bands = paper[16..].chunks(8).map(band => light(band, ink))
+    most = max(most, (bands.max() else 0.0) - (bands.min() else 0.0))
+  }
+
+  most
+}
+
+test "a four-color black or gray has no stripes" {
+  set_time_limit(120s)
+  black = levels(255, 255, 255, 255)
+  (limit, color) = each(
+    (120, black),
+    (200, black),
+    (225, black),
+    (230, black),
+    (250, black),
+    (200, levels(160, 160, 160, 160)),
+    (200, levels(236, 234, 236, 238)),
+  )
+
+  expect unevenness(Drops(usual_drops, percent(limit)), color, 1_024) <= 16.0
+}
