@@ -301,3 +301,24 @@ test "a four-color black or gray has no stripes" {
 
   expect unevenness(Drops(usual_drops, percent(limit)), color, 1_024) <= 16.0
 }
+
+test "any flat color prints evenly" (seed: u32) {
+  set_time_limit(120s)
+  var rng = random.new(seed)
+  (drops, shadow) = draw_shadow(edit rng, usual_drops)
+  color = if rng.below(8) == 0 { draw_color(edit rng, usual_drops) } else { shadow }
+  expect unevenness(drops, color, 96) <= 16.0
+}
+
+// A search found these, each of which has stripes if the noise is weaker, or is less for some
+// drops.
+test "the colors that are known to be hardest print evenly" {
+  (limit, color) = each(
+    (solid, Color([61_541, 61_508, solid, solid])),
+    (82_194, Color([28_711, 28_711, 28_711, 28_711])),
+    (2 * solid, Color([47_112, 47_063, 47_016, 47_752])),
+    (153_534, Color([48_999, 48_194, 49_154, 48_194])),
+  )
+
+  expect unevenness(Drops(usual_drops, limit), color, 272) <= 16.0
+}
