@@ -37,6 +37,9 @@
 13. A shadow leaves no line in a pale tint far below it. With rule 7's drops, inks and limits, and 16
     or more rows of another color between them, it darkens the tint's darkest row of 1,024 pixels by
     at most 4 points, against the same picture with white for the shadow.
+14. A flat color prints evenly. With rule 7's drops, inks and limits, no two bands of 8 rows by 1,024
+    pixels, from its 17th row on, differ by more than 16 of 255 in red, green or blue, as the demo
+    draws the paper.
 
 ## Resting the ends of the head
 - One setting says how many nozzles rest at each end, for every ink and the whole job. It's 0 unless
@@ -70,7 +73,14 @@
 - A color near the limit can be grainier than a tint, since its pixels may skip sizes: 75% of each of
   four inks, at a limit of 300%, is three large drops and none of the fourth ink.
 - An amount that's less than a third above two volumes is lowered to the nearer one, for its due.
-- A shadow takes a few pixels to reach its full depth, so a thin dark stroke prints lighter.
+- A shadow takes up to a few dozen pixels to reach its full depth, so the corner where it begins, or
+  a small dark shape, can print lighter.
+- With rule 7's drops, inks and limits, take a flat color whose inks are each solid or at most 3 8-bit
+  levels, and a limit with room for the solid ones. At most 32 pixels side by side lack a solid ink's
+  large drop.
+- With those drops or one size, take a line on white that's one pixel by 2,000, along or across the
+  paper, and asks for 100% or more. An ink that asks for a quarter or more of its total gets at least
+  half of its share. The line may print lighter than a flat area.
 - A shadow is *dark* if both its total and the limit are at least half of the largest drop. It spills
   no ink into a tint, which begins below it just as it would below white.
 - A flat shadow takes no ink from another color across its edge. It's only an edge if their amounts

@@ -22,7 +22,8 @@ inline fn blend<lanes>(errors: [[Error; lanes]; 4]) -> [Error; lanes] {
   blended
 }
 
-// A paler shadow is mostly bare paper, and would print too dark if its errors were dropped.
+// A paler shadow is mostly bare paper, so one drop's error is large beside its color. It would
+// print too dark if its errors were dropped, and off in hue if they were counted twice.
 inline fn is_dark(depth: Depth) -> Bool { 2 * depth >= solid }
 
 inline fn Leftovers.deepest(self) -> Depth {
@@ -56,9 +57,17 @@ inline fn Leftovers.for_shadow(self, depth: Depth, distances: [Depth; 4]) -> [Er
   edge = 4 * nearest + depth / 8
   if distances.all(distance => distance <= edge) { return blend(@errors) }
 
+  // For a dark shadow, the nearest neighbor stands in for those across the edge. Otherwise a thin
+  // line's debts would drain away before its weaker inks were owed a drop, and an area's would take
+  // many rows to build up.
+  var stand_in: [Error; lanes] = [0; lanes]
+  for at in reverse 0..4 {
+    if is_dark(depth) and distances[at] == nearest { stand_in = @errors[at] }
+  }
+
   var taken = @errors
   for at in 0..4 {
-    if distances[at] > edge { taken[at] = [0; lanes] }
+    if distances[at] > edge { taken[at] = stand_in }
   }
 
   blend(taken)

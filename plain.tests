@@ -52,7 +52,7 @@ fn Head.owed(self, color: [Int], neighbors: [Neighbor]) -> List<Int> {
     if @is_tint(color) {
       if @is_dark_shadow(other.color) { nothing } else { other.errors }
     } else if distance(color, other.color) > edge {
-      nothing
+      if @is_dark_shadow(color) { nearest.errors } else { nothing }
     } else {
       other.errors
     }
@@ -70,14 +70,13 @@ fn distance(color: [Int], other: [Int]) -> Int {
 
 // Returns each ink's size, and the error that it leaves. Errors are in 256ths of a unit.
 fn plan_pixel(head: Head, x: Int, y: Int, amounts: [Int], owed: [Int]) -> List<(Int, Int)> {
-  noises = List.filled_by(amounts.size, ink => {
-    (x * 0xC13F_A9A9 + y * 0x91E1_0DA5 + ink * 0x9E37_79B9) % (1 << 32) / 65_536
-  })
+  noise = (x * 0xC13F_A9A9 + y * 0x91E1_0DA5) % (1 << 32)
+  noises = List.filled_by(amounts.size, ink => (noise + ink * 0x9E37_79B9) % (1 << 32) / 65_536)
 
   if head.is_tint(amounts) {
     plan_tint(head, amounts, owed, noises)
   } else {
-    plan_shadow(head, amounts, head.needed(amounts), owed, noises)
+    plan_shadow(head, amounts, head.needed(amounts), owed, noise, noises)
   }
 }
 
@@ -162,6 +161,7 @@ fn plan_shadow(
   amounts: [Int],
   needed: [Int],
   errors: [Int],
+  noise: Int,
   noises: [Int],
 ) -> List<(Int, Int)> {
   (volumes, inks, asked) = (head.volumes, amounts.size, amounts.sum())
@@ -182,15 +182,17 @@ fn plan_shadow(
   stake = min(F32(largest), 2.0 * most)
   pressures = List.filled_by(inks, ink => {
     unit = min(F32(units[ink]), stake)
-    (F32(owed[ink]) / 256.0 + min(unit, 2.0 * stake * stake / F32(largest)))
-      * (stake * stake / (unit * unit))
+    (F32(owed[ink]) / 256.0 + min(unit, 16.0 * F32(amounts[ink]))) * (stake * stake / (unit * unit))
   })
 
+  urgency = 2.0 * max(0.0, debt) * max(0.0, debt)
   wishes = List.filled_by(inks, ink => {
     below = max(0, volumes.count(volume => 256 * volume < targets[ink]) - 1)
     jitter = (volumes[below] + volumes[below + 1]) / 2 - head.threshold(below, noises[ink])
     jittered = (targets[ink] + 256 * jitter).clamp(256 * volumes[below], 256 * volumes[below + 1])
-    F32(jittered + owed[ink]) / 256.0 + 8.0 * max(0.0, debt - 0.5) * pressures[ink]
+    own_noise = F32(noise * (10 + 4 * ink) % (1 << 32) / 65_536) / 65_536.0 - 0.5
+    shaken = pressures[ink] + 0.7 * stake * stake / 65_535.0 * own_noise
+    F32(jittered + owed[ink]) / 256.0 + urgency * shaken
   })
 
   allowed = List.filled_by(inks, ink => {

@@ -10,10 +10,18 @@
 // and colors, so run measure/worst.stet if you change them.
 part of drops
 
-// Debts count for more once an ink is owed this many drops, and each further drop adds this much to
-// their weight.
-const urgent_debt: F32 = 0.5
-const urgency_per_drop: F32 = 8.0
+// Debts gain this much weight by the time that an ink is owed a drop. It grows with the square of
+// that debt. If it set in suddenly, a whole row would pay its faint inks at once, as a pale line.
+const urgency_at_a_drop: F32 = 2.0
+
+// An ink's bonus is no more than it asks for on this many pixels.
+const bonus_pixels: F32 = 16.0
+
+// The range of the noise in each ink's pressure, in drops.
+const shaking: F32 = 0.7
+
+// Held inks may be let go once an ink is owed this many drops.
+const letting_go_debt: F32 = 0.5
 
 // The color is lightened once an ink is owed this many drops. Aiming lower lightens all of its inks
 // alike, where capping each ink's debt would starve the weaker ones and change the hue.
@@ -60,11 +68,16 @@ inline fn Drops.choose_for_shadow<lanes>(
   most = @most_of(asked, strongest)
   lightening = lower(most, F32(@slack)) * higher(0.0, deepest - lightening_debt)
   scale = higher(0.0, most - lightening) / F32(asked)
-  urgency = urgency_per_drop * higher(0.0, deepest - urgent_debt)
+  urgency = urgency_at_a_drop * deepest * deepest
 
   // Smaller drops are weighed as if they were this large. It's less for a pale color, whose other
   // inks would have to run up large debts to compete, and leave its edges short of ink.
   stake = lower(F32(@largest_that_fits), 2.0 * most)
+
+  // Debts alone settle which inks share a pixel, and with nothing to shake them they lock into one
+  // pairing for rows on end, which shows as a colored stripe. A pale color has too few drops for
+  // that, and noise would only cost it depth.
+  shake = shaking * stake * stake / F32(solid)
 
   var targets: [Target; lanes] = [0; lanes]
   for ink in 0..lanes {
@@ -82,15 +95,17 @@ inline fn Drops.choose_for_shadow<lanes>(
     jittered = (target + jitter).clamp(fineness * low, fineness * high)
 
     // Counting one drop more than is owed favors the fuller of two pixels. But each ink can be
-    // overpaid by that much, so a color under a quarter of a drop counts less, to keep its hue.
+    // overpaid by that much, so a faint one counts less, to keep the hue.
     unit = lower(F32(units[ink]), stake)
-    bonus = lower(unit, 2.0 * stake * stake / F32(@largest_that_fits))
+    bonus = lower(unit, bonus_pixels * F32(amounts[ink]))
     pressures[ink] = (F32(owed[ink]) / F32(fineness) + bonus) * (stake * stake / (unit * unit))
-    wishes[ink] = F32(jittered + owed[ink]) / F32(fineness) + urgency * pressures[ink]
+    shaken = pressures[ink] + shake * own_noise(noise, ink)
+    wishes[ink] = F32(jittered + owed[ink]) / F32(fineness) + urgency * shaken
   }
 
   held = @hold(amounts, noise)
-  is_let_go = @has_close_sizes and urgency > 0.0 and @is_costly_to_hold(amounts, held, pressures)
+  is_let_go =
+    @has_close_sizes and deepest > letting_go_debt and @is_costly_to_hold(amounts, held, pressures)
   volumes = @nearest(if is_let_go { amounts } else { held }, wishes)
   var left: [Error; lanes] = [0; lanes]
   for ink in 0..lanes {
@@ -100,6 +115,12 @@ inline fn Drops.choose_for_shadow<lanes>(
   }
 
   Laid { volumes, errors: left }
+}
+
+// From -0.5 to 0.5. Each ink has another multiple of the noise, so that no two of them keep step.
+// These multiples change quickly from pixel to pixel, and so add little grain.
+inline fn own_noise(noise: u32, ink: Size) -> F32 {
+  F32(i32((noise *% (10 +% 4 *% u32.wrap(ink))) >> 16)) / 65_536.0 - 0.5
 }
 
 // No mix of pixels has more of a color than this, given its total and its largest amount.
