@@ -63,6 +63,15 @@ inline fn Drops.nearest<lanes>(
   for ink in 0..lanes { wanted[ink] = @nearest_drop(i32(amounts[ink]), wishes[ink]) }
   if total(wanted) <= @limit { return wanted }
 
+  // This spares most pixels of a solid color with traces of other inks from the search.
+  var larger: [Volume; lanes] = [0; lanes]
+  for ink in 0..lanes {
+    larger[ink] = if wanted[ink] > @small { wanted[ink] } else { 0 }
+  }
+
+  room = @limit - total(larger)
+  if 0 <= room < @small and @outweighs_small_drops(wanted, wishes) { return larger }
+
   order = highest_first(wishes)
   plan = @best_plan(wanted, wishes, order)
   var for_large = @plans.large[plan], for_medium = @plans.medium[plan]
@@ -85,6 +94,24 @@ inline fn Drops.nearest_drop(self, amount: Amount, wish: F32) -> Volume {
   if (amount > @small) & (2.0 * wish > F32(@small + @medium)) { volume = @medium }
   if (amount > @medium) & (2.0 * wish > F32(@medium + @large)) { volume = @large }
   volume
+}
+
+// Says whether lowering any larger drop by a size would lose more than all the small ones gain.
+inline fn Drops.outweighs_small_drops<lanes>(
+  self,
+  wanted: [Volume; lanes],
+  wishes: [F32; lanes],
+) -> Bool {
+  var gains = [F32(0); lanes], losses = [F32(0); lanes]
+  for ink in 0..lanes {
+    (low, _) = @volumes_around(max(0, wanted[ink] - 1))
+    step = F32(wanted[ink] - low) * (2.0 * wishes[ink] - F32(wanted[ink] + low))
+    gains[ink] = if wanted[ink] > @small { 0.0 } else { step }
+    losses[ink] = if wanted[ink] > @small { step } else { F32.infinity() }
+  }
+
+  gain = gains.sum()
+  losses.all(loss => loss > gain)
 }
 
 // The inks in order of their wishes. Of two that are equal, the lower ink comes first.
