@@ -1,11 +1,7 @@
 # Notes
 
 ## Open questions
-- **Should a resting nozzle fire, or should its drops be lost, when no other nozzle can take them?**
-  The ticket says that a resting nozzle doesn't fire. But it isn't blocked, so rule 2 forbids giving
-  up a drop that it has yet to pass over. Rule 2 is kept, so there it fires, and nothing tells the
-  print program beforehand. With an overlap of 1 that's every resting nozzle. To lose those
-  drops instead, rule 2 has to change.
+None.
 
 ## Rules that must always hold
 1. However the list of blocked nozzles changes, every planned drop is either fired once, on its own
@@ -47,6 +43,7 @@
 - A row's drops go to the nozzles that are *on duty* for it. Those are the working nozzles of the ink
   that have yet to pass over it and don't rest. Only if there's none are the resting ones that work
   on duty instead. That's decided when the row arrives, and again for its unfired drops at each change.
+- So a resting nozzle fires where its drop would otherwise be lost, and nothing says so beforehand.
 - A setting that's below 0, or would rest every nozzle, is refused. Any other reason comes first.
 
 ## Changing the blocked nozzles
@@ -87,8 +84,8 @@
   differ, in all, by more than an eighth of its total or of the limit, whichever is less.
 - Otherwise a shadow spills about a pixel's worth of ink into the color after it, unless that has none
   of the ink, or asks for less than half of the shadow's total or of the limit, whichever is less.
-- A pale line that's one pixel wide doesn't vanish, but gets from about half to 16/9 of what was
-  asked. Near the limit, it can lose its faintest ink.
+- A pale line on white that's one pixel wide doesn't vanish, but gets from about half to 16/9 of what
+  was asked. Near the limit, it can lose its faintest ink. On a darker tint, it can get far more or less.
 - Which nozzles are blocked never changes the planned drops or the advances, only which pass prints
   each drop.
 - If the overlap doesn't divide the nozzles, all of them are still used, so rows can get more passes.
