@@ -88,6 +88,8 @@ test "the hardest colors that are known get 95% of their due, in their own hue" 
     ([2_494, 4_420, solid], 74_548, [2_495, solid, 3_325, 3_325]),
     ([21_831, 42_137, solid], 107_806, [21_833, 56_139, 21_833, 21_833]),
     ([760, 984, solid], 3_051, [1_259, 986, 761, 761]),
+    // A weak ink needs its drop on nearly every pixel, and noise mustn't shake it off.
+    ([9_759, 65_534, solid], 131_068, [9_755, 56_729, 14_863, 13_553]),
     // Each ink is due a fraction of a unit.
     ([1, 2, solid], 3, [45_874, 45_874, 9_000, 52_428]),
   )
