@@ -185,13 +185,14 @@ fn plan_shadow(
     (F32(owed[ink]) / 256.0 + min(unit, 16.0 * F32(amounts[ink]))) * (stake * stake / (unit * unit))
   })
 
-  urgency = 2.0 * max(0.0, debt) * max(0.0, debt)
+  urgency = 1.5 * max(0.0, debt) * max(0.0, debt)
   wishes = List.filled_by(inks, ink => {
     below = max(0, volumes.count(volume => 256 * volume < targets[ink]) - 1)
     jitter = (volumes[below] + volumes[below + 1]) / 2 - head.threshold(below, noises[ink])
     jittered = (targets[ink] + 256 * jitter).clamp(256 * volumes[below], 256 * volumes[below + 1])
     own_noise = F32(noise * (10 + 4 * ink) % (1 << 32) / 65_536) / 65_536.0 - 0.5
-    shaken = pressures[ink] + 0.7 * stake * stake / 65_535.0 * own_noise
+    shaken =
+      pressures[ink] + min(0.7 * stake * stake / 65_535.0, 2.0 * F32(amounts[ink])) * own_noise
     F32(jittered + owed[ink]) / 256.0 + urgency * shaken
   })
 

@@ -12,12 +12,12 @@ part of drops
 
 // Debts gain this much weight by the time that an ink is owed a drop. It grows with the square of
 // that debt. If it set in suddenly, a whole row would pay its faint inks at once, as a pale line.
-const urgency_at_a_drop: F32 = 2.0
+const urgency_at_a_drop: F32 = 1.5
 
 // An ink's bonus is no more than it asks for on this many pixels.
 const bonus_pixels: F32 = 16.0
 
-// The range of the noise in each ink's pressure, in drops.
+// The range of the noise in an ink's pressure, in drops. With 0.5, some grays have stripes.
 const shaking: F32 = 0.7
 
 // Held inks may be let go once an ink is owed this many drops.
@@ -99,7 +99,9 @@ inline fn Drops.choose_for_shadow<lanes>(
     unit = lower(F32(units[ink]), stake)
     bonus = lower(unit, bonus_pixels * F32(amounts[ink]))
     pressures[ink] = (F32(owed[ink]) / F32(fineness) + bonus) * (stake * stake / (unit * unit))
-    shaken = pressures[ink] + shake * own_noise(noise, ink)
+
+    // A weak ink is shaken less, since it may need every drop that it can get.
+    shaken = pressures[ink] + lower(shake, 2.0 * F32(amounts[ink])) * own_noise(noise, ink)
     wishes[ink] = F32(jittered + owed[ink]) / F32(fineness) + urgency * shaken
   }
 

@@ -163,12 +163,12 @@ test "any dark color keeps its hue inside any shadow, and begins as it does on w
   }
 }
 
-// A search found these. Each surround leaves the patch a debt that it would be slow to run up
-// itself.
+// Searches found these. Most are too like their surrounds, or too pale, for an edge to help much.
 test "the hardest surrounds that are known leave a color its hue" {
   (volumes, limit, color, surround) = each(
     ([4, solid], 65_659, Color([20_212, 5, 5, 4]), Color([19_201, 2, 4, 6])),
     ([28, solid], 65_590, Color([39, 16_173, 29, 28]), Color([27, 17_939, 15, 28])),
+    ([1, solid], solid, Color([30_925, 1, 481, 508]), Color([22_139, 2, 110, 58_864])),
     ([49, solid], 65_580, Color([7_835, 635, 4_893, 2_074]), Color([49, 30_716, 49, 28])),
     (
       [3_998, solid],
@@ -310,11 +310,12 @@ test "any flat color prints evenly" (seed: u32) {
   expect unevenness(drops, color, 96) <= 16.0
 }
 
-// A search found these, each of which has stripes if the noise is weaker, or is less for some
-// drops.
+// Searches found these. They're the least even, or had stripes with some other kind of noise.
 test "the colors that are known to be hardest print evenly" {
   (limit, color) = each(
     (solid, Color([61_541, 61_508, solid, solid])),
+    (solid, Color([41_619, 41_284, 41_029, 40_801])),
+    (83_186, Color([20_741, 20_752, 20_753, 20_733])),
     (82_194, Color([28_711, 28_711, 28_711, 28_711])),
     (2 * solid, Color([47_112, 47_063, 47_016, 47_752])),
     (153_534, Color([48_999, 48_194, 49_154, 48_194])),
