@@ -23,6 +23,7 @@ type Ramp {
   // The least whole number that covers the gap over that length.
   slope: Volume,
 }
+  claim @slope * max(1, @length) < @gap + max(1, @length)
 
 // A color may only fall short of its reach within a third of a size. And within a third of the gap,
 // the larger drop is let in faster than the amount comes to need it.
