@@ -65,9 +65,14 @@ inline fn Drops.choose_for_shadow<lanes>(
   for ink in 0..lanes { debts[ink] = F32(owed[ink]) / F32(fineness * units[ink]) }
   for ink in 0..lanes { deepest = higher(deepest, debts[ink]) }
 
+  // This is a branch so that most pixels' targets needn't wait for their debts.
   most = @most_of(asked, strongest)
-  lightening = lower(most, F32(@slack)) * higher(0.0, deepest - lightening_debt)
-  scale = higher(0.0, most - lightening) / F32(asked)
+  var scale = most / F32(asked)
+  if deepest > lightening_debt {
+    lightening = lower(most, F32(@slack)) * (deepest - lightening_debt)
+    scale = higher(0.0, most - lightening) / F32(asked)
+  }
+
   urgency = urgency_at_a_drop * deepest * deepest
 
   // Smaller drops are weighed as if they were this large. It's less for a pale color, whose other
