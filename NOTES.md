@@ -13,10 +13,10 @@ None.
 5. The same lists, given after the same numbers of amounts, give the same passes and reports, however
    the chunks are cut.
 6. A color gets the ink that it asks for, as far as the limit and whole drops allow, and keeps its
-   hue. With up to four inks, a flat area gets at least 95% of its due, which README.md defines,
-   and each ink's share of the total is within 2 points of what was asked. That's on any head,
-   alone or inside a shadow. A flat area is 256 by 256 pixels. A very pale one, with under about 5% of
-   a drop on the average pixel, is left out, and so is a pale one beside a darker tint.
+   hue. With up to four inks, a flat area gets at least 95% of its due, which README.md defines, and
+   each ink's share of the total is within 2 points of what was asked. That's on any head, alone or
+   inside a shadow. A flat area is 256 by 256 pixels. A very pale one, with under about 5% of a drop
+   on the average pixel, is left out, and so is a pale one beside a darker tint.
 7. With drops of 16,000, 36,000 and 65,535, up to four inks and a limit of 100% or more, two flat
    colors whose amounts each differ by at most 257 get totals within 4 points of each other, and each
    ink within 3. That's about amounts of ink, so a dark gradient may change quickly in grain. It's
@@ -40,9 +40,10 @@ None.
 ## Resting the ends of the head
 - One setting says how many nozzles rest at each end, for every ink and the whole job. It's 0 unless
   it's given, and no list of blocked nozzles changes it.
-- A row's drops go to the nozzles that are *on duty* for it. Those are the working nozzles of the ink
-  that have yet to pass over it and don't rest. Only if there's none are the resting ones that work
-  on duty instead. That's decided when the row arrives, and again for its unfired drops at each change.
+- A row's drops go to the nozzles that are *on duty* for it. Those are the working nozzles of the
+  ink that have yet to pass over it and don't rest. Only if there's none are the resting ones that
+  work on duty instead. That's decided when the row arrives, and again for its unfired drops at each
+  change.
 - So a resting nozzle fires where its drop would otherwise be lost, and nothing says so beforehand.
 - A setting that's below 0, or would rest every nozzle, is refused. Any other reason comes first.
 
@@ -72,9 +73,9 @@ None.
 - An amount that's less than a third above two volumes is lowered to the nearer one, for its due.
 - A shadow takes up to a few dozen pixels to reach its full depth, so the corner where it begins, or
   a small dark shape, can print lighter.
-- With rule 7's drops, inks and limits, take a flat color whose inks are each solid or at most 3 8-bit
-  levels, and a limit with room for the solid ones. At most 32 pixels side by side lack a solid ink's
-  large drop.
+- With rule 7's drops, inks and limits, take a flat color whose inks are each solid or at most 3
+  8-bit levels, and a limit with room for the solid ones. At most 32 pixels side by side lack a
+  solid ink's large drop.
 - With those drops or one size, take a line on white that's one pixel by 2,000, along or across the
   paper, and asks for 100% or more. An ink that asks for a quarter or more of its total gets at least
   half of its share. The line may print lighter than a flat area.
@@ -82,10 +83,12 @@ None.
   no ink into a tint, which begins below it just as it would below white.
 - A flat shadow takes no ink from another color across its edge. It's only an edge if their amounts
   differ, in all, by more than an eighth of its total or of the limit, whichever is less.
-- Otherwise a shadow spills about a pixel's worth of ink into the color after it, unless that has none
-  of the ink, or asks for less than half of the shadow's total or of the limit, whichever is less.
-- A pale line on white that's one pixel wide doesn't vanish, but gets from about half to 16/9 of what
-  was asked. Near the limit, it can lose its faintest ink. On a darker tint, it can get far more or less.
+- Otherwise a shadow spills about a pixel's worth of ink into the color after it, unless that has
+  none of the ink, or asks for less than half of the shadow's total or of the limit, whichever is
+  less.
+- A pale line on white that's one pixel wide doesn't vanish, but gets from about half to 16/9 of
+  what was asked. Near the limit, it can lose its faintest ink. On a darker tint, it can get far
+  more or less.
 - Which nozzles are blocked never changes the planned drops or the advances, only which pass prints
   each drop.
 - If the overlap doesn't divide the nozzles, all of them are still used, so rows can get more passes.

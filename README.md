@@ -140,13 +140,13 @@ that volume.
 
 Any number of inks is printed the same way, and these are the worst that searches over drop volumes,
 limits and colors have found, on lone patches of 256 by 256 pixels. measure/worst.stet runs such a
-search.
+search. The first row also holds for patches with a shadow around them.
 
 | Inks | Short of the due by | An ink's share of the total is off by |
 |-|-|-|
-| Up to 4 | 4.8% | 1.9 points |
-| Up to 8 | 6.0% | 3.4 points |
-| Up to 16 | 6.8% | 4.5 points |
+| Up to 4 | 4.6% | 1.9 points |
+| Up to 8 | 5.8% | 2.8 points |
+| Up to 16 | 8.7% | 6.4 points |
 
 All of those are where one strong ink and some faint ones, with tiny drops, compete for a limit of
 about one large drop. Very pale colors are left out.
@@ -154,6 +154,22 @@ about one large drop. Very pale colors are left out.
 So is a pale area beside a darker tint, whose rounding errors run on into it. With drops of 16,000,
 36,000 and 65,535, that can put a 1% tint's hue off by 6 points. With drops of 8,430, 11,384 and
 65,535 it can be 13% short, and with tiny drops it can vanish.
+
+### Evenness and edges
+
+These are for drops of 16,000, 36,000 and 65,535, up to four inks and a limit of 100% or more.
+NOTES.md says just how each is measured.
+
+| | Promised | The worst that was found |
+|-|-|-|
+| Bands of a flat color differ in red, green or blue by | 16 of 255 | 11 |
+| A solid color with traces of other inks has lighter pixels in runs of | 32 | 3 |
+| A shadow darkens a pale tint that's 16 rows below it by | 4 points | None, below a full band |
+| A dark hairline's strong inks lose this much of their share, with one size too | Half | 35% |
+
+A *shadow* is a color that's too near the limit for each ink to be rounded by itself, and any other
+is a *tint*. A dark shadow passes no ink on to a tint. So a grainy area whose pixels fall on both
+sides of that line can be up to 3% lighter or darker than it should be, or 8% with one drop size.
 
 ## Gradients
 
@@ -168,8 +184,8 @@ of the largest drop. Only the first row has a promise, of 4 points in the total 
 | The same | Up to 16 | 6.8 | 2.4 |
 | 65,535 | Up to 4 | 1.7 | 1.3 |
 | 21,845, 43,690 and 65,535 | Up to 4 | 2.1 | 1.3 |
-| 32,768 and 65,535 | Up to 4 | 4.9 | 2.9 |
-| 20,000 and 65,535 | Up to 4 | 6.2 | 3.0 |
+| 32,768 and 65,535 | Up to 4 | 5.0 | 2.9 |
+| 20,000 and 65,535 | Up to 4 | 6.3 | 3.0 |
 | 43,690 and 65,535 | Up to 4 | 15 | 5.6 |
 | 7,000, 20,000 and 65,535 | Up to 16 | 25 | 18 |
 | 4,000 and 65,535 | Up to 16 | 68 | 44 |
@@ -183,14 +199,13 @@ few levels to be gradual in, and two kinds of head get a larger drop all at once
   gradual start would give it.
 
 A dark gradient can change quickly in grain. At a limit of 260%, no pixel of 255, 140, 140, 140 skips
-an ink, and 97% of 255, 158, 158, 158 do. The demo's chart shows that as a band across its dark part.
+an ink, and 99% of 255, 158, 158, 158 do. The demo's chart shows that as a band across its dark part.
 
 A real gradient also carries ink from each color into the next. Where it gets lighter along the
 paper by a level every 16 rows, and leaves the limit behind, one band can differ from the next by
-more than flat colors do. With the first row's drops, that was over 4 points in 16 of 720 plain
-gradients, and 9.3 at worst in a search. Across the paper, the worst was 3.7. That faint line is the
-ink that a shadow spills. Forgiving all debts would shrink it, but cost shadows up to 3% of their
-depth.
+more than flat colors do. With the first row's drops, that was over 4 points in a few of every 100
+drawn gradients, and 6.2 at worst in a short search. Across the paper, the worst was 3.1. That faint
+line is the ink that a shadow spills into the next one.
 
 ## Speed
 
@@ -260,7 +275,7 @@ These are proved of the calls themselves, in halftoner.stet and proved.stet:
 - They're about a record of what was sent, which outlet.stet keeps beside its two calls of your
   callback. That the callback gets just what's recorded, and nothing else, is only tested.
 - They don't say that a color gets enough ink, or keeps its hue. They would all still hold if pale
-  tints, and colors near the limit, were left blank. REVIEWS.md has cases where the ink is off.
+  tints, and colors near the limit, were left blank. Nor do they say where in an area its drops go.
 - They're about the Stet source. The C entry points and the built library are only tested.
 
 ## What's only tested
@@ -270,6 +285,9 @@ These are proved of the calls themselves, in halftoner.stet and proved.stet:
 - Enough ink is laid: tints are as dark as was asked, and a flat color gets 95% of its due, in its
   own hue, alone or with a shadow around it. The tests draw heads, limits and colors, and work out
   each reach by linear programming.
+- A flat color has no stripes or scratches, a dark hairline keeps its hue, and a shadow leaves no line
+  in a pale tint below it. A dark color inside a shadow begins as it does on white. The tests draw
+  limits and colors, and measure/looks.tests has them.
 - Gradients don't step. The tests draw limits and pairs of colors, and print a few whole gradients.
 - Where every ink can be rounded up, the limit changes no dot. With the largest limit, some sample
   pictures keep the dots that the first version gave them.

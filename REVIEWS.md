@@ -1,5 +1,9 @@
 # Reviews
 
+The bugs in these two reviews have since been fixed, and measure/looks.tests has their inputs. The
+exception is the pale line on a darker tint, which the owner accepted, as they did resting nozzles
+that fire. The other known gaps remain.
+
 ## 2027-01-09, at ae9a01a
 Three bugs, all in how much ink is planned where two colors meet. None loses a drop, passes the
 limit or inks white. Nothing was found in the passes, the reports, changes of the list or resting.

@@ -140,6 +140,16 @@ test "with more inks, the worst that are known are as README.md says" {
 
   mixed: List<u16> = [26_025, 4, 15, 16, 3, 15, 18, 3, 15, 16, 0, 15, 15, 0, 0, 30]
   expect Patch { volumes: [3, 14, solid], limit: 65_538, color: mixed }.score().hue_error <= 4.5
+
+  eight: List<u16> = [1, 259, 19, 1, 206, 69, 17_490, 1]
+  expect Patch { volumes: [1, solid], limit: solid, color: eight }.score().hue_error <= 2.8
+
+  var over: List<u16> = [820, 327, 327, 494, 327, 652, 326, 327]
+  over.extend([574, 328, 622, 710, 520, 644, 274, 8_527])
+  expect Patch { volumes: [328, solid], limit: 66_037, color: over }.score().shortfall <= 8.7
+
+  rare: List<u16> = [11_077, 3, 14, 393, 18, 14, 14, 233, 14, 14, 14, 166, 14, 379, 14, 88]
+  expect Patch { volumes: [3, 14, solid], limit: solid, color: rare }.score().hue_error <= 6.4
 }
 
 test "more inks get 95% of their due too" {
