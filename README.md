@@ -164,7 +164,7 @@ NOTES.md says just how each is measured.
 |-|-|-|
 | Bands of a flat color differ in red, green or blue by | 16 of 255 | 11 |
 | A solid color with traces of other inks has lighter pixels in runs of | 32 | 3 |
-| A shadow darkens a pale tint that's 16 rows below it by | 4 points | None, below a full band |
+| A shadow darkens a pale tint that's 16 rows below it by | 4 points | 2.9 below strokes, and none below a band |
 | A dark hairline's strong inks lose this much of their share, with one size too | Half | 35% |
 
 A *shadow* is a color that's too near the limit for each ink to be rounded by itself, and any other
