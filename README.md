@@ -291,8 +291,10 @@ These are proved of the calls themselves, in halftoner.stet and proved.stet:
 - Gradients don't step. The tests draw limits and pairs of colors, and print a few whole gradients.
 - Where every ink can be rounded up, the limit changes no dot. With the largest limit, some sample
   pictures keep the dots that the first version gave them.
-- After a change, a row that no pass has reached prints as in a job that began with the new list, and
-  one whose nozzles didn't change prints as it would have. The tests draw heads, pictures and lists.
+- After a change, a row that no pass has reached prints as in a job that began with the new list,
+  unless it's already reported for that ink. One whose nozzles still to come didn't change prints as
+  it would have, so giving the same list again changes nothing. The tests draw heads, pictures and
+  lists.
 - The nozzles that print a row share it evenly, with or without a rest, unless a change came after
   the row was begun.
 - With none blocked, the overlap that's advised above keeps the resting nozzles from firing.
