@@ -60,7 +60,11 @@ Compile it as the demo is. dist/c/halftoner.h describes every field and error.
 - **Paper.** Start with the banner's first row under nozzle 0, the one that the paper reaches first.
   Move it by `advance` rows before each pass, even a blank one. Nozzle n is `n * pitch` rows behind.
 - **A pass** has a line for each nozzle of each ink, with two bits for each pixel. It's only valid
-  until your callback returns. The callback mustn't use the job.
+  until your callback returns.
+- **The callback mustn't use the job,** and isn't stopped if it does. Even asking about a list from
+  there can spoil the pass, and changing the list can abort the program.
+- **The callback runs in the library's floating-point mode.** If you've set your own rounding, traps
+  or flushing to zero, it's without them until the library's call returns.
 - **Blocked nozzles.** `halftoner_Job_can_print_every_row` says whether the rows that are still to
   arrive can lose drops, with the current list.
 - **Memory** is all allocated by `halftoner_Job_new`: about
