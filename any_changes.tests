@@ -2,6 +2,7 @@
 // job with nothing blocked or resting.
 import random { Rng }
 import ./drops { solid }
+import ./halftoner { Job }
 import ./heads { draw_rest }
 import ./paper { Paper, Spot }
 import ./press { Press }
@@ -13,12 +14,6 @@ data Banner { settings: Settings, amounts: List<u16>, unblocked: Paper }
 
 // A list, and how many amounts come before it.
 data Change { at: Size, blocked: List<Nozzle> }
-
-fn run_out(take press: Press, amounts: [u16]) -> Paper {
-  press.push(amounts)
-  press.finish()
-  press.paper
-}
 
 fn draw_banner(edit rng: Rng) -> Banner {
   (width, inks, nozzles) = (1 + rng.below(21), 1 + rng.below(3), 1 + rng.below(9))
@@ -38,7 +33,11 @@ fn draw_banner(edit rng: Rng) -> Banner {
     u16([0, solid, rng.below(solid)][rng.below(3)])
   })
 
-  Banner { settings, amounts, unblocked: run_out(Press(Settings { ..settings, rest: 0 }), amounts) }
+  Banner {
+    settings,
+    amounts,
+    unblocked: Press(Settings { ..settings, rest: 0 }, amounts).run_out(),
+  }
 }
 
 // A new list, or the last one with a nozzle more or fewer.
@@ -119,26 +118,20 @@ fn Banner.losses(
   losses
 }
 
-fn Banner.push(self, edit press: Press, from: Size, to: Size, next_chunk: fn() -> Int) {
-  reports = press.paper.reports + @losses(press, press.blocked, @rows_in(from), @rows_in(to))
-  var at = from
-  while at < to {
-    end = min(to, at + next_chunk())
-    press.push(@amounts[at..end])
-    at = end
-  }
-
+fn Banner.push_to(self, edit press: Press, end: Size, next_chunk: fn() -> Int) {
+  losses = @losses(press, press.blocked, @rows_in(press.pushed), @rows_in(end))
+  reports = press.paper.reports + losses
+  while press.pushed < end { press.push(min(end - press.pushed, next_chunk())) }
   expect press.paper.reports == reports
 }
 
 // Makes the changes, and expects each report when it's due. It can ask about lists too.
 fn Banner.print(self, first: [Nozzle], changes: [Change], asks: Bool, chunk: fn() -> Int) -> Paper {
-  var press = Press(Settings { ..@settings, blocked: first }), at = 0
+  var press = Press(Settings { ..@settings, blocked: first }, @amounts)
   for change in changes {
-    @push(edit press, at, change.at, chunk)
-    at = change.at
-    losses = @losses(press, change.blocked, 0, @rows_in(at))
-    can_print = Press(Settings { ..@settings, blocked: change.blocked }).job.can_print_every_row()
+    @push_to(edit press, change.at, chunk)
+    losses = @losses(press, change.blocked, 0, @rows_in(change.at))
+    can_print = Job.new(Settings { ..@settings, blocked: change.blocked }).can_print_every_row()
     if asks {
       cost = press.job.cost_of_change(change.blocked)
       expect cost.drops == losses.sum(loss => loss.2) and cost.can_print_every_row == can_print
@@ -151,7 +144,7 @@ fn Banner.print(self, first: [Nozzle], changes: [Change], asks: Bool, chunk: fn(
     if asks { _ = press.job.cost_of_change(first) }
   }
 
-  @push(edit press, at, @amounts.size, chunk)
+  @push_to(edit press, @amounts.size, chunk)
   press.finish()
   press.paper
 }
@@ -177,9 +170,9 @@ test "however the list changes, each drop is fired or reported once, and asking 
 }
 
 // Expects what a change has to do to each line, by running the banner out with and without it.
-fn Banner.expect_fair_change(self, before: Press, after: Press, at: Size) {
-  (usual, changed) = (run_out(before, @amounts[at..]), run_out(after, @amounts[at..]))
-  fresh = run_out(Press(Settings { ..@settings, blocked: after.blocked }), @amounts)
+fn Banner.expect_fair_change(self, before: Press, after: Press) {
+  (usual, changed) = (before.run_out(), after.run_out())
+  fresh = Press(Settings { ..@settings, blocked: after.blocked }, @amounts).run_out()
   for row in 0..@rows_in(@amounts.size) {
     is_unreached = @nozzles_over(row, 0) == @nozzles_over(row, before.paper.advances.size)
     for ink in 0..@settings.inks {
@@ -207,13 +200,12 @@ test "a change keeps neighbors apart, and only moves the drops of the teams that
   var rng = random.new(seed)
   banner = draw_banner(edit rng)
   first = draw_list(edit rng, banner.settings, [])
-  var press = Press(Settings { ..banner.settings, blocked: first }), at = 0
+  var press = Press(Settings { ..banner.settings, blocked: first }, banner.amounts)
   for change in draw_changes(edit rng, banner, first) {
-    press.push(banner.amounts[at..change.at])
-    at = change.at
+    press.push(change.at - press.pushed)
     before = copy press
     press.change(change.blocked)
-    banner.expect_fair_change(before, press, at)
+    banner.expect_fair_change(before, press)
   }
 }
 
@@ -227,8 +219,9 @@ test "the nozzles on duty take a solid row's pixels in turn, and no other fires"
     rest: rng.below((drawn.settings.nozzles + 1) / 2),
   }
 
-  (banner, press) = (Banner { ..drawn, settings }, Press(settings))
-  paper = run_out(press, drawn.amounts.map(_ => u16(solid)))
+  banner = Banner { ..drawn, settings }
+  press = Press(settings, drawn.amounts.map(_ => u16(solid)))
+  paper = press.run_out()
   for row in 0..banner.rows_in(banner.amounts.size) {
     for ink in 0..settings.inks {
       on_duty = banner.on_duty(press, row, ink)

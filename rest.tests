@@ -3,43 +3,17 @@ import random
 import ./band { Cost }
 import ./drops { solid }
 import ./halftoner { Job }
+import ./heads { head, nozzles }
 import ./paper { Paper }
-import ./press { Press }
+import ./press { Press, after_rows, solid_banner }
 import ./setup { BadSettings, Nozzle, Settings }
 
-const one_size: [u16; 1] = [solid]
 const three_sizes: [u16; 3] = [16_000, 36_000, solid]
 
-fn nozzles(numbers: [Int]) -> List<Nozzle> { numbers.map(number => Nozzle { ink: 0, number }) }
-
 // The even nozzles pass over the even rows, and the odd nozzles over the odd ones.
-fn head(rest: Int, blocked: [Nozzle] = []) -> Settings {
-  Settings {
-    width: 12,
-    inks: 1,
-    drop_volumes: one_size,
-    ink_limit: solid,
-    nozzles: 8,
-    pitch: 1,
-    overlap: 4,
-    blocked,
-    rest,
-  }
+fn resting(rest: Int, blocked: [Nozzle] = []) -> Settings {
+  Settings { ..head(width: 12, nozzles: 8, overlap: 4), blocked, rest }
 }
-
-fn after_rows(rows: Size, settings: Settings) -> Press {
-  var press = Press(settings)
-  press.push(List.filled(12 * rows, u16(solid)))
-  press
-}
-
-fn finished(take press: Press, rows: Size) -> Paper {
-  press.push(List.filled(12 * rows, u16(solid)))
-  press.finish()
-  press.paper
-}
-
-fn printed(settings: Settings) -> Paper { finished(Press(settings), 10) }
 
 // How many drops of a row each nozzle fired.
 fn shares(paper: Paper, row: Int) -> List<Int> {
@@ -59,53 +33,53 @@ fn are_neighbors_apart(paper: Paper) -> Bool {
 }
 
 test "the other nozzles share a resting one's drops evenly, and the paper moves as before" {
-  paper = printed(head(1))
+  paper = solid_banner(resting(1))
   expect_shares(paper, [0, 0, 4, 0, 4, 0, 4, 0], [0, 4, 0, 4, 0, 4, 0, 0])
   expect are_neighbors_apart(paper)
   expect paper.advances == [0, 2, 2, 2, 2, 2, 2, 2, 2]
-  expect paper.advances == printed(head(0)).advances
+  expect paper.advances == solid_banner(resting(0)).advances
 }
 
 test "two nozzles that are left take a row's pixels in turn" {
-  paper = printed(head(2))
+  paper = solid_banner(resting(2))
   expect_shares(paper, [0, 0, 6, 0, 6, 0, 0, 0], [0, 0, 0, 6, 0, 6, 0, 0])
   expect are_neighbors_apart(paper)
 }
 
 test "one nozzle that's left fires the whole row" {
-  expect_shares(printed(head(3)), [0, 0, 0, 0, 12, 0, 0, 0], [0, 0, 0, 12, 0, 0, 0, 0])
+  expect_shares(solid_banner(resting(3)), [0, 0, 0, 0, 12, 0, 0, 0], [0, 0, 0, 12, 0, 0, 0, 0])
   middle = [0, 0, 0, 12, 0, 0, 0, 0]
-  expect_shares(printed(Settings { ..head(3), nozzles: 7, overlap: 7 }), middle, middle)
+  expect_shares(solid_banner(Settings { ..resting(3), nozzles: 7, overlap: 7 }), middle, middle)
 }
 
 test "a resting nozzle may be listed as blocked, beside others" {
-  paper = printed(head(1, nozzles([4, 7])))
+  paper = solid_banner(resting(1, nozzles([4, 7])))
   expect_shares(paper, [0, 0, 6, 0, 0, 0, 6, 0], [0, 4, 0, 4, 0, 4, 0, 0])
 }
 
 test "leaving a nozzle off a new list doesn't end its rest" {
   blocked = each(nozzles([2]), nozzles([0, 2, 7]))
-  var press = after_rows(7, head(1, blocked))
+  var press = after_rows(7, resting(1, blocked))
   press.change([])
-  paper = finished(press, 3)
+  paper = press.run_out()
   for row in [0, 2, 4] { expect shares(paper, row) == [0, 0, 0, 0, 6, 0, 6, 0] }
   for row in [6, 8] { expect shares(paper, row) == [0, 0, 4, 0, 4, 0, 4, 0] }
   for row in 1..10 by 2 { expect shares(paper, row) == [0, 4, 0, 4, 0, 4, 0, 0] }
 }
 
 test "a change costs the drops that waited for a row's last nozzle, with others at rest" {
-  var press = after_rows(7, head(1))
+  var press = after_rows(7, resting(1))
   expect press.job.cost_of_change(nozzles([6])) == Cost { drops: 4, can_print_every_row: true }
   press.change(nozzles([6]))
   expect press.paper.reports == [(2, 0, 4)]
-  paper = finished(press, 3)
+  paper = press.run_out()
   expect shares(paper, 4) == [0, 0, 4, 0, 8, 0, 0, 0]
   expect paper.printed.size == 116 and paper.reports.size == 1
 }
 
 test "on a real head, the paper gets the same drops and advances without the resting nozzles" {
   settings = Settings {
-    ..head(5),
+    ..resting(5),
     width: 5,
     inks: 4,
     drop_volumes: three_sizes,
@@ -115,19 +89,16 @@ test "on a real head, the paper gets the same drops and advances without the res
   }
 
   var rng = random.new(7)
-  var resting = Press(settings)
-  var usual = Press(Settings { ..settings, rest: 0 })
   amounts = List.filled_by(800 * 5 * 4, _ => u16([0, solid, rng.below(solid)][rng.below(3)]))
-  resting.push(amounts)
-  usual.push(amounts)
-  (paper, plain) = (finished(resting, 0), finished(usual, 0))
+  paper = Press(settings, amounts).run_out()
+  plain = Press(Settings { ..settings, rest: 0 }, amounts).run_out()
   expect Set.of(paper.nozzles.values()) == Set.of(List.filled_by(170, at => 5 + at))
   expect paper.printed == plain.printed and paper.advances == plain.advances
   expect paper.reports == []
 }
 
 test "a rest that's negative or leaves no nozzle is refused" {
-  settings = head(each(-1, 4))
+  settings = resting(each(-1, 4))
   expect Job.new(settings) fails :rest
   expect Job.new(Settings { ..settings, width: 0 }) fails :width
   expect BadSettings.rest.explain() == "the rest has to be from 0 to less than half of the nozzles"
@@ -135,32 +106,36 @@ test "a rest that's negative or leaves no nozzle is refused" {
 
 test "a resting nozzle fires a row whose other nozzles are all blocked" {
   blocked = nozzles([2, 4, 6])
-  expect Job.new(head(1, blocked)).can_print_every_row()
-  expect_shares(printed(head(1, blocked)), [12, 0, 0, 0, 0, 0, 0, 0], [0, 4, 0, 4, 0, 4, 0, 0])
+  expect Job.new(resting(1, blocked)).can_print_every_row()
+  expect_shares(
+    solid_banner(resting(1, blocked)),
+    [12, 0, 0, 0, 0, 0, 0, 0],
+    [0, 4, 0, 4, 0, 4, 0, 0],
+  )
 }
 
 test "two resting nozzles share such a row" {
-  paper = printed(head(2, nozzles([3, 5])))
+  paper = solid_banner(resting(2, nozzles([3, 5])))
   expect_shares(paper, [0, 0, 6, 0, 6, 0, 0, 0], [0, 6, 0, 0, 0, 0, 0, 6])
   expect are_neighbors_apart(paper)
 }
 
 test "with no overlap, resting loses no row, since it changes nothing" {
-  settings = Settings { ..head(3), overlap: 1 }
-  expect printed(settings) == printed(Settings { ..settings, rest: 0 })
+  settings = Settings { ..resting(3), overlap: 1 }
+  expect solid_banner(settings) == solid_banner(Settings { ..settings, rest: 0 })
 }
 
 test "a row is still lost if its resting nozzle is blocked too" {
   blocked = nozzles([0, 2, 4, 6])
-  expect not Job.new(head(1, blocked)).can_print_every_row()
-  expect printed(head(1, blocked)).reports == List.filled_by(5, at => (2 * at, 0, 12))
+  expect not Job.new(resting(1, blocked)).can_print_every_row()
+  expect solid_banner(resting(1, blocked)).reports == List.filled_by(5, at => (2 * at, 0, 12))
 }
 
 test "a resting nozzle takes just the drops that a change would strand" {
-  var press = after_rows(7, head(1))
+  var press = after_rows(7, resting(1))
   expect press.job.cost_of_change(nozzles([5])) == Cost { drops: 0, can_print_every_row: true }
   press.change(nozzles([5]))
-  paper = finished(press, 3)
+  paper = press.run_out()
   expect shares(paper, 1) == [0, 4, 0, 4, 0, 4, 0, 0]
   expect shares(paper, 3) == [0, 4, 0, 4, 0, 0, 0, 4]
   expect shares(paper, 5) == [0, 4, 0, 8, 0, 0, 0, 0]
@@ -168,10 +143,10 @@ test "a resting nozzle takes just the drops that a change would strand" {
 }
 
 test "it goes back to rest if another nozzle comes back in time" {
-  var press = after_rows(7, head(1))
+  var press = after_rows(7, resting(1))
   press.change(nozzles([5]))
   press.change([])
-  paper = finished(press, 3)
+  paper = press.run_out()
   expect shares(paper, 3) == [0, 4, 0, 4, 0, 4, 0, 0]
   expect not paper.nozzles.values().has(7) and paper.printed.size == 120
 }
@@ -180,7 +155,7 @@ test "with none blocked, a row keeps a nozzle for each `nozzles / overlap` that 
   for count in 1..=9 {
     for overlap in 1..=count {
       for rest in 0..(count + 1) / 2 {
-        paper = printed(Settings { ..head(rest), nozzles: count, overlap })
+        paper = solid_banner(Settings { ..resting(rest), nozzles: count, overlap })
         kept = (count - 2 * rest) / (count / overlap)
         expect paper.nozzles.all((_, by) => rest <= by < count - rest) == (kept >= 1)
         if kept >= 2 { expect are_neighbors_apart(paper) }

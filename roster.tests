@@ -1,7 +1,7 @@
-fn of_first_ink(numbers: [Int]) -> List<Nozzle> { numbers.map(number => Nozzle { ink: 0, number }) }
+import ./heads { nozzles }
 
 // Six nozzles in two teams: the even ones and the odd ones.
-fn roster_without(blocked: [Int]) -> Roster { Roster(Weave(6, 1, 3), 0, of_first_ink(blocked)) }
+fn roster_without(blocked: [Int]) -> Roster { Roster(Weave(6, 1, 3), 0, nozzles(blocked)) }
 
 fn deal_among(period: u16) -> Deal { Deal { period, stagger: 0 } }
 
@@ -35,7 +35,7 @@ test "whichever nozzles are blocked, each pixel has one nozzle or its row can't 
     weave = Weave(7, 2, overlap)
     for pattern in 0..1 << 7 {
       is_blocked = List.filled_by(7, nozzle => ((pattern >> nozzle) & 1) == 1)
-      roster = Roster(weave, 0, of_first_ink(List.filled_by(7, n => n).filter(n => is_blocked[n])))
+      roster = Roster(weave, 0, nozzles(List.filled_by(7, n => n).filter(n => is_blocked[n])))
       for row in 0..14 {
         team = List
           .filled_by(7, nozzle => nozzle)
@@ -66,7 +66,7 @@ test "a roster counts the working nozzles that a row has yet to meet" {
 
 test "a new list replaces the old one" {
   var roster = roster_without([0, 3, 4])
-  roster.set_blocked(0, of_first_ink([1, 4]))
+  roster.set_blocked(0, nozzles([1, 4]))
   expect roster == roster_without([1, 4])
 }
 
