@@ -4,11 +4,10 @@ import random { Rng }
 import ./drops { solid }
 import ./halftoner { Job }
 import ./heads { draw_rest }
+import ./measure/colors { usual_drops }
 import ./paper { Paper, Spot }
 import ./press { Press }
 import ./setup { Nozzle, Settings }
-
-const three_sizes: [u16; 3] = [16_000, 36_000, solid]
 
 data Banner { settings: Settings, amounts: List<u16>, unblocked: Paper }
 
@@ -20,7 +19,7 @@ fn draw_banner(edit rng: Rng) -> Banner {
   settings = Settings {
     width,
     inks,
-    drop_volumes: three_sizes,
+    drop_volumes: usual_drops,
     ink_limit: 2 * solid,
     nozzles,
     pitch: 1 + rng.below(3),

@@ -1,9 +1,8 @@
 import random
 import ./drops { fineness, solid }
 import ./heads { draw_volumes }
+import ./measure/colors { from_levels, from_percents, percent, usual_drops }
 import ./plain
-
-const three_sizes: [u16; 3] = [16_000, 36_000, solid]
 
 // The mean amount of each ink that's laid on an area of one color.
 fn laid(drops: Drops, color: [u16], width: Size = 64, rows: Size = 64) -> List<Int> {
@@ -19,7 +18,7 @@ fn laid(drops: Drops, color: [u16], width: Size = 64, rows: Size = 64) -> List<I
 }
 
 test "a tint is as dark as was asked, to a quarter of a percent of solid" {
-  drops = Drops(three_sizes[each(0..3)..], 4 * solid)
+  drops = Drops(usual_drops[each(0..3)..], 4 * solid)
   color: [u16; 4] = each([257, 1_000, 8_000, 20_000], [32_768, 50_000, 65_000, solid])
   for ink, amount in laid(drops, color) { expect (amount - color[ink]).abs() <= solid / 400 }
 }
@@ -34,7 +33,7 @@ test "a pale hairline still prints" {
 
 test "a color that the limit lightens keeps its hue, and uses most of the room" {
   limit = each(solid * 3 / 2, solid * 5 / 2)
-  volumes = three_sizes[each(0, 2)..]
+  volumes = usual_drops[each(0, 2)..]
   color: [u16; 4] = each([solid, 32_768, 0, 0], [52_000, 52_000, 52_000, 6_500], [solid; 4])
   amounts = laid(Drops(volumes, limit), color)
   (asked, got) = (color.sum(amount => Int(amount)), amounts.sum())
@@ -52,10 +51,6 @@ fn most_that_fits(volumes: [u16], inks: Int, limit: Int) -> Int {
   fitting = volumes.filter(volume => volume <= limit)
   fitting.map(volume => volume + most_that_fits(volumes, inks - 1, limit - volume)).max() else 0
 }
-
-fn percent(share: Int) -> Int { solid * share / 100 }
-
-fn color_of(percents: [Int]) -> List<u16> { percents.map(share => u16(percent(share))) }
 
 // The sizes for rows of one color each, 256 pixels wide.
 fn stripes(drops: Drops, colors: [List<u16>]) -> List<List<DropSize>> {
@@ -81,9 +76,9 @@ test "a shadow gets the ink that it asks for, as far as whole drops allow" {
     (200, [50, 50, 50, 50], [473, 473, 473, 473], 2),
   )
 
-  drops = Drops(three_sizes, percent(limit))
+  drops = Drops(usual_drops, percent(limit))
   var totals = [0; 4]
-  for row in stripes(drops, List.filled(256, color_of(asked))) {
+  for row in stripes(drops, List.filled(256, from_percents(asked))) {
     for at, size in row { totals[at % 4] += drops.volume(size) }
     expect row.all(size => size <= largest)
   }
@@ -95,14 +90,15 @@ test "a shadow gets the ink that it asks for, as far as whole drops allow" {
 }
 
 test "shadows that ask for more ink come out darker" {
-  drops = Drops(three_sizes, percent(300))
-  totals = [66, 70, 74].map(share => laid(drops, color_of([share; 4]), 256, 256).sum())
+  drops = Drops(usual_drops, percent(300))
+  totals = [66, 70, 74].map(share => laid(drops, from_percents([share; 4]), 256, 256).sum())
   expect totals[0] + percent(10) <= totals[1] and totals[1] + percent(10) <= totals[2]
 }
 
 test "a shadow doesn't darken the pale rows after it" {
-  drops = Drops(three_sizes, percent(300))
-  rows = stripes(drops, List.filled_by(144, y => color_of([if y < 128 { 100 } else { 10 }; 4])))
+  drops = Drops(usual_drops, percent(300))
+  rows =
+    stripes(drops, List.filled_by(144, y => from_percents([if y < 128 { 100 } else { 10 }; 4])))
   expect rows[128..].all(row => row.all(size => size <= 1))
 
   mean = rows[132..140].sum(row => row.sum(size => drops.volume(size))) / (8 * 256)
@@ -111,8 +107,8 @@ test "a shadow doesn't darken the pale rows after it" {
 
 test "a shadow leaves no dark line or white gap in a pale tint below it" {
   shadow: List<u16> = each([solid, solid, solid, solid], [51_053, 16_000, 39_435, 47_619])
-  tint = color_of([0, 0, 0, 2])
-  drops = Drops(three_sizes, percent(260))
+  tint = from_percents([0, 0, 0, 2])
+  drops = Drops(usual_drops, percent(260))
   rows = stripes(drops, List.filled(64, shadow) + List.filled(32, tint))
   for four in rows[64..].chunks(4) {
     mean = four.sum(row => row.sum(size => drops.volume(size))) / (4 * 256)
@@ -121,7 +117,7 @@ test "a shadow leaves no dark line or white gap in a pale tint below it" {
 }
 
 test "a pale tint between dark strokes is as pale as was asked" {
-  drops = Drops(three_sizes, percent(260))
+  drops = Drops(usual_drops, percent(260))
   amounts =
     List.filled_by(256 * 4, at => if at / 8 % 2 == 0 { u16(solid) } else { u16(percent(1)) })
   var dither = Dither(drops, 256, 4), sizes = List<DropSize>.filled(amounts.size, 0), on_tint = 0
@@ -135,8 +131,6 @@ test "a pale tint between dark strokes is as pale as was asked" {
   expect percent(3) <= on_tint / (64 * 128) <= percent(5)
 }
 
-fn color_at(levels: [Int]) -> List<u16> { levels.map(level => u16(257 * level)) }
-
 test "dark colors that are a level apart print nearly alike, and keep their depth" {
   // The least totals are in tenths of a percent.
   (limit, first, second, least) = each(
@@ -146,8 +140,9 @@ test "dark colors that are a level apart print nearly alike, and keep their dept
     (200, [241, 140, 0, 140], [241, 141, 0, 141], 1_642),
   )
 
-  drops = Drops(three_sizes, percent(limit))
-  (one, other) = (laid(drops, color_at(first), 256, 256), laid(drops, color_at(second), 256, 256))
+  drops = Drops(usual_drops, percent(limit))
+  (one, other) =
+    (laid(drops, from_levels(first), 256, 256), laid(drops, from_levels(second), 256, 256))
   expect 1_000 * min(one.sum(), other.sum()) >= least * solid
   expect (one.sum() - other.sum()).abs() <= percent(4)
   for ink in 0..4 { expect (one[ink] - other[ink]).abs() <= percent(3) }
@@ -164,8 +159,8 @@ test "a dark gradient has no hard edge, along the paper or across it" {
 
   is_across = each(false, true)
   (width, rows) = if is_across { (101 * 16, 256) } else { (256, 101 * 16) }
-  drops = Drops(three_sizes, percent(limit))
-  colors = List.filled_by(101, band => color_at([255] + List.filled(3, first + step * band)))
+  drops = Drops(usual_drops, percent(limit))
+  colors = List.filled_by(101, band => from_levels([255] + List.filled(3, first + step * band)))
   var dither = Dither(drops, width, 4)
   var sizes = List<DropSize>.filled(width * 4, 0), totals = List.filled(101, [0; 4])
   for y in 0..rows {
@@ -183,14 +178,14 @@ test "a dark gradient has no hard edge, along the paper or across it" {
 }
 
 test "a color that's a third above a size gets its full depth" {
-  total = laid(Drops(three_sizes, percent(260)), color_at([255, 187, 187, 187]), 256, 256).sum()
+  total = laid(Drops(usual_drops, percent(260)), from_levels([255, 187, 187, 187]), 256, 256).sum()
   expect 1_000 * total >= 2_421 * solid
 }
 
 test "a color that's a little above a size gets what it asks for, if there's room" {
-  drops = Drops(three_sizes, percent(260))
+  drops = Drops(usual_drops, percent(260))
   var totals = [0; 4]
-  for row in stripes(drops, List.filled(256, color_at([255, 153, 153, 0]))) {
+  for row in stripes(drops, List.filled(256, from_levels([255, 153, 153, 0]))) {
     for at, size in row { totals[at % 4] += drops.volume(size) }
   }
 
@@ -215,7 +210,7 @@ type Inks = Int where 1 <= it <= max_inks
 
 test "the drops are those of the plain version" (seed: u32, width: Few, inks: Inks, rows: Few) {
   var rng = random.new(seed)
-  head: [u16; 3] = each(three_sizes, [2_000, 49_151, solid], [9_000, 12_000, solid])
+  head: List<u16> = each(usual_drops, [2_000, 49_151, solid], [9_000, 12_000, solid])
   volumes = head[rng.below(3)..]
   limit = volumes[0] + rng.below(inks * solid)
   picture = List.filled_by(rows, _ => List.filled_by(width, _ => List.filled_by(inks, _ => {
@@ -241,7 +236,7 @@ test "with the largest limit, every dot stays where it has always been" {
         u16([0, 16_000, solid, rng.below(solid), rng.below(999)][rng.below(5)])
       }))
 
-      for row in stripes(Drops(three_sizes[3 - sizes..], Int.max_value()), colors) {
+      for row in stripes(Drops(usual_drops[3 - sizes..], Int.max_value()), colors) {
         for size in row { hash = (hash * 5 + size) % 1_000_000_007 }
       }
     }
@@ -271,7 +266,7 @@ test "with the largest limit, the dots of other heads stay where they've always 
 
 test "where every ink can be rounded up, the limit changes no dot" (seed: u32, inks: Inks) {
   var rng = random.new(seed)
-  volumes = each(copy three_sizes[rng.below(3)..], draw_volumes(edit rng, 1 + rng.below(3)))
+  volumes = each(copy usual_drops[rng.below(3)..], draw_volumes(edit rng, 1 + rng.below(3)))
   ceilings = List.filled_by(inks, _ => Int(volumes[rng.below(volumes.size)]))
   colors = List.filled_by(8, _ => {
     ceilings.map(ceiling => u16(ceiling - rng.below([1, min(999, ceiling), ceiling][rng.below(3)])))

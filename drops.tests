@@ -1,6 +1,5 @@
 import random
-
-const three_sizes: [u16; 3] = [16_000, 36_000, solid]
+import ./measure/colors { usual_drops }
 
 test "volumes have to rise from above nothing to solid" {
   expect are_valid_volumes([solid]) and are_valid_volumes([1, 2, solid])
@@ -14,12 +13,12 @@ test "volumes have to rise from above nothing to solid" {
 
 test "an amount that's exactly a drop gets that drop, whatever the error" (noise: u32) {
   error = each(Error(-20_000 * fineness), 0, 20_000 * fineness)
-  made = Drops(three_sizes, 4 * solid).choose([0, 16_000, 36_000, solid], [error; 4], noise)
+  made = Drops(usual_drops, 4 * solid).choose([0, 16_000, 36_000, solid], [error; 4], noise)
   expect made.sizes == [0, 1, 2, 3] and made.errors == [0, error, error, error]
 }
 
 test "an amount between two sizes gets one of them, and leaves the difference" {
-  drops = Drops(three_sizes, solid)
+  drops = Drops(usual_drops, solid)
   halfway: u32 = 1 << 31
   expect drops.choose([26_000], [0], halfway) == Choice { sizes: [1], errors: [10_000 * fineness] }
   expect drops.choose([26_000], [fineness], halfway)
@@ -27,7 +26,7 @@ test "an amount between two sizes gets one of them, and leaves the difference" {
 }
 
 test "amounts over the limit are scaled down together" {
-  made = Drops(three_sizes, 32_000).choose([64_000, 0, 64_000], [0, 0, 0], 0)
+  made = Drops(usual_drops, 32_000).choose([64_000, 0, 64_000], [0, 0, 0], 0)
   expect made.sizes == [1, 0, 1] and made.errors == [0, 0, 0]
 }
 
@@ -43,7 +42,7 @@ test "no error puts ink on white or passes the limit" (
   limit: u16,
   noise: u32,
 ) {
-  drops = Drops(three_sizes[each(0..3)..], 3 * Int(limit))
+  drops = Drops(usual_drops[each(0..3)..], 3 * Int(limit))
   var owed: [Error; 8] = [0; 8]
   for ink, error in errors { owed[ink] = i32(error) * 2_047 }
   made = drops.choose(amounts, owed, noise)

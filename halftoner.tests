@@ -1,17 +1,16 @@
 import random { Rng }
 import ./drops { max_drop_sizes, max_inks, solid }
 import ./heads { draw_rest, draw_volumes }
+import ./measure/colors { usual_drops }
 import ./paper { Paper }
 import ./plain
 import ./setup { Nozzle }
-
-const three_sizes: [u16; 3] = [16_000, 36_000, solid]
 
 fn small_printer() -> Settings {
   Settings {
     width: 5,
     inks: 2,
-    drop_volumes: three_sizes,
+    drop_volumes: usual_drops,
     ink_limit: 2 * solid,
     nozzles: 4,
     pitch: 2,

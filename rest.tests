@@ -4,11 +4,10 @@ import ./band { Cost }
 import ./drops { solid }
 import ./halftoner { Job }
 import ./heads { head, nozzles }
+import ./measure/colors { percent, usual_drops }
 import ./paper { Paper }
 import ./press { Press, after_rows, solid_banner }
 import ./setup { BadSettings, Nozzle, Settings }
-
-const three_sizes: [u16; 3] = [16_000, 36_000, solid]
 
 // The even nozzles pass over the even rows, and the odd nozzles over the odd ones.
 fn resting(rest: Int, blocked: [Nozzle] = []) -> Settings {
@@ -82,8 +81,8 @@ test "on a real head, the paper gets the same drops and advances without the res
     ..resting(5),
     width: 5,
     inks: 4,
-    drop_volumes: three_sizes,
-    ink_limit: solid * 260 / 100,
+    drop_volumes: usual_drops,
+    ink_limit: percent(260),
     nozzles: 180,
     pitch: 4,
   }

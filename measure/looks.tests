@@ -3,8 +3,7 @@ import random { Rng }
 import ../dither { Dither }
 import ../drops { DropSize, Drops, solid }
 import ../heads { draw_volumes }
-
-const usual_drops: List<u16> = [16_000, 36_000, solid]
+import ./colors { percent, usual_drops }
 
 // Cyan, magenta, yellow and black. A printed pixel has its drops' volumes.
 type Color = [u16; 4]
@@ -15,8 +14,6 @@ const white: Color = [0; 4]
 fn levels(cyan: Int, magenta: Int, yellow: Int, black: Int) -> Color {
   [u16(257 * cyan), u16(257 * magenta), u16(257 * yellow), u16(257 * black)]
 }
-
-fn percent(share: Int) -> Int { solid * share / 100 }
 
 fn total(color: Color) -> Int { color.sum(amount => Int(amount)) }
 

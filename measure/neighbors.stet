@@ -1,10 +1,8 @@
 // Prints two flat colors that could be side by side in a smooth gradient, and compares them.
 import random { Rng }
 import ../drops { solid }
+import ./colors { level }
 import ./patch { Patch }
-
-// One 8-bit level.
-const level = 257
 
 // The second color has each of the patch's amounts a level higher or lower, as far as there's room.
 pub data Neighbors { patch: Patch, is_rising: List<Bool> }

@@ -1,13 +1,12 @@
 import random
-
-const three_sizes: List<u16> = [16_000, 36_000, solid]
+import ./colors { usual_drops }
 
 type Inks = Int where 1 <= it <= 4
 
 test "any two colors that are a level apart print nearly alike" (seed: u32, inks: Inks) {
   set_time_limit(120s)
   var rng = random.new(seed)
-  step = Neighbors.draw(edit rng, three_sizes, inks).step()
+  step = Neighbors.draw(edit rng, usual_drops, inks).step()
   expect step.total <= 4.0 and step.ink <= 3.0
 }
 
@@ -21,7 +20,7 @@ test "the steepest steps that are known are within 4 points, and 3 for each ink"
     (108_753, [17_880, 49_971, 16_945, 16_683]),
   )
 
-  patch = Patch { volumes: three_sizes, limit, color: color.map(amount => u16(amount)) }
+  patch = Patch { volumes: usual_drops, limit, color: color.map(amount => u16(amount)) }
   step = Neighbors { patch, is_rising: List.filled(4, true) }.step()
   expect step.total <= 4.0 and step.ink <= 3.0
 }

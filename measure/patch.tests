@@ -1,6 +1,5 @@
 import random
-
-const three_sizes: List<u16> = [16_000, 36_000, solid]
+import ./colors { from_levels, percent, usual_drops }
 
 test "the reach is what the ticket worked out by hand" {
   (limit, color, reach) = each(
@@ -10,14 +9,14 @@ test "the reach is what the ticket worked out by hand" {
     (2 * solid, [32_767, 32_767, 32_767, 32_767], 3 * 36_000 + 16_000),
   )
 
-  patch = Patch { volumes: three_sizes, limit, color: color.map(amount => u16(amount)) }
+  patch = Patch { volumes: usual_drops, limit, color: color.map(amount => u16(amount)) }
   expect (patch.reach() - F64(reach)).abs() < 1.0
 }
 
 test "a color is due less than its reach only within a third of a drop" {
   (level, due) = each((140, 230.0), (141, 230.0), (186, 230.0), (187, 254.9))
-  color: List<u16> = [solid] + List.filled(3, u16(257 * level))
-  patch = Patch { volumes: three_sizes, limit: solid * 260 / 100, color }
+  color = from_levels([255, level, level, level])
+  patch = Patch { volumes: usual_drops, limit: percent(260), color }
   expect (100.0 * patch.due() / F64(solid) - due).abs() < 0.1
 }
 
