@@ -9,6 +9,10 @@ pub const level = 257
 // The amount that's this percentage of solid.
 pub fn percent(share: Int) -> Int { solid * share / 100 }
 
+pub fn from_amounts(amounts: [Int]) -> List<u16> { amounts.map(amount => u16(amount)) }
+
 pub fn from_percents(percents: [Int]) -> List<u16> { percents.map(share => u16(percent(share))) }
 
 pub fn from_levels(levels: [Int]) -> List<u16> { levels.map(count => u16(level * count)) }
+
+pub fn total(color: [u16]) -> Int { color.sum(amount => Int(amount)) }

@@ -1,8 +1,9 @@
 // Prints two flat colors that could be side by side in a smooth gradient, and compares them.
 import random { Rng }
 import ../drops { solid }
-import ./colors { level }
+import ./colors { level, total }
 import ./patch { Patch }
+import ./sheet { Sheet, print_flat, widest_gap }
 
 // The second color has each of the patch's amounts a level higher or lower, as far as there's room.
 pub data Neighbors { patch: Patch, is_rising: List<Bool> }
@@ -14,14 +15,17 @@ pub data Step {
   ink: F64,
 }
 
+pub fn step_between(one: Sheet, other: Sheet) -> Step {
+  (first, second) = (one.coverage(), other.coverage())
+  Step { total: (first.sum() - second.sum()).abs(), ink: widest_gap(first, second) }
+}
+
 pub fn Neighbors.step(self) -> Step {
   color = List.filled_by(@patch.color.size, ink => {
     u16((Int(@patch.color[ink]) + if @is_rising[ink] { level } else { -level }).clamp(0, solid))
   })
 
-  (first, second) = (@patch.print(), Patch { ..@patch, color }.print())
-  changes = List.filled_by(color.size, ink => 100.0 * (second[ink] - first[ink]) / F64(solid))
-  Step { total: changes.sum().abs(), ink: changes.map(change => change.abs()).max() else 0.0 }
+  step_between(print_flat(@patch.drops(), @patch.color), print_flat(@patch.drops(), color))
 }
 
 // Draws two colors, and a limit of at least 100%. It leans toward amounts that are about to pass a
@@ -35,7 +39,7 @@ pub fn Neighbors.draw(edit rng: Rng, volumes: [u16], inks: Size) -> Neighbors {
     color.push(u16([0, solid, under, over, same, rng.below(solid)][rng.below(6)].clamp(0, solid)))
   }
 
-  asked = color.sum(amount => Int(amount))
+  asked = total(color)
   sum = List.filled_by(inks, _ => Int(volumes[rng.below(volumes.size)])).sum()
   limit = max(solid, [asked + rng.between(-solid, solid / 2), sum, sum - 1][rng.below(3)])
   are_all_rising = rng.below(2) == 0

@@ -1,5 +1,5 @@
 import random
-import ./colors { usual_drops }
+import ./colors { from_amounts, usual_drops }
 
 type Inks = Int where 1 <= it <= 4
 
@@ -20,7 +20,7 @@ test "the steepest steps that are known are within 4 points, and 3 for each ink"
     (108_753, [17_880, 49_971, 16_945, 16_683]),
   )
 
-  patch = Patch { volumes: usual_drops, limit, color: color.map(amount => u16(amount)) }
+  patch = Patch { volumes: usual_drops, limit, color: from_amounts(color) }
   step = Neighbors { patch, is_rising: List.filled(4, true) }.step()
   expect step.total <= 4.0 and step.ink <= 3.0
 }

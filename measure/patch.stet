@@ -1,9 +1,8 @@
 // Prints a flat color, and compares what it gets with the most that any halftoner could give it.
 import random { Rng }
-import ../dither { Dither }
-import ../drops { DropSize, Drops, solid }
-
-const side = 256
+import ../drops { Drops, solid }
+import ./colors { total }
+import ./sheet { print_flat, print_inside }
 
 pub data Patch { volumes: List<u16>, limit: Int, color: List<u16> }
 
@@ -14,40 +13,21 @@ pub data Score {
   hue_error: F64,
 }
 
-// The mean volume that each ink lays on a pixel. A `surround` is another color, which is printed
-// above the patch and on both sides of it.
-pub fn Patch.print(self, surround: [u16] = []) -> List<F64> {
-  (inks, margin) = (@color.size, if surround.is_empty() { 0 } else { 32 })
-  width = side + 2 * margin
-  drops = Drops(@volumes, @limit)
-  var dither = Dither(drops, width, inks)
-  var sizes = List<DropSize>.filled(width * inks, 0), laid = List.filled(inks, 0)
-  for y in 0..margin {
-    dither.plan_row(y, List.filled_by(sizes.size, at => surround[at % inks]), edit sizes)
-  }
+pub fn Patch.drops(self) -> Drops { Drops(@volumes, @limit) }
 
-  amounts = List.filled_by(sizes.size, at => {
-    if margin <= at / inks < margin + side { @color[at % inks] } else { surround[at % inks] }
-  })
-
-  for y in margin..margin + side {
-    dither.plan_row(y, amounts, edit sizes)
-    for x in margin..margin + side {
-      for ink in 0..inks { laid[ink] += drops.volume(sizes[x * inks + ink]) }
-    }
-  }
-
-  laid.map(total => F64(total) / F64(side * side))
-}
-
+// Prints the patch by itself, or else inside a `surround` of another color.
 pub fn Patch.score(self, surround: [u16] = []) -> Score {
-  laid = @print(surround)
-  (asked, got) = (F64(@asked()), laid.sum())
-  errors = List.filled_by(laid.size, ink => (laid[ink] / got - F64(@color[ink]) / asked).abs())
-  Score { shortfall: 100.0 - 100.0 * got / @due(), hue_error: 100.0 * (errors.max() else 0.0) }
+  sheet = if surround.is_empty() {
+    print_flat(@drops(), @color)
+  } else {
+    print_inside(@drops(), @color, surround)
+  }
+
+  due = 100.0 * @due() / F64(solid)
+  Score { shortfall: 100.0 - 100.0 * sheet.total() / due, hue_error: sheet.hue_error(@color) }
 }
 
-fn Patch.asked(self) -> Int { @color.sum(amount => Int(amount)) }
+fn Patch.asked(self) -> Int { total(@color) }
 
 // The lesser of two reaches: the color's own, and the one that it has when each amount that's above
 // a drop by less than a third is lowered to that drop.

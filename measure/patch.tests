@@ -1,5 +1,5 @@
 import random
-import ./colors { from_levels, percent, usual_drops }
+import ./colors { from_amounts, from_levels, percent, usual_drops }
 
 test "the reach is what the ticket worked out by hand" {
   (limit, color, reach) = each(
@@ -9,7 +9,7 @@ test "the reach is what the ticket worked out by hand" {
     (2 * solid, [32_767, 32_767, 32_767, 32_767], 3 * 36_000 + 16_000),
   )
 
-  patch = Patch { volumes: usual_drops, limit, color: color.map(amount => u16(amount)) }
+  patch = Patch { volumes: usual_drops, limit, color: from_amounts(color) }
   expect (patch.reach() - F64(reach)).abs() < 1.0
 }
 
@@ -93,7 +93,7 @@ test "the hardest colors that are known get 95% of their due, in their own hue" 
     ([1, 2, solid], 3, [45_874, 45_874, 9_000, 52_428]),
   )
 
-  patch = Patch { volumes: volumes.map(v => u16(v)), limit, color: color.map(v => u16(v)) }
+  patch = Patch { volumes: from_amounts(volumes), limit, color: from_amounts(color) }
   score = patch.score()
   expect score.shortfall <= 5.0 and score.hue_error <= 2.0
 }
