@@ -1,4 +1,5 @@
 // The drops and colors that the tests and measurements share. A color has an amount for each ink.
+import random { Rng }
 import ../drops { solid }
 
 pub const usual_drops: List<u16> = [16_000, 36_000, solid]
@@ -16,3 +17,19 @@ pub fn from_percents(percents: [Int]) -> List<u16> { percents.map(share => u16(p
 pub fn from_levels(levels: [Int]) -> List<u16> { levels.map(count => u16(level * count)) }
 
 pub fn total(color: [u16]) -> Int { color.sum(amount => Int(amount)) }
+
+// It leans toward the awkward colors: grays, and amounts that are solid, faint, alike, exactly a
+// drop, near one, a little above one or anywhere below one.
+pub fn draw_color(edit rng: Rng, volumes: [u16], inks: Size) -> List<u16> {
+  gray = rng.below(solid)
+  if rng.below(4) == 0 { return List.filled(inks, u16(gray)) }
+
+  List.filled_by(inks, _ => {
+    drop = Int(volumes[rng.below(volumes.size)])
+    near = (drop + rng.between(-999, 999)).clamp(0, solid)
+    over = min(solid, drop + 1 + rng.below(1 + (drop >> rng.between(1, 12))))
+    (under, faint) = (rng.below(drop), rng.below(999))
+    kinds = [0, solid, gray, gray, drop, near, over, under, faint, rng.below(solid)]
+    u16(kinds[rng.below(kinds.size)])
+  })
+}

@@ -2,7 +2,7 @@
 import random { Rng }
 import ../drops { Drops, solid }
 import ../heads { draw_volumes }
-import ./colors { from_amounts, from_levels, percent, total, usual_drops }
+import ./colors { draw_color, from_amounts, from_levels, percent, total, usual_drops }
 import ./sheet { Sheet, asked_shares, points, print, print_flat, print_inside, widest_gap }
 
 // Cyan, magenta, yellow and black.
@@ -27,20 +27,6 @@ test "a shadow leaves no line in a pale tint below a red panel" {
   expect darkest_row(paper, 64 + rows) <= most
 }
 
-// It leans toward amounts that are solid, faint, alike, or at or near a drop's volume.
-fn draw_color(edit rng: Rng, volumes: [u16]) -> Color {
-  var color = white
-  (gray, is_gray) = (rng.below(solid), rng.below(4) == 0)
-  for edit amount in color {
-    drop = Int(volumes[rng.below(volumes.size)])
-    near = min(solid, max(0, drop + rng.between(-999, 999)))
-    any_amount = [0, solid, gray, drop, near, rng.below(999), rng.below(solid)][rng.below(7)]
-    amount = u16(if is_gray { gray } else { any_amount })
-  }
-
-  color
-}
-
 fn is_shadow(drops: Drops, color: Color) -> Bool {
   not drops.is_tint([color[0], color[1], color[2], color[3]])
 }
@@ -51,7 +37,7 @@ fn draw_shadow(edit rng: Rng, volumes: [u16]) -> (Drops, Color) {
   loop {
     sum = List.filled_by(rng.between(2, 4), _ => Int(volumes[rng.below(volumes.size)])).sum()
     limit = max(solid, [rng.below(4 * solid), sum, sum - 1, sum + rng.below(9_000)][rng.below(4)])
-    (drops, color) = (Drops(volumes, limit), draw_color(edit rng, volumes))
+    (drops, color) = (Drops(volumes, limit), draw_color(edit rng, volumes, 4))
     if is_shadow(drops, color) { return (drops, color) }
   }
 }
@@ -62,7 +48,7 @@ test "a pale tint has the same dots below any shadow as below white, with any co
 ) {
   var rng = random.new(seed)
   (drops, shadow) = draw_shadow(edit rng, usual_drops)
-  (between, rows) = (draw_color(edit rng, usual_drops), rng.below(20))
+  (between, rows) = (draw_color(edit rng, usual_drops, 4), rng.below(20))
   var tint = white
   for edit amount in tint { amount = u16(rng.below(1 << rng.between(8, 13))) }
 
@@ -81,7 +67,7 @@ test "dark strokes darken no row of a pale tint that's 16 rows below them by 4 p
   set_time_limit(120s)
   var rng = random.new(seed)
   (drops, shadow) = draw_shadow(edit rng, usual_drops)
-  (between, stroke) = (draw_color(edit rng, usual_drops), 1 + rng.below(1 << rng.below(9)))
+  (between, stroke) = (draw_color(edit rng, usual_drops, 4), 1 + rng.below(1 << rng.below(9)))
   papers = [shadow, white].map(ink => print(drops, 1_024, 40, (x, y) => {
     if y < 16 and x / stroke % 2 == 0 { ink } else if y < 32 { between } else { pale_red }
   }))
@@ -111,7 +97,7 @@ test "any dark color keeps its hue inside any shadow, and begins as it does on w
   volumes = draw_volumes(edit rng, 1 + rng.below(3))
   loop {
     (drops, color) = draw_shadow(edit rng, volumes)
-    surround = draw_color(edit rng, volumes)
+    surround = draw_color(edit rng, volumes, 4)
     if 2 * total(color) < solid or not is_shadow(drops, surround) { continue }
 
     (patch, alone) = (print_inside(drops, color, surround), print_inside(drops, color, white))
@@ -172,7 +158,7 @@ test "any dark hairline gives each strong ink at least half of its share" (seed:
   loop {
     // The limit is near one color, and so may be far from another.
     (drops, shadow) = draw_shadow(edit rng, volumes)
-    color = if rng.below(4) == 0 { draw_color(edit rng, volumes) } else { shadow }
+    color = if rng.below(4) == 0 { draw_color(edit rng, volumes, 4) } else { shadow }
     if total(color) < solid { continue }
 
     got = print_hairline(drops, color, rng.below(2) == 0).shares()
@@ -263,7 +249,7 @@ test "any flat color prints evenly" (seed: u32) {
   set_time_limit(120s)
   var rng = random.new(seed)
   (drops, shadow) = draw_shadow(edit rng, usual_drops)
-  color = if rng.below(8) == 0 { draw_color(edit rng, usual_drops) } else { shadow }
+  color = if rng.below(8) == 0 { draw_color(edit rng, usual_drops, 4) } else { shadow }
   expect unevenness(drops, color, 96) <= 16.0
 }
 

@@ -1,7 +1,7 @@
 // Prints a flat color, and compares what it gets with the most that any halftoner could give it.
 import random { Rng }
 import ../drops { Drops, solid }
-import ./colors { total }
+import ./colors { draw_color, total }
 import ./sheet { print_flat, print_inside }
 
 pub data Patch { volumes: List<u16>, limit: Int, color: List<u16> }
@@ -104,8 +104,7 @@ fn best_pixel(choices: [List<Int>], prices: [F64], limit: Int) -> Pixel {
 }
 
 // Draws a head, a limit and a color. It leans toward the awkward ones: drops that are tiny or
-// nearly alike, limits that whole drops just meet or just miss, and amounts that are exactly a
-// drop or a little above one.
+// nearly alike, and limits that whole drops just meet or just miss.
 pub fn Patch.draw(edit rng: Rng, inks: Size) -> Patch {
   loop {
     smaller = List.filled_by([0, 1, 2, 2][rng.below(4)], _ => draw_volume(edit rng))
@@ -115,15 +114,6 @@ pub fn Patch.draw(edit rng: Rng, inks: Size) -> Patch {
     patch = Patch { volumes, limit, color: draw_color(edit rng, volumes, inks) }
     if limit >= volumes[0] and patch.has_enough_drops() { return patch }
   }
-}
-
-fn draw_color(edit rng: Rng, volumes: [u16], inks: Size) -> List<u16> {
-  gray = rng.below(solid)
-  List.filled_by(inks, _ => {
-    drop = Int(volumes[rng.below(volumes.size)])
-    over = min(solid, drop + 1 + rng.below(1 + (drop >> rng.between(1, 12))))
-    u16([0, solid, gray, gray, drop, over, rng.below(drop), rng.below(solid)][rng.below(8)])
-  })
 }
 
 fn draw_volume(edit rng: Rng) -> u16 {
