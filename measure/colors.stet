@@ -1,6 +1,6 @@
 // The drops and colors that the tests and measurements share. A color has an amount for each ink.
 import random { Rng }
-import ../drops { solid }
+import ../drops { Drops, solid }
 
 pub const usual_drops: List<u16> = [16_000, 36_000, solid]
 
@@ -32,4 +32,20 @@ pub fn draw_color(edit rng: Rng, volumes: [u16], inks: Size) -> List<u16> {
     kinds = [0, solid, gray, gray, drop, near, over, under, faint, rng.below(solid)]
     u16(kinds[rng.below(kinds.size)])
   })
+}
+
+// A limit of at least 100%, which whole drops may just meet or just miss, and a color of four inks
+// that's a shadow there.
+pub fn draw_shadow(edit rng: Rng, volumes: [u16]) -> (Drops, List<u16>) {
+  loop {
+    sum = List.filled_by(rng.between(2, 4), _ => Int(volumes[rng.below(volumes.size)])).sum()
+    limit = max(solid, [rng.below(4 * solid), sum, sum - 1, sum + rng.below(9_000)][rng.below(4)])
+    (drops, color) = (Drops(volumes, limit), draw_color(edit rng, volumes, 4))
+    if not is_tint(drops, color) { return (drops, color) }
+  }
+}
+
+// Says whether the library takes a color of four inks for a tint.
+pub fn is_tint(drops: Drops, color: [u16]) -> Bool {
+  drops.is_tint([color[0], color[1], color[2], color[3]])
 }

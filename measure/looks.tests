@@ -1,9 +1,11 @@
-// Prints pictures in four inks, and looks for lines, stripes and changes of color on the paper.
-import random { Rng }
+// Looks for faults on the paper: lines in a tint beside a shadow, grain and hairlines that lose
+// their ink, and scratches and stripes in a flat color.
+import random
 import ../drops { Drops, solid }
-import ../heads { draw_volumes }
-import ./colors { draw_color, from_amounts, from_levels, percent, total, usual_drops }
-import ./sheet { Sheet, asked_shares, points, print, print_flat, print_inside, widest_gap }
+import ./colors {
+  draw_color, draw_shadow, from_amounts, from_levels, from_percents, percent, total, usual_drops,
+}
+import ./sheet { Sheet, asked_shares, points, print, print_flat }
 
 // Cyan, magenta, yellow and black.
 type Color = List<u16>
@@ -25,21 +27,6 @@ test "a shadow leaves no line in a pale tint below a red panel" {
   })
 
   expect darkest_row(paper, 64 + rows) <= most
-}
-
-fn is_shadow(drops: Drops, color: Color) -> Bool {
-  not drops.is_tint([color[0], color[1], color[2], color[3]])
-}
-
-// A limit of at least 100%, which whole drops may just meet or just miss, and a color that's near
-// it.
-fn draw_shadow(edit rng: Rng, volumes: [u16]) -> (Drops, Color) {
-  loop {
-    sum = List.filled_by(rng.between(2, 4), _ => Int(volumes[rng.below(volumes.size)])).sum()
-    limit = max(solid, [rng.below(4 * solid), sum, sum - 1, sum + rng.below(9_000)][rng.below(4)])
-    (drops, color) = (Drops(volumes, limit), draw_color(edit rng, volumes, 4))
-    if is_shadow(drops, color) { return (drops, color) }
-  }
 }
 
 // Nothing can show of the shadow if no dot of the tint depends on it.
@@ -75,51 +62,34 @@ test "dark strokes darken no row of a pale tint that's 16 rows below them by 4 p
   expect darkest_row(papers[0], 32) <= darkest_row(papers[1], 32) + 4.0
 }
 
-test "a flat color inside a shadow keeps its hue, from its first rows on" {
-  (small, limit, color, surround) = each(
-    (u16(32_768), percent(150), from_levels([1, 1, 1, 255]), from_levels([128, 178, 128, 3])),
-    (
-      u16(34_000),
-      67_781,
-      from_amounts([33_831, 7, 313, 2]),
-      from_amounts([29_235, 34_000, 34_066, 33_944]),
-    ),
-  )
+test "a shadow doesn't darken the pale rows after it" {
+  tint = from_percents([10; 4])
+  paper = print(Drops(usual_drops, percent(300)), 256, 144, (_, y) => {
+    if y < 128 { black } else { tint }
+  })
 
-  patch = print_inside(Drops([small, solid], limit), color, surround)
-  expect patch.hue_error(color) <= 2.0
-  expect patch.rows(0, 4).hue_error(color) <= 4.0
+  expect paper.rows(128, 144).sizes.all(size => size <= 1)
+  expect 38.0 <= paper.rows(132, 140).total() <= 42.0
 }
 
-test "any dark color keeps its hue inside any shadow, and begins as it does on white" (seed: u32) {
-  set_time_limit(120s)
-  var rng = random.new(seed)
-  volumes = draw_volumes(edit rng, 1 + rng.below(3))
-  loop {
-    (drops, color) = draw_shadow(edit rng, volumes)
-    surround = draw_color(edit rng, volumes, 4)
-    if 2 * total(color) < solid or not is_shadow(drops, surround) { continue }
+test "a shadow leaves no dark line or white gap in a pale tint below it" {
+  shadow: Color = each(black, [51_053, 16_000, 39_435, 47_619])
+  tint = from_percents([0, 0, 0, 2])
+  paper = print(Drops(usual_drops, percent(260)), 256, 96, (_, y) => {
+    if y < 64 { shadow } else { tint }
+  })
 
-    (patch, alone) = (print_inside(drops, color, surround), print_inside(drops, color, white))
-    expect patch.hue_error(color) <= 2.0
-    expect widest_gap(patch.rows(0, 8).shares(), alone.rows(0, 8).shares()) <= 5.0
-    break
-  }
+  for band in paper.rows(64, 96).bands(4) { expect 1.0 <= band.total() <= 3.0 }
 }
 
-// Searches found these. Most are too like their surrounds, or too pale, for an edge to help much.
-test "the hardest surrounds that are known leave a color its hue" {
-  (volumes, limit, color, surround) = each(
-    ([4, solid], 65_659, [20_212, 5, 5, 4], [19_201, 2, 4, 6]),
-    ([28, solid], 65_590, [39, 16_173, 29, 28], [27, 17_939, 15, 28]),
-    ([1, solid], solid, [30_925, 1, 481, 508], [22_139, 2, 110, 58_864]),
-    ([49, solid], 65_580, [7_835, 635, 4_893, 2_074], [49, 30_716, 49, 28]),
-    ([3_998, solid], 11_962, [213, 64_356, 1_513, 1_678], [63_067, 29_002, 40_572, 59_726]),
-  )
+test "a pale tint between dark strokes is as pale as was asked" {
+  tint = from_percents([1; 4])
+  paper = print(Drops(usual_drops, percent(260)), 256, 64, (x, _) => {
+    if x % 4 < 2 { black } else { tint }
+  })
 
-  drops = Drops(from_amounts(volumes), limit)
-  patch = print_inside(drops, from_amounts(color), from_amounts(surround))
-  expect patch.hue_error(from_amounts(color)) <= 2.0
+  gaps = List.filled_by(64, gap => paper.columns(4 * gap + 2, 4 * gap + 4).total())
+  expect 3.0 <= gaps.sum() / 64.0 <= 5.0
 }
 
 // Its pixels all differ, so it's mostly edges, but it mustn't lose the errors that cross them.
@@ -135,6 +105,14 @@ test "a grainy picture that's near the limit gets the ink that it asks for" {
   paper = print(Drops(volumes, percent(limit)), 128, 128, (x, y) => picture[y][x])
   asked = points(picture.sum(row => row.sum(pixel => total(pixel)))) / F64(128 * 128)
   expect (paper.total() - asked).abs() <= 0.03 * asked
+}
+
+// The white beside a hairline takes most of the error that would hold back its next drop. At most
+// 7/16 of the error stays on the line, so it can be up to 16/9 as dark as was asked.
+test "a pale hairline still prints" {
+  drops = Drops([solid], solid)
+  (width, rows) = each((1, 2_000), (2_000, 1))
+  expect points(3_000) <= print_flat(drops, [3_000], width, rows).total() <= points(3_000 * 16 / 9)
 }
 
 // A line on white that's one pixel by 2,000, and 10 pixels from the edge.
@@ -192,7 +170,8 @@ test "a solid color with traces of other inks has no scratches" {
   expect longest_scratch(Drops(usual_drops, percent(limit)), color, 1_024) <= 32
 }
 
-// The ticket allows 32. But a slanting scratch has short runs too, so this asks for much less.
+// NOTES.md allows runs of 32. But a slanting scratch has short runs too, so this asks for much
+// less.
 test "any solid color with traces of other inks has its lighter pixels scattered" (seed: u32) {
   set_time_limit(120s)
   var rng = random.new(seed), color = white

@@ -1,7 +1,12 @@
+// Tests that a flat color gets its depth and its hue, alone or inside a shadow.
 import random
-import ./colors { from_amounts, from_levels, percent, usual_drops }
+import ../heads { draw_volumes }
+import ./colors {
+  draw_shadow, from_amounts, from_levels, from_percents, is_tint, percent, usual_drops,
+}
+import ./sheet { points, widest_gap }
 
-test "the reach is what the ticket worked out by hand" {
+test "the reach is what was worked out by hand" {
   (limit, color, reach) = each(
     (3 * solid, [45_874, 45_874, 45_874, 52_428], 190_050),
     (3 * solid, [solid, solid, solid, solid], 3 * solid),
@@ -18,6 +23,63 @@ test "a color is due less than its reach only within a third of a drop" {
   color = from_levels([255, level, level, level])
   patch = Patch { volumes: usual_drops, limit: percent(260), color }
   expect (100.0 * patch.due() / F64(solid) - due).abs() < 0.1
+}
+
+test "a tint is as dark as was asked, to a quarter of a percent of solid" {
+  drops = Drops(usual_drops[each(0..3)..], 4 * solid)
+  color: [u16; 4] = each([257, 1_000, 8_000, 20_000], [32_768, 50_000, 65_000, solid])
+  asked = color.map(amount => points(amount))
+  expect widest_gap(print_flat(drops, color, 64, 64).coverage(), asked) <= points(solid / 400)
+}
+
+test "a color that the limit lightens keeps its hue, and uses most of the room" {
+  limit = each(solid * 3 / 2, solid * 5 / 2)
+  volumes = usual_drops[each(0, 2)..]
+  color: [u16; 4] = each([solid, 32_768, 0, 0], [52_000, 52_000, 52_000, 6_500], [solid; 4])
+  paper = print_flat(Drops(volumes, limit), color, 64, 64)
+  expect paper.hue_error(color) <= 1.0
+
+  reachable = min(total(color), most_that_fits(volumes, color.count(amount => amount > 0), limit))
+  expect 0.85 * points(reachable) <= paper.total() <= points(limit)
+}
+
+// The most ink that whole drops of this many inks can add up to, within the limit.
+fn most_that_fits(volumes: [u16], inks: Int, limit: Int) -> Int {
+  if inks == 0 { return 0 }
+  fitting = volumes.filter(volume => volume <= limit)
+  fitting.map(volume => volume + most_that_fits(volumes, inks - 1, limit - volume)).max() else 0
+}
+
+test "a shadow gets the ink that it asks for, as far as whole drops allow" {
+  (limit, asked, right, largest) = each(
+    (300, [70, 70, 70, 80], [70.0, 70.0, 70.0, 80.0], 3),
+    (300, [75, 68, 67, 90], [75.0, 68.0, 67.0, 90.0], 3),
+    (250, [60, 60, 60, 60], [60.0, 60.0, 60.0, 60.0], 3),
+    (300, [100, 100, 100, 100], [75.0, 75.0, 75.0, 75.0], 3),
+    (150, [100, 100, 0, 0], [62.2, 62.2, 0.0, 0.0], 3),
+    (200, [50, 50, 50, 50], [47.3, 47.3, 47.3, 47.3], 2),
+  )
+
+  paper = print_flat(Drops(usual_drops, percent(limit)), from_percents(asked))
+  expect paper.sizes.all(size => size <= largest)
+  expect widest_gap(paper.coverage(), right) <= 1.4
+  for ink, got in paper.coverage() { expect asked[ink] > 0 or got == 0.0 }
+}
+
+test "shadows that ask for more ink come out darker" {
+  drops = Drops(usual_drops, percent(300))
+  totals = [66, 70, 74].map(share => print_flat(drops, from_percents([share; 4])).total())
+  expect totals[0] + 10.0 <= totals[1] and totals[1] + 10.0 <= totals[2]
+}
+
+test "a color that's a third above a size gets its full depth" {
+  paper = print_flat(Drops(usual_drops, percent(260)), from_levels([255, 187, 187, 187]))
+  expect paper.total() >= 242.1
+}
+
+test "a color that's a little above a size gets what it asks for, if there's room" {
+  got = print_flat(Drops(usual_drops, percent(260)), from_levels([255, 153, 153, 0])).coverage()
+  expect widest_gap(got, [100.0, 60.0, 60.0, 0.0]) <= 1.4 and got[3] == 0.0
 }
 
 type Inks = Int where 1 <= it <= 4
@@ -53,6 +115,53 @@ test "any flat color keeps its depth and hue with any shadow around it" (seed: u
     expect score.shortfall <= 5.0 and score.hue_error <= 2.0
     break
   }
+}
+
+test "a flat color inside a shadow keeps its hue, from its first rows on" {
+  (small, limit, color, surround) = each(
+    (u16(32_768), percent(150), from_levels([1, 1, 1, 255]), from_levels([128, 178, 128, 3])),
+    (
+      u16(34_000),
+      67_781,
+      from_amounts([33_831, 7, 313, 2]),
+      from_amounts([29_235, 34_000, 34_066, 33_944]),
+    ),
+  )
+
+  patch = print_inside(Drops([small, solid], limit), color, surround)
+  expect patch.hue_error(color) <= 2.0
+  expect patch.rows(0, 4).hue_error(color) <= 4.0
+}
+
+test "any dark color keeps its hue inside any shadow, and begins as it does on white" (seed: u32) {
+  set_time_limit(120s)
+  var rng = random.new(seed)
+  volumes = draw_volumes(edit rng, 1 + rng.below(3))
+  loop {
+    (drops, color) = draw_shadow(edit rng, volumes)
+    surround = draw_color(edit rng, volumes, 4)
+    if 2 * total(color) < solid or is_tint(drops, surround) { continue }
+
+    (patch, alone) = (print_inside(drops, color, surround), print_inside(drops, color, [0; 4]))
+    expect patch.hue_error(color) <= 2.0
+    expect widest_gap(patch.rows(0, 8).shares(), alone.rows(0, 8).shares()) <= 5.0
+    break
+  }
+}
+
+// Searches found these. Most are too like their surrounds, or too pale, for an edge to help much.
+test "the hardest surrounds that are known leave a color its hue" {
+  (volumes, limit, color, surround) = each(
+    ([4, solid], 65_659, [20_212, 5, 5, 4], [19_201, 2, 4, 6]),
+    ([28, solid], 65_590, [39, 16_173, 29, 28], [27, 17_939, 15, 28]),
+    ([1, solid], solid, [30_925, 1, 481, 508], [22_139, 2, 110, 58_864]),
+    ([49, solid], 65_580, [7_835, 635, 4_893, 2_074], [49, 30_716, 49, 28]),
+    ([3_998, solid], 11_962, [213, 64_356, 1_513, 1_678], [63_067, 29_002, 40_572, 59_726]),
+  )
+
+  drops = Drops(from_amounts(volumes), limit)
+  patch = print_inside(drops, from_amounts(color), from_amounts(surround))
+  expect patch.hue_error(from_amounts(color)) <= 2.0
 }
 
 // A search found these, each of which some simpler way of choosing gets wrong.
