@@ -224,40 +224,64 @@ test "any pale color that's near the limit gets 95% of its due, in its own hue" 
   expect score.shortfall <= 5.0 and score.hue_error <= 2.0
 }
 
-test "with more inks, the worst that are known are as README.md says" {
-  six: List<u16> = [1_080, 35_962, 1_639, 1_700, 578, 1_700]
-  expect Patch { volumes: [578, solid], limit: 65_916, color: six }.score().hue_error <= 2.3
+// No rule covers more than four inks, so README.md gives the worst that searches have found: 5.8%
+// and 2.8 points with up to 8 inks, and 8.7% and 6.4 points with up to 16. No bound in these two
+// tests is above those. A lower one keeps its color from getting worse than it has been.
+test "with more than four inks, the colors that are known to fall shortest get no worse" {
+  (most, volumes, limit, color) = each(
+    (5.8, [36, 72, solid], 65_821, [solid, 42, 42, 42, 42, 42, 0, 42]),
+    (
+      6.8,
+      [36, 86, solid],
+      66_154,
+      [solid, 42, 42, 42, 42, 42, 42, 42, 41, 42, 42, 42, 42, 41, 42, 42],
+    ),
+    (
+      3.3,
+      [10_045, solid],
+      131_201,
+      [
+        6_550, 6_175, 9_706, 244, 9_337, 9_315, 25_603, 9_708, 445, 9_864, 38_226, 32_466, 9_807,
+        6_076, 8_752, 51_010,
+      ],
+    ),
+    (
+      8.7,
+      [328, solid],
+      66_037,
+      [820, 327, 327, 494, 327, 652, 326, 327, 574, 328, 622, 710, 520, 644, 274, 8_527],
+    ),
+  )
 
-  var pale: List<u16> = [6_550, 6_175, 9_706, 244, 9_337, 9_315, 25_603, 9_708]
-  pale.extend([445, 9_864, 38_226, 32_466, 9_807, 6_076, 8_752, 51_010])
-  expect Patch { volumes: [10_045, solid], limit: 131_201, color: pale }.score().shortfall <= 3.3
+  patch = Patch { volumes: from_amounts(volumes), limit, color: from_amounts(color) }
+  expect patch.score().shortfall <= most
+}
 
-  var faint: List<u16> = [2_948, 2_886, 2_521, 8_721, solid, 1_500, 1_844, 2_800]
-  faint.extend([2_335, 2_886, 2_335, 2_394, 3_892, 2_071, 4_328, 2_956])
-  expect Patch { volumes: [1, solid], limit: 127_029, color: faint }.score().hue_error <= 3.8
+test "with more than four inks, the colors that are known to be most off in hue get no worse" {
+  (most, volumes, limit, color) = each(
+    (2.3, [578, solid], 65_916, [1_080, 35_962, 1_639, 1_700, 578, 1_700]),
+    (2.8, [3, 14, solid], 65_536, [21_837, 3, 15, 15, 0, 15, 20, 0]),
+    (2.8, [1, solid], solid, [1, 259, 19, 1, 206, 69, 17_490, 1]),
+    (
+      3.8,
+      [1, solid],
+      127_029,
+      [
+        2_948, 2_886, 2_521, 8_721, 65_535, 1_500, 1_844, 2_800, 2_335, 2_886, 2_335, 2_394, 3_892,
+        2_071, 4_328, 2_956,
+      ],
+    ),
+    (4.5, [3, 14, solid], 65_538, [26_025, 4, 15, 16, 3, 15, 18, 3, 15, 16, 0, 15, 15, 0, 0, 30]),
+    (
+      6.4,
+      [3, 14, solid],
+      solid,
+      [11_077, 3, 14, 393, 18, 14, 14, 233, 14, 14, 14, 166, 14, 379, 14, 88],
+    ),
+  )
 
-  held: List<u16> = [solid, 42, 42, 42, 42, 42, 0, 42]
-  expect Patch { volumes: [36, 72, solid], limit: 65_821, color: held }.score().shortfall <= 6.0
-
-  tiny: List<u16> = [21_837, 3, 15, 15, 0, 15, 20, 0]
-  expect Patch { volumes: [3, 14, solid], limit: 65_536, color: tiny }.score().hue_error <= 3.4
-
-  var many = List.filled(16, u16(42))
-  (many[0], many[8], many[13]) = (solid, 41, 41)
-  expect Patch { volumes: [36, 86, solid], limit: 66_154, color: many }.score().shortfall <= 6.8
-
-  mixed: List<u16> = [26_025, 4, 15, 16, 3, 15, 18, 3, 15, 16, 0, 15, 15, 0, 0, 30]
-  expect Patch { volumes: [3, 14, solid], limit: 65_538, color: mixed }.score().hue_error <= 4.5
-
-  eight: List<u16> = [1, 259, 19, 1, 206, 69, 17_490, 1]
-  expect Patch { volumes: [1, solid], limit: solid, color: eight }.score().hue_error <= 2.8
-
-  var over: List<u16> = [820, 327, 327, 494, 327, 652, 326, 327]
-  over.extend([574, 328, 622, 710, 520, 644, 274, 8_527])
-  expect Patch { volumes: [328, solid], limit: 66_037, color: over }.score().shortfall <= 8.7
-
-  rare: List<u16> = [11_077, 3, 14, 393, 18, 14, 14, 233, 14, 14, 14, 166, 14, 379, 14, 88]
-  expect Patch { volumes: [3, 14, solid], limit: solid, color: rare }.score().hue_error <= 6.4
+  patch = Patch { volumes: from_amounts(volumes), limit, color: from_amounts(color) }
+  expect patch.score().hue_error <= most
 }
 
 test "more inks get 95% of their due too" {
