@@ -81,6 +81,11 @@ fn Paper.fire(edit self, settings: Settings, nozzle: Nozzle, line: [u8]) {
   }
 }
 
+// How many drops of a row each nozzle fired, on a head that has this many.
+pub fn Paper.drops_by_nozzle(self, row: Int, nozzles: Size) -> List<Int> {
+  List.filled_by(nozzles, nozzle => @nozzles.count((spot, by) => spot.0 == row and by == nozzle))
+}
+
 // Expects each drop of the plan to be printed, or else reported because no working nozzle came by.
 pub fn Paper.expect_plan(self, plan: [List<List<Int>>]) {
   var printable = Map<Spot, Int>(), unprintable = Map<Spot, Int>()

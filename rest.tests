@@ -14,10 +14,7 @@ fn resting(rest: Int, blocked: [Nozzle] = []) -> Settings {
   Settings { ..head(width: 12, nozzles: 8, overlap: 4), blocked, rest }
 }
 
-// How many drops of a row each nozzle fired.
-fn shares(paper: Paper, row: Int) -> List<Int> {
-  List.filled_by(8, nozzle => paper.nozzles.count((spot, by) => spot.0 == row and by == nozzle))
-}
+fn shares(paper: Paper, row: Int) -> List<Int> { paper.drops_by_nozzle(row, 8) }
 
 fn expect_shares(paper: Paper, even: [Int], odd: [Int]) {
   for row in 0..10 {

@@ -14,10 +14,11 @@ dist/tests
 dist/demo 2 > dist/two.ppm 2> dist/two.log
 dist/demo 4 > dist/four.ppm 2> dist/four.log
 cmp dist/two.ppm dist/four.ppm
-grep -q ' 0 unprintable' dist/four.log
+grep -qx '66 passes, 915451 drops printed, 0 unprintable' dist/four.log
 
 # With no overlap, what's missing from the paper is reported.
 dist/demo 1 > dist/one.ppm 2> dist/one.log
 grep -q 'some rows have no working nozzle' dist/one.log
+grep -qx '17 passes, 901374 drops printed, 14077 unprintable' dist/one.log
 planned=$(awk '{ print $3 }' dist/four.log)
 awk -v planned="$planned" 'END { exit !($6 > 0 && $3 + $6 == planned) }' dist/one.log
