@@ -2,7 +2,7 @@
 // neighbors by Floyd and Steinberg's weights.
 part leftovers, proofs/run
 
-import ./drops { Depth, DropSize, Drops, Error, max_inks, solid }
+import ./drops { Color, Depth, DropSize, Drops, Error, max_inks, solid }
 
 // A row has the inks of its first pixel, then those of its second, and so on.
 pub type Dither {
@@ -99,7 +99,8 @@ simd fn Dither.diffuse<lanes>(edit self, y: Size, amounts: [u16], edit sizes: [D
 
     x = if direction == 1 { done } else { width - 1 - done }
     pixel = spread<lanes>(amounts, x * inks, inks)
-    is_tint = drops.is_tint(pixel)
+    color = Color(pixel)
+    is_tint = drops.is_tint(color)
     (above, above_shadow) = (load<lanes>(@errors, x + 1), @shadows[x + 1])
     left = Leftovers {
       errors: [last, above, above_last, load<lanes>(@errors, x + 1 + direction)],
@@ -115,13 +116,13 @@ simd fn Dither.diffuse<lanes>(edit self, y: Size, amounts: [u16], edit sizes: [D
         distance(pixel, @last_row, x + direction, inks),
       ]
 
-      errors = left.for_shadow(drops.depth_of(pixel), distances)
+      errors = left.for_shadow(drops.depth_of(color), distances)
     } else if left.deepest() > 0 {
-      errors = left.for_tint(drops.depth_of(pixel))
+      errors = left.for_tint(drops.depth_of(color))
     }
 
     noise = u32.wrap(x) *% noise_per_column +% u32.wrap(y) *% noise_per_row
-    choice = drops.choose(pixel, errors, noise)
+    choice = drops.choose(color, errors, noise)
     sizes[x * inks..x * inks + inks].copy_from(choice.sizes[..inks])
     prove choice.sizes[..inks].sum(size => drops.volume(size)) <= drops.limit
     prove drops.has_room_for(pixel) == drops.has_room_for(pixel[..inks])
@@ -132,7 +133,7 @@ simd fn Dither.diffuse<lanes>(edit self, y: Size, amounts: [u16], edit sizes: [D
     for ink in 0..lanes { place[ink] = last[ink] }
     above_last = above
 
-    last_shadow = if is_tint { 0 } else { drops.depth_of(pixel) }
+    last_shadow = if is_tint { 0 } else { drops.depth_of(color) }
     @shadows[x + 1] = last_shadow
     above_last_shadow = above_shadow
   }

@@ -16,6 +16,9 @@ pub type DropSize = u8 where it <= max_drop_sizes
 // Fills the places of the sizes that a head doesn't have. No amount reaches it.
 const out_of_reach = solid + 1
 
+// The ink on one pixel, over all of its inks.
+pub type Depth = i32 where 0 <= it <= max_inks * solid
+
 type Amount = i32 where 0 <= it <= solid
 type Limit = Int where it >= 0
 type Volume = i32 where 0 <= it <= out_of_reach
@@ -90,6 +93,18 @@ pub fn Drops.new(volumes: [u16], limit: Limit) -> Drops {
 
 pub fn Drops.volume(self, size: DropSize) -> Int { [0, @small, @medium, @large][size] }
 
+// What a pixel asks for: an amount of each ink, and their total.
+pub type Color<lanes> { pub readonly amounts: [u16; lanes], total: Depth }
+  claim @total == @amounts.sum()
+
+pub inline fn Color.new(amounts: [u16; lanes]) -> Color<lanes> {
+  claim result.amounts == amounts
+
+  var total: i32 = 0
+  for ink in 0..lanes { total += i32(amounts[ink]) }
+  Color { amounts, total }
+}
+
 // A pixel's drops, and the errors that it leaves to its neighbors.
 pub data Choice<lanes> { sizes: [DropSize; lanes], errors: [Error; lanes] }
 
@@ -102,10 +117,12 @@ data Laid<lanes> { volumes: [Volume; lanes], errors: [Error; lanes] }
 // in each lane, and each loop is a few instructions, so merging loops can make this slower.
 pub inline fn Drops.choose<lanes>(
   self,
-  amounts: [u16; lanes],
+  color: Color<lanes>,
   errors: [Error; lanes],
   noise: u32,
 ) -> Choice<lanes> {
+  spec amounts = color.amounts
+
   // No pixel gets more ink than the limit.
   claim result.sizes.sum(size => @volume(size)) <= @limit
 
@@ -117,10 +134,10 @@ pub inline fn Drops.choose<lanes>(
     every ink in 0..lanes { @is_enough(@volume(result.sizes[ink]), amounts[ink]) }
   }
 
-  laid = if @is_tint(amounts) {
-    @choose_for_tint(amounts, errors, noise)
+  laid = if @is_tint(color) {
+    @choose_for_tint(color.amounts, errors, noise)
   } else {
-    @choose_for_shadow(amounts, errors, noise)
+    @choose_for_shadow(color, errors, noise)
   }
 
   var choice = Choice<lanes> { sizes: [0; lanes], errors: laid.errors }
@@ -129,24 +146,20 @@ pub inline fn Drops.choose<lanes>(
 }
 
 // The ink that a pixel asks for, up to the limit.
-pub type Depth = i32 where 0 <= it <= max_inks * solid
-
-pub inline fn Drops.depth_of<lanes>(self, amounts: [u16; lanes]) -> Depth {
-  var asked: i32 = 0
-  for ink in 0..lanes { asked += i32(amounts[ink]) }
-  i32(min(Int(asked), @limit))
+pub inline fn Drops.depth_of<lanes>(self, color: Color<lanes>) -> Depth {
+  i32(min(Int(color.total), @limit))
 }
 
 // A tint can get all of its ink from the sizes just below and just above its amounts. That's so if
 // there's room to spare for the widest gap between sizes, or for every ink to be rounded up.
-pub inline fn Drops.is_tint<lanes>(self, amounts: [u16; lanes]) -> Bool {
-  claim if result { amounts.sum() <= @limit }
-  claim if @has_room_for(amounts) { result }
+// Any other color is a shadow.
+pub inline fn Drops.is_tint<lanes>(self, color: Color<lanes>) -> Bool {
+  claim if result { color.amounts.sum() <= @limit }
+  claim if @has_room_for(color.amounts) { result }
 
-  var asked: i32 = 0
-  for ink in 0..lanes { asked += i32(amounts[ink]) }
-  if asked + @slack <= @limit { return true }
+  if color.total + @slack <= @limit { return true }
 
+  amounts = color.amounts
   var fullest: i32 = 0
   for ink in 0..lanes {
     invariant fullest == amounts[..ink].sum(amount => @least_that_holds(amount))

@@ -13,27 +13,30 @@ test "volumes have to rise from above nothing to solid" {
 
 test "an amount that's exactly a drop gets that drop, whatever the error" (noise: u32) {
   error = each(Error(-20_000 * fineness), 0, 20_000 * fineness)
-  made = Drops(usual_drops, 4 * solid).choose([0, 16_000, 36_000, solid], [error; 4], noise)
+  made = Drops(usual_drops, 4 * solid).choose(Color([0, 16_000, 36_000, solid]), [error; 4], noise)
   expect made.sizes == [0, 1, 2, 3] and made.errors == [0, error, error, error]
 }
 
 test "an amount between two sizes gets one of them, and leaves the difference" {
   drops = Drops(usual_drops, solid)
   halfway: u32 = 1 << 31
-  expect drops.choose([26_000], [0], halfway) == Choice { sizes: [1], errors: [10_000 * fineness] }
-  expect drops.choose([26_000], [fineness], halfway)
+  expect drops.choose(Color([26_000]), [0], halfway)
+    == Choice { sizes: [1], errors: [10_000 * fineness] }
+  expect drops.choose(Color([26_000]), [fineness], halfway)
     == Choice { sizes: [2], errors: [-9_999 * fineness] }
 }
 
 test "amounts over the limit are scaled down together" {
-  made = Drops(usual_drops, 32_000).choose([64_000, 0, 64_000], [0, 0, 0], 0)
+  made = Drops(usual_drops, 32_000).choose(Color([64_000, 0, 64_000]), [0, 0, 0], 0)
   expect made.sizes == [1, 0, 1] and made.errors == [0, 0, 0]
 }
 
 test "when there's room for one drop, the ink that's owed most gets it" {
   drops = Drops([solid], solid)
-  expect drops.choose([30_000, 30_000], [40_000 * fineness, 20_000 * fineness], 0).sizes == [1, 0]
-  expect drops.choose([30_000, 30_000], [-20_000 * fineness, 60_000 * fineness], 0).sizes == [0, 1]
+  expect drops.choose(Color([30_000, 30_000]), [40_000 * fineness, 20_000 * fineness], 0).sizes
+    == [1, 0]
+  expect drops.choose(Color([30_000, 30_000]), [-20_000 * fineness, 60_000 * fineness], 0).sizes
+    == [0, 1]
 }
 
 test "no error puts ink on white or passes the limit" (
@@ -45,17 +48,17 @@ test "no error puts ink on white or passes the limit" (
   drops = Drops(usual_drops[each(0..3)..], 3 * Int(limit))
   var owed: [Error; 8] = [0; 8]
   for ink, error in errors { owed[ink] = i32(error) * 2_047 }
-  made = drops.choose(amounts, owed, noise)
+  made = drops.choose(Color(amounts), owed, noise)
   expect made.sizes.sum(size => drops.volume(size)) <= drops.limit
   expect every ink, amount in amounts { amount > 0 or made.sizes[ink] == 0 }
 }
 
 test "a debt that takes the whole budget is still paid, so an area can't stay white" {
   drops = Drops([solid], solid)
-  made = drops.choose([solid], [2 * solid * fineness], 0)
+  made = drops.choose(Color([solid]), [2 * solid * fineness], 0)
   expect made.sizes == [1] and made.errors == [solid * fineness]
 
-  shadow = drops.choose([solid, solid], [3 * solid * fineness, 0], 0)
+  shadow = drops.choose(Color([solid, solid]), [3 * solid * fineness, 0], 0)
   expect shadow.sizes == [1, 0] and shadow.errors == [2 * solid * fineness, 0]
 }
 

@@ -85,22 +85,21 @@ const most_loss: F32 = 0.025
 // the color.
 inline fn Drops.is_costly_to_hold<lanes>(
   self,
-  amounts: [u16; lanes],
+  color: Color<lanes>,
   held: [u16; lanes],
   pressures: [F32; lanes],
 ) -> Bool {
-  var asked: i32 = 0, excess: i32 = 0, on_asked = F32(0), on_excess = F32(0)
+  var excess: i32 = 0, on_asked = F32(0), on_excess = F32(0)
   for ink in 0..lanes {
-    amount = i32(amounts[ink])
+    amount = i32(color.amounts[ink])
     (size, _) = @volumes_around(max(0, amount - 1))
-    is_over = (held[ink] == amounts[ink]) & (3 * (amount - size) < size)
+    is_over = (held[ink] == color.amounts[ink]) & (3 * (amount - size) < size)
     over = if is_over { amount - size } else { 0 }
     pressure = higher(0.0, pressures[ink])
-    asked += amount
     excess += over
     on_asked += pressure * F32(amount)
     on_excess += pressure * F32(over)
   }
 
-  on_excess > on_asked * (F32(excess) / F32(asked) + most_loss)
+  on_excess > on_asked * (F32(excess) / F32(color.total) + most_loss)
 }

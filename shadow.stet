@@ -43,15 +43,15 @@ type Target = i32 where 0 <= it <= fineness * solid
 
 inline fn Drops.choose_for_shadow<lanes>(
   self,
-  amounts: [u16; lanes],
+  color: Color<lanes>,
   errors: [Error; lanes],
   noise: u32,
 ) -> Laid<lanes> {
   claim result.volumes.sum() <= @limit
-  claim every ink in 0..lanes { @may_get(amounts[ink], result.volumes[ink]) }
+  claim every ink in 0..lanes { @may_get(color.amounts[ink], result.volumes[ink]) }
 
-  var asked: i32 = 0, strongest: i32 = 0
-  for ink in 0..lanes { asked += i32(amounts[ink]) }
+  (amounts, asked) = (color.amounts, color.total)
+  var strongest: i32 = 0
   for ink in 0..lanes { strongest = max(strongest, i32(amounts[ink])) }
 
   var units: [Volume; lanes] = [0; lanes], owed: [Debt; lanes] = [0; lanes]
@@ -112,7 +112,7 @@ inline fn Drops.choose_for_shadow<lanes>(
 
   held = @hold(amounts, noise)
   is_let_go =
-    @has_close_sizes and deepest > letting_go_debt and @is_costly_to_hold(amounts, held, pressures)
+    @has_close_sizes and deepest > letting_go_debt and @is_costly_to_hold(color, held, pressures)
   volumes = @nearest(if is_let_go { amounts } else { held }, wishes)
   var left: [Error; lanes] = [0; lanes]
   for ink in 0..lanes {

@@ -1,6 +1,6 @@
 // The drops and colors that the tests and measurements share. A color has an amount for each ink.
 import random { Rng }
-import ../drops { Drops, solid }
+import ../drops { Color, Drops, solid }
 
 pub const usual_drops: List<u16> = [16_000, 36_000, solid]
 
@@ -47,5 +47,5 @@ pub fn draw_shadow(edit rng: Rng, volumes: [u16]) -> (Drops, List<u16>) {
 
 // Says whether the library takes a color of four inks for a tint.
 pub fn is_tint(drops: Drops, color: [u16]) -> Bool {
-  drops.is_tint([color[0], color[1], color[2], color[3]])
+  drops.is_tint(Color([color[0], color[1], color[2], color[3]]))
 }

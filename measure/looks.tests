@@ -7,10 +7,8 @@ import ./colors {
 }
 import ./sheet { Sheet, asked_shares, points, print, print_flat }
 
-// Cyan, magenta, yellow and black.
-type Color = List<u16>
-
-const white: Color = [0, 0, 0, 0]
+// The inks here are cyan, magenta, yellow and black.
+const white: List<u16> = [0, 0, 0, 0]
 const black = from_levels([255, 255, 255, 255])
 const pale_red = from_levels([0, 5, 5, 0])
 
@@ -73,7 +71,7 @@ test "a shadow doesn't darken the pale rows after it" {
 }
 
 test "a shadow leaves no dark line or white gap in a pale tint below it" {
-  shadow: Color = each(black, [51_053, 16_000, 39_435, 47_619])
+  shadow: List<u16> = each(black, [51_053, 16_000, 39_435, 47_619])
   tint = from_percents([0, 0, 0, 2])
   paper = print(Drops(usual_drops, percent(260)), 256, 96, (_, y) => {
     if y < 64 { shadow } else { tint }
@@ -116,7 +114,7 @@ test "a pale hairline still prints" {
 }
 
 // A line on white that's one pixel by 2,000, and 10 pixels from the edge.
-fn print_hairline(drops: Drops, color: Color, is_across: Bool) -> Sheet {
+fn print_hairline(drops: Drops, color: [u16], is_across: Bool) -> Sheet {
   (width, rows) = if is_across { (2_000, 32) } else { (32, 2_000) }
   print(drops, width, rows, (x, y) => {
     if (is_across and y == 10) or (not is_across and x == 10) { color } else { white }
@@ -146,7 +144,7 @@ test "any dark hairline gives each strong ink at least half of its share" (seed:
 }
 
 // The most pixels side by side that lack the large drop of some ink that's solid in the color.
-fn longest_scratch(drops: Drops, color: Color, rows: Size) -> Int {
+fn longest_scratch(drops: Drops, color: [u16], rows: Size) -> Int {
   paper = print_flat(drops, color, 1_024, rows)
   var longest = 0
   for y in 0..paper.height {
@@ -198,7 +196,7 @@ fn light(band: Sheet, ink: Size) -> F64 {
 }
 
 // The most that two bands of 8 rows differ in red, green or blue, from the 17th row on.
-fn unevenness(drops: Drops, color: Color, rows: Size) -> F64 {
+fn unevenness(drops: Drops, color: [u16], rows: Size) -> F64 {
   bands = print_flat(drops, color, 1_024, rows).rows(16, rows).bands(8)
   var most = 0.0
   for ink in 0..3 {
