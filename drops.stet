@@ -23,7 +23,8 @@ type Amount = i32 where 0 <= it <= solid
 type Limit = Int where it >= 0
 type Volume = i32 where 0 <= it <= out_of_reach
 
-// Errors are counted in these parts of a unit, since a drop can be as small as one unit.
+// Errors are counted in *fine* parts, with this many to an amount of 1, since a drop can be that
+// small.
 pub const fineness = 1 << fine_bits
 const fine_bits = 8
 

@@ -33,8 +33,8 @@ fn Ramp.new(low: Volume, high: Volume) -> Ramp {
   Ramp { gap, length, slope: gap.ceil_div(max(1, length)) }
 }
 
-// The smallest volume that holds the amount, except that it rises to each size ahead of time, over
-// a ramp's length. If the measure of an ink's debt jumped, a gradient would have a line there.
+// An ink's unit is the smallest volume that holds its amount, except that it rises to each size
+// ahead of time, over a ramp's length. If it jumped, a gradient would have a line there.
 inline fn Drops.debt_unit(self, amount: Amount) -> Volume {
   rise = @small_ramp.rise(amount - @small) + @medium_ramp.rise(amount - @medium)
   min(@small + rise, @largest_that_fits)
@@ -42,6 +42,27 @@ inline fn Drops.debt_unit(self, amount: Amount) -> Volume {
 
 inline fn Ramp.rise(self, over: i32) -> Volume {
   min(@gap, @slope * (over + @length).clamp(0, max(1, @length)))
+}
+
+// Held inks may be let go once an ink is owed this much.
+const letting_go_debt_in_units: F32 = 0.5
+
+// The amounts that say which sizes this pixel may use. They're held, unless the color would lose
+// too much by that.
+inline fn Drops.hold_unless_costly<lanes>(
+  self,
+  color: Color<lanes>,
+  debts: Debts<lanes>,
+  pressures: [F32; lanes],
+  noise: u32,
+) -> [u16; lanes] {
+  claim every ink in 0..lanes { result[ink] <= color.amounts[ink] }
+
+  held = @hold(color.amounts, noise)
+  is_let_go = @has_close_sizes
+    and debts.deepest_in_units > letting_go_debt_in_units
+    and @is_costly_to_hold(color, held, pressures)
+  if is_let_go { color.amounts } else { held }
 }
 
 // The amounts, with each ink that's held on this pixel lowered to its size. All inks go by the same

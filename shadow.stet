@@ -1,34 +1,55 @@
-// Chooses the drops for a color that's so near the limit that rounding each ink won't do.
+// Chooses the drops for a shadow, which is a color so near the limit that rounding each ink won't
+// do.
 //
 // The fullest pixels are often far from the color, such as three large drops and none of the fourth
 // ink. So each pixel is the allowed one that's nearest to its amounts and their debts, and as the
 // debts grow they count for more than the amounts do. If they still grow, no mix of pixels has that
-// much of the color, and it's lightened.
+// much of the color, and it's lightened. Each ink has:
 //
-// A debt is measured in about its own ink's largest allowed drop, or an ink with tiny drops could
-// never owe enough to win a place. The constants below were found by searching for the worst heads
-// and colors, so run measure/worst.stet if you change them.
+// - A *debt*, which is the error that it takes on. It's negative if the ink was overpaid.
+// - A *unit*, which is about the largest drop that it's allowed. Its debt is judged against that,
+//   or an ink with tiny drops could never owe enough to win a place.
+// - A *target*, which is its amount once the color has been lightened.
+// - A *pressure*, which is its debt as weighed against those of the other inks.
+// - A *wish*, which is the volume that it would take if drops came in every size. That's its target
+//   and its debt, and more of its pressure the deeper the debts are.
+//
+// A name with `fine` in it counts the parts that errors are kept in, and one with `in_units` counts
+// an ink's own units. Any other quantity of ink is on the scale of amounts and volumes.
+//
+// The constants were found by searching for the worst heads and colors, so run measure/worst.stet
+// if you change them.
 part of drops
 
-// Debts gain this much weight by the time that an ink is owed a drop. It grows with the square of
-// that debt. If it set in suddenly, a whole row would pay its faint inks at once, as a pale line.
-const urgency_at_a_drop: F32 = 1.5
+// No flat color runs up a larger debt than this, so the rest came from a darker one beside it.
+const most_debt_in_units = 3
+
+// The color is lightened once an ink is owed this much. Aiming lower lightens all of its inks
+// alike, where capping each ink's debt would starve the weaker ones and change the hue.
+const lightening_debt_in_units: F32 = 1.0
+
+// The stake is no more than the color gets on this many pixels.
+const stake_pixels: F32 = 2.0
 
 // An ink's bonus is no more than it asks for on this many pixels.
 const bonus_pixels: F32 = 16.0
 
-// The range of the noise in an ink's pressure, in drops. With 0.5, some grays have stripes.
+// The range of the noise in a pressure, as a share of the stake when that's a solid drop. With 0.5,
+// some grays have stripes.
 const shaking: F32 = 0.7
 
-// Held inks may be let go once an ink is owed this many drops.
-const letting_go_debt: F32 = 0.5
+// That range is no more than the ink asks for on this many pixels, since a weak ink may need every
+// drop that it can get.
+const shaking_pixels: F32 = 2.0
 
-// The color is lightened once an ink is owed this many drops. Aiming lower lightens all of its inks
-// alike, where capping each ink's debt would starve the weaker ones and change the hue.
-const lightening_debt: F32 = 1.0
+// Each ink is shaken by another multiple of the pixel's noise, so that no two of them keep step.
+// These multiples change quickly from pixel to pixel, and so add little grain.
+const first_noise_multiple: u32 = 10
+const noise_multiple_step: u32 = 4
 
-// No flat color runs up more than this many drops, so the rest came from a darker one beside it.
-const most_debt = 3
+// Pressures have this much weight by the time that an ink is owed a unit. It grows with the square
+// of that debt. If it set in suddenly, a row would pay its faint inks at once, as a pale line.
+const urgency_at_a_unit: F32 = 1.5
 
 // An ink that's due a solid drop on every pixel can't be repaid, so while its debt is the deepest,
 // each pixel forgives a 64th of it. Otherwise the debts would stay urgent after a gradient had got
@@ -36,10 +57,19 @@ const most_debt = 3
 const forgiving_bits = 6
 
 // No unit is more than a solid drop. This leaves room for a drop either way within `max_error`.
-type Debt = i32 where -most_owed <= it <= most_owed
-const most_owed = most_debt * fineness * out_of_reach
+type FineDebt = i32 where -most_fine_debt <= it <= most_fine_debt
+const most_fine_debt = most_debt_in_units * fineness * out_of_reach
 
-type Target = i32 where 0 <= it <= fineness * solid
+type FineAmount = i32 where 0 <= it <= fineness * solid
+type FineVolume = i32 where 0 <= it <= fineness * out_of_reach
+
+data Debts<lanes> {
+  units: [Volume; lanes],
+  fine: [FineDebt; lanes],
+  in_units: [F32; lanes],
+  // The largest of those, or 0 if no ink is owed anything.
+  deepest_in_units: F32,
+}
 
 inline fn Drops.choose_for_shadow<lanes>(
   self,
@@ -50,90 +80,164 @@ inline fn Drops.choose_for_shadow<lanes>(
   claim result.volumes.sum() <= @limit
   claim every ink in 0..lanes { @may_get(color.amounts[ink], result.volumes[ink]) }
 
-  (amounts, asked) = (color.amounts, color.total)
+  debts = @debts_of(color, errors)
+  most = @most_of(color)
+  fine_targets = @fine_targets(color, most, debts)
+  stake = @stake_for(most)
+  pressures = debts.pressures(color, stake)
+  wishes = debts.wishes(@jitter(fine_targets, noise), shake(pressures, color, stake, noise))
+  volumes = @nearest(@hold_unless_costly(color, debts, pressures, noise), wishes)
+  Laid { volumes, errors: debts.left_after(fine_targets, volumes) }
+}
+
+// Bounds the errors that a color takes on. An ink that it doesn't have is owed nothing.
+inline fn Drops.debts_of<lanes>(self, color: Color<lanes>, errors: [Error; lanes]) -> Debts<lanes> {
+  var units: [Volume; lanes] = [0; lanes], fine: [FineDebt; lanes] = [0; lanes]
+  for ink in 0..lanes {
+    units[ink] = @debt_unit(i32(color.amounts[ink]))
+    fine_bound = if color.amounts[ink] == 0 {
+      0
+    } else {
+      most_debt_in_units * fineness * units[ink]
+    }
+
+    fine[ink] = errors[ink].clamp(-fine_bound, fine_bound)
+  }
+
+  var in_units = [F32(0); lanes], deepest_in_units = F32(0)
+  for ink in 0..lanes { in_units[ink] = F32(fine[ink]) / F32(fineness * units[ink]) }
+  for ink in 0..lanes { deepest_in_units = higher(deepest_in_units, in_units[ink]) }
+  Debts { units, fine, in_units, deepest_in_units }
+}
+
+// No mix of pixels has more of a color than this, in all of its inks together.
+inline fn Drops.most_of<lanes>(self, color: Color<lanes>) -> F32 {
   var strongest: i32 = 0
-  for ink in 0..lanes { strongest = max(strongest, i32(amounts[ink])) }
+  for ink in 0..lanes { strongest = max(strongest, i32(color.amounts[ink])) }
+  lower(
+    F32(min(Int(color.total), @usable_limit)),
+    F32(color.total) * F32(@largest_that_fits) / F32(strongest),
+  )
+}
 
-  var units: [Volume; lanes] = [0; lanes], owed: [Debt; lanes] = [0; lanes]
-  for ink in 0..lanes {
-    units[ink] = @debt_unit(i32(amounts[ink]))
-    bound = if amounts[ink] == 0 { 0 } else { most_debt * fineness * units[ink] }
-    owed[ink] = errors[ink].clamp(-bound, bound)
-  }
-
-  var debts = [F32(0); lanes], deepest = F32(0)
-  for ink in 0..lanes { debts[ink] = F32(owed[ink]) / F32(fineness * units[ink]) }
-  for ink in 0..lanes { deepest = higher(deepest, debts[ink]) }
-
+// Scales the color down to the most that it could get, and further if its debts are deep.
+inline fn Drops.fine_targets<lanes>(
+  self,
+  color: Color<lanes>,
+  most: F32,
+  debts: Debts<lanes>,
+) -> [FineAmount; lanes] {
   // This is a branch so that most pixels' targets needn't wait for their debts.
-  most = @most_of(asked, strongest)
-  var scale = most / F32(asked)
-  if deepest > lightening_debt {
-    lightening = lower(most, F32(@slack)) * (deepest - lightening_debt)
-    scale = higher(0.0, most - lightening) / F32(asked)
+  var scale = most / F32(color.total)
+  if debts.deepest_in_units > lightening_debt_in_units {
+    lightening = lower(most, F32(@slack)) * (debts.deepest_in_units - lightening_debt_in_units)
+    scale = higher(0.0, most - lightening) / F32(color.total)
   }
 
-  urgency = urgency_at_a_drop * deepest * deepest
-
-  // Smaller drops are weighed as if they were this large. It's less for a pale color, whose other
-  // inks would have to run up large debts to compete, and leave its edges short of ink.
-  stake = lower(F32(@largest_that_fits), 2.0 * most)
-
-  // Debts alone settle which inks share a pixel, and with nothing to shake them they lock into one
-  // pairing for rows on end, which shows as a colored stripe. A pale color has too few drops for
-  // that, and noise would only cost it depth.
-  shake = shaking * stake * stake / F32(solid)
-
-  var targets: [Target; lanes] = [0; lanes]
+  var fine_targets: [FineAmount; lanes] = [0; lanes]
   for ink in 0..lanes {
-    targets[ink] =
-      i32((F32(fineness * i32(amounts[ink])) * scale + 0.5).to_int_clamped(0, fineness * solid))
+    fine_scaled = F32(fineness * i32(color.amounts[ink])) * scale
+    fine_targets[ink] = i32((fine_scaled + 0.5).to_int_clamped(0, fineness * solid))
   }
 
-  var pressures = [F32(0); lanes], wishes = [F32(0); lanes]
-  for ink in 0..lanes {
-    target = targets[ink]
-    (low, high) = @volumes_around(max(0, target - 1) / fineness)
-
-    // The noise is only for choosing between these two sizes, so it mustn't carry an ink past them.
-    jitter = fineness * ((low + high) / 2 - threshold(low, high, noise, ink))
-    jittered = (target + jitter).clamp(fineness * low, fineness * high)
-
-    // Counting one drop more than is owed favors the fuller of two pixels. But each ink can be
-    // overpaid by that much, so a faint one counts less, to keep the hue.
-    unit = lower(F32(units[ink]), stake)
-    bonus = lower(unit, bonus_pixels * F32(amounts[ink]))
-    pressures[ink] = (F32(owed[ink]) / F32(fineness) + bonus) * (stake * stake / (unit * unit))
-
-    // A weak ink is shaken less, since it may need every drop that it can get.
-    shaken = pressures[ink] + lower(shake, 2.0 * F32(amounts[ink])) * own_noise(noise, ink)
-    wishes[ink] = F32(jittered + owed[ink]) / F32(fineness) + urgency * shaken
-  }
-
-  held = @hold(amounts, noise)
-  is_let_go =
-    @has_close_sizes and deepest > letting_go_debt and @is_costly_to_hold(color, held, pressures)
-  volumes = @nearest(if is_let_go { amounts } else { held }, wishes)
-  var left: [Error; lanes] = [0; lanes]
-  for ink in 0..lanes {
-    unpayable = max(0, (owed[ink] >> forgiving_bits) - (fineness * solid - targets[ink]))
-    forgiven = if debts[ink] == deepest { unpayable } else { 0 }
-    left[ink] = owed[ink] + targets[ink] - forgiven - fineness * volumes[ink]
-  }
-
-  Laid { volumes, errors: left }
+  fine_targets
 }
 
-// From -0.5 to 0.5. Each ink has another multiple of the noise, so that no two of them keep step.
-// These multiples change quickly from pixel to pixel, and so add little grain.
+// The *stake* is the drop that smaller ones are weighed as. It's less for a pale color, whose other
+// inks would have to run up large debts to compete, and leave its edges short of ink.
+inline fn Drops.stake_for(self, most: F32) -> F32 {
+  lower(F32(@largest_that_fits), stake_pixels * most)
+}
+
+// Weighs each debt so that, when it's a whole unit, paying it gains as much as paying a stake.
+inline fn Debts.pressures(self, color: Color<lanes>, stake: F32) -> [F32; lanes] {
+  var pressures = [F32(0); lanes]
+  for ink in 0..lanes {
+    // Counting a bonus of one unit more than is owed favors the fuller of two pixels. But each ink
+    // can be overpaid by that much, so a faint one counts less, to keep the hue.
+    unit = lower(F32(@units[ink]), stake)
+    bonus = lower(unit, bonus_pixels * F32(color.amounts[ink]))
+    pressures[ink] = (from_fine(@fine[ink]) + bonus) * (stake * stake / (unit * unit))
+  }
+
+  pressures
+}
+
+// Adds the noise that a tint's thresholds have. It's only for choosing between the two sizes around
+// a target, so it mustn't carry an ink past them.
+inline fn Drops.jitter<lanes>(
+  self,
+  fine_targets: [FineAmount; lanes],
+  noise: u32,
+) -> [FineVolume; lanes] {
+  var fine_jittered: [FineVolume; lanes] = [0; lanes]
+  for ink in 0..lanes {
+    (low, high) = @volumes_around(max(0, fine_targets[ink] - 1) / fineness)
+    shift = (low + high) / 2 - threshold(low, high, noise, ink)
+    fine_jittered[ink] =
+      (fine_targets[ink] + fineness * shift).clamp(fineness * low, fineness * high)
+  }
+
+  fine_jittered
+}
+
+// Adds noise to the pressures. Debts alone settle which inks share a pixel, and with nothing to
+// shake them they lock into one pairing for rows on end, which shows as a colored stripe. A pale
+// color has too few drops for that, and noise would only cost it depth.
+inline fn shake<lanes>(
+  pressures: [F32; lanes],
+  color: Color<lanes>,
+  stake: F32,
+  noise: u32,
+) -> [F32; lanes] {
+  widest = shaking * stake * stake / F32(solid)
+  var shaken = [F32(0); lanes]
+  for ink in 0..lanes {
+    range = lower(widest, shaking_pixels * F32(color.amounts[ink]))
+    shaken[ink] = pressures[ink] + range * own_noise(noise, ink)
+  }
+
+  shaken
+}
+
+// From -0.5 to 0.5.
 inline fn own_noise(noise: u32, ink: Size) -> F32 {
-  F32(i32((noise *% (10 +% 4 *% u32.wrap(ink))) >> 16)) / 65_536.0 - 0.5
+  multiple = first_noise_multiple +% noise_multiple_step *% u32.wrap(ink)
+  F32(i32((noise *% multiple) >> 16)) / 65_536.0 - 0.5
 }
 
-// No mix of pixels has more of a color than this, given its total and its largest amount.
-inline fn Drops.most_of(self, asked: i32, strongest: i32) -> F32 {
-  lower(F32(min(Int(asked), @usable_limit)), F32(asked) * F32(@largest_that_fits) / F32(strongest))
+inline fn Debts.wishes(
+  self,
+  fine_targets: [FineVolume; lanes],
+  pressures: [F32; lanes],
+) -> [F32; lanes] {
+  urgency = urgency_at_a_unit * @deepest_in_units * @deepest_in_units
+  var wishes = [F32(0); lanes]
+  for ink in 0..lanes {
+    wishes[ink] = from_fine(fine_targets[ink] + @fine[ink]) + urgency * pressures[ink]
+  }
+
+  wishes
 }
+
+// The errors that a pixel leaves once it has these drops, less what's forgiven.
+inline fn Debts.left_after(
+  self,
+  fine_targets: [FineAmount; lanes],
+  volumes: [Volume; lanes],
+) -> [Error; lanes] {
+  var errors: [Error; lanes] = [0; lanes]
+  for ink in 0..lanes {
+    fine_room = fineness * solid - fine_targets[ink]
+    fine_unpayable = max(0, (@fine[ink] >> forgiving_bits) - fine_room)
+    fine_forgiven = if @in_units[ink] == @deepest_in_units { fine_unpayable } else { 0 }
+    errors[ink] = @fine[ink] + fine_targets[ink] - fine_forgiven - fineness * volumes[ink]
+  }
+
+  errors
+}
+
+inline fn from_fine(fine: i32) -> F32 { F32(fine) / F32(fineness) }
 
 // Unlike `min` and `max`, which look out for NaN, these are one instruction each.
 inline fn lower(a: F32, b: F32) -> F32 {
