@@ -9,16 +9,16 @@ pub type Dither {
   pub readonly drops: Drops,
   pub readonly width: Size,
   pub readonly inks: Size,
-  // What each pixel of the last row left over, in `lanes_for(inks)` places each, with a pixel of
+  // What each pixel of the row above left over, in `lanes_for(inks)` places each, with a pixel of
   // zeros at each end.
   errors: List<Error>,
   // The depth of each of those pixels that was a shadow, and 0 for the rest.
-  shadows: List<Depth>,
+  shadow_depths: List<Depth>,
   // What that row asked for.
-  last_row: List<u16>,
+  amounts_above: List<u16>,
 }
   claim 1 <= @inks <= max_inks and @errors.size == (@width + 2) * lanes_for(@inks)
-  claim @shadows.size == @width + 2 and @last_row.size == @width * @inks
+  claim @shadow_depths.size == @width + 2 and @amounts_above.size == @width * @inks
 
 fn lanes_for(inks: Size) -> Size {
   if inks <= 4 { 4 } else if inks <= 8 { 8 } else { 16 }
@@ -32,8 +32,8 @@ pub fn Dither.new(drops: Drops, width: Size, inks: Size) -> Dither {
     width,
     inks,
     errors: List.filled((width + 2) * lanes_for(inks), 0),
-    shadows: List.filled(width + 2, 0),
-    last_row: List.filled(width * inks, 0),
+    shadow_depths: List.filled(width + 2, 0),
+    amounts_above: List.filled(width * inks, 0),
   }
 }
 
@@ -66,7 +66,7 @@ pub fn Dither.plan_row(edit self, y: Size, amounts: [u16], edit sizes: [DropSize
     else => @diffuse<16>(y, amounts, edit sizes)
   }
 
-  @last_row.copy_from(amounts)
+  @amounts_above.copy_from(amounts)
 }
 
 // The thresholds follow the R2 sequence across the page. With a fixed threshold, a pale tint would
@@ -78,7 +78,7 @@ simd fn Dither.diffuse<lanes>(edit self, y: Size, amounts: [u16], edit sizes: [D
   require lanes == lanes_for(@inks), amounts.size == @width * @inks, sizes.size == amounts.size
 
   // The type claims these too, but here they take the guards out of the loop.
-  require @errors.size == (@width + 2) * lanes, @shadows.size == @width + 2, @inks <= lanes
+  require @errors.size == (@width + 2) * lanes, @shadow_depths.size == @width + 2, @inks <= lanes
 
   claim every x in 0..@width { is_safe(@drops, amounts, sizes, x * @inks, @inks) }
 
@@ -87,9 +87,8 @@ simd fn Dither.diffuse<lanes>(edit self, y: Size, amounts: [u16], edit sizes: [D
   // Rows run in turn to the right and to the left, so that errors don't drift to one side.
   direction = if y % 2 == 0 { 1 } else { -1 }
 
-  // What was left by the last pixel, and by the one above it, which it has overwritten.
-  var last: [Error; lanes] = [0; lanes], above_last: [Error; lanes] = [0; lanes]
-  var last_shadow: Depth = 0, above_last_shadow: Depth = 0
+  // What was left by the pixel behind, and by the one above that, which it has overwritten.
+  var behind = Leftover<lanes> {}, above_behind = Leftover<lanes> {}
   for done in 0..width {
     invariant every x in 0..width {
       if (direction == 1 and x < done) or (direction == -1 and x >= width - done) {
@@ -98,56 +97,38 @@ simd fn Dither.diffuse<lanes>(edit self, y: Size, amounts: [u16], edit sizes: [D
     }
 
     x = if direction == 1 { done } else { width - 1 - done }
-    pixel = spread<lanes>(amounts, x * inks, inks)
-    color = Color(pixel)
-    is_tint = drops.is_tint(color)
-    (above, above_shadow) = (load<lanes>(@errors, x + 1), @shadows[x + 1])
-    left = Leftovers {
-      errors: [last, above, above_last, load<lanes>(@errors, x + 1 + direction)],
-      shadows: [last_shadow, above_shadow, above_last_shadow, @shadows[x + 1 + direction]],
+    color = Color(spread<lanes>(amounts, x * inks, inks))
+    (above, above_ahead) = (@leftover_above<lanes>(x), @leftover_above<lanes>(x + direction))
+    neighbors = Around {
+      behind: Neighbor { leftover: behind, row: amounts, x: x - direction },
+      above: Neighbor { leftover: above, row: @amounts_above, x },
+      above_behind: Neighbor { leftover: above_behind, row: @amounts_above, x: x - direction },
+      above_ahead: Neighbor { leftover: above_ahead, row: @amounts_above, x: x + direction },
     }
 
-    var errors = blend(left.errors)
-    if not is_tint {
-      distances = [
-        distance(pixel, amounts, x - direction, inks),
-        distance(pixel, @last_row, x, inks),
-        distance(pixel, @last_row, x - direction, inks),
-        distance(pixel, @last_row, x + direction, inks),
-      ]
-
-      errors = left.for_shadow(drops.depth_of(color), distances)
-    } else if left.deepest() > 0 {
-      errors = left.for_tint(drops.depth_of(color))
-    }
-
+    errors = errors_for(color, neighbors, drops, inks)
     noise = u32.wrap(x) *% noise_per_column +% u32.wrap(y) *% noise_per_row
     choice = drops.choose(color, errors, noise)
     sizes[x * inks..x * inks + inks].copy_from(choice.sizes[..inks])
     prove choice.sizes[..inks].sum(size => drops.volume(size)) <= drops.limit
-    prove drops.has_room_for(pixel) == drops.has_room_for(pixel[..inks])
+    prove drops.has_room_for(color.amounts) == drops.has_room_for(color.amounts[..inks])
 
-    last = choice.errors
+    shadow_depth = if drops.is_tint(color) { 0 } else { drops.depth_of(color) }
+    behind = Leftover { errors: choice.errors, shadow_depth }
+    above_behind = above
 
     edit place = @errors[(x + 1) * lanes..(x + 2) * lanes]
-    for ink in 0..lanes { place[ink] = last[ink] }
-    above_last = above
-
-    last_shadow = if is_tint { 0 } else { drops.depth_of(color) }
-    @shadows[x + 1] = last_shadow
-    above_last_shadow = above_shadow
+    for ink in 0..lanes { place[ink] = behind.errors[ink] }
+    @shadow_depths[x + 1] = shadow_depth
   }
 }
 
-// How far the pixel is from the one in column `x` of a row, over all inks. The margins are white.
-inline fn distance<lanes>(pixel: [u16; lanes], row: [u16], x: Int, inks: Size) -> Depth {
-  require inks <= lanes, -1 <= x <= row.size
+// What the row above left in column `x`, which may be in a margin.
+inline fn Dither.leftover_above<lanes>(self, x: Int) -> Leftover<lanes> {
+  require -1 <= x <= @width
+  require @errors.size == (@width + 2) * lanes, @shadow_depths.size == @width + 2
 
-  is_inside = 0 <= x and x * inks + inks <= row.size
-  other = if is_inside { spread<lanes>(row, x * inks, inks) } else { [u16(0); lanes] }
-  var sum: i32 = 0
-  for ink in 0..lanes { sum += i32((i32(pixel[ink]) - i32(other[ink])).abs()) }
-  sum
+  Leftover { errors: load<lanes>(@errors, x + 1), shadow_depth: @shadow_depths[x + 1] }
 }
 
 inline fn load<lanes>(errors: [Error], pixel: Size) -> [Error; lanes] {
