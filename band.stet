@@ -6,7 +6,7 @@ import ./fate { Fate, Lane, Listing, are_in_order, fate_is_sound, next_moves_on,
 import ./line
 import ./outlet { Outlet, Output, Pass, SentPass, SentReport, Unprintable }
 import ./plan { Loss, Plan, loss_in }
-import ./roster { Crew, Deal, Roster, counts_on_duty, left_falls, rest_adds_none, turn_at }
+import ./roster { Crew, Deal, Roster, counts_on_duty, on_duty_falls, rest_adds_none, turn_at }
 import ./setup { Nozzle, are_on_head }
 import ./weave {
   Weave, furthest, is_sent_with_its_row, is_still_to_come, moves_forward, moves_on,
@@ -153,7 +153,7 @@ pub fn Band.add_row(edit self, sizes: [DropSize], emit: fn(Output)) {
       @rosters[ink],
       @weave.team_of_row(row),
     )
-    period = @rosters[ink].on_duty(@weave.team_of_row(row), @rest_for(row, ink))
+    period = @rosters[ink].on_duty_from(@weave.team_of_row(row), @resting_for(row, ink))
     @periods[@place(row, ink)] = period
     start = @start_in_ring(row, ink)
     edit planned = @ring[start..start + @bytes_per_line]
@@ -272,30 +272,33 @@ fn Band.draft(edit self, blocked: [Nozzle]) {
 // The first row that's still in the ring.
 fn Band.oldest_row(self) -> Size { max(0, @rows - @weave.span()) }
 
-// How many nozzles rest at each end for a line, by the current list. This and `nozzles_left` run
+// How many nozzles rest at each end for a line, by the current list. This and `on_duty` run
 // for every line, so they're inline and return early, so that resting none takes no time.
-inline fn Band.rest_for(self, row: Size, ink: Size) -> Size {
+inline fn Band.resting_for(self, row: Size, ink: Size) -> Size {
   proved require ink < @rosters.size
-  claim result == @rosters[ink].rest_allowed(@weave.next_nozzle(row, @listed_at), @rest)
+  claim result == @rosters[ink].resting_for(@weave.next_nozzle(row, @listed_at), @rest)
 
   if @rest == 0 { return 0 }
-  @rosters[ink].rest_allowed(@weave.next_nozzle(row, @listed_at), @rest)
+  @rosters[ink].resting_for(@weave.next_nozzle(row, @listed_at), @rest)
 }
 
 // How many nozzles on duty have yet to pass over a line, by the current list and by the draft.
-inline fn Band.nozzles_left(self, row: Size, ink: Size, list: ProofOnly<Listing>) -> (u16, u16) {
+inline fn Band.on_duty(self, row: Size, ink: Size, list: ProofOnly<Listing>) -> (u16, u16) {
   spec lane = @plan.lane(row, ink)
 
   proved require @is_drafted(list) and ink < @rosters.size
-  claim result.0 == lane.crew(@plan.list()).left(lane.next(list)) and result.1 == lane.left(list)
+  claim result.0 == lane.crew(@plan.list()).on_duty_from(lane.next(list))
+    and result.1 == lane.on_duty(list)
 
   next = @weave.next_nozzle(row, @rows)
   proof counting_a_lane(lane, @plan.list(), @rosters[ink], next)
   proof counting_a_lane(lane, list, @drafts[ink], next)
-  if @rest == 0 { return (@rosters[ink].left(next), @drafts[ink].left(next)) }
+  if @rest == 0 {
+    return (@rosters[ink].working_from(next), @drafts[ink].working_from(next))
+  }
 
-  before = @rosters[ink].on_duty(next, @rest_for(row, ink))
-  (before, @drafts[ink].on_duty(next, @drafts[ink].rest_allowed(next, @rest)))
+  before = @rosters[ink].on_duty_from(next, @resting_for(row, ink))
+  (before, @drafts[ink].on_duty_from(next, @drafts[ink].resting_for(next, @rest)))
 }
 
 // Deals a line's unfired drops among the draft's nozzles that have yet to pass over it.
@@ -314,7 +317,7 @@ fn Band.deal_again(edit self, row: Size, ink: Size, list: ProofOnly<Listing>, em
   claim @outlet.passes == old @outlet.passes
   claim @outlet.drops_reported() == (old @outlet).drops_reported() + changed.drops_in(loss)
 
-  (before, after) = @nozzles_left(row, ink, list)
+  (before, after) = @on_duty(row, ink, list)
   (deal, start) = (@deal(row, ink), @start_in_ring(row, ink))
   spec stored = line.nth(@ring, place, @bytes_per_line)
   proof changing_a_line(@plan, list, stored, deal, row, ink)
@@ -348,7 +351,7 @@ fn Band.count_stranded(edit self, row: Size, ink: Size, list: ProofOnly<Listing>
   claim identical(self, Band { ..old self, pass_lines: @pass_lines })
   claim result == changed.drops_in(loss) and 0 <= result <= 4 * @bytes_per_line
 
-  (before, after) = @nozzles_left(row, ink, list)
+  (before, after) = @on_duty(row, ink, list)
   (deal, start) = (@deal(row, ink), @start_in_ring(row, ink))
   spec stored = line.nth(@ring, place_in_ring(@plan, row, ink), @bytes_per_line)
   proof changing_a_line(@plan, list, stored, deal, row, ink)
@@ -423,7 +426,7 @@ fn Band.fill_line(edit self, ink: Size, nozzle: Size) -> Bool {
   to = (ink * @weave.nozzles + nozzle) * @bytes_per_line
   proof if 0 <= row < @rows { passing_over(self, row, ink, nozzle) }
   if 0 <= row < @rows
-      and @rosters[ink].share(nozzle, @deal(row, ink), @rest_for(row, ink)) is some(share) {
+      and @rosters[ink].share(nozzle, @deal(row, ink), @resting_for(row, ink)) is some(share) {
     from = @start_in_ring(row, ink)
     planned = @ring[from..from + @bytes_per_line]
     prove planned == line.nth(@ring, place_in_ring(@plan, row, ink), @bytes_per_line)

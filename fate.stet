@@ -2,7 +2,7 @@
 // this.
 part proofs/fate
 
-import ./roster { Crew, left_falls, turn_at, turns_differ }
+import ./roster { Crew, on_duty_falls, turn_at, turns_differ }
 import ./setup { Nozzle }
 import ./weave { Weave, is_still_to_come, moves_forward }
 
@@ -32,15 +32,15 @@ pub spec fn Lane.working(self, list: Listing) -> Crew {
 
 // The ends of the head rest, unless that would leave none to pass over it.
 pub spec fn Lane.crew(self, list: Listing) -> Crew {
-  rested = Crew { ..@working(list), rest: @rest }
-  Crew { ..rested, rest: if rested.left(@next(list)) > 0 { @rest } else { 0 } }
+  rested = Crew { ..@working(list), resting: @rest }
+  Crew { ..rested, resting: if rested.on_duty_from(@next(list)) > 0 { @rest } else { 0 } }
 }
 
 // The first nozzle that had yet to pass over it when the list was given.
 pub spec fn Lane.next(self, list: Listing) -> Int { @weave.next_nozzle(@row, list.rows) }
 
 // How many of those are on duty with that list.
-pub spec fn Lane.left(self, list: Listing) -> Int { @crew(list).left(@next(list)) }
+pub spec fn Lane.on_duty(self, list: Listing) -> Int { @crew(list).on_duty_from(@next(list)) }
 
 pub spec fn Lane.stagger(self) -> Int { @weave.first_cycle(@row) + @row / @weave.pitch + @ink }
 
@@ -52,7 +52,7 @@ pub spec fn Lane.fate(self, lists: [Listing], column: Int) -> Fate {
 
   if lists.size == 0 { return :given_up(0) }
   (list, earlier) = (lists[lists.size - 1], lists[..lists.size - 1])
-  (crew, next, left) = (@crew(list), @next(list), @left(list))
+  (crew, next, left) = (@crew(list), @next(list), @on_duty(list))
   if earlier.size > 0 and @row < list.rows {
     // What has been fired or reported is final.
     fate = @fate(earlier, column)
@@ -61,8 +61,8 @@ pub spec fn Lane.fate(self, lists: [Listing], column: Int) -> Fate {
 
     // While as many nozzles are left, the drop keeps its turn.
     before = @crew(earlier[earlier.size - 1])
-    if before.left(next) == left {
-      return :fired_by(crew.nozzle_with(before.left(nozzle), next))
+    if before.on_duty_from(next) == left {
+      return :fired_by(crew.nozzle_with(before.on_duty_from(nozzle), next))
     }
   }
 

@@ -11,7 +11,7 @@ import ./fate { Lane, Listing, fate_is_sound, neighbors_are_apart, past_is_final
 import ./line
 import ./outlet { Output, SentPass, SentReport }
 import ./plan { Loss, Plan, loss_in }
-import ./roster { Crew, is_listed, left_falls }
+import ./roster { Crew, is_listed, on_duty_falls }
 import ./setup { BadSettings, Nozzle, Settings }
 import ./weave { Weave, is_sent_with_its_row, is_still_to_come, moves_forward, passes_over_once }
 

@@ -35,7 +35,7 @@ pub spec fn Plan.lane(self, row: Size, ink: Int) -> Lane {
 // With this list, each team of each ink has a working nozzle.
 pub spec fn Plan.covers_every_row(self, blocked: [Nozzle]) -> Bool {
   every ink in 0..@inks {
-    every team in 0..@weave.teams { Crew { weave: @weave, ink, blocked }.left(team) > 0 }
+    every team in 0..@weave.teams { Crew { weave: @weave, ink, blocked }.on_duty_from(team) > 0 }
   }
 }
 

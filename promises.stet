@@ -351,8 +351,8 @@ pub proof fn neighbors_have_time_to_dry(
     fired_under_its_list(job, pass, nozzle, next)
     neighbors_are_apart(lane, job.lists()[..list + 1], spot.column)
     comes_after_list(job, list, other_pass, other, spot.row)
-    left_falls(lane.crew(given), lane.next(given), min(nozzle, other))
-    left_falls(lane.crew(given), min(nozzle, other), max(nozzle, other))
+    on_duty_falls(lane.crew(given), lane.next(given), min(nozzle, other))
+    on_duty_falls(lane.crew(given), min(nozzle, other), max(nozzle, other))
   }
 }
 
@@ -378,7 +378,7 @@ pub proof fn resting_nozzles_only_save_drops(
   fired_under_its_list(job, pass, nozzle, spot)
   comes_after_list(job, list, other_pass, other, spot.row)
   (lane, given) = (job.band.plan.lane(spot.row, spot.ink), job.lists()[list])
-  left_falls(Crew { ..lane.working(given), rest: lane.rest }, lane.next(given), other)
+  on_duty_falls(Crew { ..lane.working(given), resting: lane.rest }, lane.next(given), other)
 }
 
 // Whatever their rests and lists, two jobs that are otherwise alike plan the same drops, and move

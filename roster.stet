@@ -1,10 +1,12 @@
-// Shares the pixels of each row among the working nozzles that pass over it.
+// Shares the pixels of each row among the nozzles that pass over it.
 //
-// Those nozzles take the row's pixels in turn. A blocked one gets no turn, so its work is spread
-// evenly over the rest. While two or more work, drops that are side by side land in different
+// A nozzle is *working* unless it's blocked, and *on duty* for a row if it's working and doesn't
+// rest for it. Those on duty take the row's pixels in turn, so the work of the others is spread
+// evenly over them. While there are two or more, drops that are side by side land in different
 // passes, so the first has time to dry.
 //
-// The nozzles at the ends of the head can be left out too. Those that get a turn are on duty.
+// `rest` is always the job's setting. `resting` is how many nozzles do rest at each end of the head
+// for one row, which is that many if the row can spare them, and otherwise none.
 import ./setup { Nozzle }
 import ./weave { Weave }
 
@@ -16,7 +18,7 @@ pub spec fn Share.has(self, column: Int) -> Bool { column % @period == @first }
 // It has room for a few Sizes added up.
 pub type Stagger = Int where 0 <= it <= 1 << 58
 
-// How one line is shared among `period` working nozzles. Their turns count down to 1, so a nozzle's
+// How one line is shared among `period` nozzles on duty. Their turns count down to 1, so a nozzle's
 // turn is how many are left when it comes. `stagger` rotates the turns.
 pub data Deal { period: u16, stagger: Stagger }
 
@@ -64,7 +66,8 @@ spec fn counts_fall(weave: Weave, counts: [u16]) -> Bool {
 }
 
 pub spec fn Roster.is_of(self, crew: Crew) -> Bool {
-  @weave == crew.weave and every nozzle in 0..@counts.size { @counts[nozzle] == crew.left(nozzle) }
+  @weave == crew.weave
+    and every nozzle in 0..@counts.size { @counts[nozzle] == crew.on_duty_from(nozzle) }
 }
 
 pub fn Roster.new(weave: Weave, ink: Size, blocked: [Nozzle]) -> Roster {
@@ -92,7 +95,7 @@ pub fn Roster.set_blocked(edit self, ink: Size, blocked: [Nozzle]) {
     invariant every number in 0..@counts.size {
       @counts[number]
         == if number + @weave.teams >= nozzle {
-          crew.left(number)
+          crew.on_duty_from(number)
         } else {
           Int(crew.is_on_duty(number))
         }
@@ -103,7 +106,7 @@ pub fn Roster.set_blocked(edit self, ink: Size, blocked: [Nozzle]) {
 }
 
 // How many working nozzles have yet to pass over a row, when this one is the next to.
-pub fn Roster.left(self, nozzle: Int) -> u16 {
+pub fn Roster.working_from(self, nozzle: Int) -> u16 {
   proved require nozzle >= 0
 
   if nozzle < @weave.nozzles { @counts[nozzle] } else { 0 }
@@ -112,107 +115,116 @@ pub fn Roster.left(self, nozzle: Int) -> u16 {
 pub fn Roster.works(self, nozzle: Size) -> Bool {
   proved require nozzle < @weave.nozzles
 
-  @left(nozzle) > @left(nozzle + @weave.teams)
+  @working_from(nozzle) > @working_from(nozzle + @weave.teams)
 }
 
-// How many of those that are left are on duty, while `rest` nozzles rest at each end of the head.
-pub fn Roster.on_duty(self, nozzle: Int, rest: Size) -> u16 {
-  proved require nozzle >= 0 and 2 * rest < @weave.nozzles
+// How many of those are on duty, while this many rest at each end of the head.
+pub fn Roster.on_duty_from(self, nozzle: Int, resting: Size) -> u16 {
+  proved require nozzle >= 0 and 2 * resting < @weave.nozzles
 
-  if rest == 0 { return @left(nozzle) }
-  (first, end) = (@weave.first_from(nozzle, rest), @weave.first_from(nozzle, @weave.nozzles - rest))
+  if resting == 0 { return @working_from(nozzle) }
+  (first, end) =
+    (@weave.first_from(nozzle, resting), @weave.first_from(nozzle, @weave.nozzles - resting))
   proof count_falls(self, first, end)
-  @left(first) - @left(end)
+  @working_from(first) - @working_from(end)
 }
 
 // How many can rest for a row, when this nozzle is the next to pass over it. A drop is never given
 // up while a working nozzle could fire it, so none can if that would leave none on duty.
-pub fn Roster.rest_allowed(self, nozzle: Int, rest: Size) -> Size {
+pub fn Roster.resting_for(self, nozzle: Int, rest: Size) -> Size {
   proved require nozzle >= 0 and 2 * rest < @weave.nozzles
 
-  if @on_duty(nozzle, rest) > 0 { rest } else { 0 }
+  if @on_duty_from(nozzle, rest) > 0 { rest } else { 0 }
 }
 
 // The pixels that a nozzle prints of its row, or none if it's blocked or resting.
-pub fn Roster.share(self, nozzle: Size, deal: Deal, rest: Size = 0) -> Share? {
-  spec is_on_duty = @on_duty(nozzle, rest) > @on_duty(nozzle + @weave.teams, rest)
+pub fn Roster.share(self, nozzle: Size, deal: Deal, resting: Size) -> Share? {
+  spec is_on_duty = @on_duty_from(nozzle, resting) > @on_duty_from(nozzle + @weave.teams, resting)
 
-  proved require nozzle < @weave.nozzles and 2 * rest < @weave.nozzles
-  proved require @on_duty(nozzle, rest) <= deal.period
+  proved require nozzle < @weave.nozzles and 2 * resting < @weave.nozzles
+  proved require @on_duty_from(nozzle, resting) <= deal.period
 
   // A nozzle that's blocked or resting is never given a drop.
-  claim (result is not none) == (@works(nozzle) and rest <= nozzle < @weave.nozzles - rest)
+  claim (result is not none) == (@works(nozzle) and resting <= nozzle < @weave.nozzles - resting)
   claim every column: Size {
     (result is some(share) and share.has(column))
-      == (is_on_duty and turn_at(deal.period, deal.stagger, column) == @on_duty(nozzle, rest))
+      == (is_on_duty
+        and turn_at(deal.period, deal.stagger, column) == @on_duty_from(nozzle, resting))
   }
 
-  turn = @on_duty(nozzle, rest)
-  if turn > @on_duty(nozzle + @weave.teams, rest) { deal.share(turn) } else { none }
+  turn = @on_duty_from(nozzle, resting)
+  if turn > @on_duty_from(nozzle + @weave.teams, resting) { deal.share(turn) } else { none }
 }
 
-pub fn Roster.can_print(self, row: Size) -> Bool { @left(@weave.team_of_row(row)) > 0 }
+pub fn Roster.can_print(self, row: Size) -> Bool { @working_from(@weave.team_of_row(row)) > 0 }
 
 pub fn Roster.can_print_every_row(self) -> Bool {
-  claim result == every team in 0..@weave.teams { @left(team) > 0 }
+  claim result == every team in 0..@weave.teams { @working_from(team) > 0 }
 
   @counts[..@weave.teams].all(count => count > 0)
 }
 
-// The nozzles of one ink that are on duty, in claims. A roster stands for a crew with no rest.
-pub spec data Crew { weave: Weave, ink: Int, blocked: List<Nozzle>, rest: Size = 0 }
+// The nozzles of one ink that are on duty, in claims. A roster stands for a crew with none resting.
+pub spec data Crew { weave: Weave, ink: Int, blocked: List<Nozzle>, resting: Size = 0 }
 
 pub spec fn is_listed(blocked: [Nozzle], ink: Int, number: Int) -> Bool {
   any nozzle in blocked { nozzle.ink == ink and nozzle.number == number }
 }
 
 pub spec fn Crew.is_on_duty(self, nozzle: Int) -> Bool {
-  @rest <= nozzle < @weave.nozzles - @rest and not is_listed(@blocked, @ink, nozzle)
+  @resting <= nozzle < @weave.nozzles - @resting and not is_listed(@blocked, @ink, nozzle)
 }
 
 // How many of a nozzle's team are on duty from it on.
-pub spec fn Crew.left(self, nozzle: Int) -> Int {
+pub spec fn Crew.on_duty_from(self, nozzle: Int) -> Int {
   decreases @weave.nozzles - nozzle
   claim 0 <= result <= max(0, @weave.nozzles - nozzle)
 
-  if nozzle < @weave.nozzles { Int(@is_on_duty(nozzle)) + @left(nozzle + @weave.teams) } else { 0 }
+  if nozzle < @weave.nozzles {
+    Int(@is_on_duty(nozzle)) + @on_duty_from(nozzle + @weave.teams)
+  } else {
+    0
+  }
 }
 
 // The nozzle on duty that has this turn, among `next` and the rest of its team.
 pub spec fn Crew.nozzle_with(self, turn: Int, next: Int) -> Int {
   decreases @weave.nozzles - next
   claim result >= next
-  claim if 0 <= next and 1 <= turn <= @left(next) {
-    @weave.leads_to(next, result) and @is_on_duty(result) and @left(result) == turn
+  claim if 0 <= next and 1 <= turn <= @on_duty_from(next) {
+    @weave.leads_to(next, result) and @is_on_duty(result) and @on_duty_from(result) == turn
   }
 
-  if next >= @weave.nozzles or @left(next + @weave.teams) < turn { return next }
+  if next >= @weave.nozzles or @on_duty_from(next + @weave.teams) < turn { return next }
   @nozzle_with(turn, next + @weave.teams)
 }
 
 // Each of a team's nozzles on duty has a lower turn than those before it.
-pub proof fn left_falls(crew: Crew, nozzle: Int, later: Int) {
+pub proof fn on_duty_falls(crew: Crew, nozzle: Int, later: Int) {
   require crew.weave.leads_to(nozzle, later)
   decreases later - nozzle
-  claim crew.left(later) + Int(nozzle < later and crew.is_on_duty(nozzle)) <= crew.left(nozzle)
-  claim if crew.is_on_duty(later) { crew.left(later) > 0 }
+  claim crew.on_duty_from(later) + Int(nozzle < later and crew.is_on_duty(nozzle))
+    <= crew.on_duty_from(nozzle)
+  claim if crew.is_on_duty(later) { crew.on_duty_from(later) > 0 }
 
-  if nozzle < later { left_falls(crew, nozzle + crew.weave.teams, later) }
+  if nozzle < later { on_duty_falls(crew, nozzle + crew.weave.teams, later) }
 }
 
 proof fn count_falls(roster: Roster, nozzle: Int, later: Int) {
   require roster.weave.leads_to(nozzle, later)
   decreases later - nozzle
-  claim roster.left(later) <= roster.left(nozzle)
+  claim roster.working_from(later) <= roster.working_from(nozzle)
 
   if nozzle < later { count_falls(roster, nozzle + roster.weave.teams, later) }
 }
 
-// A roster's counts also tell how many are on duty with any rest.
+// A roster's counts also tell how many are on duty, however many rest.
 pub proof fn counts_on_duty(roster: Roster, crew: Crew, nozzle: Int) {
-  require roster.is_of(Crew { ..crew, rest: 0 }), 0 <= nozzle, 2 * crew.rest < crew.weave.nozzles
+  require roster.is_of(Crew { ..crew, resting: 0 }),
+    0 <= nozzle,
+    2 * crew.resting < crew.weave.nozzles
   decreases crew.weave.nozzles - nozzle
-  claim roster.on_duty(nozzle, crew.rest) == crew.left(nozzle)
+  claim roster.on_duty_from(nozzle, crew.resting) == crew.on_duty_from(nozzle)
 
   if nozzle < crew.weave.nozzles { counts_on_duty(roster, crew, nozzle + crew.weave.teams) }
 }
@@ -220,7 +232,7 @@ pub proof fn counts_on_duty(roster: Roster, crew: Crew, nozzle: Int) {
 // Resting only takes nozzles away.
 pub proof fn rest_adds_none(crew: Crew, nozzle: Int) {
   decreases crew.weave.nozzles - nozzle
-  claim crew.left(nozzle) <= Crew { ..crew, rest: 0 }.left(nozzle)
+  claim crew.on_duty_from(nozzle) <= Crew { ..crew, resting: 0 }.on_duty_from(nozzle)
 
   if nozzle < crew.weave.nozzles { rest_adds_none(crew, nozzle + crew.weave.teams) }
 }

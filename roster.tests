@@ -7,21 +7,21 @@ fn deal_among(period: u16) -> Deal { Deal { period, stagger: 0 } }
 
 test "a team's nozzles take the pixels in turn" {
   roster = roster_without([])
-  expect roster.left(0) == 3
+  expect roster.working_from(0) == 3
   for turn, nozzle in [0, 2, 4] {
-    expect roster.share(nozzle, deal_among(3)) == Share { first: turn, period: 3 }
+    expect roster.share(nozzle, deal_among(3), 0) == Share { first: turn, period: 3 }
   }
 
-  expect roster.share(4, Deal { period: 3, stagger: 1 }) == Share { first: 0, period: 3 }
+  expect roster.share(4, Deal { period: 3, stagger: 1 }, 0) == Share { first: 0, period: 3 }
 }
 
 test "a blocked nozzle's pixels go to its own team" {
   roster = roster_without([2])
-  expect roster.left(0) == 2 and roster.left(1) == 3
-  expect roster.share(2, deal_among(2)) is none
-  expect roster.share(0, deal_among(2)) == Share { first: 0, period: 2 }
-  expect roster.share(4, deal_among(2)) == Share { first: 1, period: 2 }
-  expect roster.share(3, deal_among(3)) == Share { first: 1, period: 3 }
+  expect roster.working_from(0) == 2 and roster.working_from(1) == 3
+  expect roster.share(2, deal_among(2), 0) is none
+  expect roster.share(0, deal_among(2), 0) == Share { first: 0, period: 2 }
+  expect roster.share(4, deal_among(2), 0) == Share { first: 1, period: 2 }
+  expect roster.share(3, deal_among(3), 0) == Share { first: 1, period: 3 }
   expect roster.can_print_every_row()
 }
 
@@ -42,8 +42,8 @@ test "whichever nozzles are blocked, each pixel has one nozzle or its row can't 
           .filter(nozzle => weave.team_of_nozzle(nozzle) == weave.team_of_row(row))
         expect roster.can_print(row) == team.any(nozzle => not is_blocked[nozzle])
 
-        deal = Deal { period: roster.left(weave.team_of_row(row)), stagger: row }
-        shares = team.filter_map(nozzle => roster.share(nozzle, deal))
+        deal = Deal { period: roster.working_from(weave.team_of_row(row)), stagger: row }
+        shares = team.filter_map(nozzle => roster.share(nozzle, deal, 0))
         for column in 0..8 {
           expect shares.count(share => column % share.period == share.first)
             == Int(roster.can_print(row))
@@ -61,7 +61,7 @@ test "a roster blocks its own ink's nozzles, in any order, and twice" {
 
 test "a roster counts the working nozzles that a row has yet to meet" {
   roster = roster_without([2, 5])
-  expect List.filled_by(8, nozzle => roster.left(nozzle)) == [2, 2, 1, 1, 1, 0, 0, 0]
+  expect List.filled_by(8, nozzle => roster.working_from(nozzle)) == [2, 2, 1, 1, 1, 0, 0, 0]
 }
 
 test "a new list replaces the old one" {
@@ -72,8 +72,8 @@ test "a new list replaces the old one" {
 
 test "the nozzles at the ends of the head aren't on duty while they rest" {
   roster = roster_without([3])
-  expect List.filled_by(8, nozzle => roster.on_duty(nozzle, 1)) == [2, 1, 2, 0, 1, 0, 0, 0]
-  expect List.filled_by(8, nozzle => roster.on_duty(nozzle, 2)) == [1, 0, 1, 0, 0, 0, 0, 0]
+  expect List.filled_by(8, nozzle => roster.on_duty_from(nozzle, 1)) == [2, 1, 2, 0, 1, 0, 0, 0]
+  expect List.filled_by(8, nozzle => roster.on_duty_from(nozzle, 2)) == [1, 0, 1, 0, 0, 0, 0, 0]
 }
 
 test "a resting nozzle's pixels go to its own team" {
@@ -86,5 +86,5 @@ test "a resting nozzle's pixels go to its own team" {
 
 test "no nozzle can rest for a row that would have none on duty" {
   roster = roster_without([2, 4])
-  expect List.filled_by(6, nozzle => roster.rest_allowed(nozzle, 1)) == [0, 1, 0, 1, 0, 0]
+  expect List.filled_by(6, nozzle => roster.resting_for(nozzle, 1)) == [0, 1, 0, 1, 0, 0]
 }

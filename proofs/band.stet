@@ -34,7 +34,7 @@ proof fn rosters_cover(plan: Plan, rosters: [Roster], blocked: [Nozzle]) {
   require rosters.size == plan.inks
   claim if are_rosters_for(plan.weave, rosters, blocked) {
     plan.covers_every_row(blocked) == every roster in rosters {
-      every team in 0..plan.weave.teams { roster.left(team) > 0 }
+      every team in 0..plan.weave.teams { roster.working_from(team) > 0 }
     }
   }
 }
@@ -42,11 +42,11 @@ proof fn rosters_cover(plan: Plan, rosters: [Roster], blocked: [Nozzle]) {
 // A roster knows how many rest for a lane, and how many are then on duty from any nozzle on.
 proof fn counting_a_lane(lane: Lane, list: Listing, roster: Roster, nozzle: Int) {
   require roster.is_of(lane.working(list)), 0 <= nozzle, 2 * lane.rest < lane.weave.nozzles
-  claim roster.rest_allowed(lane.next(list), lane.rest) == lane.crew(list).rest
-  claim roster.on_duty(nozzle, lane.crew(list).rest) == lane.crew(list).left(nozzle)
-  claim (lane.left(list) > 0) == (roster.left(lane.next(list)) > 0)
+  claim roster.resting_for(lane.next(list), lane.rest) == lane.crew(list).resting
+  claim roster.on_duty_from(nozzle, lane.crew(list).resting) == lane.crew(list).on_duty_from(nozzle)
+  claim (lane.on_duty(list) > 0) == (roster.working_from(lane.next(list)) > 0)
 
-  counts_on_duty(roster, Crew { ..lane.working(list), rest: lane.rest }, lane.next(list))
+  counts_on_duty(roster, Crew { ..lane.working(list), resting: lane.rest }, lane.next(list))
   rest_adds_none(lane.crew(list), lane.next(list))
 }
 
@@ -56,7 +56,7 @@ spec fn is_dealt(plan: Plan, bytes: [u8], period: Int, row: Size, ink: Int) -> B
   opaque
 
   bytes.size == plan.bytes_per_line
-    and plan.lane(row, ink).left(plan.list()) <= period
+    and plan.lane(row, ink).on_duty(plan.list()) <= period
     and every column in 0..4 * plan.bytes_per_line {
       is_dealt_at(plan, line.size_at(bytes, column), period, row, ink, column)
     }
@@ -68,9 +68,9 @@ spec fn is_dealt_at(plan: Plan, size: Int, period: Int, row: Size, ink: Int, col
   (lane, list) = (plan.lane(row, ink), plan.list())
   turn = turn_at(period, lane.stagger(), column)
   if lane.fate(plan.lists, column) is :fired_by(nozzle) and nozzle >= lane.next(list) {
-    size == plan.size(row, ink, column) and turn == lane.crew(list).left(nozzle)
+    size == plan.size(row, ink, column) and turn == lane.crew(list).on_duty_from(nozzle)
   } else {
-    size == 0 or not 1 <= turn <= lane.left(list)
+    size == 0 or not 1 <= turn <= lane.on_duty(list)
   }
 }
 
@@ -133,7 +133,7 @@ proof fn dealing_a_new_line(plan: Plan, bytes: [u8], period: Int, row: Size, ink
   spec (lane, last) = (plan.lane(row, ink), plan.lists.size - 1)
 
   require last >= 0, plan.list().rows <= row, bytes.size == plan.bytes_per_line
-  require period == lane.crew(plan.list()).left(plan.weave.team_of_row(row))
+  require period == lane.crew(plan.list()).on_duty_from(plan.weave.team_of_row(row))
   require every column in 0..4 * bytes.size {
     line.size_at(bytes, column) == plan.size(row, ink, column)
   }
@@ -193,8 +193,8 @@ proof fn passing_over(band: Band, row: Size, ink: Size, nozzle: Size) {
   spec (plan, roster) = (band.plan, band.rosters[ink])
   spec place = place_in_ring(plan, row, ink)
   spec (bytes, period) = (line.nth(band.ring, place, band.bytes_per_line), band.periods[place])
-  spec rest = band.rest_for(row, ink)
-  spec turn = roster.on_duty(nozzle, rest)
+  spec resting = band.resting_for(row, ink)
+  spec turn = roster.on_duty_from(nozzle, resting)
 
   require band.is_sound(), ink < band.rosters.size, nozzle < band.weave.nozzles
   require row == band.weave.row_at(band.passes, nozzle), row < band.rows
@@ -202,7 +202,7 @@ proof fn passing_over(band: Band, row: Size, ink: Size, nozzle: Size) {
   claim 0 <= place < band.periods.size and turn <= period
   claim every column in 0..4 * band.bytes_per_line {
     plan.size_if(:fired_by(nozzle), row, ink, column)
-      == if turn > roster.on_duty(nozzle + band.weave.teams, rest)
+      == if turn > roster.on_duty_from(nozzle + band.weave.teams, resting)
           and turn_at(period, plan.lane(row, ink).stagger(), column) == turn {
             line.size_at(bytes, column)
           } else {
@@ -216,7 +216,7 @@ proof fn passing_over(band: Band, row: Size, ink: Size, nozzle: Size) {
   prove is_in_ring(plan, band.ring, band.periods, row, ink)
   passes_over_once(band.weave, band.passes, nozzle, row)
   is_still_to_come(band.weave, row, list.rows, nozzle)
-  left_falls(lane.crew(list), lane.next(list), nozzle)
+  on_duty_falls(lane.crew(list), lane.next(list), nozzle)
   counting_a_lane(lane, list, roster, nozzle)
   counting_a_lane(lane, list, roster, nozzle + band.weave.teams)
 }
@@ -237,16 +237,17 @@ proof fn fired_in_turn(
   require plan.weave.leads_to(lane.next(list), nozzle)
 
   claim plan.size_if(:fired_by(nozzle), row, ink, column)
-    == if crew.is_on_duty(nozzle) and turn_at(period, lane.stagger(), column) == crew.left(nozzle) {
-      size
-    } else {
-      0
-    }
+    == if crew.is_on_duty(nozzle)
+        and turn_at(period, lane.stagger(), column) == crew.on_duty_from(nozzle) {
+          size
+        } else {
+          0
+        }
 
   fate_is_sound(lane, plan.lists, column)
-  left_falls(crew, lane.next(list), nozzle)
+  on_duty_falls(crew, lane.next(list), nozzle)
   if lane.fate(plan.lists, column) is :fired_by(other) {
-    left_falls(crew, min(nozzle, other), max(nozzle, other))
+    on_duty_falls(crew, min(nozzle, other), max(nozzle, other))
   }
 }
 

@@ -86,7 +86,7 @@ proof fn changing_a_drop(
   column: Int,
 ) {
   spec (changed, lane) = (plan.with_list(list), plan.lane(row, ink))
-  spec (before, after) = (lane.crew(plan.list()).left(lane.next(list)), lane.left(list))
+  spec (before, after) = (lane.crew(plan.list()).on_duty_from(lane.next(list)), lane.on_duty(list))
   spec kept = if deal.is_waiting(column, before) { size } else { 0 }
 
   require is_next_list(plan, list), row < list.rows, deal.stagger == lane.stagger()
@@ -105,17 +105,17 @@ proof fn changing_a_drop(
   unfold is_dealt_at(plan, size, deal.period, row, ink, column)
   fate_is_sound(lane, plan.lists, column)
   next_moves_on(lane, last, list)
-  left_falls(lane.crew(last), lane.next(last), next)
+  on_duty_falls(lane.crew(last), lane.next(last), next)
   fate = lane.fate(plan.lists, column)
   if fate is :fired_by(nozzle) {
-    left_falls(lane.crew(last), min(next, nozzle), max(next, nozzle))
+    on_duty_falls(lane.crew(last), min(next, nozzle), max(next, nozzle))
   }
 }
 
 // Only a line that had a nozzle left, and now has none, loses drops.
 proof fn changing_a_line(plan: Plan, list: Listing, bytes: [u8], deal: Deal, row: Size, ink: Int) {
   spec (changed, lane) = (plan.with_list(list), plan.lane(row, ink))
-  spec (before, after) = (lane.crew(plan.list()).left(lane.next(list)), lane.left(list))
+  spec (before, after) = (lane.crew(plan.list()).on_duty_from(lane.next(list)), lane.on_duty(list))
 
   require is_next_list(plan, list), row < list.rows, deal.stagger == lane.stagger()
   require is_dealt(plan, bytes, deal.period, row, ink)
@@ -127,7 +127,7 @@ proof fn changing_a_line(plan: Plan, list: Listing, bytes: [u8], deal: Deal, row
   }
 
   next_moves_on(lane, plan.list(), list)
-  left_falls(lane.crew(plan.list()), lane.next(plan.list()), lane.next(list))
+  on_duty_falls(lane.crew(plan.list()), lane.next(plan.list()), lane.next(list))
   prove every column in 0..4 * plan.bytes_per_line {
     (after != before
         or is_dealt_at(changed, line.size_at(bytes, column), deal.period, row, ink, column))
@@ -149,7 +149,7 @@ proof fn keeping_what_waits(
   ink: Int,
 ) {
   spec (changed, lane) = (plan.with_list(list), plan.lane(row, ink))
-  spec (before, after) = (lane.crew(plan.list()).left(lane.next(list)), lane.left(list))
+  spec (before, after) = (lane.crew(plan.list()).on_duty_from(lane.next(list)), lane.on_duty(list))
 
   require is_next_list(plan, list), row < list.rows, deal.stagger == lane.stagger()
   require is_dealt(plan, bytes, deal.period, row, ink), after != before, kept.size == bytes.size

@@ -20,7 +20,7 @@ pub proof fn fate_is_sound(lane: Lane, lists: [Listing], column: Int) {
   }
 
   claim if lane.fate(lists, column) is :given_up(at) {
-    0 <= at < lists.size and lane.left(lists[at]) == 0
+    0 <= at < lists.size and lane.on_duty(lists[at]) == 0
   }
 
   if lists.size > 1 {
@@ -29,7 +29,7 @@ pub proof fn fate_is_sound(lane: Lane, lists: [Listing], column: Int) {
     fate_is_sound(lane, earlier, column)
     next_moves_on(lane, last, list)
     if lane.fate(earlier, column) is :fired_by(nozzle) and nozzle >= lane.next(list) {
-      left_falls(lane.crew(last), lane.next(list), nozzle)
+      on_duty_falls(lane.crew(last), lane.next(list), nozzle)
     }
   }
 }
@@ -77,23 +77,23 @@ pub proof fn neighbors_are_apart(lane: Lane, lists: [Listing], column: Int) {
   require lane.fate(lists, column).waits_for(lane.next(list))
   decreases lists.size
 
-  claim lane.left(list) == 1
+  claim lane.on_duty(list) == 1
 
-  if lane.left(list) > 1 { turns_differ(lane.left(list), lane.stagger(), column) }
+  if lane.on_duty(list) > 1 { turns_differ(lane.on_duty(list), lane.stagger(), column) }
   if lists.size > 1 and lane.row < list.rows {
     earlier = lists[..lists.size - 1]
     (last, next) = (earlier[earlier.size - 1], lane.next(list))
     fate_is_sound(lane, earlier, column)
     fate_is_sound(lane, earlier, column + 1)
     next_moves_on(lane, last, list)
-    left_falls(lane.crew(last), lane.next(last), next)
+    on_duty_falls(lane.crew(last), lane.next(last), next)
     if lane.fate(earlier, column) is :fired_by(a)
         and lane.fate(earlier, column + 1) is :fired_by(b)
         and a >= next
         and b >= next {
-      left_falls(lane.crew(last), next, a)
-      left_falls(lane.crew(last), next, b)
-      left_falls(lane.crew(last), min(a, b), max(a, b))
+      on_duty_falls(lane.crew(last), next, a)
+      on_duty_falls(lane.crew(last), next, b)
+      on_duty_falls(lane.crew(last), min(a, b), max(a, b))
       if a == b { neighbors_are_apart(lane, earlier, column) }
     }
   }

@@ -157,7 +157,7 @@ proof fn no_nozzle_was_left(job: Job, report: Int) {
   require 0 <= report < job.band.outlet.reports.size
 
   claim 0 <= sent.list < plan.lists.size and 0 <= sent.row < job.band.rows
-  claim plan.lane(sent.row, sent.ink).left(plan.lists[sent.list]) == 0
+  claim plan.lane(sent.row, sent.ink).on_duty(plan.lists[sent.list]) == 0
 
   report_is_right(job, report)
   if range_list(0, 4 * plan.bytes_per_line).first_where(at => line.size_at(sent.line, at) > 0)
@@ -180,26 +180,26 @@ proof fn lost_row_meets_blocked_nozzles(job: Job, report: Int, pass: Int, nozzle
   is_sent_with_its_row(plan.weave, sent.passes, max(sent.row, given.rows), pass)
   is_sent_with_its_row(plan.weave, given.passes, given.rows, pass)
   comes_after_list(job, sent.list, pass, nozzle, sent.row)
-  left_falls(lane.crew(given), lane.next(given), nozzle)
+  on_duty_falls(lane.crew(given), lane.next(given), nozzle)
 }
 
 proof fn lost_row_has_overlap_blocked(job: Job, list: Int, row: Size, ink: Int) {
   spec weave = job.band.plan.weave
   spec crew = job.band.plan.lane(row, ink).crew(job.lists()[list])
 
-  require 0 <= list < job.lists().size, crew.left(weave.team_of_row(row)) == 0
+  require 0 <= list < job.lists().size, crew.on_duty_from(weave.team_of_row(row)) == 0
 
   claim job.blocked_before(list, ink, weave.nozzles) >= job.settings.overlap
 
   team = weave.team_of_row(row)
 
   // A crew that rests any nozzle has one left, so this one rests none.
-  left_falls(crew, team, weave.next_nozzle(row, job.lists()[list].rows))
-  prove crew.rest == 0
+  on_duty_falls(crew, team, weave.next_nozzle(row, job.lists()[list].rows))
+  prove crew.resting == 0
   prove every nozzle in 0..weave.nozzles {
     if nozzle % weave.teams == team { job.is_blocked(list, ink, nozzle) }
   } by {
-    left_falls(crew, team, nozzle)
+    on_duty_falls(crew, team, nozzle)
   }
 
   counts_a_team(job, list, ink, team, weave.teams, job.settings.overlap, weave.nozzles)
