@@ -23,11 +23,7 @@ pub data Cost {
 
 pub type Band {
   weave: Weave,
-  // How many nozzles rest at each end of the head, for the rows that can spare them.
-  rest: Size,
   rosters: List<Roster>,
-  // How many rows had arrived when the current list was given.
-  listed_at: Size = 0,
   // Room for the rosters of a new list, which only mean anything during a call.
   drafts: List<Roster>,
   bytes_per_line: Size,
@@ -46,9 +42,11 @@ pub type Band {
   claim @plan.weave == @weave
     and @plan.inks == @rosters.size
     and @plan.bytes_per_line == @bytes_per_line
-  claim @plan.rest == @rest and 2 * @rest < @weave.nozzles
-  claim @bytes_per_line > 0 and every roster in @rosters { roster.weave == @weave }
-  claim @drafts.size == @rosters.size and every roster in @drafts { roster.weave == @weave }
+  claim 2 * @plan.rest < @weave.nozzles
+  claim @bytes_per_line > 0
+    and every roster in @rosters { roster.weave == @weave and roster.rest == @plan.rest }
+  claim @drafts.size == @rosters.size
+    and every roster in @drafts { roster.weave == @weave and roster.rest == @plan.rest }
   claim @ring.size == @weave.span() * @rosters.size * @bytes_per_line
   claim @periods.size == @weave.span() * @rosters.size
   claim @pass_lines.size == @weave.nozzles * @rosters.size * @bytes_per_line
@@ -58,9 +56,8 @@ pub spec fn Band.is_sound(self) -> Bool {
   @plan.rows.size == @rows
     and @outlet.passes.size == @passes
     and are_in_order(@weave, @plan.lists)
-    and @plan.list().rows == @listed_at
     and @plan.list().rows <= min(@rows, @weave.position(@passes))
-    and are_rosters_for(@weave, @rosters, @plan.list().blocked)
+    and are_rosters_for(@weave, @rosters, @plan.list())
     and are_in_ring(@plan, @ring, @periods, @rows - @weave.span(), @rows)
     and @plan.are_right_passes(@outlet.passes)
     and @plan.are_right_reports(@outlet.reports, @rows, 0)
@@ -94,7 +91,7 @@ pub fn Band.new(weave: Weave, inks: Size, width: Size, blocked: [Nozzle], rest: 
     rows: [],
   }
 
-  rosters = List.filled_by(inks, ink => Roster(weave, ink, blocked))
+  rosters = List.filled_by(inks, ink => Roster(weave, rest, ink, blocked))
   bytes_per_line = line.bytes_for(width)
   ring = List.filled(weave.span() * inks * bytes_per_line, u8(0))
   periods = List.filled(weave.span() * inks, u16(0))
@@ -104,7 +101,6 @@ pub fn Band.new(weave: Weave, inks: Size, width: Size, blocked: [Nozzle], rest: 
   proof nothing_to_report(plan)
   Band {
     weave,
-    rest,
     rosters,
     drafts: rosters,
     bytes_per_line,
@@ -153,7 +149,7 @@ pub fn Band.add_row(edit self, sizes: [DropSize], emit: fn(Output)) {
       @rosters[ink],
       @weave.team_of_row(row),
     )
-    period = @rosters[ink].on_duty_from(@weave.team_of_row(row), @resting_for(row, ink))
+    period = @rosters[ink].on_duty_for(row, @weave.team_of_row(row))
     @periods[@place(row, ink)] = period
     start = @start_in_ring(row, ink)
     edit planned = @ring[start..start + @bytes_per_line]
@@ -227,7 +223,6 @@ pub fn Band.change_blocked(edit self, blocked: [Nozzle], emit: fn(Output)) {
   }
 
   swap(edit @rosters, edit @drafts)
-  @listed_at = @rows
   @plan = proof_only(changed)
 }
 
@@ -257,30 +252,20 @@ pub fn Band.cost_of(edit self, blocked: [Nozzle]) -> Cost {
     }
   }
 
-  proof rosters_cover(changed, @drafts, blocked)
+  proof rosters_cover(changed, @drafts, list)
   Cost { drops, can_print_every_row: can_print_every_row_with(@drafts) }
 }
 
 fn Band.draft(edit self, blocked: [Nozzle]) {
   proved require @has_nozzles(blocked)
   claim identical(self, Band { ..old self, drafts: @drafts })
-  claim are_rosters_for(@weave, @drafts, blocked)
+  claim are_rosters_for(@weave, @drafts, @listing(blocked))
 
-  for ink, edit roster in @drafts { roster.set_blocked(ink, blocked) }
+  for ink, edit roster in @drafts { roster.set_blocked(ink, blocked, @rows) }
 }
 
 // The first row that's still in the ring.
 fn Band.oldest_row(self) -> Size { max(0, @rows - @weave.span()) }
-
-// How many nozzles rest at each end for a line, by the current list. This and `on_duty` run
-// for every line, so they're inline and return early, so that resting none takes no time.
-inline fn Band.resting_for(self, row: Size, ink: Size) -> Size {
-  proved require ink < @rosters.size
-  claim result == @rosters[ink].resting_for(@weave.next_nozzle(row, @listed_at), @rest)
-
-  if @rest == 0 { return 0 }
-  @rosters[ink].resting_for(@weave.next_nozzle(row, @listed_at), @rest)
-}
 
 // How many nozzles on duty have yet to pass over a line, by the current list and by the draft.
 inline fn Band.on_duty(self, row: Size, ink: Size, list: ProofOnly<Listing>) -> (u16, u16) {
@@ -293,12 +278,7 @@ inline fn Band.on_duty(self, row: Size, ink: Size, list: ProofOnly<Listing>) -> 
   next = @weave.next_nozzle(row, @rows)
   proof counting_a_lane(lane, @plan.list(), @rosters[ink], next)
   proof counting_a_lane(lane, list, @drafts[ink], next)
-  if @rest == 0 {
-    return (@rosters[ink].working_from(next), @drafts[ink].working_from(next))
-  }
-
-  before = @rosters[ink].on_duty_from(next, @resting_for(row, ink))
-  (before, @drafts[ink].on_duty_from(next, @drafts[ink].resting_for(next, @rest)))
+  (@rosters[ink].on_duty_for(row, next), @drafts[ink].on_duty_for(row, next))
 }
 
 // Deals a line's unfired drops among the draft's nozzles that have yet to pass over it.
@@ -425,8 +405,7 @@ fn Band.fill_line(edit self, ink: Size, nozzle: Size) -> Bool {
   row = @weave.row_under(@passes, nozzle)
   to = (ink * @weave.nozzles + nozzle) * @bytes_per_line
   proof if 0 <= row < @rows { passing_over(self, row, ink, nozzle) }
-  if 0 <= row < @rows
-      and @rosters[ink].share(nozzle, @deal(row, ink), @resting_for(row, ink)) is some(share) {
+  if 0 <= row < @rows and @rosters[ink].share(row, nozzle, @deal(row, ink)) is some(share) {
     from = @start_in_ring(row, ink)
     planned = @ring[from..from + @bytes_per_line]
     prove planned == line.nth(@ring, place_in_ring(@plan, row, ink), @bytes_per_line)

@@ -51,13 +51,17 @@ pub fn Deal.share(self, turn: Size) -> Share {
   Share { first: (@period - turn + @stagger) % @period, period: @period }
 }
 
-// The nozzles of one ink.
+// The nozzles of one ink, by one list of blocked nozzles.
 pub type Roster {
   pub readonly weave: Weave,
+  pub readonly rest: Size,
+  // How many rows had arrived when the list was given.
+  pub readonly listed_at: Size = 0,
   // For each nozzle, how many of its team work from it on.
   counts: List<u16>,
 }
   claim @counts.size == @weave.nozzles and counts_fall(@weave, @counts)
+  claim 2 * @rest < @weave.nozzles
 
 spec fn counts_fall(weave: Weave, counts: [u16]) -> Bool {
   opaque
@@ -70,22 +74,24 @@ pub spec fn Roster.is_of(self, crew: Crew) -> Bool {
     and every nozzle in 0..@counts.size { @counts[nozzle] == crew.on_duty_from(nozzle) }
 }
 
-pub fn Roster.new(weave: Weave, ink: Size, blocked: [Nozzle]) -> Roster {
+pub fn Roster.new(weave: Weave, rest: Size, ink: Size, blocked: [Nozzle]) -> Roster {
+  proved require 2 * rest < weave.nozzles
   proved require every nozzle in blocked { 0 <= nozzle.number < weave.nozzles }
-  claim result.is_of(Crew { weave, ink, blocked })
+  claim result.is_of(Crew { weave, ink, blocked }) and result.rest == rest and result.listed_at == 0
 
-  var roster = Roster { weave, counts: List.filled(weave.nozzles, 0) }
-  roster.set_blocked(ink, blocked)
+  var roster = Roster { weave, rest, counts: List.filled(weave.nozzles, 0) }
+  roster.set_blocked(ink, blocked, 0)
   roster
 }
 
-// Blocks just this ink's nozzles in the list, without allocating.
-pub fn Roster.set_blocked(edit self, ink: Size, blocked: [Nozzle]) {
+// Blocks just this ink's nozzles in a list that's given after this many rows, without allocating.
+pub fn Roster.set_blocked(edit self, ink: Size, blocked: [Nozzle], rows: Size) {
   spec crew = Crew { weave: old @weave, ink, blocked }
 
   proved require every nozzle in blocked { 0 <= nozzle.number < @weave.nozzles }
-  claim @is_of(crew)
+  claim @is_of(crew) and @listed_at == rows
 
+  @listed_at = rows
   @counts.fill(1)
   for nozzle in blocked {
     if nozzle.ink == ink { @counts[nozzle.number] = 0 }
@@ -122,26 +128,37 @@ pub fn Roster.works(self, nozzle: Size) -> Bool {
 pub fn Roster.on_duty_from(self, nozzle: Int, resting: Size) -> u16 {
   proved require nozzle >= 0 and 2 * resting < @weave.nozzles
 
-  if resting == 0 { return @working_from(nozzle) }
   (first, end) =
     (@weave.first_from(nozzle, resting), @weave.first_from(nozzle, @weave.nozzles - resting))
   proof count_falls(self, first, end)
   @working_from(first) - @working_from(end)
 }
 
-// How many can rest for a row, when this nozzle is the next to pass over it. A drop is never given
-// up while a working nozzle could fire it, so none can if that would leave none on duty.
-pub fn Roster.resting_for(self, nozzle: Int, rest: Size) -> Size {
-  proved require nozzle >= 0 and 2 * rest < @weave.nozzles
-
-  if @on_duty_from(nozzle, rest) > 0 { rest } else { 0 }
+// How many rest for a row. A drop is never given up while a working nozzle could fire it, so none
+// do if that would have left none on duty when the list was given.
+pub fn Roster.resting_for(self, row: Size) -> Size {
+  if @on_duty_from(@weave.next_nozzle(row, @listed_at), @rest) > 0 { @rest } else { 0 }
 }
 
-// The pixels that a nozzle prints of its row, or none if it's blocked or resting.
-pub fn Roster.share(self, nozzle: Size, deal: Deal, resting: Size) -> Share? {
+// How many nozzles on duty have yet to pass over a row, when this one is the next to.
+pub inline fn Roster.on_duty_for(self, row: Size, next: Int) -> u16 {
+  proved require @weave.leads_to(@weave.next_nozzle(row, @listed_at), next)
+  claim result == @on_duty_from(next, @resting_for(row))
+
+  // This runs for every line, and `resting_for` takes several divisions, so that's asked last.
+  working = @working_from(next)
+  if @rest == 0 or working == 0 { return working }
+  in_middle = @on_duty_from(next, @rest)
+  if in_middle > 0 or @resting_for(row) > 0 { in_middle } else { working }
+}
+
+// The pixels that a nozzle prints of a row, or none if it's blocked or resting.
+pub fn Roster.share(self, row: Size, nozzle: Size, deal: Deal) -> Share? {
+  spec resting = @resting_for(row)
   spec is_on_duty = @on_duty_from(nozzle, resting) > @on_duty_from(nozzle + @weave.teams, resting)
 
-  proved require nozzle < @weave.nozzles and 2 * resting < @weave.nozzles
+  proved require nozzle < @weave.nozzles
+    and @weave.leads_to(@weave.next_nozzle(row, @listed_at), nozzle)
   proved require @on_duty_from(nozzle, resting) <= deal.period
 
   // A nozzle that's blocked or resting is never given a drop.
@@ -152,8 +169,8 @@ pub fn Roster.share(self, nozzle: Size, deal: Deal, resting: Size) -> Share? {
         and turn_at(deal.period, deal.stagger, column) == @on_duty_from(nozzle, resting))
   }
 
-  turn = @on_duty_from(nozzle, resting)
-  if turn > @on_duty_from(nozzle + @weave.teams, resting) { deal.share(turn) } else { none }
+  turn = @on_duty_for(row, nozzle)
+  if turn > @on_duty_for(row, nozzle + @weave.teams) { deal.share(turn) } else { none }
 }
 
 pub fn Roster.can_print(self, row: Size) -> Bool { @working_from(@weave.team_of_row(row)) > 0 }

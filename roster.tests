@@ -1,7 +1,9 @@
 import ./heads { nozzles }
 
-// Six nozzles in two teams: the even ones and the odd ones.
-fn roster_without(blocked: [Int]) -> Roster { Roster(Weave(6, 1, 3), 0, nozzles(blocked)) }
+// Six nozzles in two teams: the even ones pass over row 0, and the odd ones over row 1.
+fn roster_without(blocked: [Int], rest: Size = 0) -> Roster {
+  Roster(Weave(6, 1, 3), rest, 0, nozzles(blocked))
+}
 
 fn deal_among(period: u16) -> Deal { Deal { period, stagger: 0 } }
 
@@ -9,19 +11,19 @@ test "a team's nozzles take the pixels in turn" {
   roster = roster_without([])
   expect roster.working_from(0) == 3
   for turn, nozzle in [0, 2, 4] {
-    expect roster.share(nozzle, deal_among(3), 0) == Share { first: turn, period: 3 }
+    expect roster.share(0, nozzle, deal_among(3)) == Share { first: turn, period: 3 }
   }
 
-  expect roster.share(4, Deal { period: 3, stagger: 1 }, 0) == Share { first: 0, period: 3 }
+  expect roster.share(0, 4, Deal { period: 3, stagger: 1 }) == Share { first: 0, period: 3 }
 }
 
 test "a blocked nozzle's pixels go to its own team" {
   roster = roster_without([2])
   expect roster.working_from(0) == 2 and roster.working_from(1) == 3
-  expect roster.share(2, deal_among(2), 0) is none
-  expect roster.share(0, deal_among(2), 0) == Share { first: 0, period: 2 }
-  expect roster.share(4, deal_among(2), 0) == Share { first: 1, period: 2 }
-  expect roster.share(3, deal_among(3), 0) == Share { first: 1, period: 3 }
+  expect roster.share(0, 2, deal_among(2)) is none
+  expect roster.share(0, 0, deal_among(2)) == Share { first: 0, period: 2 }
+  expect roster.share(0, 4, deal_among(2)) == Share { first: 1, period: 2 }
+  expect roster.share(1, 3, deal_among(3)) == Share { first: 1, period: 3 }
   expect roster.can_print_every_row()
 }
 
@@ -35,7 +37,7 @@ test "whichever nozzles are blocked, each pixel has one nozzle or its row can't 
     weave = Weave(7, 2, overlap)
     for pattern in 0..1 << 7 {
       is_blocked = List.filled_by(7, nozzle => ((pattern >> nozzle) & 1) == 1)
-      roster = Roster(weave, 0, nozzles(List.filled_by(7, n => n).filter(n => is_blocked[n])))
+      roster = Roster(weave, 0, 0, nozzles(List.filled_by(7, n => n).filter(n => is_blocked[n])))
       for row in 0..14 {
         team = List
           .filled_by(7, nozzle => nozzle)
@@ -43,7 +45,7 @@ test "whichever nozzles are blocked, each pixel has one nozzle or its row can't 
         expect roster.can_print(row) == team.any(nozzle => not is_blocked[nozzle])
 
         deal = Deal { period: roster.working_from(weave.team_of_row(row)), stagger: row }
-        shares = team.filter_map(nozzle => roster.share(nozzle, deal, 0))
+        shares = team.filter_map(nozzle => roster.share(row, nozzle, deal))
         for column in 0..8 {
           expect shares.count(share => column % share.period == share.first)
             == Int(roster.can_print(row))
@@ -55,7 +57,7 @@ test "whichever nozzles are blocked, each pixel has one nozzle or its row can't 
 
 test "a roster blocks its own ink's nozzles, in any order, and twice" {
   blocked = [(3, 5), (0, 1), (3, 0), (3, 5)].map(((ink, number)) => Nozzle { ink, number })
-  roster = Roster(Weave(6, 4, 2), 3, blocked)
+  roster = Roster(Weave(6, 4, 2), 0, 3, blocked)
   expect List.filled_by(6, nozzle => roster.works(nozzle)) == [false, true, true, true, true, false]
 }
 
@@ -66,7 +68,7 @@ test "a roster counts the working nozzles that a row has yet to meet" {
 
 test "a new list replaces the old one" {
   var roster = roster_without([0, 3, 4])
-  roster.set_blocked(0, nozzles([1, 4]))
+  roster.set_blocked(0, nozzles([1, 4]), 0)
   expect roster == roster_without([1, 4])
 }
 
@@ -77,14 +79,19 @@ test "the nozzles at the ends of the head aren't on duty while they rest" {
 }
 
 test "a resting nozzle's pixels go to its own team" {
-  roster = roster_without([])
-  expect roster.share(0, deal_among(2), 1) is none and roster.share(5, deal_among(2), 1) is none
+  roster = roster_without([], rest: 1)
+  expect roster.share(0, 0, deal_among(2)) is none and roster.share(1, 5, deal_among(2)) is none
   for turn, nozzle in [2, 4] {
-    expect roster.share(nozzle, deal_among(2), 1) == Share { first: turn, period: 2 }
+    expect roster.share(0, nozzle, deal_among(2)) == Share { first: turn, period: 2 }
   }
 }
 
 test "no nozzle can rest for a row that would have none on duty" {
-  roster = roster_without([2, 4])
-  expect List.filled_by(6, nozzle => roster.resting_for(nozzle, 1)) == [0, 1, 0, 1, 0, 0]
+  var roster = roster_without([], rest: 1)
+  for next, resting in [0, 1, 0, 1, 0, 0] {
+    // The list comes just as this nozzle is the next to pass over the row.
+    row = next % 2
+    roster.set_blocked(0, nozzles([2, 4]), row + next)
+    expect roster.resting_for(row) == resting
+  }
 }

@@ -26,14 +26,16 @@ spec fn place_in_ring(plan: Plan, row: Int, ink: Int) -> Int {
   row % plan.weave.span() * plan.inks + ink
 }
 
-spec fn are_rosters_for(weave: Weave, rosters: [Roster], blocked: [Nozzle]) -> Bool {
-  every ink, roster in rosters { roster.is_of(Crew { weave, ink, blocked }) }
+spec fn are_rosters_for(weave: Weave, rosters: [Roster], list: Listing) -> Bool {
+  every ink, roster in rosters {
+    roster.is_of(Crew { weave, ink, blocked: list.blocked }) and roster.listed_at == list.rows
+  }
 }
 
-proof fn rosters_cover(plan: Plan, rosters: [Roster], blocked: [Nozzle]) {
+proof fn rosters_cover(plan: Plan, rosters: [Roster], list: Listing) {
   require rosters.size == plan.inks
-  claim if are_rosters_for(plan.weave, rosters, blocked) {
-    plan.covers_every_row(blocked) == every roster in rosters {
+  claim if are_rosters_for(plan.weave, rosters, list) {
+    plan.covers_every_row(list.blocked) == every roster in rosters {
       every team in 0..plan.weave.teams { roster.working_from(team) > 0 }
     }
   }
@@ -41,8 +43,9 @@ proof fn rosters_cover(plan: Plan, rosters: [Roster], blocked: [Nozzle]) {
 
 // A roster knows how many rest for a lane, and how many are then on duty from any nozzle on.
 proof fn counting_a_lane(lane: Lane, list: Listing, roster: Roster, nozzle: Int) {
-  require roster.is_of(lane.working(list)), 0 <= nozzle, 2 * lane.rest < lane.weave.nozzles
-  claim roster.resting_for(lane.next(list), lane.rest) == lane.crew(list).resting
+  require roster.is_of(lane.working(list)), roster.rest == lane.rest, roster.listed_at == list.rows
+  require 0 <= nozzle
+  claim roster.resting_for(lane.row) == lane.crew(list).resting
   claim roster.on_duty_from(nozzle, lane.crew(list).resting) == lane.crew(list).on_duty_from(nozzle)
   claim (lane.on_duty(list) > 0) == (roster.working_from(lane.next(list)) > 0)
 
@@ -193,7 +196,7 @@ proof fn passing_over(band: Band, row: Size, ink: Size, nozzle: Size) {
   spec (plan, roster) = (band.plan, band.rosters[ink])
   spec place = place_in_ring(plan, row, ink)
   spec (bytes, period) = (line.nth(band.ring, place, band.bytes_per_line), band.periods[place])
-  spec resting = band.resting_for(row, ink)
+  spec resting = roster.resting_for(row)
   spec turn = roster.on_duty_from(nozzle, resting)
 
   require band.is_sound(), ink < band.rosters.size, nozzle < band.weave.nozzles

@@ -13,10 +13,9 @@ spec fn is_next_list(plan: Plan, list: Listing) -> Bool {
 spec fn Band.is_drafted(self, list: Listing) -> Bool {
   is_next_list(@plan, list)
     and list.rows == @rows
-    and @plan.list().rows == @listed_at
     and @weave.has_sent(@outlet.passes.size, @rows)
-    and are_rosters_for(@weave, @rosters, @plan.list().blocked)
-    and are_rosters_for(@weave, @drafts, list.blocked)
+    and are_rosters_for(@weave, @rosters, @plan.list())
+    and are_rosters_for(@weave, @drafts, list)
 }
 
 // The ring's lines before this row and ink follow the new list, and the rest follow the old one.
