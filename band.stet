@@ -157,15 +157,7 @@ pub fn Band.add_row(edit self, sizes: [DropSize], emit: fn(Output)) {
     proof dealing_a_new_line(@plan, planned, period, row, ink)
     proof storing_a_line(@plan, before, periods_before, planned, @ring, @periods, row, ink)
     proof if @plan.drops_in(loss) == 0 { skipping_a_line(@plan, @outlet.reports, row, ink) }
-    if @rosters[ink].can_print(row) { continue }
-
-    drops = line.count_drops(planned)
-    proof counting_a_loss(@plan, planned, loss)
-    if drops > 0 {
-      spec earlier = @outlet.reports
-      @outlet.report(Unprintable { row, ink, drops, line: planned }, proof_only(@plan.lists), emit)
-      proof reporting_a_line(@plan, earlier, @outlet.reports[earlier.size])
-    }
+    if not @rosters[ink].can_print(row) { @give_up(row, ink, @plan, emit) }
   }
 
   proof ending_a_row(@plan, @outlet.reports, row)
@@ -267,24 +259,63 @@ fn Band.draft(edit self, blocked: [Nozzle]) {
 // The first row that's still in the ring.
 fn Band.oldest_row(self) -> Size { max(0, @rows - @weave.span()) }
 
-// How many nozzles on duty have yet to pass over a line, by the current list and by the draft.
-inline fn Band.on_duty(self, row: Size, ink: Size, list: ProofOnly<Listing>) -> (u16, u16) {
-  spec lane = @plan.lane(row, ink)
+// How the draft changes the nozzles on duty for one line.
+data Handover {
+  // How the line is dealt now.
+  deal: Deal,
+  // How many have yet to pass over it, by the current list and by the draft.
+  before: u16,
+  after: u16,
+}
 
-  proved require @is_drafted(list) and ink < @rosters.size
-  claim result.0 == lane.crew(@plan.list()).on_duty_from(lane.next(list))
-    and result.1 == lane.on_duty(list)
+// There's none if as many nozzles are left as before. Turns are counted from the team's end, so
+// those can take them over as they are.
+inline fn Band.handover(self, row: Size, ink: Size, list: ProofOnly<Listing>) -> Handover? {
+  spec changed = @plan.with_list(list)
+  spec loss = Loss { list: @plan.lists.size, row, ink }
+
+  proved require @is_drafted(list) and row < @rows and ink < @rosters.size
+  proved require is_in_ring(@plan, @ring, @periods, row, ink)
+  claim if result is some(handover) {
+    handover.is_of(@plan, list, @line_at(row, ink), row, ink)
+      and (handover.after == 0 or changed.drops_in(loss) == 0)
+  } else {
+    is_in_ring(changed, @ring, @periods, row, ink) and changed.drops_in(loss) == 0
+  }
 
   next = @weave.next_nozzle(row, @rows)
-  proof counting_a_lane(lane, @plan.list(), @rosters[ink], next)
-  proof counting_a_lane(lane, list, @drafts[ink], next)
-  (@rosters[ink].on_duty_for(row, next), @drafts[ink].on_duty_for(row, next))
+  proof next_moves_on(@plan.lane(row, ink), @plan.list(), list)
+  proof counting_a_lane(@plan.lane(row, ink), @plan.list(), @rosters[ink], next)
+  proof counting_a_lane(@plan.lane(row, ink), list, @drafts[ink], next)
+  (before, after) = (@rosters[ink].on_duty_for(row, next), @drafts[ink].on_duty_for(row, next))
+  proof changing_a_line(@plan, list, @line_at(row, ink), @deal(row, ink), row, ink)
+  if after == before { none } else { Handover { deal: @deal(row, ink), before, after } }
+}
+
+// Clears the drops that have been fired from the line, or from a copy of it.
+fn Handover.keep_waiting(
+  self,
+  edit bytes: [u8],
+  plan: ProofOnly<Plan>,
+  list: ProofOnly<Listing>,
+  row: Size,
+  ink: Size,
+) {
+  spec changed = plan.with_list(list)
+
+  proved require @is_of(plan, list, bytes, row, ink)
+  claim is_dealt(changed, bytes, @after, row, ink)
+  claim if @after == 0 {
+    changed.is_spelled_by(bytes, :given_up(plan.lists.size), row, ink)
+  }
+
+  line.keep_waiting(edit bytes, @deal, @before)
+  proof keeping_what_waits(plan, list, old bytes, bytes, @deal, row, ink)
 }
 
 // Deals a line's unfired drops among the draft's nozzles that have yet to pass over it.
 fn Band.deal_again(edit self, row: Size, ink: Size, list: ProofOnly<Listing>, emit: fn(Output)) {
   spec changed = (old @plan).with_list(list)
-  spec place = place_in_ring(old @plan, row, ink)
   spec loss = Loss { list: old @plan.lists.size, row, ink }
 
   proved require @is_drafted(list) and row < @rows and ink < @rosters.size
@@ -297,31 +328,17 @@ fn Band.deal_again(edit self, row: Size, ink: Size, list: ProofOnly<Listing>, em
   claim @outlet.passes == old @outlet.passes
   claim @outlet.drops_reported() == (old @outlet).drops_reported() + changed.drops_in(loss)
 
-  (before, after) = @on_duty(row, ink, list)
-  (deal, start) = (@deal(row, ink), @start_in_ring(row, ink))
-  spec stored = line.nth(@ring, place, @bytes_per_line)
-  proof changing_a_line(@plan, list, stored, deal, row, ink)
   proof if changed.drops_in(loss) == 0 { skipping_a_line(changed, @outlet.reports, row, ink) }
-
-  // Turns are counted from the team's end, so as many nozzles can take them over as they are.
-  if after == before { return }
-
-  @periods[@place(row, ink)] = after
+  handover = @handover(row, ink, list) else return
+  @periods[@place(row, ink)] = handover.after
+  start = @start_in_ring(row, ink)
   edit waiting = @ring[start..start + @bytes_per_line]
-  line.keep_waiting(edit waiting, deal, before)
-  proof keeping_what_waits(@plan, list, stored, waiting, deal, row, ink)
-  prove line.nth(@ring, place, @bytes_per_line) == waiting
-  if after > 0 { return }
-
-  drops = line.count_drops(waiting)
-  proof counting_a_loss(changed, waiting, loss)
-  if drops > 0 {
-    @outlet.report(Unprintable { row, ink, drops, line: waiting }, proof_only(changed.lists), emit)
-    proof reporting_a_line(changed, old @outlet.reports, @outlet.reports[old @outlet.reports.size])
-  }
+  handover.keep_waiting(edit waiting, @plan, list, row, ink)
+  prove @line_at(row, ink) == waiting
+  if handover.after == 0 { @give_up(row, ink, proof_only(changed), emit) }
 }
 
-// Counts a line's unfired drops, if the draft has no nozzle left for them.
+// Counts the drops that `deal_again` would give up.
 fn Band.count_stranded(edit self, row: Size, ink: Size, list: ProofOnly<Listing>) -> Int {
   spec changed = (old @plan).with_list(list)
   spec loss = Loss { list: old @plan.lists.size, row, ink }
@@ -331,19 +348,44 @@ fn Band.count_stranded(edit self, row: Size, ink: Size, list: ProofOnly<Listing>
   claim identical(self, Band { ..old self, pass_lines: @pass_lines })
   claim result == changed.drops_in(loss) and 0 <= result <= 4 * @bytes_per_line
 
-  (before, after) = @on_duty(row, ink, list)
-  (deal, start) = (@deal(row, ink), @start_in_ring(row, ink))
-  spec stored = line.nth(@ring, place_in_ring(@plan, row, ink), @bytes_per_line)
-  proof changing_a_line(@plan, list, stored, deal, row, ink)
-  if before == 0 or after > 0 { return 0 }
+  handover = @handover(row, ink, list) else return 0
+  if handover.after > 0 { return 0 }
 
   // The room for a pass is free between passes.
+  start = @start_in_ring(row, ink)
   proof cell_is_inside(0, 0, @weave.nozzles, @rosters.size, @bytes_per_line)
   edit waiting = @pass_lines[..@bytes_per_line]
   waiting.copy_from(@ring[start..start + @bytes_per_line])
-  line.keep_waiting(edit waiting, deal, before)
-  proof keeping_what_waits(@plan, list, stored, waiting, deal, row, ink)
+  handover.keep_waiting(edit waiting, @plan, list, row, ink)
   line.count_drops(waiting)
+}
+
+// Reports the drops that the ring has for a line, if there are any, since no nozzle is left to fire
+// them. The plan is the one whose newest list loses them.
+fn Band.give_up(edit self, row: Size, ink: Size, plan: ProofOnly<Plan>, emit: fn(Output)) {
+  spec loss = Loss { list: plan.lists.size - 1, row, ink }
+
+  proved require ink < @rosters.size
+    and ink < plan.inks
+    and row < plan.rows.size
+    and plan.lists.size > 0
+  proved require plan.is_spelled_by(@line_at(row, ink), :given_up(loss.list), row, ink)
+  proved require plan.are_right_reports(@outlet.reports, row, ink)
+  proved require plan.weave.has_sent(@outlet.passes.size, max(row, plan.list().rows))
+  claim identical(self, Band { ..old self, outlet: @outlet })
+    and @outlet.passes == old @outlet.passes
+  claim plan.are_right_reports(@outlet.reports, row, ink + 1)
+  claim @outlet.drops_reported() == (old @outlet).drops_reported() + plan.drops_in(loss)
+
+  start = @start_in_ring(row, ink)
+  lost = @ring[start..start + @bytes_per_line]
+  drops = line.count_drops(lost)
+  proof counting_a_loss(plan, lost, loss)
+  proof if drops == 0 { skipping_a_line(plan, @outlet.reports, row, ink) }
+  if drops > 0 {
+    @outlet.report(Unprintable { row, ink, drops, line: lost }, proof_only(plan.lists), emit)
+    proof reporting_a_line(plan, old @outlet.reports, @outlet.reports[old @outlet.reports.size])
+  }
 }
 
 fn Band.place(self, row: Size, ink: Size) -> Size {

@@ -145,6 +145,10 @@ pub inline fn Roster.on_duty_for(self, row: Size, next: Int) -> u16 {
   proved require @weave.leads_to(@weave.next_nozzle(row, @listed_at), next)
   claim result == @on_duty_from(next, @resting_for(row))
 
+  proof middle_falls(self, @weave.next_nozzle(row, @listed_at), next)
+  proof middle_is_within(self, next, @rest)
+  proof middle_is_within(self, next, 0)
+
   // This runs for every line, and `resting_for` takes several divisions, so that's asked last.
   working = @working_from(next)
   if @rest == 0 or working == 0 { return working }
@@ -233,6 +237,29 @@ proof fn count_falls(roster: Roster, nozzle: Int, later: Int) {
   claim roster.working_from(later) <= roster.working_from(nozzle)
 
   if nozzle < later { count_falls(roster, nozzle + roster.weave.teams, later) }
+}
+
+// Later in a team, no more of those that needn't rest are left.
+proof fn middle_falls(roster: Roster, nozzle: Int, later: Int) {
+  require roster.weave.leads_to(nozzle, later)
+  decreases later - nozzle
+  claim roster.on_duty_from(later, roster.rest) <= roster.on_duty_from(nozzle, roster.rest)
+
+  if nozzle < later {
+    count_falls(roster, nozzle, nozzle + roster.weave.teams)
+    middle_falls(roster, nozzle + roster.weave.teams, later)
+  }
+}
+
+// Those on duty are among those that work, and are all of them if none rests.
+proof fn middle_is_within(roster: Roster, nozzle: Int, resting: Size) {
+  require 0 <= nozzle, 2 * resting < roster.weave.nozzles
+  claim roster.on_duty_from(nozzle, resting) <= roster.working_from(nozzle)
+  claim if resting == 0 {
+    roster.on_duty_from(nozzle, resting) == roster.working_from(nozzle)
+  }
+
+  count_falls(roster, nozzle, roster.weave.first_from(nozzle, resting))
 }
 
 // A roster's counts also tell how many are on duty, however many rest.

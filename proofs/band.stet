@@ -26,6 +26,10 @@ spec fn place_in_ring(plan: Plan, row: Int, ink: Int) -> Int {
   row % plan.weave.span() * plan.inks + ink
 }
 
+spec fn Band.line_at(self, row: Int, ink: Int) -> [u8] {
+  line.nth(@ring, place_in_ring(@plan, row, ink), @bytes_per_line)
+}
+
 spec fn are_rosters_for(weave: Weave, rosters: [Roster], list: Listing) -> Bool {
   every ink, roster in rosters {
     roster.is_of(Crew { weave, ink, blocked: list.blocked }) and roster.listed_at == list.rows
@@ -203,6 +207,7 @@ proof fn passing_over(band: Band, row: Size, ink: Size, nozzle: Size) {
   require row == band.weave.row_at(band.passes, nozzle), row < band.rows
 
   claim 0 <= place < band.periods.size and turn <= period
+  claim band.weave.leads_to(band.weave.next_nozzle(row, roster.listed_at), nozzle)
   claim every column in 0..4 * band.bytes_per_line {
     plan.size_if(:fired_by(nozzle), row, ink, column)
       == if turn > roster.on_duty_from(nozzle + band.weave.teams, resting)

@@ -18,6 +18,19 @@ spec fn Band.is_drafted(self, list: Listing) -> Bool {
     and are_rosters_for(@weave, @drafts, list)
 }
 
+// The list changes how many nozzles are left for a line, which has these bytes until then.
+spec fn Handover.is_of(self, plan: Plan, list: Listing, bytes: [u8], row: Size, ink: Int) -> Bool {
+  lane = plan.lane(row, ink)
+  is_next_list(plan, list)
+    and row < list.rows
+    and @deal.stagger == lane.stagger()
+    and is_dealt(plan, bytes, @deal.period, row, ink)
+    and @before == lane.crew(plan.list()).on_duty_from(lane.next(list))
+    and @before <= @deal.period
+    and @after == lane.on_duty(list)
+    and @after != @before
+}
+
 // The ring's lines before this row and ink follow the new list, and the rest follow the old one.
 spec fn are_dealt_again(
   plan: Plan,
