@@ -4,7 +4,8 @@
 // a stretch above each size, its *ramp*, only some of the pixels may use the next one, and their
 // share rises from none to all. On the others the ink is *held* to the size that it has passed.
 //
-// The constants here were found by searching, so run measure/worst.stet if you change them.
+// The constants here were found by searching, and shadow.stet says what to check if you change
+// them.
 part of drops
 
 // A longer ramp would be smoother, but would leave 60% of four inks short at a limit of 250%.

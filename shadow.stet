@@ -17,8 +17,16 @@
 // A name with `fine` in it counts the parts that errors are kept in, and one with `in_units` counts
 // an ink's own units. Any other quantity of ink is on the scale of amounts and volumes.
 //
-// The constants were found by searching for the worst heads and colors, so run measure/worst.stet
-// if you change them.
+// The constants here and in ramp.stet were found by searching for the worst heads and colors. Depth
+// and hue have thin margins on odd heads, so if you change one:
+//
+// 1. Change it in plain.tests too, and expect other figures in banners.tests and test/hosts.sh.
+// 2. Run measure/worst.stet. It only searches for the depth and hue of lone patches, and for steps
+//    in gradients.
+// 3. Run `stet test measure --for 10m`, which draws new colors for what that leaves out: colors
+//    inside a shadow in patch.tests, and stripes, scratches, hairlines and lines in looks.tests. It
+//    doesn't close in on the worst ones, so also try colors near the hardest that those files list.
+// 4. Time it with hosts/c/timing.c, and bring README.md's figures up to date.
 part of drops
 
 // No flat color runs up a larger debt than this, so the rest came from a darker one beside it.

@@ -3,7 +3,8 @@
 //
 //     stet build measure/worst.stet -o tmp/worst && tmp/worst INKS TRIES
 //
-// With a head's drop volumes after TRIES, it searches for that head's steps instead.
+// With a head's drop volumes after TRIES, it searches for that head's steps instead. It doesn't
+// search for stripes, or print a color inside a shadow.
 import random { Rng }
 import ../drops { are_valid_volumes, max_inks, solid }
 import ./neighbors { Neighbors }
