@@ -123,9 +123,9 @@ simd fn Dither.diffuse<lanes>(edit self, y: Size, amounts: [u16], edit sizes: [D
   }
 }
 
-// What the row above left in column `x`, which may be in a margin.
-inline fn Dither.leftover_above<lanes>(self, x: Int) -> Leftover<lanes> {
-  require -1 <= x <= @width
+// What the row above left in column `x`.
+inline fn Dither.leftover_above<lanes>(self, x: Column) -> Leftover<lanes> {
+  require x <= @width
   require @errors.size == (@width + 2) * lanes, @shadow_depths.size == @width + 2
 
   Leftover { errors: load<lanes>(@errors, x + 1), shadow_depth: @shadow_depths[x + 1] }

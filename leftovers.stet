@@ -11,11 +11,14 @@ data Leftover<lanes> {
   shadow_depth: Depth = 0,
 }
 
+// It may be in the margin on either side.
+type Column = Int where -1 <= it <= 1 << 56
+
 data Neighbor<lanes> {
   leftover: Leftover<lanes>,
   // Where its color is, among the amounts of its row. Only a shadow takes the time to look it up.
   row: [u16],
-  x: Int,
+  x: Column,
 }
 
 // The four neighbors that are already planned. *Behind* and *ahead* go by the way that this row
@@ -133,7 +136,7 @@ inline fn nearer<lanes>(first: Offer<lanes>, second: Offer<lanes>) -> Offer<lane
 
 // The margins are white.
 inline fn Neighbor.offer_to(self, color: Color<lanes>, inks: Size) -> Offer<lanes> {
-  require inks <= lanes, -1 <= @x <= @row.size
+  require inks <= lanes
 
   is_inside = 0 <= @x and @x * inks + inks <= @row.size
   amounts = if is_inside { spread<lanes>(@row, @x * inks, inks) } else { [u16(0); lanes] }
