@@ -192,9 +192,9 @@ proof fn lost_row_has_overlap_blocked(job: Job, list: Int, row: Size, ink: Int) 
   claim job.blocked_before(list, ink, weave.nozzles) >= job.settings.overlap
 
   team = weave.team_of_row(row)
+  on_duty_falls(crew, team, weave.next_nozzle(row, job.lists()[list].rows))
 
   // A crew that rests any nozzle has one left, so this one rests none.
-  on_duty_falls(crew, team, weave.next_nozzle(row, job.lists()[list].rows))
   prove crew.resting == 0
   prove every nozzle in 0..weave.nozzles {
     if nozzle % weave.teams == team { job.is_blocked(list, ink, nozzle) }
