@@ -37,13 +37,9 @@ and a limit of 100% or more.
 
 ## Other rules
 
-### Settings and calls
-- A job has 1 to 16 inks, and all of them have the same 1 to 3 drop sizes.
-- A row is at most 16,777,216 pixels wide, and nozzles and pitch go up to 65,535.
-- A limit below the smallest drop is refused, since nothing could be printed.
+### The head and the banner
 - All inks' nozzles are level with each other.
 - A banner with no rows has no passes.
-- Finishing inside a row is refused, and the caller may then push the rest of it.
 
 ### Which nozzle fires a drop
 - If the overlap doesn't divide the nozzles, all of them are still used, so rows can get more passes.
@@ -70,8 +66,7 @@ and a limit of 100% or more.
 - A pale line on white that's one pixel wide doesn't vanish, but gets from about half to 16/9 of
   what was asked. Near the limit, it can lose its faintest ink. On a darker tint, it can get far
   more or less.
-- A shadow is *dark* if both its total and the limit are at least half of the largest drop. A tint
-  begins below a dark shadow just as it would below white.
+- A tint begins below a dark shadow just as it would below white.
 - A flat shadow takes no ink from another color across its edge. It's only an edge if their amounts
   differ, in all, by more than an eighth of its total or of the limit, whichever is less.
 - Otherwise a shadow spills about a pixel's worth of ink into the color after it, unless that has

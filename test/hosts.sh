@@ -3,12 +3,18 @@
 set -eu
 
 stet build --lib c halftoner.stet -o dist/c
-for name in demo tests timing; do
+for name in banner demo tests timing; do
   cc -O2 -Wall -Wextra -Werror -iquote dist/c "hosts/c/$name.c" dist/c/halftoner_rt.c \
     dist/c/libhalftoner.a -pthread -lm -o "dist/$name"
 done
 
 dist/tests
+
+# README.md shows the whole of banner.c, and what it prints.
+first_block() { awk -v fence="\`\`\`$1" '$0 == fence { on = 1; next } on && /^```/ { exit } on' README.md; }
+first_block c | cmp - hosts/c/banner.c
+dist/banner > dist/banner.log
+first_block text | cmp - dist/banner.log
 
 # Any overlap gets around the demo's blocked nozzles, so the paper comes out the same.
 dist/demo 2 > dist/two.ppm 2> dist/two.log
