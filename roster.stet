@@ -124,7 +124,7 @@ pub fn Roster.works(self, nozzle: Size) -> Bool {
   @working_from(nozzle) > @working_from(nozzle + @weave.teams)
 }
 
-// How many of those are on duty, while this many rest at each end of the head.
+// How many of a nozzle's team are on duty from it on, while this many rest at each end of the head.
 pub fn Roster.on_duty_from(self, nozzle: Int, resting: Size) -> u16 {
   proved require nozzle >= 0 and 2 * resting < @weave.nozzles
 
